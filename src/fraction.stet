@@ -1,0 +1,110 @@
+// Exact fractions, for beats and seconds.
+//
+// They're built on big numbers, because every new tempo multiplies the denominator of the time
+// since the start. A few dozen tempos would overflow 64 bits.
+import big { Nat }
+
+// A fraction that's 0 or more. It's kept in lowest terms, so `==` compares values.
+pub type Fraction { numerator: Nat, denominator: Nat } where not denominator.is_zero()
+
+Fraction is Equal
+
+pub type Positive = Fraction where not it.is_zero()
+
+pub spec fn Fraction.top(self) -> Int { @numerator.value() }
+pub spec fn Fraction.bottom(self) -> Int { @denominator.value() }
+
+// Says that the fraction has the value top / bottom.
+pub spec fn Fraction.equals(self, top: Int, bottom: Int) -> Bool {
+  @top() * bottom == top * @bottom()
+}
+
+pub fn Fraction.new(numerator: Size, denominator: Size = 1) -> Fraction {
+  require denominator > 0
+
+  lowest_terms(Nat.from_u64(u64(numerator)), Nat.from_u64(u64(denominator)))
+}
+
+fn lowest_terms(numerator: Nat, denominator: Nat) -> Fraction {
+  require not denominator.is_zero()
+  claim result.equals(numerator.value(), denominator.value())
+
+  divisor = numerator.gcd(denominator)
+  Fraction { numerator: divide(numerator, divisor), denominator: divide(denominator, divisor) }
+}
+
+// The library's gcd isn't proved, so this checks that nothing is left over.
+fn divide(multiple: Nat, divisor: Nat) -> Nat {
+  claim divisor.value() > 0 and result.value() * divisor.value() == multiple.value()
+
+  division = multiple.div_rem(divisor) else panic("a common divisor is never 0")
+  if not division.remainder.is_zero() { panic("a common divisor leaves no remainder") }
+  division.quotient
+}
+
+pub fn Fraction.is_zero(self) -> Bool { @numerator.is_zero() }
+
+pub fn Fraction.is_at_most(self, other: Fraction) -> Bool {
+  claim result == (@top() * other.bottom() <= other.top() * @bottom())
+
+  @numerator.mul(other.denominator).compare(other.numerator.mul(@denominator)) <= 0
+}
+
+pub fn Fraction.is_less_than(self, other: Fraction) -> Bool {
+  claim result == (@top() * other.bottom() < other.top() * @bottom())
+
+  not other.is_at_most(self)
+}
+
+pub fn Fraction.plus(self, other: Fraction) -> Fraction {
+  claim result.equals(@top() * other.bottom() + other.top() * @bottom(), @bottom() * other.bottom())
+
+  sum = @numerator.mul(other.denominator).add(other.numerator.mul(@denominator))
+  lowest_terms(sum, @denominator.mul(other.denominator))
+}
+
+// `other` must not be the larger.
+pub fn Fraction.minus(self, other: Fraction) -> Fraction {
+  claim result.equals(@top() * other.bottom() - other.top() * @bottom(), @bottom() * other.bottom())
+
+  difference = @numerator.mul(other.denominator).checked_sub(other.numerator.mul(@denominator))
+    else panic("a fraction is never negative")
+  lowest_terms(difference, @denominator.mul(other.denominator))
+}
+
+pub fn Fraction.times(self, other: Fraction) -> Fraction {
+  claim result.equals(@top() * other.top(), @bottom() * other.bottom())
+
+  lowest_terms(@numerator.mul(other.numerator), @denominator.mul(other.denominator))
+}
+
+pub fn Fraction.over(self, other: Positive) -> Fraction {
+  claim result.equals(@top() * other.bottom(), @bottom() * other.top())
+
+  lowest_terms(@numerator.mul(other.denominator), @denominator.mul(other.numerator))
+}
+
+// Reads a whole number, a fraction or a decimal: 3, 3/2 or 1.5.
+pub fn Fraction.parse(text: Str) -> Fraction? {
+  if text.cut('.') is (whole, some(places)) {
+    scale = Nat.from_u64(10).pow(places.size)
+    return lowest_terms((try digits(whole)).mul(scale).add(try digits(places)), scale)
+  }
+
+  (top, bottom) = text.cut('/')
+  denominator = try digits(bottom else "1")
+  if denominator.is_zero() { return none }
+  lowest_terms(try digits(top), denominator)
+}
+
+fn digits(text: Str) -> Nat? { Nat.parse_decimal(text, max_digits: text.size) }
+
+// A fraction prints as a mixed number: 3, 1/2 or 3 1/2.
+pub Fraction is Shown {
+  fn text(self) -> Text {
+    division = @numerator.div_rem(@denominator) else panic("a denominator is never 0")
+    if division.remainder.is_zero() { return "{division.quotient}" }
+    part = "{division.remainder}/{@denominator}"
+    if division.quotient.is_zero() { part } else { "{division.quotient} {part}" }
+  }
+}
