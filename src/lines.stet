@@ -1,0 +1,30 @@
+// What the score's format and the players' format have in common.
+
+pub data InvalidLine { number: Int, message: Text }
+
+pub InvalidLine is Shown {
+  fn text(self) -> Text { "line {@number}: {@message}" }
+}
+
+// A line that has something on it, without its comment.
+pub data Line { number: Int, text: Text }
+
+pub fn lines_of(text: Str) -> List<Line> {
+  var lines = List<Line>()
+  for index, line in text.trim_prefix("\u{feff}").lines() {
+    // Chinese input methods type a full-width space.
+    content = line.cut_text("//").0.replace("\u{3000}", " ")
+    if not content.is_blank() { lines.push(Line { number: index + 1, text: content.trim() }) }
+  }
+
+  lines
+}
+
+pub fn Line.invalid(self, message: Str) -> InvalidLine { InvalidLine { number: @number, message } }
+
+// Returns the name after the line's first word. It may be several words.
+pub fn Line.name(self) -> Text {
+  words = @text.words().list()
+  if words.size < 2 { fail @invalid("expected a name after {@text}") }
+  words[1..].join(" ")
+}
