@@ -1,0 +1,208 @@
+// Reads the players' limits from text. README.md describes the format.
+//
+// A limit that's misspelled, repeated or left out is refused, since passing over it could make a
+// passage look playable.
+import ./fraction { Fraction }
+import ./lines { Line, lines_of }
+import ./pitch { Pitch, PitchClass, Range }
+import ./player { Breathing, Changing, Compass, Instrument, Player, Span, Strings, Style, Wind }
+
+pub fn read_players(text: Str) -> List<Player> {
+  sections = sections_of(text)
+  if sections.first() is some(first) and first.kind != :player {
+    fail first.heading.invalid("expected `player NAME` first")
+  }
+
+  var players = List<Player>()
+  for at, section in sections {
+    if section.kind != :player { continue }
+    later = sections[at + 1..]
+    player = read_player(section, later[..later.find_where(s => s.kind == :player) else later.size])
+    if players.any(other => other.name == player.name) {
+      fail section.heading.invalid("there's already a player named {player.name}")
+    }
+
+    players.push(player)
+  }
+
+  players
+}
+
+// The words that start a section, and the settings that each may have.
+table Kind | keywords: Str {
+  player   | "breath inhale change"
+  wind     | "range key easy missing chord"
+  plucked  | "tuning frets span range chord"
+  bowed    | "tuning frets span range chord"
+}
+
+type Section { kind: Kind, heading: Line, settings: Map<Text, Setting> = Map() }
+type Setting { line: Line, values: List<Text> }
+
+fn sections_of(text: Str) -> List<Section> {
+  var sections = List<Section>()
+  for line in lines_of(text) {
+    words = line.text.words().list()
+    keyword = words[0]
+    if Kind.from_name(keyword) is some(kind) {
+      sections.push(Section { kind, heading: line })
+      continue
+    }
+
+    edit section = sections.last() else fail line.invalid("expected `player NAME` first")
+    keywords = section.kind.keywords
+    if not keywords.words().has(keyword) {
+      fail line.invalid("`{keyword}` can't follow `{section.kind.name}`, which takes: {keywords}")
+    }
+
+    if section.settings.has(keyword) { fail line.invalid("`{keyword}` is given twice") }
+    if words.size == 1 { fail line.invalid("expected a value after `{keyword}`") }
+    section.settings[keyword] = Setting { line, values: words[1..].map(word => "{word}") }
+  }
+
+  sections
+}
+
+fn Section.required(self, keyword: Str) -> Setting {
+  @settings.get(keyword)
+    else fail @heading.invalid("{@heading.name()} needs a line for `{keyword}`")
+}
+
+fn read_player(section: Section, carried: [Section]) -> Player {
+  name = section.heading.name()
+  if carried.is_empty() { fail section.heading.invalid("{name} needs an instrument") }
+
+  var instruments = List<Instrument>()
+  for own in carried {
+    instrument = read_instrument(own)
+    if instruments.any(other => other.name == instrument.name) {
+      fail own.heading.invalid("{name} already has an instrument named {instrument.name}")
+    }
+
+    instruments.push(instrument)
+  }
+
+  var player = Player { name, instruments }
+  is_wind_player = carried.any(own => own.kind == :wind)
+  if is_wind_player or section.settings.has("breath") or section.settings.has("inhale") {
+    player.breathing = read_breathing(section)
+  }
+
+  if carried.size > 1 or section.settings.has("change") {
+    player.changing = read_changing(section.required("change"))
+  }
+
+  player
+}
+
+fn read_breathing(section: Section) -> Breathing? {
+  breath = section.required("breath")
+  if breath.values == ["circular"] { return none }
+  (most, comfortable) = breath.limit("a number of seconds", text => Fraction.parse(text))
+  if most.is_less_than(comfortable) { fail breath.past_limit() }
+
+  setting = section.required("inhale")
+  inhale = setting.one("a number of seconds", text => Fraction.parse(text))
+  if inhale.is_zero() {
+    fail setting.line.invalid("drawing a breath takes some time")
+  }
+
+  Breathing { most, comfortable, inhale }
+}
+
+fn read_changing(setting: Setting) -> Changing {
+  (least, comfortable) = setting.limit("a number of seconds", text => Fraction.parse(text))
+  if comfortable.is_less_than(least) { fail setting.past_limit() }
+  Changing { least, comfortable }
+}
+
+fn read_instrument(section: Section) -> Instrument {
+  match section.kind {
+    :wind => read_wind(section)
+    :plucked => read_strings(section, :plucked)
+    :bowed => read_strings(section, :bowed)
+    :player => panic("a player's instruments end at the next player")
+  }
+}
+
+fn read_wind(section: Section) -> Instrument {
+  what = "a note's name such as F#"
+  var wind = Wind {}
+  if section.settings.get("key") is some(key) {
+    wind.key = key.one(what, text => PitchClass.parse(text))
+  }
+
+  if section.settings.get("easy") is some(easy) {
+    wind.easy = easy.list(what, text => PitchClass.parse(text))
+  }
+
+  if section.settings.get("missing") is some(missing) {
+    wind.missing = missing.list(what, text => PitchClass.parse(text))
+  }
+
+  Instrument {
+    name: section.heading.name(),
+    body: :wind(wind),
+    range: read_compass(section.required("range")),
+    most_notes: read_most_notes(section) else 1,
+  }
+}
+
+fn read_strings(section: Section, style: Style) -> Instrument {
+  tuning = section.required("tuning").list("a pitch such as F#5", text => Pitch.parse(text))
+  most_notes = read_most_notes(section) else if style == :bowed { 2 } else { tuning.size }
+  frets = section.required("frets").one("a whole number", text => parse_count(text))
+
+  var span: Span? = none, range: Compass? = none
+  if most_notes > 1 or section.settings.has("span") { span = read_span(section.required("span")) }
+  if section.settings.get("range") is some(setting) { range = read_compass(setting) }
+  body = Strings { style, tuning, frets, span }
+  Instrument { name: section.heading.name(), body: :strings(body), range, most_notes }
+}
+
+fn read_most_notes(section: Section) -> Size? {
+  setting = try section.settings.get("chord")
+  count = setting.one("a whole number", text => parse_count(text))
+  if count == 0 { fail setting.line.invalid("a chord has at least 1 note") }
+  count
+}
+
+fn read_span(setting: Setting) -> Span {
+  (most, comfortable) = setting.limit("a whole number", text => parse_count(text))
+  if most < comfortable { fail setting.past_limit() }
+  Span { most, comfortable }
+}
+
+fn read_compass(setting: Setting) -> Compass {
+  (most, comfortable) = setting.limit("a range such as A4..B6", text => Range.parse(text))
+  if not (most.has(comfortable.low) and most.has(comfortable.high)) { fail setting.past_limit() }
+  Compass { most, comfortable }
+}
+
+fn parse_count(text: Str) -> Size? { Size.of(try text.parse_digits(10)) }
+
+fn Setting.value<T: Owned>(self, text: Str, what: Str, parse: fn(Str) -> T?) -> T {
+  parse(text) else fail @line.invalid("`{text}` isn't {what}")
+}
+
+fn Setting.list<T: Owned>(self, what: Str, parse: fn(Str) -> T?) -> List<T> {
+  @values.map(text => @value(text, what, parse))
+}
+
+fn Setting.one<T: Owned>(self, what: Str, parse: fn(Str) -> T?) -> T {
+  [text] = @values else fail @line.invalid("expected just {what}")
+  @value(text, what, parse)
+}
+
+// Returns the hard value and the comfortable one, from `12 comfortable 8` or just `12`.
+fn Setting.limit<T: Owned>(self, what: Str, parse: fn(Str) -> T?) -> (T, T) {
+  match @values {
+    [both] => (@value(both, what, parse), @value(both, what, parse))
+    [hard, "comfortable", easy] => (@value(hard, what, parse), @value(easy, what, parse))
+    else => fail @line.invalid("expected {what}, and then perhaps `comfortable` and another")
+  }
+}
+
+fn Setting.past_limit(self) -> lines.InvalidLine {
+  @line.invalid("the comfortable value is past the limit")
+}

@@ -1,0 +1,124 @@
+fn refusal(text: Str) -> Text {
+  _ = read_players(text) catch e { return "{e}" }
+  "accepted"
+}
+
+fn range(text: Str) -> Range { Range.parse(text) else panic("not a range") }
+fn pitches(text: Str) -> List<Pitch> { text.words().filter_map(name => Pitch.parse(name)) }
+
+test "a flute player" {
+  players = read_players("""
+    player Lin Mei  // first dizi
+      breath 12 comfortable 8
+      inhale 1/2
+      change 2.5
+      wind D dizi
+        range A4..B6 comfortable A4..E6
+        key D
+        easy C
+        missing Eb G#
+      wind sheng
+        range G3..F#6
+        chord 6
+    """)
+  dizi = Wind {
+    key: PitchClass { letter: :d },
+    easy: [PitchClass { letter: :c }],
+    missing: [
+      PitchClass { letter: :e, accidental: :flat },
+      PitchClass { letter: :g, accidental: :sharp },
+    ],
+  }
+
+  expect players == [
+    Player {
+      name: "Lin Mei",
+      breathing: Breathing { most: Fraction(12), comfortable: Fraction(8), inhale: Fraction(1, 2) },
+      changing: Changing { least: Fraction(5, 2), comfortable: Fraction(5, 2) },
+      instruments: [
+        Instrument {
+          name: "D dizi",
+          body: :wind(dizi),
+          range: Compass { most: range("A4..B6"), comfortable: range("A4..E6") },
+        },
+        Instrument {
+          name: "sheng",
+          body: :wind(Wind {}),
+          range: Compass { most: range("G3..F#6"), comfortable: range("G3..F#6") },
+          most_notes: 6,
+        },
+      ],
+    },
+  ]
+}
+
+test "string players" {
+  players = read_players("""
+    player Wang
+      plucked pipa
+        tuning A2 D3 E3 A3
+        frets 30
+        span 5 comfortable 3
+    player Zhao
+      bowed erhu
+        tuning D4 A4
+        frets 24
+        chord 1
+    """)
+  span = Span { most: 5, comfortable: 3 }
+  pipa = Strings { style: :plucked, tuning: pitches("A2 D3 E3 A3"), frets: 30, span }
+  erhu = Strings { style: :bowed, tuning: pitches("D4 A4"), frets: 24 }
+  expect players == [
+    Player {
+      name: "Wang",
+      instruments: [Instrument { name: "pipa", body: :strings(pipa), most_notes: 4 }],
+    },
+    Player { name: "Zhao", instruments: [Instrument { name: "erhu", body: :strings(erhu) }] },
+  ]
+}
+
+const sheng = "wind sheng\nrange G3..F6\n"
+const circular = "player Lin\nbreath circular\n"
+const lute = "player Wang\nplucked pipa\ntuning A2 D3\nfrets 9\n"
+
+test "a limit can't be left out by accident" {
+  expect refusal("{circular}{sheng}") == "accepted"
+  expect refusal("player Lin\n{sheng}") == "line 1: Lin needs a line for `breath`"
+  expect refusal("player Lin\nbreath 9\n{sheng}") == "line 1: Lin needs a line for `inhale`"
+  expect refusal("{circular}{sheng}wind xiao\nrange D4..E6")
+    == "line 1: Lin needs a line for `change`"
+  expect refusal("{circular}wind xiao") == "line 3: xiao needs a line for `range`"
+  expect refusal(lute) == "line 2: pipa needs a line for `span`"
+  expect refusal("player Lin") == "line 1: Lin needs an instrument"
+}
+
+test "a misspelled, misplaced or repeated line is refused" {
+  expect refusal("{lute}spam 4")
+    == "line 5: `spam` can't follow `plucked`, which takes: tuning frets span range chord"
+  expect refusal("{circular}{sheng}change 3")
+    == "line 5: `change` can't follow `wind`, which takes: range key easy missing chord"
+  expect refusal("{lute}frets 4") == "line 5: `frets` is given twice"
+  expect refusal(each("breath 3", sheng)) == "line 1: expected `player NAME` first"
+  expect refusal("{circular}{sheng}{sheng}") == "line 5: Lin already has an instrument named sheng"
+  expect refusal("{circular}{sheng}{circular}{sheng}")
+    == "line 5: there's already a player named Lin"
+}
+
+test "a value has to make sense" {
+  expect refusal("{lute}span") == "line 5: expected a value after `span`"
+  expect refusal("{lute}span -1") == "line 5: `-1` isn't a whole number"
+  expect refusal("{lute}span 5 3")
+    == "line 5: expected a whole number, and then perhaps `comfortable` and another"
+  expect refusal("{lute}chord 1 2") == "line 5: expected just a whole number"
+  expect refusal("{lute}chord 0") == "line 5: a chord has at least 1 note"
+  expect refusal("player Lin\nbreath 9\ninhale 0\n{sheng}")
+    == "line 3: drawing a breath takes some time"
+}
+
+test "a comfortable value is within its limit" {
+  past = "the comfortable value is past the limit"
+  expect refusal("{lute}span 3 comfortable 4") == "line 5: {past}"
+  expect refusal("player Lin\nbreath 8 comfortable 9\n{sheng}") == "line 2: {past}"
+  expect refusal("{circular}change 3 comfortable 2\n{sheng}") == "line 3: {past}"
+  expect refusal("{circular}wind xiao\nrange D4..E6 comfortable C4..E6") == "line 4: {past}"
+}
