@@ -1,0 +1,110 @@
+// The ways to put one chord on an instrument's strings.
+import ./pitch { Pitch }
+import ./player { Grade, Strings }
+import ./problem { Problem }
+
+// `string` is an index into the tuning, and fret 0 is the open string.
+pub data Stop { string: Size, fret: Size }
+
+// A note of a chord. `sound` is its index in its group.
+pub data Voice { sound: Size, pitch: Pitch }
+
+pub data Touch { voice: Voice, stop: Stop }
+
+// A string for each note of a chord, in the chord's order.
+pub type Grip = List<Touch>
+
+pub fn stops_for(strings: Strings, pitch: Pitch) -> List<Stop> {
+  var stops = List<Stop>()
+  for string, open in strings.tuning {
+    fret = pitch.height() - open.height()
+    if 0 <= fret <= strings.frets { stops.push(Stop { string, fret }) }
+  }
+
+  stops
+}
+
+// Returns every grip that the player can manage.
+pub fn grips_for(strings: Strings, voices: [Voice]) -> List<Grip> {
+  on_separate_strings(strings, voices)
+    .filter(grip => grade_of(strings, grip) != :unplayable and suits_bow(strings, grip))
+}
+
+// Returns every way to give each note its own string, whether or not a hand can reach it.
+fn on_separate_strings(strings: Strings, voices: [Voice]) -> List<Grip> {
+  var grips: List<Grip> = [[]]
+  for voice in voices {
+    stops = stops_for(strings, voice.pitch)
+    var longer = List<Grip>()
+    for grip in grips {
+      for stop in stops {
+        is_free = grip.all(touch => touch.stop.string != stop.string)
+        if is_free { longer.push(grip + [Touch { voice, stop }]) }
+      }
+    }
+
+    grips = longer
+  }
+
+  grips
+}
+
+pub fn grade_of(strings: Strings, grip: [Touch]) -> Grade {
+  strings.span?.grade(stretch_of(grip)) else :comfortable
+}
+
+// An open string takes no finger.
+fn stretch_of(grip: [Touch]) -> Int {
+  width(grip.filter(touch => touch.stop.fret > 0).map(touch => touch.stop.fret))
+}
+
+fn width(positions: [Size]) -> Int { (positions.max() else 0) - (positions.min() else 0) }
+
+fn suits_bow(strings: Strings, grip: [Touch]) -> Bool {
+  strings.style != :bowed or width(grip.map(touch => touch.stop.string)) < grip.size
+}
+
+// Says why a chord has no grip, and which of its notes are enough to cause that.
+pub fn why_no_grip(strings: Strings, voices: [Voice]) -> (Problem, List<Size>) {
+  if least_stretch(strings, voices) is none {
+    clashing = essential(voices, fewer => least_stretch(strings, fewer) is none)
+    return (:shared_string, clashing.map(voice => voice.sound))
+  }
+
+  if strings.span is some(span) and is_too_wide(strings, voices, span.most) {
+    spread = essential(voices, fewer => is_too_wide(strings, fewer, span.most))
+    needed = least_stretch(strings, spread) else panic("notes that are too wide have a stretch")
+    return (:wide_stretch(needed, span.most), spread.map(voice => voice.sound))
+  }
+
+  (:strings_apart, voices.map(voice => voice.sound))
+}
+
+// If a grip is demanding, says why, and which of its notes the hand is stretched between.
+pub fn strain_of(strings: Strings, grip: [Touch]) -> (Problem, List<Size>)? {
+  span = try strings.span
+  needed = stretch_of(grip)
+  if span.grade(needed) == :comfortable { return none }
+  spread = essential(grip, fewer => stretch_of(fewer) == needed)
+  (:wide_stretch(needed, span.comfortable), spread.map(touch => touch.voice.sound))
+}
+
+// Returns none if the notes can't all have their own string.
+fn least_stretch(strings: Strings, voices: [Voice]) -> Int? {
+  on_separate_strings(strings, voices).map(grip => stretch_of(grip)).min()
+}
+
+fn is_too_wide(strings: Strings, voices: [Voice], limit: Size) -> Bool {
+  least_stretch(strings, voices) is some(needed) and needed > limit
+}
+
+// Leaves out each note that the problem remains without.
+fn essential<T: Copy + Owned>(notes: [T], has_problem: fn([T]) -> Bool) -> List<T> {
+  var kept = copy notes
+  for at in reverse 0..notes.size {
+    note = kept.remove(at)
+    if not has_problem(kept) { kept.insert(at, note) }
+  }
+
+  kept
+}
