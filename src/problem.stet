@@ -12,3 +12,4 @@ pub type Problem =
   | shared_string
   | wide_stretch(needed: Int, limit: Size)
   | strings_apart
+  | blocked_by_tie

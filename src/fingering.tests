@@ -1,0 +1,63 @@
+import ./pitch { Range }
+import ./samples { d_dizi, music, pipa }
+
+fn faults(instrument: Instrument, text: Str) -> List<Fault> {
+  finger(instrument, music(text)[0]).faults
+}
+
+// Each sound's stop on the pipa, as string/fret.
+fn stops(text: Str) -> Text {
+  finger(pipa(), music(text)[0]).stops.map(stop => "{stop.string}/{stop.fret}").join(" ")
+}
+
+test "a flute's notes are graded by its range and its key" {
+  expect faults(d_dizi(), each("A4", "F#5", "E6")).is_empty()
+  expect faults(d_dizi(), "C5~ C5")
+    == [Fault { grade: :demanding, problem: :half_hole, sounds: [0] }]
+  expect faults(d_dizi(), "B6") == [
+    Fault { grade: :demanding, problem: :outside_range(try Range.parse("A4..E6")), sounds: [0] },
+  ]
+  expect faults(d_dizi(), each("G4", "C7"))
+    == [unplayable(:outside_range(try Range.parse("A4..B6")), [0])]
+  expect faults(d_dizi(), "F6") == [unplayable(:missing_note, [0])]
+  expect faults(d_dizi(), "[A4 D5]") == [unplayable(:too_many_notes(1), [0, 1])]
+}
+
+test "a note goes as low on the strings as it can" {
+  expect stops("E3") == "2/0"
+  expect stops("[B3 F#3]") == "3/2 2/2"
+}
+
+test "a comfortable grip is chosen over a lower one" {
+  expect stops("[Bb3 G#3]") == "2/6 1/6"
+  expect faults(pipa(), "[Bb3 G#3]").is_empty()
+}
+
+test "a tied note leaves free the string that a later note needs" {
+  expect stops("B3") == "3/2"
+  expect stops("B3~ B3~ [B3 F4]") == "2/7 3/8"
+}
+
+test "a tied note can't move to another string" {
+  // Beside Bb2, the hand only reaches B3 on the top string, and no other string has F4.
+  expect faults(pipa(), each("[Bb2 B3]", "[B3 F4]")).is_empty()
+  expect faults(pipa(), "[Bb2 B3~] [B3 F4]") == [unplayable(:blocked_by_tie, [1, 2])]
+  expect stops("[Bb2 B3~] [B3 F4]") == ""
+}
+
+test "a held note keeps its string from a later one" {
+  expect faults(pipa(), "A2~ [A2 C3]") == [unplayable(:shared_string, [0, 1])]
+}
+
+test "a stretch that's held is reported once" {
+  expect faults(pipa(), "[B2 Eb4]~ [B2 Eb4]~ [Eb4 B2 D3]")
+    == [Fault { grade: :demanding, problem: :wide_stretch(4, 2), sounds: [0, 1] }]
+}
+
+test "faults after the first are named too" {
+  expect faults(pipa(), "[A3~ C2] [A3~ A2 B2] [A3 A2 D3 E3 E3]") == [
+    unplayable(:no_string, [1]),
+    unplayable(:shared_string, [2, 3]),
+    unplayable(:too_many_notes(4), [0, 4, 5, 6, 7]),
+  ]
+}

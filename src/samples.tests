@@ -1,0 +1,46 @@
+// Players and music that several modules' tests share.
+import ./player { Instrument, Player }
+import ./players_text { read_players }
+import ./score { Group }
+import ./score_text { read_score }
+
+// Takes what follows a `player` line.
+pub fn player_with(limits: Str) -> Player {
+  players = read_players("player Sample\n{limits}") catch e { panic("{e}") }
+  players[0]
+}
+
+// At this tempo, a beat is a second.
+pub fn music(text: Str) -> List<Group> {
+  parts = read_score("tempo 60\npart Sample\n{text}") catch e { panic("{e}") }
+  parts[0].groups
+}
+
+pub fn pipa_player() -> Player {
+  player_with("""
+    plucked pipa
+      tuning A2 D3 E3 A3
+      frets 12
+      span 4 comfortable 2
+    """)
+}
+
+// Only the D dizi has F#, and only the C dizi has F.
+pub fn dizi_player() -> Player {
+  player_with("""
+    breath 12 comfortable 8
+    inhale 1/2
+    change 2 comfortable 4
+    wind D dizi
+      key D
+      range A4..B6 comfortable A4..E6
+      missing F
+    wind C dizi
+      key C
+      range G4..A6 comfortable G4..D6
+      missing F#
+    """)
+}
+
+pub fn pipa() -> Instrument { pipa_player().instruments[0] }
+pub fn d_dizi() -> Instrument { dizi_player().instruments[0] }
