@@ -1,5 +1,8 @@
 // The things that make a passage demanding or unplayable.
+import ./fraction { Fraction }
 import ./pitch { Range }
+import ./player { Grade }
+import ./score { Sound }
 
 // Where a case holds a limit, it's the hard one for what's unplayable, and the comfortable one for
 // what's demanding.
@@ -13,3 +16,7 @@ pub type Problem =
   | wide_stretch(needed: Int, limit: Size)
   | strings_apart
   | blocked_by_tie
+  | long_breath(seconds: Fraction, limit: Fraction)
+
+// `sounds` are the notes responsible.
+pub data Finding { grade: Grade, problem: Problem, sounds: List<Sound> } where sounds.size > 0
