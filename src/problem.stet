@@ -17,6 +17,11 @@ pub type Problem =
   | strings_apart
   | blocked_by_tie
   | long_breath(seconds: Fraction, limit: Fraction)
+  | quick_change(Change)
+  // Another instrument has these notes, but not the whole passage, which has no rest to change in.
+  | change_without_rest(to: Text)
+
+pub data Change { from: Text, to: Text, seconds: Fraction, limit: Fraction }
 
 // `sounds` are the notes responsible.
 pub data Finding { grade: Grade, problem: Problem, sounds: List<Sound> } where sounds.size > 0

@@ -1,0 +1,57 @@
+// How a passage lies on one instrument, leaving aside breaths and changes.
+import ./fingering { Fingering, finger }
+import ./passage { Passage }
+import ./player { Grade, Instrument, worst }
+import ./problem { Finding }
+import ./score { Sound }
+
+// There's a fingering for each of the passage's groups.
+pub data Attempt { fingerings: List<Fingering> }
+
+pub fn Attempt.new(instrument: Instrument, passage: Passage) -> Attempt {
+  Attempt { fingerings: passage.groups.map(group => finger(instrument, group)) }
+}
+
+pub fn Attempt.grade(self) -> Grade { worst(@fingerings.map(fingering => fingering.grade())) }
+
+// How many unplayable spots there are, and how many demanding ones.
+pub fn Attempt.trouble(self) -> (Int, Int) { (@count(:unplayable), @count(:demanding)) }
+
+// Returns the number of demanding spots, or none if there's an unplayable one.
+pub fn Attempt.strain(self) -> Size? {
+  if @count(:unplayable) > 0 { none } else { @count(:demanding) }
+}
+
+fn Attempt.count(self, grade: Grade) -> Size {
+  @fingerings.sum(fingering => fingering.faults.count(fault => fault.grade == grade))
+}
+
+pub fn Attempt.findings(self, passage: Passage) -> List<Finding> {
+  var findings = List<Finding>()
+  for index, group in passage.groups {
+    for fault in @fingerings[index].faults {
+      sounds = fault.sounds.map(sound => group.sounds[sound])
+      findings.push(Finding { grade: fault.grade, problem: fault.problem, sounds })
+    }
+  }
+
+  findings
+}
+
+// Returns the notes that have this grade here, and a better one in the other attempt.
+pub fn Attempt.sounds_better_in(
+  self,
+  other: Attempt,
+  grade: Grade,
+  passage: Passage,
+) -> List<Sound> {
+  var sounds = List<Sound>()
+  for index, group in passage.groups {
+    if not other.fingerings[index].grade().is_better_than(grade) { continue }
+    faults = @fingerings[index].faults.filter(fault => fault.grade == grade)
+    blamed = faults.flat_map(fault => fault.sounds).sorted()
+    for sound in Set.of(blamed) { sounds.push(group.sounds[sound]) }
+  }
+
+  sounds
+}

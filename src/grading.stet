@@ -1,0 +1,168 @@
+// Grades a part for its player. This is the library's main entry.
+import ./attempt { Attempt }
+import ./fraction { Fraction }
+import ./grips { Stop }
+import ./passage { Passage, passages_of }
+import ./plan { Stage, Strains, choose_instruments }
+import ./player { Grade, Player, worst }
+import ./problem { Change, Finding, Problem }
+import ./score { Group }
+
+pub data Verdict {
+  passage: Passage,
+  grade: Grade,
+  // An index into the player's instruments. For an unplayable passage, it's the one that comes
+  // closest.
+  instrument: Size,
+  // For a playable passage on strings, a stop for each sound of each group.
+  stops: List<List<Stop>>,
+  findings: List<Finding>,
+  // The change to this instrument fits in no rest, and takes time from unplayable music before it.
+  borrows_time: Bool,
+}
+
+pub fn grade_part(player: Player, groups: [Group]) -> List<Verdict> {
+  studies = passages_of(groups, player.breathing).map(passage => Study(player, passage))
+  choices = choose_instruments(studies.map(study => study.stage()), player.changing)
+  part = PlannedPart { player, studies, choices }
+
+  var played = List<Size>(), verdicts = List<Verdict>()
+  for index, choice in choices {
+    if choice is not none { played.push(index) }
+  }
+
+  for index in 0..studies.size {
+    before = played[..played.partition_point(other => other < index)].last()
+    after = played.get(played.partition_point(other => other <= index))
+    verdicts.push(match choices[index] {
+      some(instrument) => part.played_verdict(index, instrument, before)
+      none => part.unplayable_verdict(index, before, after)
+    })
+  }
+
+  verdicts
+}
+
+// What's known of a passage by itself. There's an attempt for each of the player's instruments.
+type Study { passage: Passage, attempts: List<Attempt>, breath: Finding? }
+
+fn Study.new(player: Player, passage: Passage) -> Study {
+  Study {
+    passage,
+    attempts: player.instruments.map(instrument => Attempt(instrument, passage)),
+    breath: if player.breathing is some(limits) { passage.breath_finding(limits) } else { none },
+  }
+}
+
+fn Study.is_breathless(self) -> Bool { @breath?.grade == :unplayable }
+
+fn Study.stage(self) -> Stage {
+  strains: Strains =
+    @attempts.map(attempt => if @is_breathless() { none } else { attempt.strain() })
+  Stage { start: @passage.start(), end: @passage.end(), strains }
+}
+
+// Of instruments that come equally close, this prefers the one that the player is holding.
+fn Study.closest_instrument(self, held: Size?) -> Size {
+  troubles = @attempts.map(attempt => attempt.trouble())
+  if held is some(instrument) and troubles[instrument] == troubles.min() { return instrument }
+  troubles.find_min_by(trouble => trouble) else panic("a player has an instrument")
+}
+
+fn Study.findings_on(self, instrument: Size) -> List<Finding> {
+  var findings = @attempts[instrument].findings(@passage)
+  if @breath is some(finding) { findings.push(finding) }
+  findings
+}
+
+// In the methods, `before` and `after` are the nearest passages that are played.
+type PlannedPart { player: read Player, studies: [Study], choices: [Size?] }
+
+fn PlannedPart.played_verdict(self, index: Size, instrument: Size, before: Size?) -> Verdict {
+  study = @studies[index]
+  var findings = study.findings_on(instrument), borrows_time = false
+  if before is some(earlier) and @choices[earlier] != instrument {
+    if @change_finding(index, instrument, earlier) is some(finding) { findings.insert(0, finding) }
+    borrows_time = true
+    for gap in earlier..index {
+      if @player.changing.grade(@time_between(gap, gap + 1)) != :unplayable { borrows_time = false }
+    }
+  }
+
+  Verdict {
+    passage: study.passage,
+    grade: worst(findings.map(finding => finding.grade)),
+    instrument,
+    stops: study.attempts[instrument].fingerings.map(fingering => fingering.stops),
+    findings,
+    borrows_time,
+  }
+}
+
+fn PlannedPart.unplayable_verdict(self, index: Size, before: Size?, after: Size?) -> Verdict {
+  study = @studies[index]
+  held = if (before else after) is some(neighbor) { @choices[neighbor] } else { none }
+  instrument = study.closest_instrument(held)
+  var findings = study.findings_on(instrument)
+  if study.attempts[instrument].grade() == :unplayable {
+    findings.append(@changes_without_rest(study, instrument))
+  } else if not study.is_breathless() {
+    for neighbor in [before, after] {
+      finding = @change_finding(index, instrument, neighbor else continue) else continue
+      if finding.grade == :unplayable { findings.push(finding) }
+    }
+  }
+
+  Verdict {
+    passage: study.passage,
+    grade: :unplayable,
+    instrument,
+    stops: [],
+    findings,
+    borrows_time: false,
+  }
+}
+
+fn PlannedPart.time_between(self, earlier: Size, later: Size) -> Fraction {
+  @studies[later].passage.start().minus(@studies[earlier].passage.end())
+}
+
+// Says what's wrong, if anything, with changing between this instrument and a neighbor's.
+fn PlannedPart.change_finding(self, index: Size, instrument: Size, neighbor: Size) -> Finding? {
+  other = @choices[neighbor] else panic("a neighbor is played")
+  seconds = @time_between(min(index, neighbor), max(index, neighbor))
+  grade = @player.changing.grade(seconds)
+  if other == instrument or grade == :comfortable { return none }
+
+  // The notes that call for the change are blamed. Failing that, the note beside it is.
+  study = @studies[index]
+  unchanged = study.attempts[other]
+  var sounds =
+    unchanged.sounds_better_in(study.attempts[instrument], unchanged.grade(), study.passage)
+  if sounds.is_empty() {
+    all = study.passage.sounds()
+    sounds.push(if neighbor < index { all[0] } else { all[all.size - 1] })
+  }
+
+  (from, to) = if neighbor < index { (other, instrument) } else { (instrument, other) }
+  change = Change {
+    from: @player.instruments[from].name,
+    to: @player.instruments[to].name,
+    seconds,
+    limit: if grade == :unplayable { @player.changing.least } else { @player.changing.comfortable },
+  }
+
+  Finding { grade, problem: :quick_change(change), sounds }
+}
+
+fn PlannedPart.changes_without_rest(self, study: Study, instrument: Size) -> List<Finding> {
+  var findings = List<Finding>()
+  for other, attempt in study.attempts {
+    sounds = study.attempts[instrument].sounds_better_in(attempt, :unplayable, study.passage)
+    if sounds.is_empty() { continue }
+    problem: Problem = :change_without_rest(@player.instruments[other].name)
+    findings.push(Finding { grade: :unplayable, problem, sounds })
+  }
+
+  findings
+}

@@ -1,0 +1,71 @@
+import ./samples { dizi_player, music, pipa_player }
+
+fn on_dizi(text: Str) -> List<Verdict> { grade_part(dizi_player(), music(text)) }
+
+fn outline(text: Str) -> Text {
+  names = dizi_player().instruments.map(instrument => instrument.name)
+  on_dizi(text).map(verdict => "{verdict.grade.name} on {names[verdict.instrument]}").join(", ")
+}
+
+fn blame(verdict: Verdict) -> List<(Problem, Text)> {
+  verdict.findings.map(finding => (finding.problem, "{finding.sounds.map(sound => sound.pitch)}"))
+}
+
+fn change(from: Str, to: Str, seconds: Size, limit: Size) -> Problem {
+  :quick_change(Change { from, to, seconds: Fraction(seconds), limit: Fraction(limit) })
+}
+
+expect on_dizi("r:8").is_empty()
+
+test "each passage gets the flute that suits it" {
+  expect outline("D5 F#5 r:4 C5:1 F5") == "comfortable on D dizi, comfortable on C dizi"
+  expect outline("D5 F#5 r C5") == "comfortable on D dizi, demanding on D dizi"
+}
+
+test "a hurried change is demanding, and the notes that call for it are named" {
+  verdicts = on_dizi("F#5 r:2 D5:1 F5")
+  expect verdicts.map(verdict => verdict.grade) == [:comfortable, :demanding]
+  expect blame(verdicts[1]) == [(change("D dizi", "C dizi", 2, 4), "[F5]")]
+}
+
+test "a change with too little time makes the passage after it unplayable" {
+  verdicts = on_dizi("F#5 r D5 F5")
+  expect verdicts.map(verdict => verdict.grade) == [:comfortable, :unplayable]
+  expect blame(verdicts[1]) == [(change("D dizi", "C dizi", 1, 2), "[F5]")]
+}
+
+test "a passage that stands between two others has both changes named" {
+  verdicts = on_dizi("F#5 r F5 r F#5")
+  expect verdicts.map(verdict => verdict.grade) == [:comfortable, :unplayable, :comfortable]
+  expect blame(verdicts[1])
+    == [(change("D dizi", "C dizi", 1, 2), "[F5]"), (change("C dizi", "D dizi", 1, 2), "[F5]")]
+}
+
+test "a passage that needs two flutes says so" {
+  [verdict] = on_dizi("F#5 r:1/4 F5:1 F#5") else panic("the rest is too short for a breath")
+  expect verdict.grade == :unplayable
+  expect blame(verdict) == [(:missing_note, "[F5]"), (:change_without_rest("C dizi"), "[F5]")]
+}
+
+test "a change that's made during unplayable music is marked" {
+  expect on_dizi("F#5 r C3:4 r:1 F5").map(verdict => verdict.borrows_time) == [false, false, true]
+  expect on_dizi("F#5 r C3:4 r:2 F5").all(verdict => not verdict.borrows_time)
+}
+
+test "a breathless passage is unplayable on any flute" {
+  expect outline("D5:6~ D5 ' D5:7~ D5") == "demanding on D dizi, unplayable on D dizi"
+}
+
+test "a breathless passage isn't blamed for a change that it doesn't need" {
+  verdicts = on_dizi("F5 r D5:13 r:1 F5")
+  expect verdicts[1].instrument == 1
+  expect blame(verdicts[1]) == [(:long_breath(Fraction(13), Fraction(12)), "[D5]")]
+}
+
+test "a playable passage on strings comes with its fingering" {
+  verdicts = grade_part(pipa_player(), music("[A2 E3] B3 r [A2 B2]"))
+  expect verdicts.map(verdict => verdict.grade) == [:comfortable, :unplayable]
+  expect verdicts[0].stops
+    == [[Stop { string: 0, fret: 0 }, Stop { string: 2, fret: 0 }], [Stop { string: 3, fret: 2 }]]
+  expect blame(verdicts[1]) == [(:shared_string, "[A2, B2]")]
+}
