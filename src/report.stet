@@ -1,0 +1,91 @@
+// Writes verdicts out for the composer.
+import ./grading { Verdict }
+import ./player { Grade, Instrument, Player }
+import ./problem { Finding }
+import ./score { Sound }
+
+pub data Style { shows_comfortable: Bool = true, shows_fingerings: Bool = false }
+
+pub fn report(player: Player, verdicts: [Verdict], style: Style = Style {}) -> List<Text> {
+  counts = Grade.all.map(grade => "{verdicts.count(v => v.grade == grade)} {grade.name}")
+  var lines: List<Text> = ["{player.name}: {counts.join(", ")}"]
+  for verdict in verdicts {
+    is_routine = verdict.grade == :comfortable and not verdict.borrows_time
+    if is_routine and not style.shows_comfortable { continue }
+
+    instrument = player.instruments[verdict.instrument]
+    lines.push("  {heading(verdict, instrument)}")
+    for line in details(verdict, instrument, style) { lines.push("    {line}") }
+  }
+
+  lines
+}
+
+fn heading(verdict: Verdict, instrument: Instrument) -> Text {
+  groups = verdict.passage.groups
+  last_chords = groups[groups.size - 1].chords
+  (from, to) = (groups[0].chords[0].place, last_chords[last_chords.size - 1].place)
+  extent = if from == to { "{from}" } else { "{from} to {to}" }
+  "{extent}: {verdict.grade.name.upper_ascii()} ({instrument.name})"
+}
+
+fn details(verdict: Verdict, instrument: Instrument, style: Style) -> List<Text> {
+  var lines = List<Text>()
+  if verdict.borrows_time {
+    lines.push(
+      "note: the change to the {instrument.name} takes time from the unplayable music before"
+    )
+  }
+
+  for finding in verdict.findings {
+    lines.push("{finding.grade.name}: {names(finding.sounds)}: {explanation(finding)}")
+  }
+
+  if style.shows_fingerings { lines.append(fingerings(verdict, instrument)) }
+  lines
+}
+
+// Notes that start together share their place, as in "A2 B2 at bar 1 beat 1".
+fn names(sounds: [Sound]) -> Text {
+  sounds
+    .chunks_by(sound => sound.start)
+    .map(together => {
+      "{together.map(sound => "{sound.pitch}").join(" ")} at {together[0].place}"
+    })
+    .join(", ")
+}
+
+fn explanation(finding: Finding) -> Text {
+  limit_is = if finding.grade == :unplayable { "the limit is" } else { "the comfortable limit is" }
+  match finding.problem {
+    :outside_range(limit) => "out of range; {limit_is} {limit}"
+    :missing_note => "the instrument doesn't have this note"
+    :half_hole => "outside the instrument's key, so it needs a half hole"
+    :no_string => "no string reaches this note"
+    :too_many_notes(limit) => "{finding.sounds.size} notes at once; {limit_is} {limit}"
+    :shared_string => "these notes would have to share a string"
+    :wide_stretch(needed, limit) => "a stretch of {needed}; {limit_is} {limit}"
+    :strings_apart => "the hand can't reach these notes on strings that the bow can sound together"
+    :blocked_by_tie => "out of reach while the tied notes stay on their strings"
+    :long_breath(seconds, limit) =>
+      "short of breath in a phrase of {seconds} s; {limit_is} {limit} s"
+    :quick_change(change) => {
+      "{change.seconds} s to change from {change.from} to {change.to}; {limit_is} {change.limit} s"
+    }
+    :change_without_rest(to) => "playable on the {to}, but this passage has no rest to change in"
+  }
+}
+
+fn fingerings(verdict: Verdict, instrument: Instrument) -> List<Text> {
+  :strings(strings) = instrument.body else return []
+  var lines = List<Text>()
+  for index, stops in verdict.stops {
+    for at, stop in stops {
+      where_on = if stop.fret == 0 { "open" } else { "fret {stop.fret}" }
+      sound = verdict.passage.groups[index].sounds[at]
+      lines.push("{sound}: string {stop.string + 1} ({strings.tuning[stop.string]}), {where_on}")
+    }
+  }
+
+  lines
+}

@@ -1,0 +1,61 @@
+import ./grading { grade_part }
+import ./samples { dizi_player, music, pipa_player, player_with }
+
+fn report_on(player: Player, text: Str, style: Style = Style {}) -> List<Text> {
+  report(player, grade_part(player, music(text)), style)
+}
+
+// The lines about the findings alone.
+fn reasons(player: Player, text: Str) -> List<Text> {
+  report_on(player, text).filter_map(line => line.strip_prefix("    ").map(rest => "{rest}"))
+}
+
+test "each passage has a heading, and comfortable ones can be left out" {
+  text = "D5:1/2 E5 F#5:2 r:1 | C#7"
+  expect report_on(dizi_player(), text, Style { shows_comfortable: false })
+    == report_on(dizi_player(), text).filter(line => not line.contains("COMFORTABLE"))
+  expect report_on(dizi_player(), text)[..3] == [
+    "Sample: 1 comfortable, 0 demanding, 1 unplayable",
+    "  bar 1 beat 1 to bar 1 beat 2: COMFORTABLE (D dizi)",
+    "  bar 2 beat 1: UNPLAYABLE (D dizi)",
+  ]
+}
+
+test "a flute's problems" {
+  expect reasons(dizi_player(), "F#5 C5 G6 D5:11/2") == [
+    "demanding: C5 at bar 1 beat 2: outside the instrument's key, so it needs a half hole",
+    "demanding: G6 at bar 1 beat 3: out of range; the comfortable limit is A4..E6",
+    "demanding: D5 at bar 1 beat 4: short of breath in a phrase of 8 1/2 s; the comfortable limit is 8 s",
+  ]
+  expect reasons(dizi_player(), "F#5 F5") == [
+    "unplayable: F5 at bar 1 beat 2: the instrument doesn't have this note",
+    "unplayable: F5 at bar 1 beat 2: playable on the C dizi, but this passage has no rest to change in",
+  ]
+  expect reasons(dizi_player(), "F#5 r F5:2 r:1 F5") == [
+    "unplayable: F5 at bar 1 beat 3: 1 s to change from D dizi to C dizi; the limit is 2 s",
+    "note: the change to the C dizi takes time from the unplayable music before",
+  ]
+}
+
+test "a string instrument's problems" {
+  expect reasons(pipa_player(), "C2 [A2 B2] [Bb2 F#4] [A2 D3 E3 A3 A3] | [Bb2 B3~] [B3 F4]") == [
+    "unplayable: C2 at bar 1 beat 1: no string reaches this note",
+    "unplayable: A2 B2 at bar 1 beat 2: these notes would have to share a string",
+    "unplayable: Bb2 F#4 at bar 1 beat 3: a stretch of 8; the limit is 4",
+    "unplayable: A2 D3 E3 A3 A3 at bar 1 beat 4: 5 notes at once; the limit is 4",
+    "unplayable: B3 at bar 2 beat 1, F4 at bar 2 beat 2: out of reach while the tied notes stay on their strings",
+  ]
+  expect reasons(player_with("bowed gehu\ntuning C2 G2 D3 A3\nfrets 24\nspan 4"), "[C2 A4~] A4")
+    == [
+      "unplayable: C2 A4 at bar 1 beat 1: the hand can't reach these notes on strings that the bow can sound together",
+    ]
+}
+
+test "fingerings are shown for playable passages on strings" {
+  style = Style { shows_fingerings: true }
+  expect report_on(pipa_player(), "[A2 B3~] B3", style)[2..] == [
+    "    A2 at bar 1 beat 1: string 1 (A2), open",
+    "    B3 at bar 1 beat 1: string 4 (A3), fret 2",
+  ]
+  expect report_on(dizi_player(), "D5", style) == report_on(dizi_player(), "D5")
+}
