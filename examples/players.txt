@@ -1,0 +1,27 @@
+// What each player says they can do. Times are in seconds.
+
+player Lin
+  breath 12 comfortable 8
+  inhale 1/2
+  change 2 comfortable 4
+  wind D dizi
+    key D
+    range A4..B6 comfortable A4..E6
+    missing F Bb
+  wind C dizi
+    key C
+    range G4..A6 comfortable G4..D6
+    missing F# G#
+
+player Wang
+  plucked pipa
+    tuning A2 D3 E3 A3
+    frets 30
+    span 4 comfortable 3
+
+player Zhao
+  bowed erhu
+    tuning D4 A4
+    frets 29
+    range D4..D7 comfortable D4..A6
+    chord 1
