@@ -1,5 +1,6 @@
 // Grades a part for its player. This is the library's main entry.
 import ./attempt { Attempt }
+import ./audit { passes_audit }
 import ./fraction { Fraction }
 import ./grips { Stop }
 import ./passage { Passage, passages_of }
@@ -21,7 +22,16 @@ pub data Verdict {
   borrows_time: Bool,
 }
 
+// Returns a verdict for each passage, in order. The groups come from `score.groups_of`.
 pub fn grade_part(player: Player, groups: [Group]) -> List<Verdict> {
+  claim passes_audit(player, groups, result)
+
+  verdicts = find_verdicts(player, groups)
+  if not passes_audit(player, groups, verdicts) { panic("a verdict breaks the player's limits") }
+  verdicts
+}
+
+fn find_verdicts(player: Player, groups: [Group]) -> List<Verdict> {
   studies = passages_of(groups, player.breathing).map(passage => Study(player, passage))
   choices = choose_instruments(studies.map(study => study.stage()), player.changing)
   part = PlannedPart { player, studies, choices }

@@ -1,0 +1,133 @@
+// Checks finished verdicts against the player's limits.
+//
+// It's a second reading of the rules, so it takes the limits as plain numbers and calls nothing of
+// the search's. Keep it that way, or one slip could fool both.
+import ./fraction { Fraction }
+import ./grading { Verdict }
+import ./grips { Stop }
+import ./pitch { Pitch }
+import ./player { Breathing, Instrument, Player, Strings, Wind }
+import ./score { Chord, Group }
+
+// Says that the verdicts cover the whole part, that each unplayable one names notes, and that the
+// rest can be played in one performance. A comfortable one is held to the comfortable limits.
+pub fn passes_audit(player: Player, groups: [Group], verdicts: [Verdict]) -> Bool {
+  if verdicts.flat_map(verdict => verdict.passage.groups) != groups { return false }
+
+  var last_played: Size? = none
+  for index, verdict in verdicts {
+    if verdict.grade == :unplayable {
+      if not verdict.findings.any(finding => finding.grade == :unplayable) { return false }
+      continue
+    }
+
+    if not is_playable(player, verdict) { return false }
+    if last_played is some(earlier) and not can_follow(player, verdicts[earlier], verdict) {
+      return false
+    }
+
+    last_played = index
+  }
+
+  true
+}
+
+fn is_playable(player: Player, verdict: Verdict) -> Bool {
+  in_comfort = verdict.grade == :comfortable
+  if player.breathing is some(breathing) {
+    limit = if in_comfort { breathing.comfortable } else { breathing.most }
+    if verdict.passage.start().plus(limit).is_less_than(verdict.passage.end()) { return false }
+  }
+
+  instrument = player.instruments.get(verdict.instrument) else return false
+  for index, group in verdict.passage.groups {
+    stops = verdict.stops.get(index) else return false
+    if not is_group_playable(instrument, group, stops, in_comfort) { return false }
+  }
+
+  true
+}
+
+fn can_follow(player: Player, earlier: Verdict, later: Verdict) -> Bool {
+  (end, start) = (earlier.passage.end(), later.passage.start())
+  if player.breathing is some(breathing) and not can_breathe(breathing, earlier, start) {
+    return false
+  }
+
+  changing = player.changing
+  needed = if later.grade == :comfortable { changing.comfortable } else { changing.least }
+  earlier.instrument == later.instrument or end.plus(needed).is_at_most(start)
+}
+
+fn can_breathe(breathing: Breathing, earlier: Verdict, next_start: Fraction) -> Bool {
+  last = earlier.passage.groups[earlier.passage.groups.size - 1]
+  last.sounds.all(sound => {
+    middle = sound.start.plus(last.end).over(Fraction(2))
+    release = if last.has_breath_mark { middle } else { last.end }
+    release.plus(breathing.inhale).is_at_most(next_start)
+  })
+}
+
+fn is_group_playable(
+  instrument: Instrument,
+  group: Group,
+  stops: [Stop],
+  in_comfort: Bool,
+) -> Bool {
+  if group.chords.any(chord => chord.sounds.size > instrument.most_notes) { return false }
+  if instrument.range is some(compass) {
+    range = if in_comfort { compass.comfortable } else { compass.most }
+    (low, high) = (range.low.height(), range.high.height())
+    if not group.sounds.all(sound => low <= sound.pitch.height() <= high) { return false }
+  }
+
+  match instrument.body {
+    :wind(wind) => group.sounds.all(sound => has_note(wind, sound.pitch, in_comfort))
+    :strings(strings) => are_strings_right(strings, group, stops)
+      and group.chords.all(chord => is_in_reach(strings, chord, stops, in_comfort))
+  }
+}
+
+const major_scale = [0, 2, 4, 5, 7, 9, 11]
+
+fn has_note(wind: Wind, pitch: Pitch, in_comfort: Bool) -> Bool {
+  if wind.missing.any(class => class.above(pitch.class) == 0) { return false }
+  key = wind.key else return true
+  not in_comfort
+    or major_scale.has(pitch.class.above(key))
+    or wind.easy.any(class => class.above(pitch.class) == 0)
+}
+
+// Each stop gives its sound's pitch, on a string that's silent when the sound starts.
+fn are_strings_right(strings: Strings, group: Group, stops: [Stop]) -> Bool {
+  if stops.size != group.sounds.size { return false }
+
+  var free_from = List.filled(strings.tuning.size, group.start)
+  for index, sound in group.sounds {
+    stop = stops[index]
+    open = strings.tuning.get(stop.string) else return false
+    if stop.fret > strings.frets or open.height() + stop.fret != sound.pitch.height() {
+      return false
+    }
+
+    if sound.start.is_less_than(free_from[stop.string]) { return false }
+    free_from[stop.string] = sound.end
+  }
+
+  true
+}
+
+fn is_in_reach(strings: Strings, chord: Chord, stops: [Stop], in_comfort: Bool) -> Bool {
+  grip = chord.sounds.map(sound => stops[sound])
+  if strings.style == :bowed and not are_within(grip.map(stop => stop.string), grip.size - 1) {
+    return false
+  }
+
+  span = strings.span else return true
+  limit = if in_comfort { span.comfortable } else { span.most }
+  are_within(grip.filter(stop => stop.fret > 0).map(stop => stop.fret), limit)
+}
+
+fn are_within(positions: [Size], distance: Int) -> Bool {
+  positions.all(a => positions.all(b => a - b <= distance))
+}

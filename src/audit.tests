@@ -1,0 +1,74 @@
+// The audit never fails on what the search finds, so these tests forge wrong verdicts.
+import ./passage { Passage }
+import ./player { Grade }
+import ./samples { dizi_player, music, pipa_player, player_with }
+
+// Calls the music one passage, with each stop given as (string, fret).
+fn accepts(player: Player, text: Str, grade: Grade, stops: [(Size, Size)] = []) -> Bool {
+  groups = music(text)
+  var verdict = forged(groups, grade, 0)
+  verdict.stops[0] = stops.map(((string, fret)) => Stop { string, fret })
+  passes_audit(player, groups, [verdict])
+}
+
+fn forged(groups: [Group], grade: Grade, instrument: Size) -> Verdict {
+  Verdict {
+    passage: Passage { groups: copy groups },
+    grade,
+    instrument,
+    stops: groups.map(_ => List<Stop>()),
+    findings: [],
+    borrows_time: false,
+  }
+}
+
+// Calls each of two notes a passage, with the first on the D dizi.
+fn accepts_pair(text: Str, grade: Grade, second_flute: Size) -> Bool {
+  groups = music(text)
+  verdicts = [forged(groups[..1], :comfortable, 0), forged(groups[1..], grade, second_flute)]
+  passes_audit(dizi_player(), groups, verdicts)
+}
+
+test "a flute is held to its range, its notes and the breath" {
+  expect accepts(dizi_player(), "D5:8", :comfortable)
+
+  strained = each("G6", "C5", "D5:12")
+  expect accepts(dizi_player(), strained, :demanding)
+  expect not accepts(dizi_player(), strained, :comfortable)
+  expect not accepts(dizi_player(), each("G4", "C#7", "F5", "[D5 A5]", "D5:6~ D5:6.1"), :demanding)
+}
+
+test "a stop has to give its note" {
+  expect accepts(pipa_player(), "B3", :comfortable, [(3, 2)])
+  expect not accepts(pipa_player(), "B3", :demanding, [each((3, 3), (4, 2), (0, 14))])
+  expect not accepts(pipa_player(), "B3", :demanding)
+}
+
+test "a string can't sound two notes at once, but can take one after another" {
+  expect not accepts(pipa_player(), "[A3 B3]", :demanding, [(3, 0), (3, 2)])
+  expect not accepts(pipa_player(), "A3~ [A3 B3]", :demanding, [(3, 0), (3, 2)])
+  expect accepts(pipa_player(), "[A2~ A3] [A2 B3]", :comfortable, [(0, 0), (3, 0), (3, 2)])
+}
+
+test "a hand is held to its span, and a bow to neighboring strings" {
+  expect accepts(pipa_player(), "[B2 Eb4]", :demanding, [(0, 2), (3, 6)])
+  expect not accepts(pipa_player(), "[B2 Eb4]", :comfortable, [(0, 2), (3, 6)])
+  expect not accepts(pipa_player(), "B2~ [B2 E4]", :demanding, [(0, 2), (3, 7)])
+
+  gehu = player_with("bowed gehu\ntuning C2 G2 D3 A3\nfrets 24\nspan 4")
+  expect accepts(gehu, "[C2 D3]", :comfortable, [(0, 0), (1, 7)])
+  expect not accepts(gehu, "[C2 D3]", :demanding, [(0, 0), (2, 0)])
+}
+
+test "there has to be time to breathe and to change" {
+  expect accepts_pair(each("D5 r:1/2 D5", "D5 ' D5"), :comfortable, 0)
+  expect not accepts_pair(each("D5 r:0.4 D5", "D5:0.9 ' D5"), :demanding, 0)
+  expect accepts_pair("D5 r:4 D5", :comfortable, 1) and accepts_pair("D5 r:2 D5", :demanding, 1)
+  expect not accepts_pair("D5 r:3 D5", :comfortable, 1)
+  expect not accepts_pair("D5 r:1.9 D5", :demanding, 1)
+}
+
+test "no music goes ungraded, and none is refused without a reason" {
+  expect not passes_audit(dizi_player(), music("D5"), [])
+  expect not accepts(dizi_player(), "C2", :unplayable)
+}
