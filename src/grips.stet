@@ -14,7 +14,35 @@ pub data Touch { voice: Voice, stop: Stop }
 // A string for each note of a chord, in the chord's order.
 pub type Grip = List<Touch>
 
+spec fn gives(strings: Strings, stop: Stop, pitch: Pitch) -> Bool {
+  stop.string < strings.tuning.size
+    and stop.fret <= strings.frets
+    and strings.tuning[stop.string].height() + stop.fret == pitch.height()
+}
+
+spec fn plays(strings: Strings, grip: [Touch], voices: [Voice]) -> Bool {
+  grip.size == voices.size and every i, touch in grip {
+    touch.voice == voices[i] and gives(strings, touch.stop, voices[i].pitch)
+  }
+}
+
+spec fn shares_no_string(grip: [Touch]) -> Bool {
+  every i in 0..grip.size {
+    every j in 0..i { grip[i].stop.string != grip[j].stop.string }
+  }
+}
+
+spec fn frets_are_within(grip: [Touch], limit: Int) -> Bool {
+  every high in grip {
+    every low in grip {
+      if low.stop.fret > 0 { high.stop.fret - low.stop.fret <= limit }
+    }
+  }
+}
+
 pub fn stops_for(strings: Strings, pitch: Pitch) -> List<Stop> {
+  claim every stop: Stop { result.has(stop) == gives(strings, stop, pitch) }
+
   var stops = List<Stop>()
   for string, open in strings.tuning {
     fret = pitch.height() - open.height()
@@ -26,18 +54,37 @@ pub fn stops_for(strings: Strings, pitch: Pitch) -> List<Stop> {
 
 // Returns every grip that the player can manage.
 pub fn grips_for(strings: Strings, voices: [Voice]) -> List<Grip> {
+  claim every grip in result { plays(strings, grip, voices) and shares_no_string(grip) }
+  claim if strings.span is some(span) {
+    every grip in result { frets_are_within(grip, span.most) }
+  }
+
   on_separate_strings(strings, voices)
     .filter(grip => grade_of(strings, grip) != :unplayable and suits_bow(strings, grip))
 }
 
 // Returns every way to give each note its own string, whether or not a hand can reach it.
 fn on_separate_strings(strings: Strings, voices: [Voice]) -> List<Grip> {
+  claim every grip in result { plays(strings, grip, voices) and shares_no_string(grip) }
+
   var grips: List<Grip> = [[]]
-  for voice in voices {
+  for at, voice in voices {
+    invariant every grip in grips {
+      plays(strings, grip, voices[..at]) and shares_no_string(grip)
+    }
+
     stops = stops_for(strings, voice.pitch)
     var longer = List<Grip>()
     for grip in grips {
+      invariant every done in longer {
+        plays(strings, done, voices[..at + 1]) and shares_no_string(done)
+      }
+
       for stop in stops {
+        invariant every done in longer {
+          plays(strings, done, voices[..at + 1]) and shares_no_string(done)
+        }
+
         is_free = grip.all(touch => touch.stop.string != stop.string)
         if is_free { longer.push(grip + [Touch { voice, stop }]) }
       }
@@ -55,6 +102,8 @@ pub fn grade_of(strings: Strings, grip: [Touch]) -> Grade {
 
 // An open string takes no finger.
 fn stretch_of(grip: [Touch]) -> Int {
+  claim frets_are_within(grip, result)
+
   width(grip.filter(touch => touch.stop.fret > 0).map(touch => touch.stop.fret))
 }
 
