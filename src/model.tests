@@ -1,0 +1,225 @@
+// Compares the grades with slow models that try every fingering and every choice of flute.
+//
+// The models work on plain numbers, and call nothing of the library's.
+import random
+import ./grading { grade_part }
+import ./player { Grade }
+import ./samples { dizi_player, music, player_with }
+
+const note_names: List<Text> = ["C", "C#", "D", "Eb", "E", "F", "F#", "G", "G#", "A", "Bb", "B"]
+
+fn name_of(height: Int) -> Text { "{note_names[height % 12]}{height / 12 - 1}" }
+
+data Lute { style: Text, tuning: List<Int>, frets: Int, span: Int, easy_span: Int, chord: Int }
+
+// A note that sounds from beat `from` until just before beat `to`.
+data Held { height: Int, from: Int, to: Int }
+
+const beats = 4
+
+fn draw_lute(edit rng: random.Rng) -> Lute {
+  easy_span = rng.below(3)
+  Lute {
+    style: if rng.below(2) == 0 { "plucked" } else { "bowed" },
+    tuning: [48, 48 + rng.below(5), 51 + rng.below(4)],
+    frets: 5 + rng.below(5),
+    span: easy_span + rng.below(3),
+    easy_span,
+    chord: 2 + rng.below(3),
+  }
+}
+
+fn draw_notes(edit rng: random.Rng) -> List<Held> {
+  var notes = List<Held>()
+  for _ in 0..2 + rng.below(4) {
+    from = rng.below(beats)
+    notes.push(Held { height: 48 + rng.below(12), from, to: min(from + 1 + rng.below(2), beats) })
+  }
+
+  notes.sorted_by(note => note.from)
+}
+
+fn lute_text(lute: Lute) -> Text {
+  """
+    {lute.style} lute
+    tuning {lute.tuning.map(height => name_of(height)).join(" ")}
+    frets {lute.frets}
+    span {lute.span} comfortable {lute.easy_span}
+    chord {lute.chord}
+    """
+}
+
+fn notes_text(notes: [Held]) -> Text {
+  var text = ""
+  for beat in 0..beats {
+    names = notes
+      .filter(note => note.from <= beat < note.to)
+      .map(note => name_of(note.height) + if note.to > beat + 1 { "~" } else { "" })
+    text.add(if names.is_empty() { "r " } else { "[{names.join(" ")}] " })
+  }
+
+  text
+}
+
+// Returns every list of `length` numbers that are below `choices`.
+fn all_lists(length: Int, choices: Int) -> List<List<Int>> {
+  var lists: List<List<Int>> = [[]]
+  for _ in 0..length {
+    lists = lists.flat_map(list => List.filled_by(choices, choice => list + [Int(choice)]))
+  }
+
+  lists
+}
+
+fn fingering_works(lute: Lute, notes: [Held], strings: [Int], span: Int) -> Bool {
+  frets = List.filled_by(notes.size, i => notes[i].height - lute.tuning[strings[i]])
+  if frets.any(fret => fret < 0 or fret > lute.frets) { return false }
+
+  for beat in 0..beats {
+    sounding = List.filled_by(notes.size, i => i).filter(i => notes[i].from <= beat < notes[i].to)
+    if sounding.size > lute.chord { return false }
+    for a in sounding {
+      for b in sounding {
+        if a != b and strings[a] == strings[b] { return false }
+        if frets[a] > 0 and frets[b] > 0 and frets[a] - frets[b] > span { return false }
+        skips_one =
+          strings[a] + 1 < strings[b] and not sounding.any(c => strings[c] == strings[a] + 1)
+        if lute.style == "bowed" and skips_one { return false }
+      }
+    }
+  }
+
+  true
+}
+
+fn model_grade(lute: Lute, notes: [Held]) -> Grade {
+  fingerings = all_lists(notes.size, lute.tuning.size)
+  if fingerings.any(strings => fingering_works(lute, notes, strings, lute.easy_span)) {
+    return :comfortable
+  }
+
+  is_playable = fingerings.any(strings => fingering_works(lute, notes, strings, lute.span))
+  if is_playable { :demanding } else { :unplayable }
+}
+
+test "string music gets the grade of the best of all fingerings" {
+  var rng = random.new(1), seen = Map<Grade, Int>()
+  for _ in 0..3000 {
+    lute = draw_lute(edit rng)
+    notes = draw_notes(edit rng)
+    (limits, text) = (lute_text(lute), notes_text(notes))
+    grades = grade_part(player_with(limits), music(text)).map(verdict => verdict.grade)
+    expected = model_grade(lute, notes)
+    expect (limits, text, grades.max_by(grade => Int(grade)) else :comfortable)
+      == (limits, text, expected)
+    seen.increment(expected)
+  }
+
+  expect Grade.all.all(grade => (seen.get(grade) else 0) >= 100)
+}
+
+// The sample dizi player's notes. A flute's column is 0 if the note is comfortable on it, 1 if it's
+// demanding and 2 if it's unplayable.
+table Tone | text: Str | on_d: Int | on_c: Int {
+  either   | "D5"      | 0         | 0
+  only_d   | "F#5"     | 0         | 2
+  only_c   | "F5"      | 2         | 0
+  rather_d | "E6"      | 0         | 1
+  rather_c | "C5"      | 1         | 0
+  neither  | "C4"      | 2         | 2
+}
+
+// Times are in quarters of a second.
+data Blown { tone: Tone, length: Int, has_mark: Bool, rest: Int }
+data Breath { tones: List<Tone>, from: Int, to: Int }
+
+fn draw_melody(edit rng: random.Rng) -> List<Blown> {
+  var melody = List<Blown>()
+  for _ in 0..1 + rng.below(6) {
+    melody.push(Blown {
+      tone: Tone.all[rng.below(Tone.all.size)],
+      length: [1, 2, 3, 4, 16, 32, 33][rng.below(7)],
+      has_mark: rng.below(4) == 0,
+      rest: [0, 0, 1, 2, 7, 8, 15, 16][rng.below(8)],
+    })
+  }
+
+  melody
+}
+
+fn melody_text(melody: [Blown]) -> Text {
+  var text = ""
+  for note in melody {
+    text.add("{note.tone.text}:{note.length}/4 ")
+    if note.has_mark { text.add("' ") }
+    if note.rest > 0 { text.add("r:{note.rest}/4 ") }
+  }
+
+  text
+}
+
+fn model_breaths(melody: [Blown]) -> List<Breath> {
+  var breaths = List<Breath>(), now = 0, has_breathed = true
+  for note in melody {
+    if has_breathed { breaths.push(Breath { tones: [], from: now, to: now }) }
+    edit breath = breaths[breaths.size - 1]
+    breath.tones.push(note.tone)
+    breath.to = now + note.length
+    now += note.length + note.rest
+    has_breathed = 2 * note.rest + (if note.has_mark { note.length } else { 0 }) >= 4
+  }
+
+  breaths
+}
+
+// Flute 0 is in D, flute 1 is in C, and 2 leaves the breath out. Returns each breath's grade, or
+// none if the player can't follow these choices.
+fn model_performance(breaths: [Breath], flutes: [Int]) -> List<Grade>? {
+  var grades = List<Grade>(), held = -1, free_from = 0
+  for at, breath in breaths {
+    if flutes[at] == 2 {
+      grades.push(:unplayable)
+      continue
+    }
+
+    var levels = breath.tones.map(tone => if flutes[at] == 0 { tone.on_d } else { tone.on_c })
+    (length, rest) = (breath.to - breath.from, breath.from - free_from)
+    levels.push(if length > 48 { 2 } else if length > 32 { 1 } else { 0 })
+    if held >= 0 and held != flutes[at] {
+      levels.push(if rest < 8 { 2 } else if rest < 16 { 1 } else { 0 })
+    }
+
+    if levels.has(2) { return none }
+    grades.push(if levels.has(1) { :demanding } else { :comfortable })
+    held = flutes[at]
+    free_from = breath.to
+  }
+
+  grades
+}
+
+test "a flute part gets the grades of a real performance, and none leaves out less" {
+  var rng = random.new(2)
+  player = dizi_player()
+  for _ in 0..2000 {
+    melody = draw_melody(edit rng)
+    (text, breaths) = (melody_text(melody), model_breaths(melody))
+    verdicts = grade_part(player, music(text))
+    grades = verdicts.map(verdict => verdict.grade)
+    flutes = verdicts.map(verdict => if verdict.grade == :unplayable {
+      2
+    } else {
+      Int(verdict.instrument)
+    })
+
+    expect (text, verdicts.size) == (text, breaths.size)
+    expect (text, model_performance(breaths, flutes) else []) == (text, grades)
+
+    performances = all_lists(breaths.size, 3).filter_map(other => model_performance(breaths, other))
+    fewest = try performances.map(other => other.count(grade => grade == :unplayable)).min()
+    expect (text, grades.count(grade => grade == :unplayable)) == (text, fewest)
+    if performances.any(other => other.all(grade => grade == :comfortable)) {
+      expect (text, grades.all(grade => grade == :comfortable)) == (text, true)
+    }
+  }
+}
