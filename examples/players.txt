@@ -25,3 +25,9 @@ player Zhao
     frets 29
     range D4..D7 comfortable D4..A6
     chord 1
+
+player Chen
+  zither guzheng
+    tuning D2 E2 F#2 A2 B2 D3 E3 F#3 A3 B3 D4 E4 F#4 A4 B4 D5 E5 F#5 A5 B5 D6
+    press 3
+    span 7 comfortable 5

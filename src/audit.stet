@@ -125,7 +125,16 @@ fn is_in_reach(strings: Strings, chord: Chord, stops: [Stop], in_comfort: Bool) 
 
   span = strings.span else return true
   limit = if in_comfort { span.comfortable } else { span.most }
-  are_within(grip.filter(stop => stop.fret > 0).map(stop => stop.fret), limit)
+  stopped = grip.filter(stop => stop.fret > 0)
+  if strings.style != :zither { return are_within(stopped.map(stop => stop.fret), limit) }
+
+  // One hand plucks all that it can from the lowest string up. The other takes the rest, or
+  // presses.
+  struck = grip[chord.held_count..].map(stop => stop.string)
+  lowest = struck.min() else 0
+  rest = struck.filter(string => string - lowest > limit)
+  if stopped.is_empty() { return are_within(rest, limit) }
+  rest.is_empty() and are_within(stopped.map(stop => stop.string), limit)
 }
 
 fn are_within(positions: [Size], distance: Int) -> Bool {

@@ -1,7 +1,7 @@
 // The audit never fails on what the search finds, so these tests forge wrong verdicts.
 import ./passage { Passage }
 import ./player { Grade }
-import ./samples { dizi_player, music, pipa_player, player_with }
+import ./samples { dizi_player, guzheng_player, music, pipa_player, player_with }
 
 // Calls the music one passage, with each stop given as (string, fret).
 fn accepts(player: Player, text: Str, grade: Grade, stops: [(Size, Size)] = []) -> Bool {
@@ -58,6 +58,15 @@ test "a hand is held to its span, and a bow to neighboring strings" {
   gehu = player_with("bowed gehu\ntuning C2 G2 D3 A3\nfrets 24\nspan 4")
   expect accepts(gehu, "[C2 D3]", :comfortable, [(0, 0), (1, 7)])
   expect not accepts(gehu, "[C2 D3]", :demanding, [(0, 0), (2, 0)])
+}
+
+test "a zither player has two hands" {
+  player = guzheng_player()
+  expect accepts(player, "[D3 D4 D6]", :comfortable, [(0, 0), (5, 0), (15, 0)])
+  expect not accepts(player, "[D3 E4 D6]", :demanding, [(0, 0), (6, 0), (15, 0)])
+  expect accepts(player, "D3~ [D3 G4]", :comfortable, [(0, 0), (7, 1)])
+  expect not accepts(player, "[D3 G4]", :demanding, [(0, 0), (7, 1)])
+  expect not accepts(player, "G3~ [G3 G5]", :demanding, [(2, 1), (12, 1)])
 }
 
 test "there has to be time to breathe and to change" {

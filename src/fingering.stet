@@ -95,7 +95,11 @@ Effort is Ordered
 
 // Adds the next chord, or returns what's wrong with it.
 fn Search.add(edit self, strings: Strings, group: Group, chord: Chord) -> Fault? {
-  voices = chord.sounds.map(sound => Voice { sound, pitch: group.sounds[sound].pitch })
+  var voices = List<Voice>()
+  for at, sound in chord.sounds {
+    voices.push(Voice { sound, pitch: group.sounds[sound].pitch, is_held: at < chord.held_count })
+  }
+
   grips = grips_for(strings, voices)
   if grips.is_empty() {
     @layers.clear()

@@ -1,5 +1,5 @@
 import ./pitch { Range }
-import ./samples { d_dizi, music, pipa }
+import ./samples { d_dizi, guzheng_player, music, pipa }
 
 fn faults(instrument: Instrument, text: Str) -> List<Fault> {
   finger(instrument, music(text)[0]).faults
@@ -60,4 +60,19 @@ test "faults after the first are named too" {
     unplayable(:shared_string, [2, 3]),
     unplayable(:too_many_notes(4), [0, 4, 5, 6, 7]),
   ]
+}
+
+fn guzheng() -> Instrument { guzheng_player().instruments[0] }
+
+test "a zither is plucked by two hands, unless one is pressing" {
+  expect faults(guzheng(), each("[D3 D4 D5 D6]", "[D3 C4]")).is_empty()
+  expect faults(guzheng(), "[D3 E4 D6]") == [unplayable(:wide_stretch(6, 5), [0, 1, 2])]
+  expect faults(guzheng(), "[D3 G4]") == [unplayable(:wide_stretch(7, 5), [0, 1])]
+}
+
+test "a zither's open string rings by itself, but a pressed one keeps a hand" {
+  expect faults(guzheng(), "D3~ [D3 G5]").is_empty()
+  expect faults(guzheng(), "G3~ [G3 G5]") == [unplayable(:wide_stretch(10, 5), [0, 1])]
+  expect faults(guzheng(), "F#3~ [F#3 G3]").is_empty()  // The F# is pressed up from E.
+  expect faults(guzheng(), "A3~ [A3 Bb3]") == [unplayable(:shared_string, [0, 1])]
 }

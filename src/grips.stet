@@ -6,8 +6,8 @@ import ./problem { Problem }
 // `string` is an index into the tuning, and fret 0 is the open string.
 pub data Stop { string: Size, fret: Size }
 
-// A note of a chord. `sound` is its index in its group.
-pub data Voice { sound: Size, pitch: Pitch }
+// A note of a chord. `sound` is its index in its group. A held note was struck in an earlier chord.
+pub data Voice { sound: Size, pitch: Pitch, is_held: Bool = false }
 
 pub data Touch { voice: Voice, stop: Stop }
 
@@ -55,7 +55,7 @@ pub fn stops_for(strings: Strings, pitch: Pitch) -> List<Stop> {
 // Returns every grip that the player can manage.
 pub fn grips_for(strings: Strings, voices: [Voice]) -> List<Grip> {
   claim every grip in result { plays(strings, grip, voices) and shares_no_string(grip) }
-  claim if strings.span is some(span) {
+  claim if strings.style != :zither and strings.span is some(span) {
     every grip in result { frets_are_within(grip, span.most) }
   }
 
@@ -97,14 +97,30 @@ fn on_separate_strings(strings: Strings, voices: [Voice]) -> List<Grip> {
 }
 
 pub fn grade_of(strings: Strings, grip: [Touch]) -> Grade {
-  strings.span?.grade(stretch_of(grip)) else :comfortable
+  strings.span?.grade(stretch_of(strings, grip)) else :comfortable
 }
 
-// An open string takes no finger.
-fn stretch_of(grip: [Touch]) -> Int {
-  claim frets_are_within(grip, result)
+// Returns how far a hand has to stretch, in the units of a Span.
+fn stretch_of(strings: Strings, grip: [Touch]) -> Int {
+  claim if strings.style != :zither { frets_are_within(grip, result) }
 
-  width(grip.filter(touch => touch.stop.fret > 0).map(touch => touch.stop.fret))
+  // An open string takes no finger to hold.
+  stopped = grip.filter(touch => touch.stop.fret > 0)
+  if strings.style != :zither { return width(stopped.map(touch => touch.stop.fret)) }
+
+  struck = grip.filter(touch => not touch.voice.is_held).map(touch => touch.stop.string)
+  if stopped.is_empty() { return width_in_two_hands(struck) }
+  max(width(struck), width(stopped.map(touch => touch.stop.string)))
+}
+
+fn width_in_two_hands(positions: [Size]) -> Int {
+  sorted = positions.sorted()
+  var least = width(sorted)
+  for split in 1..sorted.size {
+    least = min(least, max(width(sorted[..split]), width(sorted[split..])))
+  }
+
+  least
 }
 
 fn width(positions: [Size]) -> Int { (positions.max() else 0) - (positions.min() else 0) }
@@ -132,15 +148,15 @@ pub fn why_no_grip(strings: Strings, voices: [Voice]) -> (Problem, List<Size>) {
 // If a grip is demanding, says why, and which of its notes the hand is stretched between.
 pub fn strain_of(strings: Strings, grip: [Touch]) -> (Problem, List<Size>)? {
   span = try strings.span
-  needed = stretch_of(grip)
+  needed = stretch_of(strings, grip)
   if span.grade(needed) == :comfortable { return none }
-  spread = essential(grip, fewer => stretch_of(fewer) == needed)
+  spread = essential(grip, fewer => stretch_of(strings, fewer) == needed)
   (:wide_stretch(needed, span.comfortable), spread.map(touch => touch.voice.sound))
 }
 
 // Returns none if the notes can't all have their own string.
 fn least_stretch(strings: Strings, voices: [Voice]) -> Int? {
-  on_separate_strings(strings, voices).map(grip => stretch_of(grip)).min()
+  on_separate_strings(strings, voices).map(grip => stretch_of(strings, grip)).min()
 }
 
 fn is_too_wide(strings: Strings, voices: [Voice], limit: Size) -> Bool {

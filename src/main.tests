@@ -46,8 +46,8 @@ test "bad input exits with 2, names its file and prints no report" with scenario
     expect run_command("players players")
       == refused("players: line 3: expected `part NAME` before the music")
 
-    write_file("score", "tempo 60\npart Zhao\nE4\npart Chen\nE4")
-    expect run_command("players score") == refused("score: line 4: there's no player named Chen")
+    write_file("score", "tempo 60\npart Zhao\nE4\npart Gao\nE4")
+    expect run_command("players score") == refused("score: line 4: there's no player named Gao")
     write_file("score", "")
     expect run_command("players score") == refused("score: the score has no parts")
     expect run_command("players").exit_code == 2

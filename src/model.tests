@@ -29,6 +29,10 @@ fn draw_lute(edit rng: random.Rng) -> Lute {
   }
 }
 
+fn draw_zither(edit rng: random.Rng) -> Lute {
+  Lute { ..draw_lute(edit rng), style: "zither", tuning: [48, 50, 52, 55, 57], frets: 2 }
+}
+
 fn draw_notes(edit rng: random.Rng) -> List<Held> {
   var notes = List<Held>()
   for _ in 0..2 + rng.below(4) {
@@ -43,7 +47,7 @@ fn lute_text(lute: Lute) -> Text {
   """
     {lute.style} lute
     tuning {lute.tuning.map(height => name_of(height)).join(" ")}
-    frets {lute.frets}
+    {if lute.style == "zither" { "press" } else { "frets" }} {lute.frets}
     span {lute.span} comfortable {lute.easy_span}
     chord {lute.chord}
     """
@@ -81,15 +85,27 @@ fn fingering_works(lute: Lute, notes: [Held], strings: [Int], span: Int) -> Bool
     for a in sounding {
       for b in sounding {
         if a != b and strings[a] == strings[b] { return false }
-        if frets[a] > 0 and frets[b] > 0 and frets[a] - frets[b] > span { return false }
+        apart = if lute.style == "zither" { strings[a] - strings[b] } else { frets[a] - frets[b] }
+        if frets[a] > 0 and frets[b] > 0 and apart > span { return false }
         skips_one =
           strings[a] + 1 < strings[b] and not sounding.any(c => strings[c] == strings[a] + 1)
         if lute.style == "bowed" and skips_one { return false }
       }
     }
+
+    struck = sounding.filter(i => notes[i].from == beat).map(i => strings[i])
+    free_hands = if sounding.any(i => frets[i] > 0) { 1 } else { 2 }
+    if lute.style == "zither" and not can_pluck(struck, free_hands, span) { return false }
   }
 
   true
+}
+
+fn can_pluck(strings: [Int], hands: Int, span: Int) -> Bool {
+  notes = List.filled_by(strings.size, i => i)
+  all_lists(notes.size, hands).any(hand => {
+    notes.all(a => notes.all(b => hand[a] != hand[b] or strings[a] - strings[b] <= span))
+  })
 }
 
 fn model_grade(lute: Lute, notes: [Held]) -> Grade {
@@ -103,9 +119,10 @@ fn model_grade(lute: Lute, notes: [Held]) -> Grade {
 }
 
 test "string music gets the grade of the best of all fingerings" {
+  is_zither = each(false, true)
   var rng = random.new(1), seen = Map<Grade, Int>()
   for _ in 0..3000 {
-    lute = draw_lute(edit rng)
+    lute = if is_zither { draw_zither(edit rng) } else { draw_lute(edit rng) }
     notes = draw_notes(edit rng)
     (limits, text) = (lute_text(lute), notes_text(notes))
     grades = grade_part(player_with(limits), music(text)).map(verdict => verdict.grade)

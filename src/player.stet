@@ -72,10 +72,13 @@ pub fn Wind.grade(self, note: PitchClass) -> Grade {
 // A fret is a semitone above the open string, even on an instrument that has no frets.
 pub data Strings { style: Style, tuning: List<Pitch>, frets: Size, span: Span? = none }
 
-// A bow can only sound strings that are next to each other.
-pub type Style = plucked | bowed
+pub type Style =
+  | plucked  // One hand stops the strings on a neck.
+  | bowed    // The same, but the bow can only sound strings that are next to each other.
+  | zither   // Both hands pluck, unless one is pressing strings to raise their pitch.
 
-// How many frets there can be from the lowest stopped note to the highest.
+// How far one hand stretches. On a neck, that's in frets from the lowest stopped note to the
+// highest. On a zither, it's in strings, and a hand on two neighbors has a stretch of 1.
 pub data Span { most: Size, comfortable: Size } where comfortable <= most
 
 pub fn Span.grade(self, stretch: Int) -> Grade {

@@ -34,6 +34,7 @@ table Kind | keywords: Str {
   wind     | "range key easy missing chord"
   plucked  | "tuning frets span range chord"
   bowed    | "tuning frets span range chord"
+  zither   | "tuning press span range chord"
 }
 
 type Section { kind: Kind, heading: Line, settings: Map<Text, Setting> = Map() }
@@ -121,6 +122,7 @@ fn read_instrument(section: Section) -> Instrument {
     :wind => read_wind(section)
     :plucked => read_strings(section, :plucked)
     :bowed => read_strings(section, :bowed)
+    :zither => read_strings(section, :zither)
     :player => panic("a player's instruments end at the next player")
   }
 }
@@ -151,7 +153,8 @@ fn read_wind(section: Section) -> Instrument {
 fn read_strings(section: Section, style: Style) -> Instrument {
   tuning = section.required("tuning").list("a pitch such as F#5", text => Pitch.parse(text))
   most_notes = read_most_notes(section) else if style == :bowed { 2 } else { tuning.size }
-  frets = section.required("frets").one("a whole number", text => parse_count(text))
+  frets = section.required(if style == :zither { "press" } else { "frets" })
+    .one("a whole number", text => parse_count(text))
 
   var span: Span? = none, range: Compass? = none
   if most_notes > 1 or section.settings.has("span") { span = read_span(section.required("span")) }

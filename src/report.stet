@@ -81,9 +81,10 @@ fn fingerings(verdict: Verdict, instrument: Instrument) -> List<Text> {
   var lines = List<Text>()
   for index, stops in verdict.stops {
     for at, stop in stops {
-      where_on = if stop.fret == 0 { "open" } else { "fret {stop.fret}" }
+      verb = if strings.style == :zither { "pressed up" } else { "fret" }
+      how = if stop.fret == 0 { "open" } else { "{verb} {stop.fret}" }
       sound = verdict.passage.groups[index].sounds[at]
-      lines.push("{sound}: string {stop.string + 1} ({strings.tuning[stop.string]}), {where_on}")
+      lines.push("{sound}: string {stop.string + 1} ({strings.tuning[stop.string]}), {how}")
     }
   }
 

@@ -1,5 +1,5 @@
 import ./grading { grade_part }
-import ./samples { dizi_player, music, pipa_player, player_with }
+import ./samples { dizi_player, guzheng_player, music, pipa_player, player_with }
 
 fn report_on(player: Player, text: Str, style: Style = Style {}) -> List<Text> {
   report(player, grade_part(player, music(text)), style)
@@ -57,5 +57,7 @@ test "fingerings are shown for playable passages on strings" {
     "    A2 at bar 1 beat 1: string 1 (A2), open",
     "    B3 at bar 1 beat 1: string 4 (A3), fret 2",
   ]
+  expect report_on(guzheng_player(), "G3", style)[2..]
+    == ["    G3 at bar 1 beat 1: string 3 (F#3), pressed up 1"]
   expect report_on(dizi_player(), "D5", style) == report_on(dizi_player(), "D5")
 }

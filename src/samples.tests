@@ -25,6 +25,15 @@ pub fn pipa_player() -> Player {
     """)
 }
 
+pub fn guzheng_player() -> Player {
+  player_with("""
+    zither guzheng
+      tuning D3 E3 F#3 A3 B3 D4 E4 F#4 A4 B4 D5 E5 F#5 A5 B5 D6
+      press 2
+      span 5
+    """)
+}
+
 // Only the D dizi has F#, and only the C dizi has F.
 pub fn dizi_player() -> Player {
   player_with("""
