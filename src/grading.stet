@@ -4,7 +4,7 @@ import ./audit { passes_audit }
 import ./fraction { Fraction }
 import ./grips { Stop }
 import ./passage { Passage, passages_of }
-import ./plan { Stage, Strains, choose_instruments }
+import ./plan { Plan, Stage, Strains }
 import ./player { Grade, Player, worst }
 import ./problem { Change, Finding, Problem }
 import ./score { Group }
@@ -33,7 +33,8 @@ pub fn grade_part(player: Player, groups: [Group]) -> List<Verdict> {
 
 fn find_verdicts(player: Player, groups: [Group]) -> List<Verdict> {
   studies = passages_of(groups, player.breathing).map(passage => Study(player, passage))
-  choices = choose_instruments(studies.map(study => study.stage()), player.changing)
+  plan = Plan(studies.map(study => study.stage()), player.changing)
+  choices = plan.choices
   part = PlannedPart { player, studies, choices }
 
   var played = List<Size>(), verdicts = List<Verdict>()

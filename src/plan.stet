@@ -32,17 +32,55 @@ type Choice { stage: Size, instrument: Size }
 // The best way through some of the stages, and the last one that it plays.
 type Route { cost: Cost = Cost {}, last: Choice? = none }
 
-// Returns an instrument for each stage, or none for one that's left out. The stages are in order of
-// time.
-pub fn choose_instruments(stages: [Stage], changing: Changing) -> List<Size?> {
-  (arrivals, best) = sweep(stages, changing)
+pub type Plan {
+  // An instrument for each stage, or none for one that's left out.
+  pub readonly choices: List<Size?>,
+  cost: Cost,
+  // For each stage and instrument, the best routes through the stages before and after it.
+  before: List<List<Route>>,
+  after: List<List<Route>>,
+}
+
+// The stages are in order of time.
+pub fn Plan.new(stages: [Stage], changing: Changing) -> Plan {
+  (before, best) = sweep(stages, changing)
   var choices: List<Size?> = stages.map(_ => none), last = best.last
   while last is some(choice) {
     choices[choice.stage] = choice.instrument
-    last = arrivals[choice.stage][choice.instrument].last
+    last = before[choice.stage][choice.instrument].last
   }
 
-  choices
+  Plan { choices, cost: best.cost, before, after: sweep(backward(stages), changing).0.reversed() }
+}
+
+// How a whole part fares. Less is better.
+pub data Tally { left_out: Int, strain: Int }
+
+Tally is Ordered
+
+// Returns how the part would fare if this stage could also be played with these strains, with the
+// other stages free to take other instruments.
+pub fn Plan.tally_with(self, stage: Size, strains: Strains) -> Tally {
+  var best = Tally { left_out: @choices.size + @cost.loss, strain: @cost.strain }
+  for instrument, strain in strains {
+    spots = strain else continue
+    (before, after) = (@before[stage][instrument].cost, @after[stage][instrument].cost)
+    tally = Tally {
+      left_out: @choices.size + before.loss - 1 + after.loss,
+      strain: before.strain + spots + after.strain,
+    }
+
+    if tally < best { best = tally }
+  }
+
+  best
+}
+
+// Runs time the other way. A change takes as long in either direction.
+fn backward(stages: [Stage]) -> List<Stage> {
+  finish = stages.last()?.end else return []
+  stages.reversed()
+    .map(stage => Stage { ..stage, start: finish.minus(stage.end), end: finish.minus(stage.start) })
 }
 
 // Returns the best route that arrives at each stage with each instrument in hand, and the best

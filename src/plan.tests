@@ -10,7 +10,7 @@ fn stage(start: Size, end: Size, strains: Str) -> Stage {
 }
 
 fn plan(stages: [Stage]) -> Text {
-  choose_instruments(stages, changing()).map(choice => choice.map(i => "{i}") else "-").join("")
+  Plan(stages, changing()).choices.map(choice => choice.map(i => "{i}") else "-").join("")
 }
 
 expect plan([]) == ""
@@ -37,7 +37,7 @@ test "a hurried change is made only to save more strain than it adds" {
 test "leaving out a short passage doesn't make time that isn't there" {
   slow = Changing { least: Fraction(5), comfortable: Fraction(5) }
   stages = [stage(0, 1, "0x"), stage(1, 2, "0x"), stage(3, 4, "xx"), stage(5, 6, "x0")]
-  expect choose_instruments(stages, slow) == [0, 0, none, none]
+  expect Plan(stages, slow).choices == [0, 0, none, none]
 }
 
 type Few = u8 where it <= 2
@@ -62,17 +62,42 @@ fn tally(stages: [Stage], choices: [Size?]) -> (Int, Int)? {
   (choices.count(choice => choice is none), strain)
 }
 
-test "no plan is better than the one that's chosen" (sketches: Sketches) {
-  var stages = List<Stage>(), now = 0, plans: List<List<Size?>> = [[]]
-  options: List<Size?> = [none, 0, 1, 2]
+fn strains_of(few: [Few?; 3]) -> Strains { few.map(strain => strain.map(n => Size(n))) }
+
+fn stages_of(sketches: [Sketch]) -> List<Stage> {
+  var stages = List<Stage>(), now = 0
   for sketch in sketches {
     start = now + sketch.rest
     now = start + sketch.length + 1
-    strains = sketch.strains.map(strain => strain.map(n => Size(n)))
+    strains = strains_of(sketch.strains)
     stages.push(Stage { start: Fraction(start), end: Fraction(now), strains })
+  }
+
+  stages
+}
+
+fn best_tally(stages: [Stage]) -> (Int, Int)? {
+  options: List<Size?> = [none, 0, 1, 2]
+  var plans: List<List<Size?>> = [[]]
+  for _ in stages {
     plans = plans.flat_map(shorter => options.map(option => shorter + [option]))
   }
 
-  expect tally(stages, choose_instruments(stages, changing()))
-    == plans.filter_map(choices => tally(stages, choices)).min()
+  plans.filter_map(choices => tally(stages, choices)).min()
+}
+
+test "no plan is better than the one that's chosen" (sketches: Sketches) {
+  stages = stages_of(sketches)
+  expect tally(stages, Plan(stages, changing()).choices) == best_tally(stages)
+}
+
+test "a plan foresees what rewriting one stage would bring" (sketches: Sketches, few: [Few?; 3]) {
+  stages = stages_of(sketches)
+  for index in 0..stages.size {
+    var rewritten = copy stages
+    rewritten[index].strains = strains_of(few)
+    foreseen = Plan(stages, changing()).tally_with(index, strains_of(few))
+    expect (foreseen.left_out, foreseen.strain)
+      == min(try best_tally(stages), try best_tally(rewritten))
+  }
 }
