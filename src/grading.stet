@@ -8,6 +8,7 @@ import ./plan { Plan, Stage, Strains }
 import ./player { Grade, Player, worst }
 import ./problem { Change, Finding, Problem }
 import ./score { Group }
+import ./shifts { Setting, Shift, shifts_for }
 
 pub data Verdict {
   passage: Passage,
@@ -18,6 +19,7 @@ pub data Verdict {
   // For a playable passage on strings, a stop for each sound of each group.
   stops: List<List<Stop>>,
   findings: List<Finding>,
+  shifts: List<Shift> = [],
   // The change to this instrument fits in no rest, and takes time from unplayable music before it.
   borrows_time: Bool,
 }
@@ -42,13 +44,25 @@ fn find_verdicts(player: Player, groups: [Group]) -> List<Verdict> {
     if choice is not none { played.push(index) }
   }
 
-  for index in 0..studies.size {
+  for index, study in studies {
     before = played[..played.partition_point(other => other < index)].last()
     after = played.get(played.partition_point(other => other <= index))
-    verdicts.push(match choices[index] {
+    var verdict = match choices[index] {
       some(instrument) => part.played_verdict(index, instrument, before)
       none => part.unplayable_verdict(index, before, after)
-    })
+    }
+
+    if verdict.grade != :comfortable {
+      verdict.shifts = shifts_for(Setting {
+        instruments: player.instruments,
+        plan,
+        index,
+        passage: study.passage,
+        attempts: study.attempts,
+      })
+    }
+
+    verdicts.push(verdict)
   }
 
   verdicts

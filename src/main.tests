@@ -32,6 +32,7 @@ test "a demanding part exits with 0, and the options choose what's shown" with s
         Zhao: 1 comfortable, 1 demanding, 0 unplayable
           bar 1 beat 3: DEMANDING (erhu)
             demanding: B6 at bar 1 beat 3: out of range; the comfortable limit is D4..A6
+            try: the whole passage down 1 octave; the notes are then comfortable on the erhu
             B6 at bar 1 beat 3: string 2 (A4), fret 26
 
         """,

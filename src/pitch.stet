@@ -51,6 +51,13 @@ pub fn Pitch.parse(text: Str) -> Pitch? {
 // The pitch in semitones, as MIDI counts them. Two spellings of one pitch have the same height.
 pub fn Pitch.height(self) -> Int { 12 * (@octave + 1) + @class.semitones() }
 
+// Returns none past the octaves that can be written.
+pub fn Pitch.shifted(self, octaves: Int) -> Pitch? {
+  claim if result is some(pitch) { pitch.height() == @height() + 12 * octaves }
+
+  Pitch { ..self, octave: try Octave.of(try @octave.checked_add(octaves)) }
+}
+
 pub Pitch is Shown {
   fn text(self) -> Text { "{@class}{@octave}" }
 }

@@ -3,6 +3,7 @@ import ./grading { Verdict }
 import ./player { Grade, Instrument, Player }
 import ./problem { Finding }
 import ./score { Sound }
+import ./shifts { Shift }
 
 pub data Style { shows_comfortable: Bool = true, shows_fingerings: Bool = false }
 
@@ -15,7 +16,7 @@ pub fn report(player: Player, verdicts: [Verdict], style: Style = Style {}) -> L
 
     instrument = player.instruments[verdict.instrument]
     lines.push("  {heading(verdict, instrument)}")
-    for line in details(verdict, instrument, style) { lines.push("    {line}") }
+    for line in details(player, verdict, style) { lines.push("    {line}") }
   }
 
   lines
@@ -29,7 +30,8 @@ fn heading(verdict: Verdict, instrument: Instrument) -> Text {
   "{extent}: {verdict.grade.name.upper_ascii()} ({instrument.name})"
 }
 
-fn details(verdict: Verdict, instrument: Instrument, style: Style) -> List<Text> {
+fn details(player: Player, verdict: Verdict, style: Style) -> List<Text> {
+  instrument = player.instruments[verdict.instrument]
   var lines = List<Text>()
   if verdict.borrows_time {
     lines.push(
@@ -41,6 +43,7 @@ fn details(verdict: Verdict, instrument: Instrument, style: Style) -> List<Text>
     lines.push("{finding.grade.name}: {names(finding.sounds)}: {explanation(finding)}")
   }
 
+  for shift in verdict.shifts { lines.push("try: {advice(player, shift)}") }
   if style.shows_fingerings { lines.append(fingerings(verdict, instrument)) }
   lines
 }
@@ -74,6 +77,18 @@ fn explanation(finding: Finding) -> Text {
     }
     :change_without_rest(to) => "playable on the {to}, but this passage has no rest to change in"
   }
+}
+
+fn advice(player: Player, shift: Shift) -> Text {
+  what = match shift.moved {
+    :whole_passage(octaves) => "the whole passage {distance(octaves)}"
+  }
+
+  "{what}; the notes are then {shift.grade.name} on the {player.instruments[shift.instrument].name}"
+}
+
+fn distance(octaves: Int) -> Text {
+  "{if octaves > 0 { "up" } else { "down" }} {octaves.abs().with_noun("octave")}"
 }
 
 fn fingerings(verdict: Verdict, instrument: Instrument) -> List<Text> {

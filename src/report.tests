@@ -7,7 +7,13 @@ fn report_on(player: Player, text: Str, style: Style = Style {}) -> List<Text> {
 
 // The lines about the findings alone.
 fn reasons(player: Player, text: Str) -> List<Text> {
-  report_on(player, text).filter_map(line => line.strip_prefix("    ").map(rest => "{rest}"))
+  details =
+    report_on(player, text).filter_map(line => line.strip_prefix("    ").map(rest => "{rest}"))
+  details.filter(line => not line.starts_with("try:"))
+}
+
+fn advice_on(player: Player, text: Str) -> List<Text> {
+  report_on(player, text).filter_map(line => line.strip_prefix("    try: ").map(rest => "{rest}"))
 }
 
 test "each passage has a heading, and comfortable ones can be left out" {
@@ -49,6 +55,11 @@ test "a string instrument's problems" {
     == [
       "unplayable: C2 A4 at bar 1 beat 1: the hand can't reach these notes on strings that the bow can sound together",
     ]
+}
+
+test "a shift says what to move, and what comes of it" {
+  expect advice_on(dizi_player(), "F3 G3")
+    == ["the whole passage up 2 octaves; the notes are then comfortable on the C dizi"]
 }
 
 test "fingerings are shown for playable passages on strings" {
