@@ -22,8 +22,8 @@ pub fn Attempt.strain(self) -> Size? {
   if @count(:unplayable) > 0 { none } else { @count(:demanding) }
 }
 
-fn Attempt.count(self, grade: Grade) -> Size {
-  @fingerings.sum(fingering => fingering.faults.count(fault => fault.grade == grade))
+pub fn Attempt.count(self, grade: Grade) -> Size {
+  @fingerings.sum(fingering => fingering.count(grade))
 }
 
 pub fn Attempt.findings(self, passage: Passage) -> List<Finding> {

@@ -16,6 +16,11 @@ pub data Fingering { faults: List<Fault>, stops: List<Stop> = [] }
 
 pub fn Fingering.grade(self) -> Grade { worst(@faults.map(fault => fault.grade)) }
 
+pub fn Fingering.count(self, grade: Grade) -> Size { @faults.count(fault => fault.grade == grade) }
+
+// How many unplayable spots there are, and how many demanding ones. Less is better.
+pub fn Fingering.trouble(self) -> (Int, Int) { (@count(:unplayable), @count(:demanding)) }
+
 pub fn finger(instrument: Instrument, group: Group) -> Fingering {
   // A fault in held notes comes up again in each chord that they last through.
   var faults = Set<Fault>(), is_impossible = List.filled(group.sounds.size, false)

@@ -6,15 +6,13 @@ import ./attempt { Attempt }
 import ./passage { Passage }
 import ./plan { Plan, Tally }
 import ./player { Grade, Instrument }
+import ./revoice { distances }
 import ./score { Group }
 
 pub type Moved = whole_passage(octaves: Int)
 
 // `grade` is for the notes alone, on this instrument, once they've moved.
 pub data Shift { moved: Moved, instrument: Size, grade: Grade }
-
-// Nearest first. Ten octaves can be written, so no note can move further than this.
-const distances = [-1, 1, -2, 2, -3, 3, -4, 4, -5, 5, -6, 6, -7, 7, -8, 8, -9, 9]
 
 // A passage that isn't comfortable, and where it stands in its part's plan.
 pub data Setting {

@@ -1,0 +1,112 @@
+// Mends a group's faults by moving the notes responsible to other octaves.
+//
+// It takes one fault at a time, and moves as few of its notes as it can. It doesn't try every
+// combination, so it can miss a mend that needs many notes moved at once.
+import ./fingering { Fault, Fingering, finger }
+import ./player { Grade, Instrument }
+import ./score { Group }
+
+// `sound` is an index into a group's sounds, so tied notes move together.
+pub data Move { sound: Size, octaves: Int }
+
+// Nearest first. Ten octaves can be written, so no note can move further than this.
+pub const distances = [-1, 1, -2, 2, -3, 3, -4, 4, -5, 5, -6, 6, -7, 7, -8, 8, -9, 9]
+
+// Returns none if a note would move past the octaves that can be written.
+pub fn with_moves(group: Group, moves: [Move]) -> Group? {
+  var moved = copy group
+  for move in moves {
+    edit sound = moved.sounds[move.sound]
+    sound.pitch = try sound.pitch.shifted(move.octaves)
+  }
+
+  moved
+}
+
+// Some moves, and the fingering of the group once they're made.
+pub data Revoicing { moves: List<Move>, fingering: Fingering }
+
+// Faults that are better than `mildest` are left alone. `fingering` is of the group as it's
+// written.
+pub fn revoice(
+  instrument: Instrument,
+  group: Group,
+  fingering: Fingering,
+  mildest: Grade,
+) -> Revoicing {
+  var best = Revoicing { moves: [], fingering }, tried = Set<Fault>()
+  loop {
+    fault = best.fingering.faults.first_where(
+      f => not f.grade.is_better_than(mildest) and not tried.has(f)
+    ) else return best
+    _ = tried.add(fault)
+    if best.mending(instrument, group, fault) is some(better) { best = better }
+  }
+}
+
+fn Revoicing.mending(self, instrument: Instrument, group: Group, fault: Fault) -> Revoicing? {
+  // No octave changes how many notes there are, or what they're called.
+  if fault.problem is :too_many_notes(_) | :missing_note | :half_hole { return none }
+
+  sounds = fault.sounds.filter(sound => not @moves.any(move => move.sound == sound))
+  @best_of(instrument, group, fault.grade, single_moves(sounds))
+    else @best_of(instrument, group, fault.grade, joint_moves(sounds))
+}
+
+// Returns the first option that leaves the least trouble, if that's fewer faults of this grade.
+fn Revoicing.best_of(
+  self,
+  instrument: Instrument,
+  group: Group,
+  grade: Grade,
+  options: [List<Move>],
+) -> Revoicing? {
+  var best: Revoicing? = none
+  for option in options {
+    moves = @moves + option
+    fingering = finger(instrument, with_moves(group, moves) else continue)
+    trouble = fingering.trouble()
+    is_progress =
+      trouble < @fingering.trouble() and fingering.count(grade) < @fingering.count(grade)
+    if not is_progress or (best is some(rival) and rival.fingering.trouble() <= trouble) {
+      continue
+    }
+
+    best = Revoicing { moves, fingering }
+    if fingering.faults.is_empty() { break }
+  }
+
+  best
+}
+
+fn single_moves(sounds: [Size]) -> List<List<Move>> {
+  var options = List<List<Move>>()
+  for octaves in distances {
+    for sound in sounds { options.push([Move { sound, octaves }]) }
+  }
+
+  options
+}
+
+// Moves any two of the notes by up to two octaves each, or else all of them together.
+fn joint_moves(sounds: [Size]) -> List<List<Move>> {
+  var options = List<List<Move>>()
+  for first_by in distances[..4] {
+    for second_by in distances[..4] {
+      for at, first in sounds {
+        for second in sounds[at + 1..] {
+          options.push([
+            Move { sound: first, octaves: first_by },
+            Move { sound: second, octaves: second_by },
+          ])
+        }
+      }
+    }
+  }
+
+  if sounds.size > 2 {
+    for octaves in distances { options.push(sounds.map(sound => Move { sound, octaves })) }
+  }
+
+  options
+}

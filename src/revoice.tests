@@ -1,0 +1,36 @@
+import ./samples { d_dizi, music, pipa }
+
+// Returns the group's notes once it's revoiced, and its grade.
+fn revoiced(instrument: Instrument, text: Str, mildest: Grade = :unplayable) -> Text {
+  group = music(text)[0]
+  result = revoice(instrument, group, finger(instrument, group), mildest)
+  moved = with_moves(group, result.moves) else panic("a move that's offered can be written")
+  "{moved.sounds.map(sound => sound.pitch)} {result.fingering.grade().name}"
+}
+
+test "a note moves to the nearest octave that suits it best" {
+  expect revoiced(d_dizi(), "D3~ D3") == "[D5] comfortable"
+  expect revoiced(d_dizi(), "G7") == "[G5] comfortable"
+  expect revoiced(d_dizi(), "C4") == "[C5] demanding"
+}
+
+test "a demanding note moves only when that's asked for" {
+  expect revoiced(d_dizi(), "G6") == "[G6] demanding"
+  expect revoiced(d_dizi(), "G6", :demanding) == "[G5] comfortable"
+}
+
+test "one note of a chord moves, if that's enough" {
+  expect revoiced(pipa(), "[Bb2 F#4]") == "[Bb2, F#3] comfortable"
+  expect revoiced(pipa(), "[A2 B2]") == "[A3, B2] comfortable"
+  expect revoiced(pipa(), "[Bb2 B3~] [B3 F4]") == "[Bb2, B3, F3] comfortable"
+}
+
+test "two notes move when three need one string" {
+  expect revoiced(pipa(), "[A2 B2 C3]") == "[A3, B3, C3] demanding"
+}
+
+test "each fault of a group is mended in turn" {
+  expect revoiced(pipa(), "[E3~ A1] [E3 D6]") == "[E3, A2, D4] comfortable"
+}
+
+test "a fault that no octave mends is left" { expect revoiced(d_dizi(), "F4") == "[F4] unplayable" }
