@@ -1,5 +1,6 @@
 // Writes verdicts out for the composer.
 import ./grading { Verdict }
+import ./passage { Passage }
 import ./player { Grade, Instrument, Player }
 import ./problem { Finding }
 import ./score { Sound }
@@ -43,7 +44,7 @@ fn details(player: Player, verdict: Verdict, style: Style) -> List<Text> {
     lines.push("{finding.grade.name}: {names(finding.sounds)}: {explanation(finding)}")
   }
 
-  for shift in verdict.shifts { lines.push("try: {advice(player, shift)}") }
+  for shift in verdict.shifts { lines.push("try: {advice(player, verdict.passage, shift)}") }
   if style.shows_fingerings { lines.append(fingerings(verdict, instrument)) }
   lines
 }
@@ -79,12 +80,24 @@ fn explanation(finding: Finding) -> Text {
   }
 }
 
-fn advice(player: Player, shift: Shift) -> Text {
-  what = match shift.moved {
-    :whole_passage(octaves) => "the whole passage {distance(octaves)}"
+fn advice(player: Player, passage: Passage, shift: Shift) -> Text {
+  var steps = List<Text>()
+  match shift.moved {
+    :whole_passage(octaves) => steps.push("the whole passage {distance(octaves)}")
+    :notes(moves) => for index, group in passage.groups {
+      for move in moves[index] {
+        steps.push("{group.sounds[move.sound]} {distance(move.octaves)}")
+      }
+    }
   }
 
-  "{what}; the notes are then {shift.grade.name} on the {player.instruments[shift.instrument].name}"
+  effect = match shift.grade {
+    :comfortable => "the notes are then comfortable"
+    :demanding => "the notes are then playable, though demanding,"
+    :unplayable => "that mends some of the unplayable notes"
+  }
+
+  "{steps.join(", ")}; {effect} on the {player.instruments[shift.instrument].name}"
 }
 
 fn distance(octaves: Int) -> Text {

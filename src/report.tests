@@ -58,8 +58,15 @@ test "a string instrument's problems" {
 }
 
 test "a shift says what to move, and what comes of it" {
-  expect advice_on(dizi_player(), "F3 G3")
-    == ["the whole passage up 2 octaves; the notes are then comfortable on the C dizi"]
+  expect advice_on(dizi_player(), "F3 G3") == [
+    "F3 at bar 1 beat 1 up 2 octaves, G3 at bar 1 beat 2 up 1 octave; the notes are then comfortable on the C dizi",
+    "the whole passage up 2 octaves; the notes are then comfortable on the C dizi",
+  ]
+  expect advice_on(dizi_player(), "F#5 C4 A5 D7") == [
+    "C4 at bar 1 beat 2 up 1 octave, D7 at bar 1 beat 4 down 1 octave; the notes are then playable, though demanding, on the D dizi",
+  ]
+  expect advice_on(dizi_player(), "D4 [D5 A5]")
+    == ["D4 at bar 1 beat 1 up 1 octave; that mends some of the unplayable notes on the D dizi"]
 }
 
 test "fingerings are shown for playable passages on strings" {

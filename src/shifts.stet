@@ -6,12 +6,14 @@ import ./attempt { Attempt }
 import ./passage { Passage }
 import ./plan { Plan, Tally }
 import ./player { Grade, Instrument }
-import ./revoice { distances }
+import ./revoice { Move, distances, revoice, with_moves }
 import ./score { Group }
 
-pub type Moved = whole_passage(octaves: Int)
+// `notes` has a list of moves for each of the passage's groups.
+pub type Moved = whole_passage(octaves: Int) | notes(List<List<Move>>)
 
-// `grade` is for the notes alone, on this instrument, once they've moved.
+// `grade` is for the notes alone, on this instrument, once they've moved. It's unplayable
+// for a shift that mends only some of the unplayable notes.
 pub data Shift { moved: Moved, instrument: Size, grade: Grade }
 
 // A passage that isn't comfortable, and where it stands in its part's plan.
@@ -24,10 +26,21 @@ pub data Setting {
   attempts: [Attempt],
 }
 
+// Returns the best shift of just the notes responsible, and then the best of the whole passage.
 pub fn shifts_for(setting: Setting) -> List<Shift> {
   flawless = setting.plan.tally_with(setting.index, setting.attempts.map(_ => some(Size(0))))
   if not setting.is_improved_by(flawless) { return [] }
-  if setting.whole_shift() is some(shift) { [shift] } else { [] }
+
+  var shifts = List<Shift>()
+  if setting.note_shift() is some(shift) { shifts.push(shift) }
+  if setting.whole_shift() is some(shift) {
+    // The notes responsible may be the whole passage.
+    shifted = shift.moved.applied_to(setting.passage)
+    shifts.retain(other => other.moved.applied_to(setting.passage) != shifted)
+    shifts.push(shift)
+  }
+
+  shifts
 }
 
 fn Setting.is_left_out(self) -> Bool { @plan.choices[@index] is none }
@@ -62,15 +75,54 @@ fn Setting.whole_shift(self) -> Shift? {
   candidates.min_by(candidate => candidate.tally)?.shift
 }
 
+// In an unplayable passage, this moves only what makes it unplayable, and as few notes as it can.
+fn Setting.note_shift(self) -> Shift? {
+  var candidates = List<Candidate>(), partial: Shift? = none
+  var fewest_left = try @attempts.map(attempt => attempt.count(:unplayable)).min()
+  for instrument in 0..@instruments.size {
+    (moved, attempt) = @revoiced_on(instrument)
+    if @candidate(moved, instrument, attempt) is some(candidate) { candidates.push(candidate) }
+    if 0 < attempt.count(:unplayable) < fewest_left {
+      fewest_left = attempt.count(:unplayable)
+      partial = Shift { moved, instrument, grade: :unplayable }
+    }
+  }
+
+  best = candidates.min_by(candidate => {
+    (tally, count) = (candidate.tally, candidate.shift.moved.note_count(@passage))
+    if @is_left_out() { (count, tally, 0) } else { (0, tally, count) }
+  })
+
+  best?.shift else partial
+}
+
+fn Setting.revoiced_on(self, instrument: Size) -> (Moved, Attempt) {
+  mildest: Grade = if @is_left_out() { :unplayable } else { :demanding }
+  var moves = List<List<Move>>(), attempt = copy @attempts[instrument]
+  for index, group in @passage.groups {
+    revoicing = revoice(@instruments[instrument], group, attempt.fingerings[index], mildest)
+    moves.push(revoicing.moves.sorted_by(move => move.sound))
+    attempt.fingerings[index] = revoicing.fingering
+  }
+
+  (:notes(moves), attempt)
+}
+
+fn Moved.note_count(self, passage: Passage) -> Int {
+  match self {
+    :whole_passage(_) => passage.groups.sum(group => group.sounds.size)
+    :notes(moves) => moves.sum(in_group => in_group.size)
+  }
+}
+
 // Returns none if a note would move past the octaves that can be written.
 pub fn Moved.applied_to(self, passage: Passage) -> Passage? {
   var groups = List<Group>()
-  match self {
-    :whole_passage(octaves) => for group in passage.groups {
-      var moved = copy group
-      for edit sound in moved.sounds { sound.pitch = try sound.pitch.shifted(octaves) }
-      groups.push(moved)
-    }
+  for index, group in passage.groups {
+    groups.push(try with_moves(group, match self {
+      :whole_passage(octaves) => List.filled_by(group.sounds.size, sound => Move { sound, octaves })
+      :notes(moves) => moves[index]
+    }))
   }
 
   Passage { groups }

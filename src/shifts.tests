@@ -1,4 +1,5 @@
-import ./grading { grade_part }
+import random
+import ./grading { Verdict, grade_part }
 import ./player { Player }
 import ./samples { dizi_player, music, pipa_player }
 
@@ -42,4 +43,95 @@ test "a shift can do away with a change" {
 
 test "a passage that's also breathless still gets its shift" {
   expect whole_shifts("F#4:13") == [whole(1, 0, :comfortable)]
+}
+
+fn notes(moves: [List<Move>], instrument: Size, grade: Grade) -> Shift {
+  Shift { moved: :notes(copy moves), instrument, grade }
+}
+
+test "the notes responsible move before the whole passage does" {
+  expect offered(dizi_player(), "D4 F#4 A4") == [
+    [
+      notes(
+        [[Move { sound: 0, octaves: 1 }], [Move { sound: 0, octaves: 1 }], []],
+        0,
+        :comfortable,
+      ),
+      whole(1, 0, :comfortable),
+    ],
+  ]
+  expect offered(pipa_player(), "A2 [Bb2 F#4]")
+    == [[notes([[], [Move { sound: 1, octaves: -1 }]], 0, :comfortable)]]
+}
+
+test "a shift isn't offered twice" {
+  expect offered(dizi_player(), "D4 F#4") == [[whole(1, 0, :comfortable)]]
+}
+
+test "an unplayable passage keeps its demanding notes where they are" {
+  expect offered(dizi_player(), "D4 B6")
+    == [[notes([[Move { sound: 0, octaves: 1 }], []], 0, :demanding)]]
+  expect offered(dizi_player(), "A4 B6")
+    == [[notes([[], [Move { sound: 0, octaves: -1 }]], 0, :comfortable)]]
+}
+
+// How many passages are unplayable, and how many demanding spots and hurried changes the rest have.
+fn burden(verdicts: [Verdict]) -> (Int, Int) {
+  played = verdicts.filter(verdict => verdict.grade != :unplayable)
+  (verdicts.size - played.size, played.sum(verdict => verdict.findings.size))
+}
+
+fn unplayable_spots(instrument: Instrument, passage: Passage) -> Int {
+  Attempt(instrument, passage).count(:unplayable)
+}
+
+// The passages are too short to run out of breath, which no shift would mend.
+const flute_figures: List<Text> = [
+  "D5", "F#5", "F5", "C5", "G4", "F4", "B6", "D7", "A3~ A3", "r", "r", "r r", "r r r r",
+]
+
+const pipa_figures: List<Text> = [
+  "A2",
+  "C2",
+  "E5",
+  "[A2 B2]",
+  "[Bb2 F#4]",
+  "[B2 Eb4]",
+  "[A2 B2 C3]",
+  "[Bb2 B3~] [B3 F4]",
+  "[A2 D3 E3 A3 A3]",
+  "C3~ [C3 G4~] [G4 D6]",
+  "r",
+]
+
+test "every shift that's offered helps, once it's made and the part is graded again" {
+  (player, figures) = each((dizi_player(), flute_figures), (pipa_player(), pipa_figures))
+  var rng = random.new(3), tried = 0
+  for _ in 0..400 {
+    text = List.filled_by(2 + rng.below(5), _ => figures[rng.below(figures.size)]).join(" ")
+    verdicts = grade_part(player, music("tempo 120 {text}"))
+    for index, verdict in verdicts {
+      for shift in verdict.shifts {
+        var passages = verdicts.map(other => other.passage)
+        passages[index] = try shift.moved.applied_to(verdict.passage)
+        instrument = player.instruments[shift.instrument]
+        expect (text, Attempt(instrument, passages[index]).grade()) == (text, shift.grade)
+
+        after = grade_part(player, passages.flat_map(passage => passage.groups))
+        has_helped = if shift.grade == :unplayable {
+          unplayable_spots(instrument, passages[index])
+            < unplayable_spots(instrument, verdict.passage)
+        } else if verdict.grade == :unplayable {
+          after[index].grade != :unplayable and burden(after).0 < burden(verdicts).0
+        } else {
+          burden(after) < burden(verdicts)
+        }
+
+        expect (text, has_helped) == (text, true)
+        tried += 1
+      }
+    }
+  }
+
+  expect tried > 200
 }
