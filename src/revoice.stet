@@ -65,6 +65,8 @@ fn Revoicing.best_of(
   for option in options {
     moves = @moves + option
     fingering = finger(instrument, with_moves(group, moves) else continue)
+    if option.any(move => is_out_of_range(fingering, move.sound)) { continue }
+
     trouble = fingering.trouble()
     is_progress =
       trouble < @fingering.trouble() and fingering.count(grade) < @fingering.count(grade)
@@ -77,6 +79,12 @@ fn Revoicing.best_of(
   }
 
   best
+}
+
+// A note that's moved out of range hides the faults of all its chords, which would pass for
+// progress.
+fn is_out_of_range(fingering: Fingering, sound: Size) -> Bool {
+  fingering.faults.any(fault => fault.grade == :unplayable and fault.sounds == [sound])
 }
 
 fn single_moves(sounds: [Size]) -> List<List<Move>> {

@@ -34,3 +34,8 @@ test "each fault of a group is mended in turn" {
 }
 
 test "a fault that no octave mends is left" { expect revoiced(d_dizi(), "F4") == "[F4] unplayable" }
+
+test "a held note isn't moved out of range to hide its clashes" {
+  expect revoiced(pipa(), "[A2~ Bb2 B2] [A2~ Bb2 B2] [A2 Bb2 B2]")
+    == "[A3, Bb3, B2, Bb3, B2, Bb3, B2] demanding"
+}
