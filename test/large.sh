@@ -1,0 +1,36 @@
+#!/bin/sh
+# Grades parts far longer than any concert's, and checks the totals.
+set -eu
+players=$(dirname "$0")/../examples/players.txt
+
+# Writes a part that repeats a line of music, each time at one of 169 tempos.
+write_part() {
+  awk -v player="$1" -v count="$2" -v music="$3" 'BEGIN {
+    print "part " player
+    for (i = 0; i < count; i++) print "tempo " (40 + i % 169) " " music
+  }'
+}
+
+{
+  # 10,000 phrases, of which every other one has a note too low, with a change of flute before each.
+  write_part Lin 5000 'D5:1/3 F#5 A5 B5:1/7 A5 F#5 E5 D5 B4 A4 r:16 C5:1/5 F5 G5 F4 C5 D5 r:16 |'
+  # One passage of 40,000 chords.
+  write_part Wang 10000 '[A2 D3 E3 A3]:1/4 [B2 F#3 B3] [D3~ A3] [D3 E4] |'
+  write_part Zhao 20000 'D4:1/3 E4 F#4 |'
+  # One note held under 20,000 others.
+  write_part Chen 20000 '[D2~ A5]:1/4 |'
+  echo D2
+} > score
+
+code=0
+"$PROGRAM" "$players" score --fingerings > out || code=$?
+[ "$code" = 1 ] || { echo "expected exit code 1, but got $code"; exit 1; }
+
+cat > expected <<'END'
+Lin: 5000 comfortable, 0 demanding, 5000 unplayable
+Wang: 1 comfortable, 0 demanding, 0 unplayable
+Zhao: 1 comfortable, 0 demanding, 0 unplayable
+Chen: 1 comfortable, 0 demanding, 0 unplayable
+END
+grep '^[A-Z]' out | diff expected -
+[ "$(grep -c 'try: F4 .* up 1 octave; the notes are then comfortable on the C dizi' out)" = 5000 ]
