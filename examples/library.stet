@@ -14,6 +14,7 @@ fn main() {
     frets: 30,
     span: Span { most: 4, comfortable: 3 },
   }
+
   pipa = Instrument { name: "pipa", body: :strings(strings), most_notes: 4 }
   player = Player { name: "Wang", instruments: [pipa] }
 

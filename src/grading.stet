@@ -8,7 +8,7 @@ import ./plan { Plan, Stage, Strains }
 import ./player { Grade, Player, worst }
 import ./problem { Change, Finding, Problem }
 import ./score { Group }
-import ./shifts { Setting, Shift, shifts_for }
+import ./shifts { Situation, Shift, shifts_for }
 
 pub data Verdict {
   passage: Passage,
@@ -53,7 +53,7 @@ fn find_verdicts(player: Player, groups: [Group]) -> List<Verdict> {
     }
 
     if verdict.grade != :comfortable {
-      verdict.shifts = shifts_for(Setting {
+      verdict.shifts = shifts_for(Situation {
         instruments: player.instruments,
         plan,
         index,

@@ -7,7 +7,7 @@ import printf
 import system
 import ./grading { grade_part }
 import ./players_text { read_players }
-import ./report { Style, report }
+import ./report { Layout, report }
 import ./score_text { read_score }
 
 // Grades each part of a score against its player's limits. Exits with 1 if a passage is unplayable.
@@ -43,7 +43,7 @@ fn run(options: Options) -> Outcome {
   parts = read_score(score_text) catch e { fail bad_input(options.score, "{e}") }
   if parts.is_empty() { fail bad_input(options.score, "the score has no parts") }
 
-  style = Style { shows_comfortable: not options.problems, shows_fingerings: options.fingerings }
+  layout = Layout { shows_comfortable: not options.problems, shows_fingerings: options.fingerings }
   var output = "", outcome = Outcome.playable
   for part in parts {
     player = players.first_where(known => known.name == part.player)
@@ -52,7 +52,7 @@ fn run(options: Options) -> Outcome {
     if verdicts.any(verdict => verdict.grade == :unplayable) { outcome = :unplayable }
 
     if not output.is_empty() { output.add("\n") }
-    for line in report(player, verdicts, style) {
+    for line in report(player, verdicts, layout) {
       output.add("{printf.replace_control_chars(line)}\n")
     }
   }

@@ -19,6 +19,7 @@ pub data Player {
   name: Text,
   instruments: List<Instrument>,
   breathing: Breathing? = none,  // None for a string player, or with circular breathing.
+  // Left out, a change of instrument takes no time.
   changing: Changing = Changing { least: Fraction(0), comfortable: Fraction(0) },
 } where instruments.size > 0
 

@@ -6,18 +6,18 @@ import ./problem { Finding }
 import ./score { Sound }
 import ./shifts { Shift }
 
-pub data Style { shows_comfortable: Bool = true, shows_fingerings: Bool = false }
+pub data Layout { shows_comfortable: Bool = true, shows_fingerings: Bool = false }
 
-pub fn report(player: Player, verdicts: [Verdict], style: Style = Style {}) -> List<Text> {
+pub fn report(player: Player, verdicts: [Verdict], layout: Layout = Layout {}) -> List<Text> {
   counts = Grade.all.map(grade => "{verdicts.count(v => v.grade == grade)} {grade.name}")
   var lines: List<Text> = ["{player.name}: {counts.join(", ")}"]
   for verdict in verdicts {
     is_routine = verdict.grade == :comfortable and not verdict.borrows_time
-    if is_routine and not style.shows_comfortable { continue }
+    if is_routine and not layout.shows_comfortable { continue }
 
     instrument = player.instruments[verdict.instrument]
     lines.push("  {heading(verdict, instrument)}")
-    for line in details(player, verdict, style) { lines.push("    {line}") }
+    for line in details(player, verdict, layout) { lines.push("    {line}") }
   }
 
   lines
@@ -31,7 +31,7 @@ fn heading(verdict: Verdict, instrument: Instrument) -> Text {
   "{extent}: {verdict.grade.name.upper_ascii()} ({instrument.name})"
 }
 
-fn details(player: Player, verdict: Verdict, style: Style) -> List<Text> {
+fn details(player: Player, verdict: Verdict, layout: Layout) -> List<Text> {
   instrument = player.instruments[verdict.instrument]
   var lines = List<Text>()
   if verdict.borrows_time {
@@ -45,7 +45,7 @@ fn details(player: Player, verdict: Verdict, style: Style) -> List<Text> {
   }
 
   for shift in verdict.shifts { lines.push("try: {advice(player, verdict.passage, shift)}") }
-  if style.shows_fingerings { lines.append(fingerings(verdict, instrument)) }
+  if layout.shows_fingerings { lines.append(fingerings(verdict, instrument)) }
   lines
 }
 

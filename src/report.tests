@@ -1,8 +1,8 @@
 import ./grading { grade_part }
 import ./samples { dizi_player, guzheng_player, music, pipa_player, player_with }
 
-fn report_on(player: Player, text: Str, style: Style = Style {}) -> List<Text> {
-  report(player, grade_part(player, music(text)), style)
+fn report_on(player: Player, text: Str, layout: Layout = Layout {}) -> List<Text> {
+  report(player, grade_part(player, music(text)), layout)
 }
 
 // The lines about the findings alone.
@@ -18,7 +18,7 @@ fn advice_on(player: Player, text: Str) -> List<Text> {
 
 test "each passage has a heading, and comfortable ones can be left out" {
   text = "D5:1/2 E5 F#5:2 r:1 | C#7"
-  expect report_on(dizi_player(), text, Style { shows_comfortable: false })
+  expect report_on(dizi_player(), text, Layout { shows_comfortable: false })
     == report_on(dizi_player(), text).filter(line => not line.contains("COMFORTABLE"))
   expect report_on(dizi_player(), text)[..3] == [
     "Sample: 1 comfortable, 0 demanding, 1 unplayable",
@@ -70,12 +70,12 @@ test "a shift says what to move, and what comes of it" {
 }
 
 test "fingerings are shown for playable passages on strings" {
-  style = Style { shows_fingerings: true }
-  expect report_on(pipa_player(), "[A2 B3~] B3", style)[2..] == [
+  layout = Layout { shows_fingerings: true }
+  expect report_on(pipa_player(), "[A2 B3~] B3", layout)[2..] == [
     "    A2 at bar 1 beat 1: string 1 (A2), open",
     "    B3 at bar 1 beat 1: string 4 (A3), fret 2",
   ]
-  expect report_on(guzheng_player(), "G3", style)[2..]
+  expect report_on(guzheng_player(), "G3", layout)[2..]
     == ["    G3 at bar 1 beat 1: string 3 (F#3), pressed up 1"]
-  expect report_on(dizi_player(), "D5", style) == report_on(dizi_player(), "D5")
+  expect report_on(dizi_player(), "D5", layout) == report_on(dizi_player(), "D5")
 }

@@ -17,7 +17,7 @@ pub type Moved = whole_passage(octaves: Int) | notes(List<List<Move>>)
 pub data Shift { moved: Moved, instrument: Size, grade: Grade }
 
 // A passage that isn't comfortable, and where it stands in its part's plan.
-pub data Setting {
+pub data Situation {
   instruments: [Instrument],
   plan: read Plan,
   index: Size,
@@ -27,26 +27,26 @@ pub data Setting {
 }
 
 // Returns the best shift of just the notes responsible, and then the best of the whole passage.
-pub fn shifts_for(setting: Setting) -> List<Shift> {
-  flawless = setting.plan.tally_with(setting.index, setting.attempts.map(_ => some(Size(0))))
-  if not setting.is_improved_by(flawless) { return [] }
+pub fn shifts_for(situation: Situation) -> List<Shift> {
+  flawless = situation.plan.tally_with(situation.index, situation.attempts.map(_ => some(Size(0))))
+  if not situation.is_improved_by(flawless) { return [] }
 
   var shifts = List<Shift>()
-  if setting.note_shift() is some(shift) { shifts.push(shift) }
-  if setting.whole_shift() is some(shift) {
+  if situation.note_shift() is some(shift) { shifts.push(shift) }
+  if situation.whole_shift() is some(shift) {
     // The notes responsible may be the whole passage.
-    shifted = shift.moved.applied_to(setting.passage)
-    shifts.retain(other => other.moved.applied_to(setting.passage) != shifted)
+    shifted = shift.moved.applied_to(situation.passage)
+    shifts.retain(other => other.moved.applied_to(situation.passage) != shifted)
     shifts.push(shift)
   }
 
   shifts
 }
 
-fn Setting.is_left_out(self) -> Bool { @plan.choices[@index] is none }
+fn Situation.is_left_out(self) -> Bool { @plan.choices[@index] is none }
 
 // A passage that's left out has to get in without pushing another one out.
-fn Setting.is_improved_by(self, tally: Tally) -> Bool {
+fn Situation.is_improved_by(self, tally: Tally) -> Bool {
   as_written = @plan.tally_with(@index, @attempts.map(attempt => attempt.strain()))
   if @is_left_out() { tally.left_out < as_written.left_out } else { tally < as_written }
 }
@@ -54,7 +54,7 @@ fn Setting.is_improved_by(self, tally: Tally) -> Bool {
 type Candidate { shift: Shift, tally: Tally }
 
 // Returns the shift as a candidate, if it helps. `attempt` is of the shifted passage.
-fn Setting.candidate(self, moved: Moved, instrument: Size, attempt: Attempt) -> Candidate? {
+fn Situation.candidate(self, moved: Moved, instrument: Size, attempt: Attempt) -> Candidate? {
   strains =
     List.filled_by(@instruments.size, i => if i == instrument { attempt.strain() } else { none })
   tally = @plan.tally_with(@index, strains)
@@ -62,7 +62,7 @@ fn Setting.candidate(self, moved: Moved, instrument: Size, attempt: Attempt) -> 
   Candidate { shift: Shift { moved, instrument, grade: attempt.grade() }, tally }
 }
 
-fn Setting.whole_shift(self) -> Shift? {
+fn Situation.whole_shift(self) -> Shift? {
   var candidates = List<Candidate>()
   for octaves in distances {
     moved: Moved = :whole_passage(octaves)
@@ -76,7 +76,7 @@ fn Setting.whole_shift(self) -> Shift? {
 }
 
 // In an unplayable passage, this moves only what makes it unplayable, and as few notes as it can.
-fn Setting.note_shift(self) -> Shift? {
+fn Situation.note_shift(self) -> Shift? {
   var candidates = List<Candidate>(), partial: Shift? = none
   var fewest_left = try @attempts.map(attempt => attempt.count(:unplayable)).min()
   for instrument in 0..@instruments.size {
@@ -96,7 +96,7 @@ fn Setting.note_shift(self) -> Shift? {
   best?.shift else partial
 }
 
-fn Setting.revoiced_on(self, instrument: Size) -> (Moved, Attempt) {
+fn Situation.revoiced_on(self, instrument: Size) -> (Moved, Attempt) {
   mildest: Grade = if @is_left_out() { :unplayable } else { :demanding }
   var moves = List<List<Move>>(), attempt = copy @attempts[instrument]
   for index, group in @passage.groups {
