@@ -25,3 +25,28 @@ SPEC.md is a brief, so these were decided without the composer or the players.
 6. A passage is called unplayable only if there's no way to play it along with the others, and the
    notes responsible are named.
 7. An octave shift is offered only if it really helps.
+
+## Other rules
+- A rest that's too short to inhale in counts toward the breath, and doesn't end a passage.
+- At a breath mark, the player may cut up to half off the sound before it to inhale. If that and any
+  rest are still too short, the mark does nothing. A breath is measured to the note's written end.
+- A breathing limit is the player's, and applies on every instrument that they carry.
+- Instruments change only between passages, and only written silence counts toward a change.
+- An unplayable passage is taken to be left out, so its time is free for a change. The report says
+  when a change depends on that, even with `--problems`.
+- Instruments are chosen for the fewest unplayable passages, and then the fewest demanding spots and
+  hurried changes. So a passage may be demanding on one flute because there's no time to take up a
+  better one. If that leaves a choice between two passages that conflict, the later is unplayable.
+- A hurried change makes the passage after it demanding.
+- Of equally easy fingerings, the one that's lowest on the strings is shown.
+- An open string takes no finger. A bow sounds only strings that are next to each other.
+- A zither is plucked by two hands, or by one while the other presses strings. A tied note rings by
+  itself on an open string, but keeps the pressing hand on a pressed one.
+- An unplayable passage is explained on the instrument that comes closest. If a note of a chord is
+  out of reach by itself, the chord's fingering isn't judged until that's mended.
+- A shift helps if the whole part then has fewer unplayable passages or, for a demanding passage,
+  fewer demanding spots and hurried changes. Breath is left aside, since no shift changes it. A
+  shift that mends only some of a passage's unplayable notes is offered too, and says so.
+- A tie has to lead straight to the same pitch, however that's spelled, with no breath mark between.
+- A player has one part. Bar lines only number the bars, and a bar's length isn't checked.
+- A part's first duration is one beat unless it's written. Octaves run from 0 to 9.
