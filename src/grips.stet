@@ -69,6 +69,7 @@ fn on_separate_strings(strings: Strings, voices: [Voice]) -> List<Grip> {
 
   var grips: List<Grip> = [[]]
   for at, voice in voices {
+    // Each pass gives one more voice a string.
     invariant every grip in grips {
       plays(strings, grip, voices[..at]) and shares_no_string(grip)
     }
@@ -81,10 +82,6 @@ fn on_separate_strings(strings: Strings, voices: [Voice]) -> List<Grip> {
       }
 
       for stop in stops {
-        invariant every done in longer {
-          plays(strings, done, voices[..at + 1]) and shares_no_string(done)
-        }
-
         is_free = grip.all(touch => touch.stop.string != stop.string)
         if is_free { longer.push(grip + [Touch { voice, stop }]) }
       }
