@@ -44,7 +44,7 @@ can be written as 3, 3/2 or 1.5.
 ```text
 tempo 60                        // beats a minute, at the start of every part
 part Wang                       // a player's name
-  A3:1 B3:1/2 D4 r:2 |          // a duration in beats lasts until the next; r is a rest
+  A3:1 B3:1/2 D4 r:2 |          // a duration, in beats, carries on to later notes; r is a rest
   [A2 D3 E3]:2 E4:1~ E4 ' |     // a chord, a tie, and a breath mark
   bar 20 tempo 72               // a bar number, and a new tempo for this part alone
   [A2~ D3]:1 [A2 E3] |          // one note of a chord is tied
@@ -54,7 +54,7 @@ part Wang                       // a player's name
 
 A `player NAME` line is followed by that player's limits, and then by each instrument that they
 carry, favorite first. A limit marked * can add a comfortable value, as in
-`breath 12 comfortable 8`. [examples/players.txt](examples/players.txt) has one of each kind.
+`breath 12 comfortable 8`. [examples/players.txt](examples/players.txt) has each kind of instrument.
 
 | Under | Line | Meaning |
 |-|-|-|
@@ -89,16 +89,17 @@ from values and grades it.
 ## What you can rely on
 
 **Proved**
-- Adding, subtracting, multiplying, dividing and comparing fractions never rounds. (That reducing
+- Adding, subtracting, multiplying, dividing and ordering fractions never rounds. (That reducing
   one to lowest terms loses nothing is checked on every call.) Reading them, and turning a part's
   beats into seconds, is only tested.
 - Every grip that the search considers for a chord gives the written pitches, each on its own string
-  and within the frets. On an instrument with a neck, it's also within the hand's span.
+  and within the frets. On an instrument with a neck, it's also within the hand's span. Working
+  out a pitch's semitones from its name is only tested.
 - Moving a pitch by an octave moves it by exactly twelve semitones.
 
 **Checked on every call.** A separate audit reads the finished verdicts, and the program stops
 rather than return one that fails. That no call skips the audit is proved, and the audit itself is
-tested on forged verdicts. It checks that:
+tested on forged verdicts. It trusts the same pitches and timings as the search, and checks that:
 - Each playable passage meets every limit with its instrument and fingering, and each comfortable
   one meets the comfortable limits.
 - No string sounds two notes at once, counting the whole length of tied notes.
