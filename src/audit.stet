@@ -9,17 +9,15 @@ import ./pitch { Pitch }
 import ./player { Breathing, Instrument, Player, Strings, Wind }
 import ./score { Chord, Group }
 
-// Says that the verdicts cover the whole part, that each unplayable one names notes, and that the
-// rest can be played in one performance. A comfortable one is held to the comfortable limits.
+// Says that the verdicts cover the whole part, that each is explained, and that the playable ones
+// can be played in one performance. A comfortable one is held to the comfortable limits.
 pub fn passes_audit(player: Player, groups: [Group], verdicts: [Verdict]) -> Bool {
   if verdicts.flat_map(verdict => verdict.passage.groups) != groups { return false }
 
   var last_played: Size? = none
   for index, verdict in verdicts {
-    if verdict.grade == :unplayable {
-      if not verdict.findings.any(finding => finding.grade == :unplayable) { return false }
-      continue
-    }
+    if not is_explained(verdict) { return false }
+    if verdict.grade == :unplayable { continue }
 
     if not is_playable(player, verdict) { return false }
     if last_played is some(earlier) and not can_follow(player, verdicts[earlier], verdict) {
@@ -30,6 +28,23 @@ pub fn passes_audit(player: Player, groups: [Group], verdicts: [Verdict]) -> Boo
   }
 
   true
+}
+
+// The worst finding has the verdict's grade, and every finding blames the passage's own notes.
+fn is_explained(verdict: Verdict) -> Bool {
+  grades = verdict.findings.map(finding => finding.grade)
+  match verdict.grade {
+    :comfortable => return grades.is_empty()
+    :demanding => if not grades.has(:demanding) or grades.has(:unplayable) { return false }
+    :unplayable => if not grades.has(:unplayable) { return false }
+  }
+
+  var unmatched = Set.of(verdict.findings.flat_map(finding => finding.sounds))
+  for group in verdict.passage.groups {
+    for sound in group.sounds { _ = unmatched.swap_remove(sound) }
+  }
+
+  unmatched.is_empty()
 }
 
 fn is_playable(player: Player, verdict: Verdict) -> Bool {

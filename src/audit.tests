@@ -1,6 +1,7 @@
 // The audit never fails on what the search finds, so these tests forge wrong verdicts.
 import ./passage { Passage }
 import ./player { Grade }
+import ./problem { Finding }
 import ./samples { dizi_player, guzheng_player, music, pipa_player, player_with }
 
 // Calls the music one passage, with each stop given as (string, fret).
@@ -11,13 +12,18 @@ fn accepts(player: Player, text: Str, grade: Grade, stops: [(Size, Size)] = []) 
   passes_audit(player, groups, [verdict])
 }
 
+fn blaming(grade: Grade, groups: [Group]) -> Finding {
+  Finding { grade, problem: :half_hole, sounds: groups.flat_map(group => group.sounds) }
+}
+
+// A verdict that isn't comfortable blames all of its notes.
 fn forged(groups: [Group], grade: Grade, instrument: Size) -> Verdict {
   Verdict {
     passage: Passage { groups: copy groups },
     grade,
     instrument,
     stops: groups.map(_ => List<Stop>()),
-    findings: [],
+    findings: if grade == :comfortable { [] } else { [blaming(grade, groups)] },
     borrows_time: false,
   }
 }
@@ -77,7 +83,50 @@ test "there has to be time to breathe and to change" {
   expect not accepts_pair("D5 r:1.9 D5", :demanding, 1)
 }
 
-test "no music goes ungraded, and none is refused without a reason" {
-  expect not passes_audit(dizi_player(), music("D5"), [])
-  expect not accepts(dizi_player(), "C2", :unplayable)
+test "a flute's key doesn't count against an easy note, or on a chromatic instrument" {
+  flute = "breath circular\nwind flute\nrange A4..B6\n"
+  expect accepts(player_with("{flute}{each("", "key D\neasy C")}"), "C5", :comfortable)
+  expect not accepts(player_with("{flute}key D\neasy F"), "C5", :comfortable)
+}
+
+test "a verdict needs an instrument that the player has, and stops for every group" {
+  groups = music("A3")
+  expect not passes_audit(dizi_player(), music("D5"), [forged(music("D5"), :comfortable, 2)])
+  verdict = Verdict { ..forged(groups, :comfortable, 0), stops: [] }
+  expect not passes_audit(pipa_player(), groups, [verdict])
+}
+
+test "no music goes ungraded" {
+  groups = music("D5 r E5")
+  (first, second) = (forged(groups[..1], :comfortable, 0), forged(groups[1..], :comfortable, 0))
+  expect passes_audit(dizi_player(), groups, [first, second])
+  expect not passes_audit(dizi_player(), groups, [])
+  expect not passes_audit(dizi_player(), groups, [each(first, second)])
+}
+
+// Grades the first of two passages, which have the same note.
+fn accepts_findings(grade: Grade, findings: [Finding]) -> Bool {
+  groups = music("D5 r D5")
+  first = Verdict { ..forged(groups[..1], grade, 0), findings: copy findings }
+  passes_audit(dizi_player(), groups, [first, forged(groups[1..], :comfortable, 0)])
+}
+
+test "a verdict has the grade of its worst finding" {
+  grade = each(Grade.all)
+  (hard, impossible) = (blaming(:demanding, music("D5")), blaming(:unplayable, music("D5")))
+  expect accepts_findings(grade, []) == (grade == :comfortable)
+  expect accepts_findings(grade, [hard]) == (grade == :demanding)
+  expect accepts_findings(grade, [impossible]) == (grade == :unplayable)
+  expect accepts_findings(grade, [hard, impossible]) == (grade == :unplayable)
+}
+
+test "only a passage's own notes are blamed" {
+  grade = each(Grade.demanding, Grade.unplayable)
+  own = blaming(grade, music("D5"))
+  expect accepts_findings(grade, [own])
+
+  // The next passage's note, both notes, and notes that aren't in the part at all.
+  stray = blaming(grade, music(each("r:2 D5:1", "D5 r D5", "E5", "D5:1/2")))
+  expect not accepts_findings(grade, [stray])
+  expect not accepts_findings(grade, [own, stray])
 }
