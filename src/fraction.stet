@@ -19,6 +19,10 @@ pub spec fn Fraction.equals(self, top: Int, bottom: Int) -> Bool {
   @top() * bottom == top * @bottom()
 }
 
+pub spec fn Fraction.at_most(self, other: Fraction) -> Bool {
+  @top() * other.bottom() <= other.top() * @bottom()
+}
+
 pub fn Fraction.new(numerator: Size, denominator: Size = 1) -> Fraction {
   require denominator > 0
 

@@ -7,7 +7,7 @@ import ./passage { Passage, passages_of }
 import ./plan { Plan, Stage, Strains }
 import ./player { Grade, Player, worst }
 import ./problem { Change, Finding, Problem }
-import ./score { Group }
+import ./score { Group, are_in_order }
 import ./shifts { Situation, Shift, shifts_for }
 
 pub data Verdict {
@@ -24,9 +24,18 @@ pub data Verdict {
   borrows_time: Bool,
 }
 
-// Returns a verdict for each passage, in order. The groups come from `score.groups_of`.
+// The group at this index starts before the one before it has ended.
+pub data OutOfOrder { group: Size }
+
+// Returns a verdict for each passage, in order. The groups come from one call of
+// `score.groups_of`, since each call counts time from 0. To join two pieces, join their items.
 pub fn grade_part(player: Player, groups: [Group]) -> List<Verdict> {
-  claim passes_audit(player, groups, result)
+  claim succeeds == are_in_order(groups)
+  claim if succeeds { passes_audit(player, groups, result) }
+
+  for group in 1..groups.size {
+    if groups[group].start.is_less_than(groups[group - 1].end) { fail OutOfOrder { group } }
+  }
 
   verdicts = find_verdicts(player, groups)
   if not passes_audit(player, groups, verdicts) { panic("a verdict breaks the player's limits") }

@@ -69,3 +69,11 @@ test "a playable passage on strings comes with its fingering" {
     == [[Stop { string: 0, fret: 0 }, Stop { string: 2, fret: 0 }], [Stop { string: 3, fret: 2 }]]
   expect blame(verdicts[1]) == [(:shared_string, "[A2, B2]")]
 }
+
+test "groups that overlap in time, or are out of order, are refused" {
+  player = each(dizi_player(), pipa_player())
+  expect grade_part(player, music("A4 B4") + music("A4")) fails OutOfOrder { group: 2 }
+  expect grade_part(player, music("A4") + music("r:0.99 A4")) fails OutOfOrder { group: 1 }
+  expect grade_part(player, music("A4 r B4").reversed()) fails OutOfOrder { group: 1 }
+  expect grade_part(player, music("A4") + music("r A4")) == grade_part(player, music("A4 A4"))
+}

@@ -48,7 +48,7 @@ fn run(options: Options) -> Outcome {
   for part in parts {
     player = players.first_where(known => known.name == part.player)
       else fail bad_input(options.score, "line {part.line}: there's no player named {part.player}")
-    verdicts = grade_part(player, part.groups)
+    verdicts = grade_part(player, part.groups) catch _ { panic("a part is read in order") }
     if verdicts.any(verdict => verdict.grade == :unplayable) { outcome = :unplayable }
 
     if not output.is_empty() { output.add("\n") }

@@ -43,6 +43,11 @@ pub data Group {
   has_breath_mark: Bool = false,
 }
 
+// Says that each group has ended by the time that the next one starts.
+pub spec fn are_in_order(groups: [Group]) -> Bool {
+  every at in 1..groups.size { groups[at - 1].end.at_most(groups[at].start) }
+}
+
 pub table Mistake | message: Str {
   no_tempo        | "a tempo has to come before the first note or rest"
   loose_tie       | "a tie has to lead straight to a note of the same pitch"
