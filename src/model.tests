@@ -8,16 +8,18 @@ import ./samples { dizi_player, music, player_with }
 
 const note_names: List<Text> = ["C", "C#", "D", "Eb", "E", "F", "F#", "G", "G#", "A", "Bb", "B"]
 
-fn name_of(height: Int) -> Text { "{note_names[height % 12]}{height / 12 - 1}" }
+pub fn name_of(height: Int) -> Text { "{note_names[height % 12]}{height / 12 - 1}" }
 
-data Lute { style: Text, tuning: List<Int>, frets: Int, span: Int, easy_span: Int, chord: Int }
+pub data Lute { style: Text, tuning: List<Int>, frets: Int, span: Int, easy_span: Int, chord: Int }
 
 // A note that sounds from beat `from` until just before beat `to`.
-data Held { height: Int, from: Int, to: Int }
+pub data Held { height: Int, from: Int, to: Int }
 
 const beats = 4
 
-fn draw_lute(edit rng: random.Rng) -> Lute {
+pub fn end_of(notes: [Held]) -> Int { notes.map(note => note.to).max() else 0 }
+
+pub fn draw_lute(edit rng: random.Rng) -> Lute {
   easy_span = rng.below(3)
   Lute {
     style: if rng.below(2) == 0 { "plucked" } else { "bowed" },
@@ -29,7 +31,7 @@ fn draw_lute(edit rng: random.Rng) -> Lute {
   }
 }
 
-fn draw_zither(edit rng: random.Rng) -> Lute {
+pub fn draw_zither(edit rng: random.Rng) -> Lute {
   Lute { ..draw_lute(edit rng), style: "zither", tuning: [48, 50, 52, 55, 57], frets: 2 }
 }
 
@@ -43,9 +45,9 @@ fn draw_notes(edit rng: random.Rng) -> List<Held> {
   notes.sorted_by(note => note.from)
 }
 
-fn lute_text(lute: Lute) -> Text {
+pub fn lute_text(lute: Lute, name: Str = "lute") -> Text {
   """
-    {lute.style} lute
+    {lute.style} {name}
     tuning {lute.tuning.map(height => name_of(height)).join(" ")}
     {if lute.style == "zither" { "press" } else { "frets" }} {lute.frets}
     span {lute.span} comfortable {lute.easy_span}
@@ -53,9 +55,9 @@ fn lute_text(lute: Lute) -> Text {
     """
 }
 
-fn notes_text(notes: [Held]) -> Text {
+pub fn notes_text(notes: [Held]) -> Text {
   var text = ""
-  for beat in 0..beats {
+  for beat in 0..max(beats, end_of(notes)) {
     names = notes
       .filter(note => note.from <= beat < note.to)
       .map(note => name_of(note.height) + if note.to > beat + 1 { "~" } else { "" })
@@ -66,7 +68,7 @@ fn notes_text(notes: [Held]) -> Text {
 }
 
 // Returns every list of `length` numbers that are below `choices`.
-fn all_lists(length: Int, choices: Int) -> List<List<Int>> {
+pub fn all_lists(length: Int, choices: Int) -> List<List<Int>> {
   var lists: List<List<Int>> = [[]]
   for _ in 0..length {
     lists = lists.flat_map(list => List.filled_by(choices, choice => list + [Int(choice)]))
@@ -75,11 +77,11 @@ fn all_lists(length: Int, choices: Int) -> List<List<Int>> {
   lists
 }
 
-fn fingering_works(lute: Lute, notes: [Held], strings: [Int], span: Int) -> Bool {
+pub fn fingering_works(lute: Lute, notes: [Held], strings: [Int], span: Int) -> Bool {
   frets = List.filled_by(notes.size, i => notes[i].height - lute.tuning[strings[i]])
   if frets.any(fret => fret < 0 or fret > lute.frets) { return false }
 
-  for beat in 0..beats {
+  for beat in 0..end_of(notes) {
     sounding = List.filled_by(notes.size, i => i).filter(i => notes[i].from <= beat < notes[i].to)
     if sounding.size > lute.chord { return false }
     for a in sounding {
@@ -108,7 +110,7 @@ fn can_pluck(strings: [Int], hands: Int, span: Int) -> Bool {
   })
 }
 
-fn model_grade(lute: Lute, notes: [Held]) -> Grade {
+pub fn model_grade(lute: Lute, notes: [Held]) -> Grade {
   fingerings = all_lists(notes.size, lute.tuning.size)
   if fingerings.any(strings => fingering_works(lute, notes, strings, lute.easy_span)) {
     return :comfortable

@@ -1,0 +1,275 @@
+// Compares the grades with a slow model, for players who carry any mix of wind and strings.
+//
+// As in model.tests, the model works on plain numbers. A beat is a second.
+import random
+import ./fraction { Fraction }
+import ./grading { Verdict, grade_part }
+import ./model { Held, Lute, all_lists, end_of, fingering_works, model_grade, name_of, notes_text }
+import ./player { Grade, Player }
+import ./samples { music, player_with }
+import ./score { Sound }
+
+// `key`, `easy` and `missing` are semitones above C. The top two semitones aren't comfortable.
+pub data Flute { low: Int, high: Int, key: Int, easy: Int, missing: Int, chord: Int }
+
+pub type Carried = flute(Flute) | lute(Lute)
+
+// One breath lasts `breath` seconds, or one less in comfort. With none, it's circular.
+pub data Doubler {
+  carried: List<Carried>,
+  breath: Int?,
+  inhale: Int,
+  change: Int,
+  easy_change: Int,
+}
+
+fn draw_flute(edit rng: random.Rng) -> Flute {
+  Flute {
+    low: 51 + rng.below(8),
+    high: 62 + rng.below(6),
+    key: rng.below(12),
+    easy: rng.below(12),
+    missing: rng.below(12),
+    chord: 1 + rng.below(2),
+  }
+}
+
+// There's always a wind instrument and a string one, in either order, and at times a third.
+pub fn draw_doubler(edit rng: random.Rng) -> Doubler {
+  var carried: List<Carried> = [:flute(draw_flute(edit rng))]
+  for _ in 0..1 + rng.below(2) {
+    lute = if rng.below(3) == 0 { model.draw_zither(edit rng) } else { model.draw_lute(edit rng) }
+    carried.push(:lute(lute))
+  }
+
+  rng.shuffle(edit carried)
+  change = 2 + rng.below(3)
+  Doubler {
+    carried,
+    breath: if rng.below(3) == 0 { none } else { 3 + rng.below(4) },
+    inhale: 1 + rng.below(2),
+    change,
+    easy_change: change + rng.below(2),
+  }
+}
+
+// Up to four figures, each a note or a few that may overlap, with rests of any length between.
+pub fn draw_part(edit rng: random.Rng) -> List<Held> {
+  var notes = List<Held>()
+  for _ in 0..2 + rng.below(3) {
+    start = end_of(notes) + 1 + rng.below(4)
+    for _ in 0..[1, 1, 2, 3][rng.below(4)] {
+      from = start + rng.below(2)
+      notes.push(Held { height: 47 + rng.below(19), from, to: from + 1 + rng.below(2) })
+    }
+  }
+
+  notes.sorted_by(note => note.from)
+}
+
+fn class_name(semitones: Int) -> Text { name_of(60 + semitones).trim_suffix("4") }
+
+fn flute_text(flute: Flute, name: Str) -> Text {
+  (low, high) = (name_of(flute.low), name_of(flute.high))
+  """
+    wind {name}
+    range {low}..{high} comfortable {low}..{name_of(flute.high - 2)}
+    key {class_name(flute.key)}
+    easy {class_name(flute.easy)}
+    missing {class_name(flute.missing)}
+    chord {flute.chord}
+    """
+}
+
+pub fn doubler_text(doubler: Doubler) -> Text {
+  var lines: List<Text> = ["change {doubler.change} comfortable {doubler.easy_change}"]
+  lines.push(match doubler.breath {
+    some(breath) => "breath {breath} comfortable {breath - 1}\ninhale {doubler.inhale}"
+    none => "breath circular"
+  })
+
+  for index, instrument in doubler.carried {
+    lines.push(match instrument {
+      :flute(flute) => flute_text(flute, "number {index}")
+      :lute(lute) => model.lute_text(lute, "number {index}")
+    })
+  }
+
+  lines.join("\n")
+}
+
+fn model_passages(doubler: Doubler, notes: [Held]) -> List<List<Held>> {
+  least_rest = if doubler.breath is none { 1 } else { doubler.inhale }
+  var passages = List<List<Held>>()
+  for at, note in notes {
+    if at == 0 or note.from - end_of(notes[..at]) >= least_rest { passages.push([]) }
+    passages[passages.size - 1].push(note)
+  }
+
+  passages
+}
+
+fn worst_of(grades: [Grade]) -> Grade {
+  Grade.all.last_where(grade => grades.has(grade)) else :comfortable
+}
+
+fn within(amount: Int, easy_limit: Int, limit: Int) -> Grade {
+  if amount > limit { :unplayable } else if amount > easy_limit { :demanding } else { :comfortable }
+}
+
+fn flute_grade(flute: Flute, notes: [Held]) -> Grade {
+  worst_of(notes.map(note => {
+    class = note.height % 12
+    at_once = notes.count(other => other.from <= note.from < other.to)
+    if note.height < flute.low or class == flute.missing or at_once > flute.chord {
+      return :unplayable
+    }
+
+    is_in_key = [0, 2, 4, 5, 7, 9, 11].any(step => (flute.key + step) % 12 == class)
+    fingers: Grade = if is_in_key or class == flute.easy { :comfortable } else { :demanding }
+    worst_of([fingers, within(note.height, flute.high - 2, flute.high)])
+  }))
+}
+
+// Grades the notes alone, with no thought of breaths or changes.
+pub fn grade_on(instrument: Carried, notes: [Held]) -> Grade {
+  match instrument {
+    :flute(flute) => flute_grade(flute, notes)
+    :lute(lute) => model_grade(lute, notes)
+  }
+}
+
+// `grades` has one for each instrument.
+data Phrase { from: Int, to: Int, grades: List<Grade> }
+
+// A choice past the last instrument leaves its phrase out. Returns each phrase's grade, or none if
+// the player can't follow these choices.
+fn performance(doubler: Doubler, phrases: [Phrase], choices: [Int]) -> List<Grade>? {
+  var grades = List<Grade>(), last_played: Int? = none
+  for at, phrase in phrases {
+    if choices[at] == doubler.carried.size {
+      grades.push(:unplayable)
+      continue
+    }
+
+    var demands: List<Grade> = [phrase.grades[choices[at]]]
+    if doubler.breath is some(breath) {
+      demands.push(within(phrase.to - phrase.from, breath - 1, breath))
+    }
+
+    if last_played is some(earlier) and choices[earlier] != choices[at] {
+      rest = phrase.from - phrases[earlier].to
+      if rest < doubler.easy_change { demands.push(:demanding) }
+      if rest < doubler.change { demands.push(:unplayable) }
+    }
+
+    if demands.has(:unplayable) { return none }
+    grades.push(worst_of(demands))
+    last_played = at
+  }
+
+  grades
+}
+
+// Sounds start and end on whole beats here.
+pub fn held_of(sounds: [Sound]) -> List<Held> {
+  sounds.map(sound => {
+    Held { height: sound.pitch.height(), from: whole(sound.start), to: whole(sound.end) }
+  })
+}
+
+fn whole(seconds: Fraction) -> Int { "{seconds}".to_int() else panic("not a whole number") }
+
+data Trial { doubler: Doubler, notes: List<Held>, text: Text, verdicts: List<Verdict> }
+
+fn draw_trial(edit rng: random.Rng) -> Trial {
+  (doubler, notes) = (draw_doubler(edit rng), draw_part(edit rng))
+  (limits, score) = (doubler_text(doubler), notes_text(notes))
+  verdicts = grade_part(player_with(limits), music(score))
+  Trial { doubler, notes, text: "{limits}\n{score}", verdicts }
+}
+
+test "a player of wind and strings gets the grades of a real performance, and none leaves out less" {
+  var rng = random.new(4), crossings = 0, squeezed_out = 0
+  for _ in 0..3000 {
+    Trial { doubler, notes, text, verdicts } = draw_trial(edit rng)
+    passages = model_passages(doubler, notes)
+    expect (text, verdicts.map(verdict => held_of(verdict.passage.sounds()))) == (text, passages)
+
+    phrases = passages.map(passage => Phrase {
+      from: passage[0].from,
+      to: end_of(passage),
+      grades: doubler.carried.map(instrument => grade_on(instrument, passage)),
+    })
+
+    left_out = doubler.carried.size
+    grades = verdicts.map(verdict => verdict.grade)
+    choices = verdicts.map(v => Int(if v.grade == :unplayable { left_out } else { v.instrument }))
+    expect (text, performance(doubler, phrases, choices) else []) == (text, grades)
+
+    others = all_lists(phrases.size, left_out + 1).filter_map(c => performance(doubler, phrases, c))
+    fewest = try others.map(other => other.count(grade => grade == :unplayable)).min()
+    expect (text, grades.count(grade => grade == :unplayable)) == (text, fewest)
+    if others.any(other => worst_of(other) == :comfortable) {
+      expect (text, worst_of(grades)) == (text, :comfortable)
+    }
+
+    kinds = choices.filter_map(choice => doubler.carried.get(choice).map(c => c is :flute(_)))
+    if kinds.has(true) and kinds.has(false) { crossings += 1 }
+    if verdicts.any(v => v.grade == :unplayable and v.findings[0].problem is :quick_change(_)) {
+      squeezed_out += 1
+    }
+  }
+
+  expect crossings >= 100 and squeezed_out >= 50
+}
+
+test "the fingering that's shown works, and the notes that are blamed are at fault" {
+  var rng = random.new(5), fingered = 0, blamed = 0
+  for _ in 0..3000 {
+    Trial { doubler, text, verdicts, .. } = draw_trial(edit rng)
+    for verdict in verdicts {
+      (instrument, notes) = (doubler.carried[verdict.instrument], held_of(verdict.passage.sounds()))
+      if verdict.grade != :unplayable and instrument is :lute(lute) {
+        strings = verdict.stops.flat_map(stops => stops.map(stop => Int(stop.string)))
+        span = if verdict.grade == :comfortable { lute.easy_span } else { lute.span }
+        expect (text, fingering_works(lute, notes, strings, span)) == (text, true)
+        fingered += 1
+      }
+
+      // A note that's hard by itself is always named.
+      for note in notes {
+        alone = grade_on(instrument, [note])
+        is_named = verdict.findings.any(f => f.grade == alone and held_of(f.sounds) == [note])
+        expect (text, note, is_named or alone == :comfortable) == (text, note, true)
+      }
+
+      for finding in verdict.findings {
+        culprits = held_of(finding.sounds)
+        is_at_fault = match finding.problem {
+          :outside_range(_)
+            | :missing_note
+            | :half_hole
+            | :no_string
+            | :too_many_notes(_)
+            | :shared_string
+            | :strings_apart => grade_on(instrument, culprits) == finding.grade
+          // A stretch that's only demanding may be forced on these notes by the others.
+          :wide_stretch(_, _) if finding.grade == :demanding =>
+            grade_on(instrument, notes) == :demanding or verdict.grade == :unplayable
+          :wide_stretch(_, _) => grade_on(instrument, culprits) == :unplayable
+          :blocked_by_tie | :change_without_rest(_) => grade_on(instrument, notes) == :unplayable
+          :long_breath(_, limit) =>
+            culprits == notes.filter(note => note.to - notes[0].from > whole(limit))
+          // The test above holds changes to the model.
+          :quick_change(_) => continue
+        }
+
+        expect (text, finding, is_at_fault) == (text, finding, true)
+        blamed += 1
+      }
+    }
+  }
+
+  expect fingered >= 500 and blamed >= 2000
+}
