@@ -1,7 +1,9 @@
 import random
 import ./grading { Verdict, grade_part }
+import ./mixed_model { Doubler, doubler_text, draw_doubler, draw_part, grade_on, held_of }
+import ./model { notes_text }
 import ./player { Player }
-import ./samples { dizi_player, music, pipa_player }
+import ./samples { dizi_player, guzheng_player, music, pipa_player, player_with }
 
 // Returns the shifts for each passage.
 fn offered(player: Player, text: Str) -> List<List<Shift>> {
@@ -104,34 +106,96 @@ const pipa_figures: List<Text> = [
   "r",
 ]
 
+const gehu_figures: List<Text> = [
+  "C2",
+  "A1",
+  "C6",
+  "[C2 A3]",
+  "[C2 D2]",
+  "[C#2 E3]",
+  "[D2 C#3]",
+  "[C2 G2 D3]",
+  "[C2 G2~] [G2 A3]",
+  "D3~ [D3 C2~] [C2 A4]",
+  "r",
+]
+
+const guzheng_figures: List<Text> = [
+  "D3",
+  "D2",
+  "G6",
+  "[D3 G4]",
+  "[D3 E4 D6]",
+  "[A3 Bb3]",
+  "[G3 C4 G5]",
+  "G3~ [G3 G5]",
+  "A3~ [A3 Bb3~] [Bb3 D7]",
+  "r",
+]
+
+fn gehu_player() -> Player {
+  player_with("bowed gehu\ntuning C2 G2 D3 A3\nfrets 12\nspan 4 comfortable 2")
+}
+
+// Makes each shift that's offered, and grades the part again. Returns the shifts.
+fn check_shifts(player: Player, text: Str) -> List<Shift> {
+  verdicts = grade_part(player, music(text))
+  for index, verdict in verdicts {
+    for shift in verdict.shifts {
+      var passages = verdicts.map(other => other.passage)
+      passages[index] = shift.moved.applied_to(verdict.passage) else panic("it can be written")
+      instrument = player.instruments[shift.instrument]
+      expect (text, Attempt(instrument, passages[index]).grade()) == (text, shift.grade)
+
+      after = grade_part(player, passages.flat_map(passage => passage.groups))
+      has_helped = if shift.grade == :unplayable {
+        unplayable_spots(instrument, passages[index])
+          < unplayable_spots(instrument, verdict.passage)
+      } else if verdict.grade == :unplayable {
+        after[index].grade != :unplayable and burden(after).0 < burden(verdicts).0
+      } else {
+        burden(after) < burden(verdicts)
+      }
+
+      expect (text, has_helped) == (text, true)
+    }
+  }
+
+  verdicts.flat_map(verdict => verdict.shifts)
+}
+
 test "every shift that's offered helps, once it's made and the part is graded again" {
-  (player, figures) = each((dizi_player(), flute_figures), (pipa_player(), pipa_figures))
+  (player, figures) = each(
+    (dizi_player(), flute_figures),
+    (pipa_player(), pipa_figures),
+    (gehu_player(), gehu_figures),
+    (guzheng_player(), guzheng_figures),
+  )
+
   var rng = random.new(3), tried = 0
   for _ in 0..400 {
     text = List.filled_by(2 + rng.below(5), _ => figures[rng.below(figures.size)]).join(" ")
-    verdicts = grade_part(player, music("tempo 120 {text}"))
-    for index, verdict in verdicts {
+    tried += check_shifts(player, "tempo 120 {text}").size
+  }
+
+  expect tried > 200
+}
+
+test "every shift helps a player of wind and strings, and has the grade that the model gives" {
+  var rng = random.new(6), tried = 0
+  for _ in 0..1500 {
+    // No shift mends a breath, so this player never needs one.
+    doubler = Doubler { ..draw_doubler(edit rng), breath: none }
+    (player, text) = (player_with(doubler_text(doubler)), notes_text(draw_part(edit rng)))
+    tried += check_shifts(player, text).size
+
+    for verdict in grade_part(player, music(text)) {
       for shift in verdict.shifts {
-        var passages = verdicts.map(other => other.passage)
-        passages[index] = try shift.moved.applied_to(verdict.passage)
-        instrument = player.instruments[shift.instrument]
-        expect (text, Attempt(instrument, passages[index]).grade()) == (text, shift.grade)
-
-        after = grade_part(player, passages.flat_map(passage => passage.groups))
-        has_helped = if shift.grade == :unplayable {
-          unplayable_spots(instrument, passages[index])
-            < unplayable_spots(instrument, verdict.passage)
-        } else if verdict.grade == :unplayable {
-          after[index].grade != :unplayable and burden(after).0 < burden(verdicts).0
-        } else {
-          burden(after) < burden(verdicts)
-        }
-
-        expect (text, has_helped) == (text, true)
-        tried += 1
+        notes = held_of((try shift.moved.applied_to(verdict.passage)).sounds())
+        expect (text, grade_on(doubler.carried[shift.instrument], notes)) == (text, shift.grade)
       }
     }
   }
 
-  expect tried > 200
+  expect tried > 500
 }
