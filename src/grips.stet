@@ -40,6 +40,61 @@ spec fn frets_are_within(grip: [Touch], limit: Int) -> Bool {
   }
 }
 
+// A zither's plucking hands each cover `limit` strings from where they're put. There's only one if
+// the other is pressing. A held note needs no plucking, but one that's pressed still needs
+// pressing.
+spec fn zither_is_within(grip: [Touch], limit: Int) -> Bool {
+  if every touch in grip { touch.stop.fret == 0 } {
+    return any left: Size {
+      any right: Size {
+        every touch in grip {
+          touch.voice.is_held
+            or covers(left, limit, touch.stop.string)
+            or covers(right, limit, touch.stop.string)
+        }
+      }
+    }
+  }
+
+  every high in grip {
+    every low in grip {
+      are_plucked = not high.voice.is_held and not low.voice.is_held
+      are_pressed = high.stop.fret > 0 and low.stop.fret > 0
+      if are_plucked or are_pressed { high.stop.string - low.stop.string <= limit }
+    }
+  }
+}
+
+spec fn covers(hand: Int, limit: Int, string: Int) -> Bool { hand <= string <= hand + limit }
+
+// Says that no hand has to stretch further than `limit`.
+pub spec fn is_within(strings: Strings, grip: [Touch], limit: Int) -> Bool {
+  if strings.style == :zither {
+    zither_is_within(grip, limit)
+  } else {
+    frets_are_within(grip, limit)
+  }
+}
+
+// Notes on separate strings skip none if they lie within as many strings as there are notes.
+spec fn skips_no_string(grip: [Touch]) -> Bool {
+  every high in grip {
+    every low in grip { high.stop.string - low.stop.string < grip.size }
+  }
+}
+
+// Says that the grip gives these notes, and meets every hard limit.
+pub spec fn is_workable(strings: Strings, grip: [Touch], voices: [Voice]) -> Bool {
+  plays(strings, grip, voices)
+    and shares_no_string(grip)
+    and (if strings.span is some(span) { is_within(strings, grip, span.most) })
+    and (if strings.style == :bowed { skips_no_string(grip) })
+}
+
+pub spec fn is_comfortable(strings: Strings, grip: [Touch]) -> Bool {
+  if strings.span is some(span) { is_within(strings, grip, span.comfortable) }
+}
+
 pub fn stops_for(strings: Strings, pitch: Pitch) -> List<Stop> {
   claim every stop: Stop { result.has(stop) == gives(strings, stop, pitch) }
 
@@ -54,9 +109,9 @@ pub fn stops_for(strings: Strings, pitch: Pitch) -> List<Stop> {
 
 // Returns every grip that the player can manage.
 pub fn grips_for(strings: Strings, voices: [Voice]) -> List<Grip> {
-  claim every grip in result { plays(strings, grip, voices) and shares_no_string(grip) }
-  claim if strings.style != :zither and strings.span is some(span) {
-    every grip in result { frets_are_within(grip, span.most) }
+  claim every grip in result { is_workable(strings, grip, voices) }
+  claim every grip: Grip {
+    if is_workable(strings, grip, voices) { result.has(grip) }
   }
 
   on_separate_strings(strings, voices)
@@ -66,6 +121,9 @@ pub fn grips_for(strings: Strings, voices: [Voice]) -> List<Grip> {
 // Returns every way to give each note its own string, whether or not a hand can reach it.
 fn on_separate_strings(strings: Strings, voices: [Voice]) -> List<Grip> {
   claim every grip in result { plays(strings, grip, voices) and shares_no_string(grip) }
+  claim every grip: Grip {
+    if plays(strings, grip, voices) and shares_no_string(grip) { result.has(grip) }
+  }
 
   var grips: List<Grip> = [[]]
   for at, voice in voices {
@@ -74,17 +132,17 @@ fn on_separate_strings(strings: Strings, voices: [Voice]) -> List<Grip> {
       plays(strings, grip, voices[..at]) and shares_no_string(grip)
     }
 
-    stops = stops_for(strings, voice.pitch)
-    var longer = List<Grip>()
-    for grip in grips {
-      invariant every done in longer {
-        plays(strings, done, voices[..at + 1]) and shares_no_string(done)
-      }
+    invariant every whole: Grip {
+      if plays(strings, whole, voices) and shares_no_string(whole) { grips.has(whole[..at]) }
+    }
 
-      for stop in stops {
-        is_free = grip.all(touch => touch.stop.string != stop.string)
-        if is_free { longer.push(grip + [Touch { voice, stop }]) }
-      }
+    longer = lengthened(grips, voice, stops_for(strings, voice.pitch))
+    prove every whole: Grip {
+      if plays(strings, whole, voices) and shares_no_string(whole) { longer.has(whole[..at + 1]) }
+    } by {
+      prove stops_for(strings, voice.pitch).has(whole[at].stop)
+      prove is_free(whole[..at], whole[at].stop)
+      prove whole[..at + 1] == whole[..at] + [Touch { voice, stop: whole[at].stop }]
     }
 
     grips = longer
@@ -93,13 +151,45 @@ fn on_separate_strings(strings: Strings, voices: [Voice]) -> List<Grip> {
   grips
 }
 
+spec fn is_free(grip: [Touch], stop: Stop) -> Bool {
+  every touch in grip { touch.stop.string != stop.string }
+}
+
+// Adds a note to each grip, at each of its stops that's on a free string.
+fn lengthened(grips: [Grip], voice: Voice, stops: [Stop]) -> List<Grip> {
+  claim every done in result {
+    any grip in grips {
+      any stop in stops {
+        is_free(grip, stop) and done == grip + [Touch { voice, stop }]
+      }
+    }
+  }
+
+  claim every grip in grips {
+    every stop in stops {
+      if is_free(grip, stop) { result.has(grip + [Touch { voice, stop }]) }
+    }
+  }
+
+  var longer = List<Grip>()
+  for grip in grips {
+    for stop in stops {
+      if grip.all(touch => touch.stop.string != stop.string) {
+        longer.push(grip + [Touch { voice, stop }])
+      }
+    }
+  }
+
+  longer
+}
+
 pub fn grade_of(strings: Strings, grip: [Touch]) -> Grade {
   strings.span?.grade(stretch_of(strings, grip)) else :comfortable
 }
 
 // Returns how far a hand has to stretch, in the units of a Span.
 fn stretch_of(strings: Strings, grip: [Touch]) -> Int {
-  claim if strings.style != :zither { frets_are_within(grip, result) }
+  claim every limit: Size { (result <= limit) == is_within(strings, grip, limit) }
 
   // An open string takes no finger to hold.
   stopped = grip.filter(touch => touch.stop.fret > 0)
@@ -110,20 +200,44 @@ fn stretch_of(strings: Strings, grip: [Touch]) -> Int {
   max(width(struck), width(stopped.map(touch => touch.stop.string)))
 }
 
+spec fn hands_cover(left: Int, right: Int, limit: Int, positions: [Size]) -> Bool {
+  every at in positions { covers(left, limit, at) or covers(right, limit, at) }
+}
+
+// One hand reaches up from the lowest position and the other down from the highest, and each
+// position goes to the nearer.
 fn width_in_two_hands(positions: [Size]) -> Int {
-  sorted = positions.sorted()
-  var least = width(sorted)
-  for split in 1..sorted.size {
-    least = min(least, max(width(sorted[..split]), width(sorted[split..])))
+  claim every limit: Size {
+    (result <= limit) == any left: Size {
+      any right: Size { hands_cover(left, right, limit, positions) }
+    }
+  }
+
+  (lowest, highest) = (positions.min() else 0, positions.max() else 0)
+  least = positions.map(at => min(at - lowest, highest - at)).max() else 0
+  prove every limit: Size {
+    if least <= limit {
+      hands_cover(lowest, max(highest - limit, 0), limit, positions)
+    }
   }
 
   least
 }
 
-fn width(positions: [Size]) -> Int { (positions.max() else 0) - (positions.min() else 0) }
+fn width(positions: [Size]) -> Int {
+  claim every limit: Size {
+    (result <= limit) == every high in positions {
+      every low in positions { high - low <= limit }
+    }
+  }
+
+  (positions.max() else 0) - (positions.min() else 0)
+}
 
 fn suits_bow(strings: Strings, grip: [Touch]) -> Bool {
-  strings.style != :bowed or width(grip.map(touch => touch.stop.string)) < grip.size
+  claim result == if strings.style == :bowed { skips_no_string(grip) }
+
+  strings.style != :bowed or width(grip.map(touch => touch.stop.string)) < max(grip.size, 1)
 }
 
 // Says why a chord has no grip, and which of its notes are enough to cause that.
@@ -144,6 +258,8 @@ pub fn why_no_grip(strings: Strings, voices: [Voice]) -> (Problem, List<Size>) {
 
 // If a grip is demanding, says why, and which of its notes the hand is stretched between.
 pub fn strain_of(strings: Strings, grip: [Touch]) -> (Problem, List<Size>)? {
+  claim (result is none) == is_comfortable(strings, grip)
+
   span = try strings.span
   needed = stretch_of(strings, grip)
   if span.grade(needed) == :comfortable { return none }
