@@ -20,11 +20,25 @@ pub spec fn Fraction.equals(self, top: Int, bottom: Int) -> Bool {
 }
 
 pub spec fn Fraction.at_most(self, other: Fraction) -> Bool {
+  opaque
   @top() * other.bottom() <= other.top() * @bottom()
+}
+
+pub spec fn Fraction.less_than(self, other: Fraction) -> Bool { not other.at_most(self) }
+
+pub proof fn order_is_total(a: Fraction, b: Fraction) {
+  about a.at_most(b)
+  claim a.at_most(b) or b.at_most(a)
+}
+
+pub proof fn order_is_transitive(a: Fraction, b: Fraction, c: Fraction) {
+  about a.at_most(b), b.at_most(c)
+  claim if a.at_most(b) and b.at_most(c) { a.at_most(c) }
 }
 
 pub fn Fraction.new(numerator: Size, denominator: Size = 1) -> Fraction {
   require denominator > 0
+  claim result.equals(numerator, denominator)
 
   lowest_terms(Nat.from_u64(u64(numerator)), Nat.from_u64(u64(denominator)))
 }
@@ -49,19 +63,20 @@ fn divide(multiple: Nat, divisor: Nat) -> Nat {
 pub fn Fraction.is_zero(self) -> Bool { @numerator.is_zero() }
 
 pub fn Fraction.is_at_most(self, other: Fraction) -> Bool {
-  claim result == (@top() * other.bottom() <= other.top() * @bottom())
+  claim result == @at_most(other)
 
   @numerator.mul(other.denominator).compare(other.numerator.mul(@denominator)) <= 0
 }
 
 pub fn Fraction.is_less_than(self, other: Fraction) -> Bool {
-  claim result == (@top() * other.bottom() < other.top() * @bottom())
+  claim result == @less_than(other)
 
   not other.is_at_most(self)
 }
 
 pub fn Fraction.plus(self, other: Fraction) -> Fraction {
   claim result.equals(@top() * other.bottom() + other.top() * @bottom(), @bottom() * other.bottom())
+  claim if other.top() > 0 { @less_than(result) }
 
   sum = @numerator.mul(other.denominator).add(other.numerator.mul(@denominator))
   lowest_terms(sum, @denominator.mul(other.denominator))
@@ -78,12 +93,14 @@ pub fn Fraction.minus(self, other: Fraction) -> Fraction {
 
 pub fn Fraction.times(self, other: Fraction) -> Fraction {
   claim result.equals(@top() * other.top(), @bottom() * other.bottom())
+  claim if @top() > 0 and other.top() > 0 { result.top() > 0 }
 
   lowest_terms(@numerator.mul(other.numerator), @denominator.mul(other.denominator))
 }
 
 pub fn Fraction.over(self, other: Positive) -> Fraction {
   claim result.equals(@top() * other.bottom(), @bottom() * other.top())
+  claim if @top() > 0 { result.top() > 0 }
 
   lowest_terms(@numerator.mul(other.denominator), @denominator.mul(other.numerator))
 }

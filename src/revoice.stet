@@ -16,8 +16,7 @@ pub const distances = [-1, 1, -2, 2, -3, 3, -4, 4, -5, 5, -6, 6, -7, 7, -8, 8, -
 pub fn with_moves(group: Group, moves: [Move]) -> Group? {
   var moved = copy group
   for move in moves {
-    edit sound = moved.sounds[move.sound]
-    sound.pitch = try sound.pitch.shifted(move.octaves)
+    moved.set_pitch(move.sound, try moved.sounds[move.sound].pitch.shifted(move.octaves))
   }
 
   moved

@@ -1,4 +1,6 @@
 // A part as the composer writes it, and the sounds that it makes once its ties are joined.
+part voicing
+
 import ./fraction { Fraction, Positive }
 import ./pitch { Pitch }
 
@@ -23,7 +25,13 @@ pub Place is Shown {
 }
 
 // One continuous sound: a note and all that it's tied to. Times are seconds from the part's start.
-pub data Sound { pitch: Pitch, place: Place, start: Fraction, end: Fraction }
+pub type Sound {
+  pub pitch: Pitch,
+  pub readonly place: Place,
+  pub readonly start: Fraction,
+  pub readonly end: Fraction,
+}
+  claim @start.less_than(@end)
 
 pub Sound is Shown {
   fn text(self) -> Text { "{@pitch} at {@place}" }
@@ -35,13 +43,72 @@ pub data Chord { place: Place, sounds: List<Size>, held_count: Size }
 
 // A run of chords that ties join together. Most groups are one note. Nothing sounds from one group
 // into the next, so a player only ever breathes or changes instruments between groups.
-pub data Group {
-  sounds: List<Sound>,
-  chords: List<Chord>,
-  start: Fraction,
-  end: Fraction,
-  has_breath_mark: Bool = false,
+pub type Group {
+  pub readonly sounds: List<Sound>,
+  pub readonly chords: List<Chord>,
+  pub readonly start: Fraction,
+  pub readonly end: Fraction,
+  pub readonly has_breath_mark: Bool = false,
 }
+  claim are_chained(@chords, @sounds.size)
+  claim lasts(@sounds, @chords, @start, @end)
+  claim overlaps_are_chords(@sounds, @chords)
+
+// How many sounds are struck in these chords.
+pub spec fn struck_in(chords: [Chord]) -> Int {
+  chords.sum(chord => chord.sounds.size - chord.held_count)
+}
+
+// Says that each chord after the first holds some sounds of the one before, and that the others are
+// numbered in the order that they're struck.
+pub spec fn are_chained(chords: [Chord], sound_count: Int) -> Bool {
+  chords.size > 0 and struck_in(chords) == sound_count and every at, chord in chords {
+    follows(chords[..at], chord) and every sound in chord.sounds { sound < sound_count }
+  }
+}
+
+pub spec fn follows(earlier: [Chord], chord: Chord) -> Bool {
+  first_new = struck_in(earlier)
+  chord.sounds.size > 0
+    and chord.held_count <= chord.sounds.size
+    and (chord.held_count > 0) == (earlier.size > 0)
+    and are_distinct(chord.sounds)
+    and every at, sound in chord.sounds {
+      if at < chord.held_count {
+        sound < first_new and earlier[earlier.size - 1].sounds.has(sound)
+      } else {
+        sound == first_new + at - chord.held_count
+      }
+    }
+}
+
+pub spec fn are_distinct(sounds: [Size]) -> Bool {
+  every i in 0..sounds.size {
+    every j in 0..i { sounds[i] != sounds[j] }
+  }
+}
+
+// Says that the sounds start in order from `start`, and that the last chord's go on to `end`.
+pub spec fn lasts(sounds: [Sound], chords: [Chord], start: Fraction, end: Fraction) -> Bool {
+  sounds.size > 0 and chords.size > 0 and sounds[0].start == start and every at, sound in sounds {
+    sound.end.at_most(end)
+      and (if chords[chords.size - 1].sounds.has(at) { sound.end == end })
+      and every earlier in 0..at { sounds[earlier].start.at_most(sound.start) }
+  }
+}
+
+// Says that two sounds are heard at once only if some chord has them both. So a rule that holds for
+// each chord holds at every moment.
+pub spec fn overlaps_are_chords(sounds: [Sound], chords: [Chord]) -> Bool {
+  every later in 0..sounds.size {
+    every earlier in 0..later {
+      sounds[earlier].end.at_most(sounds[later].start)
+        or any chord in chords { chord.sounds.has(earlier) and chord.sounds.has(later) }
+    }
+  }
+}
+
+pub fn Group.set_pitch(edit self, sound: Size, pitch: Pitch) { @sounds[sound].pitch = pitch }
 
 // Says that each group has ended by the time that the next one starts.
 pub spec fn are_in_order(groups: [Group]) -> Bool {
@@ -59,8 +126,15 @@ pub data InvalidPart { item: Size, mistake: Mistake }
 
 // Works out when each note of a part sounds.
 pub fn groups_of(items: [Item]) -> List<Group> {
+  claim if succeeds { are_in_order(result) }
+
   var timeline = Timeline {}
-  for index, item in items { timeline.add(index, item) }
+  for index, item in items {
+    invariant timeline.is_valid()
+
+    timeline.add(index, item)
+  }
+
   timeline.refuse_ties(:loose_tie)
   timeline.groups
 }
@@ -69,13 +143,27 @@ type Timeline {
   groups: List<Group> = [],
   now: Fraction = Fraction(0),
   place: Place = Place { bar: 1, beat: Fraction(1) },
-  seconds_per_beat: Fraction? = none,
+  seconds_per_beat: Positive? = none,
   // The sounds in the last group that are tied to a chord that's yet to come.
   tied: List<Size> = [],
   last_chord_item: Size = 0,
 }
 
+spec fn Timeline.is_valid(self) -> Bool {
+  last = @groups.last() else return @tied.is_empty()
+  are_in_order(@groups)
+    and last.end.at_most(@now)
+    and (@tied.is_empty() or (last.end == @now and last.can_hold(@tied)))
+}
+
+spec fn Group.can_hold(self, held: [Size]) -> Bool {
+  are_distinct(held) and every sound in held { @chords[@chords.size - 1].sounds.has(sound) }
+}
+
 fn Timeline.add(edit self, index: Size, item: Item) {
+  proved require @is_valid()
+  claim if succeeds { @is_valid() }
+
   match item {
     :chord(notes, beats) => @add_chord(index, notes, beats)
     :rest(beats) => {
@@ -99,39 +187,31 @@ fn Timeline.refuse_ties(self, mistake: Mistake) {
 
 fn Timeline.start_bar(edit self, bar: Int) { @place = Place { bar, beat: Fraction(1) } }
 
-fn Timeline.advance(edit self, index: Size, beats: Fraction) {
+fn Timeline.advance(edit self, index: Size, beats: Positive) {
+  claim if succeeds { (old @now).less_than(@now) }
+
   seconds_per_beat = @seconds_per_beat else fail InvalidPart { item: index, mistake: :no_tempo }
   @now = @now.plus(beats.times(seconds_per_beat))
   @place.beat = @place.beat.plus(beats)
 }
 
-fn Timeline.add_chord(edit self, index: Size, notes: [Note], beats: Fraction) {
+fn Timeline.add_chord(edit self, index: Size, notes: Notes, beats: Positive) {
+  proved require @is_valid()
+  claim if succeeds { @is_valid() }
+
   (start, place) = (@now, @place)
   @advance(index, beats)
   if @tied.is_empty() {
-    @groups.push(Group { sounds: [], chords: [], start, end: start })
+    voicing = Voicing([], [], notes) else panic("with no ties, none is loose")
+    @groups.push(Group(voicing, place, start, @now))
+    @tied = voicing.tied_on
+  } else {
+    edit group = @groups[@groups.size - 1]
+    voicing = Voicing(group.sounds, @tied, notes)
+      else fail InvalidPart { item: @last_chord_item, mistake: :loose_tie }
+    group.carry_on(voicing, place, @now)
+    @tied = voicing.tied_on
   }
 
-  edit group = @groups[@groups.size - 1]
-  var held = List<Size>(), struck = List<Size>(), tied_on = List<Size>()
-  for note in notes {
-    var sound: Size = group.sounds.size
-    if @tied.find_where(tied => group.sounds[tied].pitch.height() == note.pitch.height())
-        is some(at) {
-      sound = @tied.remove(at)
-      group.sounds[sound].end = @now
-      held.push(sound)
-    } else {
-      group.sounds.push(Sound { pitch: note.pitch, place, start, end: @now })
-      struck.push(sound)
-    }
-
-    if note.is_tied { tied_on.push(sound) }
-  }
-
-  group.chords.push(Chord { place, held_count: held.size, sounds: held + struck })
-  group.end = @now
-  @refuse_ties(:loose_tie)
-  @tied = tied_on
   @last_chord_item = index
 }
