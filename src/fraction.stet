@@ -2,6 +2,8 @@
 //
 // They're built on big numbers, because every new tempo multiplies the denominator of the time
 // since the start. A few dozen tempos would overflow 64 bits.
+part proofs/fraction
+
 import big { Nat }
 
 // A fraction that's 0 or more. It's kept in lowest terms, so `==` compares values.
@@ -19,22 +21,32 @@ pub spec fn Fraction.equals(self, top: Int, bottom: Int) -> Bool {
   @top() * bottom == top * @bottom()
 }
 
+// A fraction as claims work it out, with no reducing and no limit on its size.
+pub spec data Ratio { top: Int, bottom: Int }
+
+pub spec fn Fraction.ratio(self) -> Ratio { Ratio { top: @top(), bottom: @bottom() } }
+
+pub spec fn Fraction.has_value(self, ratio: Ratio) -> Bool {
+  opaque
+  ratio.bottom > 0 and @equals(ratio.top, ratio.bottom)
+}
+
+pub spec fn Ratio.plus(self, other: Ratio) -> Ratio {
+  opaque
+  Ratio { top: @top * other.bottom + other.top * @bottom, bottom: @bottom * other.bottom }
+}
+
+pub spec fn Ratio.times(self, other: Ratio) -> Ratio {
+  opaque
+  Ratio { top: @top * other.top, bottom: @bottom * other.bottom }
+}
+
 pub spec fn Fraction.at_most(self, other: Fraction) -> Bool {
   opaque
   @top() * other.bottom() <= other.top() * @bottom()
 }
 
 pub spec fn Fraction.less_than(self, other: Fraction) -> Bool { not other.at_most(self) }
-
-pub proof fn order_is_total(a: Fraction, b: Fraction) {
-  about a.at_most(b)
-  claim a.at_most(b) or b.at_most(a)
-}
-
-pub proof fn order_is_transitive(a: Fraction, b: Fraction, c: Fraction) {
-  about a.at_most(b), b.at_most(c)
-  claim if a.at_most(b) and b.at_most(c) { a.at_most(c) }
-}
 
 pub fn Fraction.new(numerator: Size, denominator: Size = 1) -> Fraction {
   require denominator > 0

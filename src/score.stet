@@ -1,7 +1,7 @@
 // A part as the composer writes it, and the sounds that it makes once its ties are joined.
-part voicing
+part meaning, voicing, proofs/score
 
-import ./fraction { Fraction, Positive }
+import ./fraction { Fraction, Positive, Ratio }
 import ./pitch { Pitch }
 
 // A tied note goes on into the note of the same pitch in the next chord.
@@ -38,8 +38,8 @@ pub Sound is Shown {
 }
 
 // All that sounds at one time, as indexes into a group's sounds. The first `held_count` of them are
-// held from the chord before.
-pub data Chord { place: Place, sounds: List<Size>, held_count: Size }
+// held from the chord before. `item` is the index of the item that it's written as.
+pub data Chord { item: Size, place: Place, sounds: List<Size>, held_count: Size }
 
 // A run of chords that ties join together. Most groups are one note. Nothing sounds from one group
 // into the next, so a player only ever breathes or changes instruments between groups.
@@ -127,12 +127,16 @@ pub data InvalidPart { item: Size, mistake: Mistake }
 // Works out when each note of a part sounds.
 pub fn groups_of(items: [Item]) -> List<Group> {
   claim if succeeds { are_in_order(result) }
+  claim if succeeds { has_every_chord(items, items.size, result) }
+  claim if succeeds {
+    every group in result { is_as_written(items, group, []) }
+  }
 
   var timeline = Timeline {}
-  for index, item in items {
-    invariant timeline.is_valid()
+  for index in 0..items.size {
+    invariant timeline.has_read(items, index)
 
-    timeline.add(index, item)
+    timeline.add(items, index)
   }
 
   timeline.refuse_ties(:loose_tie)
@@ -149,28 +153,17 @@ type Timeline {
   last_chord_item: Size = 0,
 }
 
-spec fn Timeline.is_valid(self) -> Bool {
-  last = @groups.last() else return @tied.is_empty()
-  are_in_order(@groups)
-    and last.end.at_most(@now)
-    and (@tied.is_empty() or (last.end == @now and last.can_hold(@tied)))
-}
+fn Timeline.add(edit self, items: [Item], index: Size) {
+  proved require index < items.size and @has_read(items, index)
+  claim if succeeds { @has_read(items, index + 1) }
 
-spec fn Group.can_hold(self, held: [Size]) -> Bool {
-  are_distinct(held) and every sound in held { @chords[@chords.size - 1].sounds.has(sound) }
-}
-
-fn Timeline.add(edit self, index: Size, item: Item) {
-  proved require @is_valid()
-  claim if succeeds { @is_valid() }
-
-  match item {
-    :chord(notes, beats) => @add_chord(index, notes, beats)
+  match items[index] {
+    :chord(notes, beats) => @add_chord(items, index, notes, beats)
     :rest(beats) => {
       @refuse_ties(:loose_tie)
-      @advance(index, beats)
+      @advance(items, index, beats)
     }
-    :tempo(beats_per_minute) => @seconds_per_beat = Fraction(60).over(beats_per_minute)
+    :tempo(beats_per_minute) => @seconds_per_beat = seconds_per_beat_at(beats_per_minute)
     :breath_mark => {
       @refuse_ties(:breath_in_tie)
       if edit @groups.last() is some(group) { group.has_breath_mark = true }
@@ -181,35 +174,64 @@ fn Timeline.add(edit self, index: Size, item: Item) {
   }
 }
 
+fn seconds_per_beat_at(tempo: Positive) -> Positive {
+  claim result.has_value(beat_length(tempo))
+
+  minute = Fraction(60)
+  seconds = minute.over(tempo)
+  proof fraction.quotients_agree(minute, tempo, seconds, 60)
+  seconds
+}
+
 fn Timeline.refuse_ties(self, mistake: Mistake) {
   if not @tied.is_empty() { fail InvalidPart { item: @last_chord_item, mistake } }
 }
 
 fn Timeline.start_bar(edit self, bar: Int) { @place = Place { bar, beat: Fraction(1) } }
 
-fn Timeline.advance(edit self, index: Size, beats: Positive) {
+fn Timeline.advance(edit self, items: [Item], index: Size, beats: Positive) {
+  proved require keeps_time(@now, @seconds_per_beat, items, index)
+  proved require items.get(index) is some(:chord(_, written) | :rest(written)) and written == beats
+  claim if succeeds { keeps_time(@now, @seconds_per_beat, items, index + 1) }
   claim if succeeds { (old @now).less_than(@now) }
 
   seconds_per_beat = @seconds_per_beat else fail InvalidPart { item: index, mistake: :no_tempo }
-  @now = @now.plus(beats.times(seconds_per_beat))
+  seconds = beats.times(seconds_per_beat)
+  later = @now.plus(seconds)
+  spec beat = beat_length(tempo_after(items, index) else Fraction(1))
+  proof fraction.products_agree(beats, seconds_per_beat, seconds, beats.ratio(), beat)
+  proof fraction.sums_agree(
+    @now,
+    seconds,
+    later,
+    seconds_of(items, index),
+    beats.ratio().times(beat),
+  )
+  @now = later
   @place.beat = @place.beat.plus(beats)
 }
 
-fn Timeline.add_chord(edit self, index: Size, notes: Notes, beats: Positive) {
-  proved require @is_valid()
-  claim if succeeds { @is_valid() }
+fn Timeline.add_chord(edit self, items: [Item], index: Size, notes: Notes, beats: Positive) {
+  proved require items.get(index) == some(:chord(notes, beats)) and @has_read(items, index)
+  claim if succeeds { @has_read(items, index + 1) }
 
   (start, place) = (@now, @place)
-  @advance(index, beats)
+  @advance(items, index, beats)
   if @tied.is_empty() {
-    voicing = Voicing([], [], notes) else panic("with no ties, none is loose")
-    @groups.push(Group(voicing, place, start, @now))
+    voicing = Voicing([], [], index, notes) else panic("with no ties, none is loose")
+    group = Group(voicing, place, start, @now)
+    proof starts_as_written(items, notes, voicing, group)
+    @groups.push(group)
     @tied = voicing.tied_on
   } else {
+    spec earlier = @groups
     edit group = @groups[@groups.size - 1]
-    voicing = Voicing(group.sounds, @tied, notes)
+    voicing = Voicing(group.sounds, @tied, index, notes)
       else fail InvalidPart { item: @last_chord_item, mistake: :loose_tie }
+    spec before = group
     group.carry_on(voicing, place, @now)
+    proof goes_on_as_written(items, notes, @tied, voicing, before, group)
+    proof gains_chord(items, index, earlier, @groups)
     @tied = voicing.tied_on
   }
 

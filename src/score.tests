@@ -1,3 +1,5 @@
+import random
+
 fn note(name: Str) -> Note {
   pitch = Pitch.parse(name.trim_suffix("~")) else panic("not a pitch")
   Note { pitch, is_tied: name.ends_with("~") }
@@ -78,3 +80,56 @@ test "nobody breathes inside a tie" {
 
 expect groups_of([chord("A4")]) fails InvalidPart { item: 0, mistake: :no_tempo }
 expect groups_of([:breath_mark, :bar_line]).is_empty()
+
+// The claims on groups_of would let it refuse any part, and say nothing of breath marks.
+fn is_well_written(items: [Item]) -> Bool {
+  var has_tempo = false, tied = List<Int>()
+  for item in items {
+    if item is :chord(_, _) | :rest(_) and not has_tempo { return false }
+    match item {
+      :chord(notes, _) => {
+        heights = notes.map(note => note.pitch.height())
+        if tied.any(h => tied.count(t => t == h) > heights.count(n => n == h)) { return false }
+        tied = notes.filter(note => note.is_tied).map(note => note.pitch.height())
+      }
+      :rest(_) | :breath_mark => if not tied.is_empty() { return false }
+      :tempo(_) => has_tempo = true
+      :bar_line | :bar_number(_) => {}
+    }
+  }
+
+  tied.is_empty()
+}
+
+fn draw_item(edit rng: random.Rng) -> Item {
+  names: List<Text> = ["F#4", "Gb4", "A4", "F#4~", "Gb4~", "A4~"]
+  match rng.below(9) {
+    0 => tempo(60 + rng.below(20))
+    1 => :rest(Fraction(1, 3))
+    2 => :breath_mark
+    3 => :bar_line
+    else => chord(List.filled_by(1 + rng.below(3), _ => names[rng.below(names.size)]).join(" "))
+  }
+}
+
+test "a part is refused only for a mistake, and a breath mark goes to the group before it" {
+  var rng = random.new(7), with_ties = 0, with_marks = 0
+  for _ in 0..20_000 {
+    var items = List.filled_by(1 + rng.below(6), _ => draw_item(edit rng))
+    if rng.below(8) > 0 { items.insert(0, tempo(72)) }
+    if not is_well_written(items) {
+      expect groups_of(items) fails InvalidPart { .. }
+      continue
+    }
+
+    for group in groups_of(items) {
+      after = items[group.chords[group.chords.size - 1].item + 1..]
+      silence = after[..after.find_where(item => item is :chord(_, _)) else after.size]
+      expect group.has_breath_mark == silence.has(:breath_mark)
+      if group.chords.size > 1 { with_ties += 1 }
+      if group.has_breath_mark { with_marks += 1 }
+    }
+  }
+
+  expect with_ties >= 300 and with_marks >= 300
+}
