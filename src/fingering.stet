@@ -2,11 +2,17 @@
 //
 // A tied note stays on its string, so the grip for one chord limits the next. The search keeps the
 // best way to reach each grip of each chord, which finds a fingering whenever there is one.
-import ./grips { Grip, Stop, Voice, grade_of, grips_for, stops_for, strain_of, why_no_grip }
+part proofs/fingering
+
+import ./grips {
+  Grip, Stop, Touch, Voice, grade_of, grips_for, is_comfortable, is_workable, stops_for, strain_of,
+  why_no_grip,
+}
+import ./limits { grip_of, has_note, is_easy_note, is_fingering, voices_of }
 import ./pitch { Pitch }
 import ./player { Grade, Instrument, Strings, worst }
 import ./problem { Problem }
-import ./score { Chord, Group }
+import ./score { Chord, Group, struck_in }
 
 // `sounds` are the indexes of the sounds responsible.
 pub data Fault { grade: Grade, problem: Problem, sounds: List<Size> }
@@ -21,35 +27,72 @@ pub fn Fingering.count(self, grade: Grade) -> Size { @faults.count(fault => faul
 // How many unplayable spots there are, and how many demanding ones. Less is better.
 pub fn Fingering.trouble(self) -> (Int, Int) { (@count(:unplayable), @count(:demanding)) }
 
+pub spec fn are_playable(faults: [Fault]) -> Bool {
+  every fault in faults { fault.grade != :unplayable }
+}
+
+// Says that the fingering makes the group no easier than it is.
+pub spec fn Fingering.is_honest(self, instrument: Instrument, group: Group) -> Bool {
+  opaque
+  (if are_playable(@faults) { limits.meets_limits(instrument, group, @stops) })
+    and (every fault in @faults { fault.grade != :comfortable })
+    and if @faults.is_empty() { limits.meets_comfortable_limits(instrument, group, @stops) }
+}
+
 pub fn finger(instrument: Instrument, group: Group) -> Fingering {
+  claim result.is_honest(instrument, group)
+
   // A fault in held notes comes up again in each chord that they last through.
   var faults = Set<Fault>(), is_impossible = List.filled(group.sounds.size, false)
   for index, sound in group.sounds {
+    invariant every fault in faults { fault.grade != :comfortable }
+    invariant if are_playable(faults.keys()) {
+      not is_impossible.has(true)
+        and every at in 0..index { has_note(instrument, group.sounds[at].pitch) }
+    }
+
+    invariant if faults.is_empty() {
+      every at in 0..index { is_easy_note(instrument, group.sounds[at].pitch) }
+    }
+
     if note_problem(instrument, sound.pitch) is some((grade, problem)) {
       _ = faults.add(Fault { grade, problem, sounds: [index] })
       is_impossible[index] = grade == :unplayable
     }
   }
 
+  spec of_notes = faults
+
   // After an unplayable chord the search starts afresh, so that later faults are named too.
   var search = Search {}
-  for chord in group.chords {
+  for index, chord in group.chords {
+    invariant every fault in faults { fault.grade != :comfortable }
+    invariant every fault in of_notes { faults.has(fault) }
+    invariant if are_playable(faults.keys()) {
+      (every at in 0..index { group.chords[at].sounds.size <= instrument.most_notes })
+        and if instrument.body is :strings(strings) { search.has_reached(strings, group, index) }
+    }
+
     if chord.sounds.size > instrument.most_notes {
       _ = faults.add(unplayable(:too_many_notes(instrument.most_notes), chord.sounds))
       search = Search {}
     } else if chord.sounds.any(sound => is_impossible[sound]) {
       search = Search {}
     } else if instrument.body is :strings(strings) {
-      if search.add(strings, group, chord) is some(fault) { _ = faults.add(fault) }
+      if search.add(strings, group, index) is some(fault) { _ = faults.add(fault) }
     }
   }
 
   var stops = List<Stop>()
   if instrument.body is :strings(strings) and faults.all(fault => fault.grade != :unplayable) {
-    for grip in search.best_grips() {
-      // Sounds are numbered in the order that they start.
-      for touch in grip {
-        if touch.voice.sound == stops.size { stops.push(touch.stop) }
+    grips = search.best_grips(proof_only(strings), proof_only(group))
+    stops = stops_along(grips, proof_only(group))
+    spec of_chords = faults
+    for index, grip in grips {
+      invariant every fault in faults { fault.grade != :comfortable }
+      invariant every fault in of_chords { faults.has(fault) }
+      invariant if faults.is_empty() {
+        every at in 0..index { is_comfortable(strings, grips[at]) }
       }
 
       if strain_of(strings, grip) is some((problem, sounds)) {
@@ -61,12 +104,45 @@ pub fn finger(instrument: Instrument, group: Group) -> Fingering {
   Fingering { faults: faults.keys(), stops }
 }
 
+// Returns each sound's stop, given a grip for each chord of the group.
+fn stops_along(grips: [Grip], group: ProofOnly<Group>) -> List<Stop> {
+  proved require is_path(group, grips)
+  claim result.size == group.sounds.size
+  claim every at, chord in group.chords { grips[at] == grip_of(group, chord, result) }
+
+  var stops = List<Stop>()
+  for index, grip in grips {
+    invariant stops.size == struck_in(group.chords[..index])
+    invariant every at in 0..index { are_on(grips[at], stops) }
+
+    spec chord = group.chords[index]
+    spec before = stops
+    proof held_notes_stay(group, grips, index, stops)
+
+    // Sounds are numbered in the order that they start.
+    for at, touch in grip {
+      invariant stops.size == before.size + max(at - chord.held_count, 0)
+      invariant before.is_prefix_of(stops) and are_on(grip[..at], stops)
+
+      if touch.voice.sound == stops.size { stops.push(touch.stop) }
+    }
+  }
+
+  stops
+}
+
 fn unplayable(problem: Problem, sounds: [Size]) -> Fault {
   Fault { grade: :unplayable, problem, sounds: sounds.sorted() }
 }
 
 // Returns the worst thing about a note by itself, or none if it's comfortable.
 fn note_problem(instrument: Instrument, pitch: Pitch) -> (Grade, Problem)? {
+  claim match result {
+    none => has_note(instrument, pitch) and is_easy_note(instrument, pitch)
+    some((grade, _)) =>
+      grade == :unplayable or (grade == :demanding and has_note(instrument, pitch))
+  }
+
   if instrument.range is some(range) and range.grade(pitch) == :unplayable {
     return (:unplayable, :outside_range(range.most))
   }
@@ -99,9 +175,17 @@ type Effort { demanding_chords: Int = 0, frets: Int = 0 }
 Effort is Ordered
 
 // Adds the next chord, or returns what's wrong with it.
-fn Search.add(edit self, strings: Strings, group: Group, chord: Chord) -> Fault? {
+fn Search.add(edit self, strings: Strings, group: Group, index: Size) -> Fault? {
+  claim if result is some(fault) { fault.grade == :unplayable }
+  claim if result is none and (old self).has_reached(strings, group, index) {
+    @has_reached(strings, group, index + 1)
+  }
+
+  chord = group.chords[index]
   var voices = List<Voice>()
   for at, sound in chord.sounds {
+    invariant voices == voices_of(group, chord)[..at]
+
     voices.push(Voice { sound, pitch: group.sounds[sound].pitch, is_held: at < chord.held_count })
   }
 
@@ -119,22 +203,37 @@ fn Search.add(edit self, strings: Strings, group: Group, chord: Chord) -> Fault?
     fault = unplayable(:blocked_by_tie, chord.sounds)
   }
 
-  for edit step in steps {
-    if grade_of(strings, step.grip) == :demanding { step.effort.demanding_chords += 1 }
-    step.effort.frets += step.grip.sum(touch => touch.stop.fret)
-  }
-
+  add_efforts(edit steps, strings)
   @layers.push(steps)
   fault
 }
 
+fn add_efforts(edit steps: List<Step>, strings: Strings) {
+  claim steps.size == (old steps).size and every at, step in steps {
+    step.grip == (old steps)[at].grip and step.previous == (old steps)[at].previous
+  }
+
+  for edit step in steps {
+    if grade_of(strings, step.grip) == :demanding { step.effort.demanding_chords += 1 }
+    step.effort.frets += step.grip.sum(touch => touch.stop.fret)
+  }
+}
+
 // Joins each grip to the best step before it that has the held notes in the same places.
 fn Search.steps_to(self, chord: Chord, grips: [Grip]) -> List<Step> {
+  claim every step in result {
+    grips.has(step.grip) and if @layers.last() is some(layer) { step.follows(layer, chord) }
+  }
+
   layer = @layers.last() else return grips.map(grip => Step { grip })
   held = chord.sounds[..chord.held_count]
 
   var best = Map<List<Stop>, Size>()
   for index, step in layer {
+    invariant every stops, at in best {
+      at < layer.size and stops_in(layer[at].grip, held) == stops
+    }
+
     edit rival = best.get_or_insert(stops_of(step.grip, held), index)
     if step.effort < layer[rival].effort { rival = index }
   }
@@ -146,6 +245,8 @@ fn Search.steps_to(self, chord: Chord, grips: [Grip]) -> List<Step> {
 }
 
 fn stops_of(grip: Grip, sounds: [Size]) -> List<Stop> {
+  claim result == stops_in(grip, sounds)
+
   sounds.map(sound => {
     grip.first_where(touch => touch.voice.sound == sound)?.stop
       else panic("a held note is in the chord before")
@@ -153,10 +254,30 @@ fn stops_of(grip: Grip, sounds: [Size]) -> List<Stop> {
 }
 
 // Follows the best way back from the last chord.
-fn Search.best_grips(self) -> List<Grip> {
+fn Search.best_grips(self, strings: ProofOnly<Strings>, group: ProofOnly<Group>) -> List<Grip> {
+  proved require @has_reached(strings, group, group.chords.size)
+  claim is_path(group, result)
+  claim every at, grip in result {
+    is_workable(strings, grip, voices_of(group, group.chords[at]))
+  }
+
   var grips = List<Grip>()
   var at = @layers.last()?.find_min_by(step => step.effort) else panic("a group has a chord")
-  for _, layer in reverse @layers {
+  for index, layer in reverse @layers {
+    invariant grips.size == @layers.size - index
+    invariant every done in index..@layers.size {
+      grip = grips[@layers.size - 1 - done]
+      is_workable(strings, grip, voices_of(group, group.chords[done]))
+        and if done > index {
+          holds_on(grips[@layers.size - done], grip, group.chords[done])
+        }
+    }
+
+    invariant if index > 0 { at < @layers[index - 1].size }
+    invariant if 0 < index < @layers.size {
+      holds_on(@layers[index - 1][at].grip, grips[grips.size - 1], group.chords[index])
+    }
+
     grips.push(layer[at].grip)
     at = layer[at].previous
   }
