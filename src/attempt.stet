@@ -8,7 +8,23 @@ import ./score { Sound }
 // There's a fingering for each of the passage's groups.
 pub data Attempt { fingerings: List<Fingering> }
 
+pub spec fn Attempt.is_honest(self, instrument: Instrument, passage: Passage) -> Bool {
+  @fingerings.size == passage.groups.size
+    and every at, group in passage.groups { @fingerings[at].is_honest(instrument, group) }
+}
+
+// Says that no fault is left out of these findings.
+pub spec fn Attempt.is_told_in(self, findings: [Finding]) -> Bool {
+  every fingering in @fingerings {
+    every fault in fingering.faults {
+      any finding in findings { finding.grade == fault.grade }
+    }
+  }
+}
+
 pub fn Attempt.new(instrument: Instrument, passage: Passage) -> Attempt {
+  claim result.is_honest(instrument, passage)
+
   Attempt { fingerings: passage.groups.map(group => finger(instrument, group)) }
 }
 
@@ -27,6 +43,8 @@ pub fn Attempt.count(self, grade: Grade) -> Size {
 }
 
 pub fn Attempt.findings(self, passage: Passage) -> List<Finding> {
+  claim if @fingerings.size == passage.groups.size { @is_told_in(result) }
+
   var findings = List<Finding>()
   for index, group in passage.groups {
     for fault in @fingerings[index].faults {

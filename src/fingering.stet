@@ -33,7 +33,6 @@ pub spec fn are_playable(faults: [Fault]) -> Bool {
 
 // Says that the fingering makes the group no easier than it is.
 pub spec fn Fingering.is_honest(self, instrument: Instrument, group: Group) -> Bool {
-  opaque
   (if are_playable(@faults) { limits.meets_limits(instrument, group, @stops) })
     and (every fault in @faults { fault.grade != :comfortable })
     and if @faults.is_empty() { limits.meets_comfortable_limits(instrument, group, @stops) }

@@ -3,6 +3,7 @@ import ./attempt { Attempt }
 import ./audit { passes_audit }
 import ./fraction { Fraction }
 import ./grips { Stop }
+import ./limits { is_true_to_strings, meets_comfortable_limits, meets_limits }
 import ./passage { Passage, passages_of }
 import ./plan { Plan, Stage, Strains }
 import ./player { Grade, Player, worst }
@@ -24,6 +25,20 @@ pub data Verdict {
   borrows_time: Bool,
 }
 
+// Says that, unless it's unplayable, the instrument and fingering that are shown meet the limits on
+// notes and hands. Breaths and changes are left to the audit.
+pub spec fn Verdict.is_honest(self, player: Player) -> Bool {
+  if @grade == :unplayable { return true }
+  instrument = player.instruments.get(@instrument) else return false
+  @stops.size == @passage.groups.size and every at, group in @passage.groups {
+    meets_limits(instrument, group, @stops[at])
+      and (if @grade == :comfortable { meets_comfortable_limits(instrument, group, @stops[at]) })
+      and if instrument.body is :strings(strings) {
+        is_true_to_strings(strings, group.sounds, @stops[at])
+      }
+  }
+}
+
 // The group at this index starts before the one before it has ended.
 pub data OutOfOrder { group: Size }
 
@@ -32,6 +47,10 @@ pub data OutOfOrder { group: Size }
 pub fn grade_part(player: Player, groups: [Group]) -> List<Verdict> {
   claim succeeds == are_in_order(groups)
   claim if succeeds { passes_audit(player, groups, result) }
+  claim if succeeds { result.flat_map(verdict => verdict.passage.groups) == groups }
+  claim if succeeds {
+    every verdict in result { verdict.is_honest(player) }
+  }
 
   for group in 1..groups.size {
     if groups[group].start.is_less_than(groups[group - 1].end) { fail OutOfOrder { group } }
@@ -43,7 +62,11 @@ pub fn grade_part(player: Player, groups: [Group]) -> List<Verdict> {
 }
 
 fn find_verdicts(player: Player, groups: [Group]) -> List<Verdict> {
-  studies = passages_of(groups, player.breathing).map(passage => Study(player, passage))
+  claim result.flat_map(verdict => verdict.passage.groups) == groups
+  claim every verdict in result { verdict.is_honest(player) }
+
+  passages = passages_of(groups, player.breathing)
+  studies = passages.map(passage => Study(player, passage))
   plan = Plan(studies.map(study => study.stage()), player.changing)
   choices = plan.choices
   part = PlannedPart { player, studies, choices }
@@ -54,6 +77,10 @@ fn find_verdicts(player: Player, groups: [Group]) -> List<Verdict> {
   }
 
   for index, study in studies {
+    invariant verdicts.flat_map(verdict => verdict.passage.groups)
+      == passages[..index].flat_map(passage => passage.groups)
+    invariant every verdict in verdicts { verdict.is_honest(player) }
+
     before = played[..played.partition_point(other => other < index)].last()
     after = played.get(played.partition_point(other => other <= index))
     var verdict = match choices[index] {
@@ -80,7 +107,14 @@ fn find_verdicts(player: Player, groups: [Group]) -> List<Verdict> {
 // What's known of a passage by itself. There's an attempt for each of the player's instruments.
 type Study { passage: Passage, attempts: List<Attempt>, breath: Finding? }
 
+spec fn Study.is_honest(self, player: Player) -> Bool {
+  @attempts.size == player.instruments.size
+    and every at, attempt in @attempts { attempt.is_honest(player.instruments[at], @passage) }
+}
+
 fn Study.new(player: Player, passage: Passage) -> Study {
+  claim result.passage == passage and result.is_honest(player)
+
   Study {
     passage,
     attempts: player.instruments.map(instrument => Attempt(instrument, passage)),
@@ -113,6 +147,9 @@ fn Study.findings_on(self, instrument: Size) -> List<Finding> {
 type PlannedPart { player: read Player, studies: [Study], choices: [Size?] }
 
 fn PlannedPart.played_verdict(self, index: Size, instrument: Size, before: Size?) -> Verdict {
+  claim result.passage == @studies[index].passage
+  claim if @studies[index].is_honest(@player) { result.is_honest(@player) }
+
   study = @studies[index]
   var findings = study.findings_on(instrument), borrows_time = false
   if before is some(earlier) and @choices[earlier] != instrument {
@@ -123,9 +160,19 @@ fn PlannedPart.played_verdict(self, index: Size, instrument: Size, before: Size?
     }
   }
 
+  grade = worst(findings.map(finding => finding.grade))
+  prove if study.is_honest(@player) { study.attempts[instrument].is_told_in(findings) }
+  prove if study.is_honest(@player) and grade == :comfortable {
+    every fingering in study.attempts[instrument].fingerings { fingering.faults.is_empty() }
+  } by {
+    prove every fingering in study.attempts[instrument].fingerings {
+      if not fingering.faults.is_empty() { fingering.faults[0].grade != :comfortable }
+    }
+  }
+
   Verdict {
     passage: study.passage,
-    grade: worst(findings.map(finding => finding.grade)),
+    grade,
     instrument,
     stops: study.attempts[instrument].fingerings.map(fingering => fingering.stops),
     findings,
@@ -134,6 +181,8 @@ fn PlannedPart.played_verdict(self, index: Size, instrument: Size, before: Size?
 }
 
 fn PlannedPart.unplayable_verdict(self, index: Size, before: Size?, after: Size?) -> Verdict {
+  claim result.passage == @studies[index].passage and result.grade == :unplayable
+
   study = @studies[index]
   held = if (before else after) is some(neighbor) { @choices[neighbor] } else { none }
   instrument = study.closest_instrument(held)

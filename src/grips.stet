@@ -14,7 +14,7 @@ pub data Touch { voice: Voice, stop: Stop }
 // A string for each note of a chord, in the chord's order.
 pub type Grip = List<Touch>
 
-spec fn gives(strings: Strings, stop: Stop, pitch: Pitch) -> Bool {
+pub spec fn gives(strings: Strings, stop: Stop, pitch: Pitch) -> Bool {
   stop.string < strings.tuning.size
     and stop.fret <= strings.frets
     and strings.tuning[stop.string].height() + stop.fret == pitch.height()

@@ -1,9 +1,9 @@
 // What it takes to play a group on an instrument, in the terms that the search is proved against.
 // None of it runs.
-import ./grips { Stop, Touch, Voice, is_comfortable, is_workable }
+import ./grips { Stop, Touch, Voice, gives, is_comfortable, is_workable }
 import ./pitch { Pitch }
 import ./player { Instrument, Strings, Wind }
-import ./score { Chord, Group }
+import ./score { Chord, Group, Sound }
 
 // Says that the group can be played within the hard limits. On strings, each sound keeps its one
 // stop through every chord that it's tied into.
@@ -58,4 +58,38 @@ pub spec fn voices_of(group: Group, chord: Chord) -> [Voice] {
 pub spec fn grip_of(group: Group, chord: Chord, stops: [Stop]) -> [Touch] {
   voices_of(group, chord)
     .map(voice => Touch { voice, stop: stops.get(voice.sound) else Stop { string: 0, fret: 0 } })
+}
+
+// Says that a string is given a note only once its earlier ones have ended, however long they're
+// tied, and that each stop gives its note's pitch. This is about times, and not chords.
+pub spec fn is_true_to_strings(strings: Strings, sounds: [Sound], stops: [Stop]) -> Bool {
+  stops.size == sounds.size and every at, stop in stops {
+    gives(strings, stop, sounds[at].pitch) and every earlier in 0..at {
+      if stops[earlier].string == stop.string { sounds[earlier].end.at_most(sounds[at].start) }
+    }
+  }
+}
+
+pub proof fn no_string_sounds_two_notes(strings: Strings, group: Group, stops: [Stop]) {
+  about is_fingering(strings, group, stops)
+  claim if is_fingering(strings, group, stops) { is_true_to_strings(strings, group.sounds, stops) }
+
+  if not is_fingering(strings, group, stops) { return }
+  prove every chord in group.chords {
+    every i, a in chord.sounds {
+      gives(strings, stops[a], group.sounds[a].pitch) and every j, b in chord.sounds {
+        if i != j { stops[a].string != stops[b].string }
+      }
+    }
+  } by {
+    grip = grip_of(group, chord, stops)
+    prove every at, sound in chord.sounds {
+      grip[at].stop == stops[sound]
+        and voices_of(group, chord)[at].pitch == group.sounds[sound].pitch
+    }
+  }
+
+  prove every at in 0..stops.size { gives(strings, stops[at], group.sounds[at].pitch) } by {
+    score.is_in_a_chord(group, group.chords.size, at)
+  }
 }

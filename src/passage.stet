@@ -13,8 +13,14 @@ pub fn Passage.seconds(self) -> Fraction { @end().minus(@start()) }
 pub fn Passage.sounds(self) -> List<Sound> { @groups.flat_map(group => group.sounds) }
 
 pub fn passages_of(groups: [Group], breathing: Breathing?) -> List<Passage> {
+  claim result.flat_map(passage => passage.groups) == groups
+
   var passages = List<Passage>(), first = 0
   for index, group in groups {
+    invariant 0 <= first <= index and (first < groups.size or index == groups.size)
+    invariant if index == groups.size { first == index }
+    invariant passages.flat_map(passage => passage.groups) == groups[..first]
+
     if groups.get(index + 1) is some(next) and not is_break(group, next, breathing) { continue }
     passages.push(Passage { groups: copy groups[first..index + 1] })
     first = index + 1

@@ -9,7 +9,12 @@ pub type Grade = comfortable | demanding | unplayable
 
 pub fn Grade.is_better_than(self, other: Grade) -> Bool { Int(self) < Int(other) }
 
-pub fn worst(grades: [Grade]) -> Grade { grades.max_by(grade => Int(grade)) else :comfortable }
+pub fn worst(grades: [Grade]) -> Grade {
+  claim every grade in grades { Int(grade) <= Int(result) }
+  claim result == :comfortable or grades.has(result)
+
+  grades.max_by(grade => Int(grade)) else :comfortable
+}
 
 fn grade_by(is_comfortable: Bool, is_possible: Bool) -> Grade {
   if is_comfortable { :comfortable } else if is_possible { :demanding } else { :unplayable }

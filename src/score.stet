@@ -115,6 +115,17 @@ pub spec fn are_in_order(groups: [Group]) -> Bool {
   every at in 1..groups.size { groups[at - 1].end.at_most(groups[at].start) }
 }
 
+// Nothing sounds from one group into a later one, so strings can only clash within a group.
+pub proof fn groups_never_overlap(groups: [Group], earlier: Size, later: Size) {
+  require are_in_order(groups), earlier < later < groups.size
+  claim every first in groups[earlier].sounds {
+    every second in groups[later].sounds { first.end.at_most(second.start) }
+  }
+
+  if earlier + 1 < later { groups_never_overlap(groups, earlier, later - 1) }
+  prove groups[later - 1].sounds[0].start.at_most(groups[later - 1].end)
+}
+
 pub table Mistake | message: Str {
   no_tempo        | "a tempo has to come before the first note or rest"
   loose_tie       | "a tie has to lead straight to a note of the same pitch"

@@ -118,3 +118,16 @@ proof fn gains_chord(items: [Item], item: Size, before: [Group], after: [Group])
   prove identical(after, before[..last] + [after[last]])
   prove items_in(after[last]) == items_in(before[last]) + [item]
 }
+
+pub proof fn is_in_a_chord(group: Group, count: Size, sound: Size) {
+  require count <= group.chords.size, sound < struck_in(group.chords[..count])
+  claim any chord in group.chords { chord.sounds.has(sound) }
+
+  if count == 0 { return }
+  (first_new, chord) = (struck_in(group.chords[..count - 1]), group.chords[count - 1])
+  if sound < first_new {
+    is_in_a_chord(group, count - 1, sound)
+  } else {
+    prove chord.sounds[chord.held_count + sound - first_new] == sound
+  }
+}
