@@ -8,11 +8,11 @@ import ./grips {
   Grip, Stop, Touch, Voice, grade_of, grips_for, is_comfortable, is_workable, stops_for, strain_of,
   why_no_grip,
 }
-import ./limits { grip_of, has_note, is_easy_note, is_fingering, voices_of }
+import ./limits { grip_of, has_note, is_easy_note, is_fingering, meets_limits, voices_of }
 import ./pitch { Pitch }
 import ./player { Grade, Instrument, Strings, worst }
 import ./problem { Problem }
-import ./score { Chord, Group, struck_in }
+import ./score { Chord, Group, Sound, struck_in }
 
 // `sounds` are the indexes of the sounds responsible.
 pub data Fault { grade: Grade, problem: Problem, sounds: List<Size> }
@@ -33,7 +33,7 @@ pub spec fn are_playable(faults: [Fault]) -> Bool {
 
 // Says that the fingering makes the group no easier than it is.
 pub spec fn Fingering.is_honest(self, instrument: Instrument, group: Group) -> Bool {
-  (if are_playable(@faults) { limits.meets_limits(instrument, group, @stops) })
+  (if are_playable(@faults) { meets_limits(instrument, group, @stops) })
     and (every fault in @faults { fault.grade != :comfortable })
     and if @faults.is_empty() { limits.meets_comfortable_limits(instrument, group, @stops) }
 }
@@ -41,46 +41,15 @@ pub spec fn Fingering.is_honest(self, instrument: Instrument, group: Group) -> B
 pub fn finger(instrument: Instrument, group: Group) -> Fingering {
   claim result.is_honest(instrument, group)
 
+  // A group is never called unplayable if there's a way to play it.
+  claim every stops: List<Stop> {
+    if meets_limits(instrument, group, stops) { are_playable(result.faults) }
+  }
+
   // A fault in held notes comes up again in each chord that they last through.
-  var faults = Set<Fault>(), is_impossible = List.filled(group.sounds.size, false)
-  for index, sound in group.sounds {
-    invariant every fault in faults { fault.grade != :comfortable }
-    invariant if are_playable(faults.keys()) {
-      not is_impossible.has(true)
-        and every at in 0..index { has_note(instrument, group.sounds[at].pitch) }
-    }
-
-    invariant if faults.is_empty() {
-      every at in 0..index { is_easy_note(instrument, group.sounds[at].pitch) }
-    }
-
-    if note_problem(instrument, sound.pitch) is some((grade, problem)) {
-      _ = faults.add(Fault { grade, problem, sounds: [index] })
-      is_impossible[index] = grade == :unplayable
-    }
-  }
-
-  spec of_notes = faults
-
-  // After an unplayable chord the search starts afresh, so that later faults are named too.
-  var search = Search {}
-  for index, chord in group.chords {
-    invariant every fault in faults { fault.grade != :comfortable }
-    invariant every fault in of_notes { faults.has(fault) }
-    invariant if are_playable(faults.keys()) {
-      (every at in 0..index { group.chords[at].sounds.size <= instrument.most_notes })
-        and if instrument.body is :strings(strings) { search.has_reached(strings, group, index) }
-    }
-
-    if chord.sounds.size > instrument.most_notes {
-      _ = faults.add(unplayable(:too_many_notes(instrument.most_notes), chord.sounds))
-      search = Search {}
-    } else if chord.sounds.any(sound => is_impossible[sound]) {
-      search = Search {}
-    } else if instrument.body is :strings(strings) {
-      if search.add(strings, group, index) is some(fault) { _ = faults.add(fault) }
-    }
-  }
+  var faults = note_faults(instrument, group)
+  proof notes_are_in_reach(instrument, group)
+  search = search_chords(edit faults, instrument, group)
 
   var stops = List<Stop>()
   if instrument.body is :strings(strings) and faults.all(fault => fault.grade != :unplayable) {
@@ -88,7 +57,7 @@ pub fn finger(instrument: Instrument, group: Group) -> Fingering {
     stops = stops_along(grips, proof_only(group))
     spec of_chords = faults
     for index, grip in grips {
-      invariant every fault in faults { fault.grade != :comfortable }
+      invariant every fault in faults { of_chords.has(fault) or fault.grade == :demanding }
       invariant every fault in of_chords { faults.has(fault) }
       invariant if faults.is_empty() {
         every at in 0..index { is_comfortable(strings, grips[at]) }
@@ -101,6 +70,65 @@ pub fn finger(instrument: Instrument, group: Group) -> Fingering {
   }
 
   Fingering { faults: faults.keys(), stops }
+}
+
+fn note_faults(instrument: Instrument, group: Group) -> Set<Fault> {
+  claim tells_of_notes(result.keys(), instrument, group.sounds)
+
+  var faults = Set<Fault>()
+  for index, sound in group.sounds {
+    invariant tells_of_notes(faults.keys(), instrument, group.sounds[..index])
+
+    if note_problem(instrument, sound.pitch) is some((grade, problem)) {
+      _ = faults.add(Fault { grade, problem, sounds: [index] })
+    }
+  }
+
+  faults
+}
+
+// Takes the faults of single notes, and adds those of the chords that can't be played.
+fn search_chords(edit faults: Set<Fault>, instrument: Instrument, group: Group) -> Search {
+  claim gains_only_unplayable(old faults, faults)
+  claim if are_playable(faults.keys()) { result.has_met(instrument, group, group.chords.size) }
+  claim every stops: List<Stop> {
+    if meets_limits(instrument, group, stops) and are_playable((old faults).keys()) {
+      are_playable(faults.keys())
+    }
+  }
+
+  var is_impossible = List.filled(group.sounds.size, false)
+  for fault in faults {
+    invariant are_playable(faults.keys()) == are_playable((old faults).keys())
+    invariant if are_playable(faults.keys()) { not is_impossible.has(true) }
+    invariant if is_impossible.has(true) { not are_playable(faults.keys()) }
+
+    if fault.grade == :unplayable { is_impossible[fault.sounds[0]] = true }
+  }
+
+  // After an unplayable chord the search starts afresh, so that later faults are named too.
+  var search = Search {}
+  for index, chord in group.chords {
+    invariant gains_only_unplayable(old faults, faults)
+    invariant if are_playable(faults.keys()) { search.has_met(instrument, group, index) }
+    invariant every stops: List<Stop> {
+      if meets_limits(instrument, group, stops) and are_playable((old faults).keys()) {
+        are_playable(faults.keys())
+          and if instrument.body is :strings(_) { search.includes(group, index, stops) }
+      }
+    }
+
+    if chord.sounds.size > instrument.most_notes {
+      _ = faults.add(unplayable(:too_many_notes(instrument.most_notes), chord.sounds))
+      search = Search {}
+    } else if chord.sounds.any(sound => is_impossible[sound]) {
+      search = Search {}
+    } else if instrument.body is :strings(strings) {
+      if search.add(strings, group, index) is some(fault) { _ = faults.add(fault) }
+    }
+  }
+
+  search
 }
 
 // Returns each sound's stop, given a grip for each chord of the group.
@@ -137,9 +165,9 @@ fn unplayable(problem: Problem, sounds: [Size]) -> Fault {
 // Returns the worst thing about a note by itself, or none if it's comfortable.
 fn note_problem(instrument: Instrument, pitch: Pitch) -> (Grade, Problem)? {
   claim match result {
-    none => has_note(instrument, pitch) and is_easy_note(instrument, pitch)
-    some((grade, _)) =>
-      grade == :unplayable or (grade == :demanding and has_note(instrument, pitch))
+    none => is_in_reach(instrument, pitch) and is_easy_note(instrument, pitch)
+    some((grade, _)) => grade
+      == if is_in_reach(instrument, pitch) { Grade.demanding } else { Grade.unplayable }
   }
 
   if instrument.range is some(range) and range.grade(pitch) == :unplayable {
@@ -180,6 +208,12 @@ fn Search.add(edit self, strings: Strings, group: Group, index: Size) -> Fault? 
     @has_reached(strings, group, index + 1)
   }
 
+  claim every stops: List<Stop> {
+    if is_fingering(strings, group, stops) and (old self).includes(group, index, stops) {
+      result is none and @includes(group, index + 1, stops)
+    }
+  }
+
   chord = group.chords[index]
   var voices = List<Voice>()
   for at, sound in chord.sounds {
@@ -189,6 +223,14 @@ fn Search.add(edit self, strings: Strings, group: Group, index: Size) -> Fault? 
   }
 
   grips = grips_for(strings, voices)
+  prove every stops: List<Stop> {
+    if is_fingering(strings, group, stops) and @includes(group, index, stops) {
+      grips.has(grip_of(group, chord, stops)) and @can_reach(chord, grip_of(group, chord, stops))
+    }
+  } by {
+    fingering_holds_on(group, index, stops)
+  }
+
   if grips.is_empty() {
     @layers.clear()
     (problem, sounds) = why_no_grip(strings, voices)
@@ -224,6 +266,12 @@ fn Search.steps_to(self, chord: Chord, grips: [Grip]) -> List<Step> {
     grips.has(step.grip) and if @layers.last() is some(layer) { step.follows(layer, chord) }
   }
 
+  claim every grip in grips {
+    if @can_reach(chord, grip) {
+      any step in result { step.grip == grip }
+    }
+  }
+
   layer = @layers.last() else return grips.map(grip => Step { grip })
   held = chord.sounds[..chord.held_count]
 
@@ -232,6 +280,8 @@ fn Search.steps_to(self, chord: Chord, grips: [Grip]) -> List<Step> {
     invariant every stops, at in best {
       at < layer.size and stops_in(layer[at].grip, held) == stops
     }
+
+    invariant every at in 0..index { best.has(stops_in(layer[at].grip, held)) }
 
     edit rival = best.get_or_insert(stops_of(step.grip, held), index)
     if step.effort < layer[rival].effort { rival = index }

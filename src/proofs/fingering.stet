@@ -1,5 +1,38 @@
-// Why the search keeps each tied note on one stop.
+// Why the search keeps each tied note on one stop, and misses no fingering.
 part of fingering
+
+spec fn is_in_reach(instrument: Instrument, pitch: Pitch) -> Bool {
+  has_note(instrument, pitch)
+    and if instrument.body is :strings(strings) {
+      any stop: Stop { grips.gives(strings, stop, pitch) }
+    }
+}
+
+spec fn tells_of_notes(faults: [Fault], instrument: Instrument, sounds: [Sound]) -> Bool {
+  (every fault in faults { fault.grade != :comfortable })
+    and are_playable(faults) == (every sound in sounds { is_in_reach(instrument, sound.pitch) })
+    and if faults.is_empty() {
+      every sound in sounds { is_easy_note(instrument, sound.pitch) }
+    }
+}
+
+spec fn gains_only_unplayable(before: Set<Fault>, after: Set<Fault>) -> Bool {
+  (every fault in before { after.has(fault) })
+    and every fault in after { before.has(fault) or fault.grade == :unplayable }
+}
+
+proof fn notes_are_in_reach(instrument: Instrument, group: Group) {
+  claim every stops: List<Stop> {
+    if meets_limits(instrument, group, stops) {
+      every sound in group.sounds { is_in_reach(instrument, sound.pitch) }
+    }
+  } by {
+    if instrument.body is :strings(strings) {
+      limits.no_string_sounds_two_notes(strings, group, stops)
+      prove every at, sound in group.sounds { grips.gives(strings, stops[at], sound.pitch) }
+    }
+  }
+}
 
 spec fn stop_in(grip: [Touch], sound: Size) -> Stop {
   grip.first_where(touch => touch.voice.sound == sound)?.stop else Stop { string: 0, fret: 0 }
@@ -26,6 +59,25 @@ spec fn Search.has_reached(self, strings: Strings, group: Group, count: Int) -> 
       is_workable(strings, step.grip, voices_of(group, group.chords[at]))
         and if at > 0 { step.follows(@layers[at - 1], group.chords[at]) }
     }
+  }
+}
+
+spec fn Search.has_met(self, instrument: Instrument, group: Group, count: Int) -> Bool {
+  count <= group.chords.size
+    and (every at in 0..count { group.chords[at].sounds.size <= instrument.most_notes })
+    and if instrument.body is :strings(strings) { @has_reached(strings, group, count) }
+}
+
+// Says that, after `count` chords, the search has a step where this fingering has got to.
+spec fn Search.includes(self, group: Group, count: Int, stops: [Stop]) -> Bool {
+  layer = @layers.last() else return count == 0
+  0 < count <= group.chords.size
+    and any step in layer { step.grip == grip_of(group, group.chords[count - 1], stops) }
+}
+
+spec fn Search.can_reach(self, chord: Chord, grip: [Touch]) -> Bool {
+  if @layers.last() is some(layer) {
+    any step in layer { holds_on(step.grip, grip, chord) }
   }
 }
 
@@ -76,4 +128,22 @@ proof fn has_each_sound(group: Group, index: Size, grip: [Touch]) {
 
   prove score.are_distinct(sounds)
   prove every at, sound in sounds { grip[at].voice.sound == sound }
+}
+
+proof fn fingering_holds_on(group: Group, index: Size, stops: [Stop]) {
+  claim if 0 < index < group.chords.size {
+    (earlier, chord) = (group.chords[index - 1], group.chords[index])
+    holds_on(grip_of(group, earlier, stops), grip_of(group, chord, stops), chord)
+  }
+
+  if index == 0 or index >= group.chords.size { return }
+  (earlier, chord) = (group.chords[index - 1], group.chords[index])
+  (before, grip) = (grip_of(group, earlier, stops), grip_of(group, chord, stops))
+  has_each_sound(group, index - 1, before)
+  has_each_sound(group, index, grip)
+  held = chord.sounds[..chord.held_count]
+  prove every at, sound in held { stop_in(before, sound) == stop_in(grip, sound) } by {
+    prove earlier.sounds.has(sound)
+    prove stop_in(grip, sound) == grip[at].stop
+  }
 }
