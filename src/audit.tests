@@ -130,3 +130,22 @@ test "only a passage's own notes are blamed" {
   expect not accepts_findings(grade, [stray])
   expect not accepts_findings(grade, [own, stray])
 }
+
+test "a breath mark takes no more than half of any note that's sounding" {
+  sheng = player_with("breath 12\ninhale 1/2\nwind sheng\nrange G3..F6\nchord 2")
+  (last_note, has_time) = each(("1", true), ("0.9", false))
+  groups = music("D5:4~ [D5 A5]:{last_note} ' D5")
+  verdicts = [forged(groups[..1], :comfortable, 0), forged(groups[1..], :comfortable, 0)]
+  expect passes_audit(sheng, groups, verdicts) == has_time
+}
+
+test "a change still needs its time when the passage between is left out" {
+  (between, has_time) = each(("1", true), ("0.9", false))
+  groups = music("D5 r:1/2 C2:{between} r:1/2 D5")
+  verdicts = [
+    forged(groups[..1], :comfortable, 0),
+    forged(groups[1..2], :unplayable, 0),
+    forged(groups[2..], :demanding, 1),
+  ]
+  expect passes_audit(dizi_player(), groups, verdicts) == has_time
+}

@@ -26,6 +26,11 @@ test "a breath mark can take up to half of the sound before it" {
   expect lengths(each("A4:1/2 ' r:1/4 B4", "A4:1/2 r:1/4 ' B4")) == "1/2, 1/4"
 }
 
+test "under a held note, a breath mark takes half of the note that started last" {
+  expect lengths("A4:4~ [A4 D5]:1 ' B4") == "5, 1"
+  expect lengths("A4:4~ [A4 D5]:1/2 ' B4") == "5"
+}
+
 test "with no breath to take, every rest and mark ends a passage" {
   expect lengths("A4:1/8 r B4 ' C5 D5:99", none) == "1/8, 1/8, 99 1/8"
 }

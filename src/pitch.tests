@@ -6,6 +6,16 @@ test "heights are MIDI numbers, however a pitch is spelled" {
   expect height_of("B#3") == 60 and height_of("Cb4") == 59 and height_of("Bbb4") == 69
 }
 
+// The proofs and the audit both take these heights on trust.
+test "every name has the height that a keyboard gives it" {
+  (letter, octave) = (each("C", "D", "E", "F", "G", "A", "B"), each(0..=9))
+  (sign, step) = each(("bb", -2), ("b", -1), ("", 0), ("#", 1), ("##", 2))
+  key = try "C.D.EF.G.A.B".find_bytes(letter)
+  pitch = try Pitch.parse("{letter}{sign}{octave}")
+  expect pitch.height() == 12 + 12 * octave + key + step
+  expect pitch.class.above(try PitchClass.parse("D")) == (pitch.height() + 10) % 12
+}
+
 test "a pitch reads back as it was spelled" (pitch: Pitch) {
   expect Pitch.parse("{pitch}") == pitch
 }

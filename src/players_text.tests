@@ -122,3 +122,40 @@ test "a comfortable value is within its limit" {
   expect refusal("{circular}change 3 comfortable 2\n{sheng}") == "line 3: {past}"
   expect refusal("{circular}wind xiao\nrange D4..E6 comfortable C4..E6") == "line 4: {past}"
 }
+
+// The audit only knows the limits that were read, so it can't notice one that's dropped here.
+test "a limit that needn't be given is still kept" {
+  (kind, frets) = each(("plucked", "frets"), ("bowed", "frets"), ("zither", "press"))
+  player = read_players("""
+    player Wang
+      breath 9
+      inhale 1
+      change 3 comfortable 5
+      {kind} solo
+        tuning A2 D3 E3
+        {frets} 4
+        chord 1
+        span 3 comfortable 2
+        range B2..G3 comfortable C3..F3
+    """)[0]
+  expect player.breathing
+    == Breathing { most: Fraction(9), comfortable: Fraction(9), inhale: Fraction(1) }
+  expect player.changing == Changing { least: Fraction(3), comfortable: Fraction(5) }
+
+  strings = Strings {
+    style: try Style.from_name(kind),
+    tuning: pitches("A2 D3 E3"),
+    frets: 4,
+    span: Span { most: 3, comfortable: 2 },
+  }
+
+  compass = Compass { most: range("B2..G3"), comfortable: range("C3..F3") }
+  expect player.instruments
+    == [Instrument { name: "solo", body: :strings(strings), range: compass, most_notes: 1 }]
+}
+
+test "a bow sounds two notes at once, unless the player says otherwise" {
+  gehu = "player Gao\nbowed gehu\ntuning C2 G2 D3 A3\nfrets 9\nspan 4\n"
+  expect read_players(gehu)[0].instruments[0].most_notes == 2
+  expect read_players("{gehu}chord 3")[0].instruments[0].most_notes == 3
+}
