@@ -62,6 +62,25 @@ test "a breathless passage isn't blamed for a change that it doesn't need" {
   expect blame(verdicts[1]) == [(:long_breath(Fraction(13), Fraction(12)), "[D5]")]
 }
 
+test "a breathless passage is blamed for its breath, and not for a change as well" {
+  expect blame(on_dizi("F#5 r F5:13")[1]) == [(:long_breath(Fraction(13), Fraction(12)), "[F5]")]
+}
+
+test "where no note of its own calls for a change, the one beside the change is named" {
+  expect blame(on_dizi("F#5 r:2 D5:1 E5 r F5")[1]) == [(change("D dizi", "C dizi", 2, 4), "[D5]")]
+  expect blame(on_dizi("F#5 r F#5 r D5 E5 r F5 r F5")[2])
+    == [(change("D dizi", "C dizi", 1, 2), "[E5]")]
+}
+
+test "an unplayable passage isn't blamed for a change that's only hurried" {
+  expect blame(on_dizi("F#5 r:2 F5:1 r F#5")[1]) == [(change("C dizi", "D dizi", 1, 2), "[F5]")]
+}
+
+test "an unplayable passage is explained on the closest flute, or else the one that's in hand" {
+  expect outline("C2 C5") == "unplayable on C dizi"
+  expect outline("C2 r F5") == "unplayable on C dizi, comfortable on C dizi"
+}
+
 test "a playable passage on strings comes with its fingering" {
   verdicts = grade_part(pipa_player(), music("[A2 E3] B3 r [A2 B2]"))
   expect verdicts.map(verdict => verdict.grade) == [:comfortable, :unplayable]

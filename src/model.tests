@@ -35,7 +35,7 @@ pub fn draw_zither(edit rng: random.Rng) -> Lute {
   Lute { ..draw_lute(edit rng), style: "zither", tuning: [48, 50, 52, 55, 57], frets: 2 }
 }
 
-fn draw_notes(edit rng: random.Rng) -> List<Held> {
+pub fn draw_notes(edit rng: random.Rng) -> List<Held> {
   var notes = List<Held>()
   for _ in 0..2 + rng.below(4) {
     from = rng.below(beats)
@@ -78,29 +78,38 @@ pub fn all_lists(length: Int, choices: Int) -> List<List<Int>> {
 }
 
 pub fn fingering_works(lute: Lute, notes: [Held], strings: [Int], span: Int) -> Bool {
-  frets = List.filled_by(notes.size, i => notes[i].height - lute.tuning[strings[i]])
+  frets = frets_of(lute, notes, strings)
   if frets.any(fret => fret < 0 or fret > lute.frets) { return false }
 
   for beat in 0..end_of(notes) {
-    sounding = List.filled_by(notes.size, i => i).filter(i => notes[i].from <= beat < notes[i].to)
-    if sounding.size > lute.chord { return false }
-    for a in sounding {
-      for b in sounding {
-        if a != b and strings[a] == strings[b] { return false }
-        apart = if lute.style == "zither" { strings[a] - strings[b] } else { frets[a] - frets[b] }
-        if frets[a] > 0 and frets[b] > 0 and apart > span { return false }
-        skips_one =
-          strings[a] + 1 < strings[b] and not sounding.any(c => strings[c] == strings[a] + 1)
-        if lute.style == "bowed" and skips_one { return false }
-      }
-    }
-
-    struck = sounding.filter(i => notes[i].from == beat).map(i => strings[i])
-    free_hands = if sounding.any(i => frets[i] > 0) { 1 } else { 2 }
-    if lute.style == "zither" and not can_pluck(struck, free_hands, span) { return false }
+    if not beat_works(lute, notes, strings, span, beat) { return false }
   }
 
   true
+}
+
+fn frets_of(lute: Lute, notes: [Held], strings: [Int]) -> List<Int> {
+  List.filled_by(notes.size, i => notes[i].height - lute.tuning[strings[i]])
+}
+
+fn beat_works(lute: Lute, notes: [Held], strings: [Int], span: Int, beat: Int) -> Bool {
+  frets = frets_of(lute, notes, strings)
+  sounding = List.filled_by(notes.size, i => i).filter(i => notes[i].from <= beat < notes[i].to)
+  if sounding.size > lute.chord { return false }
+  for a in sounding {
+    for b in sounding {
+      if a != b and strings[a] == strings[b] { return false }
+      apart = if lute.style == "zither" { strings[a] - strings[b] } else { frets[a] - frets[b] }
+      if frets[a] > 0 and frets[b] > 0 and apart > span { return false }
+      skips_one =
+        strings[a] + 1 < strings[b] and not sounding.any(c => strings[c] == strings[a] + 1)
+      if lute.style == "bowed" and skips_one { return false }
+    }
+  }
+
+  struck = sounding.filter(i => notes[i].from == beat).map(i => strings[i])
+  free_hands = if sounding.any(i => frets[i] > 0) { 1 } else { 2 }
+  lute.style != "zither" or can_pluck(struck, free_hands, span)
 }
 
 fn can_pluck(strings: [Int], hands: Int, span: Int) -> Bool {
@@ -135,6 +144,44 @@ test "string music gets the grade of the best of all fingerings" {
   }
 
   expect Grade.all.all(grade => (seen.get(grade) else 0) >= 100)
+}
+
+// How many beats are past the comfortable span, and then how high the notes lie on the strings.
+fn effort(lute: Lute, notes: [Held], strings: [Int]) -> (Int, Int) {
+  var strained = 0, height = 0
+  for beat in 0..beats {
+    if not beat_works(lute, notes, strings, lute.easy_span, beat) { strained += 1 }
+  }
+
+  for at, fret in frets_of(lute, notes, strings) {
+    height += fret * (notes[at].to - notes[at].from)
+  }
+
+  (strained, height)
+}
+
+test "the fingering that's shown has the fewest demanding chords, and then lies lowest" {
+  var rng = random.new(8), with_several = 0
+  for _ in 0..4000 {
+    drawn = if rng.below(3) == 0 { draw_zither(edit rng) } else { draw_lute(edit rng) }
+
+    // A wide gap between the two spans leaves many demanding fingerings to choose from.
+    (lute, notes) = (Lute { ..drawn, span: drawn.span + 4 }, draw_notes(edit rng))
+    (limits, text) = (lute_text(lute), notes_text(notes))
+    verdicts = grade_part(player_with(limits), music(text))
+    if verdicts.any(verdict => verdict.grade == :unplayable) { continue }
+
+    stops = verdicts.flat_map(verdict => verdict.stops.flat_map(in_group => in_group))
+    least = try all_lists(notes.size, lute.tuning.size)
+      .filter(strings => fingering_works(lute, notes, strings, lute.span))
+      .map(strings => effort(lute, notes, strings))
+      .min()
+    expect (limits, text, effort(lute, notes, stops.map(stop => Int(stop.string))))
+      == (limits, text, least)
+    if least.0 > 1 { with_several += 1 }
+  }
+
+  expect with_several >= 50
 }
 
 // The sample dizi player's notes. A flute's column is 0 if the note is comfortable on it, 1 if it's

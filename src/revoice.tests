@@ -1,4 +1,6 @@
-import ./samples { d_dizi, music, pipa }
+import random
+import ./model { Lute, draw_lute, draw_notes, lute_text, notes_text }
+import ./samples { d_dizi, music, pipa, player_with }
 
 // Returns the group's notes once it's revoiced, and its grade.
 fn revoiced(instrument: Instrument, text: Str, mildest: Grade = :unplayable) -> Text {
@@ -38,4 +40,19 @@ test "a fault that no octave mends is left" { expect revoiced(d_dizi(), "F4") ==
 test "a held note isn't moved out of range to hide its clashes" {
   expect revoiced(pipa(), "[A2~ Bb2 B2] [A2~ Bb2 B2] [A2 Bb2 B2]")
     == "[A3, Bb3, B2, Bb3, B2, Bb3, B2] demanding"
+}
+
+test "mending a demanding spot never makes an unplayable one" {
+  var rng = random.new(9)
+  for _ in 0..1000 {
+    // The neck is long enough for a note to move up an octave.
+    limits = lute_text(Lute { ..draw_lute(edit rng), frets: 20 })
+    text = notes_text(draw_notes(edit rng))
+    lute = player_with(limits).instruments[0]
+    for group in music(text) {
+      before = finger(lute, group)
+      after = revoice(lute, group, before, :demanding).fingering
+      expect (limits, text, after.trouble() <= before.trouble()) == (limits, text, true)
+    }
+  }
 }
