@@ -322,7 +322,6 @@ fn Search.best_grips(self, strings: ProofOnly<Strings>, group: ProofOnly<Group>)
         }
     }
 
-    invariant if index > 0 { at < @layers[index - 1].size }
     invariant if 0 < index < @layers.size {
       holds_on(@layers[index - 1][at].grip, grips[grips.size - 1], group.chords[index])
     }

@@ -136,16 +136,7 @@ fn on_separate_strings(strings: Strings, voices: [Voice]) -> List<Grip> {
       if plays(strings, whole, voices) and shares_no_string(whole) { grips.has(whole[..at]) }
     }
 
-    longer = lengthened(grips, voice, stops_for(strings, voice.pitch))
-    prove every whole: Grip {
-      if plays(strings, whole, voices) and shares_no_string(whole) { longer.has(whole[..at + 1]) }
-    } by {
-      prove stops_for(strings, voice.pitch).has(whole[at].stop)
-      prove is_free(whole[..at], whole[at].stop)
-      prove whole[..at + 1] == whole[..at] + [Touch { voice, stop: whole[at].stop }]
-    }
-
-    grips = longer
+    grips = lengthened(grips, voice, stops_for(strings, voice.pitch))
   }
 
   grips

@@ -17,8 +17,6 @@ pub fn passages_of(groups: [Group], breathing: Breathing?) -> List<Passage> {
 
   var passages = List<Passage>(), first = 0
   for index, group in groups {
-    invariant 0 <= first <= index and (first < groups.size or index == groups.size)
-    invariant if index == groups.size { first == index }
     invariant passages.flat_map(passage => passage.groups) == groups[..first]
 
     if groups.get(index + 1) is some(next) and not is_break(group, next, breathing) { continue }

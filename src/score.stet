@@ -145,6 +145,7 @@ pub fn groups_of(items: [Item]) -> List<Group> {
 
   var timeline = Timeline {}
   for index in 0..items.size {
+    // The claims above hold of the items so far, apart from ties that are still open.
     invariant timeline.has_read(items, index)
 
     timeline.add(items, index)

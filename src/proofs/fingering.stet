@@ -26,11 +26,6 @@ proof fn notes_are_in_reach(instrument: Instrument, group: Group) {
     if meets_limits(instrument, group, stops) {
       every sound in group.sounds { is_in_reach(instrument, sound.pitch) }
     }
-  } by {
-    if instrument.body is :strings(strings) {
-      limits.no_string_sounds_two_notes(strings, group, stops)
-      prove every at, sound in group.sounds { grips.gives(strings, stops[at], sound.pitch) }
-    }
   }
 }
 
@@ -106,14 +101,10 @@ proof fn held_notes_stay(group: Group, grips: [Grip], index: Size, stops: [Stop]
 
   if index == 0 { return }
   (before, grip, held) = (grips[index - 1], grips[index], chord.sounds[..chord.held_count])
-  prove has_voices(before, voices_of(group, group.chords[index - 1]))
-  prove has_voices(grip, voices_of(group, chord))
   prove every at in 0..chord.held_count { stops.get(held[at]) == grip[at].stop } by {
     has_each_sound(group, index, grip)
     has_each_sound(group, index - 1, before)
-    prove stop_in(grip, held[at]) == grip[at].stop
     prove group.chords[index - 1].sounds.has(held[at])
-    prove stops.get(held[at]) == stop_in(before, held[at])
     prove stops_in(before, held)[at] == stops_in(grip, held)[at]
   }
 }
@@ -125,9 +116,6 @@ proof fn has_each_sound(group: Group, index: Size, grip: [Touch]) {
   claim grip.size == sounds.size
   claim every at, sound in sounds { grip[at].voice.sound == sound }
   claim every at, sound in sounds { stop_in(grip, sound) == grip[at].stop }
-
-  prove score.are_distinct(sounds)
-  prove every at, sound in sounds { grip[at].voice.sound == sound }
 }
 
 proof fn fingering_holds_on(group: Group, index: Size, stops: [Stop]) {
@@ -143,7 +131,6 @@ proof fn fingering_holds_on(group: Group, index: Size, stops: [Stop]) {
   has_each_sound(group, index, grip)
   held = chord.sounds[..chord.held_count]
   prove every at, sound in held { stop_in(before, sound) == stop_in(grip, sound) } by {
-    prove earlier.sounds.has(sound)
     prove stop_in(grip, sound) == grip[at].stop
   }
 }

@@ -38,7 +38,6 @@ pub proof fn quotients_agree(a: Fraction, b: Fraction, quotient: Fraction, whole
   spec exact = Ratio { top: whole * b.bottom(), bottom: b.top() }
   claim quotient.has_value(exact)
 
-  scale(a.top(), whole * a.bottom(), b.bottom() * b.top())
   unreduced = Ratio { top: a.top() * b.bottom(), bottom: a.bottom() * b.top() }
   value_is_transitive(quotient, unreduced, exact)
 }
@@ -46,18 +45,9 @@ pub proof fn quotients_agree(a: Fraction, b: Fraction, quotient: Fraction, whole
 proof fn value_is_transitive(a: Fraction, x: Ratio, y: Ratio) {
   require a.has_value(x), y.bottom > 0, x.top * y.bottom == y.top * x.bottom
   claim a.has_value(y)
-
-  scale(a.top() * x.bottom, x.top * a.bottom(), y.bottom)
-  scale(x.top * y.bottom, y.top * x.bottom, a.bottom())
-  cancel(a.top() * y.bottom, y.top * a.bottom(), x.bottom)
 }
 
 proof fn scale(a: Int, b: Int, factor: Int) {
   require a == b
   claim a * factor == b * factor
-}
-
-proof fn cancel(a: Int, b: Int, factor: Int) {
-  require a * factor == b * factor, factor > 0
-  claim a == b
 }

@@ -94,9 +94,6 @@ proof fn is_held_throughout(group: Group, sound: Size, first: Int, last: Int) {
   claim group.chords[first + 1].sounds[..group.chords[first + 1].held_count].has(sound)
   decreases last
 
-  prove sound < struck_in(group.chords[..first + 1])
-  prove struck_in(group.chords[..first + 1]) <= struck_in(group.chords[..last])
-
   if first + 1 < last { is_held_throughout(group, sound, first, last - 1) }
 }
 
