@@ -22,8 +22,8 @@ SPEC.md is a brief, so these were decided without the composer or the players.
 4. Durations are exact. Nothing is rounded, so a phrase that just meets a limit passes.
 5. All the passages that are called playable can be played in one performance, with time for every
    change of instrument.
-6. A passage is called unplayable only if there's no way to play it along with the others, and the
-   notes responsible are named.
+6. A passage is called unplayable only if there's no way to play it along with the others. One
+   that's unplayable or demanding names the notes responsible, which are its own.
 7. An octave shift is offered only if it really helps.
 
 ## Other rules

@@ -79,7 +79,9 @@ Everything in src/ but main.stet is the library, which reads and prints nothing.
 
 - `grading.grade_part(player, groups)` returns a `Verdict` for each passage, with its grade,
   instrument, fingering, findings and shifts.
-- `score.groups_of(items)` joins a part's ties and times its notes, which gives those groups.
+- `score.groups_of(items)` joins a part's ties and times its notes, and is the only way to make
+  those groups. Each call counts time from 0, so to join two pieces, join their items. `grade_part`
+  fails with `OutOfOrder` if it's given groups that overlap in time.
 - `players_text.read_players` and `score_text.read_score` read the two formats, and `report.report`
   writes verdicts as above.
 
@@ -88,31 +90,50 @@ from values and grades it.
 
 ## What you can rely on
 
-**Proved**
+**Proved,** for every call that returns. The proofs start from a player and a part as values, so
+reading the two files is only tested. So is working out a pitch's semitones from its name.
 - Adding, subtracting, multiplying, dividing and ordering fractions never rounds. (That reducing
-  one to lowest terms loses nothing is checked on every call.) Reading them, and turning a part's
-  beats into seconds, is only tested.
-- Every grip that the search considers for a chord gives the written pitches, each on its own string
-  and within the frets. On an instrument with a neck, it's also within the hand's span. Working
-  out a pitch's semitones from its name is only tested.
+  one to lowest terms loses nothing is checked on every call.)
+- In a part that's accepted, every written note sounds at its pitch, and nothing else does. Tied
+  notes are one sound, which starts when the first does and ends when the last does. Those times are
+  the exact seconds that the beats and tempos give. [src/meaning.stet](src/meaning.stet) has the
+  full statement. Bar and beat numbers, and where breath marks fall, are only tested.
+- `groups_of` gives its groups in order of time. `grade_part` refuses groups only if they aren't,
+  and otherwise puts each in exactly one verdict.
+- A passage that's called playable meets its instrument's range, missing notes and chord size. On
+  strings, the fingering that's shown gives each pitch within the frets, and meets the hand's span,
+  the bow's need for neighboring strings and a zither's two hands. A comfortable passage also meets
+  the comfortable range and span, and keeps to a flute's key and easy notes.
+  [src/limits.stet](src/limits.stet) has the full statement. Breaths and changes of instrument
+  aren't proved, and are left to the audit.
+- In a playable passage, a sound keeps one string for as long as it's tied, and one string never
+  sounds two notes at once.
+- If a note, a chord or a run of tied chords can be played on an instrument within its hard limits,
+  the fingering search finds a way. Choosing among instruments from there is only tested.
 - Moving a pitch by an octave moves it by exactly twelve semitones.
 
 **Checked on every call.** A separate audit reads the finished verdicts, and the program stops
 rather than return one that fails. That no call skips the audit is proved, and the audit itself is
-tested on forged verdicts. It trusts the same pitches and timings as the search, and checks that:
-- Each playable passage meets every limit with its instrument and fingering, and each comfortable
-  one meets the comfortable limits.
-- No string sounds two notes at once, counting the whole length of tied notes.
-- There's time for every breath and every change between playable passages.
-- No music goes ungraded, and each unplayable passage has a reason that names notes.
+tested on forged verdicts. It takes the same player, pitches, times and breath marks as the search.
+Besides going over the fingerings again, it checks that:
+- Each playable passage fits in a breath, and there's time for every breath and every change between
+  playable passages. A comfortable one is held to the comfortable limits.
+- Each demanding or unplayable verdict has a reason of that grade and none that's worse, and a
+  comfortable one has none. Every reason names notes, all from the verdict's own passage.
 
 **Only tested**
-- A fingering is found whenever there is one, and as few passages as possible are called unplayable.
-  Thousands of small parts are compared with models that try every choice.
-- Tied notes are joined into one sound, the right notes are blamed, and the files are read and the
-  report written correctly.
-- Each shift that's offered helps, which is tested by making it and grading the part again. The
-  search tries every octave for a whole passage, but not every combination of single notes.
+- Passages end in the right places, as few as possible are called unplayable, a part that can be
+  comfortable is called so, and the easiest fingering is shown. Thousands of small parts are
+  compared with models that try every choice, for flutes, for each kind of strings, and for players
+  who change between wind and strings.
+- The notes that are blamed are the ones at fault.
+- A part is refused only for a mistake in it, no limit is dropped as the files are read, and the
+  report is written correctly.
+- Each shift that's offered helps, which is tested on every kind of instrument by making it and
+  grading the part again. The search tries every octave for a whole passage, but not every
+  combination of single notes.
+- The program doesn't crash, and the audit never has to stop it.
 
 A part of 100,000 notes takes about two seconds. Looking for shifts is slower where ties chain
-thousands of troubled chords together: 2,000 such chords take three seconds, and 10,000 a minute.
+thousands of troubled chords together: 2,000 such chords take several seconds, and 10,000 a minute
+or more.
