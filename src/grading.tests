@@ -49,7 +49,17 @@ test "a passage that needs two flutes says so" {
 
 test "a change that's made during unplayable music is marked" {
   expect on_dizi("F#5 r C3:4 r:1 F5").map(verdict => verdict.borrows_time) == [false, false, true]
-  expect on_dizi("F#5 r C3:4 r:2 F5").all(verdict => not verdict.borrows_time)
+  expect on_dizi("F#5 r C3:4 r:4 F5").all(verdict => not verdict.borrows_time)
+}
+
+test "a long rest is no use for a change if the music after it needs the old flute" {
+  expect on_dizi("F#5 r:4 {each("F#5:13", "F#5:1 F#7")} r:1 F5")[2].borrows_time
+  expect not on_dizi("F#5 r:4 {each("D5:13", "F5:13")} r:1 F5")[2].borrows_time
+}
+
+test "a change is marked if it would be hurried but for the unplayable music" {
+  expect on_dizi("F#5 r C3:4 r:2 F5")[2].borrows_time
+  expect not on_dizi("F#5 r C3:1/2 r:2 F5")[2].borrows_time  // This one is reported as hurried.
 }
 
 test "a breathless passage is unplayable on any flute" {
