@@ -273,3 +273,41 @@ test "the fingering that's shown works, and the notes that are blamed are at fau
 
   expect fingered >= 500 and blamed >= 2000
 }
+
+// Says that the player can change in one of the rests between these passages, and go on from there
+// on the new instrument.
+fn can_take_up(instrument: Carried, passages: [List<Held>], needed: Int) -> Bool {
+  List.filled_by(passages.size - 1, gap => gap + 1).any(next => {
+    passages[next][0].from - end_of(passages[next - 1]) >= needed
+      and passages[next..].all(notes => grade_on(instrument, notes) != :unplayable)
+  })
+}
+
+test "a change is marked exactly when it relies on music being left out" {
+  var rng = random.new(10), seen = Map<Bool, Int>()
+  for _ in 0..6000 {
+    Trial { doubler, notes, text, verdicts } = draw_trial(edit rng)
+    passages = model_passages(doubler, notes)
+    for at, verdict in verdicts {
+      before = verdicts[..at].find_last_where(other => other.grade != :unplayable) else at
+      if verdict.grade == :unplayable or verdicts[before].instrument == verdict.instrument {
+        expect (text, verdict.borrows_time) == (text, false)
+        continue
+      }
+
+      // The model can't say which instrument comes closest to notes that none can play.
+      between = passages[before + 1..at]
+      if between.any(held => doubler.carried.all(c => grade_on(c, held) == :unplayable)) {
+        continue
+      }
+
+      is_hurried = verdict.findings.any(finding => finding.problem is :quick_change(_))
+      needed = if is_hurried { doubler.change } else { doubler.easy_change }
+      fits = can_take_up(doubler.carried[verdict.instrument], passages[before..=at], needed)
+      expect (text, verdict.borrows_time) == (text, not fits)
+      if not between.is_empty() { seen.increment(fits) }
+    }
+  }
+
+  expect [false, true].all(fits => (seen.get(fits) else 0) >= 20)
+}
