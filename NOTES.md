@@ -33,7 +33,8 @@ SPEC.md is a brief, so these were decided without the composer or the players.
 - A breathing limit is the player's, and applies on every instrument that they carry.
 - Instruments change only between passages, and only written silence counts toward a change.
 - An unplayable passage is taken to be left out, so its time is free for a change. The report says
-  when a change depends on that, even with `--problems`.
+  when a change would be hurried or impossible otherwise, even with `--problems`. A rest before an
+  unplayable passage counts only if no instrument comes closer to playing it than the new one.
 - Instruments are chosen for the fewest unplayable passages, and then the fewest demanding spots and
   hurried changes. So a passage may be demanding on one flute because there's no time to take up a
   better one. If that leaves a choice between two passages that conflict, the later is unplayable.

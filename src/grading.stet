@@ -21,7 +21,7 @@ pub data Verdict {
   stops: List<List<Stop>>,
   findings: List<Finding>,
   shifts: List<Shift> = [],
-  // The change to this instrument fits in no rest, and takes time from unplayable music before it.
+  // The change to this instrument would be harder if the unplayable music before it were played.
   borrows_time: Bool,
 }
 
@@ -137,6 +137,12 @@ fn Study.closest_instrument(self, held: Size?) -> Size {
   troubles.find_min_by(trouble => trouble) else panic("a player has an instrument")
 }
 
+// Says that no other instrument has fewer unplayable spots.
+fn Study.suits(self, instrument: Size) -> Bool {
+  spots = @attempts[instrument].count(:unplayable)
+  @attempts.all(attempt => spots <= attempt.count(:unplayable))
+}
+
 fn Study.findings_on(self, instrument: Size) -> List<Finding> {
   var findings = @attempts[instrument].findings(@passage)
   if @breath is some(finding) { findings.push(finding) }
@@ -154,10 +160,7 @@ fn PlannedPart.played_verdict(self, index: Size, instrument: Size, before: Size?
   var findings = study.findings_on(instrument), borrows_time = false
   if before is some(earlier) and @choices[earlier] != instrument {
     if @change_finding(index, instrument, earlier) is some(finding) { findings.insert(0, finding) }
-    borrows_time = true
-    for gap in earlier..index {
-      if @player.changing.grade(@time_between(gap, gap + 1)) != :unplayable { borrows_time = false }
-    }
+    borrows_time = not @can_change_in_a_rest(earlier, index, instrument)
   }
 
   grade = worst(findings.map(finding => finding.grade))
@@ -208,6 +211,18 @@ fn PlannedPart.unplayable_verdict(self, index: Size, before: Size?, after: Size?
 
 fn PlannedPart.time_between(self, earlier: Size, later: Size) -> Fraction {
   @studies[later].passage.start().minus(@studies[earlier].passage.end())
+}
+
+// Says that a change between two played passages would be just as easy if those between them were
+// played too. That takes one rest that's long enough, with only music for the new instrument after.
+fn PlannedPart.can_change_in_a_rest(self, earlier: Size, later: Size, instrument: Size) -> Bool {
+  as_planned = @player.changing.grade(@time_between(earlier, later))
+  for gap in reverse earlier..later {
+    if @player.changing.grade(@time_between(gap, gap + 1)) == as_planned { return true }
+    if not @studies[gap].suits(instrument) { return false }
+  }
+
+  false
 }
 
 // Says what's wrong, if anything, with changing between this instrument and a neighbor's.

@@ -182,8 +182,9 @@ fn whole(seconds: Fraction) -> Int { "{seconds}".to_int() else panic("not a whol
 
 data Trial { doubler: Doubler, notes: List<Held>, text: Text, verdicts: List<Verdict> }
 
-fn draw_trial(edit rng: random.Rng) -> Trial {
-  (doubler, notes) = (draw_doubler(edit rng), draw_part(edit rng))
+fn draw_trial(edit rng: random.Rng) -> Trial { Trial(draw_doubler(edit rng), draw_part(edit rng)) }
+
+fn Trial.new(doubler: Doubler, take notes: List<Held>) -> Trial {
   (limits, score) = (doubler_text(doubler), notes_text(notes))
   verdicts = grade_part(player_with(limits), music(score))
   Trial { doubler, notes, text: "{limits}\n{score}", verdicts }
@@ -283,10 +284,22 @@ fn can_take_up(instrument: Carried, passages: [List<Held>], needed: Int) -> Bool
   })
 }
 
+// Eight single notes, of which some are too long for any breath.
+fn draw_long_notes(edit rng: random.Rng) -> List<Held> {
+  var notes = List<Held>()
+  for _ in 0..8 {
+    from = end_of(notes) + 1 + rng.below(5)
+    notes.push(Held { height: 48 + rng.below(19), from, to: from + [1, 1, 7][rng.below(3)] })
+  }
+
+  notes
+}
+
 test "a change is marked exactly when it relies on music being left out" {
   var rng = random.new(10), seen = Map<Bool, Int>()
-  for _ in 0..6000 {
-    Trial { doubler, notes, text, verdicts } = draw_trial(edit rng)
+  for _ in 0..3000 {
+    (doubler, notes) = (draw_doubler(edit rng), draw_long_notes(edit rng))
+    Trial { text, verdicts, .. } = Trial(doubler, notes)
     passages = model_passages(doubler, notes)
     for at, verdict in verdicts {
       before = verdicts[..at].find_last_where(other => other.grade != :unplayable) else at
@@ -309,5 +322,5 @@ test "a change is marked exactly when it relies on music being left out" {
     }
   }
 
-  expect [false, true].all(fits => (seen.get(fits) else 0) >= 20)
+  expect [false, true].all(fits => (seen.get(fits) else 0) >= 100)
 }
