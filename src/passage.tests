@@ -31,6 +31,11 @@ test "under a held note, a breath mark takes half of the note that started last"
   expect lengths("A4:4~ [A4 D5]:1/2 ' B4") == "5"
 }
 
+test "a note that has ended under a held one doesn't stand in the way of a breath" {
+  expect lengths("A4:8~ [A4~ D5]:1/4 A4:1/2 ' B4:8") == "8 3/4, 8"
+  expect lengths("A4:8~ [A4~ D5]:1/4 A4:1/4 ' B4:8") == "16 1/2"
+}
+
 test "with no breath to take, every rest and mark ends a passage" {
   expect lengths("A4:1/8 r B4 ' C5 D5:99", none) == "1/8, 1/8, 99 1/8"
 }
