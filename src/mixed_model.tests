@@ -324,3 +324,22 @@ test "a change is marked exactly when it relies on music being left out" {
 
   expect [false, true].all(fits => (seen.get(fits) else 0) >= 100)
 }
+
+test "a breath mark ends a passage exactly when every note can keep half its length" {
+  var rng = random.new(11), seen = Map<Bool, Int>()
+  for _ in 0..2000 {
+    drone = Held { height: 43, from: 0, to: 1 + rng.below(6) }
+    (notes, quarters) = (model.draw_notes(edit rng) + [drone], 1 + rng.below(12))
+    limits = "breath 99\ninhale {quarters}/4\nwind sheng\nrange C2..C7\nchord 6"
+    text = "{notes_text(notes)} ' C6"
+    verdicts = grade_part(player_with(limits), music(text))
+
+    last = try verdicts.last()
+    next_start = (try held_of(last.passage.sounds()).last()).from
+    fits = notes.all(note => 2 * (note.from + note.to) + quarters <= 4 * next_start)
+    expect (limits, text, last.passage.sounds().size == 1) == (limits, text, fits)
+    seen.increment(fits)
+  }
+
+  expect [false, true].all(fits => (seen.get(fits) else 0) >= 100)
+}
