@@ -28,8 +28,9 @@ SPEC.md is a brief, so these were decided without the composer or the players.
 
 ## Other rules
 - A rest that's too short to inhale in counts toward the breath, and doesn't end a passage.
-- At a breath mark, the player may cut up to half off the sound before it to inhale. If that and any
-  rest are still too short, the mark does nothing. A breath is measured to the note's written end.
+- At a breath mark, the player may cut up to half off the sound before it to inhale, or off each
+  sound of a run of tied chords. If that and any rest are still too short, the mark does nothing.
+  A breath is measured to the note's written end.
 - A breathing limit is the player's, and applies on every instrument that they carry.
 - Instruments change only between passages, and only written silence counts toward a change.
 - An unplayable passage is taken to be left out, so its time is free for a change. The report says

@@ -77,8 +77,8 @@ fn can_follow(player: Player, earlier: Verdict, later: Verdict) -> Bool {
 fn can_breathe(breathing: Breathing, earlier: Verdict, next_start: Fraction) -> Bool {
   last = earlier.passage.groups[earlier.passage.groups.size - 1]
   last.sounds.all(sound => {
-    middle = sound.start.plus(last.end).over(Fraction(2))
-    release = if last.has_breath_mark { middle } else { last.end }
+    middle = sound.start.plus(sound.end).over(Fraction(2))
+    release = if last.has_breath_mark { middle } else { sound.end }
     release.plus(breathing.inhale).is_at_most(next_start)
   })
 }

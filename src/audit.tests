@@ -139,6 +139,14 @@ test "a breath mark takes no more than half of any note that's sounding" {
   expect passes_audit(sheng, groups, verdicts) == has_time
 }
 
+test "a breath mark takes no more than half of a note that has just ended" {
+  sheng = player_with("breath 12\ninhale 1/2\nwind sheng\nrange G3..F6\nchord 2")
+  (alone, has_time) = each(("1/4", true), ("0.24", false))
+  groups = music("D5:4~ [D5~ A5]:1/2 D5:{alone} ' D5")
+  verdicts = [forged(groups[..1], :comfortable, 0), forged(groups[1..], :comfortable, 0)]
+  expect passes_audit(sheng, groups, verdicts) == has_time
+}
+
 test "a change still needs its time when the passage between is left out" {
   (between, has_time) = each(("1", true), ("0.9", false))
   groups = music("D5 r:1/2 C2:{between} r:1/2 D5")

@@ -28,16 +28,16 @@ pub fn passages_of(groups: [Group], breathing: Breathing?) -> List<Passage> {
 }
 
 fn is_break(before: Group, after: Group, breathing: Breathing?) -> Bool {
-  rest = after.start.minus(before.end)
-  limits = breathing else return before.has_breath_mark or not rest.is_zero()
-  limits.inhale.is_at_most(rest.plus(time_given_up(before)))
+  limits = breathing else return before.has_breath_mark or before.end.is_less_than(after.start)
+  before.sounds.all(sound => {
+    limits.inhale.is_at_most(after.start.minus(sound.end).plus(time_given_up(before, sound)))
+  })
 }
 
-// A breath mark lets the player cut the last note short, by up to half.
-fn time_given_up(group: Group) -> Fraction {
+// A breath mark lets the player cut each of the group's sounds short, by up to half.
+fn time_given_up(group: Group, sound: Sound) -> Fraction {
   if not group.has_breath_mark { return Fraction(0) }
-  last_to_start = group.sounds[group.sounds.size - 1]
-  group.end.minus(last_to_start.start).times(Fraction(1, 2))
+  sound.end.minus(sound.start).times(Fraction(1, 2))
 }
 
 // If the passage is too long for a comfortable breath, names the notes that run past the limit.
