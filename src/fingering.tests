@@ -45,6 +45,10 @@ test "a tied note can't move to another string" {
   expect stops("[Bb2 B3~] [B3 F4]") == ""
 }
 
+test "open strings beside a blocked note aren't blamed with it" {
+  expect faults(pipa(), "[Bb2 B3~] [B3 F4 A2 D3]") == [unplayable(:blocked_by_tie, [1, 2])]
+}
+
 test "a held note keeps its string from a later one" {
   expect faults(pipa(), "A2~ [A2 C3]") == [unplayable(:shared_string, [0, 1])]
 }
