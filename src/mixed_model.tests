@@ -343,3 +343,41 @@ test "a breath mark ends a passage exactly when every note can keep half its len
 
   expect [false, true].all(fits => (seen.get(fits) else 0) >= 100)
 }
+
+// Of two chords, keeps all of the first and only these notes in the second.
+fn thinned(notes: [Held], kept: [Held]) -> List<Held> {
+  notes.filter_map(note => {
+    if kept.has(note) { note } else if note.from == 0 { Held { ..note, to: 1 } } else { none }
+  })
+}
+
+test "the notes that a tie is said to block are enough for that, and each is needed" {
+  var rng = random.new(12), with_bystanders = 0
+  for _ in 0..10000 {
+    drawn = if rng.below(3) == 0 { model.draw_zither(edit rng) } else { model.draw_lute(edit rng) }
+    lute = Lute { ..drawn, chord: 4 }
+    var heights = List.filled_by(12, step => 48 + step), notes = List<Held>()
+    rng.shuffle(edit heights)
+    for at, (from, to) in [(0, 1), (0, 2), (rng.below(2), 2), (1, 2)] {
+      notes.push(Held { height: heights[at], from, to })
+    }
+
+    (limits, text) = (model.lute_text(lute), notes_text(notes))
+    finding = grade_part(player_with(limits), music(text))[0].findings
+        .first_where(f => f.problem is :blocked_by_tie)
+      else continue
+    culprits = held_of(finding.sounds)
+    expect (limits, text, model_grade(lute, thinned(notes, culprits)))
+      == (limits, text, :unplayable)
+    if culprits.size < 3 { with_bystanders += 1 }
+
+    // Under a bow, leaving a note out can leave a gap between the others' strings.
+    if lute.style == "bowed" { continue }
+    for culprit in culprits {
+      without = thinned(notes, culprits.filter(other => other != culprit))
+      expect (limits, text, model_grade(lute, without) == :unplayable) == (limits, text, false)
+    }
+  }
+
+  expect with_bystanders >= 50
+}
