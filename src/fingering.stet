@@ -5,8 +5,8 @@
 part proofs/fingering
 
 import ./grips {
-  Grip, Stop, Touch, Voice, grade_of, grips_for, is_comfortable, is_workable, stops_for, strain_of,
-  why_no_grip,
+  Grip, Stop, Touch, Voice, essential, grade_of, grips_for, is_comfortable, is_workable, stops_for,
+  strain_of, why_no_grip,
 }
 import ./limits { grip_of, has_note, is_easy_note, is_fingering, meets_limits, voices_of }
 import ./pitch { Pitch }
@@ -239,14 +239,27 @@ fn Search.add(edit self, strings: Strings, group: Group, index: Size) -> Fault? 
 
   var steps = @steps_to(chord, grips), fault: Fault? = none
   if steps.is_empty() {
+    fault = unplayable(:blocked_by_tie, @blocked_notes(strings, voices).map(voice => voice.sound))
     @layers.clear()
     steps = @steps_to(chord, grips)
-    fault = unplayable(:blocked_by_tie, chord.sounds)
   }
 
   add_efforts(edit steps, strings)
   @layers.push(steps)
   fault
+}
+
+// Given a chord with no grip that keeps its held notes in place, returns the notes that are enough
+// to cause that. Under a bow they all count, since each decides which strings the others can have.
+fn Search.blocked_notes(self, strings: Strings, voices: [Voice]) -> List<Voice> {
+  if strings.style == :bowed { return copy voices }
+
+  layer = @layers.last() else panic("a held note is in the chord before")
+  essential(voices, fewer => {
+    held = fewer.filter(voice => voice.is_held).map(voice => voice.sound)
+    reached = Set.of(layer.map(step => stops_of(step.grip, held)))
+    not grips_for(strings, fewer).any(grip => reached.has(stops_of(grip, held)))
+  })
 }
 
 fn add_efforts(edit steps: List<Step>, strings: Strings) {

@@ -1,5 +1,5 @@
 import ./pitch { Range }
-import ./samples { d_dizi, guzheng_player, music, pipa }
+import ./samples { d_dizi, guzheng_player, music, pipa, player_with }
 
 fn faults(instrument: Instrument, text: Str) -> List<Fault> {
   finger(instrument, music(text)[0]).faults
@@ -47,6 +47,12 @@ test "a tied note can't move to another string" {
 
 test "open strings beside a blocked note aren't blamed with it" {
   expect faults(pipa(), "[Bb2 B3~] [B3 F4 A2 D3]") == [unplayable(:blocked_by_tie, [1, 2])]
+}
+
+test "under a bow, the whole of a blocked chord is blamed" {
+  gehu = player_with("bowed gehu\ntuning C2 G2 D3 A3\nfrets 24\nspan 4\nchord 3").instruments[0]
+  expect faults(gehu, "[Bb3~ F#3] [Bb3 F4~ F#3~] [F4 F#3 C5]")
+    == [unplayable(:blocked_by_tie, [2, 3, 4])]
 }
 
 test "a held note keeps its string from a later one" {

@@ -268,7 +268,7 @@ fn is_too_wide(strings: Strings, voices: [Voice], limit: Size) -> Bool {
 }
 
 // Leaves out each note that the problem remains without.
-fn essential<T: Copy + Owned>(notes: [T], has_problem: fn([T]) -> Bool) -> List<T> {
+pub fn essential<T: Copy + Owned>(notes: [T], has_problem: fn([T]) -> Bool) -> List<T> {
   var kept = copy notes
   for at in reverse 0..notes.size {
     note = kept.remove(at)

@@ -47,9 +47,17 @@ fn Revoicing.mending(self, instrument: Instrument, group: Group, fault: Fault) -
   // No octave changes how many notes there are, or what they're called.
   if fault.problem is :too_many_notes(_) | :missing_note | :half_hole { return none }
 
-  sounds = fault.sounds.filter(sound => not @moves.any(move => move.sound == sound))
+  sounds = worth_moving(group, fault).filter(sound => not @moves.any(move => move.sound == sound))
   @best_of(instrument, group, fault.grade, single_moves(sounds))
     else @best_of(instrument, group, fault.grade, joint_moves(sounds))
+}
+
+// Any note of a chord can keep a tied one from the string that it needs.
+fn worth_moving(group: Group, fault: Fault) -> List<Size> {
+  if fault.problem is not :blocked_by_tie { return fault.sounds }
+  chord = group.chords.first_where(c => fault.sounds.all(sound => c.sounds.has(sound)))
+    else panic("a fault's notes sound together")
+  chord.sounds.sorted()
 }
 
 // Returns the first option that leaves the least trouble, if that's fewer faults of this grade.
