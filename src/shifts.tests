@@ -39,6 +39,12 @@ test "a shift isn't offered if there's no time to change for it" {
   expect whole_shifts("F#5 r:2 F4") == [whole(1, 1, :comfortable)]
 }
 
+test "a shift that mends only some notes needs time to change too" {
+  expect offered(dizi_player(), "F#5 r F4 [D5 A5] r F#5")[1].is_empty()
+  expect offered(dizi_player(), "F#5 r:2 F4:1 [D5 A5] r:2 F#5")[1]
+    == [notes([[Move { sound: 0, octaves: 1 }], []], 1, :unplayable)]
+}
+
 test "a shift can do away with a change" {
   expect whole_shifts("F#5 r G4") == [whole(1, 0, :comfortable)]
 }
