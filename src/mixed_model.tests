@@ -142,6 +142,11 @@ pub fn grade_on(instrument: Carried, notes: [Held]) -> Grade {
 // `grades` has one for each instrument.
 data Phrase { from: Int, to: Int, grades: List<Grade> }
 
+fn Phrase.new(doubler: Doubler, notes: [Held]) -> Phrase {
+  grades = doubler.carried.map(instrument => grade_on(instrument, notes))
+  Phrase { from: notes[0].from, to: end_of(notes), grades }
+}
+
 // A choice past the last instrument leaves its phrase out. Returns each phrase's grade, or none if
 // the player can't follow these choices.
 fn performance(doubler: Doubler, phrases: [Phrase], choices: [Int]) -> List<Grade>? {
@@ -197,12 +202,7 @@ test "a player of wind and strings gets the grades of a real performance, and no
     passages = model_passages(doubler, notes)
     expect (text, verdicts.map(verdict => held_of(verdict.passage.sounds()))) == (text, passages)
 
-    phrases = passages.map(passage => Phrase {
-      from: passage[0].from,
-      to: end_of(passage),
-      grades: doubler.carried.map(instrument => grade_on(instrument, passage)),
-    })
-
+    phrases = passages.map(passage => Phrase(doubler, passage))
     left_out = doubler.carried.size
     grades = verdicts.map(verdict => verdict.grade)
     choices = verdicts.map(v => Int(if v.grade == :unplayable { left_out } else { v.instrument }))
@@ -380,4 +380,41 @@ test "the notes that a tie is said to block are enough for that, and each is nee
   }
 
   expect with_bystanders >= 50
+}
+
+// The most phrases that can be played, if the one at `at` is rewritten.
+fn most_played_with(doubler: Doubler, phrases: [Phrase], at: Size, rewritten: Phrase) -> Int {
+  part = phrases[..at] + [rewritten] + phrases[at + 1..]
+  all_lists(part.size, doubler.carried.size + 1)
+      .filter_map(choices => performance(doubler, part, choices))
+      .map(grades => grades.count(grade => grade != :unplayable))
+      .max()
+    else 0
+}
+
+// No shift mends a breath, so this player never needs one.
+fn draw_tireless_trial(edit rng: random.Rng) -> Trial {
+  Trial(Doubler { ..draw_doubler(edit rng), breath: none }, draw_part(edit rng))
+}
+
+test "a shift for an unplayable passage is on an instrument that there's time to take up" {
+  var rng = random.new(13), partial = 0
+  for _ in 0..6000 {
+    Trial { doubler, notes, text, verdicts } = draw_tireless_trial(edit rng)
+    phrases = model_passages(doubler, notes).map(passage => Phrase(doubler, passage))
+    played = verdicts.count(verdict => verdict.grade != :unplayable)
+    for at, verdict in verdicts {
+      if verdict.grade != :unplayable { continue }
+      for shift in verdict.shifts {
+        // This is the best that could come of mending the passage for that instrument.
+        var grades = List.filled(doubler.carried.size, Grade.unplayable)
+        grades[shift.instrument] = :comfortable
+        mended = Phrase { ..phrases[at], grades }
+        expect (text, most_played_with(doubler, phrases, at, mended) > played) == (text, true)
+        if shift.grade == :unplayable { partial += 1 }
+      }
+    }
+  }
+
+  expect partial >= 100
 }
