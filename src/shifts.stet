@@ -51,13 +51,17 @@ fn Situation.is_improved_by(self, tally: Tally) -> Bool {
   if @is_left_out() { tally.left_out < as_written.left_out } else { tally < as_written }
 }
 
+// Returns how the part would fare if the passage could also be played on this instrument.
+fn Situation.tally_on(self, instrument: Size, strain: Size?) -> Tally {
+  strains = List.filled_by(@instruments.size, i => if i == instrument { strain } else { none })
+  @plan.tally_with(@index, strains)
+}
+
 type Candidate { shift: Shift, tally: Tally }
 
 // Returns the shift as a candidate, if it helps. `attempt` is of the shifted passage.
 fn Situation.candidate(self, moved: Moved, instrument: Size, attempt: Attempt) -> Candidate? {
-  strains =
-    List.filled_by(@instruments.size, i => if i == instrument { attempt.strain() } else { none })
-  tally = @plan.tally_with(@index, strains)
+  tally = @tally_on(instrument, attempt.strain())
   if not @is_improved_by(tally) { return none }
   Candidate { shift: Shift { moved, instrument, grade: attempt.grade() }, tally }
 }
@@ -80,6 +84,9 @@ fn Situation.note_shift(self) -> Shift? {
   var candidates = List<Candidate>(), partial: Shift? = none
   var fewest_left = try @attempts.map(attempt => attempt.count(:unplayable)).min()
   for instrument in 0..@instruments.size {
+    // Nothing is gained on an instrument where even a flawless passage wouldn't help.
+    if not @is_improved_by(@tally_on(instrument, 0)) { continue }
+
     (moved, attempt) = @revoiced_on(instrument)
     if @candidate(moved, instrument, attempt) is some(candidate) { candidates.push(candidate) }
     if 0 < attempt.count(:unplayable) < fewest_left {
