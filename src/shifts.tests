@@ -49,6 +49,13 @@ test "a shift can do away with a change" {
   expect whole_shifts("F#5 r G4") == [whole(1, 0, :comfortable)]
 }
 
+test "a comfortable passage gets a shift that lets another be played" {
+  expect offered(dizi_player(), "G4 r F#5") == [[whole(1, 0, :comfortable)], []]
+
+  // Nothing is unplayable here, so the comfortable passage is left alone.
+  expect offered(dizi_player(), "G4 r:2 F#5") == [List<Shift>(), []]
+}
+
 test "a passage that's also breathless still gets its shift" {
   expect whole_shifts("F#4:13") == [whole(1, 0, :comfortable)]
 }
