@@ -418,3 +418,27 @@ test "a shift for an unplayable passage is on an instrument that there's time to
 
   expect partial >= 100
 }
+
+test "a whole passage gets a shift if some octave lets more of the part be played" {
+  var rng = random.new(14), for_a_neighbor = 0
+  for _ in 0..3000 {
+    Trial { doubler, notes, text, verdicts } = draw_tireless_trial(edit rng)
+    played = verdicts.count(verdict => verdict.grade != :unplayable)
+    if played == verdicts.size { continue }
+
+    passages = model_passages(doubler, notes)
+    phrases = passages.map(passage => Phrase(doubler, passage))
+    for at, verdict in verdicts {
+      helps = [-24, -12, 12, 24].any(semitones => {
+        shifted = passages[at].map(note => Held { ..note, height: note.height + semitones })
+        most_played_with(doubler, phrases, at, Phrase(doubler, shifted)) > played
+      })
+
+      is_offered = verdict.shifts.any(shift => shift.moved is :whole_passage(_))
+      expect (text, is_offered or not helps) == (text, true)
+      if helps and verdict.grade == :comfortable { for_a_neighbor += 1 }
+    }
+  }
+
+  expect for_a_neighbor >= 10
+}
