@@ -48,7 +48,9 @@ SPEC.md is a brief, so these were decided without the composer or the players.
   out of reach by itself, the chord's fingering isn't judged until that's mended.
 - A shift helps if the whole part then has fewer unplayable passages or, for a demanding passage,
   fewer demanding spots and hurried changes. Breath is left aside, since no shift changes it. A
-  shift that mends only some of a passage's unplayable notes is offered too, and says so.
+  shift that mends only some of a passage's unplayable notes is offered too, and says so, if there's
+  time to take up its instrument.
+- A comfortable passage gets a shift if that lets another be played, and `--problems` then shows it.
 - A tie has to lead straight to the same pitch, however that's spelled, with no breath mark between.
 - A player has one part. Bar lines only number the bars, and a bar's length isn't checked.
 - A part's first duration is one beat unless it's written. Octaves run from 0 to 9.

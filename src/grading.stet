@@ -88,15 +88,14 @@ fn find_verdicts(player: Player, groups: [Group]) -> List<Verdict> {
       none => part.unplayable_verdict(index, before, after)
     }
 
-    if verdict.grade != :comfortable {
-      verdict.shifts = shifts_for(Situation {
-        instruments: player.instruments,
-        plan,
-        index,
-        passage: study.passage,
-        attempts: study.attempts,
-      })
-    }
+    verdict.shifts = shifts_for(Situation {
+      instruments: player.instruments,
+      plan,
+      index,
+      passage: study.passage,
+      grade: verdict.grade,
+      attempts: study.attempts,
+    })
 
     verdicts.push(verdict)
   }

@@ -1,6 +1,5 @@
 // Writes verdicts out for the composer.
 import ./grading { Verdict }
-import ./passage { Passage }
 import ./player { Grade, Instrument, Player }
 import ./problem { Finding }
 import ./score { Sound }
@@ -12,7 +11,8 @@ pub fn report(player: Player, verdicts: [Verdict], layout: Layout = Layout {}) -
   counts = Grade.all.map(grade => "{verdicts.count(v => v.grade == grade)} {grade.name}")
   var lines: List<Text> = ["{player.name}: {counts.join(", ")}"]
   for verdict in verdicts {
-    is_routine = verdict.grade == :comfortable and not verdict.borrows_time
+    is_routine =
+      verdict.grade == :comfortable and not verdict.borrows_time and verdict.shifts.is_empty()
     if is_routine and not layout.shows_comfortable { continue }
 
     instrument = player.instruments[verdict.instrument]
@@ -44,7 +44,7 @@ fn details(player: Player, verdict: Verdict, layout: Layout) -> List<Text> {
     lines.push("{finding.grade.name}: {names(finding.sounds)}: {explanation(finding)}")
   }
 
-  for shift in verdict.shifts { lines.push("try: {advice(player, verdict.passage, shift)}") }
+  for shift in verdict.shifts { lines.push("try: {advice(player, verdict, shift)}") }
   if layout.shows_fingerings { lines.append(fingerings(verdict, instrument)) }
   lines
 }
@@ -80,11 +80,11 @@ fn explanation(finding: Finding) -> Text {
   }
 }
 
-fn advice(player: Player, passage: Passage, shift: Shift) -> Text {
+fn advice(player: Player, verdict: Verdict, shift: Shift) -> Text {
   var steps = List<Text>()
   match shift.moved {
     :whole_passage(octaves) => steps.push("the whole passage {distance(octaves)}")
-    :notes(moves) => for index, group in passage.groups {
+    :notes(moves) => for index, group in verdict.passage.groups {
       for move in moves[index] {
         steps.push("{group.sounds[move.sound]} {distance(move.octaves)}")
       }
@@ -97,7 +97,8 @@ fn advice(player: Player, passage: Passage, shift: Shift) -> Text {
     :unplayable => "that mends some of the unplayable notes"
   }
 
-  "{steps.join(", ")}; {effect} on the {player.instruments[shift.instrument].name}"
+  purpose = if verdict.grade == :comfortable { ", so another passage can be played" } else { "" }
+  "{steps.join(", ")}; {effect} on the {player.instruments[shift.instrument].name}{purpose}"
 }
 
 fn distance(octaves: Int) -> Text {

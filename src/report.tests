@@ -69,6 +69,13 @@ test "a shift says what to move, and what comes of it" {
     == ["D4 at bar 1 beat 1 up 1 octave; that mends some of the unplayable notes on the D dizi"]
 }
 
+test "a comfortable passage with a shift is shown among the problems, and says why" {
+  expect report_on(dizi_player(), "G4 r F#5", Layout { shows_comfortable: false })[1..3] == [
+    "  bar 1 beat 1: COMFORTABLE (C dizi)",
+    "    try: the whole passage up 1 octave; the notes are then comfortable on the D dizi, so another passage can be played",
+  ]
+}
+
 test "fingerings are shown for playable passages on strings" {
   layout = Layout { shows_fingerings: true }
   expect report_on(pipa_player(), "[A2 B3~] B3", layout)[2..] == [

@@ -1,4 +1,4 @@
-// Looks for octave shifts that would help a passage.
+// Looks for octave shifts that would help a passage, or let another be played.
 //
 // A shift is judged by how the whole part would fare, so none is offered that needs an instrument
 // which the player has no time to pick up. No shift changes a breath, so breathing is left aside.
@@ -16,12 +16,13 @@ pub type Moved = whole_passage(octaves: Int) | notes(List<List<Move>>)
 // for a shift that mends only some of the unplayable notes.
 pub data Shift { moved: Moved, instrument: Size, grade: Grade }
 
-// A passage that isn't comfortable, and where it stands in its part's plan.
+// A passage, its grade, and where it stands in its part's plan.
 pub data Situation {
   instruments: [Instrument],
   plan: read Plan,
   index: Size,
   passage: read Passage,
+  grade: Grade,
   // How the passage lies on each instrument as it's written.
   attempts: [Attempt],
 }
@@ -43,12 +44,12 @@ pub fn shifts_for(situation: Situation) -> List<Shift> {
   shifts
 }
 
-fn Situation.is_left_out(self) -> Bool { @plan.choices[@index] is none }
+// Only a demanding passage is shifted for comfort. Any other has to let more of the part be played.
+fn Situation.seeks_comfort(self) -> Bool { @grade == :demanding }
 
-// A passage that's left out has to get in without pushing another one out.
 fn Situation.is_improved_by(self, tally: Tally) -> Bool {
   as_written = @plan.tally_with(@index, @attempts.map(attempt => attempt.strain()))
-  if @is_left_out() { tally.left_out < as_written.left_out } else { tally < as_written }
+  if @seeks_comfort() { tally < as_written } else { tally.left_out < as_written.left_out }
 }
 
 // Returns how the part would fare if the passage could also be played on this instrument.
@@ -79,7 +80,7 @@ fn Situation.whole_shift(self) -> Shift? {
   candidates.min_by(candidate => candidate.tally)?.shift
 }
 
-// In an unplayable passage, this moves only what makes it unplayable, and as few notes as it can.
+// Unless it seeks comfort, this moves only notes that are unplayable, and as few as it can.
 fn Situation.note_shift(self) -> Shift? {
   var candidates = List<Candidate>(), partial: Shift? = none
   var fewest_left = try @attempts.map(attempt => attempt.count(:unplayable)).min()
@@ -97,14 +98,14 @@ fn Situation.note_shift(self) -> Shift? {
 
   best = candidates.min_by(candidate => {
     (tally, count) = (candidate.tally, candidate.shift.moved.note_count(@passage))
-    if @is_left_out() { (count, tally, 0) } else { (0, tally, count) }
+    if @seeks_comfort() { (0, tally, count) } else { (count, tally, 0) }
   })
 
   best?.shift else partial
 }
 
 fn Situation.revoiced_on(self, instrument: Size) -> (Moved, Attempt) {
-  mildest: Grade = if @is_left_out() { :unplayable } else { :demanding }
+  mildest: Grade = if @seeks_comfort() { :demanding } else { :unplayable }
   var moves = List<List<Move>>(), attempt = copy @attempts[instrument]
   for index, group in @passage.groups {
     revoicing = revoice(@instruments[instrument], group, attempt.fingerings[index], mildest)

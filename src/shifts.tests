@@ -164,7 +164,7 @@ fn check_shifts(player: Player, text: Str) -> List<Shift> {
       has_helped = if shift.grade == :unplayable {
         unplayable_spots(instrument, passages[index])
           < unplayable_spots(instrument, verdict.passage)
-      } else if verdict.grade == :unplayable {
+      } else if verdict.grade != :demanding {
         after[index].grade != :unplayable and burden(after).0 < burden(verdicts).0
       } else {
         burden(after) < burden(verdicts)
