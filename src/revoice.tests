@@ -27,6 +27,11 @@ test "one note of a chord moves, if that's enough" {
   expect revoiced(pipa(), "[Bb2 B3~] [B3 F4]") == "[Bb2, B3, F3] comfortable"
 }
 
+test "a note moves if it's what forces a stretch on the others" {
+  // D4 takes the top string, which would have saved Bb3 from the sixth fret.
+  expect revoiced(pipa(), "[C3 D4 Bb3]", :demanding) == "[C3, D3, Bb3] comfortable"
+}
+
 test "two notes move when three need one string" {
   expect revoiced(pipa(), "[A2 B2 C3]") == "[A3, B3, C3] demanding"
 }
