@@ -1,5 +1,5 @@
 import random
-import ./model { Lute, draw_lute, draw_notes, lute_text, notes_text }
+import ./model { Held, Lute, draw_lute, draw_notes, lute_text, model_grade, notes_text }
 import ./samples { d_dizi, music, pipa, player_with }
 
 // Returns the group's notes once it's revoiced, and its grade.
@@ -60,4 +60,26 @@ test "mending a demanding spot never makes an unplayable one" {
       expect (limits, text, after.trouble() <= before.trouble()) == (limits, text, true)
     }
   }
+}
+
+test "a demanding chord is mended if moving any one of its notes would do it" {
+  var rng = random.new(15), mendable = 0
+  for _ in 0..6000 {
+    drawn = draw_lute(edit rng)
+    lute = Lute { ..drawn, frets: 14, span: drawn.span + 2, chord: 3 }
+    notes = List.filled_by(3, _ => Held { height: 48 + rng.below(20), from: 0, to: 1 })
+    can_be_mended = List.filled_by(notes.size, at => at).any(at => [-12, 12].any(semitones => {
+      var moved = copy notes
+      moved[at].height += semitones
+      model_grade(lute, moved) == :comfortable
+    }))
+
+    if model_grade(lute, notes) != :demanding or not can_be_mended { continue }
+    (limits, text) = (lute_text(lute), notes_text(notes))
+    outcome = revoiced(player_with(limits).instruments[0], text, :demanding)
+    expect (limits, text, outcome.ends_with("comfortable")) == (limits, text, true)
+    mendable += 1
+  }
+
+  expect mendable >= 100
 }
