@@ -52,9 +52,12 @@ fn Revoicing.mending(self, instrument: Instrument, group: Group, fault: Fault) -
     else @best_of(instrument, group, fault.grade, joint_moves(sounds))
 }
 
-// Any note of a chord can keep a tied one from the string that it needs.
+// A note that isn't blamed may be on the string that would have freed a tie or saved a stretch. An
+// unplayable stretch is different, since its notes are too wide whatever the others do.
 fn worth_moving(group: Group, fault: Fault) -> List<Size> {
-  if fault.problem is not :blocked_by_tie { return fault.sounds }
+  is_strained = fault.problem is :wide_stretch(_, _) and fault.grade == :demanding
+  if not is_strained and fault.problem is not :blocked_by_tie { return fault.sounds }
+
   chord = group.chords.first_where(c => fault.sounds.all(sound => c.sounds.has(sound)))
     else panic("a fault's notes sound together")
   chord.sounds.sorted()
