@@ -59,3 +59,8 @@ test "music needs a part of its own and a tempo" {
   expect refusal("part Lin\ntempo 60 A4\npart Wang\nA4")
     == "line 4: a tempo has to come before the first note or rest"
 }
+
+test "a tempo between two parts is refused, since it would apply to neither" {
+  expect refusal("tempo 120\npart Zhao\nD4\ntempo 30\npart Lin\nA4:8")
+    == "line 4: this tempo ends Zhao's part, so put it after `part Lin` if it's for that one"
+}
