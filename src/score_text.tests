@@ -64,3 +64,15 @@ test "a tempo between two parts is refused, since it would apply to neither" {
   expect refusal("tempo 120\npart Zhao\nD4\ntempo 30\npart Lin\nA4:8")
     == "line 4: this tempo ends Zhao's part, so put it after `part Lin` if it's for that one"
 }
+
+test "wherever a tempo is put, it changes some music or the score is refused" {
+  lines = "tempo 60;part Zhao;D4 |;r E4;| ';part Wang;part Lin;bar 3;A4~;A4".split(';').list()
+  at = each(1..lines.size)
+  marked = lines[..at] + ["tempo 30"] + lines[at..]
+  parts = read_score(marked.join("\n")) catch e {
+    expect e.number == at + 1
+    return
+  }
+
+  expect parts.map(part => timings(part)) != read_score(lines.join("\n")).map(part => timings(part))
+}
