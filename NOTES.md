@@ -52,5 +52,7 @@ SPEC.md is a brief, so these were decided without the composer or the players.
   time to take up its instrument.
 - A comfortable passage gets a shift if that lets another be played, and `--problems` then shows it.
 - A tie has to lead straight to the same pitch, however that's spelled, with no breath mark between.
+- A tempo with no note or rest between it and the next `part` line is refused, unless it's above the
+  first part.
 - A player has one part. Bar lines only number the bars, and a bar's length isn't checked.
 - A part's first duration is one beat unless it's written. Octaves run from 0 to 9.

@@ -42,7 +42,7 @@ can be written as 3, 3/2 or 1.5.
 ### The score
 
 ```text
-tempo 60                        // beats a minute, at the start of every part
+tempo 60                        // beats a minute; above the first part, it starts them all
 part Wang                       // a player's name
   A3:1 B3:1/2 D4 r:2 |          // a duration, in beats, carries on to later notes; r is a rest
   [A2 D3 E3]:2 E4:1~ E4 ' |     // a chord, a tie, and a breath mark

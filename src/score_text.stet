@@ -17,6 +17,7 @@ pub fn read_score(text: Str) -> List<Part> {
         fail line.invalid("{player} already has a part")
       }
 
+      if drafts.last() is some(before) { before.refuse_final_tempo(player) }
       drafts.push(Draft { player, line: line.number })
       if opening_tempo is some(tempo) { drafts[drafts.size - 1].add(line, :tempo(tempo)) }
     } else if edit drafts.last() is some(draft) {
@@ -43,6 +44,17 @@ type Draft {
 fn Draft.add(edit self, line: Line, take item: Item) {
   @items.push(item)
   @item_lines.push(line.number)
+}
+
+// A tempo just above a `part` line is surely meant for that part, which would be timed without it.
+fn Draft.refuse_final_tempo(self, next_player: Str) {
+  last = @items.find_last_where(item => item is :tempo(_) | :chord(_, _) | :rest(_)) else return
+  number = @item_lines[last]
+
+  // The score's opening tempo is added at the part's own line.
+  if @items[last] is not :tempo(_) or number == @line { return }
+  advice = "put it after `part {next_player}` if it's for that one"
+  fail InvalidLine { number, message: "this tempo ends {@player}'s part, so {advice}" }
 }
 
 fn Draft.finish(self) -> Part {
