@@ -76,3 +76,7 @@ test "wherever a tempo is put, it changes some music or the score is refused" {
 
   expect parts.map(part => timings(part)) != read_score(lines.join("\n")).map(part => timings(part))
 }
+
+test "a comment ends at a lone carriage return" {
+  expect timings(read_score("tempo 60\npart Zhao\nD4 // softly\rC2")[0]).size == 2
+}
