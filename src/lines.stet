@@ -9,9 +9,14 @@ pub InvalidLine is Shown {
 // A line that has something on it, without its comment.
 pub data Line { number: Int, text: Text }
 
+// Pasted text may break its lines with any of these, and a comment mustn't run on through one.
+const line_breaks: List<Text> = ["\r\n", "\r", "\u{b}", "\u{85}", "\u{2028}", "\u{2029}"]
+
 pub fn lines_of(text: Str) -> List<Line> {
-  var lines = List<Line>()
-  for index, line in text.trim_prefix("\u{feff}").lines() {
+  var plain: Text = text.trim_prefix("\u{feff}"), lines = List<Line>()
+  for line_break in line_breaks { plain = plain.replace(line_break, "\n") }
+
+  for index, line in plain.lines() {
     // Chinese input methods type a full-width space.
     content = line.cut_text("//").0.replace("\u{3000}", " ")
     if not content.is_blank() { lines.push(Line { number: index + 1, text: content.trim() }) }
