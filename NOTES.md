@@ -12,7 +12,20 @@ SPEC.md is a brief, so these were decided without the composer or the players.
 - **What does a flute's key mean?** The notes of that major scale are comfortable on it. The others
   need a half-covered hole, which is demanding, unless the player lists them as easy or missing.
 - **Does speed make a passage harder?** Only through breaths and instrument changes. The brief has
-  no limit on how fast fingers move or a hand shifts, so none is checked.
+  no limit on how fast fingers move or a hand shifts, so none is checked. Two-octave leaps on a pipa
+  at 64 notes a second are called comfortable. A limit on speed would have to come from the players.
+- **Should a breathing limit apply on strings?** It's the player's, and applies on every instrument
+  that they carry. So for someone who plays both dizi and pipa, 16 s on the pipa is "short of
+  breath". It could apply on wind instruments alone.
+- **Where does a breath end?** At the note's written end, even if a breath mark cuts the note short,
+  and a rest that's too short to inhale in counts toward it. So `A4:12.25 ' A4:1` is past a 12 s
+  limit, though the player could stop blowing at 11.75 s. Counting only the blowing would pass it.
+- **Should a chord be limited by fingers?** Only its span and the player's `chord` line limit it,
+  and on plucked strings that defaults to every string. So seven stopped notes on a guqin can be
+  comfortable. `chord` could be required, or there could be a limit on stopped notes.
+- **Should an unplayable passage show what would still be wrong once it's mended?** One that's
+  breathless or out of range isn't also blamed for its changes of instrument, so the composer may
+  need a second run. In `F#5 r F5:13 r:1 F#5`, only the breath is named.
 
 ## Rules that must always hold
 1. A passage is called playable only with an instrument and a fingering that meet every limit its
@@ -27,11 +40,9 @@ SPEC.md is a brief, so these were decided without the composer or the players.
 7. An octave shift is offered only if it really helps.
 
 ## Other rules
-- A rest that's too short to inhale in counts toward the breath, and doesn't end a passage.
+- A rest that's too short to inhale in doesn't end a passage.
 - At a breath mark, the player may cut up to half off the sound before it to inhale, or off each
   sound of a run of tied chords. If that and any rest are still too short, the mark does nothing.
-  A breath is measured to the note's written end.
-- A breathing limit is the player's, and applies on every instrument that they carry.
 - Instruments change only between passages, and only written silence counts toward a change.
 - An unplayable passage is taken to be left out, so its time is free for a change. The report says
   when a change would be hurried or impossible otherwise, even with `--problems`. A rest before an

@@ -31,7 +31,8 @@ Zhao: 0 comfortable, 0 demanding, 1 unplayable
     try: the whole passage up 1 octave; the notes are then comfortable on the erhu
 ```
 
-`--problems` leaves out comfortable passages, and `--fingerings` shows each note's string and fret.
+`--problems` leaves out comfortable passages, unless they come with a warning or a shift, and
+`--fingerings` shows each note's string and fret.
 The exit code is 0 if everything is playable, 1 if something isn't, 2 for bad input and 3 if the
 output was lost.
 
@@ -117,7 +118,8 @@ rather than return one that fails. That no call skips the audit is proved, and t
 tested on forged verdicts. It takes the same player, pitches, times and breath marks as the search.
 Besides going over the fingerings again, it checks that:
 - Each playable passage fits in a breath, and there's time for every breath and every change between
-  playable passages. A comfortable one is held to the comfortable limits.
+  playable passages, if the unplayable ones are left out. A comfortable one is held to the
+  comfortable limits.
 - Each demanding or unplayable verdict has a reason of that grade and none that's worse, and a
   comfortable one has none. Every reason names notes, all from the verdict's own passage.
 
@@ -126,14 +128,17 @@ Besides going over the fingerings again, it checks that:
   comfortable is called so, and the easiest fingering is shown. Thousands of small parts are
   compared with models that try every choice, for flutes, for each kind of strings, and for players
   who change between wind and strings.
-- The notes that are blamed are the ones at fault.
+- The notes that are blamed are the ones at fault, and a change of instrument is marked if it relies
+  on unplayable music being left out.
 - A part is refused only for a mistake in it, no limit is dropped as the files are read, and the
   report is written correctly.
 - Each shift that's offered helps, which is tested on every kind of instrument by making it and
   grading the part again. The search tries every octave for a whole passage, but not every
-  combination of single notes.
+  combination of single notes. In a run of tied chords, it can also miss one note whose move would
+  ease a different chord.
 - The program doesn't crash, and the audit never has to stop it.
 
-A part of 100,000 notes takes about two seconds. Looking for shifts is slower where ties chain
-thousands of troubled chords together: 2,000 such chords take several seconds, and 10,000 a minute
-or more.
+A part of 100,000 notes takes about two seconds. Two things are much slower:
+- Looking for shifts in one long run of tied chords that all have faults. On a pipa, 300 of them can
+  take five seconds, and 1,000 a minute.
+- Keeping time exact through many different tempos. 3,000 tempos such as 72.125 take seven seconds.
