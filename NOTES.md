@@ -1,31 +1,7 @@
 # Notes
 
 ## Open questions
-SPEC.md is a brief, so these were decided without the composer or the players.
-
-- **What is a passage?** The music from one breath to the next. For a player with no breathing
-  limit, it's the music from one rest or breath mark to the next.
-- **Where may a wind player breathe?** Only in a rest that's long enough, or at a breath mark. The
-  program never adds a breath between two notes.
-- **What is demanding?** Each limit has a hard value and may have a comfortable one. A passage is
-  demanding if it's within all the hard values, but past a comfortable one.
-- **What does a flute's key mean?** The notes of that major scale are comfortable on it. The others
-  need a half-covered hole, which is demanding, unless the player lists them as easy or missing.
-- **Does speed make a passage harder?** Only through breaths and instrument changes. The brief has
-  no limit on how fast fingers move or a hand shifts, so none is checked. Two-octave leaps on a pipa
-  at 64 notes a second are called comfortable. A limit on speed would have to come from the players.
-- **Should a breathing limit apply on strings?** It's the player's, and applies on every instrument
-  that they carry. So for someone who plays both dizi and pipa, 16 s on the pipa is "short of
-  breath". It could apply on wind instruments alone.
-- **Where does a breath end?** At the note's written end, even if a breath mark cuts the note short,
-  and a rest that's too short to inhale in counts toward it. So `A4:12.25 ' A4:1` is past a 12 s
-  limit, though the player could stop blowing at 11.75 s. Counting only the blowing would pass it.
-- **Should a chord be limited by fingers?** Only its span and the player's `chord` line limit it,
-  and on plucked strings that defaults to every string. So seven stopped notes on a guqin can be
-  comfortable. `chord` could be required, or there could be a limit on stopped notes.
-- **Should an unplayable passage show what would still be wrong once it's mended?** One that's
-  breathless or out of range isn't also blamed for its changes of instrument, so the composer may
-  need a second run. In `F#5 r F5:13 r:1 F#5`, only the breath is named.
+None.
 
 ## Rules that must always hold
 1. A passage is called playable only with an instrument and a fingering that meet every limit its
@@ -38,9 +14,24 @@ SPEC.md is a brief, so these were decided without the composer or the players.
 6. A passage is called unplayable only if there's no way to play it along with the others. One
    that's unplayable or demanding names the notes responsible, which are its own.
 7. An octave shift is offered only if it really helps.
+8. No passage on strings is called short of breath, and no playable passage on a wind instrument is
+   longer than its player's breath.
+9. A playable passage never has more strings stopped at once than the player allows, and a
+   comfortable one keeps to the comfortable number.
 
 ## Other rules
-- A rest that's too short to inhale in doesn't end a passage.
+- A passage is the music from one breath to the next, even where a wind player plays it on strings.
+  For a player with no breathing limit, it's the music from one rest or breath mark to the next.
+- A wind player breathes only in a rest that's long enough, or at a breath mark. The program never
+  adds a breath between two notes.
+- A breath is timed to the written end, even if a breath mark cuts the note short, which errs on the
+  safe side. So `A4:12.25 ' A4:1` is past a 12 s limit.
+- A passage is demanding if it's within all the hard limits, but past a comfortable one.
+- The notes of a flute's major scale are comfortable on it. The others need a half-covered hole,
+  which is demanding, unless the player lists them as easy or missing.
+- Speed matters only through breaths and changes of instrument. Nothing limits how fast fingers move
+  or a hand shifts.
+- A rest that's too short to inhale in doesn't end a passage, and counts toward the breath.
 - At a breath mark, the player may cut up to half off the sound before it to inhale, or off each
   sound of a run of tied chords. If that and any rest are still too short, the mark does nothing.
 - Instruments change only between passages, and only written silence counts toward a change.
@@ -53,15 +44,22 @@ SPEC.md is a brief, so these were decided without the composer or the players.
 - A hurried change makes the passage after it demanding.
 - Of equally easy fingerings, the one that's lowest on the strings is shown.
 - An open string takes no finger. A bow sounds only strings that are next to each other.
+- A fingering is looked for that meets the limit on stopped strings, even one higher on the strings.
+  A tied note on a stopped string counts for as long as it sounds. The finding names just the
+  stopped notes, and isn't given for a chord that's unplayable even without that limit.
 - A zither is plucked by two hands, or by one while the other presses strings. A tied note rings by
   itself on an open string, but keeps the pressing hand on a pressed one.
 - An unplayable passage is explained on the instrument that comes closest. If a note of a chord is
   out of reach by itself, the chord's fingering isn't judged until that's mended.
+- An unplayable passage may hide a second problem until it's mended. In `F#5 r F5:13 r:1 F#5`, only
+  the breath is named, and not the changes of flute.
 - A shift helps if the whole part then has fewer unplayable passages or, for a demanding passage,
   fewer demanding spots and hurried changes. Breath is left aside, since no shift changes it. A
   shift that mends only some of a passage's unplayable notes is offered too, and says so, if there's
   time to take up its instrument.
 - A comfortable passage gets a shift if that lets another be played, and `--problems` then shows it.
+- The search for shifts may be slow in a long run of tied chords, and may miss a one-note shift
+  there. Thousands of tempos may be slow too. The owner accepts these, as README.md states them.
 - A tie has to lead straight to the same pitch, however that's spelled, with no breath mark between.
 - A tempo with no note or rest between it and the next `part` line is refused, unless it's above the
   first part.
