@@ -63,3 +63,17 @@ test "a name can't send commands to the terminal" with scenarios {
       == "A\u{fffd}c: 0 comfortable, 0 demanding, 0 unplayable\n"
   })
 }
+
+fn graded(players: Str, score: Str, options: Str = "") -> CommandResult {
+  write_file("players", players)
+  write_file("score", "tempo 60\n{score}")
+  run_command("players score {options}")
+}
+
+test "a bad time to inhale is refused, even with circular breathing" with scenarios {
+  with_examples(() => {
+    xu = "player Xu\nbreath circular\ninhale banana\nwind sheng\nrange G3..F#6\nchord 6"
+    expect graded(xu, "part Xu\nA4")
+      == refused("players: line 3: `banana` isn't a number of seconds")
+  })
+}
