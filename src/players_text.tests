@@ -159,3 +159,47 @@ test "a bow sounds two notes at once, unless the player says otherwise" {
   expect read_players(gehu)[0].instruments[0].most_notes == 2
   expect read_players("{gehu}chord 3")[0].instruments[0].most_notes == 3
 }
+
+// Has every line that a player or an instrument can have.
+fn full_player(breath: Str) -> Text {
+  """
+    player Lin
+    breath {breath}
+    inhale 1
+    change 2
+    wind dizi
+    range A4..B6
+    key D
+    easy C
+    missing F
+    chord 1
+    plucked pipa
+    tuning A2 D3
+    frets 9
+    span 4
+    range A2..A3
+    chord 1
+    zither guzheng
+    tuning D3 E3
+    press 2
+    span 5
+    """
+}
+
+test "a bad value is refused on any line, whether or not the line is needed" {
+  var lines = full_player(each("12", "circular")).lines().map(line => "{line}")
+  expect refusal(lines.join("\n")) == "accepted"
+
+  at = each(0..lines.size)
+  keyword = "{lines[at].cut(' ').0}"
+  if Kind.from_name(keyword) is not none { return }
+  lines[at] = "{keyword} banana"
+  expect refusal(lines.join("\n")).starts_with("line {at + 1}: `banana` isn't")
+}
+
+test "with circular breathing, a time to inhale is checked as usual and does nothing" {
+  inhale = "inhale {each("1/2", "0.5", "0", "0/3", "-1", "1/0", "1 2", "2 comfortable 1", "")}"
+  expect refusal("{circular}{inhale}\n{sheng}")
+    == refusal("player Lin\nbreath 12\n{inhale}\n{sheng}")
+  expect read_players("{circular}inhale 1/2\n{sheng}") == read_players("{circular}{sheng}")
+}
