@@ -63,5 +63,6 @@ None.
 - A tie has to lead straight to the same pitch, however that's spelled, with no breath mark between.
 - A tempo with no note or rest between it and the next `part` line is refused, unless it's above the
   first part.
+- Under `breath circular`, an `inhale` line does nothing, but a bad value in it is refused.
 - A player has one part. Bar lines only number the bars, and a bar's length isn't checked.
 - A part's first duration is one beat unless it's written. Octaves run from 0 to 9.

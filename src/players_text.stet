@@ -2,7 +2,7 @@
 //
 // A limit that's misspelled, repeated or left out is refused, since passing over it could make a
 // passage look playable.
-import ./fraction { Fraction }
+import ./fraction { Fraction, Positive }
 import ./lines { Line, lines_of }
 import ./pitch { Pitch, PitchClass, Range }
 import ./player { Breathing, Changing, Compass, Instrument, Player, Span, Strings, Style, Wind }
@@ -98,17 +98,23 @@ fn read_player(section: Section, carried: [Section]) -> Player {
 
 fn read_breathing(section: Section) -> Breathing? {
   breath = section.required("breath")
-  if breath.values == ["circular"] { return none }
+  if breath.values == ["circular"] {
+    if section.settings.get("inhale") is some(unused) { _ = read_inhale(unused) }
+    return none
+  }
+
   (most, comfortable) = breath.limit("a number of seconds", text => Fraction.parse(text))
   if most.is_less_than(comfortable) { fail breath.past_limit() }
+  Breathing { most, comfortable, inhale: read_inhale(section.required("inhale")) }
+}
 
-  setting = section.required("inhale")
+fn read_inhale(setting: Setting) -> Positive {
   inhale = setting.one("a number of seconds", text => Fraction.parse(text))
   if inhale.is_zero() {
     fail setting.line.invalid("drawing a breath takes some time")
   }
 
-  Breathing { most, comfortable, inhale }
+  inhale
 }
 
 fn read_changing(setting: Setting) -> Changing {
