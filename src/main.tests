@@ -77,3 +77,72 @@ test "a bad time to inhale is refused, even with circular breathing" with scenar
       == refused("players: line 3: `banana` isn't a number of seconds")
   })
 }
+
+const lin = """
+  player Lin
+    breath 12 comfortable 8
+    inhale 1/2
+    change 2 comfortable 4
+    wind D dizi
+      key D
+      range A4..B6
+      missing F Bb
+
+  """
+
+const pipa = """
+  plucked pipa
+    tuning A2 D3 E3 A3
+    frets 30
+    span 4 comfortable 3
+
+  """
+
+const guzheng = """
+  zither guzheng
+    tuning D2 E2 F#2 A2 B2 D3 E3 F#3 A3 B3 D4 E4 F#4 A4 B4 D5 E5 F#5 A5 B5 D6
+    span 7 comfortable 5
+
+  """
+
+test "a passage on the pipa needs no breath, so one that's long for the dizi goes there"
+    with scenarios {
+  with_examples(() => {
+    score = "part Lin\nA2:4 D3 E3 A3 | r:4 | A4:4 B4 D5 E5 | r:4 | A4:4 B4 D5:2 | r:4 | F#6:8"
+    expect graded("{lin}{pipa}", score) == CommandResult {
+      stdout: """
+        Lin: 4 comfortable, 0 demanding, 0 unplayable
+          bar 1 beat 1 to bar 1 beat 13: COMFORTABLE (pipa)
+          bar 3 beat 1 to bar 3 beat 13: COMFORTABLE (pipa)
+          bar 5 beat 1 to bar 5 beat 9: COMFORTABLE (pipa)
+          bar 7 beat 1: COMFORTABLE (D dizi)
+
+        """,
+    }
+
+    expect graded("{lin}{pipa}", "part Lin\nF#6:4 r:2 A2:13") == CommandResult {
+      stdout: """
+        Lin: 1 comfortable, 1 demanding, 0 unplayable
+          bar 1 beat 1: COMFORTABLE (D dizi)
+          bar 1 beat 7: DEMANDING (pipa)
+            demanding: A2 at bar 1 beat 7: 2 s to change from D dizi to pipa; the comfortable limit is 4 s
+
+        """,
+    }
+  })
+}
+
+test "a long passage that only the dizi has the notes for is short of breath" with scenarios {
+  with_examples(() => {
+    expect graded("{lin}{guzheng}press 0", "part Lin\nG5:13 | r:4 | A4:13") == CommandResult {
+      exit_code: 1,
+      stdout: """
+        Lin: 1 comfortable, 0 demanding, 1 unplayable
+          bar 1 beat 1: UNPLAYABLE (D dizi)
+            unplayable: G5 at bar 1 beat 1: short of breath in a phrase of 13 s; the limit is 12 s
+          bar 3 beat 1: COMFORTABLE (guzheng)
+
+        """,
+    }
+  })
+}
