@@ -16,7 +16,7 @@ pub fn passes_audit(player: Player, groups: [Group], verdicts: [Verdict]) -> Boo
 
   var last_played: Size? = none
   for index, verdict in verdicts {
-    if not is_explained(verdict) { return false }
+    if not is_explained(verdict) or is_breathless_on_strings(player, verdict) { return false }
     if verdict.grade == :unplayable { continue }
 
     if not is_playable(player, verdict) { return false }
@@ -47,14 +47,19 @@ fn is_explained(verdict: Verdict) -> Bool {
   unmatched.is_empty()
 }
 
+fn is_breathless_on_strings(player: Player, verdict: Verdict) -> Bool {
+  player.instruments.get(verdict.instrument)?.body is some(:strings(_))
+    and verdict.findings.any(finding => finding.problem is :long_breath(_, _))
+}
+
 fn is_playable(player: Player, verdict: Verdict) -> Bool {
   in_comfort = verdict.grade == :comfortable
-  if player.breathing is some(breathing) {
+  instrument = player.instruments.get(verdict.instrument) else return false
+  if instrument.body is :wind(_) and player.breathing is some(breathing) {
     limit = if in_comfort { breathing.comfortable } else { breathing.most }
     if verdict.passage.start().plus(limit).is_less_than(verdict.passage.end()) { return false }
   }
 
-  instrument = player.instruments.get(verdict.instrument) else return false
   for index, group in verdict.passage.groups {
     stops = verdict.stops.get(index) else return false
     if not is_group_playable(instrument, group, stops, in_comfort) { return false }

@@ -2,7 +2,9 @@
 import ./passage { Passage }
 import ./player { Grade }
 import ./problem { Finding }
-import ./samples { dizi_player, guzheng_player, music, pipa_player, player_with }
+import ./samples {
+  dizi_and_pipa_player, dizi_player, guzheng_player, music, pipa_player, player_with,
+}
 
 // Calls the music one passage, with each stop given as (string, fret).
 fn accepts(player: Player, text: Str, grade: Grade, stops: [(Size, Size)] = []) -> Bool {
@@ -156,4 +158,20 @@ test "a change still needs its time when the passage between is left out" {
     forged(groups[2..], :demanding, 1),
   ]
   expect passes_audit(dizi_player(), groups, verdicts) == has_time
+}
+
+test "only a wind instrument is held to the breath, or blamed for it" {
+  (player, groups) = (dizi_and_pipa_player(), music("A4:13"))
+  on_pipa = Verdict { ..forged(groups, :comfortable, 1), stops: [[Stop { string: 3, fret: 12 }]] }
+  expect passes_audit(player, groups, [on_pipa])
+  expect not passes_audit(player, groups, [forged(groups, :demanding, 0)])
+
+  breathless = Finding {
+    ..blaming(:unplayable, groups),
+    problem: :long_breath(Fraction(13), Fraction(12)),
+  }
+
+  instrument = each(Size(0), Size(1))
+  verdict = Verdict { ..forged(groups, :unplayable, instrument), findings: [breathless] }
+  expect passes_audit(player, groups, [verdict]) == (instrument == 0)
 }

@@ -139,11 +139,19 @@ pub fn grade_on(instrument: Carried, notes: [Held]) -> Grade {
   }
 }
 
+// Nobody blows a string instrument.
+fn grade_with_breath(doubler: Doubler, instrument: Carried, notes: [Held]) -> Grade {
+  grade = grade_on(instrument, notes)
+  breath = doubler.breath else return grade
+  if instrument is :lute(_) { return grade }
+  worst_of([grade, within(end_of(notes) - notes[0].from, breath - 1, breath)])
+}
+
 // `grades` has one for each instrument.
 data Phrase { from: Int, to: Int, grades: List<Grade> }
 
 fn Phrase.new(doubler: Doubler, notes: [Held]) -> Phrase {
-  grades = doubler.carried.map(instrument => grade_on(instrument, notes))
+  grades = doubler.carried.map(instrument => grade_with_breath(doubler, instrument, notes))
   Phrase { from: notes[0].from, to: end_of(notes), grades }
 }
 
@@ -158,10 +166,6 @@ fn performance(doubler: Doubler, phrases: [Phrase], choices: [Int]) -> List<Grad
     }
 
     var demands: List<Grade> = [phrase.grades[choices[at]]]
-    if doubler.breath is some(breath) {
-      demands.push(within(phrase.to - phrase.from, breath - 1, breath))
-    }
-
     if last_played is some(earlier) and choices[earlier] != choices[at] {
       rest = phrase.from - phrases[earlier].to
       if rest < doubler.easy_change { demands.push(:demanding) }
@@ -260,8 +264,8 @@ test "the fingering that's shown works, and the notes that are blamed are at fau
             grade_on(instrument, notes) == :demanding or verdict.grade == :unplayable
           :wide_stretch(_, _) => grade_on(instrument, culprits) == :unplayable
           :blocked_by_tie | :change_without_rest(_) => grade_on(instrument, notes) == :unplayable
-          :long_breath(_, limit) =>
-            culprits == notes.filter(note => note.to - notes[0].from > whole(limit))
+          :long_breath(_, limit) => instrument is :flute(_)
+            and culprits == notes.filter(note => note.to - notes[0].from > whole(limit))
           // The test above holds changes to the model.
           :quick_change(_) => continue
         }
@@ -277,11 +281,20 @@ test "the fingering that's shown works, and the notes that are blamed are at fau
 
 // Says that the player can change in one of the rests between these passages, and go on from there
 // on the new instrument.
-fn can_take_up(instrument: Carried, passages: [List<Held>], needed: Int) -> Bool {
+fn can_take_up(doubler: Doubler, instrument: Carried, passages: [List<Held>], needed: Int) -> Bool {
   List.filled_by(passages.size - 1, gap => gap + 1).any(next => {
     passages[next][0].from - end_of(passages[next - 1]) >= needed
-      and passages[next..].all(notes => grade_on(instrument, notes) != :unplayable)
+      and passages[next..].all(notes => is_fit_for(doubler, instrument, notes))
   })
+}
+
+// If a passage can't be played as it's written, having its notes is enough.
+fn is_fit_for(doubler: Doubler, instrument: Carried, notes: [Held]) -> Bool {
+  if doubler.carried.all(other => grade_with_breath(doubler, other, notes) == :unplayable) {
+    return grade_on(instrument, notes) != :unplayable
+  }
+
+  grade_with_breath(doubler, instrument, notes) != :unplayable
 }
 
 // Eight single notes, of which some are too long for any breath.
@@ -316,7 +329,7 @@ test "a change is marked exactly when it relies on music being left out" {
 
       is_hurried = verdict.findings.any(finding => finding.problem is :quick_change(_))
       needed = if is_hurried { doubler.change } else { doubler.easy_change }
-      fits = can_take_up(doubler.carried[verdict.instrument], passages[before..=at], needed)
+      fits = can_take_up(doubler, doubler.carried[verdict.instrument], passages[before..=at], needed)
       expect (text, verdict.borrows_time) == (text, not fits)
       if not between.is_empty() { seen.increment(fits) }
     }

@@ -51,5 +51,22 @@ pub fn dizi_player() -> Player {
     """)
 }
 
+// Both have A4 to D6, and F#6 is past the pipa's last fret.
+pub fn dizi_and_pipa_player() -> Player {
+  player_with("""
+    breath 12 comfortable 8
+    inhale 1/2
+    change 2 comfortable 4
+    wind D dizi
+      key D
+      range A4..B6
+      missing F
+    plucked pipa
+      tuning A2 D3 E3 A3
+      frets 30
+      span 4 comfortable 3
+    """)
+}
+
 pub fn pipa() -> Instrument { pipa_player().instruments[0] }
 pub fn d_dizi() -> Instrument { dizi_player().instruments[0] }
