@@ -41,6 +41,8 @@ None.
 - Instruments are chosen for the fewest unplayable passages, and then the fewest demanding spots and
   hurried changes. So a passage may be demanding on one flute because there's no time to take up a
   better one. If that leaves a choice between two passages that conflict, the later is unplayable.
+- A breath that's past the comfortable limit counts as one demanding spot there, unless only wind
+  instruments have the passage's notes.
 - A hurried change makes the passage after it demanding.
 - Of equally easy fingerings, the one that's lowest on the strings is shown.
 - An open string takes no finger. A bow sounds only strings that are next to each other.
@@ -49,14 +51,19 @@ None.
   stopped notes, and isn't given for a chord that's unplayable even without that limit.
 - A zither is plucked by two hands, or by one while the other presses strings. A tied note rings by
   itself on an open string, but keeps the pressing hand on a pressed one.
-- An unplayable passage is explained on the instrument that comes closest. If a note of a chord is
-  out of reach by itself, the chord's fingering isn't judged until that's mended.
+- An unplayable passage is explained on the instrument that comes closest to its notes, whatever its
+  breath. If a note of a chord is out of reach by itself, the chord's fingering isn't judged until
+  that's mended.
 - An unplayable passage may hide a second problem until it's mended. In `F#5 r F5:13 r:1 F#5`, only
   the breath is named, and not the changes of flute.
 - A shift helps if the whole part then has fewer unplayable passages or, for a demanding passage,
-  fewer demanding spots and hurried changes. Breath is left aside, since no shift changes it. A
-  shift that mends only some of a passage's unplayable notes is offered too, and says so, if there's
-  time to take up its instrument.
+  fewer demanding spots and hurried changes. A shift that mends only some of a passage's unplayable
+  notes is offered too, and says so, if there's time to take up its instrument.
+- Breath counts in whether a shift helps, so a long passage may be shifted to strings, and never from
+  strings to a flute on which it's out of breath. A passage that's out of breath already, and that no
+  shift to strings can save, still gets the shift that mends its notes.
+- Among passages that conflict for want of time to change, a shift that would only ease a demanding
+  breath isn't offered, since it could get its passage left out.
 - A comfortable passage gets a shift if that lets another be played, and `--problems` then shows it.
 - The search for shifts may be slow in a long run of tied chords, and may miss a one-note shift
   there. Thousands of tempos may be slow too. The owner accepts these, as README.md states them.

@@ -59,7 +59,7 @@ carry, favorite first. A limit marked * can add a comfortable value, as in
 
 | Under | Line | Meaning |
 |-|-|-|
-| `player NAME` | `breath 12` * | The longest breath in seconds, or `circular`. A wind player needs it. |
+| `player NAME` | `breath 12` * | The longest breath in seconds, or `circular`. A wind player needs it, and it limits only their wind instruments. |
 | | `inhale 1/2` | The seconds that it takes to breathe. It's needed unless the breath is circular. |
 | | `change 2` * | The least seconds to change instruments. It's needed with more than one. |
 | any instrument | `range A4..B6` * | The player's range on it. A wind instrument needs it. |
@@ -117,9 +117,10 @@ reading the two files is only tested. So is working out a pitch's semitones from
 rather than return one that fails. That no call skips the audit is proved, and the audit itself is
 tested on forged verdicts. It takes the same player, pitches, times and breath marks as the search.
 Besides going over the fingerings again, it checks that:
-- Each playable passage fits in a breath, and there's time for every breath and every change between
-  playable passages, if the unplayable ones are left out. A comfortable one is held to the
-  comfortable limits.
+- Each playable passage on a wind instrument fits in a breath, and there's time for every breath and
+  every change between playable passages, if the unplayable ones are left out. A comfortable one is
+  held to the comfortable limits.
+- No passage on strings is called short of breath.
 - Each demanding or unplayable verdict has a reason of that grade and none that's worse, and a
   comfortable one has none. Every reason names notes, all from the verdict's own passage.
 

@@ -34,7 +34,7 @@ pub fn Attempt.grade(self) -> Grade { worst(@fingerings.map(fingering => fingeri
 pub fn Attempt.trouble(self) -> (Int, Int) { (@count(:unplayable), @count(:demanding)) }
 
 // Returns the number of demanding spots, or none if there's an unplayable one.
-pub fn Attempt.strain(self) -> Size? {
+pub fn Attempt.strain(self) -> Int? {
   if @count(:unplayable) > 0 { none } else { @count(:demanding) }
 }
 

@@ -67,7 +67,8 @@ fn find_verdicts(player: Player, groups: [Group]) -> List<Verdict> {
 
   passages = passages_of(groups, player.breathing)
   studies = passages.map(passage => Study(player, passage))
-  plan = Plan(studies.map(study => study.stage()), player.changing)
+  stages = studies.map(study => study.stage())
+  plan = Plan(stages, player.changing)
   choices = plan.choices
   part = PlannedPart { player, studies, choices }
 
@@ -94,7 +95,10 @@ fn find_verdicts(player: Player, groups: [Group]) -> List<Verdict> {
       index,
       passage: study.passage,
       grade: verdict.grade,
+      instrument: verdict.instrument,
       attempts: study.attempts,
+      strains: stages[index].strains,
+      breaths: study.breath_strains_if_shifted(plan.is_contested[index]),
     })
 
     verdicts.push(verdict)
@@ -103,8 +107,8 @@ fn find_verdicts(player: Player, groups: [Group]) -> List<Verdict> {
   verdicts
 }
 
-// What's known of a passage by itself. There's an attempt for each of the player's instruments.
-type Study { passage: Passage, attempts: List<Attempt>, breath: Finding? }
+// What's known of a passage by itself. The lists have an item for each of the player's instruments.
+type Study { passage: Passage, attempts: List<Attempt>, breaths: List<Finding?> }
 
 spec fn Study.is_honest(self, player: Player) -> Bool {
   @attempts.size == player.instruments.size
@@ -114,19 +118,60 @@ spec fn Study.is_honest(self, player: Player) -> Bool {
 fn Study.new(player: Player, passage: Passage) -> Study {
   claim result.passage == passage and result.is_honest(player)
 
+  breath = if player.breathing is some(limits) { passage.breath_finding(limits) } else { none }
   Study {
     passage,
     attempts: player.instruments.map(instrument => Attempt(instrument, passage)),
-    breath: if player.breathing is some(limits) { passage.breath_finding(limits) } else { none },
+    breaths: player.instruments.map(instrument => if instrument.body is :wind(_) {
+      breath
+    } else {
+      none
+    }),
   }
 }
 
-fn Study.is_breathless(self) -> Bool { @breath?.grade == :unplayable }
+fn Study.is_breathless_on(self, instrument: Size) -> Bool {
+  @breaths[instrument]?.grade == :unplayable
+}
 
+// What the breath adds to the strain on each instrument, or none where it runs out.
+fn Study.breath_strains(self) -> Strains {
+  @breaths.map(breath => strain_for(breath?.grade else :comfortable))
+}
+
+table strain_for(grade: Grade) -> Int? {
+  :comfortable => 0
+  :demanding   => 1
+  :unplayable  => none
+}
+
+// Returns the least that the breath adds on an instrument that can play the passage, if one can.
+fn Study.least_breath_strain(self) -> Int? {
+  strains = @breath_strains()
+  List
+    .filled_by(strains.size, at => at)
+    .filter_map(at => if @attempts[at].strain() is none { none } else { strains[at] })
+    .min()
+}
+
+// A hard breath that no instrument avoids isn't counted. It has no bearing on the choice of
+// instrument, and would only get the passage left out in favor of a neighbor.
 fn Study.stage(self) -> Stage {
-  strains: Strains =
-    @attempts.map(attempt => if @is_breathless() { none } else { attempt.strain() })
+  (breaths, unavoidable) = (@breath_strains(), @least_breath_strain() else 0)
+  strains: Strains = List.filled_by(@attempts.size, at => {
+    (try @attempts[at].strain()) + (try breaths[at]) - unavoidable
+  })
+
   Stage { start: @passage.start(), end: @passage.end(), strains }
+}
+
+// A shift is spared what the stage is spared, so it gains by moving a hard breath to strings. But
+// one that brings the passage within reach of strings also makes its breath count. Where passages
+// compete, that could get it left out, so there it has to help without the allowance.
+fn Study.breath_strains_if_shifted(self, is_contested: Bool) -> Strains {
+  could_count = @breaths.any(breath => breath is none)
+  allowance = if is_contested and could_count { 0 } else { @least_breath_strain() else 0 }
+  @breath_strains().map(strain => strain.map(spots => spots - allowance))
 }
 
 // Of instruments that come equally close, this prefers the one that the player is holding.
@@ -136,15 +181,17 @@ fn Study.closest_instrument(self, held: Size?) -> Size {
   troubles.find_min_by(trouble => trouble) else panic("a player has an instrument")
 }
 
-// Says that no other instrument has fewer unplayable spots.
+// Says that no other instrument has fewer unplayable spots, or could play what this one has no
+// breath for.
 fn Study.suits(self, instrument: Size) -> Bool {
+  if @is_breathless_on(instrument) and @least_breath_strain() is not none { return false }
   spots = @attempts[instrument].count(:unplayable)
   @attempts.all(attempt => spots <= attempt.count(:unplayable))
 }
 
 fn Study.findings_on(self, instrument: Size) -> List<Finding> {
   var findings = @attempts[instrument].findings(@passage)
-  if @breath is some(finding) { findings.push(finding) }
+  if @breaths[instrument] is some(finding) { findings.push(finding) }
   findings
 }
 
@@ -191,7 +238,7 @@ fn PlannedPart.unplayable_verdict(self, index: Size, before: Size?, after: Size?
   var findings = study.findings_on(instrument)
   if study.attempts[instrument].grade() == :unplayable {
     findings.append(@changes_without_rest(study, instrument))
-  } else if not study.is_breathless() {
+  } else if not study.is_breathless_on(instrument) {
     for neighbor in [before, after] {
       finding = @change_finding(index, instrument, neighbor else continue) else continue
       if finding.grade == :unplayable { findings.push(finding) }

@@ -1,10 +1,12 @@
-import ./samples { dizi_player, music, pipa_player }
+import ./samples { dizi_and_pipa_player, dizi_player, music, pipa_player }
 
 fn on_dizi(text: Str) -> List<Verdict> { grade_part(dizi_player(), music(text)) }
 
-fn outline(text: Str) -> Text {
-  names = dizi_player().instruments.map(instrument => instrument.name)
-  on_dizi(text).map(verdict => "{verdict.grade.name} on {names[verdict.instrument]}").join(", ")
+fn outline(text: Str, player: Player = dizi_player()) -> Text {
+  names = player.instruments.map(instrument => instrument.name)
+  grade_part(player, music(text))
+    .map(verdict => "{verdict.grade.name} on {names[verdict.instrument]}")
+    .join(", ")
 }
 
 fn blame(verdict: Verdict) -> List<(Problem, Text)> {
@@ -105,4 +107,27 @@ test "groups that overlap in time, or are out of order, are refused" {
   expect grade_part(player, music("A4") + music("r:0.99 A4")) fails OutOfOrder { group: 1 }
   expect grade_part(player, music("A4 r B4").reversed()) fails OutOfOrder { group: 1 }
   expect grade_part(player, music("A4") + music("r A4")) == grade_part(player, music("A4 A4"))
+}
+
+test "a long passage goes to the pipa only if there's time to change" {
+  lin = dizi_and_pipa_player()
+  expect outline("F#6 r:4 A4:{each(9, 13)}", lin) == "comfortable on D dizi, comfortable on pipa"
+  expect outline("F#6 r A4:9", lin) == "comfortable on D dizi, demanding on D dizi"
+  expect blame(grade_part(lin, music("F#6 r A4:13"))[1])
+    == [(:long_breath(Fraction(13), Fraction(12)), "[A4]")]
+}
+
+test "a long passage on the pipa is blamed for its change, and not for its breath" {
+  expect blame(grade_part(dizi_and_pipa_player(), music("F#6 r A2:13"))[1])
+    == [(change("D dizi", "pipa", 1, 2), "[A2]")]
+}
+
+test "a hard breath that no instrument avoids doesn't get its passage left out" {
+  expect outline("F#5:9 r:1 F5") == "demanding on D dizi, unplayable on C dizi"
+  expect outline("F#6:9 r:1 A2", dizi_and_pipa_player())
+    == "demanding on D dizi, unplayable on pipa"
+}
+
+test "a long rest is no use for a change if the music after it is too long for the flute" {
+  expect grade_part(dizi_and_pipa_player(), music("A2 r:4 A4:13 r:1 F#6 r F#6"))[2].borrows_time
 }

@@ -329,7 +329,8 @@ test "a change is marked exactly when it relies on music being left out" {
 
       is_hurried = verdict.findings.any(finding => finding.problem is :quick_change(_))
       needed = if is_hurried { doubler.change } else { doubler.easy_change }
-      fits = can_take_up(doubler, doubler.carried[verdict.instrument], passages[before..=at], needed)
+      fits =
+        can_take_up(doubler, doubler.carried[verdict.instrument], passages[before..=at], needed)
       expect (text, verdict.borrows_time) == (text, not fits)
       if not between.is_empty() { seen.increment(fits) }
     }

@@ -7,7 +7,7 @@ import ./fraction { Fraction }
 import ./player { Changing }
 
 // For each instrument, how many demanding spots a passage has on it, or none if it's unplayable.
-pub type Strains = List<Size?>
+pub type Strains = List<Int?>
 
 // A passage, as far as planning goes.
 pub data Stage { start: Fraction, end: Fraction, strains: Strains }
@@ -35,6 +35,8 @@ type Route { cost: Cost = Cost {}, last: Choice? = none }
 pub type Plan {
   // An instrument for each stage, or none for one that's left out.
   pub readonly choices: List<Size?>,
+  // For each stage, whether it competes with others to be played.
+  pub readonly is_contested: List<Bool>,
   cost: Cost,
   // For each stage and instrument, the best routes through the stages before and after it.
   before: List<List<Route>>,
@@ -50,7 +52,27 @@ pub fn Plan.new(stages: [Stage], changing: Changing) -> Plan {
     last = before[choice.stage][choice.instrument].last
   }
 
-  Plan { choices, cost: best.cost, before, after: sweep(backward(stages), changing).0.reversed() }
+  is_contested = contests(stages, choices, changing)
+  after = sweep(backward(stages), changing).0.reversed()
+  Plan { choices, is_contested, cost: best.cost, before, after }
+}
+
+// Stages compete in a run that has no time for a change, if one of them is left out for that.
+fn contests(stages: [Stage], choices: [Size?], changing: Changing) -> List<Bool> {
+  var is_contested = List<Bool>(), has_loser = false
+  for index, stage in stages {
+    if choices[index] is none and stage.strains.any(strain => strain is not none) {
+      has_loser = true
+    }
+
+    rest = stages.get(index + 1)?.start.minus(stage.end)
+    if rest is some(seconds) and seconds.is_less_than(changing.least) { continue }
+
+    is_contested.grow_to(index + 1, has_loser)
+    has_loser = false
+  }
+
+  is_contested
 }
 
 // How a whole part fares. Less is better.

@@ -5,7 +5,7 @@ fn stage(start: Size, end: Size, strains: Str) -> Stage {
   Stage {
     start: Fraction(start),
     end: Fraction(end),
-    strains: strains.bytes.map(digit => digit.to_digit(10).map(n => Size(n))),
+    strains: strains.bytes.map(digit => digit.to_digit(10).map(n => Int(n))),
   }
 }
 
@@ -62,7 +62,7 @@ fn tally(stages: [Stage], choices: [Size?]) -> (Int, Int)? {
   (choices.count(choice => choice is none), strain)
 }
 
-fn strains_of(few: [Few?; 3]) -> Strains { few.map(strain => strain.map(n => Size(n))) }
+fn strains_of(few: [Few?; 3]) -> Strains { few.map(strain => strain.map(n => Int(n))) }
 
 fn stages_of(sketches: [Sketch]) -> List<Stage> {
   var stages = List<Stage>(), now = 0

@@ -28,7 +28,7 @@ pub data Player {
   changing: Changing = Changing { least: Fraction(0), comfortable: Fraction(0) },
 } where instruments.size > 0
 
-// How long one breath lasts, and how long it takes to draw the next.
+// How long one breath lasts on a wind instrument, and how long it takes to draw the next.
 pub data Breathing { most: Fraction, comfortable: Fraction, inhale: Positive }
   where comfortable.is_at_most(most)
 

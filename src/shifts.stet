@@ -1,10 +1,11 @@
 // Looks for octave shifts that would help a passage, or let another be played.
 //
 // A shift is judged by how the whole part would fare, so none is offered that needs an instrument
-// which the player has no time to pick up. No shift changes a breath, so breathing is left aside.
+// which the player has no time to pick up, or that takes a passage to a flute which has no breath
+// for it.
 import ./attempt { Attempt }
 import ./passage { Passage }
-import ./plan { Plan, Tally }
+import ./plan { Plan, Strains, Tally }
 import ./player { Grade, Instrument }
 import ./revoice { Move, distances, revoice, with_moves }
 import ./score { Group }
@@ -23,21 +24,36 @@ pub data Situation {
   index: Size,
   passage: read Passage,
   grade: Grade,
-  // How the passage lies on each instrument as it's written.
+  // The instrument that it's played or explained on.
+  instrument: Size,
+  // How the passage lies on each instrument as it's written, and the strains that the plan has.
   attempts: [Attempt],
+  strains: Strains,
+  // What the breath adds to a shifted passage's strain on each instrument, or none if it runs out.
+  breaths: Strains,
 }
 
 // Returns the best shift of just the notes responsible, and then the best of the whole passage.
 pub fn shifts_for(situation: Situation) -> List<Shift> {
-  flawless = situation.plan.tally_with(situation.index, situation.attempts.map(_ => some(Size(0))))
-  if not situation.is_improved_by(flawless) { return [] }
+  shifts = situation.best_shifts()
+  is_breathless = situation.breaths[situation.instrument] is none
+  if not is_breathless or shifts.any(shift => shift.grade != :unplayable) { return shifts }
+
+  // It's out of breath already, and no shift to strings mends that. Its notes can still be mended.
+  strains: Strains = situation.attempts.map(attempt => attempt.strain())
+  Situation { ..situation, strains, breaths: strains.map(_ => some(0)) }.best_shifts()
+}
+
+fn Situation.best_shifts(self) -> List<Shift> {
+  flawless = @plan.tally_with(@index, @breaths)
+  if not @is_improved_by(flawless) { return [] }
 
   var shifts = List<Shift>()
-  if situation.note_shift() is some(shift) { shifts.push(shift) }
-  if situation.whole_shift() is some(shift) {
+  if @note_shift() is some(shift) { shifts.push(shift) }
+  if @whole_shift() is some(shift) {
     // The notes responsible may be the whole passage.
-    shifted = shift.moved.applied_to(situation.passage)
-    shifts.retain(other => other.moved.applied_to(situation.passage) != shifted)
+    shifted = shift.moved.applied_to(@passage)
+    shifts.retain(other => other.moved.applied_to(@passage) != shifted)
     shifts.push(shift)
   }
 
@@ -48,13 +64,17 @@ pub fn shifts_for(situation: Situation) -> List<Shift> {
 fn Situation.seeks_comfort(self) -> Bool { @grade == :demanding }
 
 fn Situation.is_improved_by(self, tally: Tally) -> Bool {
-  as_written = @plan.tally_with(@index, @attempts.map(attempt => attempt.strain()))
+  as_written = @plan.tally_with(@index, @strains)
   if @seeks_comfort() { tally < as_written } else { tally.left_out < as_written.left_out }
 }
 
-// Returns how the part would fare if the passage could also be played on this instrument.
-fn Situation.tally_on(self, instrument: Size, strain: Size?) -> Tally {
-  strains = List.filled_by(@instruments.size, i => if i == instrument { strain } else { none })
+// Returns how the part would fare if the passage could also be played on this instrument, with this
+// strain in its notes.
+fn Situation.tally_on(self, instrument: Size, strain: Int?) -> Tally {
+  strains: Strains = List.filled_by(@instruments.size, i => {
+    if i == instrument { (try strain) + (try @breaths[i]) } else { none }
+  })
+
   @plan.tally_with(@index, strains)
 }
 

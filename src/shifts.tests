@@ -3,7 +3,9 @@ import ./grading { Verdict, grade_part }
 import ./mixed_model { Doubler, doubler_text, draw_doubler, draw_part, grade_on, held_of }
 import ./model { notes_text }
 import ./player { Player }
-import ./samples { dizi_player, guzheng_player, music, pipa_player, player_with }
+import ./samples {
+  dizi_and_pipa_player, dizi_player, guzheng_player, music, pipa_player, player_with,
+}
 
 // Returns the shifts for each passage.
 fn offered(player: Player, text: Str) -> List<List<Shift>> {
@@ -58,6 +60,33 @@ test "a comfortable passage gets a shift that lets another be played" {
 
 test "a passage that's also breathless still gets its shift" {
   expect whole_shifts("F#4:13") == [whole(1, 0, :comfortable)]
+}
+
+test "a shift doesn't take a passage from the pipa to a dizi that has no breath for it" {
+  lin = dizi_and_pipa_player()
+  expect offered(lin, "F#6 r A2:8")[1] == [whole(2, 0, :comfortable)]
+  expect offered(lin, "F#6 r:{each(1, 2)} A2:13")[1].is_empty()
+  expect offered(lin, "F#6 r A2:13 [A2 B2]")[1].is_empty()
+
+  // A hard breath is better than no time to change, but no better than a hurried change.
+  expect offered(lin, "F#6 r A2:9")[1] == [whole(2, 0, :comfortable)]
+  expect offered(lin, "F#6 r:2 A2:9")[1].is_empty()
+}
+
+test "a shift takes a long passage to the pipa" {
+  lin = dizi_and_pipa_player()
+  expect offered(lin, "F#6:{each(9, 13)}") == [[whole(-1, 1, :comfortable)]]
+  expect offered(lin, "F#7:{each(9, 13)}") == [[whole(-2, 1, :comfortable)]]
+}
+
+test "with no time to take up the pipa, a breathless passage still has its notes mended" {
+  expect offered(dizi_and_pipa_player(), "F#6 r F#7:13 r:1 F#6")[1] == [whole(-1, 0, :comfortable)]
+}
+
+test "a shift isn't offered to ease a breath if the passage would then be left out" {
+  lin = dizi_and_pipa_player()
+  expect offered(lin, "F#6 r F#6:9 r:1 A2")[1].is_empty()
+  expect offered(lin, "F#6 r A2 r:4 F#6:9")[2] == [whole(-1, 1, :comfortable)]
 }
 
 fn notes(moves: [List<Move>], instrument: Size, grade: Grade) -> Shift {
