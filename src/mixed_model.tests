@@ -406,15 +406,20 @@ fn most_played_with(doubler: Doubler, phrases: [Phrase], at: Size, rewritten: Ph
     else 0
 }
 
-// No shift mends a breath, so this player never needs one.
-fn draw_tireless_trial(edit rng: random.Rng) -> Trial {
-  Trial(Doubler { ..draw_doubler(edit rng), breath: none }, draw_part(edit rng))
+// The player has no need to breathe, or else so little breath that it often runs out.
+fn draw_shift_trial(edit rng: random.Rng, breath: Int?) -> Trial {
+  Trial(Doubler { ..draw_doubler(edit rng), breath }, draw_part(edit rng))
+}
+
+pub fn is_out_of_breath(verdict: Verdict) -> Bool {
+  verdict.findings.any(f => f.grade == :unplayable and f.problem is :long_breath(_, _))
 }
 
 test "a shift for an unplayable passage is on an instrument that there's time to take up" {
+  breath: Int? = each(none, 2)
   var rng = random.new(13), partial = 0
   for _ in 0..6000 {
-    Trial { doubler, notes, text, verdicts } = draw_tireless_trial(edit rng)
+    Trial { doubler, notes, text, verdicts } = draw_shift_trial(edit rng, breath)
     phrases = model_passages(doubler, notes).map(passage => Phrase(doubler, passage))
     played = verdicts.count(verdict => verdict.grade != :unplayable)
     for at, verdict in verdicts {
@@ -426,6 +431,12 @@ test "a shift for an unplayable passage is on an instrument that there's time to
         mended = Phrase { ..phrases[at], grades }
         expect (text, most_played_with(doubler, phrases, at, mended) > played) == (text, true)
         if shift.grade == :unplayable { partial += 1 }
+
+        // No shift leads to a flute that has no breath for it, unless it starts from one.
+        is_too_long = breath is some(most) and phrases[at].to - phrases[at].from > most
+        if is_too_long and doubler.carried[shift.instrument] is :flute(_) {
+          expect (text, is_out_of_breath(verdict)) == (text, true)
+        }
       }
     }
   }
@@ -434,9 +445,10 @@ test "a shift for an unplayable passage is on an instrument that there's time to
 }
 
 test "a whole passage gets a shift if some octave lets more of the part be played" {
+  breath: Int? = each(none, 2)
   var rng = random.new(14), for_a_neighbor = 0
   for _ in 0..3000 {
-    Trial { doubler, notes, text, verdicts } = draw_tireless_trial(edit rng)
+    Trial { doubler, notes, text, verdicts } = draw_shift_trial(edit rng, breath)
     played = verdicts.count(verdict => verdict.grade != :unplayable)
     if played == verdicts.size { continue }
 

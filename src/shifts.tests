@@ -1,6 +1,8 @@
 import random
 import ./grading { Verdict, grade_part }
-import ./mixed_model { Doubler, doubler_text, draw_doubler, draw_part, grade_on, held_of }
+import ./mixed_model {
+  Doubler, doubler_text, draw_doubler, draw_part, grade_on, held_of, is_out_of_breath,
+}
 import ./model { notes_text }
 import ./player { Player }
 import ./samples {
@@ -129,9 +131,14 @@ fn unplayable_spots(instrument: Instrument, passage: Passage) -> Int {
   Attempt(instrument, passage).count(:unplayable)
 }
 
-// The passages are too short to run out of breath, which no shift would mend.
 const flute_figures: List<Text> = [
   "D5", "F#5", "F5", "C5", "G4", "F4", "B6", "D7", "A3~ A3", "r", "r", "r r", "r r r r",
+]
+
+// Each is a passage. The pipa lacks F#6 and up, and the dizi what's under A4.
+const long_figures: List<Text> = [
+  "A2:2 r:1", "A2:20 r:2", "A2:26 r:4", "A4:2 r:8", "A4:20 r:2", "A4:26 r:2", "C5:20 r:4",
+  "F#6:2 r:2", "F#6:20 r:2", "F#6:26 r:8", "G#6:20 r:1", "F#7:20 r:4", "F#7:26 r:2",
 ]
 
 const pipa_figures: List<Text> = [
@@ -193,10 +200,13 @@ fn check_shifts(player: Player, text: Str) -> List<Shift> {
       has_helped = if shift.grade == :unplayable {
         unplayable_spots(instrument, passages[index])
           < unplayable_spots(instrument, verdict.passage)
+      } else if is_out_of_breath(verdict) and instrument.body is :wind(_) {
+        // It stays out of breath, but its notes are mended.
+        unplayable_spots(instrument, verdict.passage) > 0
       } else if verdict.grade != :demanding {
         after[index].grade != :unplayable and burden(after).0 < burden(verdicts).0
       } else {
-        burden(after) < burden(verdicts)
+        after[index].grade != :unplayable and burden(after) < burden(verdicts)
       }
 
       expect (text, has_helped) == (text, true)
@@ -209,6 +219,7 @@ fn check_shifts(player: Player, text: Str) -> List<Shift> {
 test "every shift that's offered helps, once it's made and the part is graded again" {
   (player, figures) = each(
     (dizi_player(), flute_figures),
+    (dizi_and_pipa_player(), long_figures),
     (pipa_player(), pipa_figures),
     (gehu_player(), gehu_figures),
     (guzheng_player(), guzheng_figures),
@@ -224,10 +235,10 @@ test "every shift that's offered helps, once it's made and the part is graded ag
 }
 
 test "every shift helps a player of wind and strings, and has the grade that the model gives" {
+  breath: Int? = each(none, 2, 3)
   var rng = random.new(6), tried = 0
   for _ in 0..1500 {
-    // No shift mends a breath, so this player never needs one.
-    doubler = Doubler { ..draw_doubler(edit rng), breath: none }
+    doubler = Doubler { ..draw_doubler(edit rng), breath }
     (player, text) = (player_with(doubler_text(doubler)), notes_text(draw_part(edit rng)))
     tried += check_shifts(player, text).size
 
