@@ -60,7 +60,7 @@ carry, favorite first. A limit marked * can add a comfortable value, as in
 | Under | Line | Meaning |
 |-|-|-|
 | `player NAME` | `breath 12` * | The longest breath in seconds, or `circular`. A wind player needs it, and it limits only their wind instruments. |
-| | `inhale 1/2` | The seconds that it takes to breathe. It's needed unless the breath is circular. |
+| | `inhale 1/2` | The seconds that it takes to breathe. It's needed unless the breath is circular. Both lines are refused from a player with no wind instrument. |
 | | `change 2` * | The least seconds to change instruments. It's needed with more than one. |
 | any instrument | `range A4..B6` * | The player's range on it. A wind instrument needs it. |
 | | `chord 2` | The most notes at once. The default is 1 for wind, 2 for bowed, and otherwise one for each string. |

@@ -146,3 +146,10 @@ test "a long passage that only the dizi has the notes for is short of breath" wi
     }
   })
 }
+
+test "a breath is refused from a player who has no wind instrument" with scenarios {
+  with_examples(() => {
+    expect graded("player Wang\nbreath 12\ninhale 1/2\n{pipa}", "part Wang\nA3")
+      == refused("players: line 2: `breath` doesn't apply, since Wang has no wind instrument")
+  })
+}

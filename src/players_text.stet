@@ -84,9 +84,14 @@ fn read_player(section: Section, carried: [Section]) -> Player {
   }
 
   var player = Player { name, instruments }
-  is_wind_player = carried.any(own => own.kind == :wind)
-  if is_wind_player or section.settings.has("breath") or section.settings.has("inhale") {
+  if carried.any(own => own.kind == :wind) {
     player.breathing = read_breathing(section)
+  } else {
+    for keyword, setting in section.settings {
+      if keyword is "breath" | "inhale" {
+        fail setting.line.invalid("`{keyword}` doesn't apply, since {name} has no wind instrument")
+      }
+    }
   }
 
   if carried.size > 1 or section.settings.has("change") {

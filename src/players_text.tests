@@ -128,8 +128,6 @@ test "a limit that needn't be given is still kept" {
   (kind, frets) = each(("plucked", "frets"), ("bowed", "frets"), ("zither", "press"))
   player = read_players("""
     player Wang
-      breath 9
-      inhale 1
       change 3 comfortable 5
       {kind} solo
         tuning A2 D3 E3
@@ -138,8 +136,6 @@ test "a limit that needn't be given is still kept" {
         span 3 comfortable 2
         range B2..G3 comfortable C3..F3
     """)[0]
-  expect player.breathing
-    == Breathing { most: Fraction(9), comfortable: Fraction(9), inhale: Fraction(1) }
   expect player.changing == Changing { least: Fraction(3), comfortable: Fraction(5) }
 
   strings = Strings {
@@ -202,4 +198,11 @@ test "with circular breathing, a time to inhale is checked as usual and does not
   expect refusal("{circular}{inhale}\n{sheng}")
     == refusal("player Lin\nbreath 12\n{inhale}\n{sheng}")
   expect read_players("{circular}inhale 1/2\n{sheng}") == read_players("{circular}{sheng}")
+}
+
+test "only a player with a wind instrument has a breath" {
+  (line, keyword) =
+    each(("breath 12", "breath"), ("breath circular", "breath"), ("inhale 1", "inhale"))
+  expect refusal("player Wang\n{line}\nbowed erhu\ntuning D4 A4\nfrets 9\nchord 1")
+    == "line 2: `{keyword}` doesn't apply, since Wang has no wind instrument"
 }
