@@ -64,6 +64,7 @@ carry, favorite first. A limit marked * can add a comfortable value, as in
 | | `change 2` * | The least seconds to change instruments. It's needed with more than one. |
 | any instrument | `range A4..B6` * | The player's range on it. A wind instrument needs it. |
 | | `chord 2` | The most notes at once. The default is 1 for wind, 2 for bowed, and otherwise one for each string. |
+| any but `wind` | `stopped 2` * | The most strings that may be stopped or pressed at once. Open strings don't count. Left out, there's no such limit. |
 | `wind NAME` | `key D` | Notes outside this major scale are demanding. Leave it out for a chromatic instrument. |
 | | `easy C F` | Notes outside the key that are comfortable anyway. |
 | | `missing Eb` | Notes that can't be played in any octave. |

@@ -2,6 +2,9 @@
 //
 // A tied note stays on its string, so the grip for one chord limits the next. The search keeps the
 // best way to reach each grip of each chord, which finds a fingering whenever there is one.
+//
+// It keeps the grips that stop too many strings too, as a last resort. So that limit is blamed only
+// for chords that could be played without it.
 part proofs/fingering
 
 import ./grips {
@@ -66,6 +69,8 @@ pub fn finger(instrument: Instrument, group: Group) -> Fingering {
       if strain_of(strings, grip) is some((problem, sounds)) {
         _ = faults.add(Fault { grade: :demanding, problem, sounds: sounds.sorted() })
       }
+
+      if stopping_fault(strings, grip) is some(fault) { _ = faults.add(fault) }
     }
   }
 
@@ -119,15 +124,16 @@ fn search_chords(edit faults: Set<Fault>, instrument: Instrument, group: Group) 
     }
 
     if chord.sounds.size > instrument.most_notes {
+      faults.extend(search.start_afresh())
       _ = faults.add(unplayable(:too_many_notes(instrument.most_notes), chord.sounds))
-      search = Search {}
     } else if chord.sounds.any(sound => is_impossible[sound]) {
-      search = Search {}
+      faults.extend(search.start_afresh())
     } else if instrument.body is :strings(strings) {
-      if search.add(strings, group, index) is some(fault) { _ = faults.add(fault) }
+      faults.extend(search.add(strings, group, index))
     }
   }
 
+  faults.extend(search.overstopped_chords())
   search
 }
 
@@ -190,27 +196,41 @@ fn note_problem(instrument: Instrument, pitch: Pitch) -> (Grade, Problem)? {
   (:demanding, :outside_range(range.comfortable))
 }
 
+// Says what's wrong, if anything, with the number of strings that a grip stops.
+fn stopping_fault(strings: Strings, grip: Grip) -> Fault? {
+  stopping = try strings.stopping
+  stopped = grip.filter(touch => touch.stop.fret > 0)
+  grade = stopping.grade(stopped.size)
+  if grade == :comfortable { return none }
+
+  limit = if grade == :unplayable { stopping.most } else { stopping.comfortable }
+  sounds = stopped.map(touch => touch.voice.sound).sorted()
+  Fault { grade, problem: :too_many_stopped(limit), sounds }
+}
+
 // For each chord so far, the grips that can be reached.
 type Search { layers: List<List<Step>> = [] }
 
-// `previous` is an index into the layer before, if there is one.
-type Step { grip: Grip, effort: Effort = Effort {}, previous: Size = 0 }
+// `previous` is an index into the layer before, if there is one. The grip has a fault if it stops
+// more strings than the player can.
+type Step { grip: Grip, effort: Effort = Effort {}, previous: Size = 0, fault: Fault? = none }
 
-// The best fingering has the fewest demanding chords, and then stays lowest on the strings.
-type Effort { demanding_chords: Int = 0, frets: Int = 0 }
+// The best fingering has the fewest notes to blame for stopping too many strings, and then the
+// fewest demanding spots, and then stays lowest on the strings.
+type Effort { overstopped: Size = 0, demanding_spots: Int = 0, frets: Int = 0 }
 
 Effort is Ordered
 
-// Adds the next chord, or returns what's wrong with it.
-fn Search.add(edit self, strings: Strings, group: Group, index: Size) -> Fault? {
-  claim if result is some(fault) { fault.grade == :unplayable }
-  claim if result is none and (old self).has_reached(strings, group, index) {
+// Adds the next chord. If that can't be played, it starts afresh and returns the faults so far.
+fn Search.add(edit self, strings: Strings, group: Group, index: Size) -> List<Fault> {
+  claim every fault in result { fault.grade == :unplayable }
+  claim if result.is_empty() and (old self).has_reached(strings, group, index) {
     @has_reached(strings, group, index + 1)
   }
 
   claim every stops: List<Stop> {
     if is_fingering(strings, group, stops) and (old self).includes(group, index, stops) {
-      result is none and @includes(group, index + 1, stops)
+      result.is_empty() and @includes(group, index + 1, stops)
     }
   }
 
@@ -232,21 +252,40 @@ fn Search.add(edit self, strings: Strings, group: Group, index: Size) -> Fault? 
   }
 
   if grips.is_empty() {
-    @layers.clear()
     (problem, sounds) = why_no_grip(strings, voices)
-    return unplayable(problem, sounds)
+    return @start_afresh() + [unplayable(problem, sounds)]
   }
 
-  var steps = @steps_to(chord, grips), fault: Fault? = none
+  var steps = @steps_to(chord, grips)
   if steps.is_empty() {
-    fault = unplayable(:blocked_by_tie, @blocked_notes(strings, voices).map(voice => voice.sound))
-    @layers.clear()
-    steps = @steps_to(chord, grips)
+    blocked = @blocked_notes(strings, voices).map(voice => voice.sound)
+    earlier = @start_afresh()
+    @layers.push(@steps_to(chord, grips))
+    return earlier + [unplayable(:blocked_by_tie, blocked)]
   }
 
   add_efforts(edit steps, strings)
   @layers.push(steps)
-  fault
+  []
+}
+
+// Forgets the chords so far, and returns their faults.
+fn Search.start_afresh(edit self) -> List<Fault> {
+  faults = @overstopped_chords()
+  @layers.clear()
+  faults
+}
+
+// Returns a fault for each chord that stops too many strings, on the best way so far.
+fn Search.overstopped_chords(self) -> List<Fault> {
+  var faults = List<Fault>()
+  var at = @layers.last()?.find_min_by(step => step.effort) else return []
+  for layer in reverse @layers {
+    if layer[at].fault is some(fault) { faults.push(fault) }
+    at = layer[at].previous
+  }
+
+  faults.reversed()
 }
 
 // Given a chord with no grip that keeps its held notes in place, returns the notes that are enough
@@ -268,8 +307,16 @@ fn add_efforts(edit steps: List<Step>, strings: Strings) {
   }
 
   for edit step in steps {
-    if grade_of(strings, step.grip) == :demanding { step.effort.demanding_chords += 1 }
+    if grade_of(strings, step.grip) == :demanding { step.effort.demanding_spots += 1 }
     step.effort.frets += step.grip.sum(touch => touch.stop.fret)
+
+    fault = stopping_fault(strings, step.grip) else continue
+    if fault.grade == :demanding {
+      step.effort.demanding_spots += 1
+    } else {
+      step.effort.overstopped += fault.sounds.size
+      step.fault = fault
+    }
   }
 }
 

@@ -1,5 +1,5 @@
 import ./pitch { Range }
-import ./samples { d_dizi, guzheng_player, music, pipa, player_with }
+import ./samples { d_dizi, guzheng_player, music, pipa, pipa_player, player_with }
 
 fn faults(instrument: Instrument, text: Str) -> List<Fault> {
   finger(instrument, music(text)[0]).faults
@@ -85,4 +85,40 @@ test "a zither's open string rings by itself, but a pressed one keeps a hand" {
   expect faults(guzheng(), "G3~ [G3 G5]") == [unplayable(:wide_stretch(10, 5), [0, 1])]
   expect faults(guzheng(), "F#3~ [F#3 G3]").is_empty()  // The F# is pressed up from E.
   expect faults(guzheng(), "A3~ [A3 Bb3]") == [unplayable(:shared_string, [0, 1])]
+}
+
+fn pipa_stopping(limit: Str) -> Instrument { pipa_player("stopped {limit}").instruments[0] }
+
+test "a note goes higher on the strings to leave another's string open" {
+  expect stops("[E3 F3]") == "1/2 2/1"
+  expect finger(pipa_stopping(each("1", "2 comfortable 1")), music("[E3 F3]")[0])
+    == Fingering { faults: [], stops: [Stop { string: 2, fret: 0 }, Stop { string: 1, fret: 3 }] }
+}
+
+test "a chord can be demanding both for its stretch and for its stopped strings" {
+  expect faults(pipa_stopping("2 comfortable 1"), "[B2 D3 Eb4]") == [
+    Fault { grade: :demanding, problem: :wide_stretch(4, 2), sounds: [0, 2] },
+    Fault { grade: :demanding, problem: :too_many_stopped(1), sounds: [0, 2] },
+  ]
+}
+
+test "a tied note counts as stopped if an earlier chord kept it off its open string" {
+  expect faults(pipa_stopping("2"), "[A3 C#3 G#3]").is_empty()
+  expect faults(pipa_stopping("2"), "[A3~ F4] [A3 C#3 G#3]")
+    == [unplayable(:too_many_stopped(2), [0, 2, 3])]
+}
+
+test "a chord that's unplayable anyway is explained without the limit on stopped strings" {
+  text = each("[Bb2 F#4]", "[B2 C3]", "[C2 B2 F3]", "[B2 F3 G3 B3 C4]")
+  expect faults(pipa_stopping("1"), text) == faults(pipa(), text)
+  expect faults(pipa_stopping("1"), "[Bb2 B3~] [B3 F4]")
+    == [unplayable(:too_many_stopped(1), [0, 1]), unplayable(:blocked_by_tie, [1, 2])]
+}
+
+test "too many stopped strings are named along with a run's other faults" {
+  expect faults(pipa_stopping("1"), "[A3~ B2 F3] [A3~ C2] [A3 C3 F3]") == [
+    unplayable(:no_string, [3]),
+    unplayable(:too_many_stopped(1), [1, 2]),
+    unplayable(:too_many_stopped(1), [4, 5]),
+  ]
 }

@@ -83,7 +83,7 @@ spec fn skips_no_string(grip: [Touch]) -> Bool {
   }
 }
 
-// Says that the grip gives these notes, and meets every hard limit.
+// Says that the grip gives these notes, and meets every hard limit but that on stopped strings.
 pub spec fn is_workable(strings: Strings, grip: [Touch], voices: [Voice]) -> Bool {
   plays(strings, grip, voices)
     and shares_no_string(grip)
@@ -107,7 +107,7 @@ pub fn stops_for(strings: Strings, pitch: Pitch) -> List<Stop> {
   stops
 }
 
-// Returns every grip that the player can manage.
+// Returns every grip that the player can manage, however many strings it stops.
 pub fn grips_for(strings: Strings, voices: [Voice]) -> List<Grip> {
   claim every grip in result { is_workable(strings, grip, voices) }
   claim every grip: Grip {

@@ -153,3 +153,51 @@ test "a breath is refused from a player who has no wind instrument" with scenari
       == refused("players: line 2: `breath` doesn't apply, since Wang has no wind instrument")
   })
 }
+
+test "the strings that are pressed at once are counted, tied or not" with scenarios {
+  with_examples(() => {
+    chen = "player Chen\n{guzheng}press 3\nstopped 2"
+    expect graded(
+      "{chen} comfortable 1",
+      "part Chen\n[D3 G3 A3]:1 r | [G3 A3 C4] r | [G3 A3 C4 F4]",
+    )
+      == CommandResult {
+        exit_code: 1,
+        stdout: """
+          Chen: 1 comfortable, 1 demanding, 1 unplayable
+            bar 1 beat 1: COMFORTABLE (guzheng)
+            bar 2 beat 1: DEMANDING (guzheng)
+              demanding: G3 C4 at bar 2 beat 1: 2 strings stopped at once; the comfortable limit is 1
+            bar 3 beat 1: UNPLAYABLE (guzheng)
+              unplayable: G3 C4 F4 at bar 3 beat 1: 3 strings stopped at once; the limit is 2
+
+          """,
+      }
+
+    expect graded(chen, "part Chen\n[G3~ C4~]:1 [G3 C4 F4] r | [G3 C4] F4") == CommandResult {
+      exit_code: 1,
+      stdout: """
+        Chen: 1 comfortable, 0 demanding, 1 unplayable
+          bar 1 beat 1 to bar 1 beat 2: UNPLAYABLE (guzheng)
+            unplayable: G3 C4 at bar 1 beat 1, F4 at bar 1 beat 2: 3 strings stopped at once; the limit is 2
+          bar 2 beat 1 to bar 2 beat 2: COMFORTABLE (guzheng)
+
+        """,
+    }
+  })
+}
+
+test "a fingering is found that stops few enough strings" with scenarios {
+  with_examples(() => {
+    expect graded("player Wang\n{pipa}stopped 1", "part Wang\n[E3 F3]", "--fingerings")
+      == CommandResult {
+        stdout: """
+          Wang: 1 comfortable, 0 demanding, 0 unplayable
+            bar 1 beat 1: COMFORTABLE (pipa)
+              E3 at bar 1 beat 1: string 3 (E3), open
+              F3 at bar 1 beat 1: string 2 (D3), fret 3
+
+          """,
+      }
+  })
+}

@@ -262,6 +262,7 @@ test "the fingering that's shown works, and the notes that are blamed are at fau
           // A stretch that's only demanding may be forced on these notes by the others.
           :wide_stretch(_, _) if finding.grade == :demanding =>
             grade_on(instrument, notes) == :demanding or verdict.grade == :unplayable
+          :too_many_stopped(_) => false
           :wide_stretch(_, _) => grade_on(instrument, culprits) == :unplayable
           :blocked_by_tie | :change_without_rest(_) => grade_on(instrument, notes) == :unplayable
           :long_breath(_, limit) => instrument is :flute(_)

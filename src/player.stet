@@ -76,7 +76,13 @@ pub fn Wind.grade(self, note: PitchClass) -> Grade {
 }
 
 // A fret is a semitone above the open string, even on an instrument that has no frets.
-pub data Strings { style: Style, tuning: List<Pitch>, frets: Size, span: Span? = none }
+pub data Strings {
+  style: Style,
+  tuning: List<Pitch>,
+  frets: Size,
+  span: Span? = none,
+  stopping: Stopping? = none,
+}
 
 pub type Style =
   | plucked  // One hand stops the strings on a neck.
@@ -89,4 +95,11 @@ pub data Span { most: Size, comfortable: Size } where comfortable <= most
 
 pub fn Span.grade(self, stretch: Int) -> Grade {
   grade_by(stretch <= @comfortable, stretch <= @most)
+}
+
+// How many strings can be stopped or pressed at once.
+pub data Stopping { most: Size, comfortable: Size } where 1 <= comfortable <= most
+
+pub fn Stopping.grade(self, strings: Int) -> Grade {
+  grade_by(strings <= @comfortable, strings <= @most)
 }

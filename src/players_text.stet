@@ -5,7 +5,9 @@
 import ./fraction { Fraction, Positive }
 import ./lines { Line, lines_of }
 import ./pitch { Pitch, PitchClass, Range }
-import ./player { Breathing, Changing, Compass, Instrument, Player, Span, Strings, Style, Wind }
+import ./player {
+  Breathing, Changing, Compass, Instrument, Player, Span, Stopping, Strings, Style, Wind,
+}
 
 pub fn read_players(text: Str) -> List<Player> {
   sections = sections_of(text)
@@ -32,9 +34,9 @@ pub fn read_players(text: Str) -> List<Player> {
 table Kind | keywords: Str {
   player   | "breath inhale change"
   wind     | "range key easy missing chord"
-  plucked  | "tuning frets span range chord"
-  bowed    | "tuning frets span range chord"
-  zither   | "tuning press span range chord"
+  plucked  | "tuning frets span range chord stopped"
+  bowed    | "tuning frets span range chord stopped"
+  zither   | "tuning press span range chord stopped"
 }
 
 type Section { kind: Kind, heading: Line, settings: Map<Text, Setting> = Map() }
@@ -167,10 +169,11 @@ fn read_strings(section: Section, style: Style) -> Instrument {
   frets = section.required(if style == :zither { "press" } else { "frets" })
     .one("a whole number", text => parse_count(text))
 
-  var span: Span? = none, range: Compass? = none
+  var span: Span? = none, stopping: Stopping? = none, range: Compass? = none
   if most_notes > 1 or section.settings.has("span") { span = read_span(section.required("span")) }
   if section.settings.get("range") is some(setting) { range = read_compass(setting) }
-  body = Strings { style, tuning, frets, span }
+  if section.settings.get("stopped") is some(setting) { stopping = read_stopping(setting) }
+  body = Strings { style, tuning, frets, span, stopping }
   Instrument { name: section.heading.name(), body: :strings(body), range, most_notes }
 }
 
@@ -185,6 +188,13 @@ fn read_span(setting: Setting) -> Span {
   (most, comfortable) = setting.limit("a whole number", text => parse_count(text))
   if most < comfortable { fail setting.past_limit() }
   Span { most, comfortable }
+}
+
+fn read_stopping(setting: Setting) -> Stopping {
+  (most, comfortable) = setting.limit("a whole number", text => parse_count(text))
+  if most == 0 or comfortable == 0 { fail setting.line.invalid("a hand stops at least 1 string") }
+  if most < comfortable { fail setting.past_limit() }
+  Stopping { most, comfortable }
 }
 
 fn read_compass(setting: Setting) -> Compass {

@@ -94,7 +94,7 @@ test "a limit can't be left out by accident" {
 
 test "a misspelled, misplaced or repeated line is refused" {
   expect refusal("{lute}spam 4")
-    == "line 5: `spam` can't follow `plucked`, which takes: tuning frets span range chord"
+    == "line 5: `spam` can't follow `plucked`, which takes: tuning frets span range chord stopped"
   expect refusal("{circular}{sheng}change 3")
     == "line 5: `change` can't follow `wind`, which takes: range key easy missing chord"
   expect refusal("{lute}frets 4") == "line 5: `frets` is given twice"
@@ -134,6 +134,7 @@ test "a limit that needn't be given is still kept" {
         {frets} 4
         chord 1
         span 3 comfortable 2
+        stopped 2 comfortable 1
         range B2..G3 comfortable C3..F3
     """)[0]
   expect player.changing == Changing { least: Fraction(3), comfortable: Fraction(5) }
@@ -143,6 +144,7 @@ test "a limit that needn't be given is still kept" {
     tuning: pitches("A2 D3 E3"),
     frets: 4,
     span: Span { most: 3, comfortable: 2 },
+    stopping: Stopping { most: 2, comfortable: 1 },
   }
 
   compass = Compass { most: range("B2..G3"), comfortable: range("C3..F3") }
@@ -179,6 +181,7 @@ fn full_player(breath: Str) -> Text {
     tuning D3 E3
     press 2
     span 5
+    stopped 2
     """
 }
 
@@ -205,4 +208,16 @@ test "only a player with a wind instrument has a breath" {
     each(("breath 12", "breath"), ("breath circular", "breath"), ("inhale 1", "inhale"))
   expect refusal("player Wang\n{line}\nbowed erhu\ntuning D4 A4\nfrets 9\nchord 1")
     == "line 2: `{keyword}` doesn't apply, since Wang has no wind instrument"
+}
+
+test "a limit on stopped strings is a whole number from 1, given once, for strings" {
+  stopped = "{lute}span 4\nstopped"
+  expect refusal("{stopped} {each("1", "9 comfortable 9")}") == "accepted"
+  expect refusal("{stopped} {each("0", "2 comfortable 0")}")
+    == "line 6: a hand stops at least 1 string"
+  expect refusal("{stopped} 1.5") == "line 6: `1.5` isn't a whole number"
+  expect refusal("{stopped} 1 comfortable 2") == "line 6: the comfortable value is past the limit"
+  expect refusal("{stopped} 2\nstopped 2") == "line 7: `stopped` is given twice"
+  expect refusal("{circular}{sheng}stopped 2")
+    == "line 5: `stopped` can't follow `wind`, which takes: range key easy missing chord"
 }

@@ -14,6 +14,7 @@ pub type Problem =
   | too_many_notes(limit: Size)
   | shared_string
   | wide_stretch(needed: Int, limit: Size)
+  | too_many_stopped(limit: Size)
   | strings_apart
   | blocked_by_tie
   | long_breath(seconds: Fraction, limit: Fraction)

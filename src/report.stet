@@ -69,6 +69,7 @@ fn explanation(finding: Finding) -> Text {
     :too_many_notes(limit) => "{finding.sounds.size} notes at once; {limit_is} {limit}"
     :shared_string => "these notes would have to share a string"
     :wide_stretch(needed, limit) => "a stretch of {needed}; {limit_is} {limit}"
+    :too_many_stopped(limit) => "{finding.sounds.size} strings stopped at once; {limit_is} {limit}"
     :strings_apart => "the hand can't reach these notes on strings that the bow can sound together"
     :blocked_by_tie => "out of reach while the tied notes stay on their strings"
     :long_breath(seconds, limit) =>

@@ -16,12 +16,13 @@ pub fn music(text: Str) -> List<Group> {
   parts[0].groups
 }
 
-pub fn pipa_player() -> Player {
+pub fn pipa_player(more: Str = "") -> Player {
   player_with("""
     plucked pipa
       tuning A2 D3 E3 A3
       frets 12
       span 4 comfortable 2
+      {more}
     """)
 }
 
