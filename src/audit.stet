@@ -143,9 +143,13 @@ fn is_in_reach(strings: Strings, chord: Chord, stops: [Stop], in_comfort: Bool) 
     return false
   }
 
+  stopped = grip.filter(stop => stop.fret > 0)
+  if strings.stopping is some(stopping) {
+    if stopped.size > if in_comfort { stopping.comfortable } else { stopping.most } { return false }
+  }
+
   span = strings.span else return true
   limit = if in_comfort { span.comfortable } else { span.most }
-  stopped = grip.filter(stop => stop.fret > 0)
   if strings.style != :zither { return are_within(stopped.map(stop => stop.fret), limit) }
 
   // One hand plucks all that it can from the lowest string up. The other takes the rest, or

@@ -175,3 +175,15 @@ test "only a wind instrument is held to the breath, or blamed for it" {
   verdict = Verdict { ..forged(groups, :unplayable, instrument), findings: [breathless] }
   expect passes_audit(player, groups, [verdict]) == (instrument == 0)
 }
+
+test "a hand stops only so many strings, counting tied notes and not open ones" {
+  player = pipa_player("stopped 2 comfortable 1")
+  expect accepts(player, "[A2 D3 B3]", :comfortable, [(0, 0), (1, 0), (3, 2)])
+  expect accepts(player, "[B2 D3 B3]", :demanding, [(0, 2), (1, 0), (3, 2)])
+  expect not accepts(player, "[B2 D3 B3]", :comfortable, [(0, 2), (1, 0), (3, 2)])
+  expect not accepts(player, each("[B2 E3 B3]", "B2~ [B2 E3 B3]"), :demanding, [
+    (0, 2),
+    (1, 2),
+    (3, 2),
+  ])
+}

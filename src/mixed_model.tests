@@ -6,6 +6,7 @@ import ./fraction { Fraction }
 import ./grading { Verdict, grade_part }
 import ./model { Held, Lute, all_lists, end_of, fingering_works, model_grade, name_of, notes_text }
 import ./player { Grade, Player }
+import ./problem { Finding }
 import ./samples { music, player_with }
 import ./score { Sound }
 
@@ -39,7 +40,7 @@ pub fn draw_doubler(edit rng: random.Rng) -> Doubler {
   var carried: List<Carried> = [:flute(draw_flute(edit rng))]
   for _ in 0..1 + rng.below(2) {
     lute = if rng.below(3) == 0 { model.draw_zither(edit rng) } else { model.draw_lute(edit rng) }
-    carried.push(:lute(lute))
+    carried.push(:lute(if rng.below(2) == 0 { model.with_stopping(lute, edit rng) } else { lute }))
   }
 
   rng.shuffle(edit carried)
@@ -201,7 +202,7 @@ fn Trial.new(doubler: Doubler, take notes: List<Held>) -> Trial {
 
 test "a player of wind and strings gets the grades of a real performance, and none leaves out less" {
   var rng = random.new(4), crossings = 0, squeezed_out = 0
-  for _ in 0..3000 {
+  for _ in 0..5000 {
     Trial { doubler, notes, text, verdicts } = draw_trial(edit rng)
     passages = model_passages(doubler, notes)
     expect (text, verdicts.map(verdict => held_of(verdict.passage.sounds()))) == (text, passages)
@@ -237,8 +238,8 @@ test "the fingering that's shown works, and the notes that are blamed are at fau
       (instrument, notes) = (doubler.carried[verdict.instrument], held_of(verdict.passage.sounds()))
       if verdict.grade != :unplayable and instrument is :lute(lute) {
         strings = verdict.stops.flat_map(stops => stops.map(stop => Int(stop.string)))
-        span = if verdict.grade == :comfortable { lute.easy_span } else { lute.span }
-        expect (text, fingering_works(lute, notes, strings, span)) == (text, true)
+        in_comfort = verdict.grade == :comfortable
+        expect (text, fingering_works(lute, notes, strings, in_comfort)) == (text, true)
         fingered += 1
       }
 
@@ -262,7 +263,9 @@ test "the fingering that's shown works, and the notes that are blamed are at fau
           // A stretch that's only demanding may be forced on these notes by the others.
           :wide_stretch(_, _) if finding.grade == :demanding =>
             grade_on(instrument, notes) == :demanding or verdict.grade == :unplayable
-          :too_many_stopped(_) => false
+          // The other notes may be what keeps these off their open strings.
+          :too_many_stopped(limit) =>
+            culprits.size > limit and not grade_on(instrument, notes).is_better_than(finding.grade)
           :wide_stretch(_, _) => grade_on(instrument, culprits) == :unplayable
           :blocked_by_tie | :change_without_rest(_) => grade_on(instrument, notes) == :unplayable
           :long_breath(_, limit) => instrument is :flute(_)
@@ -468,4 +471,45 @@ test "a whole passage gets a shift if some octave lets more of the part be playe
   }
 
   expect for_a_neighbor >= 10
+}
+
+fn hard_findings(lute: Lute, text: Str) -> List<Finding> {
+  grade_part(player_with(model.lute_text(lute)), music(text))
+    .flat_map(verdict => verdict.findings.filter(finding => finding.grade == :unplayable))
+}
+
+test "a limit on stopped strings adds only its own findings, which name just the stopped notes" {
+  var rng = random.new(16), named = 0, beside_others = 0
+  for _ in 0..8000 {
+    drawn = if rng.below(3) == 0 { model.draw_zither(edit rng) } else { model.draw_lute(edit rng) }
+    (lute, notes) = (model.with_stopping(drawn, edit rng), model.draw_notes(edit rng))
+    (limits, text) = (model.lute_text(lute), notes_text(notes))
+    findings = hard_findings(lute, text)
+    others = findings.filter(finding => finding.problem is not :too_many_stopped(_))
+    expect (limits, text, others) == (limits, text, hard_findings(drawn, text))
+
+    for finding in findings {
+      :too_many_stopped(limit) = finding.problem else continue
+      culprits = held_of(finding.sounds)
+      beat = try culprits.map(note => note.from).max()
+      expect (limits, text, culprits.size > limit and culprits.all(note => beat < note.to))
+        == (limits, text, true)
+      named += 1
+      if not others.is_empty() { beside_others += 1 }
+
+      // In a chord by itself, the notes that aren't named have open strings.
+      chord = notes.filter(note => note.from <= beat < note.to)
+      if chord.all(note => note.from == beat and note.to == beat + 1) {
+        unnamed = chord.filter(note => not culprits.has(note))
+        expect (limits, text, unnamed.all(note => lute.tuning.has(note.height)))
+          == (limits, text, true)
+        enough = Lute { ..lute, stopped: (culprits.size, 1) }
+        too_few = Lute { ..lute, stopped: (culprits.size - 1, 1) }
+        expect (limits, text, [enough, too_few].map(l => model_grade(l, chord) == :unplayable))
+          == (limits, text, [false, true])
+      }
+    }
+  }
+
+  expect named >= 500 and beside_others >= 50
 }

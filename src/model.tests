@@ -10,7 +10,16 @@ const note_names: List<Text> = ["C", "C#", "D", "Eb", "E", "F", "F#", "G", "G#",
 
 pub fn name_of(height: Int) -> Text { "{note_names[height % 12]}{height / 12 - 1}" }
 
-pub data Lute { style: Text, tuning: List<Int>, frets: Int, span: Int, easy_span: Int, chord: Int }
+// `stopped` is the most strings that may be stopped at once, and then the most in comfort.
+pub data Lute {
+  style: Text,
+  tuning: List<Int>,
+  frets: Int,
+  span: Int,
+  easy_span: Int,
+  chord: Int,
+  stopped: (Int, Int)? = none,
+}
 
 // A note that sounds from beat `from` until just before beat `to`.
 pub data Held { height: Int, from: Int, to: Int }
@@ -35,6 +44,11 @@ pub fn draw_zither(edit rng: random.Rng) -> Lute {
   Lute { ..draw_lute(edit rng), style: "zither", tuning: [48, 50, 52, 55, 57], frets: 2 }
 }
 
+pub fn with_stopping(lute: Lute, edit rng: random.Rng) -> Lute {
+  easy = 1 + rng.below(2)
+  Lute { ..lute, stopped: (easy + rng.below(2), easy) }
+}
+
 pub fn draw_notes(edit rng: random.Rng) -> List<Held> {
   var notes = List<Held>()
   for _ in 0..2 + rng.below(4) {
@@ -52,6 +66,7 @@ pub fn lute_text(lute: Lute, name: Str = "lute") -> Text {
     {if lute.style == "zither" { "press" } else { "frets" }} {lute.frets}
     span {lute.span} comfortable {lute.easy_span}
     chord {lute.chord}
+    {if lute.stopped is some((most, easy)) { "stopped {most} comfortable {easy}" } else { "" }}
     """
 }
 
@@ -77,12 +92,14 @@ pub fn all_lists(length: Int, choices: Int) -> List<List<Int>> {
   lists
 }
 
-pub fn fingering_works(lute: Lute, notes: [Held], strings: [Int], span: Int) -> Bool {
+pub fn fingering_works(lute: Lute, notes: [Held], strings: [Int], in_comfort: Bool) -> Bool {
+  span = if in_comfort { lute.easy_span } else { lute.span }
   frets = frets_of(lute, notes, strings)
   if frets.any(fret => fret < 0 or fret > lute.frets) { return false }
 
   for beat in 0..end_of(notes) {
     if not beat_works(lute, notes, strings, span, beat) { return false }
+    if stops_too_many(lute, notes, strings, in_comfort, beat) { return false }
   }
 
   true
@@ -90,6 +107,15 @@ pub fn fingering_works(lute: Lute, notes: [Held], strings: [Int], span: Int) -> 
 
 fn frets_of(lute: Lute, notes: [Held], strings: [Int]) -> List<Int> {
   List.filled_by(notes.size, i => notes[i].height - lute.tuning[strings[i]])
+}
+
+fn stops_too_many(lute: Lute, notes: [Held], strings: [Int], in_comfort: Bool, beat: Int) -> Bool {
+  (most, easy) = lute.stopped else return false
+  frets = frets_of(lute, notes, strings)
+  stopped = List
+    .filled_by(notes.size, i => i)
+    .count(i => notes[i].from <= beat < notes[i].to and frets[i] > 0)
+  stopped > if in_comfort { easy } else { most }
 }
 
 fn beat_works(lute: Lute, notes: [Held], strings: [Int], span: Int, beat: Int) -> Bool {
@@ -121,19 +147,20 @@ fn can_pluck(strings: [Int], hands: Int, span: Int) -> Bool {
 
 pub fn model_grade(lute: Lute, notes: [Held]) -> Grade {
   fingerings = all_lists(notes.size, lute.tuning.size)
-  if fingerings.any(strings => fingering_works(lute, notes, strings, lute.easy_span)) {
+  if fingerings.any(strings => fingering_works(lute, notes, strings, in_comfort: true)) {
     return :comfortable
   }
 
-  is_playable = fingerings.any(strings => fingering_works(lute, notes, strings, lute.span))
+  is_playable = fingerings.any(strings => fingering_works(lute, notes, strings, in_comfort: false))
   if is_playable { :demanding } else { :unplayable }
 }
 
 test "string music gets the grade of the best of all fingerings" {
-  is_zither = each(false, true)
+  (is_zither, limits_stopping) = (each(false, true), each(false, true))
   var rng = random.new(1), seen = Map<Grade, Int>()
   for _ in 0..3000 {
-    lute = if is_zither { draw_zither(edit rng) } else { draw_lute(edit rng) }
+    var lute = if is_zither { draw_zither(edit rng) } else { draw_lute(edit rng) }
+    if limits_stopping { lute = with_stopping(lute, edit rng) }
     notes = draw_notes(edit rng)
     (limits, text) = (lute_text(lute), notes_text(notes))
     grades = grade_part(player_with(limits), music(text)).map(verdict => verdict.grade)
@@ -146,11 +173,13 @@ test "string music gets the grade of the best of all fingerings" {
   expect Grade.all.all(grade => (seen.get(grade) else 0) >= 100)
 }
 
-// How many beats are past the comfortable span, and then how high the notes lie on the strings.
+// How many times a beat is past a comfortable limit, and then how high the notes lie on the
+// strings.
 fn effort(lute: Lute, notes: [Held], strings: [Int]) -> (Int, Int) {
   var strained = 0, height = 0
   for beat in 0..beats {
     if not beat_works(lute, notes, strings, lute.easy_span, beat) { strained += 1 }
+    if stops_too_many(lute, notes, strings, true, beat) { strained += 1 }
   }
 
   for at, fret in frets_of(lute, notes, strings) {
@@ -160,10 +189,12 @@ fn effort(lute: Lute, notes: [Held], strings: [Int]) -> (Int, Int) {
   (strained, height)
 }
 
-test "the fingering that's shown has the fewest demanding chords, and then lies lowest" {
+test "the fingering that's shown has the fewest demanding spots, and then lies lowest" {
+  limits_stopping = each(false, true)
   var rng = random.new(8), with_several = 0
   for _ in 0..4000 {
-    drawn = if rng.below(3) == 0 { draw_zither(edit rng) } else { draw_lute(edit rng) }
+    var drawn = if rng.below(3) == 0 { draw_zither(edit rng) } else { draw_lute(edit rng) }
+    if limits_stopping { drawn = with_stopping(drawn, edit rng) }
 
     // A wide gap between the two spans leaves many demanding fingerings to choose from.
     (lute, notes) = (Lute { ..drawn, span: drawn.span + 4 }, draw_notes(edit rng))
@@ -173,7 +204,7 @@ test "the fingering that's shown has the fewest demanding chords, and then lies 
 
     stops = verdicts.flat_map(verdict => verdict.stops.flat_map(in_group => in_group))
     least = try all_lists(notes.size, lute.tuning.size)
-      .filter(strings => fingering_works(lute, notes, strings, lute.span))
+      .filter(strings => fingering_works(lute, notes, strings, in_comfort: false))
       .map(strings => effort(lute, notes, strings))
       .min()
     expect (limits, text, effort(lute, notes, stops.map(stop => Int(stop.string))))
