@@ -52,11 +52,13 @@ fn Revoicing.mending(self, instrument: Instrument, group: Group, fault: Fault) -
     else @best_of(instrument, group, fault.grade, joint_moves(sounds))
 }
 
-// A note that isn't blamed may be on the string that would have freed a tie or saved a stretch. An
-// unplayable stretch is different, since its notes are too wide whatever the others do.
+// A note that isn't blamed may be what blocks a tie, forces a stretch or keeps another off its open
+// string. An unplayable stretch is different, since its notes are too wide whatever the others do.
 fn worth_moving(group: Group, fault: Fault) -> List<Size> {
   is_strained = fault.problem is :wide_stretch(_, _) and fault.grade == :demanding
-  if not is_strained and fault.problem is not :blocked_by_tie { return fault.sounds }
+  if not is_strained and fault.problem is not :blocked_by_tie | :too_many_stopped(_) {
+    return fault.sounds
+  }
 
   chord = group.chords.first_where(c => fault.sounds.all(sound => c.sounds.has(sound)))
     else panic("a fault's notes sound together")
@@ -76,6 +78,7 @@ fn Revoicing.best_of(
     moves = @moves + option
     fingering = finger(instrument, with_moves(group, moves) else continue)
     if option.any(move => is_out_of_range(fingering, move.sound)) { continue }
+    if hides_stopped_strings(fingering, @fingering) { continue }
 
     trouble = fingering.trouble()
     is_progress =
@@ -95,6 +98,19 @@ fn Revoicing.best_of(
 // progress.
 fn is_out_of_range(fingering: Fingering, sound: Size) -> Bool {
   fingering.faults.any(fault => fault.grade == :unplayable and fault.sounds == [sound])
+}
+
+// So would a new clash, since a chord that's unplayable anyway isn't blamed for its stopped
+// strings.
+fn hides_stopped_strings(after: Fingering, before: Fingering) -> Bool {
+  if after.faults.count(is_overstopped) >= before.faults.count(is_overstopped) { return false }
+  after.faults.any(fault => {
+    fault.grade == :unplayable and not is_overstopped(fault) and not before.faults.has(fault)
+  })
+}
+
+fn is_overstopped(fault: Fault) -> Bool {
+  fault.grade == :unplayable and fault.problem is :too_many_stopped(_)
 }
 
 fn single_moves(sounds: [Size]) -> List<List<Move>> {

@@ -1,6 +1,8 @@
 import random
-import ./model { Held, Lute, draw_lute, draw_notes, lute_text, model_grade, notes_text }
-import ./samples { d_dizi, music, pipa, player_with }
+import ./model {
+  Held, Lute, draw_lute, draw_notes, lute_text, model_grade, notes_text, with_stopping,
+}
+import ./samples { d_dizi, music, pipa, pipa_player, player_with }
 
 // Returns the group's notes once it's revoiced, and its grade.
 fn revoiced(instrument: Instrument, text: Str, mildest: Grade = :unplayable) -> Text {
@@ -62,22 +64,67 @@ test "mending a demanding spot never makes an unplayable one" {
   }
 }
 
+// Says that moving one note by an octave gives this grade, or a better one.
+fn has_one_move(lute: Lute, notes: [Held], grade: Grade) -> Bool {
+  List.filled_by(notes.size, at => at).any(at => [-12, 12].any(semitones => {
+    var moved = copy notes
+    moved[at].height += semitones
+    not grade.is_better_than(model_grade(lute, moved))
+  }))
+}
+
 test "a demanding chord is mended if moving any one of its notes would do it" {
+  limits_stopping = each(false, true)
   var rng = random.new(15), mendable = 0
   for _ in 0..6000 {
-    drawn = draw_lute(edit rng)
+    var drawn = draw_lute(edit rng)
+    if limits_stopping { drawn = with_stopping(drawn, edit rng) }
     lute = Lute { ..drawn, frets: 14, span: drawn.span + 2, chord: 3 }
     notes = List.filled_by(3, _ => Held { height: 48 + rng.below(20), from: 0, to: 1 })
-    can_be_mended = List.filled_by(notes.size, at => at).any(at => [-12, 12].any(semitones => {
-      var moved = copy notes
-      moved[at].height += semitones
-      model_grade(lute, moved) == :comfortable
-    }))
-
+    can_be_mended = has_one_move(lute, notes, :comfortable)
     if model_grade(lute, notes) != :demanding or not can_be_mended { continue }
     (limits, text) = (lute_text(lute), notes_text(notes))
     outcome = revoiced(player_with(limits).instruments[0], text, :demanding)
     expect (limits, text, outcome.ends_with("comfortable")) == (limits, text, true)
+    mendable += 1
+  }
+
+  expect mendable >= 100
+}
+
+test "a stopped note moves to an open string" {
+  one_finger = pipa_player("stopped 1").instruments[0]
+  expect revoiced(one_finger, "[C4 E4]") == "[C4, E3] comfortable"
+  expect revoiced(one_finger, "[C3 D4 E4]") == "[C3, D3, E3] comfortable"
+}
+
+test "an open note moves if it's what keeps another off its open string" {
+  // With the bow on the lowest three strings, F4 has to be stopped.
+  viol = player_with("bowed viol\ntuning C3 Eb3 C4 F4\nfrets 19\nspan 1\nchord 3\nstopped 1")
+  expect revoiced(viol.instruments[0], "[C3 G3 F4]") == "[C4, G3, F4] comfortable"
+}
+
+test "a held note isn't moved into a clash to hide its stopped strings" {
+  guzheng = player_with("zither guzheng\ntuning D3 F#3 B3 E4 A4 F#5\npress 1\nspan 4\nstopped 2")
+  expect revoiced(guzheng.instruments[0], "[G3~ C4~ Eb3~] [G3 C4 Eb3 F4]")
+    == "[G3, C4, Eb3, F4] unplayable"
+}
+
+test "a chord that stops too many strings is mended if moving any one of its notes would do it" {
+  var rng = random.new(17), mendable = 0
+  for _ in 0..8000 {
+    free = Lute { ..draw_lute(edit rng), frets: 14, span: 2 + rng.below(12), chord: 3 }
+    lute = with_stopping(free, edit rng)
+    notes = List.filled_by(3, _ => Held { height: 48 + rng.below(20), from: 0, to: 1 })
+    if model_grade(free, notes) == :unplayable or model_grade(lute, notes) != :unplayable {
+      continue
+    }
+
+    if not has_one_move(lute, notes, :demanding) { continue }
+
+    (limits, text) = (lute_text(lute), notes_text(notes))
+    outcome = revoiced(player_with(limits).instruments[0], text)
+    expect (limits, text, outcome.ends_with("unplayable")) == (limits, text, false)
     mendable += 1
   }
 

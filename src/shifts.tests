@@ -155,6 +155,17 @@ const pipa_figures: List<Text> = [
   "r",
 ]
 
+const stopped_figures: List<Text> = [
+  "C2",
+  "[C4 E4]",
+  "[A3 A3 F3]",
+  "[C3 D4 E4]",
+  "[B2 F3 B3]",
+  "[C3~ G3~] [C3 G3 D4]",
+  "[A3~ F4] [A3 C#3 G#3]",
+  "r",
+]
+
 const gehu_figures: List<Text> = [
   "C2",
   "A1",
@@ -221,6 +232,7 @@ test "every shift that's offered helps, once it's made and the part is graded ag
     (dizi_player(), flute_figures),
     (dizi_and_pipa_player(), long_figures),
     (pipa_player(), pipa_figures),
+    (pipa_player("stopped 2 comfortable 1"), stopped_figures),
     (gehu_player(), gehu_figures),
     (guzheng_player(), guzheng_figures),
   )
