@@ -104,8 +104,9 @@ reading the two files is only tested. So is working out a pitch's semitones from
   and otherwise puts each in exactly one verdict.
 - A passage that's called playable meets its instrument's range, missing notes and chord size. On
   strings, the fingering that's shown gives each pitch within the frets, and meets the hand's span,
-  the bow's need for neighboring strings and a zither's two hands. A comfortable passage also meets
-  the comfortable range and span, and keeps to a flute's key and easy notes.
+  the limit on stopped strings (counting tied notes), the bow's need for neighboring strings and a
+  zither's two hands. A comfortable passage also meets the comfortable range, span and number of
+  stopped strings, and keeps to a flute's key and easy notes.
   [src/limits.stet](src/limits.stet) has the full statement. Breaths and changes of instrument
   aren't proved, and are left to the audit.
 - In a playable passage, a sound keeps one string for as long as it's tied, and one string never

@@ -9,7 +9,7 @@ part proofs/fingering
 
 import ./grips {
   Grip, Stop, Touch, Voice, essential, grade_of, grips_for, is_comfortable, is_workable, stops_for,
-  strain_of, why_no_grip,
+  stops_few_enough, stops_in_comfort, strain_of, why_no_grip,
 }
 import ./limits { grip_of, has_note, is_easy_note, is_fingering, meets_limits, voices_of }
 import ./pitch { Pitch }
@@ -63,7 +63,9 @@ pub fn finger(instrument: Instrument, group: Group) -> Fingering {
       invariant every fault in faults { of_chords.has(fault) or fault.grade == :demanding }
       invariant every fault in of_chords { faults.has(fault) }
       invariant if faults.is_empty() {
-        every at in 0..index { is_comfortable(strings, grips[at]) }
+        every at in 0..index {
+          is_comfortable(strings, grips[at]) and stops_in_comfort(strings, grips[at])
+        }
       }
 
       if strain_of(strings, grip) is some((problem, sounds)) {
@@ -95,7 +97,10 @@ fn note_faults(instrument: Instrument, group: Group) -> Set<Fault> {
 // Takes the faults of single notes, and adds those of the chords that can't be played.
 fn search_chords(edit faults: Set<Fault>, instrument: Instrument, group: Group) -> Search {
   claim gains_only_unplayable(old faults, faults)
-  claim if are_playable(faults.keys()) { result.has_met(instrument, group, group.chords.size) }
+  claim if are_playable(faults.keys()) {
+    result.has_met(instrument, group, group.chords.size) and result.has_a_clear_way()
+  }
+
   claim every stops: List<Stop> {
     if meets_limits(instrument, group, stops) and are_playable((old faults).keys()) {
       are_playable(faults.keys())
@@ -198,6 +203,13 @@ fn note_problem(instrument: Instrument, pitch: Pitch) -> (Grade, Problem)? {
 
 // Says what's wrong, if anything, with the number of strings that a grip stops.
 fn stopping_fault(strings: Strings, grip: Grip) -> Fault? {
+  claim match result {
+    none => stops_in_comfort(strings, grip) and stops_few_enough(strings, grip)
+    some(fault) => fault.sounds.size > 0
+      and fault.grade
+        == if stops_few_enough(strings, grip) { Grade.demanding } else { Grade.unplayable }
+  }
+
   stopping = try strings.stopping
   stopped = grip.filter(touch => touch.stop.fret > 0)
   grade = stopping.grade(stopped.size)
@@ -214,6 +226,7 @@ type Search { layers: List<List<Step>> = [] }
 // `previous` is an index into the layer before, if there is one. The grip has a fault if it stops
 // more strings than the player can.
 type Step { grip: Grip, effort: Effort = Effort {}, previous: Size = 0, fault: Fault? = none }
+  claim if @fault is some(fault) { fault.grade == :unplayable }
 
 // The best fingering has the fewest notes to blame for stopping too many strings, and then the
 // fewest demanding spots, and then stays lowest on the strings.
@@ -271,6 +284,8 @@ fn Search.add(edit self, strings: Strings, group: Group, index: Size) -> List<Fa
 
 // Forgets the chords so far, and returns their faults.
 fn Search.start_afresh(edit self) -> List<Fault> {
+  claim @layers.is_empty() and every fault in result { fault.grade == :unplayable }
+
   faults = @overstopped_chords()
   @layers.clear()
   faults
@@ -278,9 +293,18 @@ fn Search.start_afresh(edit self) -> List<Fault> {
 
 // Returns a fault for each chord that stops too many strings, on the best way so far.
 fn Search.overstopped_chords(self) -> List<Fault> {
+  claim every fault in result { fault.grade == :unplayable }
+  claim if @is_counted() { result.is_empty() == @has_a_clear_way() }
+
   var faults = List<Fault>()
   var at = @layers.last()?.find_min_by(step => step.effort) else return []
-  for layer in reverse @layers {
+  for index, layer in reverse @layers {
+    invariant every fault in faults { fault.grade == :unplayable }
+    invariant if @is_counted() {
+      @has_a_clear_way()
+        == (faults.is_empty() and if index > 0 { @layers[index - 1][at].is_clear() })
+    }
+
     if layer[at].fault is some(fault) { faults.push(fault) }
     at = layer[at].previous
   }
@@ -306,6 +330,13 @@ fn add_efforts(edit steps: List<Step>, strings: Strings) {
     step.grip == (old steps)[at].grip and step.previous == (old steps)[at].previous
   }
 
+  claim every at, step in steps {
+    before = (old steps)[at]
+    is_allowed = stops_few_enough(strings, step.grip)
+    (step.fault is none) == (before.fault is none and is_allowed)
+      and step.is_clear() == (before.is_clear() and is_allowed)
+  }
+
   for edit step in steps {
     if grade_of(strings, step.grip) == :demanding { step.effort.demanding_spots += 1 }
     step.effort.frets += step.grip.sum(touch => touch.stop.fret)
@@ -323,12 +354,16 @@ fn add_efforts(edit steps: List<Step>, strings: Strings) {
 // Joins each grip to the best step before it that has the held notes in the same places.
 fn Search.steps_to(self, chord: Chord, grips: [Grip]) -> List<Step> {
   claim every step in result {
-    grips.has(step.grip) and if @layers.last() is some(layer) { step.follows(layer, chord) }
+    grips.has(step.grip) and step.fault is none and match @layers.last() {
+      some(layer) =>
+        step.follows(layer, chord) and step.is_clear() == layer[step.previous].is_clear()
+      none => step.is_clear()
+    }
   }
 
   claim every grip in grips {
     if @can_reach(chord, grip) {
-      any step in result { step.grip == grip }
+      any step in result { step.grip == grip and step.is_clear() }
     }
   }
 
@@ -341,7 +376,10 @@ fn Search.steps_to(self, chord: Chord, grips: [Grip]) -> List<Step> {
       at < layer.size and stops_in(layer[at].grip, held) == stops
     }
 
-    invariant every at in 0..index { best.has(stops_in(layer[at].grip, held)) }
+    invariant every at in 0..index {
+      best.get(stops_in(layer[at].grip, held)) is some(chosen)
+        and if layer[at].is_clear() { layer[chosen].is_clear() }
+    }
 
     edit rival = best.get_or_insert(stops_of(step.grip, held), index)
     if step.effort < layer[rival].effort { rival = index }
@@ -364,19 +402,22 @@ fn stops_of(grip: Grip, sounds: [Size]) -> List<Stop> {
 
 // Follows the best way back from the last chord.
 fn Search.best_grips(self, strings: ProofOnly<Strings>, group: ProofOnly<Group>) -> List<Grip> {
-  proved require @has_reached(strings, group, group.chords.size)
+  proved require @has_reached(strings, group, group.chords.size) and @has_a_clear_way()
   claim is_path(group, result)
   claim every at, grip in result {
     is_workable(strings, grip, voices_of(group, group.chords[at]))
+      and stops_few_enough(strings, grip)
   }
 
   var grips = List<Grip>()
   var at = @layers.last()?.find_min_by(step => step.effort) else panic("a group has a chord")
   for index, layer in reverse @layers {
     invariant grips.size == @layers.size - index
+    invariant if index > 0 { @layers[index - 1][at].is_clear() }
     invariant every done in index..@layers.size {
       grip = grips[@layers.size - 1 - done]
       is_workable(strings, grip, voices_of(group, group.chords[done]))
+        and stops_few_enough(strings, grip)
         and if done > index {
           holds_on(grips[@layers.size - done], grip, group.chords[done])
         }

@@ -91,6 +91,16 @@ pub spec fn is_workable(strings: Strings, grip: [Touch], voices: [Voice]) -> Boo
     and (if strings.style == :bowed { skips_no_string(grip) })
 }
 
+pub spec fn stopped_count(grip: [Touch]) -> Int { grip.count(touch => touch.stop.fret > 0) }
+
+pub spec fn stops_few_enough(strings: Strings, grip: [Touch]) -> Bool {
+  if strings.stopping is some(stopping) { stopped_count(grip) <= stopping.most }
+}
+
+pub spec fn stops_in_comfort(strings: Strings, grip: [Touch]) -> Bool {
+  if strings.stopping is some(stopping) { stopped_count(grip) <= stopping.comfortable }
+}
+
 pub spec fn is_comfortable(strings: Strings, grip: [Touch]) -> Bool {
   if strings.span is some(span) { is_within(strings, grip, span.comfortable) }
 }

@@ -1,6 +1,8 @@
 // What it takes to play a group on an instrument, in the terms that the search is proved against.
 // None of it runs.
-import ./grips { Stop, Touch, Voice, gives, is_comfortable, is_workable }
+import ./grips {
+  Stop, Touch, Voice, gives, is_comfortable, is_workable, stops_few_enough, stops_in_comfort,
+}
 import ./pitch { Pitch }
 import ./player { Instrument, Strings, Wind }
 import ./score { Chord, Group, Sound }
@@ -17,7 +19,10 @@ pub spec fn meets_limits(instrument: Instrument, group: Group, stops: [Stop]) ->
 pub spec fn meets_comfortable_limits(instrument: Instrument, group: Group, stops: [Stop]) -> Bool {
   (every sound in group.sounds { is_easy_note(instrument, sound.pitch) })
     and if instrument.body is :strings(strings) {
-      every chord in group.chords { is_comfortable(strings, grip_of(group, chord, stops)) }
+      every chord in group.chords {
+        is_comfortable(strings, grip_of(group, chord, stops))
+          and stops_in_comfort(strings, grip_of(group, chord, stops))
+      }
     }
 }
 
@@ -43,6 +48,7 @@ pub spec fn is_easy_note(instrument: Instrument, pitch: Pitch) -> Bool {
 pub spec fn is_fingering(strings: Strings, group: Group, stops: [Stop]) -> Bool {
   stops.size == group.sounds.size and every chord in group.chords {
     is_workable(strings, grip_of(group, chord, stops), voices_of(group, chord))
+      and stops_few_enough(strings, grip_of(group, chord, stops))
   }
 }
 
