@@ -34,3 +34,23 @@ Chen: 1 comfortable, 0 demanding, 0 unplayable
 END
 grep '^[A-Z]' out | diff expected -
 [ "$(grep -c 'try: F4 .* up 1 octave; the notes are then comfortable on the C dizi' out)" = 5000 ]
+
+# A player of wind and strings, with 10,000 long passages and 5,000 that stop too many strings.
+cat > doubler <<'END'
+player Lin
+  breath 12 comfortable 8
+  inhale 1/2
+  change 2
+  wind dizi
+    range A4..B6
+  plucked pipa
+    tuning A2 D3 E3 A3
+    frets 30
+    span 4
+    stopped 1
+END
+write_part Lin 5000 'A4:50 r:8 F#6:50 r:8 [C4 E4]:1 r:8 |' > score
+"$PROGRAM" doubler score > out || [ $? = 1 ]
+[ "$(head -n 1 out)" = 'Lin: 5000 comfortable, 0 demanding, 10000 unplayable' ]
+[ "$(grep -c 'try: the whole passage down 1 octave; .* comfortable on the pipa' out)" = 10000 ]
+[ "$(grep -c 'try: E4 .* down 1 octave; .* comfortable on the pipa' out)" = 5000 ]
