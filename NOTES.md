@@ -1,7 +1,11 @@
 # Notes
 
 ## Open questions
-None.
+- **Should a demanding breath that no instrument avoids count as a demanding spot?** It doesn't, so
+  of two passages that conflict, a long one isn't left out just for being long. The cost is that a
+  shift can, rarely, ease its own passage and bring back such a one in place of another. The part
+  then has as many demanding findings as before. Counting it would end that, but would change which
+  passage is left out in `F#5:9 r:1 F5`.
 
 ## Rules that must always hold
 1. A passage is called playable only with an instrument and a fingering that meet every limit its
@@ -59,11 +63,12 @@ None.
 - A shift helps if the whole part then has fewer unplayable passages or, for a demanding passage,
   fewer demanding spots and hurried changes. A shift that mends only some of a passage's unplayable
   notes is offered too, and says so, if there's time to take up its instrument.
-- Breath counts in whether a shift helps, so a long passage may be shifted to strings, and never from
-  strings to a flute on which it's out of breath. A passage that's out of breath already, and that no
-  shift to strings can save, still gets the shift that mends its notes.
-- Among passages that conflict for want of time to change, a shift that would only ease a demanding
-  breath isn't offered, since it could get its passage left out.
+- Breath counts in whether a shift helps, so a long passage may be shifted to strings, and never
+  from strings to a flute on which it's out of breath. A passage that's out of breath already, and
+  that no shift to strings can save, still gets the shift that mends its notes.
+- Among passages that conflict for want of time to change, a player of wind and strings isn't
+  offered a shift that saves just one demanding spot in a passage with an unavoidable demanding
+  breath, since it could get that passage left out.
 - A comfortable passage gets a shift if that lets another be played, and `--problems` then shows it.
 - The search for shifts may be slow in a long run of tied chords, and may miss a one-note shift
   there. Thousands of tempos may be slow too. The owner accepts these, as README.md states them.

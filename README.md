@@ -138,7 +138,8 @@ Besides going over the fingerings again, it checks that:
 - Each shift that's offered helps, which is tested on every kind of instrument by making it and
   grading the part again. The search tries every octave for a whole passage, but not every
   combination of single notes. In a run of tied chords, it can also miss one note whose move would
-  ease a different chord.
+  ease a different chord. Where passages conflict for want of time to change, a shift that eases its
+  own passage can, rarely, bring back one with a demanding breath in place of another.
 - The program doesn't crash, and the audit never has to stop it.
 
 A part of 100,000 notes takes about two seconds. Two things are much slower:
