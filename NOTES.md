@@ -1,11 +1,10 @@
 # Notes
 
 ## Open questions
-- **Should a demanding breath that no instrument avoids count as a demanding spot?** It doesn't, so
-  of two passages that conflict, a long one isn't left out just for being long. The cost is that a
-  shift can, rarely, ease its own passage and bring back such a one in place of another. The part
-  then has as many demanding findings as before. Counting it would end that, but would change which
-  passage is left out in `F#5:9 r:1 F5`.
+- **Should an unplayable passage's moves be measured from its neighbors' fingerings as they're
+  shown?** They are, so the numbers agree with `--fingerings`. Another fingering of the neighbor
+  might shorten such a move, or avoid it in a passage that's unplayable anyway. It would never make
+  the passage playable.
 
 ## Rules that must always hold
 1. A passage is called playable only with an instrument and a fingering that meet every limit its
@@ -15,13 +14,15 @@
 4. Durations are exact. Nothing is rounded, so a phrase that just meets a limit passes.
 5. All the passages that are called playable can be played in one performance, with time for every
    change of instrument.
-6. A passage is called unplayable only if there's no way to play it along with the others. One
-   that's unplayable or demanding names the notes responsible, which are its own.
+6. A passage is called unplayable only if no instrument and no fingering let it be played along with
+   the others. One that's unplayable or demanding names the notes responsible, which are its own.
 7. An octave shift is offered only if it really helps.
 8. No passage on strings is called short of breath, and no playable passage on a wind instrument is
    longer than its player's breath.
 9. A playable passage never has more strings stopped at once than the player allows, and a
    comfortable one keeps to the comfortable number.
+10. With the fingerings that are shown, that one performance has no move faster than the player's
+    limit, and no move into or within a comfortable passage is past the comfortable limit.
 
 ## Other rules
 - A passage is the music from one breath to the next, even where a wind player plays it on strings.
@@ -33,8 +34,17 @@
 - A passage is demanding if it's within all the hard limits, but past a comfortable one.
 - The notes of a flute's major scale are comfortable on it. The others need a half-covered hole,
   which is demanding, unless the player lists them as easy or missing.
-- Speed matters only through breaths and changes of instrument. Nothing limits how fast fingers move
-  or a hand shifts.
+- Speed matters only through breaths, changes of instrument and `travel`. Nothing limits how fast
+  fingers move.
+- Moves cross rests and breath marks, from one played passage to the next, and pass over any that's
+  unplayable. After a change of instrument, the hand starts anywhere.
+- A move past the comfortable limit is one demanding spot, in the passage where it arrives. Its
+  finding names the stopped notes that are struck on arrival. If a passage is unplayable for the
+  move out of it, all of its last grip is named, tied notes included.
+- A playable passage's findings are those of the fingering that's shown. An unplayable one is
+  explained by a fingering with the fewest impossible moves, and of those the fewest frets in them.
+  That fingering's demanding moves are listed too, apart from the one out of the passage.
+- A chord that's unplayable anyway has no move into it, and the hand starts afresh after it.
 - A rest that's too short to inhale in doesn't end a passage, and counts toward the breath.
 - At a breath mark, the player may cut up to half off the sound before it to inhale, or off each
   sound of a run of tied chords. If that and any rest are still too short, the mark does nothing.
@@ -42,13 +52,17 @@
 - An unplayable passage is taken to be left out, so its time is free for a change. The report says
   when a change would be hurried or impossible otherwise, even with `--problems`. A rest before an
   unplayable passage counts only if no instrument comes closer to playing it than the new one.
-- Instruments are chosen for the fewest unplayable passages, and then the fewest demanding spots and
-  hurried changes. So a passage may be demanding on one flute because there's no time to take up a
-  better one. If that leaves a choice between two passages that conflict, the later is unplayable.
-- A breath that's past the comfortable limit counts as one demanding spot there, unless only wind
-  instruments have the passage's notes.
+- Instruments and fingerings are chosen together, through the whole part, for the fewest unplayable
+  passages, and then the fewest demanding spots and hurried changes. So a passage may be demanding
+  on one flute because there's no time to take up a better one, and a note may go higher on the
+  strings for the sake of one in another passage. If that leaves a choice between two passages that
+  conflict, the later is unplayable.
+- A breath that's past the comfortable limit counts as one demanding spot there, unless no
+  instrument avoids it. So `F#5:9 r:1 F5` doesn't lose its first passage just for being long. The
+  owner accepts that a shift can then, rarely, bring back such a passage in place of another.
 - A hurried change makes the passage after it demanding.
-- Of equally easy fingerings, the one that's lowest on the strings is shown.
+- Of equally easy fingerings, the one that's lowest on the strings is shown. That decides last,
+  after the choice of instruments.
 - An open string takes no finger. A bow sounds only strings that are next to each other.
 - A fingering is looked for that meets the limit on stopped strings, even one higher on the strings.
   A tied note on a stopped string counts for as long as it sounds. The finding names just the
@@ -63,6 +77,10 @@
 - A shift helps if the whole part then has fewer unplayable passages or, for a demanding passage,
   fewer demanding spots and hurried changes. A shift that mends only some of a passage's unplayable
   notes is offered too, and says so, if there's time to take up its instrument.
+- A shift is judged with the moves into and out of its notes, and to the neighboring passages. The
+  grade that it promises counts the moves into and within its passage.
+- To mend a leap, as few notes move as possible, by the nearest octave that serves best, and down
+  rather than up. They needn't be the notes that the finding names.
 - Breath counts in whether a shift helps, so a long passage may be shifted to strings, and never
   from strings to a flute on which it's out of breath. A passage that's out of breath already, and
   that no shift to strings can save, still gets the shift that mends its notes.
