@@ -82,7 +82,8 @@ pub data Strings {
   frets: Size,
   span: Span? = none,
   stopping: Stopping? = none,
-}
+  travel: Travel? = none,
+} where travel is none or (span is not none and style != :zither)
 
 pub type Style =
   | plucked  // One hand stops the strings on a neck.
@@ -103,3 +104,6 @@ pub data Stopping { most: Size, comfortable: Size } where 1 <= comfortable <= mo
 pub fn Stopping.grade(self, strings: Int) -> Grade {
   grade_by(strings <= @comfortable, strings <= @most)
 }
+
+// How many frets a second the hand can move along a neck.
+pub data Travel { most: Positive, comfortable: Positive } where comfortable.is_at_most(most)

@@ -6,7 +6,7 @@ import ./fraction { Fraction, Positive }
 import ./lines { Line, lines_of }
 import ./pitch { Pitch, PitchClass, Range }
 import ./player {
-  Breathing, Changing, Compass, Instrument, Player, Span, Stopping, Strings, Style, Wind,
+  Breathing, Changing, Compass, Instrument, Player, Span, Stopping, Strings, Style, Travel, Wind,
 }
 
 pub fn read_players(text: Str) -> List<Player> {
@@ -34,8 +34,8 @@ pub fn read_players(text: Str) -> List<Player> {
 table Kind | keywords: Str {
   player   | "breath inhale change"
   wind     | "range key easy missing chord"
-  plucked  | "tuning frets span range chord stopped"
-  bowed    | "tuning frets span range chord stopped"
+  plucked  | "tuning frets span range chord stopped travel"
+  bowed    | "tuning frets span range chord stopped travel"
   zither   | "tuning press span range chord stopped"
 }
 
@@ -169,11 +169,15 @@ fn read_strings(section: Section, style: Style) -> Instrument {
   frets = section.required(if style == :zither { "press" } else { "frets" })
     .one("a whole number", text => parse_count(text))
 
-  var span: Span? = none, stopping: Stopping? = none, range: Compass? = none
-  if most_notes > 1 or section.settings.has("span") { span = read_span(section.required("span")) }
+  var span: Span? = none, stopping: Stopping? = none, range: Compass? = none, travel: Travel? = none
+  if most_notes > 1 or section.settings.has("span") or section.settings.has("travel") {
+    span = read_span(section.required("span"))
+  }
+
   if section.settings.get("range") is some(setting) { range = read_compass(setting) }
   if section.settings.get("stopped") is some(setting) { stopping = read_stopping(setting) }
-  body = Strings { style, tuning, frets, span, stopping }
+  if section.settings.get("travel") is some(setting) { travel = read_travel(setting) }
+  body = Strings { style, tuning, frets, span, stopping, travel }
   Instrument { name: section.heading.name(), body: :strings(body), range, most_notes }
 }
 
@@ -195,6 +199,16 @@ fn read_stopping(setting: Setting) -> Stopping {
   if most == 0 or comfortable == 0 { fail setting.line.invalid("a hand stops at least 1 string") }
   if most < comfortable { fail setting.past_limit() }
   Stopping { most, comfortable }
+}
+
+fn read_travel(setting: Setting) -> Travel {
+  (most, comfortable) = setting.limit("a number of frets a second", text => Fraction.parse(text))
+  if most.is_zero() or comfortable.is_zero() {
+    fail setting.line.invalid("a hand travels more than 0 frets a second")
+  }
+
+  if most.is_less_than(comfortable) { fail setting.past_limit() }
+  Travel { most, comfortable }
 }
 
 fn read_compass(setting: Setting) -> Compass {

@@ -94,7 +94,7 @@ test "a limit can't be left out by accident" {
 
 test "a misspelled, misplaced or repeated line is refused" {
   expect refusal("{lute}spam 4")
-    == "line 5: `spam` can't follow `plucked`, which takes: tuning frets span range chord stopped"
+    == "line 5: `spam` can't follow `plucked`, which takes: tuning frets span range chord stopped travel"
   expect refusal("{circular}{sheng}change 3")
     == "line 5: `change` can't follow `wind`, which takes: range key easy missing chord"
   expect refusal("{lute}frets 4") == "line 5: `frets` is given twice"
@@ -176,6 +176,7 @@ fn full_player(breath: Str) -> Text {
     frets 9
     span 4
     range A2..A3
+    travel 40
     chord 1
     zither guzheng
     tuning D3 E3
@@ -220,4 +221,32 @@ test "a limit on stopped strings is a whole number from 1, given once, for strin
   expect refusal("{stopped} 2\nstopped 2") == "line 7: `stopped` is given twice"
   expect refusal("{circular}{sheng}stopped 2")
     == "line 5: `stopped` can't follow `wind`, which takes: range key easy missing chord"
+}
+
+test "a limit on travel is written like a time, and is kept" {
+  kind = each("plucked", "bowed")
+  (text, most, comfortable) = each(
+    ("60", Fraction(60), Fraction(60)),
+    ("60 comfortable 60", Fraction(60), Fraction(60)),
+    ("51.5 comfortable 1/2", Fraction(103, 2), Fraction(1, 2)),
+  )
+
+  players = read_players("player Wang\n{kind} solo\ntuning A2\nfrets 9\nspan 4\ntravel {text}")
+  :strings(strings) = players[0].instruments[0].body else panic("it has strings")
+  expect strings.travel == Travel { most, comfortable }
+}
+
+test "a limit on travel is above 0, given once, for a neck with a span" {
+  travel = "{lute}span 4\ntravel"
+  expect refusal("{travel} {each("0", "0/3", "2 comfortable 0.0")}")
+    == "line 6: a hand travels more than 0 frets a second"
+  expect refusal("{travel} -1") == "line 6: `-1` isn't a number of frets a second"
+  expect refusal("{travel} 30 comfortable 30.1")
+    == "line 6: the comfortable value is past the limit"
+  expect refusal("{travel} 30\ntravel 30") == "line 7: `travel` is given twice"
+  expect refusal("{lute}chord 1\ntravel 30") == "line 2: pipa needs a line for `span`"
+  expect refusal("{circular}{sheng}travel 30")
+    == "line 5: `travel` can't follow `wind`, which takes: range key easy missing chord"
+  expect refusal("player Chen\nzither guzheng\ntravel 30")
+    == "line 3: `travel` can't follow `zither`, which takes: tuning press span range chord stopped"
 }
