@@ -74,6 +74,12 @@ fn divide(multiple: Nat, divisor: Nat) -> Nat {
 
 pub fn Fraction.is_zero(self) -> Bool { @numerator.is_zero() }
 
+// Rounds down. Returns none if that's too large for a Size.
+pub fn Fraction.whole_part(self) -> Size? {
+  division = @numerator.div_rem(@denominator) else panic("a denominator is never 0")
+  Size.of(try division.quotient.to_u64())
+}
+
 pub fn Fraction.is_at_most(self, other: Fraction) -> Bool {
   claim result == @at_most(other)
 

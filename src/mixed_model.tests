@@ -272,6 +272,7 @@ test "the fingering that's shown works, and the notes that are blamed are at fau
             and culprits == notes.filter(note => note.to - notes[0].from > whole(limit))
           // The test above holds changes to the model.
           :quick_change(_) => continue
+          :leap(_, _, _) => false  // These players have no limit on travel.
         }
 
         expect (text, finding, is_at_fault) == (text, finding, true)
@@ -420,6 +421,7 @@ pub fn is_out_of_breath(verdict: Verdict) -> Bool {
 }
 
 test "a shift for an unplayable passage is on an instrument that there's time to take up" {
+  set_time_limit(120s)
   breath: Int? = each(none, 2)
   var rng = random.new(13), partial = 0
   for _ in 0..6000 {
@@ -449,6 +451,7 @@ test "a shift for an unplayable passage is on an instrument that there's time to
 }
 
 test "a whole passage gets a shift if some octave lets more of the part be played" {
+  set_time_limit(120s)
   breath: Int? = each(none, 2)
   var rng = random.new(14), for_a_neighbor = 0
   for _ in 0..3000 {

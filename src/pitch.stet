@@ -23,6 +23,9 @@ pub data PitchClass { letter: Letter, accidental: Accidental = :natural }
 
 pub type Octave = Int where 0 <= it <= 9
 
+// The semitones from Cbb0 up to B##9.
+pub const widest_interval = 123
+
 // The spelling is kept, so that a report names a note as the composer wrote it.
 pub data Pitch { class: PitchClass, octave: Octave }
 

@@ -33,3 +33,7 @@ test "a range includes both of its ends" {
 test "a range goes upward" {
   expect Range.parse(each("B6..A4", "A4", "A4..", "A4-B6")) is none
 }
+
+test "no two pitches are further apart than the widest interval" {
+  expect (try Pitch.parse("B##9")).height() - (try Pitch.parse("Cbb0")).height() == widest_interval
+}

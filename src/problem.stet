@@ -17,6 +17,8 @@ pub type Problem =
   | too_many_stopped(limit: Size)
   | strings_apart
   | blocked_by_tie
+  // A move of the hand that's too fast. The limit is in frets a second.
+  | leap(frets: Size, seconds: Fraction, limit: Fraction)
   | long_breath(seconds: Fraction, limit: Fraction)
   | quick_change(Change)
   // Another instrument has these notes, but not the whole passage, which has no rest to change in.

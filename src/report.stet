@@ -1,4 +1,5 @@
 // Writes verdicts out for the composer.
+import ./fraction { Fraction }
 import ./grading { Verdict }
 import ./player { Grade, Instrument, Player }
 import ./problem { Finding }
@@ -72,6 +73,10 @@ fn explanation(finding: Finding) -> Text {
     :too_many_stopped(limit) => "{finding.sounds.size} strings stopped at once; {limit_is} {limit}"
     :strings_apart => "the hand can't reach these notes on strings that the bow can sound together"
     :blocked_by_tie => "out of reach while the tied notes stay on their strings"
+    :leap(frets, seconds, limit) => {
+      speed = "{limit} {if limit == Fraction(1) { "fret" } else { "frets" }} a second"
+      "the hand moves {frets.with_noun("fret")} in {seconds} s; {limit_is} {speed}"
+    }
     :long_breath(seconds, limit) =>
       "short of breath in a phrase of {seconds} s; {limit_is} {limit} s"
     :quick_change(change) => {

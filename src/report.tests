@@ -1,4 +1,5 @@
 import ./grading { grade_part }
+import ./problem { Problem }
 import ./samples { dizi_player, guzheng_player, music, pipa_player, player_with }
 
 fn report_on(player: Player, text: Str, layout: Layout = Layout {}) -> List<Text> {
@@ -85,4 +86,16 @@ test "fingerings are shown for playable passages on strings" {
   expect report_on(guzheng_player(), "G3", layout)[2..]
     == ["    G3 at bar 1 beat 1: string 3 (F#3), pressed up 1"]
   expect report_on(dizi_player(), "D5", layout) == report_on(dizi_player(), "D5")
+}
+
+fn leap_text(grade: Grade, frets: Size, limit: Fraction) -> Text {
+  problem: Problem = :leap(frets, Fraction(1, 8), limit)
+  explanation(Finding { grade, problem, sounds: music("E6")[0].sounds })
+}
+
+test "a leap gives its frets, its time and its limit" {
+  expect leap_text(:demanding, 13, Fraction(103, 2))
+    == "the hand moves 13 frets in 1/8 s; the comfortable limit is 51 1/2 frets a second"
+  expect leap_text(:unplayable, 1, Fraction(1))
+    == "the hand moves 1 fret in 1/8 s; the limit is 1 fret a second"
 }
