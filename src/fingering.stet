@@ -41,7 +41,9 @@ pub spec fn Fingering.is_honest(self, instrument: Instrument, group: Group) -> B
     and if @faults.is_empty() { limits.meets_comfortable_limits(instrument, group, @stops) }
 }
 
-pub fn finger(instrument: Instrument, group: Group) -> Fingering {
+// `wanted` may have a stop for each sound, to be used in place of the easiest if they can be
+// played.
+pub fn finger(instrument: Instrument, group: Group, wanted: [Stop] = []) -> Fingering {
   claim result.is_honest(instrument, group)
 
   // A group is never called unplayable if there's a way to play it.
@@ -52,7 +54,7 @@ pub fn finger(instrument: Instrument, group: Group) -> Fingering {
   // A fault in held notes comes up again in each chord that they last through.
   var faults = note_faults(instrument, group)
   proof notes_are_in_reach(instrument, group)
-  search = search_chords(edit faults, instrument, group)
+  search = search_chords(edit faults, instrument, group, wanted)
 
   var stops = List<Stop>()
   if instrument.body is :strings(strings) and faults.all(fault => fault.grade != :unplayable) {
@@ -95,7 +97,12 @@ fn note_faults(instrument: Instrument, group: Group) -> Set<Fault> {
 }
 
 // Takes the faults of single notes, and adds those of the chords that can't be played.
-fn search_chords(edit faults: Set<Fault>, instrument: Instrument, group: Group) -> Search {
+fn search_chords(
+  edit faults: Set<Fault>,
+  instrument: Instrument,
+  group: Group,
+  wanted: [Stop],
+) -> Search {
   claim gains_only_unplayable(old faults, faults)
   claim if are_playable(faults.keys()) {
     result.has_met(instrument, group, group.chords.size) and result.has_a_clear_way()
@@ -134,7 +141,7 @@ fn search_chords(edit faults: Set<Fault>, instrument: Instrument, group: Group) 
     } else if chord.sounds.any(sound => is_impossible[sound]) {
       faults.extend(search.start_afresh())
     } else if instrument.body is :strings(strings) {
-      faults.extend(search.add(strings, group, index))
+      faults.extend(search.add(strings, group, index, wanted))
     }
   }
 
@@ -229,13 +236,20 @@ type Step { grip: Grip, effort: Effort = Effort {}, previous: Size = 0, fault: F
   claim if @fault is some(fault) { fault.grade == :unplayable }
 
 // The best fingering has the fewest notes to blame for stopping too many strings, and then the
-// fewest demanding spots, and then stays lowest on the strings.
-type Effort { overstopped: Size = 0, demanding_spots: Int = 0, frets: Int = 0 }
+// fewest stops that aren't wanted, and then the fewest demanding spots, and then stays lowest on
+// the strings.
+type Effort { overstopped: Size = 0, unwanted: Int = 0, demanding_spots: Int = 0, frets: Int = 0 }
 
 Effort is Ordered
 
 // Adds the next chord. If that can't be played, it starts afresh and returns the faults so far.
-fn Search.add(edit self, strings: Strings, group: Group, index: Size) -> List<Fault> {
+fn Search.add(
+  edit self,
+  strings: Strings,
+  group: Group,
+  index: Size,
+  wanted: [Stop],
+) -> List<Fault> {
   claim every fault in result { fault.grade == :unplayable }
   claim if result.is_empty() and (old self).has_reached(strings, group, index) {
     @has_reached(strings, group, index + 1)
@@ -277,7 +291,7 @@ fn Search.add(edit self, strings: Strings, group: Group, index: Size) -> List<Fa
     return earlier + [unplayable(:blocked_by_tie, blocked)]
   }
 
-  add_efforts(edit steps, strings)
+  add_efforts(edit steps, strings, wanted)
   @layers.push(steps)
   []
 }
@@ -325,7 +339,7 @@ fn Search.blocked_notes(self, strings: Strings, voices: [Voice]) -> List<Voice> 
   })
 }
 
-fn add_efforts(edit steps: List<Step>, strings: Strings) {
+fn add_efforts(edit steps: List<Step>, strings: Strings, wanted: [Stop]) {
   claim steps.size == (old steps).size and every at, step in steps {
     step.grip == (old steps)[at].grip and step.previous == (old steps)[at].previous
   }
@@ -338,6 +352,7 @@ fn add_efforts(edit steps: List<Step>, strings: Strings) {
   }
 
   for edit step in steps {
+    step.effort.unwanted += departures(step.grip, wanted)
     if grade_of(strings, step.grip) == :demanding { step.effort.demanding_spots += 1 }
     step.effort.frets += step.grip.sum(touch => touch.stop.fret)
 
@@ -349,6 +364,11 @@ fn add_efforts(edit steps: List<Step>, strings: Strings) {
       step.fault = fault
     }
   }
+}
+
+// Counts the notes of a grip that aren't where these stops put them. There may be no stops at all.
+pub fn departures(grip: Grip, stops: [Stop]) -> Size {
+  grip.count(touch => stops.get(touch.voice.sound) is some(stop) and stop != touch.stop)
 }
 
 // Joins each grip to the best step before it that has the held notes in the same places.

@@ -122,3 +122,15 @@ test "too many stopped strings are named along with a run's other faults" {
     unplayable(:too_many_stopped(1), [4, 5]),
   ]
 }
+
+test "the stops that are wanted are used if they can be played, even where others are easier" {
+  (group, stretched) =
+    (music("[Bb3 G#3]")[0], [Stop { string: 3, fret: 1 }, Stop { string: 2, fret: 4 }])
+  expect finger(pipa(), group, stretched) == Fingering {
+    faults: [Fault { grade: :demanding, problem: :wide_stretch(3, 2), sounds: [0, 1] }],
+    stops: stretched,
+  }
+
+  clashing = [Stop { string: 2, fret: 6 }, Stop { string: 2, fret: 4 }]
+  expect finger(pipa(), group, clashing) == finger(pipa(), group)
+}
