@@ -209,7 +209,7 @@ fn note_problem(instrument: Instrument, pitch: Pitch) -> (Grade, Problem)? {
 }
 
 // Says what's wrong, if anything, with the number of strings that a grip stops.
-fn stopping_fault(strings: Strings, grip: Grip) -> Fault? {
+pub fn stopping_fault(strings: Strings, grip: Grip) -> Fault? {
   claim match result {
     none => stops_in_comfort(strings, grip) and stops_few_enough(strings, grip)
     some(fault) => fault.sounds.size > 0

@@ -184,6 +184,20 @@ fn lengthened(grips: [Grip], voice: Voice, stops: [Stop]) -> List<Grip> {
   longer
 }
 
+// Like `grips_for`, but each note takes one of the touches that are listed for it. It's for a neck,
+// where a further note never narrows a stretch, so a grip is dropped as soon as it's too wide.
+pub fn grips_among(strings: Strings, held: [List<Touch>], struck: [List<Touch>]) -> List<Grip> {
+  var grips: List<Grip> = [[]]
+  for at in 0..held.size + struck.size {
+    touches = held.get(at) else struck[at - held.size]
+    grips = touches.flat_map(touch => lengthened(grips, touch.voice, [touch.stop]))
+    grips.retain(grip => grade_of(strings, grip) != :unplayable)
+  }
+
+  grips.retain(grip => suits_bow(strings, grip))
+  grips
+}
+
 pub fn grade_of(strings: Strings, grip: [Touch]) -> Grade {
   strings.span?.grade(stretch_of(strings, grip)) else :comfortable
 }

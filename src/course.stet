@@ -1,0 +1,199 @@
+// Every way to finger a passage on a neck, laid out chord by chord for a search to cross.
+//
+// A step is one grip for a chord. Steps meet at knots, which hold what the next chord inherits from
+// this one's ties. Between groups there's just knot 0.
+import ./fingering { Fault, departures, finger, stopping_fault }
+import ./grips { Grip, Stop, Touch, Voice, grips_among, stops_for, strain_of }
+import ./neck { Hand, Neck }
+import ./passage { Passage }
+import ./pitch { Pitch }
+import ./player { Grade, Instrument, Strings }
+import ./score { Group }
+
+// What decides between fingerings with as many demanding spots. Less is better.
+pub data Lie {
+  // A stretch that's held is one spot, but is counted here for each chord that it lasts.
+  strained: Int = 0,
+  frets: Int = 0,
+  // Notes that aren't where they'd be with no limit on travel.
+  departures: Int = 0,
+}
+
+pub Lie is Ordered
+
+pub fn Lie.plus(self, other: Lie) -> Lie {
+  Lie {
+    strained: @strained + other.strained,
+    frets: @frets + other.frets,
+    departures: @departures + other.departures,
+  }
+}
+
+// The grip is empty for a chord that's unplayable however the hand gets there. `spots` are the
+// demanding ones that it adds, apart from any move.
+pub data Step {
+  from: Size,
+  to: Size,
+  grip: Grip = [],
+  hand: Hand? = none,
+  spots: Int = 0,
+  lie: Lie = Lie {},
+}
+
+// Returns where the hand was last placed, once this step is taken.
+pub fn Step.leaves(self, hand: Hand?) -> Hand? {
+  if @grip.is_empty() { none } else { @hand else hand }
+}
+
+// One chord's steps. `moment` is the last at which a note was struck.
+pub data Layer { moment: Size, steps: List<Step> }
+
+pub type Course { pub readonly neck: Frozen<Neck>, pub readonly layers: List<Layer> }
+
+// `first_moment` is the number of sounds in the part before this passage.
+pub fn Course.new(
+  instrument: Instrument,
+  passage: Passage,
+  neck: Frozen<Neck>,
+  first_moment: Size,
+) -> Course {
+  :strings(strings) = instrument.body else panic("a neck has strings")
+  var layers = List<Layer>(), moment = first_moment
+  for group in passage.groups {
+    usual = finger(instrument, group).stops
+    Layout { instrument, strings, group, usual, first_moment: moment }.add_layers(edit layers)
+    moment += group.sounds.size
+  }
+
+  Course { neck, layers }
+}
+
+// A note that's tied on. It has no stop after an unplayable chord, and may then take any string.
+type Tie { voice: Voice, stop: Stop? }
+
+// `told` are the faults that have been counted already, and whose notes are all tied on.
+type Knot { ties: List<Tie> = [], told: List<Fault> = [] }
+
+// `usual` are the group's stops with no limit on travel, if it has any.
+type Layout {
+  instrument: read Instrument,
+  strings: read Strings,
+  group: read Group,
+  usual: [Stop],
+  first_moment: Size,
+}
+
+fn Layout.add_layers(self, edit layers: List<Layer>) {
+  var knots: List<Knot> = [Knot {}], moment = @first_moment
+  for index, chord in @group.chords {
+    if chord.sounds[chord.held_count..].last() is some(sound) { moment = @first_moment + sound }
+
+    var next = Map<Knot, Size>()
+    var steps = @playable_steps(index, moment, knots, edit next)
+    if steps.is_empty() { steps = @steps_afresh(index, knots, edit next) }
+    layers.push(Layer { moment, steps })
+    knots = next.keys()
+  }
+}
+
+fn number_of(take knot: Knot, edit knots: Map<Knot, Size>) -> Size {
+  count = knots.size
+  knots.get_or_insert(knot, count)
+}
+
+// Returns the sounds that are tied from this chord into the next.
+fn Layout.tied_on(self, index: Size) -> [Size] {
+  next = @group.chords.get(index + 1) else return []
+  next.sounds[..next.held_count]
+}
+
+fn Layout.playable_steps(
+  self,
+  index: Size,
+  moment: Size,
+  knots: [Knot],
+  edit next: Map<Knot, Size>,
+) -> List<Step> {
+  chord = @group.chords[index]
+  if chord.sounds.size > @instrument.most_notes { return [] }
+
+  tied_on = @tied_on(index)
+  struck = chord.sounds[chord.held_count..].map(sound => @touches_for(@written(sound)))
+  var steps = List<Step>()
+  for from, knot in knots {
+    held = knot.ties.map(tie => @touches_for_tie(tie))
+    for grip in take grips_among(@strings, held, struck) {
+      faults = @faults_of(grip)
+      if faults.any(fault => fault.grade == :unplayable) { continue }
+
+      fresh = faults.filter(fault => not knot.told.has(fault))
+      onward = Knot {
+        ties: tied_on.map(sound => tie_in(grip, sound)),
+        told: lasting(knot.told, tied_on) + lasting(fresh, tied_on),
+      }
+
+      spots = fresh.size + grip.count(touch => @is_demanding(touch.voice))
+      frets = grip.sum(touch => touch.stop.fret)
+      lie = Lie { strained: faults.size, frets, departures: departures(grip, @usual) }
+      hand = Hand.of(grip, moment)
+      steps.push(Step { from, to: number_of(onward, edit next), grip, hand, spots, lie })
+    }
+  }
+
+  steps
+}
+
+// Passes over an unplayable chord, so that later leaps are found too.
+fn Layout.steps_afresh(self, index: Size, knots: [Knot], edit next: Map<Knot, Size>) -> List<Step> {
+  var steps = List<Step>()
+  for from, knot in knots {
+    ties = @tied_on(index).map(sound => {
+      voice = knot.ties.first_where(tie => tie.voice.sound == sound)?.voice else @written(sound)
+      Tie { voice: Voice { ..voice, is_held: true }, stop: none }
+    })
+
+    steps.push(Step { from, to: number_of(Knot { ties }, edit next) })
+  }
+
+  steps
+}
+
+fn lasting(faults: [Fault], tied_on: [Size]) -> List<Fault> {
+  faults.filter(fault => fault.sounds.all(sound => tied_on.has(sound)))
+}
+
+fn tie_in(grip: Grip, sound: Size) -> Tie {
+  touch = grip.first_where(held => held.voice.sound == sound)
+    else panic("a held note is in the chord before")
+  Tie { voice: Voice { ..touch.voice, is_held: true }, stop: touch.stop }
+}
+
+fn Layout.written(self, sound: Size) -> Voice { Voice { sound, pitch: @group.sounds[sound].pitch } }
+
+fn Layout.grade_of(self, pitch: Pitch) -> Grade {
+  @instrument.range?.grade(pitch) else :comfortable
+}
+
+// A note outside the comfortable range counts once, where it's struck.
+fn Layout.is_demanding(self, voice: Voice) -> Bool {
+  not voice.is_held and @grade_of(voice.pitch) == :demanding
+}
+
+fn Layout.touches_for(self, voice: Voice) -> List<Touch> {
+  if @grade_of(voice.pitch) == :unplayable { return [] }
+  stops_for(@strings, voice.pitch).map(stop => Touch { voice, stop })
+}
+
+fn Layout.touches_for_tie(self, tie: Tie) -> List<Touch> {
+  if tie.stop is some(stop) { [Touch { voice: tie.voice, stop }] } else { @touches_for(tie.voice) }
+}
+
+fn Layout.faults_of(self, grip: Grip) -> List<Fault> {
+  var faults = List<Fault>()
+  if strain_of(@strings, grip) is some((problem, sounds)) {
+    faults.push(Fault { grade: :demanding, problem, sounds: sounds.sorted() })
+  }
+
+  if stopping_fault(@strings, grip) is some(fault) { faults.push(fault) }
+  faults
+}
