@@ -1,9 +1,10 @@
 // How a passage lies on one instrument, leaving aside breaths and changes.
 import ./fingering { Fingering, finger }
+import ./leaps { Lead }
 import ./passage { Passage }
 import ./player { Grade, Instrument, worst }
 import ./problem { Finding }
-import ./score { Sound }
+import ./score { Group, Sound }
 
 // There's a fingering for each of the passage's groups.
 pub data Attempt { fingerings: List<Fingering> }
@@ -26,6 +27,23 @@ pub fn Attempt.new(instrument: Instrument, passage: Passage) -> Attempt {
   claim result.is_honest(instrument, passage)
 
   Attempt { fingerings: passage.groups.map(group => finger(instrument, group)) }
+}
+
+// Follows a lead for each group, on an instrument that limits the hand's travel.
+pub fn Attempt.along(instrument: Instrument, passage: Passage, leads: [Lead]) -> Attempt {
+  claim result.is_honest(instrument, passage)
+
+  fingerings =
+    List.filled_by(passage.groups.size, at => follow(instrument, passage.groups[at], leads[at]))
+  Attempt { fingerings }
+}
+
+fn follow(instrument: Instrument, group: Group, lead: Lead) -> Fingering {
+  claim result.is_honest(instrument, group)
+
+  var fingering = finger(instrument, group, lead.stops)
+  fingering.faults.extend(lead.leaps)
+  fingering
 }
 
 pub fn Attempt.grade(self) -> Grade { worst(@fingerings.map(fingering => fingering.grade())) }

@@ -26,6 +26,10 @@ pub fn pipa_player(more: Str = "") -> Player {
     """)
 }
 
+pub fn erhu_player(travel: Str) -> Player {
+  player_with("bowed erhu\ntuning D4 A4\nfrets 29\nchord 1\nspan 4\ntravel {travel}")
+}
+
 pub fn guzheng_player() -> Player {
   player_with("""
     zither guzheng
