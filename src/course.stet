@@ -68,6 +68,16 @@ pub fn Course.new(
   Course { neck, layers }
 }
 
+// Returns the same course, to be crossed from its last chord to its first.
+pub fn Course.reversed(self) -> Course {
+  var layers = @layers.reversed()
+  for edit layer in layers {
+    for edit step in layer.steps { swap(edit step.from, edit step.to) }
+  }
+
+  Course { neck: @neck, layers }
+}
+
 // A note that's tied on. It has no stop after an unplayable chord, and may then take any string.
 type Tie { voice: Voice, stop: Stop? }
 

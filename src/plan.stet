@@ -2,15 +2,23 @@
 //
 // A choice for one passage can leave too little time to change for another, so the whole part is
 // planned at once. A passage that can't be fitted in is left out, and its time is free for a
-// change.
+// change. Where an instrument limits the hand's travel, each fingering is weighed here too.
+import ./course { Course, Lie, Step }
 import ./fraction { Fraction }
 import ./player { Changing }
+import ./ways { Reach, Way, cross, keep, settle }
 
 // For each instrument, how many demanding spots a passage has on it, or none if it's unplayable.
 pub type Strains = List<Int?>
 
-// A passage, as far as planning goes.
-pub data Stage { start: Fraction, end: Fraction, strains: Strains }
+// A passage, as far as planning goes. It has a course for each instrument that limits the hand's
+// travel. There the spots are counted along the course, and are left out of `strains`.
+pub data Stage {
+  start: Fraction,
+  end: Fraction,
+  strains: Strains,
+  courses: Map<Size, Course> = Map(),
+}
 
 // What the played passages add up to. Plans are compared by these fields, in order.
 type Cost {
@@ -23,14 +31,42 @@ type Cost {
   changes: Int = 0,
   // The sum of their instruments' indexes, since a player lists their favorite first.
   dislike: Int = 0,
+  lie: Lie = Lie {},
 }
 
 Cost is Ordered
 
-type Choice { stage: Size, instrument: Size }
+fn Cost.changing(self, strain: Int) -> Cost {
+  Cost { ..self, strain: @strain + strain, changes: @changes + 1 }
+}
 
-// The best way through some of the stages, and the last one that it plays.
-type Route { cost: Cost = Cost {}, last: Choice? = none }
+// `position` is the stage's index in the part.
+fn Cost.playing(self, position: Size, instrument: Size, strain: Int) -> Cost {
+  Cost {
+    ..self,
+    loss: @loss - 1,
+    strain: @strain + strain,
+    lateness: @lateness + position,
+    dislike: @dislike + instrument,
+  }
+}
+
+// Returns none if the hand can't get there in time.
+fn Cost.stepping(self, step: Step, reach: Reach) -> Cost? {
+  if reach.grade == :unplayable { return none }
+  Cost { ..self, strain: @strain + step.spots + reach.count(:demanding), lie: @lie.plus(step.lie) }
+}
+
+// A way through some of the stages. Its turn is 0 if it plays none of them, and otherwise counts
+// from 1 to the choice for the last one that it plays.
+type Route = Way<Cost>
+
+// `previous` is the turn before.
+type Choice { stage: Size, instrument: Size, previous: Size }
+
+// For each stage and instrument, the best routes that arrive there. It takes more than one only
+// where they leave the hand in different places.
+type Arrivals = List<List<List<Route>>>
 
 pub type Plan {
   // An instrument for each stage, or none for one that's left out.
@@ -38,23 +74,25 @@ pub type Plan {
   // For each stage, whether it competes with others to be played.
   pub readonly is_contested: List<Bool>,
   cost: Cost,
-  // For each stage and instrument, the best routes through the stages before and after it.
-  before: List<List<Route>>,
-  after: List<List<Route>>,
+  // The routes through the stages before each one, and back through those after it.
+  before: Arrivals,
+  after: Arrivals,
 }
 
 // The stages are in order of time.
 pub fn Plan.new(stages: [Stage], changing: Changing) -> Plan {
-  (before, best) = sweep(stages, changing)
-  var choices: List<Size?> = stages.map(_ => none), last = best.last
-  while last is some(choice) {
+  Sweep { arrivals, turns, best } = sweep(stages, changing, is_backward: false)
+  var choices: List<Size?> = stages.map(_ => none), turn = best.turn
+  while turn > 0 {
+    choice = turns[turn - 1]
     choices[choice.stage] = choice.instrument
-    last = before[choice.stage][choice.instrument].last
+    turn = choice.previous
   }
 
   is_contested = contests(stages, choices, changing)
-  after = sweep(backward(stages), changing).0.reversed()
-  Plan { choices, is_contested, cost: best.cost, before, after }
+  var after = sweep(backward(stages), changing, is_backward: true).arrivals
+  after.reverse()
+  Plan { choices, is_contested, cost: best.cost, before: arrivals, after }
 }
 
 // Stages compete in a run that has no time for a change, if one of them is left out for that.
@@ -86,7 +124,8 @@ pub fn Plan.tally_with(self, stage: Size, strains: Strains) -> Tally {
   var best = Tally { left_out: @choices.size + @cost.loss, strain: @cost.strain }
   for instrument, strain in strains {
     spots = strain else continue
-    (before, after) = (@before[stage][instrument].cost, @after[stage][instrument].cost)
+    before = cheapest(@before[stage][instrument]).cost
+    after = cheapest(@after[stage][instrument]).cost
     tally = Tally {
       left_out: @choices.size + before.loss - 1 + after.loss,
       strain: before.strain + spots + after.strain,
@@ -98,21 +137,41 @@ pub fn Plan.tally_with(self, stage: Size, strains: Strains) -> Tally {
   best
 }
 
-// Runs time the other way. A change takes as long in either direction.
-fn backward(stages: [Stage]) -> List<Stage> {
-  finish = stages.last()?.end else return []
-  stages.reversed()
-    .map(stage => Stage { ..stage, start: finish.minus(stage.end), end: finish.minus(stage.start) })
+fn cheapest(routes: [Route]) -> Route {
+  routes.min_by(route => route.cost) else panic("a route can always leave a stage out")
 }
 
-// Returns the best route that arrives at each stage with each instrument in hand, and the best
-// route through them all.
-fn sweep(stages: [Stage], changing: Changing) -> (List<List<Route>>, Route) {
-  first = stages.first() else return ([], Route {})
+// Runs time the other way. A change or a move takes as long in either direction.
+fn backward(stages: [Stage]) -> List<Stage> {
+  finish = stages.last()?.end else return []
+  var mirrored = stages.map(stage => Stage {
+    start: finish.minus(stage.end),
+    end: finish.minus(stage.start),
+    strains: stage.strains,
+    courses: Map.of_pairs(
+      stage.courses.map((instrument, course) => (instrument, course.reversed()))
+    ),
+  })
 
-  // routes[n][i] is the best route through the first n stages that plays instrument i last, if any.
-  var routes: List<List<Route>> = [first.strains.map(_ => Route {})]
-  var arrivals = List<List<Route>>()
+  mirrored.reverse()
+  mirrored
+}
+
+// `best` is the best route through all the stages.
+type Sweep {
+  arrivals: Arrivals = [],
+  turns: List<Choice> = [],
+  best: Route = Way { cost: Cost {} },
+}
+
+fn sweep(stages: [Stage], changing: Changing, is_backward: Bool) -> Sweep {
+  var swept = Sweep {}
+  first = stages.first() else return swept
+
+  // routes[i] are the best routes so far that play instrument i last, if any, and bests[n][i] was
+  // the cheapest of them after n stages.
+  var routes: List<List<Route>> = first.strains.map(_ => [swept.best])
+  var bests: List<List<Route>> = [routes.map(own => cheapest(own))]
 
   // How many stages end early enough for a comfortable change, and for any change at all.
   var calm = 0, hurried = 0
@@ -125,52 +184,52 @@ fn sweep(stages: [Stage], changing: Changing) -> (List<List<Route>>, Route) {
       hurried += 1
     }
 
-    var ways_in = List<Route>(), ways_on = copy routes[index]
+    position = if is_backward { stages.size - 1 - index } else { index }
+    var ways_in = List<List<Route>>()
     for instrument, strain in stage.strains {
-      arrival = arrive(routes[index][instrument], routes[calm], routes[hurried])
-      if strain is some(spots) {
-        played = arrival.playing(Choice { stage: index, instrument }, spots)
-        ways_on[instrument] = cheaper(ways_on[instrument], played)
+      course = stage.courses.get(instrument)
+      if course is some(own) {
+        settle(edit routes[instrument], own.neck.value, own.layers[0].moment)
       }
 
-      ways_in.push(arrival)
+      arrivals = arrive(routes[instrument], instrument, bests[calm], bests[hurried])
+      if strain is some(spots) {
+        (ends, now) = if course is some(own) { ends_of(own, arrivals) } else { (arrivals, 0) }
+        for end in ends {
+          swept.turns.push(Choice { stage: index, instrument, previous: end.turn })
+          cost = end.cost.playing(position, instrument, spots)
+          keep(edit routes[instrument], Way { ..end, cost, turn: swept.turns.size }, now)
+        }
+      }
+
+      ways_in.push(arrivals)
     }
 
-    arrivals.push(ways_in)
-    routes.push(ways_on)
+    swept.arrivals.push(ways_in)
+    bests.push(routes.map(own => cheapest(own)))
   }
 
-  (arrivals, routes[stages.size].min_by(route => route.cost) else Route {})
+  swept.best = cheapest(bests[stages.size])
+  swept
 }
 
-// The player may have the instrument in hand already, or change to it calmly or in a hurry.
-// Changing to the same instrument isn't ruled out, since staying on it always costs less.
-fn arrive(staying: Route, calm: [Route], hurried: [Route]) -> Route {
-  var best = staying
-  for route in calm { best = cheaper(best, route.changing(strain: 0)) }
-  for route in hurried { best = cheaper(best, route.changing(strain: 1)) }
-  best
-}
-
-fn cheaper(a: Route, b: Route) -> Route {
-  if b.cost < a.cost { b } else { a }
-}
-
-fn Route.changing(self, strain: Int) -> Route {
-  Route {
-    ..self,
-    cost: Cost { ..@cost, strain: @cost.strain + strain, changes: @cost.changes + 1 },
-  }
-}
-
-fn Route.playing(self, choice: Choice, strain: Int) -> Route {
-  cost = Cost {
-    loss: @cost.loss - 1,
-    strain: @cost.strain + strain,
-    lateness: @cost.lateness + choice.stage,
-    changes: @cost.changes,
-    dislike: @cost.dislike + choice.instrument,
+// The player may have the instrument in hand already, or change to it from another, calmly or in a
+// hurry. The hand then starts anywhere.
+fn arrive(staying: [Route], instrument: Size, calm: [Route], hurried: [Route]) -> List<Route> {
+  var arrivals = copy staying
+  for strain, routes in [calm, hurried] {
+    for other, route in routes {
+      if other == instrument { continue }
+      keep(edit arrivals, Way { ..route, hand: none, cost: route.cost.changing(strain) }, 0)
+    }
   }
 
-  Route { cost, last: choice }
+  arrivals
+}
+
+// Returns the routes once they've crossed a course, and the moment that they've reached.
+fn ends_of(course: Course, arrivals: [Route]) -> (List<Route>, Size) {
+  crossing = cross(course, arrivals, (cost, step, reach) => cost.stepping(step, reach))
+  ends = crossing.ends.map(end => Way { ..end, turn: arrivals[end.origin].turn })
+  (ends, course.layers[course.layers.size - 1].moment)
 }

@@ -1,3 +1,7 @@
+import ./neck { Neck }
+import ./passage { passages_of }
+import ./samples { erhu_player, music }
+
 fn changing() -> Changing { Changing { least: Fraction(2), comfortable: Fraction(4) } }
 
 // `strains` has a digit for each instrument, or x where it can't play the stage.
@@ -100,4 +104,40 @@ test "a plan foresees what rewriting one stage would bring" (sketches: Sketches,
     expect (foreseen.left_out, foreseen.strain)
       == min(try best_tally(stages), try best_tally(rewritten))
   }
+}
+
+// Instrument 0 is an erhu whose hand moves a fret a second, and 1 has only the open strings' notes.
+fn plan_on_erhu(text: Str, least_change: Size = 99) -> Text {
+  (erhu, groups) = (erhu_player("1").instruments[0], music(text))
+  :strings(strings) = erhu.body else panic("it has strings")
+  starts = groups.flat_map(group => group.sounds.map(sound => sound.start))
+  neck = Frozen.of(Neck.of(strings, starts) else panic("it has a limit"))
+
+  var stages = List<Stage>(), moment = 0
+  for passage in passages_of(groups, none) {
+    is_open = passage.sounds().all(sound => strings.tuning.has(sound.pitch))
+    strains: Strains = [0, if is_open { some(0) } else { none }]
+    courses = Map.of_pairs([(Size(0), Course(erhu, passage, neck, moment))])
+    stages.push(Stage { start: passage.start(), end: passage.end(), strains, courses })
+    moment += passage.sounds().size
+  }
+
+  changes = Changing { least: Fraction(least_change), comfortable: Fraction(least_change) }
+  Plan(stages, changes).choices.map(choice => choice.map(i => "{i}") else "-").join("")
+}
+
+test "of two passages with no time to move between them, the later is left out" {
+  expect plan_on_erhu("E4 r:12 E6") == "00"
+  expect plan_on_erhu("E4 r:11 E6") == "0-"
+  expect plan_on_erhu("E4 r E6 r E6") == "-00"
+}
+
+test "a move crosses a passage that's left out, or that has only open strings" {
+  expect plan_on_erhu("E4 r D7 r:10 E6:1") == "0-0"
+  expect plan_on_erhu("E4 r D4 r E6") == "00-"
+}
+
+test "the hand starts anywhere only after another instrument has been played" {
+  expect plan_on_erhu("E4 r D4 r E6", least_change: 1) == "010"
+  expect plan_on_erhu("E4 r:3 E6", least_change: 1) == "0-"
 }
