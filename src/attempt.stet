@@ -1,6 +1,7 @@
 // How a passage lies on one instrument, leaving aside breaths and changes.
+import ./course { Course }
 import ./fingering { Fingering, finger }
-import ./leaps { Lead }
+import ./leaps { Lead, Sides, best_path, leads_along }
 import ./passage { Passage }
 import ./player { Grade, Instrument, worst }
 import ./problem { Finding }
@@ -23,10 +24,27 @@ pub spec fn Attempt.is_told_in(self, findings: [Finding]) -> Bool {
   }
 }
 
+// This takes each group by itself, so it knows nothing of the hand's travel.
 pub fn Attempt.new(instrument: Instrument, passage: Passage) -> Attempt {
   claim result.is_honest(instrument, passage)
 
   Attempt { fingerings: passage.groups.map(group => finger(instrument, group)) }
+}
+
+// Takes the passage's best way along its course, between these grips.
+pub fn Attempt.between(
+  instrument: Instrument,
+  passage: Passage,
+  course: Course,
+  sides: Sides,
+) -> Attempt {
+  claim result.is_honest(instrument, passage)
+
+  Attempt.along(
+    instrument,
+    passage,
+    leads_along(best_path(course, sides), passage, course.neck.value, sides),
+  )
 }
 
 // Follows a lead for each group, on an instrument that limits the hand's travel.
@@ -58,6 +76,15 @@ pub fn Attempt.strain(self) -> Int? {
 
 pub fn Attempt.count(self, grade: Grade) -> Size {
   @fingerings.sum(fingering => fingering.count(grade))
+}
+
+pub fn Attempt.without_leaps(self) -> Attempt {
+  var attempt = copy self
+  for edit fingering in attempt.fingerings {
+    fingering.faults.retain(fault => fault.problem is not :leap(_, _, _))
+  }
+
+  attempt
 }
 
 pub fn Attempt.findings(self, passage: Passage) -> List<Finding> {

@@ -68,6 +68,11 @@ pub fn Course.new(
   Course { neck, layers }
 }
 
+// Joins the courses of passages that are played one after another, on one neck.
+pub fn Course.joined(courses: [Course]) -> Course {
+  Course { neck: courses[0].neck, layers: courses.flat_map(course => course.layers) }
+}
+
 // Returns the same course, to be crossed from its last chord to its first.
 pub fn Course.reversed(self) -> Course {
   var layers = @layers.reversed()

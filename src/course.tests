@@ -6,7 +6,7 @@ import ./samples { music, pipa_player, player_with }
 pub fn course_of(instrument: Instrument, text: Str) -> Course {
   :strings(strings) = instrument.body else panic("a neck has strings")
   passage = Passage { groups: music(text) }
-  neck = Neck.of(strings, passage.sounds().map(sound => sound.start)) else panic("it has a limit")
+  neck = Neck(strings, passage.sounds().map(sound => sound.start))
   Course(instrument, passage, Frozen.of(neck), 0)
 }
 

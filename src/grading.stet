@@ -1,10 +1,14 @@
 // Grades a part for its player. This is the library's main entry.
 import ./attempt { Attempt }
 import ./audit { passes_audit }
+import ./course { Course }
 import ./fraction { Fraction }
 import ./grips { Stop }
+import ./leaps { Sides, leads_along }
 import ./limits { is_true_to_strings, meets_comfortable_limits, meets_limits }
+import ./neck { Neck }
 import ./passage { Passage, passages_of }
+import ./performance { Performance }
 import ./plan { Plan, Stage, Strains }
 import ./player { Grade, Player, worst }
 import ./problem { Change, Finding, Problem }
@@ -26,7 +30,7 @@ pub data Verdict {
 }
 
 // Says that, unless it's unplayable, the instrument and fingering that are shown meet the limits on
-// notes and hands. Breaths and changes are left to the audit.
+// notes and hands. Breaths, changes and moves are left to the audit.
 pub spec fn Verdict.is_honest(self, player: Player) -> Bool {
   if @grade == :unplayable { return true }
   instrument = player.instruments.get(@instrument) else return false
@@ -66,11 +70,12 @@ fn find_verdicts(player: Player, groups: [Group]) -> List<Verdict> {
   claim every verdict in result { verdict.is_honest(player) }
 
   passages = passages_of(groups, player.breathing)
-  studies = passages.map(passage => Study(player, passage))
+  studies = studies_of(player, passages)
   stages = studies.map(study => study.stage())
   plan = Plan(stages, player.changing)
   choices = plan.choices
-  part = PlannedPart { player, studies, choices }
+  performance = Performance(stages, choices)
+  part = PlannedPart { player, studies, choices, performance }
 
   var played = List<Size>(), verdicts = List<Verdict>()
   for index, choice in choices {
@@ -107,26 +112,67 @@ fn find_verdicts(player: Player, groups: [Group]) -> List<Verdict> {
   verdicts
 }
 
+fn studies_of(player: Player, passages: [Passage]) -> List<Study> {
+  claim result.size == passages.size
+  claim every at, study in result { study.passage == passages[at] and study.is_honest(player) }
+
+  necks = necks_of(player, passages)
+  var studies = List<Study>(), moment = 0
+  for passage in passages {
+    var courses = Map<Size, Course>()
+    for at, neck in necks {
+      courses[at] = Course(player.instruments[at], passage, neck, moment)
+    }
+
+    studies.push(Study(player, passage, courses))
+    moment += passage.groups.sum(group => group.sounds.size)
+  }
+
+  studies
+}
+
+// Returns a neck for each instrument that limits the hand's travel.
+fn necks_of(player: Player, passages: [Passage]) -> Map<Size, Frozen<Neck>> {
+  var necks = Map<Size, Frozen<Neck>>()
+  for at, instrument in player.instruments {
+    :strings(strings) = instrument.body else continue
+    if strings.travel is none { continue }
+    starts = passages.flat_map(passage => passage.sounds().map(sound => sound.start))
+    necks[at] = Frozen.of(Neck(strings, starts))
+  }
+
+  necks
+}
+
 // What's known of a passage by itself. The lists have an item for each of the player's instruments.
-type Study { passage: Passage, attempts: List<Attempt>, breaths: List<Finding?> }
+type Study {
+  passage: Passage,
+  attempts: List<Attempt>,
+  breaths: List<Finding?>,
+  courses: Map<Size, Course>,
+}
 
 spec fn Study.is_honest(self, player: Player) -> Bool {
   @attempts.size == player.instruments.size
     and every at, attempt in @attempts { attempt.is_honest(player.instruments[at], @passage) }
 }
 
-fn Study.new(player: Player, passage: Passage) -> Study {
+fn Study.new(player: Player, passage: Passage, take courses: Map<Size, Course>) -> Study {
   claim result.passage == passage and result.is_honest(player)
 
   breath = if player.breathing is some(limits) { passage.breath_finding(limits) } else { none }
   Study {
     passage,
-    attempts: player.instruments.map(instrument => Attempt(instrument, passage)),
+    attempts: List.filled_by(player.instruments.size, at => match courses.get(at) {
+      some(course) => Attempt.between(player.instruments[at], passage, course, Sides {})
+      none => Attempt(player.instruments[at], passage)
+    }),
     breaths: player.instruments.map(instrument => if instrument.body is :wind(_) {
       breath
     } else {
       none
     }),
+    courses,
   }
 }
 
@@ -159,10 +205,11 @@ fn Study.least_breath_strain(self) -> Int? {
 fn Study.stage(self) -> Stage {
   (breaths, unavoidable) = (@breath_strains(), @least_breath_strain() else 0)
   strains: Strains = List.filled_by(@attempts.size, at => {
-    (try @attempts[at].strain()) + (try breaths[at]) - unavoidable
+    spots = try @attempts[at].strain()
+    (if @courses.has(at) { 0 } else { spots }) + (try breaths[at]) - unavoidable
   })
 
-  Stage { start: @passage.start(), end: @passage.end(), strains }
+  Stage { start: @passage.start(), end: @passage.end(), strains, courses: @courses }
 }
 
 // A shift is spared what the stage is spared, so it gains by moving a hard breath to strings. But
@@ -189,32 +236,53 @@ fn Study.suits(self, instrument: Size) -> Bool {
   @attempts.all(attempt => spots <= attempt.count(:unplayable))
 }
 
-fn Study.findings_on(self, instrument: Size) -> List<Finding> {
-  var findings = @attempts[instrument].findings(@passage)
+fn Study.findings_on(self, instrument: Size, attempt: Attempt) -> List<Finding> {
+  var findings = attempt.findings(@passage)
   if @breaths[instrument] is some(finding) { findings.push(finding) }
   findings
 }
 
 // In the methods, `before` and `after` are the nearest passages that are played.
-type PlannedPart { player: read Player, studies: [Study], choices: [Size?] }
+type PlannedPart {
+  player: read Player,
+  studies: [Study],
+  choices: [Size?],
+  performance: read Performance,
+}
+
+// Returns how a passage lies among those that are played.
+fn PlannedPart.attempt_on(self, index: Size, instrument: Size) -> Attempt {
+  claim if @studies[index].is_honest(@player) {
+    result.is_honest(@player.instruments[instrument], @studies[index].passage)
+  }
+
+  (study, own) = (@studies[index], @player.instruments[instrument])
+  course = study.courses.get(instrument) else return study.attempts[instrument]
+  sides = @performance.sides(index, instrument)
+  if @choices[index] != instrument { return Attempt.between(own, study.passage, course, sides) }
+
+  leads = leads_along(@performance.paths[index], study.passage, course.neck.value, sides)
+  Attempt.along(own, study.passage, leads)
+}
 
 fn PlannedPart.played_verdict(self, index: Size, instrument: Size, before: Size?) -> Verdict {
   claim result.passage == @studies[index].passage
   claim if @studies[index].is_honest(@player) { result.is_honest(@player) }
 
   study = @studies[index]
-  var findings = study.findings_on(instrument), borrows_time = false
+  attempt = @attempt_on(index, instrument)
+  var findings = study.findings_on(instrument, attempt), borrows_time = false
   if before is some(earlier) and @choices[earlier] != instrument {
     if @change_finding(index, instrument, earlier) is some(finding) { findings.insert(0, finding) }
     borrows_time = not @can_change_in_a_rest(earlier, index, instrument)
   }
 
   grade = worst(findings.map(finding => finding.grade))
-  prove if study.is_honest(@player) { study.attempts[instrument].is_told_in(findings) }
+  prove if study.is_honest(@player) { attempt.is_told_in(findings) }
   prove if study.is_honest(@player) and grade == :comfortable {
-    every fingering in study.attempts[instrument].fingerings { fingering.faults.is_empty() }
+    every fingering in attempt.fingerings { fingering.faults.is_empty() }
   } by {
-    prove every fingering in study.attempts[instrument].fingerings {
+    prove every fingering in attempt.fingerings {
       if not fingering.faults.is_empty() { fingering.faults[0].grade != :comfortable }
     }
   }
@@ -223,7 +291,7 @@ fn PlannedPart.played_verdict(self, index: Size, instrument: Size, before: Size?
     passage: study.passage,
     grade,
     instrument,
-    stops: study.attempts[instrument].fingerings.map(fingering => fingering.stops),
+    stops: attempt.fingerings.map(fingering => fingering.stops),
     findings,
     borrows_time,
   }
@@ -235,7 +303,7 @@ fn PlannedPart.unplayable_verdict(self, index: Size, before: Size?, after: Size?
   study = @studies[index]
   held = if (before else after) is some(neighbor) { @choices[neighbor] } else { none }
   instrument = study.closest_instrument(held)
-  var findings = study.findings_on(instrument)
+  var findings = study.findings_on(instrument, @attempt_on(index, instrument))
   if study.attempts[instrument].grade() == :unplayable {
     findings.append(@changes_without_rest(study, instrument))
   } else if not study.is_breathless_on(instrument) {
@@ -299,10 +367,12 @@ fn PlannedPart.change_finding(self, index: Size, instrument: Size, neighbor: Siz
   Finding { grade, problem: :quick_change(change), sounds }
 }
 
+// A leap is left out, since it isn't its note that the instrument lacks.
 fn PlannedPart.changes_without_rest(self, study: Study, instrument: Size) -> List<Finding> {
+  attempts = study.attempts.map(attempt => attempt.without_leaps())
   var findings = List<Finding>()
-  for other, attempt in study.attempts {
-    sounds = study.attempts[instrument].sounds_better_in(attempt, :unplayable, study.passage)
+  for other, attempt in attempts {
+    sounds = attempts[instrument].sounds_better_in(attempt, :unplayable, study.passage)
     if sounds.is_empty() { continue }
     problem: Problem = :change_without_rest(@player.instruments[other].name)
     findings.push(Finding { grade: :unplayable, problem, sounds })

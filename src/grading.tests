@@ -1,4 +1,4 @@
-import ./samples { dizi_and_pipa_player, dizi_player, music, pipa_player }
+import ./samples { dizi_and_pipa_player, dizi_player, erhu_player, music, pipa_player, player_with }
 
 fn on_dizi(text: Str) -> List<Verdict> { grade_part(dizi_player(), music(text)) }
 
@@ -130,4 +130,57 @@ test "a hard breath that no instrument avoids doesn't get its passage left out" 
 
 test "a long rest is no use for a change if the music after it is too long for the flute" {
   expect grade_part(dizi_and_pipa_player(), music("A2 r:4 A4:13 r:1 F#6 r F#6"))[2].borrows_time
+}
+
+fn leap(frets: Size, seconds: Size, limit: Size) -> Problem {
+  :leap(frets, Fraction(seconds), Fraction(limit))
+}
+
+fn frets(verdict: Verdict) -> List<Size> {
+  verdict.stops.flat_map(stops => stops.map(stop => stop.fret))
+}
+
+test "a note goes higher for the sake of one in another passage" {
+  verdicts = grade_part(erhu_player("2"), music("B4 r D6 r:9 B4"))
+  expect verdicts.map(verdict => frets(verdict)) == [[9], [17], [2]]
+}
+
+test "a move that's only demanding counts in the passage where it arrives" {
+  verdicts = grade_part(erhu_player("9 comfortable 3"), music("E4 r D4 r E6"))
+  expect verdicts.map(verdict => verdict.grade) == [:comfortable, :comfortable, :demanding]
+  expect blame(verdicts[2]) == [(leap(13, 4, 3), "[E6]")]
+}
+
+test "an unplayable passage is blamed for the moves into it, within it and out of it" {
+  verdicts = grade_part(erhu_player("2"), music("E4 r E6 F4 F6 r E4"))
+  expect verdicts.map(verdict => verdict.grade) == [:comfortable, :unplayable, :comfortable]
+  expect blame(verdicts[1]) == [
+    (leap(13, 2, 2), "[E6]"),
+    (leap(12, 1, 2), "[F4]"),
+    (leap(13, 1, 2), "[F6]"),
+    (leap(14, 2, 2), "[F6]"),
+  ]
+}
+
+test "a passage isn't blamed for a move out of it that's only demanding" {
+  verdicts = grade_part(erhu_player("7 comfortable 2"), music("B3 E6 r E4"))
+  expect blame(verdicts[0]) == [(:no_string, "[B3]")]
+}
+
+fn two_fiddles(change: Str) -> Player {
+  limits = "chord 1\nspan 4\ntravel 5"
+  player_with("""
+    change {change}
+    bowed erhu\ntuning D4 A4\nfrets 29\n{limits}
+    bowed gaohu\ntuning G4 D5\nfrets 24\n{limits}
+    """)
+}
+
+test "a leap can call for another instrument, and is then blamed for a hurried change" {
+  hurried = grade_part(two_fiddles("1 comfortable 2"), music("E4 r G4 G6"))
+  expect blame(hurried[1]) == [(change("erhu", "gaohu", 1, 2), "[G6]")]
+}
+
+test "a leap isn't put down to the lack of a rest to change in" {
+  expect blame(grade_part(two_fiddles("1"), music("E4 E6"))[0]) == [(leap(13, 1, 5), "[E6]")]
 }

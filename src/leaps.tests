@@ -6,8 +6,7 @@ import ./samples { erhu_player, music, pipa_player }
 // Gives each sound's fret, and then each finding. A beat is a second.
 fn fingered(instrument: Instrument, text: Str, sides: Sides = Sides {}) -> Text {
   (course, passage) = (course_of(instrument, text), Passage { groups: music(text) })
-  leads = leads_along(best_path(course, sides), passage, course.neck.value, sides)
-  attempt = Attempt.along(instrument, passage, leads)
+  attempt = Attempt.between(instrument, passage, course, sides)
   frets = attempt.fingerings.flat_map(fingering => fingering.stops.map(stop => stop.fret))
   findings = attempt.findings(passage).map(finding => {
     what = if finding.problem is :leap(far, _, _) { "{far} frets" } else { "chord" }

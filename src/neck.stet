@@ -33,9 +33,8 @@ fn Pace.new(speed: Fraction, starts: [Fraction]) -> Pace {
   Pace { speed, marks: starts.map(start => start.times(speed).whole_part()) }
 }
 
-// Returns none if nothing limits the hand's travel.
-pub fn Neck.of(strings: Strings, starts: [Fraction]) -> Neck? {
-  travel = try strings.travel
+pub fn Neck.new(strings: Strings, starts: [Fraction]) -> Neck {
+  travel = strings.travel else panic("a neck is only followed if its travel is limited")
   Neck {
     span: (strings.span else panic("travel needs a span")).most,
     last_fret: min(strings.frets, widest_interval),

@@ -11,7 +11,7 @@ fn neck(most: Fraction, comfortable: Fraction, starts: [Fraction]) -> Neck {
     travel: Travel { most, comfortable },
   }
 
-  Neck.of(strings, starts) else panic("it has a limit")
+  Neck(strings, starts)
 }
 
 fn at(fret: Size, moment: Size) -> Hand { Hand { low: fret, high: fret, moment } }

@@ -111,7 +111,7 @@ fn plan_on_erhu(text: Str, least_change: Size = 99) -> Text {
   (erhu, groups) = (erhu_player("1").instruments[0], music(text))
   :strings(strings) = erhu.body else panic("it has strings")
   starts = groups.flat_map(group => group.sounds.map(sound => sound.start))
-  neck = Frozen.of(Neck.of(strings, starts) else panic("it has a limit"))
+  neck = Frozen.of(Neck(strings, starts))
 
   var stages = List<Stage>(), moment = 0
   for passage in passages_of(groups, none) {
