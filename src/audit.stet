@@ -27,7 +27,7 @@ pub fn passes_audit(player: Player, groups: [Group], verdicts: [Verdict]) -> Boo
     last_played = index
   }
 
-  true
+  moves_in_time(player, verdicts)
 }
 
 // The worst finding has the verdict's grade, and every finding blames the passage's own notes.
@@ -163,4 +163,48 @@ fn is_in_reach(strings: Strings, chord: Chord, stops: [Stop], in_comfort: Bool) 
 
 fn are_within(positions: [Size], distance: Int) -> Bool {
   positions.all(a => positions.all(b => a - b <= distance))
+}
+
+// The frets that are stopped at a time when a stopped note is struck.
+type Placing { start: Fraction, frets: List<Size> }
+
+// Follows the hand through the playable passages, whose stops have been checked.
+fn moves_in_time(player: Player, verdicts: [Verdict]) -> Bool {
+  var held: Size? = none, last: Placing? = none
+  for verdict in verdicts {
+    if verdict.grade == :unplayable { continue }
+    if verdict.instrument != held { last = none }
+    held = verdict.instrument
+
+    :strings(strings) = player.instruments[verdict.instrument].body else continue
+    (some(travel), some(span)) = (strings.travel, strings.span) else continue
+    speed = if verdict.grade == :comfortable { travel.comfortable } else { travel.most }
+    for next in take placings(verdict) {
+      if last is some(before) and not can_move(before, next, span.most, speed) { return false }
+      last = next
+    }
+  }
+
+  true
+}
+
+fn placings(verdict: Verdict) -> List<Placing> {
+  var found = List<Placing>()
+  for index, group in verdict.passage.groups {
+    stops = verdict.stops[index]
+    for chord in group.chords {
+      struck =
+        chord.sounds[chord.held_count..].first_where(sound => stops[sound].fret > 0) else continue
+      frets = chord.sounds.map(sound => stops[sound].fret).filter(fret => fret > 0)
+      found.push(Placing { start: group.sounds[struck].start, frets })
+    }
+  }
+
+  found
+}
+
+fn can_move(from: Placing, to: Placing, span: Size, speed: Fraction) -> Bool {
+  allowance = speed.times(to.start.minus(from.start))
+  frets = from.frets + to.frets
+  frets.all(a => frets.all(b => a - b <= span or Fraction(a - b - span).is_at_most(allowance)))
 }

@@ -3,7 +3,7 @@ import ./passage { Passage }
 import ./player { Grade }
 import ./problem { Finding }
 import ./samples {
-  dizi_and_pipa_player, dizi_player, guzheng_player, music, pipa_player, player_with,
+  dizi_and_pipa_player, dizi_player, erhu_player, guzheng_player, music, pipa_player, player_with,
 }
 
 // Calls the music one passage, with each stop given as (string, fret).
@@ -186,4 +186,56 @@ test "a hand stops only so many strings, counting tied notes and not open ones" 
     (1, 2),
     (3, 2),
   ])
+}
+
+// Calls each note a passage on the erhu's lower string, with these grades.
+fn accepts_moves(player: Player, text: Str, grades: [Grade]) -> Bool {
+  groups = music(text)
+  verdicts = List.filled_by(groups.size, at => {
+    stop = Stop { string: 0, fret: groups[at].sounds[0].pitch.height() - 62 }
+    Verdict { ..forged(groups[at..at + 1], grades[at], 0), stops: [[stop]] }
+  })
+
+  passes_audit(player, groups, verdicts)
+}
+
+test "a move is held to the limit of the passage where it arrives" {
+  (erhu, first) = (erhu_player("4 comfortable 2"), each(Grade.comfortable, Grade.demanding))
+  expect accepts_moves(erhu, each("E4 r C5", "C5~ C5 E4"), [first, :comfortable])
+  expect not accepts_moves(erhu, each("E4 r:0.9 C5", "C5 E4"), [first, :comfortable])
+  expect accepts_moves(erhu, "E4 C5", [first, :demanding])
+  expect not accepts_moves(erhu, "E4 C#5", [first, :demanding])
+}
+
+test "a move crosses open strings and unplayable passages" {
+  (between, grade) = each(("D4", Grade.comfortable), ("B4", Grade.unplayable))
+  expect accepts_moves(erhu_player("2"), "E4 {between} C5", [:comfortable, grade, :demanding])
+  expect not accepts_moves(erhu_player("2"), "E4 {between} C#5", [:comfortable, grade, :demanding])
+}
+
+test "a tied note is part of a grip, which is made only when a stopped note is struck" {
+  // The open E3 joins the chords into one group.
+  player = pipa_player("travel 3")
+  stops: List<(Size, Size)> = [(2, 0), (0, 2), (3, 6), (3, 9)]
+  expect accepts(player, "[E3~ B2~] [E3~ B2 Eb4] [E3 F#4]", :demanding, stops)
+  expect not accepts(player, "[E3~ B2~] [E3~ B2 Eb4]:0.99 [E3 F#4]", :demanding, stops)
+  expect accepts(player, "[E3~ B2~]:1/2 [E3~ B2 D3] [E3 F#4]", :comfortable, [
+    (2, 0),
+    (0, 2),
+    (1, 0),
+    (3, 9),
+  ])
+}
+
+test "after a change of instrument, the hand starts anywhere" {
+  lute = "tuning D4\nfrets 20\nspan 4\ntravel 1"
+  (player, groups) =
+    (player_with("change 0\nplucked a\n{lute}\nplucked b\n{lute}"), music("E4 D4 E5"))
+  between = each(Size(0), Size(1))
+  verdicts = List.filled_by(3, at => Verdict {
+    ..forged(groups[at..at + 1], :comfortable, if at == 1 { between } else { 0 }),
+    stops: [[Stop { string: 0, fret: [2, 0, 14][at] }]],
+  })
+
+  expect passes_audit(player, groups, verdicts) == (between == 1)
 }
