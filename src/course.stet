@@ -48,9 +48,13 @@ pub fn Step.leaves(self, hand: Hand?) -> Hand? {
 // One chord's steps. `moment` is the last at which a note was struck.
 pub data Layer { moment: Size, steps: List<Step> }
 
-pub type Course { pub readonly neck: Frozen<Neck>, pub readonly layers: List<Layer> }
-
 // `first_moment` is the number of sounds in the part before this passage.
+pub type Course {
+  pub readonly neck: Frozen<Neck>,
+  pub readonly layers: List<Layer>,
+  first_moment: Size,
+}
+
 pub fn Course.new(
   instrument: Instrument,
   passage: Passage,
@@ -65,12 +69,18 @@ pub fn Course.new(
     moment += group.sounds.size
   }
 
-  Course { neck, layers }
+  Course { neck, layers, first_moment }
+}
+
+// Returns the course of the same passage, with some of its notes in other octaves.
+pub fn Course.rewritten(self, instrument: Instrument, shifted: Passage) -> Course {
+  Course(instrument, shifted, @neck, @first_moment)
 }
 
 // Joins the courses of passages that are played one after another, on one neck.
 pub fn Course.joined(courses: [Course]) -> Course {
-  Course { neck: courses[0].neck, layers: courses.flat_map(course => course.layers) }
+  layers = courses.flat_map(course => course.layers)
+  Course { neck: courses[0].neck, layers, first_moment: courses[0].first_moment }
 }
 
 // Returns the same course, to be crossed from its last chord to its first.
@@ -80,7 +90,7 @@ pub fn Course.reversed(self) -> Course {
     for edit step in layer.steps { swap(edit step.from, edit step.to) }
   }
 
-  Course { neck: @neck, layers }
+  Course { neck: @neck, layers, first_moment: @first_moment }
 }
 
 // A note that's tied on. It has no stop after an unplayable chord, and may then take any string.

@@ -97,12 +97,14 @@ fn find_verdicts(player: Player, groups: [Group]) -> List<Verdict> {
     verdict.shifts = shifts_for(Situation {
       instruments: player.instruments,
       plan,
+      performance,
       index,
       passage: study.passage,
       grade: verdict.grade,
       instrument: verdict.instrument,
       attempts: study.attempts,
-      strains: stages[index].strains,
+      courses: study.courses,
+      as_written: plan.tally(),
       breaths: study.breath_strains_if_shifted(plan.is_contested[index]),
     })
 

@@ -5,7 +5,7 @@
 // change. Where an instrument limits the hand's travel, each fingering is weighed here too.
 import ./course { Course, Lie, Step }
 import ./fraction { Fraction }
-import ./player { Changing }
+import ./player { Changing, Grade }
 import ./ways { Reach, Way, cross, keep, settle }
 
 // For each instrument, how many demanding spots a passage has on it, or none if it's unplayable.
@@ -36,6 +36,17 @@ type Cost {
 
 Cost is Ordered
 
+fn Cost.plus(self, other: Cost) -> Cost {
+  Cost {
+    loss: @loss + other.loss,
+    strain: @strain + other.strain,
+    lateness: @lateness + other.lateness,
+    changes: @changes + other.changes,
+    dislike: @dislike + other.dislike,
+    lie: @lie.plus(other.lie),
+  }
+}
+
 fn Cost.changing(self, strain: Int) -> Cost {
   Cost { ..self, strain: @strain + strain, changes: @changes + 1 }
 }
@@ -52,9 +63,14 @@ fn Cost.playing(self, position: Size, instrument: Size, strain: Int) -> Cost {
 }
 
 // Returns none if the hand can't get there in time.
-fn Cost.stepping(self, step: Step, reach: Reach) -> Cost? {
+fn Cost.moving(self, reach: Reach) -> Cost? {
   if reach.grade == :unplayable { return none }
-  Cost { ..self, strain: @strain + step.spots + reach.count(:demanding), lie: @lie.plus(step.lie) }
+  Cost { ..self, strain: @strain + reach.count(:demanding) }
+}
+
+fn Cost.stepping(self, step: Step, reach: Reach) -> Cost? {
+  if step.grip.is_empty() { return none }
+  Cost { ..self, strain: @strain + step.spots, lie: @lie.plus(step.lie) }.moving(reach)
 }
 
 // A way through some of the stages. Its turn is 0 if it plays none of them, and otherwise counts
@@ -118,10 +134,16 @@ pub data Tally { left_out: Int, strain: Int }
 
 Tally is Ordered
 
+pub fn Plan.tally(self) -> Tally { @tally_of(@cost) }
+
+fn Plan.tally_of(self, cost: Cost) -> Tally {
+  Tally { left_out: @choices.size + cost.loss, strain: cost.strain }
+}
+
 // Returns how the part would fare if this stage could also be played with these strains, with the
-// other stages free to take other instruments.
+// other stages free to take other instruments. It takes the stage's own moves to be no trouble.
 pub fn Plan.tally_with(self, stage: Size, strains: Strains) -> Tally {
-  var best = Tally { left_out: @choices.size + @cost.loss, strain: @cost.strain }
+  var best = @tally()
   for instrument, strain in strains {
     spots = strain else continue
     before = cheapest(@before[stage][instrument]).cost
@@ -135,6 +157,39 @@ pub fn Plan.tally_with(self, stage: Size, strains: Strains) -> Tally {
   }
 
   best
+}
+
+// How the part would fare with a stage rewritten, and how that stage would.
+pub data Outlook { tally: Tally, grade: Grade }
+
+// `ease` is minus the stage's own demanding spots. So if the best routes differ in those, the grade
+// that's promised is the worse one.
+type Forecast { cost: Cost, ease: Int = 0 }
+
+Forecast is Ordered
+
+// Returns what would come of playing this stage along another course, with this much more strain,
+// or none if that can't be done. The other stages are free to take other fingerings too.
+pub fn Plan.outlook(self, stage: Size, instrument: Size, course: Course, strain: Int) -> Outlook? {
+  starts = @before[stage][instrument].map(route => {
+    Way { hand: route.hand, cost: Forecast { cost: route.cost.playing(stage, instrument, strain) } }
+  })
+
+  crossing = cross(course, starts, (forecast, step, reach) => {
+    cost = try forecast.cost.stepping(step, reach)
+    Forecast { cost, ease: forecast.ease - step.spots - reach.count(:demanding) }
+  })
+
+  best = try crossing.ends
+    .flat_map(end => @after[stage][instrument].filter_map(rest => {
+      cost = try end.cost.cost.plus(rest.cost).moving(Reach(course.neck.value, end.hand, rest.hand))
+      Forecast { cost, ease: end.cost.ease }
+    }))
+    .min()
+  Outlook {
+    tally: @tally_of(best.cost),
+    grade: if best.ease < 0 { :demanding } else { :comfortable },
+  }
 }
 
 fn cheapest(routes: [Route]) -> Route {

@@ -1,11 +1,14 @@
 // Looks for octave shifts that would help a passage, or let another be played.
 //
 // A shift is judged by how the whole part would fare, so none is offered that needs an instrument
-// which the player has no time to pick up, or that takes a passage to a flute which has no breath
-// for it.
+// which the player has no time to pick up, or a move that the hand has no time for, or that takes a
+// passage to a flute which has no breath for it.
 import ./attempt { Attempt }
+import ./course { Course }
+import ./leaps { Sides }
 import ./passage { Passage }
-import ./plan { Plan, Strains, Tally }
+import ./performance { Performance }
+import ./plan { Outlook, Plan, Strains, Tally }
 import ./player { Grade, Instrument }
 import ./revoice { Move, distances, revoice, with_moves }
 import ./score { Group }
@@ -13,22 +16,24 @@ import ./score { Group }
 // `notes` has a list of moves for each of the passage's groups.
 pub type Moved = whole_passage(octaves: Int) | notes(List<List<Move>>)
 
-// `grade` is for the notes alone, on this instrument, once they've moved. It's unplayable
-// for a shift that mends only some of the unplayable notes.
+// `grade` is for the notes and the hand's moves to them, on this instrument, once they've shifted.
+// It's unplayable for a shift that mends only some of the unplayable notes.
 pub data Shift { moved: Moved, instrument: Size, grade: Grade }
 
 // A passage, its grade, and where it stands in its part's plan.
 pub data Situation {
   instruments: [Instrument],
   plan: read Plan,
+  performance: read Performance,
   index: Size,
   passage: read Passage,
   grade: Grade,
   // The instrument that it's played or explained on.
   instrument: Size,
-  // How the passage lies on each instrument as it's written, and the strains that the plan has.
+  // How the passage lies on each instrument as it's written, and how the part then fares.
   attempts: [Attempt],
-  strains: Strains,
+  courses: read Map<Size, Course>,
+  as_written: Tally,
   // What the breath adds to a shifted passage's strain on each instrument, or none if it runs out.
   breaths: Strains,
 }
@@ -40,8 +45,13 @@ pub fn shifts_for(situation: Situation) -> List<Shift> {
   if not is_breathless or shifts.any(shift => shift.grade != :unplayable) { return shifts }
 
   // It's out of breath already, and no shift to strings mends that. Its notes can still be mended.
-  strains: Strains = situation.attempts.map(attempt => attempt.strain())
-  Situation { ..situation, strains, breaths: strains.map(_ => some(0)) }.best_shifts()
+  // A course takes no breath, so the plan has weighed it already.
+  strains: Strains = List.filled_by(situation.attempts.size, at => {
+    if situation.courses.has(at) { none } else { situation.attempts[at].strain() }
+  })
+
+  as_written = situation.plan.tally_with(situation.index, strains)
+  Situation { ..situation, as_written, breaths: strains.map(_ => some(0)) }.best_shifts()
 }
 
 fn Situation.best_shifts(self) -> List<Shift> {
@@ -64,12 +74,11 @@ fn Situation.best_shifts(self) -> List<Shift> {
 fn Situation.seeks_comfort(self) -> Bool { @grade == :demanding }
 
 fn Situation.is_improved_by(self, tally: Tally) -> Bool {
-  as_written = @plan.tally_with(@index, @strains)
-  if @seeks_comfort() { tally < as_written } else { tally.left_out < as_written.left_out }
+  if @seeks_comfort() { tally < @as_written } else { tally.left_out < @as_written.left_out }
 }
 
 // Returns how the part would fare if the passage could also be played on this instrument, with this
-// strain in its notes.
+// strain in its notes and no trouble with its moves.
 fn Situation.tally_on(self, instrument: Size, strain: Int?) -> Tally {
   strains: Strains = List.filled_by(@instruments.size, i => {
     if i == instrument { (try strain) + (try @breaths[i]) } else { none }
@@ -78,22 +87,39 @@ fn Situation.tally_on(self, instrument: Size, strain: Int?) -> Tally {
   @plan.tally_with(@index, strains)
 }
 
+// A shift to be tried. `attempt` is of the shifted passage, and leaves out the hand's moves.
+type Trial { moved: Moved, instrument: Size, attempt: Attempt }
+
+fn Situation.shifted(self, moved: Moved) -> Passage {
+  moved.applied_to(@passage) else panic("a shift that's tried can be written")
+}
+
+// Returns none if the shifted passage can't be played.
+fn Situation.outlook(self, trial: Trial) -> Outlook? {
+  strain = try trial.attempt.strain()
+  course = @courses.get(trial.instrument)
+    else return Outlook { tally: @tally_on(trial.instrument, strain), grade: trial.attempt.grade() }
+
+  rewritten = course.rewritten(@instruments[trial.instrument], @shifted(trial.moved))
+  @plan.outlook(@index, trial.instrument, rewritten, try @breaths[trial.instrument])
+}
+
 type Candidate { shift: Shift, tally: Tally }
 
-// Returns the shift as a candidate, if it helps. `attempt` is of the shifted passage.
-fn Situation.candidate(self, moved: Moved, instrument: Size, attempt: Attempt) -> Candidate? {
-  tally = @tally_on(instrument, attempt.strain())
+// Returns the shift as a candidate, if it helps.
+fn Situation.candidate(self, trial: Trial) -> Candidate? {
+  Outlook { tally, grade } = try @outlook(trial)
   if not @is_improved_by(tally) { return none }
-  Candidate { shift: Shift { moved, instrument, grade: attempt.grade() }, tally }
+  Candidate { shift: Shift { moved: trial.moved, instrument: trial.instrument, grade }, tally }
 }
 
 fn Situation.whole_shift(self) -> Shift? {
   var candidates = List<Candidate>()
   for octaves in distances {
-    moved: Moved = :whole_passage(octaves)
-    passage = moved.applied_to(@passage) else continue
-    for index, instrument in @instruments {
-      candidates.push(@candidate(moved, index, Attempt(instrument, passage)) else continue)
+    passage = Moved.whole_passage(octaves).applied_to(@passage) else continue
+    for instrument, own in @instruments {
+      trial = Trial { moved: :whole_passage(octaves), instrument, attempt: Attempt(own, passage) }
+      candidates.push(@candidate(trial) else continue)
     }
   }
 
@@ -102,38 +128,72 @@ fn Situation.whole_shift(self) -> Shift? {
 
 // Unless it seeks comfort, this moves only notes that are unplayable, and as few as it can.
 fn Situation.note_shift(self) -> Shift? {
-  var candidates = List<Candidate>(), partial: Shift? = none
-  var fewest_left = try @attempts.map(attempt => attempt.count(:unplayable)).min()
+  var trials = List<Trial>()
   for instrument in 0..@instruments.size {
     // Nothing is gained on an instrument where even a flawless passage wouldn't help.
-    if not @is_improved_by(@tally_on(instrument, 0)) { continue }
-
-    (moved, attempt) = @revoiced_on(instrument)
-    if @candidate(moved, instrument, attempt) is some(candidate) { candidates.push(candidate) }
-    if 0 < attempt.count(:unplayable) < fewest_left {
-      fewest_left = attempt.count(:unplayable)
-      partial = Shift { moved, instrument, grade: :unplayable }
-    }
+    if @is_improved_by(@tally_on(instrument, 0)) { trials.push(@revoiced_on(instrument)) }
   }
 
+  candidates = trials.filter_map(trial => @candidate(trial))
   best = candidates.min_by(candidate => {
     (tally, count) = (candidate.tally, candidate.shift.moved.note_count(@passage))
     if @seeks_comfort() { (0, tally, count) } else { (count, tally, 0) }
   })
 
-  best?.shift else partial
+  best?.shift else @partial_shift(trials)
 }
 
-fn Situation.revoiced_on(self, instrument: Size) -> (Moved, Attempt) {
+// Returns the trial that leaves the fewest unplayable spots, if it mends some and not all.
+fn Situation.partial_shift(self, trials: [Trial]) -> Shift? {
+  fewest_own = try @attempts.map(attempt => attempt.count(:unplayable)).min()
+  if fewest_own == 0 { return none }
+
+  var partial: Shift? = none
+  var fewest_left = try List
+    .filled_by(@attempts.size, instrument => {
+      as_it_is = Trial { moved: :whole_passage(0), instrument, attempt: @attempts[instrument] }
+      @spots_left(as_it_is, @performance.sides(@index, instrument))
+    })
+    .min()
+  for trial in trials {
+    // A passage that's playable by itself might only take the place of a neighbor.
+    if not (0 < @spots_left(trial, Sides {}) <= fewest_own) { continue }
+
+    left = @spots_left(trial, @performance.sides(@index, trial.instrument))
+    if left < fewest_left {
+      fewest_left = left
+      partial = Shift { moved: trial.moved, instrument: trial.instrument, grade: :unplayable }
+    }
+  }
+
+  partial
+}
+
+// Counts the unplayable spots in a shifted passage, with its moves, between these grips.
+fn Situation.spots_left(self, trial: Trial, sides: Sides) -> Size {
+  course = @courses.get(trial.instrument) else return trial.attempt.count(:unplayable)
+  (own, passage) = (@instruments[trial.instrument], @shifted(trial.moved))
+  Attempt.between(own, passage, course.rewritten(own, passage), sides).count(:unplayable)
+}
+
+// Mends each group by itself.
+fn Situation.revoiced_on(self, instrument: Size) -> Trial {
   mildest: Grade = if @seeks_comfort() { :demanding } else { :unplayable }
-  var moves = List<List<Move>>(), attempt = copy @attempts[instrument]
+  own = @instruments[instrument]
+  var moves = List<List<Move>>()
+  var attempt = if @courses.has(instrument) {
+    Attempt(own, @passage)
+  } else {
+    copy @attempts[instrument]
+  }
+
   for index, group in @passage.groups {
-    revoicing = revoice(@instruments[instrument], group, attempt.fingerings[index], mildest)
+    revoicing = revoice(own, group, attempt.fingerings[index], mildest)
     moves.push(revoicing.moves.sorted_by(move => move.sound))
     attempt.fingerings[index] = revoicing.fingering
   }
 
-  (:notes(moves), attempt)
+  Trial { moved: :notes(moves), instrument, attempt }
 }
 
 fn Moved.note_count(self, passage: Passage) -> Int {

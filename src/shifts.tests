@@ -6,7 +6,7 @@ import ./mixed_model {
 import ./model { notes_text }
 import ./player { Player }
 import ./samples {
-  dizi_and_pipa_player, dizi_player, guzheng_player, music, pipa_player, player_with,
+  dizi_and_pipa_player, dizi_player, erhu_player, guzheng_player, music, pipa_player, player_with,
 }
 
 // Returns the shifts for each passage.
@@ -119,6 +119,25 @@ test "an unplayable passage keeps its demanding notes where they are" {
     == [[notes([[Move { sound: 0, octaves: 1 }], []], 0, :demanding)]]
   expect offered(dizi_player(), "A4 B6")
     == [[notes([[], [Move { sound: 0, octaves: -1 }]], 0, :comfortable)]]
+}
+
+test "a whole passage moves to meet its neighbors, by the octave that serves best" {
+  expect offered(erhu_player("3"), "E4 r E6")
+    == [[whole(1, 0, :comfortable)], [whole(-1, 0, :comfortable)]]
+  expect offered(erhu_player("3 comfortable 1/4"), "E4 r E6")[1] == [whole(-2, 0, :comfortable)]
+}
+
+test "a shift's grade counts the move into its passage, and not the move out" {
+  lute = player_with("plucked lute\ntuning A2\nfrets 12\nspan 4\ntravel 9 comfortable 1")
+  expect offered(lute, "A3 r Bb1")[1] == [whole(1, 0, :demanding)]
+  expect offered(lute, "Bb1 r A3")[0] == [whole(1, 0, :comfortable)]
+}
+
+test "a shift isn't offered if the hand has no time to get to it, or away from it" {
+  lute = player_with("plucked lute\ntuning A2\nfrets 12\nspan 4\ntravel 1")
+  expect offered(lute, "A3 r Bb1")[1].is_empty() and offered(lute, "Bb1 r A3")[0].is_empty()
+  expect offered(lute, "A3 Bb1")[0].is_empty()
+  expect offered(lute, "A3 r:6 Bb1")[1] == [whole(1, 0, :comfortable)]
 }
 
 // How many passages are unplayable, and how many demanding spots and hurried changes the rest have.
