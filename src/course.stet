@@ -8,6 +8,7 @@ import ./neck { Hand, Neck }
 import ./passage { Passage }
 import ./pitch { Pitch }
 import ./player { Grade, Instrument, Strings }
+import ./revoice { distances }
 import ./score { Group }
 
 // What decides between fingerings with as many demanding spots. Less is better.
@@ -29,6 +30,10 @@ pub fn Lie.plus(self, other: Lie) -> Lie {
   }
 }
 
+// How many of the notes that a step strikes are out of their written octaves, by how many octaves
+// in all, and how many of them are higher.
+pub data Shifting { notes: Int = 0, octaves: Int = 0, raised: Int = 0 }
+
 // The grip is empty for a chord that's unplayable however the hand gets there. `spots` are the
 // demanding ones that it adds, apart from any move.
 pub data Step {
@@ -38,6 +43,7 @@ pub data Step {
   hand: Hand? = none,
   spots: Int = 0,
   lie: Lie = Lie {},
+  shifting: Shifting = Shifting {},
 }
 
 // Returns where the hand was last placed, once this step is taken.
@@ -55,17 +61,21 @@ pub type Course {
   first_moment: Size,
 }
 
+// Besides its own octave, a note may be played at each of the `shifts` from it.
 pub fn Course.new(
   instrument: Instrument,
   passage: Passage,
   neck: Frozen<Neck>,
   first_moment: Size,
+  shifts: [Int] = [],
 ) -> Course {
   :strings(strings) = instrument.body else panic("a neck has strings")
   var layers = List<Layer>(), moment = first_moment
   for group in passage.groups {
     usual = finger(instrument, group).stops
-    Layout { instrument, strings, group, usual, first_moment: moment }.add_layers(edit layers)
+    Layout { instrument, strings, group, usual, shifts, first_moment: moment }.add_layers(
+      edit layers
+    )
     moment += group.sounds.size
   }
 
@@ -75,6 +85,11 @@ pub fn Course.new(
 // Returns the course of the same passage, with some of its notes in other octaves.
 pub fn Course.rewritten(self, instrument: Instrument, shifted: Passage) -> Course {
   Course(instrument, shifted, @neck, @first_moment)
+}
+
+// Returns the course of the same passage, with each note in every octave that the instrument has.
+pub fn Course.in_any_octave(self, instrument: Instrument, passage: Passage) -> Course {
+  Course(instrument, passage, @neck, @first_moment, distances)
 }
 
 // Joins the courses of passages that are played one after another, on one neck.
@@ -105,6 +120,7 @@ type Layout {
   strings: read Strings,
   group: read Group,
   usual: [Stop],
+  shifts: [Int],
   first_moment: Size,
 }
 
@@ -143,7 +159,7 @@ fn Layout.playable_steps(
   if chord.sounds.size > @instrument.most_notes { return [] }
 
   tied_on = @tied_on(index)
-  struck = chord.sounds[chord.held_count..].map(sound => @touches_for(@written(sound)))
+  struck = chord.sounds[chord.held_count..].map(sound => @touches_to_strike(sound))
   var steps = List<Step>()
   for from, knot in knots {
     held = knot.ties.map(tie => @touches_for_tie(tie))
@@ -160,8 +176,8 @@ fn Layout.playable_steps(
       spots = fresh.size + grip.count(touch => @is_demanding(touch.voice))
       frets = grip.sum(touch => touch.stop.fret)
       lie = Lie { strained: faults.size, frets, departures: departures(grip, @usual) }
-      hand = Hand.of(grip, moment)
-      steps.push(Step { from, to: number_of(onward, edit next), grip, hand, spots, lie })
+      (hand, shifting) = (Hand.of(grip, moment), @shifting_of(grip))
+      steps.push(Step { from, to: number_of(onward, edit next), grip, hand, spots, lie, shifting })
     }
   }
 
@@ -207,6 +223,32 @@ fn Layout.is_demanding(self, voice: Voice) -> Bool {
 fn Layout.touches_for(self, voice: Voice) -> List<Touch> {
   if @grade_of(voice.pitch) == :unplayable { return [] }
   stops_for(@strings, voice.pitch).map(stop => Touch { voice, stop })
+}
+
+fn Layout.touches_to_strike(self, sound: Size) -> List<Touch> {
+  voice = @written(sound)
+  var touches = @touches_for(voice)
+  for octaves in @shifts {
+    touches.append(@touches_for(Voice {
+      ..voice,
+      pitch: voice.pitch.shifted(octaves) else continue,
+    }))
+  }
+
+  touches
+}
+
+fn Layout.shifting_of(self, grip: Grip) -> Shifting {
+  var shifting = Shifting {}
+  for touch in grip {
+    octaves = touch.voice.pitch.octave - @written(touch.voice.sound).pitch.octave
+    if octaves == 0 or touch.voice.is_held { continue }
+    shifting.notes += 1
+    shifting.octaves += octaves.abs()
+    if octaves > 0 { shifting.raised += 1 }
+  }
+
+  shifting
 }
 
 fn Layout.touches_for_tie(self, tie: Tie) -> List<Touch> {

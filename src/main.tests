@@ -201,3 +201,151 @@ test "a fingering is found that stops few enough strings" with scenarios {
       }
   })
 }
+
+const erhu = """
+  bowed erhu
+    tuning D4 A4
+    frets 29
+    chord 1
+    span 4
+
+  """
+
+test "a leap that's too fast is unplayable, and one note's shift mends it" with scenarios {
+  with_examples(() => {
+    players = "player Zhao\n{erhu}travel 40"
+    expect graded(players, "tempo 120\npart Zhao\nE4:1/4 E6 E4") == CommandResult {
+      exit_code: 1,
+      stdout: """
+        Zhao: 0 comfortable, 0 demanding, 1 unplayable
+          bar 1 beat 1 to bar 1 beat 1 1/2: UNPLAYABLE (erhu)
+            unplayable: E6 at bar 1 beat 1 1/4: the hand moves 13 frets in 1/8 s; the limit is 40 frets a second
+            unplayable: E4 at bar 1 beat 1 1/2: the hand moves 13 frets in 1/8 s; the limit is 40 frets a second
+            try: E6 at bar 1 beat 1 1/4 down 1 octave; the notes are then comfortable on the erhu
+
+        """,
+    }
+  })
+}
+
+test "a note goes higher on the strings for the sake of a later one" with scenarios {
+  with_examples(() => {
+    players = "player Zhao\n{erhu}travel 40"
+    expect graded(
+      players,
+      "tempo 120\npart Zhao\nB4:1/4 D6 B4 A4 B4 r:4 | B4:1/8 r D6",
+      "--fingerings",
+    )
+      == CommandResult {
+        stdout: """
+          Zhao: 3 comfortable, 0 demanding, 0 unplayable
+            bar 1 beat 1 to bar 1 beat 2: COMFORTABLE (erhu)
+              B4 at bar 1 beat 1: string 1 (D4), fret 9
+              D6 at bar 1 beat 1 1/4: string 2 (A4), fret 17
+              B4 at bar 1 beat 1 1/2: string 1 (D4), fret 9
+              A4 at bar 1 beat 1 3/4: string 2 (A4), open
+              B4 at bar 1 beat 2: string 2 (A4), fret 2
+            bar 2 beat 1: COMFORTABLE (erhu)
+              B4 at bar 2 beat 1: string 1 (D4), fret 9
+            bar 2 beat 1 1/4: COMFORTABLE (erhu)
+              D6 at bar 2 beat 1 1/4: string 2 (A4), fret 17
+
+          """,
+      }
+  })
+}
+
+test "a move that just meets the limit passes, across a tie, an open string or a rest"
+    with scenarios {
+  with_examples(() => {
+    players = "player Zhao\n{erhu}travel 52"
+    expect graded(
+      players,
+      "tempo 120\npart Zhao\nE4:1/4~ E4 E6 r:4 | E4:1/4 D4 E6 r:4 | E4:1/4 r E6",
+    )
+      == CommandResult {
+        stdout: """
+          Zhao: 4 comfortable, 0 demanding, 0 unplayable
+            bar 1 beat 1 to bar 1 beat 1 1/2: COMFORTABLE (erhu)
+            bar 2 beat 1 to bar 2 beat 1 1/2: COMFORTABLE (erhu)
+            bar 3 beat 1: COMFORTABLE (erhu)
+            bar 3 beat 1 1/2: COMFORTABLE (erhu)
+
+          """,
+      }
+  })
+}
+
+test "a move past the comfortable limit is demanding" with scenarios {
+  with_examples(() => {
+    players = "player Zhao\n{erhu}travel 60 comfortable 51.5"
+    expect graded(players, "tempo 120\npart Zhao\nE4:1/2 E6 E4") == CommandResult {
+      stdout: """
+        Zhao: 0 comfortable, 1 demanding, 0 unplayable
+          bar 1 beat 1 to bar 1 beat 2: DEMANDING (erhu)
+            demanding: E6 at bar 1 beat 1 1/2: the hand moves 13 frets in 1/4 s; the comfortable limit is 51 1/2 frets a second
+            demanding: E4 at bar 1 beat 2: the hand moves 13 frets in 1/4 s; the comfortable limit is 51 1/2 frets a second
+            try: E6 at bar 1 beat 1 1/2 down 1 octave; the notes are then comfortable on the erhu
+
+        """,
+    }
+  })
+}
+
+test "of two passages with no time to move between them, the later is unplayable" with scenarios {
+  with_examples(() => {
+    players = "player Zhao\n{erhu}travel 40"
+    expect graded(players, "tempo 120\npart Zhao\nE4:1/8 r E6") == CommandResult {
+      exit_code: 1,
+      stdout: """
+        Zhao: 1 comfortable, 0 demanding, 1 unplayable
+          bar 1 beat 1: COMFORTABLE (erhu)
+            try: the whole passage up 1 octave; the notes are then comfortable on the erhu, so another passage can be played
+          bar 1 beat 1 1/4: UNPLAYABLE (erhu)
+            unplayable: E6 at bar 1 beat 1 1/4: the hand moves 13 frets in 1/8 s; the limit is 40 frets a second
+            try: the whole passage down 1 octave; the notes are then comfortable on the erhu
+
+        """,
+    }
+  })
+}
+
+test "a tied note is part of the grip that the hand moves from" with scenarios {
+  with_examples(() => {
+    players = "player Wang\nplucked pipa\ntuning A2 D3 E3 A3\nfrets 30\nspan 4\ntravel 20"
+    expect graded(players, "tempo 120\npart Wang\nA5:1/4~ [A5 C5] C#5", "--fingerings")
+      == CommandResult {
+        stdout: """
+          Wang: 1 comfortable, 0 demanding, 0 unplayable
+            bar 1 beat 1 to bar 1 beat 1 1/2: COMFORTABLE (pipa)
+              A5 at bar 1 beat 1: string 4 (A3), fret 24
+              C5 at bar 1 beat 1 1/4: string 3 (E3), fret 20
+              C#5 at bar 1 beat 1 1/2: string 3 (E3), fret 21
+
+          """,
+      }
+  })
+}
+
+test "a passage goes to the instrument on which it has no leap" with scenarios {
+  with_examples(() => {
+    gaohu = "bowed gaohu\ntuning G4 D5\nfrets 24\nchord 1\nspan 4"
+    players = "player Zhao\nchange 2\n{erhu}travel 40\n{gaohu}\ntravel 40"
+    expect graded(players, "tempo 120\npart Zhao\nE4:1 r:4 | G4:1/4 G6 G4") == CommandResult {
+      stdout: """
+        Zhao: 2 comfortable, 0 demanding, 0 unplayable
+          bar 1 beat 1: COMFORTABLE (erhu)
+          bar 2 beat 1 to bar 2 beat 1 1/2: COMFORTABLE (gaohu)
+
+        """,
+    }
+  })
+}
+
+test "a limit on travel needs a span, even for single notes" with scenarios {
+  with_examples(() => {
+    players = "player Zhao\nbowed erhu\ntuning D4 A4\nfrets 29\nchord 1\ntravel 40"
+    expect graded(players, "tempo 120\npart Zhao\nE4:1")
+      == refused("players: line 2: erhu needs a line for `span`")
+  })
+}

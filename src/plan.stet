@@ -192,6 +192,34 @@ pub fn Plan.outlook(self, stage: Size, instrument: Size, course: Course, strain:
   }
 }
 
+// Routes that lead up to a stage and back to it, each with its strain. Those on one side all play
+// as many stages, so the stage is worth the same between any two of them.
+pub data Opening { before: List<Way<Int>>, after: List<Way<Int>> }
+
+// Returns the openings in which playing this stage would leave out no more than `most_left_out`.
+pub fn Plan.openings(self, stage: Size, instrument: Size, most_left_out: Int) -> List<Opening> {
+  (before, after) = (by_loss(@before[stage][instrument]), by_loss(@after[stage][instrument]))
+  var openings = List<Opening>()
+  for earlier_loss, earlier in before {
+    for later_loss, later in after {
+      if @choices.size + earlier_loss - 1 + later_loss <= most_left_out {
+        openings.push(Opening { before: copy earlier, after: copy later })
+      }
+    }
+  }
+
+  openings
+}
+
+fn by_loss(routes: [Route]) -> Map<Int, List<Way<Int>>> {
+  var ways = Map<Int, List<Way<Int>>>()
+  for route in routes {
+    ways.get_or_insert(route.cost.loss, []).push(Way { hand: route.hand, cost: route.cost.strain })
+  }
+
+  ways
+}
+
 fn cheapest(routes: [Route]) -> Route {
   routes.min_by(route => route.cost) else panic("a route can always leave a stage out")
 }

@@ -6,6 +6,7 @@
 import ./attempt { Attempt }
 import ./course { Course }
 import ./leaps { Sides }
+import ./mending { mends_for }
 import ./passage { Passage }
 import ./performance { Performance }
 import ./plan { Outlook, Plan, Strains, Tally }
@@ -126,12 +127,20 @@ fn Situation.whole_shift(self) -> Shift? {
   candidates.min_by(candidate => candidate.tally)?.shift
 }
 
-// Unless it seeks comfort, this moves only notes that are unplayable, and as few as it can.
+// Unless it seeks comfort, this moves only what's needed to play the passage, and as few notes as
+// it can.
 fn Situation.note_shift(self) -> Shift? {
   var trials = List<Trial>()
   for instrument in 0..@instruments.size {
     // Nothing is gained on an instrument where even a flawless passage wouldn't help.
-    if @is_improved_by(@tally_on(instrument, 0)) { trials.push(@revoiced_on(instrument)) }
+    if not @is_improved_by(@tally_on(instrument, 0)) { continue }
+
+    revoiced = @revoiced_on(instrument)
+    if @courses.get(instrument) is some(course) and @is_hampered_by_moves(revoiced) {
+      trials.append(@leaps_mended_on(instrument, course))
+    }
+
+    trials.push(revoiced)
   }
 
   candidates = trials.filter_map(trial => @candidate(trial))
@@ -194,6 +203,28 @@ fn Situation.revoiced_on(self, instrument: Size) -> Trial {
   }
 
   Trial { moved: :notes(moves), instrument, attempt }
+}
+
+// Says that a shift would do better if the hand's travel weren't limited.
+fn Situation.is_hampered_by_moves(self, trial: Trial) -> Bool {
+  strain = trial.attempt.strain() else {
+    sides = @performance.sides(@index, trial.instrument)
+    return @spots_left(trial, sides) > trial.attempt.count(:unplayable)
+  }
+
+  outlook = @outlook(trial) else return true
+  @tally_on(trial.instrument, strain) < min(outlook.tally, @as_written)
+}
+
+fn Situation.leaps_mended_on(self, instrument: Size, course: Course) -> List<Trial> {
+  own = @instruments[instrument]
+  most_left_out = @as_written.left_out - if @seeks_comfort() { 0 } else { 1 }
+  openings = @plan.openings(@index, instrument, most_left_out)
+  mends_for(@passage, course.in_any_octave(own, @passage), openings, @seeks_comfort())
+    .map(moves => {
+      moved: Moved = :notes(moves)
+      Trial { attempt: Attempt(own, @shifted(moved)), moved, instrument }
+    })
 }
 
 fn Moved.note_count(self, passage: Passage) -> Int {

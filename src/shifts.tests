@@ -136,8 +136,39 @@ test "a shift's grade counts the move into its passage, and not the move out" {
 test "a shift isn't offered if the hand has no time to get to it, or away from it" {
   lute = player_with("plucked lute\ntuning A2\nfrets 12\nspan 4\ntravel 1")
   expect offered(lute, "A3 r Bb1")[1].is_empty() and offered(lute, "Bb1 r A3")[0].is_empty()
-  expect offered(lute, "A3 Bb1")[0].is_empty()
+  expect offered(lute, "A3 Bb1")[0] == [notes([[by(-1)], [by(1)]], 0, :comfortable)]
   expect offered(lute, "A3 r:6 Bb1")[1] == [whole(1, 0, :comfortable)]
+}
+
+fn by(octaves: Int) -> Move { Move { sound: 0, octaves } }
+
+fn note_shift_on(player: Player, text: Str) -> Shift? {
+  offered(player, text)[0].first_where(s => s.moved is :notes(_))
+}
+
+test "a leap is mended by as few notes as possible, on either side of it" {
+  erhu = erhu_player("5")
+  expect note_shift_on(erhu, "E4 E6 F6 E6") == notes([[by(1)], [], [], []], 0, :comfortable)
+  expect note_shift_on(erhu, "E4 F4 E6 F6 E4 F4")
+    == notes([[], [], [by(-1)], [by(-1)], [], []], 0, :comfortable)
+}
+
+test "a leap is mended by the nearest octave that serves best, and down rather than up" {
+  expect note_shift_on(erhu_player("5"), "E6 E4") == notes([[by(-1)], []], 0, :comfortable)
+  expect note_shift_on(erhu_player("5 comfortable 1/2"), "E4 E6 E4")
+    == notes([[], [by(-2)], []], 0, :comfortable)
+}
+
+test "a note that's out of range goes to an octave that the hand can get to" {
+  expect note_shift_on(erhu_player("5"), "E6 F3 E6") == notes([[], [by(2)], []], 0, :comfortable)
+}
+
+test "a leap is mended in a run of tied chords, and beside a chord that no octave mends" {
+  pipa = pipa_player("travel 1")
+  expect note_shift_on(pipa, "[D3~ B2] [D3~ G4] [D3 B2]")
+    == notes([[Move { sound: 2, octaves: -1 }]], 0, :comfortable)
+  expect note_shift_on(pipa, "B2 G4 B2 [A2 D3 E3 A3 A3]")
+    == notes([[], [by(-1)], [], []], 0, :unplayable)
 }
 
 // How many passages are unplayable, and how many demanding spots and hurried changes the rest have.
