@@ -8,6 +8,7 @@ import ./player { Player }
 import ./samples {
   dizi_and_pipa_player, dizi_player, erhu_player, guzheng_player, music, pipa_player, player_with,
 }
+import ./travel_model { draw_line, draw_traveler, traveler_text }
 
 // Returns the shifts for each passage.
 fn offered(player: Player, text: Str) -> List<List<Shift>> {
@@ -313,4 +314,102 @@ test "every shift helps a player of wind and strings, and has the grade that the
   }
 
   expect tried > 500
+}
+
+fn regraded(player: Player, verdicts: [Verdict], index: Size, moved: Moved) -> List<Verdict> {
+  var passages = verdicts.map(verdict => verdict.passage)
+  passages[index] = moved.applied_to(passages[index]) else panic("it can be written")
+  grade_part(player, passages.flat_map(passage => passage.groups))
+}
+
+fn has_helped(before: [Verdict], after: [Verdict], index: Size) -> Bool {
+  if before[index].grade == :demanding { return burden(after) < burden(before) }
+  burden(after).0 < burden(before).0
+}
+
+fn hard_spots(verdict: Verdict) -> Int {
+  verdict.findings.count(f => f.grade == :unplayable and f.problem is not :change_without_rest(_))
+}
+
+test "every shift helps where the hand's travel is limited, and gives the grade that it promises" {
+  set_time_limit(120s)
+  var rng = random.new(24), seen = Map<Grade, Int>()
+  for _ in 0..3000 {
+    (limits, text) = (traveler_text(draw_traveler(edit rng)), notes_text(draw_line(edit rng)))
+    player = player_with(limits)
+    verdicts = grade_part(player, music(text))
+    for index, verdict in verdicts {
+      for shift in verdict.shifts {
+        after = regraded(player, verdicts, index, shift.moved)
+        seen.increment(shift.grade)
+        if shift.grade == :unplayable {
+          expect (limits, text, hard_spots(after[index]) < hard_spots(verdict))
+            == (limits, text, true)
+          expect (limits, text, burden(after)) == (limits, text, burden(verdicts))
+          continue
+        }
+
+        is_played = after[index].grade != :unplayable
+        expect (limits, text, is_played and has_helped(verdicts, after, index))
+          == (limits, text, true)
+
+        // With two instruments, a hurried change may make it demanding too.
+        if player.instruments.size == 1 {
+          expect (limits, text, after[index].grade) == (limits, text, shift.grade)
+        }
+      }
+    }
+  }
+
+  expect Grade.all.all(grade => (seen.get(grade) else 0) >= 30)
+}
+
+// Returns every way to move each of a passage's single notes by up to an octave.
+fn near_shifts(passage: Passage) -> List<Moved> {
+  model.all_lists(passage.groups.size, 3).map(choices => {
+    Moved.notes(choices.map(choice => if choice == 1 { List<Move>() } else { [by(choice - 1)] }))
+  })
+}
+
+test "a line gets a shift if one helps, and no other serves better with as few notes" {
+  set_time_limit(120s)
+  var rng = random.new(25), with_several = 0
+  for _ in 0..600 {
+    // No note has more than two octaves on this instrument.
+    (easy, span) = (1 + rng.below(3), rng.below(3))
+    limits = "plucked lute\ntuning C3 F3\nfrets 16\nspan {span}\ntravel {easy + rng.below(3)} comfortable {easy}"
+    text = List
+      .filled_by(3 + rng.below(4), _ => {
+        if rng.below(4) == 0 { "r" } else { model.name_of(48 + rng.below(22)) }
+      })
+      .join(" ")
+
+    player = player_with(limits)
+    verdicts = grade_part(player, music(text))
+    for index, verdict in verdicts {
+      if verdict.passage.groups.size > 4 { continue }
+      merit = near_shifts(verdict.passage)
+        .filter_map(moved => merit_of(player, verdicts, index, moved))
+        .min()
+      first =
+        verdict.shifts.filter_map(shift => merit_of(player, verdicts, index, shift.moved)).min()
+      expect (limits, text, index, first) == (limits, text, index, merit)
+      if merit is some((_, notes, _)) and notes > 1 { with_several += 1 }
+    }
+  }
+
+  expect with_several >= 20
+}
+
+// A demanding passage seeks comfort first, and any other moves the fewest notes. Less is better.
+fn merit_of(
+  player: Player,
+  verdicts: [Verdict],
+  index: Size,
+  moved: Moved,
+) -> ((Int, Int), Int, (Int, Int))? {
+  after = regraded(player, verdicts, index, moved)
+  if not has_helped(verdicts, after, index) { return none }
+  comfort = if verdicts[index].grade == :demanding { burden(after) } else { (0, 0) }
+  (comfort, moved.note_count(verdicts[index].passage), burden(after))
 }
