@@ -165,8 +165,11 @@ fn Situation.partial_shift(self, trials: [Trial]) -> Shift? {
     })
     .min()
   for trial in trials {
-    // A passage that's playable by itself might only take the place of a neighbor.
-    if not (0 < @spots_left(trial, Sides {}) <= fewest_own) { continue }
+    // A passage that's playable by itself might only take the place of a neighbor. And another
+    // instrument has to come closer to the notes, and not just be spared the neighbors' moves.
+    own = @spots_left(trial, Sides {})
+    if own == 0 or own > fewest_own { continue }
+    if own == fewest_own and trial.instrument != @instrument { continue }
 
     left = @spots_left(trial, @performance.sides(@index, trial.instrument))
     if left < fewest_left {

@@ -331,6 +331,11 @@ fn hard_spots(verdict: Verdict) -> Int {
   verdict.findings.count(f => f.grade == :unplayable and f.problem is not :change_without_rest(_))
 }
 
+fn spots_alone(player: Player, instrument: Size, passage: Passage) -> Int {
+  solo = Player { name: player.name, instruments: [player.instruments[instrument]] }
+  hard_spots(grade_part(solo, passage.groups)[0])
+}
+
 test "every shift helps where the hand's travel is limited, and gives the grade that it promises" {
   set_time_limit(120s)
   var rng = random.new(24), seen = Map<Grade, Int>()
@@ -343,6 +348,15 @@ test "every shift helps where the hand's travel is limited, and gives the grade 
         after = regraded(player, verdicts, index, shift.moved)
         seen.increment(shift.grade)
         if shift.grade == :unplayable {
+          shifted = spots_alone(player, shift.instrument, after[index].passage)
+          written = spots_alone(player, shift.instrument, verdict.passage)
+          is_closer =
+            shifted < written or (shifted == written and verdict.instrument == shift.instrument)
+          expect (limits, text, is_closer and burden(after) <= burden(verdicts))
+            == (limits, text, true)
+
+          // Rarely, another instrument comes as close afterward, and has its own findings.
+          if after[index].instrument != shift.instrument { continue }
           expect (limits, text, hard_spots(after[index]) < hard_spots(verdict))
             == (limits, text, true)
           expect (limits, text, burden(after)) == (limits, text, burden(verdicts))
@@ -412,4 +426,55 @@ fn merit_of(
   if not has_helped(verdicts, after, index) { return none }
   comfort = if verdicts[index].grade == :demanding { burden(after) } else { (0, 0) }
   (comfort, moved.note_count(verdicts[index].passage), burden(after))
+}
+
+test "every shift helps a player of wind and strings whose hand travels slowly" {
+  set_time_limit(120s)
+  breath: Int? = each(none, 2, 3)
+  var rng = random.new(26), tried = 0
+  for _ in 0..1000 {
+    doubler = Doubler { ..draw_doubler(edit rng), breath }
+    travel = "travel {1 + rng.below(4)}/2 comfortable 1/2"
+    limits = doubler_text(doubler).replace("\nfrets", "\n{travel}\nfrets")
+    text = notes_text(if rng.below(2) == 0 { draw_part(edit rng) } else { draw_line(edit rng) })
+    player = player_with(limits)
+    verdicts = grade_part(player, music(text))
+    for index, verdict in verdicts {
+      for shift in verdict.shifts {
+        // These stay unplayable, and other tests cover them.
+        is_blown = player.instruments[shift.instrument].body is :wind(_)
+        if shift.grade == :unplayable or (is_blown and is_out_of_breath(verdict)) { continue }
+
+        after = regraded(player, verdicts, index, shift.moved)
+        is_played = after[index].grade != :unplayable
+        expect (limits, text, is_played and has_helped(verdicts, after, index))
+          == (limits, text, true)
+        tried += 1
+      }
+    }
+  }
+
+  expect tried > 500
+}
+
+test "a shift that mends only some notes can't get by on dodging a neighbor with another instrument" {
+  player = player_with("""
+    change 2 comfortable 3
+    bowed first\ntuning C3 C#3 F3\nfrets 11\nspan 2\nchord 4\ntravel 1
+    bowed second\ntuning C3 C3 E3\nfrets 10\nspan 0\nchord 2\ntravel 5/2 comfortable 1
+    """)
+  expect offered(player, "E3 r [C3 B3] [F#4 C3 Eb4]")[1].is_empty()
+}
+
+test "a shift that mends only some notes is judged on the instrument that it names" {
+  player = player_with("""
+    change 1 comfortable 2
+    bowed first\ntuning C3 C#3 F#3\nfrets 12\nspan 0\ntravel 3/2 comfortable 1
+    plucked second\ntuning C3 C#3 F3\nfrets 11\nspan 1
+    """)
+  verdicts = grade_part(player, music("G#3:2 G3:1 r A3~ [A3 D3~] [D3 Eb4~] Eb4"))
+  [shift] = verdicts[1].shifts else panic("it has one shift")
+  expect (shift.instrument, shift.grade) == (1, :unplayable)
+  shifted = try shift.moved.applied_to(verdicts[1].passage)
+  expect [verdicts[1].passage, shifted].map(p => spots_alone(player, 1, p)) == [2, 1]
 }

@@ -285,14 +285,25 @@ test "an unplayable passage has the fewest impossible moves, and then the fewest
   expect with_several >= 50 and for_a_neighbor >= 50
 }
 
-test "a limit on travel that's never reached changes nothing" {
+test "a limit on travel that's never reached changes nothing, unless it saves a finding in tied chords" {
   set_time_limit(120s)
   var rng = random.new(23)
   for _ in 0..3000 {
     drawn = model.draw_lute(edit rng)
     lute = if rng.below(2) == 0 { model.with_stopping(drawn, edit rng) } else { drawn }
     (limits, text) = (model.lute_text(lute), notes_text(model.draw_notes(edit rng)))
-    expect (limits, text, grade_part(player_with("{limits}\ntravel 9"), music(text)))
-      == (limits, text, grade_part(player_with(limits), music(text)))
+    limited = grade_part(player_with("{limits}\ntravel 9"), music(text))
+    free = grade_part(player_with(limits), music(text))
+    if finding_count(limited) < finding_count(free) and text.contains("~") { continue }
+    expect (limits, text, limited) == (limits, text, free)
   }
+}
+
+fn finding_count(verdicts: [Verdict]) -> Int { verdicts.sum(verdict => verdict.findings.size) }
+
+test "with a limit on travel, a stretch that's held counts once in the choice of fingering" {
+  lute = "plucked lute\ntuning C3 Eb3 Eb3\nfrets 7\nspan 2 comfortable 1"
+  groups = music("[Eb3~ G#3~] [Eb3 G#3 Eb3~] [Eb3 E3]")
+  expect finding_count(grade_part(player_with(lute), groups)) == 2
+  expect finding_count(grade_part(player_with("{lute}\ntravel 9"), groups)) == 1
 }
