@@ -54,3 +54,31 @@ write_part Lin 5000 'A4:50 r:8 F#6:50 r:8 [C4 E4]:1 r:8 |' > score
 [ "$(head -n 1 out)" = 'Lin: 5000 comfortable, 0 demanding, 10000 unplayable' ]
 [ "$(grep -c 'try: the whole passage down 1 octave; .* comfortable on the pipa' out)" = 10000 ]
 [ "$(grep -c 'try: E4 .* down 1 octave; .* comfortable on the pipa' out)" = 5000 ]
+
+# One passage of 20,000 notes with a leap up and back in every bar, which gets ten seconds.
+cat > traveler <<'END'
+player Wang
+  plucked pipa
+    tuning A2 D3 E3 A3
+    frets 30
+    span 4
+    travel 40
+END
+{
+  printf 'tempo 120\npart Wang\n'
+  awk 'BEGIN { for (i = 0; i < 2500; i++) print "B2:1/4 C3 D3 C3 A5 C3 E3 B2 |" }'
+} > score
+started=$(date +%s)
+"$PROGRAM" traveler score > out || [ $? = 1 ]
+[ $(($(date +%s) - started)) -le 10 ] || { echo "the leaps took over ten seconds"; exit 1; }
+[ "$(grep -c 'the hand moves 17 frets in 1/8 s' out)" = 5000 ]
+[ "$(grep 'try: .* comfortable on the pipa' out | grep -o 'A5 at [^,]* down 1 octave' | wc -l)" -eq 2500 ]
+
+# 20,000 passages of one note, of which every fourth is too far from its neighbors.
+{
+  printf 'tempo 120\npart Wang\n'
+  awk 'BEGIN { for (i = 0; i < 5000; i++) print "B2:1/8 r C3 r A5 r C3 r |" }'
+} > score
+"$PROGRAM" traveler score > out || [ $? = 1 ]
+[ "$(head -n 1 out)" = 'Wang: 15000 comfortable, 0 demanding, 5000 unplayable' ]
+[ "$(grep -c 'try: the whole passage down 1 octave; .* comfortable on the pipa$' out)" = 5000 ]
