@@ -63,6 +63,8 @@
 - A hurried change makes the passage after it demanding.
 - Of equally easy fingerings, the one that's lowest on the strings is shown. That decides last,
   after the choice of instruments.
+- A stretch that's held through tied chords is one finding. With `travel`, it also counts just once
+  in the choice of fingering. Without, it counts there for each chord that it lasts.
 - An open string takes no finger. A bow sounds only strings that are next to each other.
 - A fingering is looked for that meets the limit on stopped strings, even one higher on the strings.
   A tied note on a stopped string counts for as long as it sounds. The finding names just the
@@ -76,7 +78,8 @@
   the breath is named, and not the changes of flute.
 - A shift helps if the whole part then has fewer unplayable passages or, for a demanding passage,
   fewer demanding spots and hurried changes. A shift that mends only some of a passage's unplayable
-  notes is offered too, and says so, if there's time to take up its instrument.
+  notes is offered too, and says so, if there's time to take up its instrument. One that would leave
+  the passage in conflict with a neighbor, and nothing else, isn't offered.
 - A shift is judged with the moves into and out of its notes, and to the neighboring passages. The
   grade that it promises counts the moves into and within its passage.
 - To mend a leap, as few notes move as possible, by the nearest octave that serves best, and down

@@ -1,9 +1,9 @@
 # Playable Orchestra Parts
 
 Grades a composer's parts against the players' own limits, before the first rehearsal. It finds
-unreachable chords, breathless phrases and instrument changes with too little time. Each passage is
-called comfortable, demanding or unplayable, with the notes responsible and octave shifts that
-would help. It's a library, with a small command that drives it.
+unreachable chords, leaps that are too fast, breathless phrases and instrument changes with too
+little time. Each passage is called comfortable, demanding or unplayable, with the notes responsible
+and octave shifts that would help. It's a library, with a small command that drives it.
 
 ## The command
 
@@ -70,10 +70,26 @@ carry, favorite first. A limit marked * can add a comfortable value, as in
 | | `missing Eb` | Notes that can't be played in any octave. |
 | `plucked NAME`, `bowed NAME` | `tuning A2 D3 E3 A3` | The open strings, in order across the instrument. Fingerings number them in that order. |
 | | `frets 30` | How many semitones above the open string it can be stopped. |
-| | `span 4` * | The most frets from a chord's lowest stopped note to its highest. It's needed unless `chord` is 1. |
+| | `span 4` * | The most frets from a chord's lowest stopped note to its highest. It's needed unless `chord` is 1 and there's no `travel`. |
+| | `travel 60` * | The most frets a second that the hand can move. It's above 0, and is written like a time. Left out, there's no such limit. |
 | `zither NAME` | `tuning …` | The same as above. |
 | | `press 3` | How many semitones a string can be pressed up. |
 | | `span 7` * | How many strings apart one hand can reach. It's needed unless `chord` is 1. |
+
+### The hand's travel
+
+Wherever a stopped note is struck, the *grip* is all the stopped notes that then sound, tied ones
+included. Open strings and rests make no grip. From one grip to the next, the hand moves the frets
+from the lowest to the highest of both together, less the hard span, or 0. It has the time from the
+one's start to the other's. With a `travel` line, fingerings are chosen through the whole part to
+keep those moves within it, and a leap that can't be avoided is reported:
+
+```text
+unplayable: E6 at bar 1 beat 1 1/4: the hand moves 13 frets in 1/8 s; the limit is 40 frets a second
+```
+
+**Only successive grips are compared.** So a run that climbs by no more than the span at each note
+has no moves at all, however fast and far it goes.
 
 ## The library
 
@@ -107,12 +123,13 @@ reading the two files is only tested. So is working out a pitch's semitones from
   the limit on stopped strings (counting tied notes), the bow's need for neighboring strings and a
   zither's two hands. A comfortable passage also meets the comfortable range, span and number of
   stopped strings, and keeps to a flute's key and easy notes.
-  [src/limits.stet](src/limits.stet) has the full statement. Breaths and changes of instrument
-  aren't proved, and are left to the audit.
+  [src/limits.stet](src/limits.stet) has the full statement. Breaths, changes of instrument and
+  the hand's moves aren't proved, and are left to the audit.
 - In a playable passage, a sound keeps one string for as long as it's tied, and one string never
   sounds two notes at once.
 - If a note, a chord or a run of tied chords can be played on an instrument within its hard limits,
-  the fingering search finds a way. Choosing among instruments from there is only tested.
+  leaving `travel` aside, the fingering search finds a way. Choosing among instruments from there,
+  and among fingerings for the sake of `travel`, is only tested.
 - Moving a pitch by an octave moves it by exactly twelve semitones.
 
 **Checked on every call.** A separate audit reads the finished verdicts, and the program stops
@@ -122,6 +139,8 @@ Besides going over the fingerings again, it checks that:
 - Each playable passage on a wind instrument fits in a breath, and there's time for every breath and
   every change between playable passages, if the unplayable ones are left out. A comfortable one is
   held to the comfortable limits.
+- With the fingerings that are shown, no move within or between playable passages is faster than
+  `travel` allows, and none into or within a comfortable one is past the comfortable limit.
 - No passage on strings is called short of breath.
 - Each demanding or unplayable verdict has a reason of that grade and none that's worse, and a
   comfortable one has none. Every reason names notes, all from the verdict's own passage.
@@ -129,8 +148,9 @@ Besides going over the fingerings again, it checks that:
 **Only tested**
 - Passages end in the right places, as few as possible are called unplayable, a part that can be
   comfortable is called so, and the easiest fingering is shown. Thousands of small parts are
-  compared with models that try every choice, for flutes, for each kind of strings, and for players
-  who change between wind and strings.
+  compared with models that try every choice, for flutes, for each kind of strings, for players
+  who change between wind and strings, and for players with a limit on travel.
+- An unplayable passage is explained with the fewest impossible moves, and the fewest frets in them.
 - The notes that are blamed are the ones at fault, and a change of instrument is marked if it relies
   on unplayable music being left out.
 - A part is refused only for a mistake in it, no limit is dropped as the files are read, and the
@@ -140,9 +160,15 @@ Besides going over the fingerings again, it checks that:
   combination of single notes. In a run of tied chords, it can also miss one note whose move would
   ease a different chord. Where passages conflict for want of time to change, a shift that eases its
   own passage can, rarely, bring back one with a demanding breath in place of another.
+- A leap is mended by moving as few notes as possible. That search does try every note in every
+  octave, and is compared with trying every combination on short lines of single notes.
 - The program doesn't crash, and the audit never has to stop it.
 
-A part of 100,000 notes takes about two seconds. Two things are much slower:
+A part of 100,000 notes takes about two seconds. With `travel`, a pipa part of 20,000 notes and a
+leap in every bar takes under a second, or two to three if they're all tied over each other. Three
+things are much slower:
 - Looking for shifts in one long run of tied chords that all have faults. On a pipa, 300 of them can
   take five seconds, and 1,000 a minute.
 - Keeping time exact through many different tempos. 3,000 tempos such as 72.125 take seven seconds.
+- A very low `travel`, where the hand needs many passages to cross the neck. 20,000 passages of one
+  note, at eight a second, take two seconds with `travel 10`, and ten with `travel 2`.
