@@ -1,10 +1,7 @@
 # Notes
 
 ## Open questions
-- **Should an unplayable passage's moves be measured from its neighbors' fingerings as they're
-  shown?** They are, so the numbers agree with `--fingerings`. Another fingering of the neighbor
-  might shorten such a move, or avoid it in a passage that's unplayable anyway. It would never make
-  the passage playable.
+None.
 
 ## Rules that must always hold
 1. A passage is called playable only with an instrument and a fingering that meet every limit its
@@ -23,12 +20,22 @@
    comfortable one keeps to the comfortable number.
 10. With the fingerings that are shown, that one performance has no move faster than the player's
     limit, and no move into or within a comfortable passage is past the comfortable limit.
+11. If the composer writes in the breath marks that are suggested, the longest phrase is just as the
+    advice says.
+12. Advice on where to breathe changes no grade, finding, fingering, octave shift or exit code.
 
 ## Other rules
 - A passage is the music from one breath to the next, even where a wind player plays it on strings.
   For a player with no breathing limit, it's the music from one rest or breath mark to the next.
-- A wind player breathes only in a rest that's long enough, or at a breath mark. The program never
-  adds a breath between two notes.
+- A wind player breathes only in a rest that's long enough, or at a breath mark. The program may
+  suggest marks, but grades the part without them.
+- Marks are suggested for a passage that has a `short of breath` finding, whatever else is wrong
+  with it, and only where a written one would give time to inhale. They bring every phrase within
+  the comfortable limit or, if they can't and the passage is past the hard limit, within that.
+  Otherwise none is suggested.
+- The suggestion has the fewest marks inside a bar, and then the fewest marks. Then its first mark
+  is as late as it can be, then its second, and so on. A mark is inside a bar unless the note after
+  it is on beat 1, so one at a bar line counts as inside if a short rest opens the bar.
 - A breath is timed to the written end, even if a breath mark cuts the note short, which errs on the
   safe side. So `A4:12.25 ' A4:1` is past a 12 s limit.
 - A passage is demanding if it's within all the hard limits, but past a comfortable one.
@@ -44,6 +51,8 @@
 - A playable passage's findings are those of the fingering that's shown. An unplayable one is
   explained by a fingering with the fewest impossible moves, and of those the fewest frets in them.
   That fingering's demanding moves are listed too, apart from the one out of the passage.
+- An unplayable passage's moves are measured from its neighbors' fingerings as they're shown, even
+  if another fingering of a neighbor would shorten the move.
 - A chord that's unplayable anyway has no move into it, and the hand starts afresh after it.
 - A rest that's too short to inhale in doesn't end a passage, and counts toward the breath.
 - At a breath mark, the player may cut up to half off the sound before it to inhale, or off each
