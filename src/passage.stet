@@ -29,14 +29,24 @@ pub fn passages_of(groups: [Group], breathing: Breathing?) -> List<Passage> {
 
 fn is_break(before: Group, after: Group, breathing: Breathing?) -> Bool {
   limits = breathing else return before.has_breath_mark or before.end.is_less_than(after.start)
+  has_time_to_inhale(before, after, limits, is_marked: before.has_breath_mark)
+}
+
+// `is_marked` says whether to take it that there's a breath mark between the two groups.
+pub fn has_time_to_inhale(
+  before: Group,
+  after: Group,
+  breathing: Breathing,
+  is_marked: Bool,
+) -> Bool {
   before.sounds.all(sound => {
-    limits.inhale.is_at_most(after.start.minus(sound.end).plus(time_given_up(before, sound)))
+    breathing.inhale.is_at_most(after.start.minus(sound.end).plus(time_given_up(sound, is_marked)))
   })
 }
 
 // A breath mark lets the player cut each of the group's sounds short, by up to half.
-fn time_given_up(group: Group, sound: Sound) -> Fraction {
-  if not group.has_breath_mark { return Fraction(0) }
+fn time_given_up(sound: Sound, is_marked: Bool) -> Fraction {
+  if not is_marked { return Fraction(0) }
   sound.end.minus(sound.start).times(Fraction(1, 2))
 }
 
