@@ -1,6 +1,7 @@
 // Grades a part for its player. This is the library's main entry.
 import ./attempt { Attempt }
 import ./audit { passes_audit }
+import ./breaths { BreathAdvice, breath_advice_for }
 import ./course { Course }
 import ./fraction { Fraction }
 import ./grips { Stop }
@@ -25,6 +26,8 @@ pub data Verdict {
   stops: List<List<Stop>>,
   findings: List<Finding>,
   shifts: List<Shift> = [],
+  // Where to breathe, if the passage is short of breath and marks would help.
+  breath_advice: BreathAdvice? = none,
   // The change to this instrument would be harder if the unplayable music before it were played.
   borrows_time: Bool,
 }
@@ -108,10 +111,19 @@ fn find_verdicts(player: Player, groups: [Group]) -> List<Verdict> {
       breaths: study.breath_strains_if_shifted(plan.is_contested[index]),
     })
 
+    verdict.add_breath_advice(player)
     verdicts.push(verdict)
   }
 
   verdicts
+}
+
+fn Verdict.add_breath_advice(edit self, player: Player) {
+  claim identical(self, Verdict { ..old self, breath_advice: @breath_advice })
+
+  if not @findings.any(finding => finding.problem is :long_breath(_, _)) { return }
+  breathing = player.breathing else panic("only a player with a breathing limit is short of breath")
+  @breath_advice = breath_advice_for(@passage, breathing)
 }
 
 fn studies_of(player: Player, passages: [Passage]) -> List<Study> {

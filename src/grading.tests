@@ -184,3 +184,12 @@ test "a leap can call for another instrument, and is then blamed for a hurried c
 test "a leap isn't put down to the lack of a rest to change in" {
   expect blame(grade_part(two_fiddles("1"), music("E4 E6"))[0]) == [(leap(13, 1, 5), "[E6]")]
 }
+
+test "only a passage that's called short of breath is told where to breathe" {
+  lin = dizi_and_pipa_player()
+  advice = BreathAdvice { before: [1], longest: Fraction(7) }
+  expect grade_part(lin, music("F#6:7 A4"))[0].breath_advice == advice
+
+  // These are played, or explained, on the pipa.
+  expect grade_part(lin, music(each("A4:7 A4", "A2:7 C2")))[0].breath_advice is none
+}

@@ -349,3 +349,146 @@ test "a limit on travel needs a span, even for single notes" with scenarios {
       == refused("players: line 2: erhu needs a line for `span`")
   })
 }
+
+const dizi_only =
+  "player Lin\nbreath 12 comfortable 8\ninhale 1/2\nwind D dizi\nkey D\nrange A4..B6"
+
+test "a tune with no marks is told where to breathe" with scenarios {
+  with_examples(() => {
+    score = """
+      part Lin
+      F#5:1 F#5:1/2 A5 B5 D6 D6 B5 | A5:1 A5:1/2 B5 A5:2 |
+      F#5:1 F#5:1/2 A5 B5 D6 D6 B5 | A5:1 A5:1/2 B5 A5:2 |
+      A5:1 A5 A5 F#5:1/2 A5 | B5:1 B5 A5:2 |
+      """
+    expect graded(dizi_only, score) == CommandResult {
+      exit_code: 1,
+      stdout: """
+        Lin: 0 comfortable, 0 demanding, 1 unplayable
+          bar 1 beat 1 to bar 6 beat 3: UNPLAYABLE (D dizi)
+            unplayable: A5 at bar 4 beat 1, A5 at bar 4 beat 2, B5 at bar 4 beat 2 1/2, A5 at bar 4 beat 3, A5 at bar 5 beat 1, A5 at bar 5 beat 2, A5 at bar 5 beat 3, F#5 at bar 5 beat 4, A5 at bar 5 beat 4 1/2, B5 at bar 6 beat 1, B5 at bar 6 beat 2, A5 at bar 6 beat 3: short of breath in a phrase of 24 s; the limit is 12 s
+            try: breathe before F#5 at bar 3 beat 1, A5 at bar 5 beat 1; the longest phrase is then 8 s
+
+        """,
+    }
+  })
+}
+
+test "a demanding breath gets its mark as late as it can be" with scenarios {
+  with_examples(() => {
+    score = "part Lin\nD5:1 E5 F#5 | A5 B5 A5 | F#5 E5 D5 |"
+    expect graded(dizi_only, score) == CommandResult {
+      stdout: """
+        Lin: 0 comfortable, 1 demanding, 0 unplayable
+          bar 1 beat 1 to bar 3 beat 3: DEMANDING (D dizi)
+            demanding: D5 at bar 3 beat 3: short of breath in a phrase of 9 s; the comfortable limit is 8 s
+            try: breathe before F#5 at bar 3 beat 1; the longest phrase is then 6 s
+
+        """,
+    }
+  })
+}
+
+test "two marks at bar lines are better than one inside a bar" with scenarios {
+  with_examples(() => {
+    score = "part Lin\nD5:1 E5 F#5 A5 B5 | A5 F#5 E5 D5 E5 | F#5 A5 F#5 E5 D5 |"
+    expect graded(dizi_only, score) == CommandResult {
+      exit_code: 1,
+      stdout: """
+        Lin: 0 comfortable, 0 demanding, 1 unplayable
+          bar 1 beat 1 to bar 3 beat 5: UNPLAYABLE (D dizi)
+            unplayable: F#5 at bar 3 beat 3, E5 at bar 3 beat 4, D5 at bar 3 beat 5: short of breath in a phrase of 15 s; the limit is 12 s
+            try: breathe before A5 at bar 2 beat 1, F#5 at bar 3 beat 1; the longest phrase is then 5 s
+
+        """,
+    }
+  })
+}
+
+test "a mark goes inside a bar if the bar lines leave no time to inhale" with scenarios {
+  with_examples(() => {
+    score = """
+      part Lin
+      D5:2 E5:3/2 F#5:1/2 | A5:2 B5:3/2 A5:1/2 | F#5:3 E5:1/2 D5 | r:4 |
+      D5:2 E5:3/2 F#5:1/2 | A5:2 B5:5/4 A5:1/2 r:1/4 | F#5:3 E5:1/2 D5 |
+      """
+    expect graded(dizi_only, score) == CommandResult {
+      stdout: """
+        Lin: 0 comfortable, 2 demanding, 0 unplayable
+          bar 1 beat 1 to bar 3 beat 4 1/2: DEMANDING (D dizi)
+            demanding: F#5 at bar 3 beat 1, E5 at bar 3 beat 4, D5 at bar 3 beat 4 1/2: short of breath in a phrase of 12 s; the comfortable limit is 8 s
+            try: breathe before A5 at bar 2 beat 4 1/2; the longest phrase is then 7 1/2 s
+          bar 5 beat 1 to bar 7 beat 4 1/2: DEMANDING (D dizi)
+            demanding: F#5 at bar 7 beat 1, E5 at bar 7 beat 4, D5 at bar 7 beat 4 1/2: short of breath in a phrase of 12 s; the comfortable limit is 8 s
+            try: breathe before F#5 at bar 7 beat 1; the longest phrase is then 7 3/4 s
+
+        """,
+    }
+  })
+}
+
+test "marks aim for the hard limit if they can't give comfort, or else aren't offered"
+    with scenarios {
+  with_examples(() => {
+    score = """
+      part Lin
+      D5:4 | A5:9 | F#5:2 | E5:4 | r:4 |
+      D5:2 | A5:9 | r:4 |
+      D5:2 | A5:13 |
+      """
+    expect graded(dizi_only, score) == CommandResult {
+      exit_code: 1,
+      stdout: """
+        Lin: 0 comfortable, 1 demanding, 2 unplayable
+          bar 1 beat 1 to bar 4 beat 1: UNPLAYABLE (D dizi)
+            unplayable: A5 at bar 2 beat 1, F#5 at bar 3 beat 1, E5 at bar 4 beat 1: short of breath in a phrase of 19 s; the limit is 12 s
+            try: breathe before A5 at bar 2 beat 1, E5 at bar 4 beat 1; the longest phrase is then 11 s
+          bar 6 beat 1 to bar 7 beat 1: DEMANDING (D dizi)
+            demanding: A5 at bar 7 beat 1: short of breath in a phrase of 11 s; the comfortable limit is 8 s
+          bar 9 beat 1 to bar 10 beat 1: UNPLAYABLE (D dizi)
+            unplayable: A5 at bar 10 beat 1: short of breath in a phrase of 15 s; the limit is 12 s
+
+        """,
+    }
+  })
+}
+
+test "where to breathe comes after the shifts, even with other problems" with scenarios {
+  with_examples(() => {
+    score = "part Lin\nD5:2 E5 r:1 | D5:4 | G4 | A5 | F#5 |"
+    expect graded(dizi_only, score, "--problems") == CommandResult {
+      exit_code: 1,
+      stdout: """
+        Lin: 1 comfortable, 0 demanding, 1 unplayable
+          bar 2 beat 1 to bar 5 beat 1: UNPLAYABLE (D dizi)
+            unplayable: G4 at bar 3 beat 1: out of range; the limit is A4..B6
+            unplayable: F#5 at bar 5 beat 1: short of breath in a phrase of 16 s; the limit is 12 s
+            try: G4 at bar 3 beat 1 up 1 octave; the notes are then comfortable on the D dizi
+            try: the whole passage up 1 octave; the notes are then comfortable on the D dizi
+            try: breathe before A5 at bar 4 beat 1; the longest phrase is then 8 s
+
+        """,
+    }
+  })
+}
+
+test "a chord after a mark is named whole, and phrases follow the tempo" with scenarios {
+  with_examples(() => {
+    xu = "player Xu\nbreath 10\ninhale 1/2\nwind sheng\nrange G3..F#6\nchord 6"
+    score = """
+      part Xu
+      tempo 72
+      [D4 A4]:4 | [E4 B4] | [F#4 C#5] | tempo 45 [D4 A4 D5] | [E4 B4] | [D4 A4]:3 |
+      """
+    expect graded(xu, score) == CommandResult {
+      exit_code: 1,
+      stdout: """
+        Xu: 0 comfortable, 0 demanding, 1 unplayable
+          bar 1 beat 1 to bar 6 beat 1: UNPLAYABLE (sheng)
+            unplayable: D4 A4 D5 at bar 4 beat 1, E4 B4 at bar 5 beat 1, D4 A4 at bar 6 beat 1: short of breath in a phrase of 24 2/3 s; the limit is 10 s
+            try: breathe before D4 A4 D5 at bar 4 beat 1, E4 B4 at bar 5 beat 1; the longest phrase is then 10 s
+
+        """,
+    }
+  })
+}

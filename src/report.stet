@@ -1,6 +1,8 @@
 // Writes verdicts out for the composer.
+import ./breaths { BreathAdvice }
 import ./fraction { Fraction }
 import ./grading { Verdict }
+import ./passage { Passage }
 import ./player { Grade, Instrument, Player }
 import ./problem { Finding }
 import ./score { Sound }
@@ -46,6 +48,10 @@ fn details(player: Player, verdict: Verdict, layout: Layout) -> List<Text> {
   }
 
   for shift in verdict.shifts { lines.push("try: {advice(player, verdict, shift)}") }
+  if verdict.breath_advice is some(marks) {
+    lines.push("try: {where_to_breathe(verdict.passage, marks)}")
+  }
+
   if layout.shows_fingerings { lines.append(fingerings(verdict, instrument)) }
   lines
 }
@@ -109,6 +115,15 @@ fn advice(player: Player, verdict: Verdict, shift: Shift) -> Text {
 
 fn distance(octaves: Int) -> Text {
   "{if octaves > 0 { "up" } else { "down" }} {octaves.abs().with_noun("octave")}"
+}
+
+fn where_to_breathe(passage: Passage, marks: BreathAdvice) -> Text {
+  sounds = marks.before.flat_map(at => {
+    group = passage.groups[at]
+    group.chords[0].sounds.map(sound => group.sounds[sound])
+  })
+
+  "breathe before {names(sounds)}; the longest phrase is then {marks.longest} s"
 }
 
 fn fingerings(verdict: Verdict, instrument: Instrument) -> List<Text> {

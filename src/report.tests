@@ -99,3 +99,9 @@ test "a leap gives its frets, its time and its limit" {
   expect leap_text(:unplayable, 1, Fraction(1))
     == "the hand moves 1 fret in 1/8 s; the limit is 1 fret a second"
 }
+
+test "a breath is named by the notes that are struck just after it" {
+  sheng = player_with("breath 10\ninhale 1/2\nwind sheng\nrange G3..F6\nchord 3")
+  expect advice_on(sheng, "D4:8 | [A4~ E4]:4 [A4 D5]")
+    == ["breathe before A4 E4 at bar 2 beat 1; the longest phrase is then 8 s"]
+}
