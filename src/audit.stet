@@ -2,6 +2,7 @@
 //
 // It's a second reading of the rules, so it takes the limits as plain numbers and calls nothing of
 // the search's. Keep it that way, or one slip could fool both.
+import ./breaths { BreathAdvice }
 import ./fraction { Fraction }
 import ./grading { Verdict }
 import ./grips { Stop }
@@ -10,13 +11,18 @@ import ./player { Breathing, Instrument, Player, Strings, Wind }
 import ./score { Chord, Group }
 
 // Says that the verdicts cover the whole part, that each is explained, and that the playable ones
-// can be played in one performance. A comfortable one is held to the comfortable limits.
+// can be played in one performance. A comfortable one is held to the comfortable limits. Any advice
+// on where to breathe has to do what it says.
 pub fn passes_audit(player: Player, groups: [Group], verdicts: [Verdict]) -> Bool {
   if verdicts.flat_map(verdict => verdict.passage.groups) != groups { return false }
 
   var last_played: Size? = none
   for index, verdict in verdicts {
     if not is_explained(verdict) or is_breathless_on_strings(player, verdict) { return false }
+    if verdict.breath_advice is some(advice) and not is_true_advice(player, verdict, advice) {
+      return false
+    }
+
     if verdict.grade == :unplayable { continue }
 
     if not is_playable(player, verdict) { return false }
@@ -70,7 +76,9 @@ fn is_playable(player: Player, verdict: Verdict) -> Bool {
 
 fn can_follow(player: Player, earlier: Verdict, later: Verdict) -> Bool {
   (end, start) = (earlier.passage.end(), later.passage.start())
-  if player.breathing is some(breathing) and not can_breathe(breathing, earlier, start) {
+  last = earlier.passage.groups[earlier.passage.groups.size - 1]
+  if player.breathing is some(breathing)
+      and not can_breathe(breathing, last, last.has_breath_mark, start) {
     return false
   }
 
@@ -79,13 +87,36 @@ fn can_follow(player: Player, earlier: Verdict, later: Verdict) -> Bool {
   earlier.instrument == later.instrument or end.plus(needed).is_at_most(start)
 }
 
-fn can_breathe(breathing: Breathing, earlier: Verdict, next_start: Fraction) -> Bool {
-  last = earlier.passage.groups[earlier.passage.groups.size - 1]
+fn can_breathe(breathing: Breathing, last: Group, is_marked: Bool, next_start: Fraction) -> Bool {
   last.sounds.all(sound => {
     middle = sound.start.plus(sound.end).over(Fraction(2))
-    release = if last.has_breath_mark { middle } else { sound.end }
+    release = if is_marked { middle } else { sound.end }
     release.plus(breathing.inhale).is_at_most(next_start)
   })
+}
+
+// Each mark gives time to inhale, and the longest phrase is as promised. That's comfortable, or
+// else possible where the passage wasn't.
+fn is_true_advice(player: Player, verdict: Verdict, advice: BreathAdvice) -> Bool {
+  breathing = player.breathing else return false
+  groups = verdict.passage.groups
+  var first: Size = 0, longest = Fraction(0)
+  for next in advice.before + [groups.size] {
+    if not (first < next <= groups.size) { return false }
+    last = groups[next - 1]
+    if next < groups.size
+        and not can_breathe(breathing, last, is_marked: true, next_start: groups[next].start) {
+      return false
+    }
+
+    seconds = last.end.minus(groups[first].start)
+    if longest.is_less_than(seconds) { longest = seconds }
+    first = next
+  }
+
+  is_breathless = breathing.most.is_less_than(verdict.passage.seconds())
+  limit = if is_breathless { breathing.most } else { breathing.comfortable }
+  advice.longest == longest and longest.is_at_most(limit)
 }
 
 fn is_group_playable(

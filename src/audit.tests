@@ -239,3 +239,38 @@ test "after a change of instrument, the hand starts anywhere" {
 
   expect passes_audit(player, groups, verdicts) == (between == 1)
 }
+
+fn accepts_advice(
+  text: Str,
+  before: [Size],
+  longest: Size,
+  player: Player = dizi_player(),
+) -> Bool {
+  groups = music(text)
+  breath_advice = BreathAdvice { before: copy before, longest: Fraction(longest) }
+  passes_audit(player, groups, [Verdict { ..forged(groups, :unplayable, 0), breath_advice }])
+}
+
+test "advice on where to breathe gives the longest phrase exactly" {
+  longest = each(Size(6), Size(7), Size(8))
+  expect accepts_advice(
+    each("D5:7 r:1/4 D5:3 D5:2", "D5:3 D5:7 D5:2", "D5:3 D5:2 D5:7"),
+    [1, 2],
+    longest,
+  ) == (longest == 7)
+}
+
+test "suggested marks are in order, between notes, and give time to inhale" {
+  expect accepts_advice("D5:5 D5 D5", [1, 2], 5)
+  expect not accepts_advice("D5:5 D5 D5", each([2, 1], [1, 1], [0, 1], [1, 3], [1, 4]), each(5, 10))
+  expect accepts_advice("D5:4 D5:1 D5:6", [2], 6)
+  expect not accepts_advice("D5:4 D5:0.99 D5:6", [2], 6)
+  expect not accepts_advice("D5:5 D5 D5", [1, 2], 5, pipa_player())
+}
+
+test "suggested marks bring a passage within a limit that it was past" {
+  expect accepts_advice("D5:1 D5:8", [1], 8)
+  expect not accepts_advice("D5:3 D5:9", [1], 9)
+  expect accepts_advice("D5:1 D5:12", [1], 12)
+  expect not accepts_advice("D5:1 D5:13", [1], 13)
+}
