@@ -87,11 +87,13 @@ fn can_follow(player: Player, earlier: Verdict, later: Verdict) -> Bool {
   earlier.instrument == later.instrument or end.plus(needed).is_at_most(start)
 }
 
+// This works with lengths of time, which are far quicker to add than times after many tempos.
 fn can_breathe(breathing: Breathing, last: Group, is_marked: Bool, next_start: Fraction) -> Bool {
   last.sounds.all(sound => {
-    middle = sound.start.plus(sound.end).over(Fraction(2))
-    release = if is_marked { middle } else { sound.end }
-    release.plus(breathing.inhale).is_at_most(next_start)
+    if next_start.is_less_than(sound.end) { return false }
+    from_end = next_start.minus(sound.end)
+    from_middle = next_start.minus(sound.start).plus(from_end).over(Fraction(2))
+    breathing.inhale.is_at_most(if is_marked { from_middle } else { from_end })
   })
 }
 
