@@ -82,3 +82,23 @@ started=$(date +%s)
 "$PROGRAM" traveler score > out || [ $? = 1 ]
 [ "$(head -n 1 out)" = 'Wang: 15000 comfortable, 0 demanding, 5000 unplayable' ]
 [ "$(grep -c 'try: the whole passage down 1 octave; .* comfortable on the pipa$' out)" = 5000 ]
+
+# Takes the breath, the time to inhale, a bar to play 5,000 times, how many marks that calls for and
+# the longest phrase. The passage has 20,000 notes, and gets ten seconds.
+expect_marks() {
+  printf 'player Lin\nbreath %s\ninhale %s\nwind dizi\nrange A4..B6\n' "$1" "$2" > blower
+  {
+    printf 'tempo 60\npart Lin\n'
+    awk -v music="$3" 'BEGIN { for (i = 0; i < 5000; i++) print music " |" }'
+  } > score
+  started=$(date +%s)
+  "$PROGRAM" blower score > out || [ $? = 1 ]
+  [ $(($(date +%s) - started)) -le 10 ] || { echo "the breaths took over ten seconds"; exit 1; }
+  [ "$(grep "try: breathe .* is then $5 s\$" out | grep -o ' at bar ' | wc -l)" -eq "$4" ]
+}
+
+expect_marks '12 comfortable 8' 1/2 'D5:1 E5 F#5 A5' 2499 8
+# A mark before every note, and only for the hard limit.
+expect_marks '12 comfortable 8' 1/2 'D5:9 E5 F#5 A5' 19999 9
+# 8,000 notes fit in a breath, and a mark can follow any of them.
+expect_marks '12 comfortable 8' 1/2000 'D5:1/1000 E5 F#5 A5' 2 8
