@@ -2,8 +2,9 @@
 
 Grades a composer's parts against the players' own limits, before the first rehearsal. It finds
 unreachable chords, leaps that are too fast, breathless phrases and instrument changes with too
-little time. Each passage is called comfortable, demanding or unplayable, with the notes responsible
-and octave shifts that would help. It's a library, with a small command that drives it.
+little time. Each passage is called comfortable, demanding or unplayable, with the notes responsible,
+and octave shifts and breath marks that would help. It's a library, with a small command that
+drives it.
 
 ## The command
 
@@ -92,12 +93,26 @@ unplayable: E6 at bar 1 beat 1 1/4: the hand moves 13 frets in 1/8 s; the limit 
 **Only successive grips are compared.** So a run that climbs by no more than the span at each note
 has no moves at all, however fast and far it goes.
 
+### Where to breathe
+
+A passage that's short of breath is told where to add breath marks, even if it has other problems:
+
+```text
+try: breathe before F#5 at bar 3 beat 1, A5 at bar 5 beat 1; the longest phrase is then 8 s
+```
+
+A mark goes only where it gives time to inhale. The marks bring every phrase within the comfortable
+limit or, if they can't and the passage is past the hard limit, within that. Otherwise there's no
+such line. As few as possible are inside a bar, which is anywhere but before a note on beat 1. After
+that, they're as few as possible, and then as late as possible.
+
 ## The library
 
 Everything in src/ but main.stet is the library, which reads and prints nothing.
 
 - `grading.grade_part(player, groups)` returns a `Verdict` for each passage, with its grade,
-  instrument, fingering, findings and shifts.
+  instrument, fingering, findings and shifts. Its `breath_advice` has the index of the passage's
+  group after each suggested mark, and the longest phrase in seconds.
 - `score.groups_of(items)` joins a part's ties and times its notes, and is the only way to make
   those groups. Each call counts time from 0, so to join two pieces, join their items. `grade_part`
   fails with `OutOfOrder` if it's given groups that overlap in time.
@@ -131,6 +146,8 @@ reading the two files is only tested. So is working out a pitch's semitones from
 - If a note, a chord or a run of tied chords can be played on an instrument within its hard limits,
   leaving `travel` aside, the fingering search finds a way. Choosing among instruments from there,
   and among fingerings for the sake of `travel`, is only tested.
+- Adding advice on where to breathe to a verdict changes nothing else in it. The report and the exit
+  code are only tested.
 - Moving a pitch by an octave moves it by exactly twelve semitones.
 
 **Checked on every call.** A separate audit reads the finished verdicts, and the program stops
@@ -143,6 +160,9 @@ Besides going over the fingerings again, it checks that:
 - With the fingerings that are shown, no move within or between playable passages is faster than
   `travel` allows, and none into or within a comfortable one is past the comfortable limit.
 - No passage on strings is called short of breath.
+- Each suggested breath mark gives time to inhale, and the longest of the phrases that the marks
+  divide the passage into is just as the advice says. It's within the comfortable limit, or within
+  the hard one if the passage was past that.
 - Each demanding or unplayable verdict has a reason of that grade and none that's worse, and a
   comfortable one has none. Every reason names notes, all from the verdict's own passage.
 
@@ -163,13 +183,17 @@ Besides going over the fingerings again, it checks that:
   own passage can, rarely, bring back one with a demanding breath in place of another.
 - A leap is mended by moving as few notes as possible. That search does try every note in every
   octave, and is compared with trying every combination on short lines of single notes.
+- Breath marks are suggested whenever they can meet a limit, and are the best ones, which is
+  compared with trying every set of marks on short tunes. They're also written in and the part is
+  graded again, to see that the longest phrase is as promised.
 - The program doesn't crash, and the audit never has to stop it.
 
-A part of 100,000 notes takes about two seconds. With `travel`, a pipa part of 20,000 notes and a
-leap in every bar takes under a second, or two to three if they're all tied over each other. Three
-things are much slower:
+A part of 100,000 notes takes about two seconds, and a breathless passage of 20,000 takes under one,
+with its marks. With `travel`, a pipa part of 20,000 notes and a leap in every bar takes under a
+second, or two to three if they're all tied over each other. Three things are much slower:
 - Looking for shifts in one long run of tied chords that all have faults. On a pipa, 300 of them can
   take five seconds, and 1,000 a minute.
 - Keeping time exact through many different tempos. 3,000 tempos such as 72.125 take seven seconds.
+  Finding where to breathe through such music about doubles its time.
 - A very low `travel`, where the hand needs many passages to cross the neck. 20,000 passages of one
   note, at eight a second, take two seconds with `travel 10`, and ten with `travel 2`.
