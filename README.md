@@ -124,30 +124,30 @@ from values and grades it.
 
 ## What you can rely on
 
-**Proved,** for every call that returns. The proofs start from a player and a part as values, so
-reading the two files is only tested. So is working out a pitch's semitones from its name.
+**Proved,** for every call that returns. The proofs start from a player and a part as values, and
+end at the verdicts. So reading the two files, the report and the exit code are only tested. So is
+counting semitones from notes' names, which the rules on ranges, keys and strings all rely on.
 - Adding, subtracting, multiplying, dividing and ordering fractions never rounds. (That reducing
   one to lowest terms loses nothing is checked on every call.)
 - In a part that's accepted, every written note sounds at its pitch, and nothing else does. Tied
   notes are one sound, which starts when the first does and ends when the last does. Those times are
   the exact seconds that the beats and tempos give. [src/meaning.stet](src/meaning.stet) has the
   full statement. Bar and beat numbers, and where breath marks fall, are only tested.
-- `groups_of` gives its groups in order of time. `grade_part` refuses groups only if they aren't,
-  and otherwise puts each in exactly one verdict.
-- A passage that's called playable meets its instrument's range, missing notes and chord size. On
-  strings, the fingering that's shown gives each pitch within the frets, and meets the hand's span,
-  the limit on stopped strings (counting tied notes), the bow's need for neighboring strings and a
-  zither's two hands. A comfortable passage also meets the comfortable range, span and number of
-  stopped strings, and keeps to a flute's key and easy notes.
+- Every note that `grade_part` is given is in exactly one verdict. It refuses only groups that
+  overlap or are out of order, which one call of `groups_of` never gives.
+- A passage that's called playable keeps to its instrument's range and chord size, and has none of
+  its missing notes. On strings, its fingering gives each pitch within the frets, and meets the
+  hand's span, the limit on stopped strings (counting tied notes), the bow's need for neighboring
+  strings and a zither's two hands. A comfortable passage also meets the comfortable range, span and
+  number of stopped strings, and keeps to a flute's key and easy notes.
   [src/limits.stet](src/limits.stet) has the full statement. Breaths, changes of instrument and
-  the hand's moves aren't proved, and are left to the audit.
+  the hand's moves aren't proved, and are left to the audit below.
 - In a playable passage, a sound keeps one string for as long as it's tied, and one string never
   sounds two notes at once.
-- If a note, a chord or a run of tied chords can be played on an instrument within its hard limits,
-  leaving `travel` aside, the fingering search finds a way. Choosing among instruments from there,
-  and among fingerings for the sake of `travel`, is only tested.
-- Adding advice on where to breathe to a verdict changes nothing else in it. The report and the exit
-  code are only tested.
+- If a note, a chord or a run of tied chords can be played by itself on an instrument, a way to play
+  it is found. That a whole passage is called unplayable only when it must be is only tested. It
+  depends on the choice of instruments and, with `travel`, on a second search for fingerings.
+- Adding advice on where to breathe to a verdict changes nothing else in it.
 - Moving a pitch by an octave moves it by exactly twelve semitones.
 
 **Checked on every call.** A separate audit reads the finished verdicts, and the program stops
