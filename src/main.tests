@@ -492,3 +492,23 @@ test "a chord after a mark is named whole, and phrases follow the tempo" with sc
     }
   })
 }
+
+test "a page break ends a comment in either file, and isn't counted as a line" with scenarios {
+  with_examples(() => {
+    zhao = "player Zhao\nbowed erhu\ntuning D4 A4\nfrets 29\nchord 1 // page 1\u{c}    range D4..A6"
+    expect graded(zhao, "part Zhao\nA4:1 r // page 1\u{c}D7") == CommandResult {
+      exit_code: 1,
+      stdout: """
+        Zhao: 1 comfortable, 0 demanding, 1 unplayable
+          bar 1 beat 1: COMFORTABLE (erhu)
+          bar 1 beat 3: UNPLAYABLE (erhu)
+            unplayable: D7 at bar 1 beat 3: out of range; the limit is D4..A6
+            try: the whole passage down 1 octave; the notes are then comfortable on the erhu
+
+        """,
+    }
+
+    expect graded("player Wang\n{pipa}", "\u{c}part Wang\nA3 // page 2\u{c}X9")
+      == refused("score: line 3: `X9` isn't a pitch such as F#5")
+  })
+}
