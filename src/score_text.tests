@@ -66,11 +66,13 @@ test "a tempo between two parts is refused, since it would apply to neither" {
 }
 
 test "wherever a tempo is put, it changes some music or the score is refused" {
+  (line_break, lines_in_break) = each(("\n", 1), ("\u{c}", 0))
   lines = "tempo 60;part Zhao;D4 |;r E4;| ';part Wang;part Lin;bar 3;A4~;A4".split(';').list()
   at = each(1..lines.size)
   marked = lines[..at] + ["tempo 30"] + lines[at..]
-  parts = read_score(marked.join("\n")) catch e {
-    expect e.number == at + 1
+  parts = read_score(marked.join(line_break)) catch e {
+    expect e.number == at * lines_in_break + 1
+    expect e.message.starts_with("this tempo ends")
     return
   }
 
