@@ -23,6 +23,7 @@ None.
 11. If the composer writes in the breath marks that are suggested, the longest phrase is just as the
     advice says.
 12. Advice on where to breathe changes no grade, finding, fingering, octave shift or exit code.
+13. A comment never hides anything past the end of its line or page.
 
 ## Other rules
 - A passage is the music from one breath to the next, even where a wind player plays it on strings.

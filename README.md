@@ -38,7 +38,8 @@ Zhao: 0 comfortable, 0 demanding, 1 unplayable
 The exit code is 0 if everything is playable, 1 if something isn't, 2 for bad input and 3 if the
 output was lost.
 
-In both files, `//` starts a comment and indentation doesn't matter. Pitches are as they sound, in
+In both files, `//` starts a comment and indentation doesn't matter. A form feed ends a line and its
+comment, but doesn't add to the line numbers in error messages. Pitches are as they sound, in
 scientific notation: C4 is middle C, and F#5 and Bb2 have accidentals. A duration, a tempo or a time
 can be written as 3, 3/2 or 1.5.
 

@@ -18,7 +18,7 @@ pub fn read_score(text: Str) -> List<Part> {
       }
 
       if drafts.last() is some(before) { before.refuse_final_tempo(player) }
-      drafts.push(Draft { player, line: line.number })
+      drafts.push(Draft { player, line: line.number, has_opening_tempo: opening_tempo is not none })
       if opening_tempo is some(tempo) { drafts[drafts.size - 1].add(line, :tempo(tempo)) }
     } else if edit drafts.last() is some(draft) {
       draft.read_line(line)
@@ -35,6 +35,8 @@ pub fn read_score(text: Str) -> List<Part> {
 type Draft {
   player: Text,
   line: Int,
+  // The first item is the score's opening tempo, which isn't written in this part.
+  has_opening_tempo: Bool,
   items: List<Item> = [],
   item_lines: List<Int> = [],
   // A note with no duration is as long as the one before.
@@ -49,10 +51,9 @@ fn Draft.add(edit self, line: Line, take item: Item) {
 // A tempo just above a `part` line is surely meant for that part, which would be timed without it.
 fn Draft.refuse_final_tempo(self, next_player: Str) {
   last = @items.find_last_where(item => item is :tempo(_) | :chord(_, _) | :rest(_)) else return
-  number = @item_lines[last]
+  if @items[last] is not :tempo(_) or (last == 0 and @has_opening_tempo) { return }
 
-  // The score's opening tempo is added at the part's own line.
-  if @items[last] is not :tempo(_) or number == @line { return }
+  number = @item_lines[last]
   advice = "put it after `part {next_player}` if it's for that one"
   fail InvalidLine { number, message: "this tempo ends {@player}'s part, so {advice}" }
 }
