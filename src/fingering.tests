@@ -64,6 +64,11 @@ test "a stretch that's held is reported once" {
     == [Fault { grade: :demanding, problem: :wide_stretch(4, 2), sounds: [0, 1] }]
 }
 
+test "a stretch that's too wide to play is reported once too" {
+  text = each("[Bb2 E4 A4]~ [Bb2 E4 A4]", "[Bb2 E4 A4]~ [A4 Bb2 E4]", "[Bb2~ E4 A4~] [A4 Bb2]")
+  expect faults(pipa(), text) == [unplayable(:wide_stretch(6, 4), [0, 1])]
+}
+
 test "faults after the first are named too" {
   expect faults(pipa(), "[A3~ C2] [A3~ A2 B2] [A3 A2 D3 E3 E3]") == [
     unplayable(:no_string, [1]),

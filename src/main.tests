@@ -512,3 +512,56 @@ test "a page break ends a comment in either file, and isn't counted as a line" w
       == refused("score: line 3: `X9` isn't a pitch such as F#5")
   })
 }
+
+test "a stretch that's held on one of two notes is one finding, and is shifted away"
+    with scenarios {
+  with_examples(() => {
+    wang = "player Wang\n{pipa}{each("", "travel 40")}"
+    expect graded(wang, "part Wang\n[A3~ B3~ C4 D4~]:1 [A3 B3 D4]") == CommandResult {
+      stdout: """
+        Wang: 0 comfortable, 1 demanding, 0 unplayable
+          bar 1 beat 1 to bar 1 beat 2: DEMANDING (pipa)
+            demanding: B3 C4 at bar 1 beat 1: a stretch of 4; the comfortable limit is 3
+            try: B3 at bar 1 beat 1 down 1 octave, D4 at bar 1 beat 1 down 1 octave; the notes are then comfortable on the pipa
+
+        """,
+    }
+  })
+}
+
+test "the order of a held chord's notes doesn't decide which passage is unplayable" with scenarios {
+  with_examples(() => {
+    second = "bowed erhu\ntuning D4 A4\nfrets 29\nrange D4..D7 comfortable D4..A6\nchord 1"
+    score = "part Wang\n[Bb2~ A3~ Bb3~]:1 {each("[Bb2 A3 Bb3]", "[Bb3 A3 Bb2]")} r:1 B6"
+    expect graded("player Wang\nchange 2\n{pipa}{second}", score) == CommandResult {
+      exit_code: 1,
+      stdout: """
+        Wang: 0 comfortable, 1 demanding, 1 unplayable
+          bar 1 beat 1 to bar 1 beat 2: DEMANDING (pipa)
+            demanding: Bb2 A3 at bar 1 beat 1: a stretch of 4; the comfortable limit is 3
+            try: Bb2 at bar 1 beat 1 up 1 octave; the notes are then comfortable on the pipa
+          bar 1 beat 4: UNPLAYABLE (erhu)
+            demanding: B6 at bar 1 beat 4: out of range; the comfortable limit is D4..A6
+            unplayable: B6 at bar 1 beat 4: 1 s to change from pipa to erhu; the limit is 2 s
+            try: the whole passage down 1 octave; the notes are then comfortable on the pipa
+
+        """,
+    }
+  })
+}
+
+test "a stretch that's let go and taken up again is a new finding" with scenarios {
+  with_examples(() => {
+    score = "part Wang\n[Bb2 A3~ Bb3~]:1 [A3 Bb3] [Bb2 A3 Bb3]"
+    expect graded("player Wang\n{pipa}travel 40", score) == CommandResult {
+      stdout: """
+        Wang: 0 comfortable, 1 demanding, 0 unplayable
+          bar 1 beat 1 to bar 1 beat 3: DEMANDING (pipa)
+            demanding: Bb2 A3 at bar 1 beat 1: a stretch of 4; the comfortable limit is 3
+            demanding: Bb2 A3 at bar 1 beat 3: a stretch of 4; the comfortable limit is 3
+            try: Bb2 at bar 1 beat 1 up 1 octave, Bb2 at bar 1 beat 3 up 1 octave; the notes are then comfortable on the pipa
+
+        """,
+    }
+  })
+}
