@@ -1,7 +1,10 @@
 # Notes
 
 ## Open questions
-None.
+- Is a stretch new when it comes back after a wider one, though its own two frets were tied all the
+  way through? With a comfortable span of 2, a pipa's `[B2~ D4~] [B2~ D4~ Bb3] [B2 D4]` stretches 3,
+  4 and 3. The frets change, so the last isn't strictly held, but a finding for it would repeat the
+  first word for word. For now it counts as held, and the passage has two findings.
 
 ## Rules that must always hold
 1. A passage is called playable only with an instrument and a fingering that meet every limit its
@@ -24,6 +27,7 @@ None.
     advice says.
 12. Advice on where to breathe changes no grade, finding, fingering, octave shift or exit code.
 13. A comment never hides anything past the end of its line or page.
+14. A held stretch is one finding, in whatever order its chords' notes are listed.
 
 ## Other rules
 - A passage is the music from one breath to the next, even where a wind player plays it on strings.
@@ -73,8 +77,13 @@ None.
 - A hurried change makes the passage after it demanding.
 - Of equally easy fingerings, the one that's lowest on the strings is shown. That decides last,
   after the choice of instruments.
-- A stretch that's held through tied chords is one finding. With `travel`, it also counts just once
-  in the choice of fingering. Without, it counts there for each chord that it lasts.
+- On a plucked or bowed instrument, a stretch is held into the next chord if its lowest and highest
+  frets stay the same, and a note on each of them is tied over. Chords that are too wide to play are
+  judged by their narrowest grips. Any other stretch is a new finding, unless it would repeat one.
+- A held stretch names the notes where it begins. It's one demanding spot in choosing instruments
+  and judging shifts and, with `travel`, in the choice of fingering. Without, it counts there for
+  each chord that it lasts.
+- On a zither, a stretch that's held by the same notes is one finding.
 - An open string takes no finger. A bow sounds only strings that are next to each other.
 - A fingering is looked for that meets the limit on stopped strings, even one higher on the strings.
   A tied note on a stopped string counts for as long as it sounds. The finding names just the

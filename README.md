@@ -172,6 +172,7 @@ Besides going over the fingerings again, it checks that:
   comfortable is called so, and the easiest fingering is shown. Thousands of small parts are
   compared with models that try every choice, for flutes, for each kind of strings, for players
   who change between wind and strings, and for players with a limit on travel.
+- A stretch is one finding for as long as it's held, in whatever order its chords are listed.
 - An unplayable passage is explained with the fewest impossible moves, and the fewest frets in them.
 - The notes that are blamed are the ones at fault, and a change of instrument is marked if it relies
   on unplayable music being left out.

@@ -2,14 +2,15 @@
 //
 // A step is one grip for a chord. Steps meet at knots, which hold what the next chord inherits from
 // this one's ties. Between groups there's just knot 0.
-import ./fingering { Fault, departures, finger, stopping_fault }
-import ./grips { Grip, Stop, Touch, Voice, grips_among, stops_for, strain_of }
+import ./fingering { Fault, departures, finger, stopping_fault, stretching_fault }
+import ./grips { Grip, Stop, Touch, Voice, grade_of, grips_among, stops_for }
 import ./neck { Hand, Neck }
 import ./passage { Passage }
 import ./pitch { Pitch }
 import ./player { Grade, Instrument, Strings }
 import ./revoice { distances }
 import ./score { Group }
+import ./stretches { Stretch }
 
 // What decides between fingerings with as many demanding spots. Less is better.
 pub data Lie {
@@ -111,8 +112,9 @@ pub fn Course.reversed(self) -> Course {
 // A note that's tied on. It has no stop after an unplayable chord, and may then take any string.
 type Tie { voice: Voice, stop: Stop? }
 
-// `told` are the faults that have been counted already, and whose notes are all tied on.
-type Knot { ties: List<Tie> = [], told: List<Fault> = [] }
+// The ties keep up some demanding spots that have been counted already. Those are the `stretches`,
+// and in `told`, any fault for the number of stopped strings.
+type Knot { ties: List<Tie> = [], stretches: List<Stretch> = [], told: List<Fault> = [] }
 
 // `usual` are the group's stops with no limit on travel, if it has any.
 type Layout {
@@ -164,18 +166,23 @@ fn Layout.playable_steps(
   for from, knot in knots {
     held = knot.ties.map(tie => @touches_for_tie(tie))
     for grip in take grips_among(@strings, held, struck) {
-      faults = @faults_of(grip)
-      if faults.any(fault => fault.grade == :unplayable) { continue }
+      stopping = stopping_fault(@strings, grip)
+      if stopping?.grade == :unplayable { continue }
 
-      fresh = faults.filter(fault => not knot.told.has(fault))
-      onward = Knot {
-        ties: tied_on.map(sound => tie_in(grip, sound)),
-        told: lasting(knot.told, tied_on) + lasting(fresh, tied_on),
+      var onward = Knot { ..knot, ties: tied_on.map(sound => tie_in(grip, sound)) }
+      var spots = grip.count(touch => @is_demanding(touch.voice))
+      if stretching_fault(@strings, grip, edit onward.stretches) is not none { spots += 1 }
+      if stopping is some(fault) and not knot.told.has(fault) {
+        onward.told.push(fault)
+        spots += 1
       }
 
-      spots = fresh.size + grip.count(touch => @is_demanding(touch.voice))
+      onward.let_go(grip.filter(touch => tied_on.has(touch.voice.sound)))
+
+      strained =
+        [grade_of(@strings, grip) == :demanding, stopping is not none].count(is_so => is_so)
       frets = grip.sum(touch => touch.stop.fret)
-      lie = Lie { strained: faults.size, frets, departures: departures(grip, @usual) }
+      lie = Lie { strained, frets, departures: departures(grip, @usual) }
       (hand, shifting) = (Hand.of(grip, moment), @shifting_of(grip))
       steps.push(Step { from, to: number_of(onward, edit next), grip, hand, spots, lie, shifting })
     }
@@ -199,8 +206,10 @@ fn Layout.steps_afresh(self, index: Size, knots: [Knot], edit next: Map<Knot, Si
   steps
 }
 
-fn lasting(faults: [Fault], tied_on: [Size]) -> List<Fault> {
-  faults.filter(fault => fault.sounds.all(sound => tied_on.has(sound)))
+// Forgets the spots that these notes don't keep up.
+fn Knot.let_go(edit self, tied: [Touch]) {
+  @stretches.retain(stretch => stretch.is_held_by(tied))
+  @told.retain(fault => fault.sounds.all(sound => tied.any(touch => touch.voice.sound == sound)))
 }
 
 fn tie_in(grip: Grip, sound: Size) -> Tie {
@@ -253,14 +262,4 @@ fn Layout.shifting_of(self, grip: Grip) -> Shifting {
 
 fn Layout.touches_for_tie(self, tie: Tie) -> List<Touch> {
   if tie.stop is some(stop) { [Touch { voice: tie.voice, stop }] } else { @touches_for(tie.voice) }
-}
-
-fn Layout.faults_of(self, grip: Grip) -> List<Fault> {
-  var faults = List<Fault>()
-  if strain_of(@strings, grip) is some((problem, sounds)) {
-    faults.push(Fault { grade: :demanding, problem, sounds: sounds.sorted() })
-  }
-
-  if stopping_fault(@strings, grip) is some(fault) { faults.push(fault) }
-  faults
 }

@@ -16,6 +16,7 @@ import ./pitch { Pitch }
 import ./player { Grade, Instrument, Strings, worst }
 import ./problem { Problem }
 import ./score { Chord, Group, Sound, struck_in }
+import ./stretches { Stretch, share_a_stretch }
 
 // `sounds` are the indexes of the sounds responsible.
 pub data Fault { grade: Grade, problem: Problem, sounds: List<Size> }
@@ -61,7 +62,9 @@ pub fn finger(instrument: Instrument, group: Group, wanted: [Stop] = []) -> Fing
     grips = search.best_grips(proof_only(strings), proof_only(group))
     stops = stops_along(grips, proof_only(group))
     spec of_chords = faults
+    var held = List<Stretch>()
     for index, grip in grips {
+      invariant held.is_empty() or not faults.is_empty()
       invariant every fault in faults { of_chords.has(fault) or fault.grade == :demanding }
       invariant every fault in of_chords { faults.has(fault) }
       invariant if faults.is_empty() {
@@ -70,10 +73,8 @@ pub fn finger(instrument: Instrument, group: Group, wanted: [Stop] = []) -> Fing
         }
       }
 
-      if strain_of(strings, grip) is some((problem, sounds)) {
-        _ = faults.add(Fault { grade: :demanding, problem, sounds: sounds.sorted() })
-      }
-
+      held.retain(stretch => stretch.is_held_by(grip.filter(touch => touch.voice.is_held)))
+      if stretching_fault(strings, grip, edit held) is some(fault) { _ = faults.add(fault) }
       if stopping_fault(strings, grip) is some(fault) { _ = faults.add(fault) }
     }
   }
@@ -208,6 +209,23 @@ fn note_problem(instrument: Instrument, pitch: Pitch) -> (Grade, Problem)? {
   (:demanding, :outside_range(range.comfortable))
 }
 
+// Says what's wrong, if anything, with a grip's stretch, unless that's held from an earlier chord.
+// A stretch with a fault is added to those that are held.
+pub fn stretching_fault(strings: Strings, grip: Grip, edit held: List<Stretch>) -> Fault? {
+  claim match result {
+    none => held == old held and (is_comfortable(strings, grip) or not held.is_empty())
+    some(fault) => fault.grade == :demanding
+  }
+
+  (problem, sounds) = try strain_of(strings, grip)
+  if Stretch.of(strings, grip) is some(stretch) {
+    if held.has(stretch) { return none }
+    held.push(stretch)
+  }
+
+  Fault { grade: :demanding, problem, sounds: sounds.sorted() }
+}
+
 // Says what's wrong, if anything, with the number of strings that a grip stops.
 pub fn stopping_fault(strings: Strings, grip: Grip) -> Fault? {
   claim match result {
@@ -228,7 +246,11 @@ pub fn stopping_fault(strings: Strings, grip: Grip) -> Fault? {
 }
 
 // For each chord so far, the grips that can be reached.
-type Search { layers: List<List<Step>> = [] }
+type Search { layers: List<List<Step>> = [], last_too_wide: WideChord? = none }
+
+// `fault` is from the chord where its stretch began.
+type WideChord { index: Size, voices: List<Voice>, fault: Fault }
+  claim @fault.grade == :unplayable
 
 // `previous` is an index into the layer before, if there is one. The grip has a fault if it stops
 // more strings than the player can.
@@ -279,8 +301,8 @@ fn Search.add(
   }
 
   if grips.is_empty() {
-    (problem, sounds) = why_no_grip(strings, voices)
-    return @start_afresh() + [unplayable(problem, sounds)]
+    fault = gripless_fault(strings, index, voices, edit @last_too_wide)
+    return @start_afresh() + [fault]
   }
 
   var steps = @steps_to(chord, grips)
@@ -294,6 +316,27 @@ fn Search.add(
   add_efforts(edit steps, strings, wanted)
   @layers.push(steps)
   []
+}
+
+// Says why the chord at this index has no grip. A stretch that's held keeps the fault that it had.
+fn gripless_fault(
+  strings: Strings,
+  index: Size,
+  voices: [Voice],
+  edit last_too_wide: WideChord?,
+) -> Fault {
+  claim result.grade == :unplayable
+
+  (problem, sounds) = why_no_grip(strings, voices)
+  var fault = unplayable(problem, sounds)
+  if problem is not :wide_stretch(_, _) { return fault }
+
+  if last_too_wide is some(last) and last.index + 1 == index {
+    if share_a_stretch(strings, last.voices, voices) { fault = last.fault }
+  }
+
+  last_too_wide = WideChord { index, voices: copy voices, fault }
+  fault
 }
 
 // Forgets the chords so far, and returns their faults.

@@ -69,6 +69,18 @@ test "a stretch that's too wide to play is reported once too" {
   expect faults(pipa(), text) == [unplayable(:wide_stretch(6, 4), [0, 1])]
 }
 
+test "a stretch is a new finding if a fret changes, or if no note on one of them is tied" {
+  expect faults(pipa(), each("[B2 Eb4~] [B2 Eb4]", "[B2~ D4~] [B2 D4 Bb3]")).size == 2
+  expect faults(pipa(), each("[Bb2 A4~] [Bb2 A4]", "[Bb2~ E4] [Bb2 A4]")).size == 2
+}
+
+test "a stretch that's kept up inside a wider one isn't a new finding after it" {
+  expect faults(pipa(), "[B2~ D4~] [B2~ D4~ Bb3] [D4 B2]") == [
+    Fault { grade: :demanding, problem: :wide_stretch(3, 2), sounds: [0, 1] },
+    Fault { grade: :demanding, problem: :wide_stretch(4, 2), sounds: [0, 2] },
+  ]
+}
+
 test "faults after the first are named too" {
   expect faults(pipa(), "[A3~ C2] [A3~ A2 B2] [A3 A2 D3 E3 E3]") == [
     unplayable(:no_string, [1]),

@@ -287,6 +287,12 @@ fn least_stretch(strings: Strings, voices: [Voice]) -> Int? {
   on_separate_strings(strings, voices).map(grip => stretch_of(strings, grip)).min()
 }
 
+// Returns the ways to give each note its own string that take the least stretch, however wide.
+pub fn narrowest_grips(strings: Strings, voices: [Voice]) -> List<Grip> {
+  least = least_stretch(strings, voices)
+  on_separate_strings(strings, voices).filter(grip => stretch_of(strings, grip) == least)
+}
+
 fn is_too_wide(strings: Strings, voices: [Voice], limit: Size) -> Bool {
   least_stretch(strings, voices) is some(needed) and needed > limit
 }

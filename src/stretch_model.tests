@@ -125,6 +125,8 @@ test "each stretch is one finding for as long as it's held, however its chords a
   expect held >= 200 and with_several >= 50
 }
 
+fn height_of(verdict: Verdict) -> Int { verdict.stops.sum(stops => stops.sum(stop => stop.fret)) }
+
 test "a chord has the same stretches when it's tied on and listed anew, even if it's unplayable" {
   var rng = random.new(28), too_wide = 0
   for _ in 0..2000 {
@@ -134,8 +136,13 @@ test "a chord has the same stretches when it's tied on and listed anew, even if 
     player = player_with(limits)
     tied = grade_part(player, music(text))[0]
     untied = grade_part(player, music(text.cut(']').0.replace("~", "") + "]:3"))[0]
-    expect (limits, text, reported_stretches(tied)) == (limits, text, reported_stretches(untied))
-    if tied.grade == :unplayable and not reported_stretches(tied).is_empty() { too_wide += 1 }
+    (found, expected) = (reported_stretches(tied), reported_stretches(untied))
+    expect (limits, text, found.size, height_of(tied))
+      == (limits, text, expected.size, height_of(untied))
+
+    // The order of the notes may decide between fingerings that are just as easy and as low.
+    if tied.stops == untied.stops { expect (limits, text, found) == (limits, text, expected) }
+    if tied.grade == :unplayable and not found.is_empty() { too_wide += 1 }
   }
 
   expect too_wide >= 100
