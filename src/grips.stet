@@ -1,6 +1,6 @@
 // The ways to put one chord on an instrument's strings.
 import ./pitch { Pitch }
-import ./player { Grade, Strings }
+import ./player { Grade, Strings, Style }
 import ./problem { Problem }
 
 // `string` is an index into the tuning, and fret 0 is the open string.
@@ -124,15 +124,33 @@ pub fn grips_for(strings: Strings, voices: [Voice]) -> List<Grip> {
     if is_workable(strings, grip, voices) { result.has(grip) }
   }
 
-  on_separate_strings(strings, voices)
+  on_separate_strings(strings, voices, strings.span?.most)
     .filter(grip => grade_of(strings, grip) != :unplayable and suits_bow(strings, grip))
 }
 
-// Returns every way to give each note its own string, whether or not a hand can reach it.
-fn on_separate_strings(strings: Strings, voices: [Voice]) -> List<Grip> {
+// Says that two stops are on separate strings and, unless one is open, within `reach` for the hand
+// that stops them. With no `reach`, they can be any distance apart.
+fn go_together(style: Style, reach: Size?, a: Stop, b: Stop) -> Bool {
+  if a.string == b.string { return false }
+  limit = reach else return true
+  apart = if style == :zither { a.string - b.string } else { a.fret - b.fret }
+  a.fret == 0 or b.fret == 0 or apart.abs() <= limit
+}
+
+spec fn all_go_together(style: Style, reach: Size?, grip: [Touch]) -> Bool {
+  every i in 0..grip.size {
+    every j in 0..i { go_together(style, reach, grip[j].stop, grip[i].stop) }
+  }
+}
+
+// Returns every way to give each note its own string, with the stopped ones within `reach`. Without
+// that limit, the ways multiply with each note.
+fn on_separate_strings(strings: Strings, voices: [Voice], reach: Size?) -> List<Grip> {
   claim every grip in result { plays(strings, grip, voices) and shares_no_string(grip) }
   claim every grip: Grip {
-    if plays(strings, grip, voices) and shares_no_string(grip) { result.has(grip) }
+    if plays(strings, grip, voices) and all_go_together(strings.style, reach, grip) {
+      result.has(grip)
+    }
   }
 
   var grips: List<Grip> = [[]]
@@ -143,39 +161,47 @@ fn on_separate_strings(strings: Strings, voices: [Voice]) -> List<Grip> {
     }
 
     invariant every whole: Grip {
-      if plays(strings, whole, voices) and shares_no_string(whole) { grips.has(whole[..at]) }
+      if plays(strings, whole, voices) and all_go_together(strings.style, reach, whole) {
+        grips.has(whole[..at])
+      }
     }
 
-    grips = lengthened(grips, voice, stops_for(strings, voice.pitch))
+    grips = lengthened(strings.style, reach, grips, voice, stops_for(strings, voice.pitch))
   }
 
   grips
 }
 
-spec fn is_free(grip: [Touch], stop: Stop) -> Bool {
-  every touch in grip { touch.stop.string != stop.string }
+spec fn can_join(style: Style, reach: Size?, grip: [Touch], stop: Stop) -> Bool {
+  every touch in grip { go_together(style, reach, touch.stop, stop) }
 }
 
-// Adds a note to each grip, at each of its stops that's on a free string.
-fn lengthened(grips: [Grip], voice: Voice, stops: [Stop]) -> List<Grip> {
+// Adds a note to each grip, at each of its stops that goes with the rest.
+fn lengthened(
+  style: Style,
+  reach: Size?,
+  grips: [Grip],
+  voice: Voice,
+  stops: [Stop],
+) -> List<Grip> {
   claim every done in result {
     any grip in grips {
       any stop in stops {
-        is_free(grip, stop) and done == grip + [Touch { voice, stop }]
+        can_join(style, reach, grip, stop) and done == grip + [Touch { voice, stop }]
       }
     }
   }
 
   claim every grip in grips {
     every stop in stops {
-      if is_free(grip, stop) { result.has(grip + [Touch { voice, stop }]) }
+      if can_join(style, reach, grip, stop) { result.has(grip + [Touch { voice, stop }]) }
     }
   }
 
   var longer = List<Grip>()
   for grip in grips {
     for stop in stops {
-      if grip.all(touch => touch.stop.string != stop.string) {
+      if grip.all(touch => go_together(style, reach, touch.stop, stop)) {
         longer.push(grip + [Touch { voice, stop }])
       }
     }
@@ -184,14 +210,14 @@ fn lengthened(grips: [Grip], voice: Voice, stops: [Stop]) -> List<Grip> {
   longer
 }
 
-// Like `grips_for`, but each note takes one of the touches that are listed for it. It's for a neck,
-// where a further note never narrows a stretch, so a grip is dropped as soon as it's too wide.
+// Like `grips_for`, but each note takes one of the touches that are listed for it. It's for a neck.
 pub fn grips_among(strings: Strings, held: [List<Touch>], struck: [List<Touch>]) -> List<Grip> {
   var grips: List<Grip> = [[]]
   for at in 0..held.size + struck.size {
     touches = held.get(at) else struck[at - held.size]
-    grips = touches.flat_map(touch => lengthened(grips, touch.voice, [touch.stop]))
-    grips.retain(grip => grade_of(strings, grip) != :unplayable)
+    grips = touches.flat_map(touch => {
+      lengthened(strings.style, strings.span?.most, grips, touch.voice, [touch.stop])
+    })
   }
 
   grips.retain(grip => suits_bow(strings, grip))
@@ -257,14 +283,14 @@ fn suits_bow(strings: Strings, grip: [Touch]) -> Bool {
 
 // Says why a chord has no grip, and which of its notes are enough to cause that.
 pub fn why_no_grip(strings: Strings, voices: [Voice]) -> (Problem, List<Size>) {
-  if least_stretch(strings, voices) is none {
-    clashing = essential(voices, fewer => least_stretch(strings, fewer) is none)
+  if not have_own_strings(strings, voices) {
+    clashing = essential(voices, fewer => not have_own_strings(strings, fewer))
     return (:shared_string, clashing.map(voice => voice.sound))
   }
 
   if strings.span is some(span) and is_too_wide(strings, voices, span.most) {
     spread = essential(voices, fewer => is_too_wide(strings, fewer, span.most))
-    needed = least_stretch(strings, spread) else panic("notes that are too wide have a stretch")
+    needed = stretch_of(strings, narrowest_grips(strings, spread)[0])
     return (:wide_stretch(needed, span.most), spread.map(voice => voice.sound))
   }
 
@@ -282,19 +308,31 @@ pub fn strain_of(strings: Strings, grip: [Touch]) -> (Problem, List<Size>)? {
   (:wide_stretch(needed, span.comfortable), spread.map(touch => touch.voice.sound))
 }
 
-// Returns none if the notes can't all have their own string.
-fn least_stretch(strings: Strings, voices: [Voice]) -> Int? {
-  on_separate_strings(strings, voices).map(grip => stretch_of(strings, grip)).min()
+// Says that each note can have its own string. Every string reaches as far up, so it's enough to go
+// from the lowest note, and give each the lowest free string that has it.
+fn have_own_strings(strings: Strings, voices: [Voice]) -> Bool {
+  var taken = List<Size>()
+  for voice in voices.sorted_by(each => each.pitch.height()) {
+    stop = stops_for(strings, voice.pitch)
+        .filter(free => not taken.has(free.string))
+        .max_by(free => free.fret)
+      else return false
+    taken.push(stop.string)
+  }
+
+  true
 }
 
 // Returns the ways to give each note its own string that take the least stretch, however wide.
 pub fn narrowest_grips(strings: Strings, voices: [Voice]) -> List<Grip> {
-  least = least_stretch(strings, voices)
-  on_separate_strings(strings, voices).filter(grip => stretch_of(strings, grip) == least)
+  grips = on_separate_strings(strings, voices, reach: none)
+  least = grips.map(grip => stretch_of(strings, grip)).min()
+  grips.filter(grip => stretch_of(strings, grip) == least)
 }
 
 fn is_too_wide(strings: Strings, voices: [Voice], limit: Size) -> Bool {
-  least_stretch(strings, voices) is some(needed) and needed > limit
+  have_own_strings(strings, voices)
+    and on_separate_strings(strings, voices, limit).all(grip => stretch_of(strings, grip) > limit)
 }
 
 // Leaves out each note that the problem remains without.

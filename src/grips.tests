@@ -1,3 +1,5 @@
+import random
+import ./model { name_of }
 import ./player { Span }
 
 fn pitches(text: Str) -> List<Pitch> {
@@ -39,6 +41,20 @@ test "a unison takes two strings" {
 test "two notes that only one string has are blamed, and the rest aren't" {
   expect grips(pipa(), "A2 A3 C3").is_empty()
   expect why_no_grip(pipa(), chord("A2 A3 C3")) == (:shared_string, [0, 2])
+}
+
+test "notes are said to have their own strings just when some grip gives them those" {
+  var rng = random.new(29), seen = Map<Bool, Int>()
+  for _ in 0..3000 {
+    tuning = List.filled_by(2 + rng.below(5), _ => name_of(48 + rng.below(8))).join(" ")
+    notes = List.filled_by(1 + rng.below(5), _ => name_of(50 + rng.below(8))).join(" ")
+    strings = Strings { ..pipa(), tuning: pitches(tuning), frets: rng.below(8) }
+    has_grip = not on_separate_strings(strings, chord(notes), reach: none).is_empty()
+    expect (tuning, notes, have_own_strings(strings, chord(notes))) == (tuning, notes, has_grip)
+    seen.increment(has_grip)
+  }
+
+  expect [false, true].all(answer => (seen.get(answer) else 0) >= 500)
 }
 
 test "an open string takes no finger" { expect grips(pipa(), "A2 A4") == ["0/0 3/12"] }
