@@ -10,6 +10,7 @@ import ./pitch { Pitch }
 import ./player { Grade, Instrument, Strings }
 import ./revoice { distances }
 import ./score { Group }
+import ./shortlist { Choice, Option, Shifting, shortlist }
 import ./stretches { Stretch }
 
 // What decides between fingerings with as many demanding spots. Less is better.
@@ -30,10 +31,6 @@ pub fn Lie.plus(self, other: Lie) -> Lie {
     departures: @departures + other.departures,
   }
 }
-
-// How many of the notes that a step strikes are out of their written octaves, by how many octaves
-// in all, and how many of them are higher.
-pub data Shifting { notes: Int = 0, octaves: Int = 0, raised: Int = 0 }
 
 // The grip is empty for a chord that's unplayable however the hand gets there. `spots` are the
 // demanding ones that it adds, apart from any move.
@@ -62,7 +59,8 @@ pub type Course {
   first_moment: Size,
 }
 
-// Besides its own octave, a note may be played at each of the `shifts` from it.
+// Besides its own octave, a note may be played at each of the `shifts` from it. If there are any,
+// the course is for a mend, and has only the grips that one could want.
 pub fn Course.new(
   instrument: Instrument,
   passage: Passage,
@@ -165,7 +163,7 @@ fn Layout.playable_steps(
   var steps = List<Step>()
   for from, knot in knots {
     held = knot.ties.map(tie => @touches_for_tie(tie))
-    for grip in take grips_among(@strings, held, struck) {
+    for grip in take @grips_to_try(index, held, struck) {
       stopping = stopping_fault(@strings, grip)
       if stopping?.grade == :unplayable { continue }
 
@@ -189,6 +187,29 @@ fn Layout.playable_steps(
   }
 
   steps
+}
+
+fn Layout.grips_to_try(
+  self,
+  index: Size,
+  held: [List<Touch>],
+  struck: [List<Touch>],
+) -> List<Grip> {
+  if @shifts.is_empty() or struck.is_empty() { return grips_among(@strings, held, struck) }
+
+  // A chord that's only this one, tied on whole, is as easy as this one wherever its notes are.
+  sounds = @group.chords[index].sounds
+  next = @group.chords[index + 1..].first_where(
+    later => later.held_count < sounds.size or later.sounds.size > sounds.size
+  )
+  shortlist(@strings, List.filled_by(sounds.size, at => {
+    touches = held.get(at) else struck[at - held.size]
+    options = touches.map(touch => {
+      Option { touch, shifting: @shifting_of([touch]), is_demanding: @is_demanding(touch.voice) }
+    })
+
+    Choice { options, lasts: next is some(later) and later.sounds.has(sounds[at]) }
+  }))
 }
 
 // Passes over an unplayable chord, so that later leaps are found too.
@@ -247,7 +268,7 @@ fn Layout.touches_to_strike(self, sound: Size) -> List<Touch> {
   touches
 }
 
-fn Layout.shifting_of(self, grip: Grip) -> Shifting {
+fn Layout.shifting_of(self, grip: [Touch]) -> Shifting {
   var shifting = Shifting {}
   for touch in grip {
     octaves = touch.voice.pitch.octave - @written(touch.voice.sound).pitch.octave

@@ -275,7 +275,7 @@ fn width(positions: [Size]) -> Int {
   (positions.max() else 0) - (positions.min() else 0)
 }
 
-fn suits_bow(strings: Strings, grip: [Touch]) -> Bool {
+pub fn suits_bow(strings: Strings, grip: [Touch]) -> Bool {
   claim result == if strings.style == :bowed { skips_no_string(grip) }
 
   strings.style != :bowed or width(grip.map(touch => touch.stop.string)) < max(grip.size, 1)

@@ -1,6 +1,6 @@
 #!/bin/sh
 # Grades leaps among a guqin's chords, where each note could take many strings and octaves. Each
-# part gets ten seconds.
+# part gets ten seconds of processor time, since the scripts run side by side.
 set -eu
 
 cat > players <<'END'
@@ -19,7 +19,8 @@ repeat() {
 # Reads the music, and checks how many of its passages are mended by lowering a D5.
 expect_mends() {
   { printf 'tempo 120\npart Qin\n'; cat; } > score
-  timeout 10 "$PROGRAM" players score > out || [ $? = 1 ] || { echo "$1 took too long"; exit 1; }
+  (ulimit -t 10; exec "$PROGRAM" players score > out) || [ $? = 1 ] ||
+    { echo "$1 took too long"; exit 1; }
   [ "$(grep -c 'try: D5 at [^,]* down [12] octaves*; .* comfortable on the guqin' out)" = "$2" ]
 }
 

@@ -1,0 +1,79 @@
+import random
+import ./attempt { Attempt }
+import ./course { course_of }
+import ./leaps { Sides }
+import ./model { Held, Lute, all_lists, draw_lute, lute_text, notes_text, with_stopping }
+import ./player { Instrument }
+import ./samples { music, player_with }
+import ./shifts { Moved }
+
+// Three chords of up to five notes in all, with some notes tied and no rest.
+fn draw_chords(edit rng: random.Rng) -> List<Held> {
+  var notes = List<Held>()
+  for from in [0, 1, 2, rng.below(3), rng.below(3)] {
+    height = 48 + rng.below(24)
+    if notes.any(note => note.height == height) { continue }
+    notes.push(Held { height, from, to: min(from + [1, 1, 2][rng.below(3)], 3) })
+  }
+
+  notes.sorted_by(note => note.from)
+}
+
+// Returns every way to move each of a passage's sounds by up to an octave.
+fn all_mends(passage: Passage) -> List<List<List<Move>>> {
+  var mends: List<List<List<Move>>> = [[]]
+  for group in passage.groups {
+    in_group = all_lists(group.sounds.size, 3).map(choices => {
+      List
+        .filled_by(choices.size, sound => Move { sound, octaves: choices[sound] - 1 })
+        .filter(move => move.octaves != 0)
+    })
+
+    mends = mends.flat_map(mend => in_group.map(moves => mend + [moves]))
+  }
+
+  mends
+}
+
+// Makes the mend and fingers the passage afresh. Returns none if it's still unplayable.
+fn upset_by(
+  mend: [List<Move>],
+  instrument: Instrument,
+  passage: Passage,
+  course: Course,
+  seeks_comfort: Bool,
+) -> Upset? {
+  shifted = try Moved.notes(copy mend).applied_to(passage)
+  attempt = Attempt.between(instrument, shifted, course.rewritten(instrument, shifted), Sides {})
+  moves = mend.flat_map(in_group => in_group)
+  upset = Upset { notes: moves.size, octaves: moves.size, raised: moves.count(m => m.octaves > 0) }
+  upset.with_spots(try attempt.strain(), seeks_comfort)
+}
+
+test "chords get the best of all mends, though few of their grips are tried" {
+  set_time_limit(120s)
+  seeks_comfort = each(false, true)
+  var rng = random.new(30), with_several = 0
+  for _ in 0..400 {
+    // No note has more than two octaves in this range.
+    var lute = Lute { ..draw_lute(edit rng), frets: 20, chord: 3 }
+    if rng.below(3) == 0 { lute = with_stopping(lute, edit rng) }
+    travel = "travel {1 + rng.below(4)} comfortable 1"
+    limits = "{lute_text(lute)}\n{travel}\nrange C3..B4 comfortable C3..G4"
+    (instrument, text) = (player_with(limits).instruments[0], notes_text(draw_chords(edit rng)))
+    (passage, course) = (Passage { groups: music(text) }, course_of(instrument, text))
+
+    best = all_mends(passage)
+        .filter_map(mend => upset_by(mend, instrument, passage, course, seeks_comfort))
+        .min()
+      else continue
+    anywhere = Opening { before: [Way { cost: 0 }], after: [Way { cost: 0 }] }
+    mend =
+      mends_for(passage, course.in_any_octave(instrument, passage), [anywhere], seeks_comfort)[0]
+    expect (limits, text, upset_by(mend, instrument, passage, course, seeks_comfort))
+      == (limits, text, some(best))
+    if best.notes > 1 { with_several += 1 }
+  }
+
+  expect with_several >= 50
+}
