@@ -109,19 +109,43 @@ that, they're as few as possible, and then as late as possible.
 
 ## The library
 
-Everything in src/ but main.stet is the library, which reads and prints nothing.
+The library reads and prints nothing, so it needs no permissions. To use it from a new project, where
+`../parts` is this project's top folder:
 
-- `grading.grade_part(player, groups)` returns a `Verdict` for each passage, with its grade,
-  instrument, fingering, findings and shifts. Its `breath_advice` has the index of the passage's
-  group after each suggested mark, and the longest phrase in seconds.
-- `score.groups_of(items)` joins a part's ties and times its notes, and is the only way to make
-  those groups. Each call counts time from 0, so to join two pieces, join their items. `grade_part`
-  fails with `OutOfOrder` if it's given groups that overlap in time.
-- `players_text.read_players` and `score_text.read_score` read the two formats, and `report.report`
-  writes verdicts as above.
+    stet new caller tool empty
+    cd caller
+    stet add ../parts orch/playable
 
+Then import what you need, as in `import orch/playable { Player, grade_part }`.
 [examples/library.stet](examples/library.stet) is a short program that builds a player and a part
-from values and grades it.
+from values and grades it. To run it there, copy it to src/main.stet, change its `import playable` to
+`import orch/playable`, and type `stet run`.
+
+[playable.stet](playable.stet) has these calls, and every type that they take, return or fail with:
+
+- `grade_part(player, groups)` returns a `Verdict` for each passage, with its grade, instrument,
+  fingering, findings and shifts. Its `breath_advice` has the index of the passage's group after
+  each suggested mark, and the longest phrase in seconds.
+- `groups_of(items)` joins a part's ties and times its notes, and is the only way to make those
+  groups. Each call counts time from 0, so to join two pieces, join their items. `grade_part` fails
+  with `OutOfOrder` if it's given groups that overlap in time.
+- `read_players` and `read_score` read the two formats, and `report` writes verdicts as above.
+
+**A limit that you leave out of a value is taken as below,** even where the players' file would insist
+on it. A limit that you give needs both its hard value and its comfortable one.
+
+| Type | Field | Left out |
+|-|-|-|
+| `Player` | `breathing` | A breath lasts forever, as with `breath circular`. Every rest or breath mark ends a passage. |
+| | `changing` | Changing instruments between passages takes no time. |
+| `Instrument` | `range` | A wind instrument has every octave, and strings have every note within their frets. None is demanding for its height. |
+| | `most_notes` | One note at a time, on every kind of instrument, so any chord is unplayable. The players' file has other defaults for strings. |
+| `Wind` | `key` | No note is demanding for being outside a key. |
+| | `easy` | Every note outside the key is demanding. |
+| | `missing` | No note is missing. |
+| `Strings` | `span` | Any stretch is comfortable. |
+| | `stopping` | Any number of strings can be stopped or pressed at once. |
+| | `travel` | The hand moves any distance in no time. If it's given, it needs a `span`, and can't be on a zither. |
 
 ## What you can rely on
 

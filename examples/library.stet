@@ -1,9 +1,7 @@
 // Calls the library with values, and no text formats: can a pipa play a chord of Bb2 and F#4?
-import /src/fraction { Fraction }
-import /src/grading { grade_part }
-import /src/pitch { Pitch }
-import /src/player { Instrument, Player, Span, Strings }
-import /src/score { Item, Note, groups_of }
+import playable {
+  Fraction, Instrument, Item, Note, Pitch, Player, Span, Strings, grade_part, groups_of,
+}
 
 fn pitch(name: Str) -> Pitch { Pitch.parse(name) else panic("not a pitch") }
 

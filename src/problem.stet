@@ -24,6 +24,29 @@ pub type Problem =
   // Another instrument has these notes, but not the whole passage, which has no rest to change in.
   | change_without_rest(to: Text)
 
+// Another package can't print a variant that holds text unless it's told how. This is for
+// programmers, and report.stet has the wording for composers.
+pub Problem is Shown {
+  fn text(self) -> Text {
+    match self {
+      :outside_range(limit) => "outside_range({limit})"
+      :missing_note => "missing_note"
+      :half_hole => "half_hole"
+      :no_string => "no_string"
+      :too_many_notes(limit) => "too_many_notes({limit})"
+      :shared_string => "shared_string"
+      :wide_stretch(needed, limit) => "wide_stretch({needed}, {limit})"
+      :too_many_stopped(limit) => "too_many_stopped({limit})"
+      :strings_apart => "strings_apart"
+      :blocked_by_tie => "blocked_by_tie"
+      :leap(frets, seconds, limit) => "leap({frets}, {seconds}, {limit})"
+      :long_breath(seconds, limit) => "long_breath({seconds}, {limit})"
+      :quick_change(change) => "quick_change({change})"
+      :change_without_rest(to) => "change_without_rest(\"{to}\")"
+    }
+  }
+}
+
 pub data Change { from: Text, to: Text, seconds: Fraction, limit: Fraction }
 
 // `sounds` are the notes responsible.

@@ -17,6 +17,16 @@ import ./score { Group }
 // `notes` has a list of moves for each of the passage's groups.
 pub type Moved = whole_passage(octaves: Int) | notes(List<List<Move>>)
 
+// Another package can't print a variant that holds a list unless it's told how.
+pub Moved is Shown {
+  fn text(self) -> Text {
+    match self {
+      :whole_passage(octaves) => "whole_passage({octaves})"
+      :notes(moves) => "notes({moves})"
+    }
+  }
+}
+
 // `grade` is for the notes and the hand's moves to them, on this instrument, once they've shifted.
 // It's unplayable for a shift that mends only some of the unplayable notes.
 pub data Shift { moved: Moved, instrument: Size, grade: Grade }

@@ -8,7 +8,7 @@ cd caller
 stet add "$top" orch/playable > /dev/null
 
 # The example runs with only its imports changed.
-sed 's|^import [/a-z]*|import orch/playable|' "$top/examples/library.stet" > src/main.stet
+sed 's|^import playable|import orch/playable|' "$top/examples/library.stet" > src/main.stet
 stet run > out
 diff - out <<'END'
 unplayable, lasting 1 1/2 s
