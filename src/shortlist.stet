@@ -126,6 +126,7 @@ fn Search.place_lasting(
   edit rivals: Map<List<Size>, List<Outline>>,
 ) {
   if depth < @lasting_depth {
+    // allow(may-not-terminate): each call places one more of the chord's notes.
     return @each_option(
       depth,
       outline,
@@ -145,6 +146,7 @@ fn Search.place_rest(edit self, depth: Size, outline: Outline, edit rivals: List
   }
 
   if not is_whole {
+    // allow(may-not-terminate): each call places one more of the chord's notes.
     return @each_option(
       depth,
       outline,
