@@ -208,7 +208,7 @@ Besides going over the fingerings again, it checks that:
   ease a different chord. Where passages conflict for want of time to change, a shift that eases its
   own passage can, rarely, bring back one with a demanding breath in place of another.
 - A leap is mended by moving as few notes as possible. That search does try every note in every
-  octave, and is compared with trying every combination on short lines of single notes.
+  octave, and is compared with trying every combination on short lines of notes and of tied chords.
 - Breath marks are suggested whenever they can meet a limit, and are the best ones, which is
   compared with trying every set of marks on short tunes. They're also written in and the part is
   graded again, to see that the longest phrase is as promised.
@@ -216,7 +216,11 @@ Besides going over the fingerings again, it checks that:
 
 A part of 100,000 notes takes about two seconds, and a breathless passage of 20,000 takes under one,
 with its marks. With `travel`, a pipa part of 20,000 notes and a leap in every bar takes under a
-second, or two to three if they're all tied over each other. Three things are much slower:
+second, or two to three if they're all tied over each other. Leaps among 20,000 notes of guqin chords
+take about five seconds, and 100 ringing arpeggios of 16 notes on a large zither take under one.
+Four things are much slower:
+- Mending a leap in a passage where many strings at once are tied into chords that change. 50 ringing
+  arpeggios on all of a guqin's seven strings, and then a leap, take six seconds and 1 GB.
 - Looking for shifts in one long run of tied chords that all have faults. On a pipa, 300 of them can
   take five seconds, and 1,000 a minute.
 - Keeping time exact through many different tempos. 3,000 tempos such as 72.125 take seven seconds.
