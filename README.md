@@ -109,8 +109,8 @@ that, they're as few as possible, and then as late as possible.
 
 ## The library
 
-The library reads and prints nothing, so it needs no permissions. To use it from a new project, where
-`../parts` is this project's top folder:
+The library reads and prints nothing, so it needs no permissions. To use it from a new project,
+where `../parts` is this project's top folder:
 
     stet new caller tool empty
     cd caller
@@ -118,8 +118,8 @@ The library reads and prints nothing, so it needs no permissions. To use it from
 
 Then import what you need, as in `import orch/playable { Player, grade_part }`.
 [examples/library.stet](examples/library.stet) is a short program that builds a player and a part
-from values and grades it. To run it there, copy it to src/main.stet, change its `import playable` to
-`import orch/playable`, and type `stet run`.
+from values and grades it. To run it there, copy it to src/main.stet, change its `import playable`
+to `import orch/playable`, and type `stet run`.
 
 [playable.stet](playable.stet) has these calls, and every type that they take, return or fail with:
 
@@ -131,8 +131,8 @@ from values and grades it. To run it there, copy it to src/main.stet, change its
   with `OutOfOrder` if it's given groups that overlap in time.
 - `read_players` and `read_score` read the two formats, and `report` writes verdicts as above.
 
-**A limit that you leave out of a value is taken as below,** even where the players' file would insist
-on it. A limit that you give needs both its hard value and its comfortable one.
+**A limit that you leave out of a value is taken as below,** even where the players' file would
+insist on it. A limit that you give needs both its hard value and its comfortable one.
 
 | Type | Field | Left out |
 |-|-|-|
@@ -216,11 +216,11 @@ Besides going over the fingerings again, it checks that:
 
 A part of 100,000 notes takes about two seconds, and a breathless passage of 20,000 takes under one,
 with its marks. With `travel`, a pipa part of 20,000 notes and a leap in every bar takes under a
-second, or two to three if they're all tied over each other. Leaps among 20,000 notes of guqin chords
-take about five seconds, and 100 ringing arpeggios of 16 notes on a large zither take under one.
-Four things are much slower:
-- Mending a leap in a passage where many strings at once are tied into chords that change. 50 ringing
-  arpeggios on all of a guqin's seven strings, and then a leap, take six seconds and 1 GB.
+second, or two to three if they're all tied over each other. Leaps among 20,000 notes of guqin
+chords take about five seconds, and 100 ringing arpeggios of 16 notes on a large zither take under
+one. Four things are much slower:
+- Mending a leap in a passage where many strings at once are tied into chords that change. 50
+  ringing arpeggios on all of a guqin's seven strings, and then a leap, take six seconds and 1 GB.
 - Looking for shifts in one long run of tied chords that all have faults. On a pipa, 300 of them can
   take five seconds, and 1,000 a minute.
 - Keeping time exact through many different tempos. 3,000 tempos such as 72.125 take seven seconds.

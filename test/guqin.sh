@@ -30,8 +30,8 @@ leap='E2:1/4 D5'
 { repeat 5000 '[C2 G2 C3 D3]:1 |'; echo "$leap"; } | expect_mends 'a leap after four' 1
 repeat 2000 "$open:1 $leap E2 r |" | expect_mends 'a leap in every passage' 2000
 
-# Takes how many chords to draw, and how many strings each has. It's comfortable to play them slowly,
-# with about half of the strings open and the rest stopped close together.
+# Takes how many chords to draw, and how many strings each has. About half of the strings are open,
+# and the rest are stopped close together.
 draw_chords() {
   awk -v count="$1" -v size="$2" 'BEGIN {
     srand(1)
