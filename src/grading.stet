@@ -88,6 +88,7 @@ fn find_verdicts(player: Player, groups: [Group]) -> List<Verdict> {
   for index, study in studies {
     invariant verdicts.flat_map(verdict => verdict.passage.groups)
       == passages[..index].flat_map(passage => passage.groups)
+
     // Shifts and advice are added to each verdict, but leave its grade and fingering alone.
     invariant every verdict in verdicts { verdict.is_honest(player) }
 
