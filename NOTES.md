@@ -1,11 +1,5 @@
 # Notes
 
-## Open questions
-- Is a stretch new when it comes back after a wider one, though its own two frets were tied all the
-  way through? With a comfortable span of 2, a pipa's `[B2~ D4~] [B2~ D4~ Bb3] [B2 D4]` stretches 3,
-  4 and 3. The frets change, so the last isn't strictly held, but a finding for it would repeat the
-  first word for word. For now it counts as held, and the passage has two findings.
-
 ## Rules that must always hold
 1. A passage is called playable only with an instrument and a fingering that meet every limit its
    player gave.
@@ -79,7 +73,8 @@
   after the choice of instruments.
 - On a plucked or bowed instrument, a stretch is held into the next chord if its lowest and highest
   frets stay the same, and a note on each of them is tied over. Chords that are too wide to play are
-  judged by their narrowest grips. Any other stretch is a new finding, unless it would repeat one.
+  judged by their narrowest grips. A stretch that comes back after a wider one, with its own two
+  frets tied throughout, is held too. Any other is a new finding, unless it would repeat one.
 - A held stretch names the notes where it begins. It's one demanding spot in choosing instruments
   and judging shifts and, with `travel`, in the choice of fingering. Without, it counts there for
   each chord that it lasts.
