@@ -19,6 +19,7 @@ import ./src/revoice
 import ./src/score
 import ./src/score_text
 import ./src/shifts
+import ./src/verdict
 
 // Returns a verdict for each passage, in order. The groups come from one call of `groups_of`.
 pub fn grade_part(player: Player, groups: [Group]) -> List<Verdict> fails OutOfOrder {
@@ -73,7 +74,7 @@ pub type Sound = score.Sound
 pub type Place = score.Place
 
 // What's found.
-pub type Verdict = grading.Verdict
+pub type Verdict = verdict.Verdict
 pub type Grade = players.Grade
 pub type Passage = passage.Passage
 pub type Stop = grips.Stop

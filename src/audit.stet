@@ -4,11 +4,11 @@
 // the search's. Keep it that way, or one slip could fool both.
 import ./breaths { BreathAdvice }
 import ./fraction { Fraction }
-import ./grading { Verdict }
 import ./grips { Stop }
 import ./pitch { Pitch }
 import ./player { Breathing, Instrument, Player, Strings, Wind }
 import ./score { Chord, Group }
+import ./verdict { Verdict }
 
 // Says that the verdicts cover the whole part, that each is explained, and that the playable ones
 // can be played in one performance. A comfortable one is held to the comfortable limits. Any advice

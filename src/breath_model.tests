@@ -4,9 +4,10 @@
 // second.
 import random
 import ./fraction { Fraction }
-import ./grading { Verdict, grade_part }
+import ./grading { grade_part }
 import ./model { all_lists }
 import ./samples { music, player_with }
+import ./verdict { Verdict }
 
 data Lungs { most: Size, comfortable: Size, inhale: Size }
 

@@ -1,50 +1,20 @@
-// Grades a part for its player. This is the library's main entry.
+// Grades a part for its player.
+//
+// Each passage is studied by itself, a plan chooses the instruments, and a performance settles the
+// fingerings. Each passage then gets its verdict and its advice, and the audit checks them all.
 import ./attempt { Attempt }
 import ./audit { passes_audit }
-import ./breaths { BreathAdvice, breath_advice_for }
-import ./course { Course }
 import ./fraction { Fraction }
-import ./grips { Stop }
-import ./leaps { Sides, leads_along }
-import ./limits { is_true_to_strings, meets_comfortable_limits, meets_limits }
-import ./neck { Neck }
-import ./passage { Passage, passages_of }
+import ./leaps { leads_along }
+import ./passage { passages_of }
 import ./performance { Performance }
-import ./plan { Plan, Stage, Strains }
-import ./player { Grade, Player, worst }
+import ./plan { Plan }
+import ./player { Player, worst }
 import ./problem { Change, Finding, Problem }
 import ./score { Group, are_in_order }
-import ./shifts { Situation, Shift, shifts_for }
-
-pub data Verdict {
-  passage: Passage,
-  grade: Grade,
-  // An index into the player's instruments. For an unplayable passage, it's the one that comes
-  // closest.
-  instrument: Size,
-  // For a playable passage on strings, a stop for each sound of each group.
-  stops: List<List<Stop>>,
-  findings: List<Finding>,
-  shifts: List<Shift> = [],
-  // Where to breathe, if the passage is short of breath and marks would help.
-  breath_advice: BreathAdvice? = none,
-  // The change to this instrument would be harder if the unplayable music before it were played.
-  borrows_time: Bool,
-}
-
-// Says that, unless it's unplayable, the instrument and fingering that are shown meet the limits on
-// notes and hands. Breaths, changes and moves are left to the audit.
-pub spec fn Verdict.is_honest(self, player: Player) -> Bool {
-  if @grade == :unplayable { return true }
-  instrument = player.instruments.get(@instrument) else return false
-  @stops.size == @passage.groups.size and every at, group in @passage.groups {
-    meets_limits(instrument, group, @stops[at])
-      and (if @grade == :comfortable { meets_comfortable_limits(instrument, group, @stops[at]) })
-      and if instrument.body is :strings(strings) {
-        is_true_to_strings(strings, group.sounds, @stops[at])
-      }
-  }
-}
+import ./shifts { Situation, shifts_for }
+import ./study { Study, studies_of }
+import ./verdict { Verdict }
 
 // The group at this index starts before the one before it has ended.
 pub data OutOfOrder { group: Size }
@@ -118,144 +88,6 @@ fn find_verdicts(player: Player, groups: [Group]) -> List<Verdict> {
   }
 
   verdicts
-}
-
-fn Verdict.add_breath_advice(edit self, player: Player) {
-  claim identical(self, Verdict { ..old self, breath_advice: @breath_advice })
-
-  if not @findings.any(finding => finding.problem is :long_breath(_, _)) { return }
-  breathing = player.breathing else panic("only a player with a breathing limit is short of breath")
-  @breath_advice = breath_advice_for(@passage, breathing)
-}
-
-fn studies_of(player: Player, passages: [Passage]) -> List<Study> {
-  claim result.size == passages.size
-  claim every at, study in result { study.passage == passages[at] and study.is_honest(player) }
-
-  necks = necks_of(player, passages)
-  var studies = List<Study>(), moment = 0
-  for passage in passages {
-    var courses = Map<Size, Course>()
-    for at, neck in necks {
-      courses[at] = Course(player.instruments[at], passage, neck, moment)
-    }
-
-    studies.push(Study(player, passage, courses))
-    moment += passage.groups.sum(group => group.sounds.size)
-  }
-
-  studies
-}
-
-// Returns a neck for each instrument that limits the hand's travel.
-fn necks_of(player: Player, passages: [Passage]) -> Map<Size, Frozen<Neck>> {
-  var necks = Map<Size, Frozen<Neck>>()
-  for at, instrument in player.instruments {
-    :strings(strings) = instrument.body else continue
-    if strings.travel is none { continue }
-    starts = passages.flat_map(passage => passage.sounds().map(sound => sound.start))
-    necks[at] = Frozen.of(Neck(strings, starts))
-  }
-
-  necks
-}
-
-// What's known of a passage by itself. The lists have an item for each of the player's instruments.
-type Study {
-  passage: Passage,
-  attempts: List<Attempt>,
-  breaths: List<Finding?>,
-  courses: Map<Size, Course>,
-}
-
-spec fn Study.is_honest(self, player: Player) -> Bool {
-  @attempts.size == player.instruments.size
-    and every at, attempt in @attempts { attempt.is_honest(player.instruments[at], @passage) }
-}
-
-fn Study.new(player: Player, passage: Passage, take courses: Map<Size, Course>) -> Study {
-  claim result.passage == passage and result.is_honest(player)
-
-  breath = if player.breathing is some(limits) { passage.breath_finding(limits) } else { none }
-  Study {
-    passage,
-    attempts: List.filled_by(player.instruments.size, at => match courses.get(at) {
-      some(course) => Attempt.between(player.instruments[at], passage, course, Sides {})
-      none => Attempt(player.instruments[at], passage)
-    }),
-    breaths: player.instruments.map(instrument => if instrument.body is :wind(_) {
-      breath
-    } else {
-      none
-    }),
-    courses,
-  }
-}
-
-fn Study.is_breathless_on(self, instrument: Size) -> Bool {
-  @breaths[instrument]?.grade == :unplayable
-}
-
-// What the breath adds to the strain on each instrument, or none where it runs out.
-fn Study.breath_strains(self) -> Strains {
-  @breaths.map(breath => strain_for(breath?.grade else :comfortable))
-}
-
-table strain_for(grade: Grade) -> Int? {
-  :comfortable => 0
-  :demanding   => 1
-  :unplayable  => none
-}
-
-// Returns the least that the breath adds on an instrument that can play the passage, if one can.
-fn Study.least_breath_strain(self) -> Int? {
-  strains = @breath_strains()
-  List
-    .filled_by(strains.size, at => at)
-    .filter_map(at => if @attempts[at].strain() is none { none } else { strains[at] })
-    .min()
-}
-
-// A hard breath that no instrument avoids isn't counted. It has no bearing on the choice of
-// instrument, and would only get the passage left out in favor of a neighbor.
-fn Study.stage(self) -> Stage {
-  (breaths, unavoidable) = (@breath_strains(), @least_breath_strain() else 0)
-  strains: Strains = List.filled_by(@attempts.size, at => {
-    spots = try @attempts[at].strain()
-    (if @courses.has(at) { 0 } else { spots }) + (try breaths[at]) - unavoidable
-  })
-
-  Stage { start: @passage.start(), end: @passage.end(), strains, courses: @courses }
-}
-
-// A shift is spared what the stage is spared, so it gains by moving a hard breath to strings. But
-// one that brings the passage within reach of strings also makes its breath count. Where passages
-// compete, that could get it left out, so there it has to help without the allowance.
-fn Study.breath_strains_if_shifted(self, is_contested: Bool) -> Strains {
-  could_count = @breaths.any(breath => breath is none)
-  allowance = if is_contested and could_count { 0 } else { @least_breath_strain() else 0 }
-  @breath_strains().map(strain => strain.map(spots => spots - allowance))
-}
-
-// Of instruments that come equally close, this prefers the one that the player is holding.
-fn Study.closest_instrument(self, held: Size?) -> Size {
-  troubles = @attempts.map(attempt => attempt.trouble())
-  if held is some(instrument) and troubles[instrument] == troubles.min() { return instrument }
-  troubles.find_min_by(trouble => trouble) else panic("a player has an instrument")
-}
-
-// Says that no other instrument has fewer unplayable spots, or could play what this one has no
-// breath for.
-fn Study.suits(self, instrument: Size) -> Bool {
-  if @is_breathless_on(instrument) and @least_breath_strain() is not none { return false }
-  spots = @attempts[instrument].count(:unplayable)
-  @attempts.all(attempt => spots <= attempt.count(:unplayable))
-}
-
-fn Study.findings_on(self, instrument: Size, attempt: Attempt) -> List<Finding> {
-  var findings = attempt.findings(@passage)
-  if @breaths[instrument] is some(finding) { findings.push(finding) }
-  findings
 }
 
 // In the methods, `before` and `after` are the nearest passages that are played.

@@ -3,12 +3,13 @@
 // As in model.tests, the model works on plain numbers. A beat is a second.
 import random
 import ./fraction { Fraction }
-import ./grading { Verdict, grade_part }
+import ./grading { grade_part }
 import ./model { Held, Lute, all_lists, end_of, fingering_works, model_grade, name_of, notes_text }
 import ./player { Grade, Player }
 import ./problem { Finding }
 import ./samples { music, player_with }
 import ./score { Sound }
+import ./verdict { Verdict }
 
 // `key`, `easy` and `missing` are semitones above C. The top two semitones aren't comfortable.
 pub data Flute { low: Int, high: Int, key: Int, easy: Int, missing: Int, chord: Int }

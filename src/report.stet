@@ -1,12 +1,12 @@
 // Writes verdicts out for the composer.
 import ./breaths { BreathAdvice }
 import ./fraction { Fraction }
-import ./grading { Verdict }
 import ./passage { Passage }
 import ./player { Grade, Instrument, Player }
 import ./problem { Finding }
 import ./score { Sound }
 import ./shifts { Shift }
+import ./verdict { Verdict }
 
 pub data Layout { shows_comfortable: Bool = true, shows_fingerings: Bool = false }
 

@@ -1,5 +1,5 @@
 import random
-import ./grading { Verdict, grade_part }
+import ./grading { grade_part }
 import ./mixed_model {
   Doubler, doubler_text, draw_doubler, draw_part, grade_on, held_of, is_out_of_breath,
 }
@@ -9,6 +9,7 @@ import ./samples {
   dizi_and_pipa_player, dizi_player, erhu_player, guzheng_player, music, pipa_player, player_with,
 }
 import ./travel_model { draw_line, draw_traveler, traveler_text }
+import ./verdict { Verdict }
 
 // Returns the shifts for each passage.
 fn offered(player: Player, text: Str) -> List<List<Shift>> {

@@ -2,10 +2,11 @@
 //
 // As in model.tests, the model works on plain numbers. A beat is a second.
 import random
-import ./grading { Verdict, grade_part }
+import ./grading { grade_part }
 import ./mixed_model { held_of }
 import ./model { Held, Lute, all_lists, draw_lute, end_of, fingering_works, lute_text, name_of }
 import ./samples { music, player_with }
+import ./verdict { Verdict }
 
 // Four strings and few frets, so that two notes often share a fret.
 fn draw_wide_lute(edit rng: random.Rng) -> Lute {

@@ -3,11 +3,12 @@
 //
 // As in model.tests, the model works on plain numbers. A beat is a second.
 import random
-import ./grading { Verdict, grade_part }
+import ./grading { grade_part }
 import ./mixed_model { held_of }
 import ./model { Held, Lute, all_lists, end_of, fingering_works, notes_text }
 import ./player { Grade }
 import ./samples { music, player_with }
+import ./verdict { Verdict }
 
 // `travel` is the most frets in two seconds, and then the most in comfort.
 pub data Fiddle { lute: Lute, travel: (Int, Int)? }
