@@ -4,13 +4,12 @@
 // fingerings. Each passage then gets its verdict and its advice, and the audit checks them all.
 import ./attempt { Attempt }
 import ./audit { passes_audit }
-import ./fraction { Fraction }
+import ./changes { Changes }
 import ./leaps { leads_along }
 import ./passage { passages_of }
 import ./performance { Performance }
 import ./plan { Plan }
 import ./player { Player, worst }
-import ./problem { Change, Finding, Problem }
 import ./score { Group, are_in_order }
 import ./shifts { Situation, shifts_for }
 import ./study { Study, studies_of }
@@ -48,7 +47,8 @@ fn find_verdicts(player: Player, groups: [Group]) -> List<Verdict> {
   plan = Plan(stages, player.changing)
   choices = plan.choices
   performance = Performance(stages, choices)
-  part = PlannedPart { player, studies, choices, performance }
+  changes = Changes { player, studies, choices }
+  part = PlannedPart { player, studies, choices, performance, changes }
 
   var played = List<Size>(), verdicts = List<Verdict>()
   for index, choice in choices {
@@ -96,6 +96,7 @@ type PlannedPart {
   studies: [Study],
   choices: [Size?],
   performance: read Performance,
+  changes: Changes,
 }
 
 // Returns how a passage lies among those that are played.
@@ -120,9 +121,12 @@ fn PlannedPart.played_verdict(self, index: Size, instrument: Size, before: Size?
   study = @studies[index]
   attempt = @attempt_on(index, instrument)
   var findings = study.findings_on(instrument, attempt), borrows_time = false
-  if before is some(earlier) and @choices[earlier] != instrument {
-    if @change_finding(index, instrument, earlier) is some(finding) { findings.insert(0, finding) }
-    borrows_time = not @can_change_in_a_rest(earlier, index, instrument)
+  if before is some(earlier) {
+    if @changes.finding_beside(index, instrument, earlier) is some(change) {
+      findings.insert(0, change)
+    }
+
+    borrows_time = @changes.borrows_time(earlier, index, instrument)
   }
 
   grade = worst(findings.map(finding => finding.grade))
@@ -149,17 +153,11 @@ fn PlannedPart.unplayable_verdict(self, index: Size, before: Size?, after: Size?
   claim result.passage == @studies[index].passage and result.grade == :unplayable
 
   study = @studies[index]
-  held = if (before else after) is some(neighbor) { @choices[neighbor] } else { none }
+  neighbors = [before, after].filter_map(neighbor => neighbor)
+  held = if neighbors.first() is some(neighbor) { @choices[neighbor] } else { none }
   instrument = study.closest_instrument(held)
   var findings = study.findings_on(instrument, @attempt_on(index, instrument))
-  if study.attempts[instrument].grade() == :unplayable {
-    findings.append(@changes_without_rest(study, instrument))
-  } else if not study.is_breathless_on(instrument) {
-    for neighbor in [before, after] {
-      finding = @change_finding(index, instrument, neighbor else continue) else continue
-      if finding.grade == :unplayable { findings.push(finding) }
-    }
-  }
+  findings.append(@changes.obstacles(index, instrument, neighbors))
 
   Verdict {
     passage: study.passage,
@@ -169,62 +167,4 @@ fn PlannedPart.unplayable_verdict(self, index: Size, before: Size?, after: Size?
     findings,
     borrows_time: false,
   }
-}
-
-fn PlannedPart.time_between(self, earlier: Size, later: Size) -> Fraction {
-  @studies[later].passage.start().minus(@studies[earlier].passage.end())
-}
-
-// Says that a change between two played passages would be just as easy if those between them were
-// played too. That takes one rest that's long enough, with only music for the new instrument after.
-fn PlannedPart.can_change_in_a_rest(self, earlier: Size, later: Size, instrument: Size) -> Bool {
-  as_planned = @player.changing.grade(@time_between(earlier, later))
-  for gap in reverse earlier..later {
-    if @player.changing.grade(@time_between(gap, gap + 1)) == as_planned { return true }
-    if not @studies[gap].suits(instrument) { return false }
-  }
-
-  false
-}
-
-// Says what's wrong, if anything, with changing between this instrument and a neighbor's.
-fn PlannedPart.change_finding(self, index: Size, instrument: Size, neighbor: Size) -> Finding? {
-  other = @choices[neighbor] else panic("a neighbor is played")
-  seconds = @time_between(min(index, neighbor), max(index, neighbor))
-  grade = @player.changing.grade(seconds)
-  if other == instrument or grade == :comfortable { return none }
-
-  // The notes that call for the change are blamed. Failing that, the note beside it is.
-  study = @studies[index]
-  unchanged = study.attempts[other]
-  var sounds =
-    unchanged.sounds_better_in(study.attempts[instrument], unchanged.grade(), study.passage)
-  if sounds.is_empty() {
-    all = study.passage.sounds()
-    sounds.push(if neighbor < index { all[0] } else { all[all.size - 1] })
-  }
-
-  (from, to) = if neighbor < index { (other, instrument) } else { (instrument, other) }
-  change = Change {
-    from: @player.instruments[from].name,
-    to: @player.instruments[to].name,
-    seconds,
-    limit: if grade == :unplayable { @player.changing.least } else { @player.changing.comfortable },
-  }
-
-  Finding { grade, problem: :quick_change(change), sounds }
-}
-
-// A leap is left out, since it isn't its note that the instrument lacks.
-fn PlannedPart.changes_without_rest(self, study: Study, instrument: Size) -> List<Finding> {
-  attempts = study.attempts.map(attempt => attempt.without_leaps())
-  var findings = List<Finding>()
-  for other, attempt in attempts {
-    sounds = attempts[instrument].sounds_better_in(attempt, :unplayable, study.passage)
-    if sounds.is_empty() { continue }
-    problem: Problem = :change_without_rest(@player.instruments[other].name)
-    findings.push(Finding { grade: :unplayable, problem, sounds })
-  }
-
-  findings
 }

@@ -1,5 +1,7 @@
 import ./breaths { BreathAdvice }
+import ./fraction { Fraction }
 import ./grips { Stop }
+import ./problem { Change, Problem }
 import ./samples { dizi_and_pipa_player, dizi_player, erhu_player, music, pipa_player, player_with }
 
 fn on_dizi(text: Str) -> List<Verdict> { grade_part(dizi_player(), music(text)) }
