@@ -1,6 +1,6 @@
 // How a passage lies on one instrument, leaving aside breaths and changes.
 import ./course { Course }
-import ./fingering { Fingering, finger }
+import ./fingering { Fingering, Trouble, finger, trouble_in }
 import ./leaps { Lead, Sides, best_path, leads_along }
 import ./passage { Passage }
 import ./player { Grade, Instrument, worst }
@@ -66,17 +66,7 @@ fn follow(instrument: Instrument, group: Group, lead: Lead) -> Fingering {
 
 pub fn Attempt.grade(self) -> Grade { worst(@fingerings.map(fingering => fingering.grade())) }
 
-// How many unplayable spots there are, and how many demanding ones.
-pub fn Attempt.trouble(self) -> (Int, Int) { (@count(:unplayable), @count(:demanding)) }
-
-// Returns the number of demanding spots, or none if there's an unplayable one.
-pub fn Attempt.strain(self) -> Int? {
-  if @count(:unplayable) > 0 { none } else { @count(:demanding) }
-}
-
-pub fn Attempt.count(self, grade: Grade) -> Size {
-  @fingerings.sum(fingering => fingering.count(grade))
-}
+pub fn Attempt.trouble(self) -> Trouble { trouble_in(@fingerings) }
 
 pub fn Attempt.without_leaps(self) -> Attempt {
   var attempt = copy self

@@ -1,4 +1,5 @@
 import random
+import ./fingering { Trouble }
 import ./model { Lute, draw_lute, draw_notes, lute_text, notes_text, with_stopping }
 import ./samples { music, pipa_player, player_with }
 
@@ -57,7 +58,7 @@ test "a group's course has the fingerings that work, and counts each one's findi
     for (spots, stops) in ways {
       fingering = finger(instrument, group, stops)
       expect (limits, text, fingering.stops, fingering.trouble())
-        == (limits, text, stops, (0, spots))
+        == (limits, text, stops, Trouble { unplayable: 0, demanding: spots })
       if spots > 1 { demanding += 1 }
     }
   }

@@ -28,8 +28,26 @@ pub fn Fingering.grade(self) -> Grade { worst(@faults.map(fault => fault.grade))
 
 pub fn Fingering.count(self, grade: Grade) -> Size { @faults.count(fault => fault.grade == grade) }
 
-// How many unplayable spots there are, and how many demanding ones. Less is better.
-pub fn Fingering.trouble(self) -> (Int, Int) { (@count(:unplayable), @count(:demanding)) }
+// How many spots there are of each grade. Less is better.
+pub data Trouble { unplayable: Size, demanding: Size }
+
+pub Trouble is Ordered
+
+pub fn Fingering.trouble(self) -> Trouble {
+  Trouble { unplayable: @count(:unplayable), demanding: @count(:demanding) }
+}
+
+pub fn trouble_in(fingerings: [Fingering]) -> Trouble {
+  Trouble {
+    unplayable: fingerings.sum(fingering => fingering.count(:unplayable)),
+    demanding: fingerings.sum(fingering => fingering.count(:demanding)),
+  }
+}
+
+// Returns the number of demanding spots, or none if there's an unplayable one.
+pub fn Trouble.strain(self) -> Int? {
+  if @unplayable > 0 { none } else { @demanding }
+}
 
 pub spec fn are_playable(faults: [Fault]) -> Bool {
   every fault in faults { fault.grade != :unplayable }

@@ -47,7 +47,7 @@ fn upset_by(
   attempt = Attempt.between(instrument, shifted, course.rewritten(instrument, shifted), Sides {})
   moves = mend.flat_map(in_group => in_group)
   upset = Upset { notes: moves.size, octaves: moves.size, raised: moves.count(m => m.octaves > 0) }
-  upset.with_spots(try attempt.strain(), seeks_comfort)
+  upset.with_spots(try attempt.trouble().strain(), seeks_comfort)
 }
 
 test "chords get the best of all mends, though few of their grips are tried" {

@@ -58,7 +58,7 @@ pub fn shifts_for(situation: Situation) -> List<Shift> {
   // It's out of breath already, and no shift to strings mends that. Its notes can still be mended.
   // A course takes no breath, so the plan has weighed it already.
   strains: Strains = List.filled_by(situation.attempts.size, at => {
-    if situation.courses.has(at) { none } else { situation.attempts[at].strain() }
+    if situation.courses.has(at) { none } else { situation.attempts[at].trouble().strain() }
   })
 
   as_written = situation.plan.tally_with(situation.index, strains)
@@ -107,7 +107,7 @@ fn Situation.shifted(self, moved: Moved) -> Passage {
 
 // Returns none if the shifted passage can't be played.
 fn Situation.outlook(self, trial: Trial) -> Outlook? {
-  strain = try trial.attempt.strain()
+  strain = try trial.attempt.trouble().strain()
   course = @courses.get(trial.instrument)
     else return Outlook { tally: @tally_on(trial.instrument, strain), grade: trial.attempt.grade() }
 
@@ -164,7 +164,7 @@ fn Situation.note_shift(self) -> Shift? {
 
 // Returns the trial that leaves the fewest unplayable spots, if it mends some and not all.
 fn Situation.partial_shift(self, trials: [Trial]) -> Shift? {
-  fewest_own = try @attempts.map(attempt => attempt.count(:unplayable)).min()
+  fewest_own = try @attempts.map(attempt => attempt.trouble().unplayable).min()
   if fewest_own == 0 { return none }
 
   var partial: Shift? = none
@@ -193,9 +193,9 @@ fn Situation.partial_shift(self, trials: [Trial]) -> Shift? {
 
 // Counts the unplayable spots in a shifted passage, with its moves, between these grips.
 fn Situation.spots_left(self, trial: Trial, sides: Sides) -> Size {
-  course = @courses.get(trial.instrument) else return trial.attempt.count(:unplayable)
+  course = @courses.get(trial.instrument) else return trial.attempt.trouble().unplayable
   (own, passage) = (@instruments[trial.instrument], @shifted(trial.moved))
-  Attempt.between(own, passage, course.rewritten(own, passage), sides).count(:unplayable)
+  Attempt.between(own, passage, course.rewritten(own, passage), sides).trouble().unplayable
 }
 
 // Mends each group by itself.
@@ -220,9 +220,9 @@ fn Situation.revoiced_on(self, instrument: Size) -> Trial {
 
 // Says that a shift would do better if the hand's travel weren't limited.
 fn Situation.is_hampered_by_moves(self, trial: Trial) -> Bool {
-  strain = trial.attempt.strain() else {
+  strain = trial.attempt.trouble().strain() else {
     sides = @performance.sides(@index, trial.instrument)
-    return @spots_left(trial, sides) > trial.attempt.count(:unplayable)
+    return @spots_left(trial, sides) > trial.attempt.trouble().unplayable
   }
 
   outlook = @outlook(trial) else return true

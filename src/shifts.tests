@@ -180,7 +180,7 @@ fn burden(verdicts: [Verdict]) -> (Int, Int) {
 }
 
 fn unplayable_spots(instrument: Instrument, passage: Passage) -> Int {
-  Attempt(instrument, passage).count(:unplayable)
+  Attempt(instrument, passage).trouble().unplayable
 }
 
 const flute_figures: List<Text> = [

@@ -92,7 +92,7 @@ fn Study.least_breath_strain(self) -> Int? {
   strains = @breath_strains()
   List
     .filled_by(strains.size, at => at)
-    .filter_map(at => if @attempts[at].strain() is none { none } else { strains[at] })
+    .filter_map(at => if @attempts[at].trouble().strain() is none { none } else { strains[at] })
     .min()
 }
 
@@ -101,7 +101,7 @@ fn Study.least_breath_strain(self) -> Int? {
 pub fn Study.stage(self) -> Stage {
   (breaths, unavoidable) = (@breath_strains(), @least_breath_strain() else 0)
   strains: Strains = List.filled_by(@attempts.size, at => {
-    spots = try @attempts[at].strain()
+    spots = try @attempts[at].trouble().strain()
     (if @courses.has(at) { 0 } else { spots }) + (try breaths[at]) - unavoidable
   })
 
@@ -128,8 +128,8 @@ pub fn Study.closest_instrument(self, held: Size?) -> Size {
 // breath for.
 pub fn Study.suits(self, instrument: Size) -> Bool {
   if @is_breathless_on(instrument) and @least_breath_strain() is not none { return false }
-  spots = @attempts[instrument].count(:unplayable)
-  @attempts.all(attempt => spots <= attempt.count(:unplayable))
+  spots = @attempts[instrument].trouble().unplayable
+  @attempts.all(attempt => spots <= attempt.trouble().unplayable)
 }
 
 pub fn Study.findings_on(self, instrument: Size, attempt: Attempt) -> List<Finding> {
