@@ -43,7 +43,7 @@ pub fn Attempt.between(
   Attempt.along(
     instrument,
     passage,
-    leads_along(best_path(course, sides), passage, course.neck.value, sides),
+    leads_along(best_path(course, sides), course.neck.value, sides),
   )
 }
 

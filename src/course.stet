@@ -32,13 +32,17 @@ pub fn Lie.plus(self, other: Lie) -> Lie {
   }
 }
 
-// The grip is empty for a chord that's unplayable however the hand gets there. `spots` are the
-// demanding ones that it adds, apart from any move.
 pub data Step {
+  // The knots that it joins.
   from: Size,
   to: Size,
+  // The index of its chord's group in the passage.
+  group: Size,
+  // It passes over a chord that can't be played however the hand gets there, and has no grip.
+  is_unplayable: Bool = false,
   grip: Grip = [],
   hand: Hand? = none,
+  // The demanding spots that it adds, apart from any move.
   spots: Int = 0,
   lie: Lie = Lie {},
   shifting: Shifting = Shifting {},
@@ -46,7 +50,7 @@ pub data Step {
 
 // Returns where the hand was last placed, once this step is taken.
 pub fn Step.leaves(self, hand: Hand?) -> Hand? {
-  if @grip.is_empty() { none } else { @hand else hand }
+  if @is_unplayable { none } else { @hand else hand }
 }
 
 // One chord's steps. `moment` is the last at which a note was struck.
@@ -70,11 +74,10 @@ pub fn Course.new(
 ) -> Course {
   :strings(strings) = instrument.body else panic("a neck has strings")
   var layers = List<Layer>(), moment = first_moment
-  for group in passage.groups {
+  for group_index, group in passage.groups {
     usual = finger(instrument, group).stops
-    Layout { instrument, strings, group, usual, shifts, first_moment: moment }.add_layers(
-      edit layers
-    )
+    layout = Layout { instrument, strings, group, group_index, usual, shifts, first_moment: moment }
+    layout.add_layers(edit layers)
     moment += group.sounds.size
   }
 
@@ -119,6 +122,7 @@ type Layout {
   instrument: read Instrument,
   strings: read Strings,
   group: read Group,
+  group_index: Size,
   usual: [Stop],
   shifts: [Int],
   first_moment: Size,
@@ -182,7 +186,8 @@ fn Layout.playable_steps(
       frets = grip.sum(touch => touch.stop.fret)
       lie = Lie { strained, frets, departures: departures(grip, @usual) }
       (hand, shifting) = (Hand.of(grip, moment), @shifting_of(grip))
-      steps.push(Step { from, to: number_of(onward, edit next), grip, hand, spots, lie, shifting })
+      to = number_of(onward, edit next)
+      steps.push(Step { from, to, group: @group_index, grip, hand, spots, lie, shifting })
     }
   }
 
@@ -221,7 +226,8 @@ fn Layout.steps_afresh(self, index: Size, knots: [Knot], edit next: Map<Knot, Si
       Tie { voice: Voice { ..voice, is_held: true }, stop: none }
     })
 
-    steps.push(Step { from, to: number_of(Knot { ties }, edit next) })
+    to = number_of(Knot { ties }, edit next)
+    steps.push(Step { from, to, group: @group_index, is_unplayable: true })
   }
 
   steps

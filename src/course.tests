@@ -32,7 +32,7 @@ fn all_ways(course: Course) -> List<(Int, List<Stop>)> {
   var ways: List<(Size, Int, List<Stop>)> = [(0, 0, [])]
   for layer in course.layers {
     ways = ways.flat_map(((knot, spots, stops)) => {
-      layer.steps.filter(step => step.from == knot and not step.grip.is_empty()).map(step => {
+      layer.steps.filter(step => step.from == knot and not step.is_unplayable).map(step => {
         struck = step.grip.filter(touch => not touch.voice.is_held)
         (step.to, spots + step.spots, stops + struck.map(touch => touch.stop))
       })

@@ -110,7 +110,7 @@ fn PlannedPart.attempt_on(self, index: Size, instrument: Size) -> Attempt {
   sides = @performance.sides(index, instrument)
   if @choices[index] != instrument { return Attempt.between(own, study.passage, course, sides) }
 
-  leads = leads_along(@performance.paths[index], study.passage, course.neck.value, sides)
+  leads = leads_along(@performance.paths[index], course.neck.value, sides)
   Attempt.along(own, study.passage, leads)
 }
 

@@ -3,7 +3,6 @@ import ./course { Course, Lie, Step }
 import ./fingering { Fault }
 import ./grips { Grip, Stop }
 import ./neck { Hand, Neck }
-import ./passage { Passage }
 import ./ways { Reach, Way, cross }
 
 // The last grip before a passage, and the first after it.
@@ -33,16 +32,16 @@ pub fn best_path(course: Course, sides: Sides = Sides {}) -> List<Step> {
 }
 
 // What a path makes of one group. It has no stops if one of the group's chords is unplayable.
-pub data Lead { stops: List<Stop>, leaps: List<Fault> }
+pub data Lead { group: Size, stops: List<Stop>, leaps: List<Fault> }
   where leaps.all(leap => leap.grade != :comfortable)
 
-// Returns a lead for each group. A move out of the passage is its fault only if it's impossible.
-pub fn leads_along(path: [Step], passage: Passage, neck: Neck, sides: Sides) -> List<Lead> {
-  last_placed = path.find_last_where(step => step.hand is not none or step.grip.is_empty())
+// Returns a lead for each group that the path has steps in. A move out of the passage is its fault
+// only if it's impossible.
+pub fn leads_along(path: [Step], neck: Neck, sides: Sides) -> List<Lead> {
+  last_placed = path.find_last_where(step => step.hand is not none or step.is_unplayable)
   var leads = List<Lead>(), hand = sides.before, first = 0
-  for group in passage.groups {
+  for steps in path.chunks_by(step => step.group) {
     var stops = List<Stop>(), leaps = List<Fault>()
-    steps = path[first..first + group.chords.size]
     for at, step in steps {
       struck = step.grip.filter(touch => not touch.voice.is_held)
       for touch in struck { stops.push(touch.stop) }
@@ -55,8 +54,8 @@ pub fn leads_along(path: [Step], passage: Passage, neck: Neck, sides: Sides) -> 
       hand = step.leaves(hand)
     }
 
-    if steps.any(step => step.grip.is_empty()) { stops.clear() }
-    leads.push(Lead { stops, leaps })
+    if steps.any(step => step.is_unplayable) { stops.clear() }
+    leads.push(Lead { group: steps[0].group, stops, leaps })
     first += steps.size
   }
 

@@ -1,5 +1,6 @@
 import ./attempt { Attempt }
 import ./course { course_of }
+import ./passage { Passage }
 import ./player { Instrument }
 import ./samples { erhu_player, music, pipa_player }
 

@@ -69,7 +69,7 @@ fn Cost.moving(self, reach: Reach) -> Cost? {
 }
 
 fn Cost.stepping(self, step: Step, reach: Reach) -> Cost? {
-  if step.grip.is_empty() { return none }
+  if step.is_unplayable { return none }
   Cost { ..self, strain: @strain + step.spots, lie: @lie.plus(step.lie) }.moving(reach)
 }
 
