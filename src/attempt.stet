@@ -1,6 +1,7 @@
-// How a passage lies on one instrument, leaving aside breaths and changes.
-import ./course { Course }
+// One way to play a passage on one instrument, with the hand's moves, but no breaths or changes.
+import ./course { Step }
 import ./fingering { Fingering, Trouble, finger, trouble_in }
+import ./fit { Fit, are_honest }
 import ./leaps { Lead, Sides, best_path, leads_along }
 import ./passage { Passage }
 import ./player { Grade, Instrument, worst }
@@ -11,8 +12,7 @@ import ./score { Group, Sound }
 pub data Attempt { fingerings: List<Fingering> }
 
 pub spec fn Attempt.is_honest(self, instrument: Instrument, passage: Passage) -> Bool {
-  @fingerings.size == passage.groups.size
-    and every at, group in passage.groups { @fingerings[at].is_honest(instrument, group) }
+  are_honest(@fingerings, instrument, passage)
 }
 
 // Says that no fault is left out of these findings.
@@ -24,44 +24,47 @@ pub spec fn Attempt.is_told_in(self, findings: [Finding]) -> Bool {
   }
 }
 
-// This takes each group by itself, so it knows nothing of the hand's travel.
-pub fn Attempt.new(instrument: Instrument, passage: Passage) -> Attempt {
-  claim result.is_honest(instrument, passage)
-
-  Attempt { fingerings: passage.groups.map(group => finger(instrument, group)) }
-}
-
-// Takes the passage's best way along its course, between these grips.
+// Takes the best path along the fit's course, between these grips.
 pub fn Attempt.between(
   instrument: Instrument,
   passage: Passage,
-  course: Course,
+  fit: Fit,
   sides: Sides,
 ) -> Attempt {
-  claim result.is_honest(instrument, passage)
+  claim if are_honest(fit.easiest, instrument, passage) { result.is_honest(instrument, passage) }
 
-  Attempt.along(
-    instrument,
-    passage,
-    leads_along(best_path(course, sides), course.neck.value, sides),
-  )
+  Attempt.along(instrument, passage, fit, best_path(fit.course, sides), sides)
 }
 
-// Follows a lead for each group, on an instrument that limits the hand's travel.
-pub fn Attempt.along(instrument: Instrument, passage: Passage, leads: [Lead]) -> Attempt {
-  claim result.is_honest(instrument, passage)
+pub fn Attempt.along(
+  instrument: Instrument,
+  passage: Passage,
+  fit: Fit,
+  path: [Step],
+  sides: Sides,
+) -> Attempt {
+  claim if are_honest(fit.easiest, instrument, passage) { result.is_honest(instrument, passage) }
 
-  fingerings =
-    List.filled_by(passage.groups.size, at => follow(instrument, passage.groups[at], leads[at]))
+  var fingerings = copy fit.easiest
+  for lead in leads_along(path, fit.course, sides) {
+    invariant if are_honest(fit.easiest, instrument, passage) {
+      are_honest(fingerings, instrument, passage)
+    }
+
+    follow(edit fingerings[lead.group], instrument, passage.groups[lead.group], lead)
+  }
+
   Attempt { fingerings }
 }
 
-fn follow(instrument: Instrument, group: Group, lead: Lead) -> Fingering {
-  claim result.is_honest(instrument, group)
+fn follow(edit fingering: Fingering, instrument: Instrument, group: Group, lead: Lead) {
+  claim if (old fingering).is_honest(instrument, group) { fingering.is_honest(instrument, group) }
 
-  var fingering = finger(instrument, group, lead.stops)
+  if not lead.stops.is_empty() and lead.stops != fingering.stops {
+    fingering = finger(instrument, group, lead.stops)
+  }
+
   fingering.faults.extend(lead.leaps)
-  fingering
 }
 
 pub fn Attempt.grade(self) -> Grade { worst(@fingerings.map(fingering => fingering.grade())) }

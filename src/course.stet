@@ -1,8 +1,11 @@
-// Every way to finger a passage on a neck, laid out chord by chord for a search to cross.
+// The ways to finger a passage on one instrument, laid out for a search to cross.
 //
-// A step is one grip for a chord. Steps meet at knots, which hold what the next chord inherits from
-// this one's ties. Between groups there's just knot 0.
-import ./fingering { Fault, departures, finger, stopping_fault, stretching_fault }
+// Where the hand's travel is limited, a step is one grip for a chord. Steps meet at knots, which
+// hold what the next chord inherits from this one's ties. Between groups there's just knot 0.
+//
+// Anywhere else, no group's fingering bears on another's, so each is settled on its easiest. That
+// leaves nothing to choose, and the course has no steps. It's crossed like any other.
+import ./fingering { Fault, Fingering, departures, stopping_fault, stretching_fault, trouble_in }
 import ./grips { Grip, Stop, Touch, Voice, grade_of, grips_among, stops_for }
 import ./neck { Hand, Neck }
 import ./passage { Passage }
@@ -56,58 +59,90 @@ pub fn Step.leaves(self, hand: Hand?) -> Hand? {
 // One chord's steps. `moment` is the last at which a note was struck.
 pub data Layer { moment: Size, steps: List<Step> }
 
-// `first_moment` is the number of sounds in the part before this passage.
 pub type Course {
-  pub readonly neck: Frozen<Neck>,
-  pub readonly layers: List<Layer>,
-  first_moment: Size,
+  on_neck: Frozen<Neck>? = none,
+  pub readonly layers: List<Layer> = [],
+  // The demanding spots of the fingerings that are settled. Every path has these besides its own.
+  pub readonly settled_spots: Size = 0,
+  // The number of sounds in the part before this passage.
+  first_moment: Size = 0,
 }
 
-// Besides its own octave, a note may be played at each of the `shifts` from it. If there are any,
-// the course is for a mend, and has only the grips that one could want.
+// `easiest` has each group's easiest fingering. Besides its own octave, a note may be played at
+// each of the `shifts` from it. If there are any, the course is for a mend, and has only the grips
+// that one could want.
 pub fn Course.new(
   instrument: Instrument,
   passage: Passage,
-  neck: Frozen<Neck>,
+  easiest: [Fingering],
+  neck: Frozen<Neck>?,
   first_moment: Size,
   shifts: [Int] = [],
 ) -> Course {
+  if neck is none { return Course.settled(trouble_in(easiest).demanding) }
+
   :strings(strings) = instrument.body else panic("a neck has strings")
   var layers = List<Layer>(), moment = first_moment
   for group_index, group in passage.groups {
-    usual = finger(instrument, group).stops
+    usual = easiest[group_index].stops
     layout = Layout { instrument, strings, group, group_index, usual, shifts, first_moment: moment }
     layout.add_layers(edit layers)
     moment += group.sounds.size
   }
 
-  Course { neck, layers, first_moment }
+  Course { on_neck: neck, layers, first_moment }
+}
+
+pub fn Course.settled(settled_spots: Size) -> Course { Course { settled_spots } }
+
+// The moments of the first chord and the last, in the order that they're crossed.
+pub fn Course.start(self) -> Size { @layers.first()?.moment else @first_moment }
+pub fn Course.end(self) -> Size { @layers.last()?.moment else @first_moment }
+
+// Returns the neck that this course's hands are on. One that places no hand may have none.
+pub fn Course.neck(self) -> read Neck {
+  (@on_neck else panic("a hand is only placed on a neck")).value
 }
 
 // Returns the course of the same passage, with some of its notes in other octaves.
-pub fn Course.rewritten(self, instrument: Instrument, shifted: Passage) -> Course {
-  Course(instrument, shifted, @neck, @first_moment)
+pub fn Course.rewritten(
+  self,
+  instrument: Instrument,
+  shifted: Passage,
+  easiest: [Fingering],
+) -> Course {
+  Course(instrument, shifted, easiest, @on_neck, @first_moment)
 }
 
 // Returns the course of the same passage, with each note in every octave that the instrument has.
-pub fn Course.in_any_octave(self, instrument: Instrument, passage: Passage) -> Course {
-  Course(instrument, passage, @neck, @first_moment, distances)
+pub fn Course.in_any_octave(
+  self,
+  instrument: Instrument,
+  passage: Passage,
+  easiest: [Fingering],
+) -> Course {
+  Course(instrument, passage, easiest, @on_neck, @first_moment, distances)
 }
 
-// Joins the courses of passages that are played one after another, on one neck.
+// Joins the courses of passages that are played one after another, on one instrument.
 pub fn Course.joined(courses: [Course]) -> Course {
-  layers = courses.flat_map(course => course.layers)
-  Course { neck: courses[0].neck, layers, first_moment: courses[0].first_moment }
+  Course {
+    on_neck: courses[0].on_neck,
+    layers: courses.flat_map(course => course.layers),
+    settled_spots: courses.sum(course => course.settled_spots),
+    first_moment: courses[0].first_moment,
+  }
 }
 
 // Returns the same course, to be crossed from its last chord to its first.
 pub fn Course.reversed(self) -> Course {
-  var layers = @layers.reversed()
-  for edit layer in layers {
+  var course = copy self
+  course.layers.reverse()
+  for edit layer in course.layers {
     for edit step in layer.steps { swap(edit step.from, edit step.to) }
   }
 
-  Course { neck: @neck, layers, first_moment: @first_moment }
+  course
 }
 
 // A note that's tied on. It has no stop after an unplayable chord, and may then take any string.

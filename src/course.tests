@@ -1,15 +1,16 @@
 import random
-import ./fingering { Trouble }
+import ./fingering { Trouble, finger }
+import ./fit { Fit }
 import ./model { Lute, draw_lute, draw_notes, lute_text, notes_text, with_stopping }
 import ./samples { music, pipa_player, player_with }
 
 // Takes all the music as one passage, which is the whole part.
-pub fn course_of(instrument: Instrument, text: Str) -> Course {
-  :strings(strings) = instrument.body else panic("a neck has strings")
+pub fn fit_of(instrument: Instrument, text: Str) -> Fit {
   passage = Passage { groups: music(text) }
-  neck = Neck(strings, passage.sounds().map(sound => sound.start))
-  Course(instrument, passage, Frozen.of(neck), 0)
+  Fit(instrument, passage, Neck.of(instrument, [passage]).map(neck => Frozen.of(neck)), 0)
 }
+
+fn course_of(instrument: Instrument, text: Str) -> Course { fit_of(instrument, text).course }
 
 // Gives each chord's grips by their frets.
 fn grips_on_pipa(text: Str, more: Str = "") -> List<Text> {
@@ -25,6 +26,11 @@ test "an unplayable chord has an empty step, after which its tied notes can take
   expect grips_on_pipa("C2 [A2 B2] [A2 D3 E3 A3 A3]") == ["[]", "[]", "[]"]
   expect grips_on_pipa("[C2 B3~] B3") == ["[]", "[9] [7] [2]"]
   expect grips_on_pipa("B2 [B3 F4]", "range C3..C5\nstopped 1") == ["[]", "[]"]
+}
+
+test "with no limit on travel, a course has no steps, and its spots are settled" {
+  course = course_of(pipa_player().instruments[0], "[B2 Eb4] A3 [B2 Eb4]")
+  expect course.layers.is_empty() and course.settled_spots == 2
 }
 
 // Returns the demanding spots and the stops of every way through a group's course.

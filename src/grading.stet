@@ -5,7 +5,6 @@
 import ./attempt { Attempt }
 import ./audit { passes_audit }
 import ./changes { Changes }
-import ./leaps { leads_along }
 import ./passage { passages_of }
 import ./performance { Performance }
 import ./plan { Plan }
@@ -74,11 +73,9 @@ fn find_verdicts(player: Player, groups: [Group]) -> List<Verdict> {
       plan,
       performance,
       index,
-      passage: study.passage,
+      study,
       grade: verdict.grade,
       instrument: verdict.instrument,
-      attempts: study.attempts,
-      courses: study.courses,
       as_written: plan.tally(),
       breaths: study.breath_strains_if_shifted(plan.is_contested[index]),
     })
@@ -106,12 +103,9 @@ fn PlannedPart.attempt_on(self, index: Size, instrument: Size) -> Attempt {
   }
 
   (study, own) = (@studies[index], @player.instruments[instrument])
-  course = study.courses.get(instrument) else return study.attempts[instrument]
-  sides = @performance.sides(index, instrument)
-  if @choices[index] != instrument { return Attempt.between(own, study.passage, course, sides) }
-
-  leads = leads_along(@performance.paths[index], course.neck.value, sides)
-  Attempt.along(own, study.passage, leads)
+  (fit, sides) = (study.fits[instrument], @performance.sides(index, instrument))
+  if @choices[index] != instrument { return Attempt.between(own, study.passage, fit, sides) }
+  Attempt.along(own, study.passage, fit, @performance.paths[index], sides)
 }
 
 fn PlannedPart.played_verdict(self, index: Size, instrument: Size, before: Size?) -> Verdict {

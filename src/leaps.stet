@@ -1,8 +1,8 @@
-// Chooses the fingering of a passage on a neck, and finds the moves in it that are too fast.
+// Chooses a path along a passage's course, and finds the moves in it that are too fast.
 import ./course { Course, Lie, Step }
 import ./fingering { Fault }
 import ./grips { Grip, Stop }
-import ./neck { Hand, Neck }
+import ./neck { Hand }
 import ./ways { Reach, Way, cross }
 
 // The last grip before a passage, and the first after it.
@@ -25,19 +25,19 @@ pub fn best_path(course: Course, sides: Sides = Sides {}) -> List<Step> {
     Blame { ..blame.with_impossible(reach), spots, lie: blame.lie.plus(step.lie) }
   })
 
-  end = crossing.ends.min_by(
-    way => way.cost.with_impossible(Reach(course.neck.value, way.hand, sides.after))
-  ) else panic("no step is ruled out")
+  end = crossing.ends.min_by(way => way.cost.with_impossible(Reach(course, way.hand, sides.after)))
+    else panic("no step is ruled out")
   crossing.path_to(end, course)
 }
 
-// What a path makes of one group. It has no stops if one of the group's chords is unplayable.
+// What a path makes of one group. It has no stops if it leaves the group's fingering as it is,
+// which it does if one of the chords is unplayable.
 pub data Lead { group: Size, stops: List<Stop>, leaps: List<Fault> }
   where leaps.all(leap => leap.grade != :comfortable)
 
 // Returns a lead for each group that the path has steps in. A move out of the passage is its fault
 // only if it's impossible.
-pub fn leads_along(path: [Step], neck: Neck, sides: Sides) -> List<Lead> {
+pub fn leads_along(path: [Step], course: Course, sides: Sides) -> List<Lead> {
   last_placed = path.find_last_where(step => step.hand is not none or step.is_unplayable)
   var leads = List<Lead>(), hand = sides.before, first = 0
   for steps in path.chunks_by(step => step.group) {
@@ -45,9 +45,10 @@ pub fn leads_along(path: [Step], neck: Neck, sides: Sides) -> List<Lead> {
     for at, step in steps {
       struck = step.grip.filter(touch => not touch.voice.is_held)
       for touch in struck { stops.push(touch.stop) }
-      if leap(neck, hand, step.hand, struck) is some(fault) { leaps.push(fault) }
+      if leap(course, hand, step.hand, struck) is some(fault) { leaps.push(fault) }
 
-      if first + at == last_placed and leap(neck, step.hand, sides.after, step.grip) is some(out) {
+      if first + at == last_placed
+          and leap(course, step.hand, sides.after, step.grip) is some(out) {
         if out.grade == :unplayable { leaps.push(out) }
       }
 
@@ -63,8 +64,9 @@ pub fn leads_along(path: [Step], neck: Neck, sides: Sides) -> List<Lead> {
 }
 
 // If a move is too fast, blames those of the notes that are stopped.
-fn leap(neck: Neck, from: Hand?, to: Hand?, notes: Grip) -> Fault? {
-  (grade, problem) = try neck.problem(try from, try to)
+fn leap(course: Course, from: Hand?, to: Hand?, notes: Grip) -> Fault? {
+  (some(a), some(b)) = (from, to) else return none
+  (grade, problem) = try course.neck().problem(a, b)
   stopped = notes.filter(touch => touch.stop.fret > 0)
   Fault { grade, problem, sounds: stopped.map(touch => touch.voice.sound).sorted() }
 }

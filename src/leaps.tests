@@ -1,13 +1,13 @@
 import ./attempt { Attempt }
-import ./course { course_of }
+import ./course { fit_of }
 import ./passage { Passage }
 import ./player { Instrument }
 import ./samples { erhu_player, music, pipa_player }
 
 // Gives each sound's fret, and then each finding. A beat is a second.
 fn fingered(instrument: Instrument, text: Str, sides: Sides = Sides {}) -> Text {
-  (course, passage) = (course_of(instrument, text), Passage { groups: music(text) })
-  attempt = Attempt.between(instrument, passage, course, sides)
+  (fit, passage) = (fit_of(instrument, text), Passage { groups: music(text) })
+  attempt = Attempt.between(instrument, passage, fit, sides)
   frets = attempt.fingerings.flat_map(fingering => fingering.stops.map(stop => stop.fret))
   findings = attempt.findings(passage).map(finding => {
     what = if finding.problem is :leap(far, _, _) { "{far} frets" } else { "chord" }

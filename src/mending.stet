@@ -70,7 +70,7 @@ fn best_path(course: Course, opening: Opening, seeks_comfort: Bool) -> List<Step
   })
 
   ends = crossing.ends.flat_map(end => opening.after.map(rest => {
-    reach = Reach(course.neck.value, end.hand, rest.hand)
+    reach = Reach(course, end.hand, rest.hand)
     Way { ..end, cost: end.cost.moving(reach, rest.cost, seeks_comfort) }
   }))
 

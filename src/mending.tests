@@ -1,6 +1,7 @@
 import random
 import ./attempt { Attempt }
-import ./course { course_of }
+import ./course { fit_of }
+import ./fit { Fit, easiest_fingerings }
 import ./leaps { Sides }
 import ./model { Held, Lute, all_lists, draw_lute, lute_text, notes_text, with_stopping }
 import ./player { Instrument }
@@ -40,11 +41,12 @@ fn upset_by(
   mend: [List<Move>],
   instrument: Instrument,
   passage: Passage,
-  course: Course,
+  fit: Fit,
   seeks_comfort: Bool,
 ) -> Upset? {
   shifted = try Moved.notes(copy mend).applied_to(passage)
-  attempt = Attempt.between(instrument, shifted, course.rewritten(instrument, shifted), Sides {})
+  rewritten = fit.rewritten(instrument, shifted, easiest_fingerings(instrument, shifted))
+  attempt = Attempt.between(instrument, shifted, rewritten, Sides {})
   moves = mend.flat_map(in_group => in_group)
   upset = Upset { notes: moves.size, octaves: moves.size, raised: moves.count(m => m.octaves > 0) }
   upset.with_spots(try attempt.trouble().strain(), seeks_comfort)
@@ -61,16 +63,20 @@ test "chords get the best of all mends, though few of their grips are tried" {
     travel = "travel {1 + rng.below(4)} comfortable 1"
     limits = "{lute_text(lute)}\n{travel}\nrange C3..B4 comfortable C3..G4"
     (instrument, text) = (player_with(limits).instruments[0], notes_text(draw_chords(edit rng)))
-    (passage, course) = (Passage { groups: music(text) }, course_of(instrument, text))
+    (passage, fit) = (Passage { groups: music(text) }, fit_of(instrument, text))
 
     best = all_mends(passage)
-        .filter_map(mend => upset_by(mend, instrument, passage, course, seeks_comfort))
+        .filter_map(mend => upset_by(mend, instrument, passage, fit, seeks_comfort))
         .min()
       else continue
     anywhere = Opening { before: [Way { cost: 0 }], after: [Way { cost: 0 }] }
-    mend =
-      mends_for(passage, course.in_any_octave(instrument, passage), [anywhere], seeks_comfort)[0]
-    expect (limits, text, upset_by(mend, instrument, passage, course, seeks_comfort))
+    mend = mends_for(
+      passage,
+      fit.course.in_any_octave(instrument, passage, fit.easiest),
+      [anywhere],
+      seeks_comfort,
+    )[0]
+    expect (limits, text, upset_by(mend, instrument, passage, fit, seeks_comfort))
       == (limits, text, some(best))
     if best.notes > 1 { with_several += 1 }
   }

@@ -1,8 +1,9 @@
 // Where the hand is along a neck, and whether it has time to move.
 import ./fraction { Fraction }
 import ./grips { Touch }
+import ./passage { Passage }
 import ./pitch { widest_interval }
-import ./player { Grade, Strings }
+import ./player { Grade, Instrument, Strings }
 import ./problem { Problem }
 
 // The lowest and highest frets of a grip. A moment is the start of a sound, given as that sound's
@@ -33,7 +34,14 @@ fn Pace.new(speed: Fraction, starts: [Fraction]) -> Pace {
   Pace { speed, marks: starts.map(start => start.times(speed).whole_part()) }
 }
 
-pub fn Neck.new(strings: Strings, starts: [Fraction]) -> Neck {
+// Returns none unless the instrument limits the hand's travel. The passages are the whole part's.
+pub fn Neck.of(instrument: Instrument, passages: [Passage]) -> Neck? {
+  :strings(strings) = instrument.body else return none
+  if strings.travel is none { return none }
+  Neck(strings, passages.flat_map(passage => passage.sounds().map(sound => sound.start)))
+}
+
+fn Neck.new(strings: Strings, starts: [Fraction]) -> Neck {
   travel = strings.travel else panic("a neck is only followed if its travel is limited")
   Neck {
     span: (strings.span else panic("travel needs a span")).most,

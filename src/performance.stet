@@ -1,4 +1,4 @@
-// Fingers the passages that a plan plays, wherever the hand's travel is limited.
+// Chooses a path for each passage that a plan plays, following the hand from one to the next.
 import ./course { Course, Step }
 import ./leaps { Sides, best_path }
 import ./neck { Hand }
@@ -7,7 +7,7 @@ import ./plan { Stage }
 // The instrument that's in hand, and the nearest grip on it.
 type Holding { instrument: Size, hand: Hand? }
 
-// The lists have an item for each stage. A path is empty unless the stage is played on a course.
+// The lists have an item for each stage. A path is empty if its stage is left out.
 pub type Performance {
   pub readonly paths: List<List<Step>>,
   before: List<Holding?>,
@@ -20,9 +20,7 @@ pub fn Performance.new(stages: [Stage], choices: [Size?]) -> Performance {
 
   // The hand is followed from one change of instrument to the next.
   for run in played.chunks_by(index => choices[index]) {
-    courses = run.filter_map(index => stages[index].courses.get(try choices[index]))
-    if courses.is_empty() { continue }
-
+    courses = run.filter_map(index => stages[index].lanes[try choices[index]].course)
     var path = best_path(Course.joined(courses))
     for at, index in reverse run {
       paths[index] = path.split_off(path.size - courses[at].layers.size)

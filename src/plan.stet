@@ -2,23 +2,18 @@
 //
 // A choice for one passage can leave too little time to change for another, so the whole part is
 // planned at once. A passage that can't be fitted in is left out, and its time is free for a
-// change. Where an instrument limits the hand's travel, each fingering is weighed here too.
+// change. A fingering can leave too little time to move, so those are weighed here too.
 import ./course { Course, Lie, Step }
 import ./fraction { Fraction }
 import ./player { Changing, Grade }
 import ./ways { Reach, Way, cross, keep, settle }
 
-// For each instrument, how many demanding spots a passage has on it, or none if it's unplayable.
-pub type Strains = List<Int?>
+// A passage, as far as planning goes. It has a lane for each instrument.
+pub data Stage { start: Fraction, end: Fraction, lanes: List<Lane> }
 
-// A passage, as far as planning goes. It has a course for each instrument that limits the hand's
-// travel. There the spots are counted along the course, and are left out of `strains`.
-pub data Stage {
-  start: Fraction,
-  end: Fraction,
-  strains: Strains,
-  courses: Map<Size, Course> = Map(),
-}
+// The demanding spots on an instrument are those along the course, and those that the breath adds.
+// The lane is closed if the passage can't be played there, whatever its neighbors do.
+pub data Lane { course: Course, is_open: Bool, breath_strain: Int = 0 }
 
 // What the played passages add up to. Plans are compared by these fields, in order.
 type Cost {
@@ -115,9 +110,7 @@ pub fn Plan.new(stages: [Stage], changing: Changing) -> Plan {
 fn contests(stages: [Stage], choices: [Size?], changing: Changing) -> List<Bool> {
   var is_contested = List<Bool>(), has_loser = false
   for index, stage in stages {
-    if choices[index] is none and stage.strains.any(strain => strain is not none) {
-      has_loser = true
-    }
+    if choices[index] is none and stage.lanes.any(lane => lane.is_open) { has_loser = true }
 
     rest = stages.get(index + 1)?.start.minus(stage.end)
     if rest is some(seconds) and seconds.is_less_than(changing.least) { continue }
@@ -140,23 +133,12 @@ fn Plan.tally_of(self, cost: Cost) -> Tally {
   Tally { left_out: @choices.size + cost.loss, strain: cost.strain }
 }
 
-// Returns how the part would fare if this stage could also be played with these strains, with the
-// other stages free to take other instruments. It takes the stage's own moves to be no trouble.
-pub fn Plan.tally_with(self, stage: Size, strains: Strains) -> Tally {
-  var best = @tally()
-  for instrument, strain in strains {
-    spots = strain else continue
-    before = cheapest(@before[stage][instrument]).cost
-    after = cheapest(@after[stage][instrument]).cost
-    tally = Tally {
-      left_out: @choices.size + before.loss - 1 + after.loss,
-      strain: before.strain + spots + after.strain,
-    }
-
-    if tally < best { best = tally }
-  }
-
-  best
+// Returns how the part would fare if this stage could also be played on this instrument, with this
+// strain and no trouble with its moves. The other stages are free to take other instruments.
+pub fn Plan.tally_with(self, stage: Size, instrument: Size, strain: Int) -> Tally {
+  before = cheapest(@before[stage][instrument]).cost
+  after = cheapest(@after[stage][instrument]).cost
+  min(@tally(), @tally_of(before.playing(stage, instrument, strain).plus(after)))
 }
 
 // How the part would fare with a stage rewritten, and how that stage would.
@@ -172,7 +154,8 @@ Forecast is Ordered
 // or none if that can't be done. The other stages are free to take other fingerings too.
 pub fn Plan.outlook(self, stage: Size, instrument: Size, course: Course, strain: Int) -> Outlook? {
   starts = @before[stage][instrument].map(route => {
-    Way { hand: route.hand, cost: Forecast { cost: route.cost.playing(stage, instrument, strain) } }
+    cost = route.cost.playing(stage, instrument, strain + course.settled_spots)
+    Way { hand: route.hand, cost: Forecast { cost, ease: -course.settled_spots } }
   })
 
   crossing = cross(course, starts, (forecast, step, reach) => {
@@ -182,7 +165,7 @@ pub fn Plan.outlook(self, stage: Size, instrument: Size, course: Course, strain:
 
   best = try crossing.ends
     .flat_map(end => @after[stage][instrument].filter_map(rest => {
-      cost = try end.cost.cost.plus(rest.cost).moving(Reach(course.neck.value, end.hand, rest.hand))
+      cost = try end.cost.cost.plus(rest.cost).moving(Reach(course, end.hand, rest.hand))
       Forecast { cost, ease: end.cost.ease }
     }))
     .min()
@@ -230,10 +213,7 @@ fn backward(stages: [Stage]) -> List<Stage> {
   var mirrored = stages.map(stage => Stage {
     start: finish.minus(stage.end),
     end: finish.minus(stage.start),
-    strains: stage.strains,
-    courses: Map.of_pairs(
-      stage.courses.map((instrument, course) => (instrument, course.reversed()))
-    ),
+    lanes: stage.lanes.map(lane => Lane { ..lane, course: lane.course.reversed() }),
   })
 
   mirrored.reverse()
@@ -253,7 +233,7 @@ fn sweep(stages: [Stage], changing: Changing, is_backward: Bool) -> Sweep {
 
   // routes[i] are the best routes so far that play instrument i last, if any, and bests[n][i] was
   // the cheapest of them after n stages.
-  var routes: List<List<Route>> = first.strains.map(_ => [swept.best])
+  var routes: List<List<Route>> = first.lanes.map(_ => [swept.best])
   var bests: List<List<Route>> = [routes.map(own => cheapest(own))]
 
   // How many stages end early enough for a comfortable change, and for any change at all.
@@ -269,19 +249,16 @@ fn sweep(stages: [Stage], changing: Changing, is_backward: Bool) -> Sweep {
 
     position = if is_backward { stages.size - 1 - index } else { index }
     var ways_in = List<List<Route>>()
-    for instrument, strain in stage.strains {
-      course = stage.courses.get(instrument)
-      if course is some(own) {
-        settle(edit routes[instrument], own.neck.value, own.layers[0].moment)
-      }
-
+    for instrument, lane in stage.lanes {
+      course = lane.course
+      settle(edit routes[instrument], course, course.start())
       arrivals = arrive(routes[instrument], instrument, bests[calm], bests[hurried])
-      if strain is some(spots) {
-        (ends, now) = if course is some(own) { ends_of(own, arrivals) } else { (arrivals, 0) }
-        for end in ends {
-          swept.turns.push(Choice { stage: index, instrument, previous: end.turn })
-          cost = end.cost.playing(position, instrument, spots)
-          keep(edit routes[instrument], Way { ..end, cost, turn: swept.turns.size }, now)
+      if lane.is_open {
+        strain = lane.breath_strain + course.settled_spots
+        for end in cross(course, arrivals, (cost, step, reach) => cost.stepping(step, reach)).ends {
+          swept.turns.push(Choice { stage: index, instrument, previous: arrivals[end.origin].turn })
+          cost = end.cost.playing(position, instrument, strain)
+          keep(edit routes[instrument], Way { ..end, cost, turn: swept.turns.size }, course.end())
         }
       }
 
@@ -299,20 +276,16 @@ fn sweep(stages: [Stage], changing: Changing, is_backward: Bool) -> Sweep {
 // The player may have the instrument in hand already, or change to it from another, calmly or in a
 // hurry. The hand then starts anywhere.
 fn arrive(staying: [Route], instrument: Size, calm: [Route], hurried: [Route]) -> List<Route> {
-  var arrivals = copy staying
+  var best: Route? = none
   for strain, routes in [calm, hurried] {
     for other, route in routes {
-      if other == instrument { continue }
-      keep(edit arrivals, Way { ..route, hand: none, cost: route.cost.changing(strain) }, 0)
+      cost = route.cost.changing(strain)
+      if other == instrument or (best is some(rival) and rival.cost <= cost) { continue }
+      best = Way { ..route, hand: none, cost }
     }
   }
 
+  var arrivals = copy staying
+  if best is some(changed) { keep(edit arrivals, changed, 0) }
   arrivals
-}
-
-// Returns the routes once they've crossed a course, and the moment that they've reached.
-fn ends_of(course: Course, arrivals: [Route]) -> (List<Route>, Size) {
-  crossing = cross(course, arrivals, (cost, step, reach) => cost.stepping(step, reach))
-  ends = crossing.ends.map(end => Way { ..end, turn: arrivals[end.origin].turn })
-  (ends, course.layers[course.layers.size - 1].moment)
 }

@@ -1,15 +1,21 @@
+import ./fit { Fit }
 import ./neck { Neck }
 import ./passage { passages_of }
 import ./samples { erhu_player, music }
 
 fn changing() -> Changing { Changing { least: Fraction(2), comfortable: Fraction(4) } }
 
+// A lane with no limit on travel.
+fn lane(strain: Int?) -> Lane {
+  Lane { course: Course.settled(strain else 0), is_open: strain is not none }
+}
+
 // `strains` has a digit for each instrument, or x where it can't play the stage.
 fn stage(start: Size, end: Size, strains: Str) -> Stage {
   Stage {
     start: Fraction(start),
     end: Fraction(end),
-    strains: strains.bytes.map(digit => digit.to_digit(10).map(n => Int(n))),
+    lanes: strains.bytes.map(digit => lane(digit.to_digit(10).map(n => Int(n)))),
   }
 }
 
@@ -53,7 +59,9 @@ fn tally(stages: [Stage], choices: [Size?]) -> (Int, Int)? {
   var strain = 0, before: (Size, Size)? = none
   for index, choice in choices {
     instrument = choice else continue
-    strain += try stages[index].strains[instrument]
+    own = stages[index].lanes[instrument]
+    if not own.is_open { return none }
+    strain += own.course.settled_spots
     if before is some((earlier, held)) and held != instrument {
       rest = stages[index].start.minus(stages[earlier].end)
       if rest.is_less_than(Fraction(2)) { return none }
@@ -66,15 +74,15 @@ fn tally(stages: [Stage], choices: [Size?]) -> (Int, Int)? {
   (choices.count(choice => choice is none), strain)
 }
 
-fn strains_of(few: [Few?; 3]) -> Strains { few.map(strain => strain.map(n => Int(n))) }
+fn strains_of(few: [Few?; 3]) -> List<Int?> { few.map(strain => strain.map(n => Int(n))) }
 
 fn stages_of(sketches: [Sketch]) -> List<Stage> {
   var stages = List<Stage>(), now = 0
   for sketch in sketches {
     start = now + sketch.rest
     now = start + sketch.length + 1
-    strains = strains_of(sketch.strains)
-    stages.push(Stage { start: Fraction(start), end: Fraction(now), strains })
+    lanes = strains_of(sketch.strains).map(strain => lane(strain))
+    stages.push(Stage { start: Fraction(start), end: Fraction(now), lanes })
   }
 
   stages
@@ -99,8 +107,13 @@ test "a plan foresees what rewriting one stage would bring" (sketches: Sketches,
   stages = stages_of(sketches)
   for index in 0..stages.size {
     var rewritten = copy stages
-    rewritten[index].strains = strains_of(few)
-    foreseen = Plan(stages, changing()).tally_with(index, strains_of(few))
+    rewritten[index].lanes = strains_of(few).map(strain => lane(strain))
+    planned = Plan(stages, changing())
+    var foreseen = planned.tally()
+    for instrument, strain in strains_of(few) {
+      foreseen = min(foreseen, planned.tally_with(index, instrument, strain else continue))
+    }
+
     expect (foreseen.left_out, foreseen.strain)
       == min(try best_tally(stages), try best_tally(rewritten))
   }
@@ -108,17 +121,16 @@ test "a plan foresees what rewriting one stage would bring" (sketches: Sketches,
 
 // Instrument 0 is an erhu whose hand moves a fret a second, and 1 has only the open strings' notes.
 fn plan_on_erhu(text: Str, least_change: Size = 99) -> Text {
-  (erhu, groups) = (erhu_player("1").instruments[0], music(text))
+  (erhu, passages) = (erhu_player("1").instruments[0], passages_of(music(text), none))
   :strings(strings) = erhu.body else panic("it has strings")
-  starts = groups.flat_map(group => group.sounds.map(sound => sound.start))
-  neck = Frozen.of(Neck(strings, starts))
+  neck = Neck.of(erhu, passages).map(own => Frozen.of(own))
 
   var stages = List<Stage>(), moment = 0
-  for passage in passages_of(groups, none) {
-    is_open = passage.sounds().all(sound => strings.tuning.has(sound.pitch))
-    strains: Strains = [0, if is_open { some(0) } else { none }]
-    courses = Map.of_pairs([(Size(0), Course(erhu, passage, neck, moment))])
-    stages.push(Stage { start: passage.start(), end: passage.end(), strains, courses })
+  for passage in passages {
+    on_erhu = Lane { course: Fit(erhu, passage, neck, moment).course, is_open: true }
+    has_notes = passage.sounds().all(sound => strings.tuning.has(sound.pitch))
+    lanes: List<Lane> = [on_erhu, lane(if has_notes { some(0) } else { none })]
+    stages.push(Stage { start: passage.start(), end: passage.end(), lanes })
     moment += passage.sounds().size
   }
 

@@ -14,6 +14,9 @@ pub const distances = [-1, 1, -2, 2, -3, 3, -4, 4, -5, 5, -6, 6, -7, 7, -8, 8, -
 
 // Returns none if a note would move past the octaves that can be written.
 pub fn with_moves(group: Group, moves: [Move]) -> Group? {
+  // About half of the shifts that are tried can't be written, so that's seen before the copy.
+  if moves.any(move => group.sounds[move.sound].pitch.shifted(move.octaves) is none) { return none }
+
   var moved = copy group
   for move in moves {
     moved.set_pitch(move.sound, try moved.sounds[move.sound].pitch.shifted(move.octaves))

@@ -3,16 +3,17 @@
 // A shift is judged by how the whole part would fare, so none is offered that needs an instrument
 // which the player has no time to pick up, or a move that the hand has no time for, or that takes a
 // passage to a flute which has no breath for it.
-import ./attempt { Attempt }
-import ./course { Course }
+import ./fingering { Fingering, trouble_in }
+import ./fit { Fit, easiest_fingerings }
 import ./leaps { Sides }
 import ./mending { mends_for }
 import ./passage { Passage }
 import ./performance { Performance }
-import ./plan { Outlook, Plan, Strains, Tally }
+import ./plan { Outlook, Plan, Tally }
 import ./player { Grade, Instrument }
 import ./revoice { Move, distances, revoice, with_moves }
 import ./score { Group }
+import ./study { Study }
 
 // `notes` has a list of moves for each of the passage's groups.
 pub type Moved = whole_passage(octaves: Int) | notes(List<List<Move>>)
@@ -37,16 +38,14 @@ pub data Situation {
   plan: read Plan,
   performance: read Performance,
   index: Size,
-  passage: read Passage,
+  study: read Study,
   grade: Grade,
   // The instrument that it's played or explained on.
   instrument: Size,
-  // How the passage lies on each instrument as it's written, and how the part then fares.
-  attempts: [Attempt],
-  courses: read Map<Size, Course>,
+  // How the part fares as it's written.
   as_written: Tally,
   // What the breath adds to a shifted passage's strain on each instrument, or none if it runs out.
-  breaths: Strains,
+  breaths: List<Int?>,
 }
 
 // Returns the best shift of just the notes responsible, and then the best of the whole passage.
@@ -56,25 +55,29 @@ pub fn shifts_for(situation: Situation) -> List<Shift> {
   if not is_breathless or shifts.any(shift => shift.grade != :unplayable) { return shifts }
 
   // It's out of breath already, and no shift to strings mends that. Its notes can still be mended.
-  // A course takes no breath, so the plan has weighed it already.
-  strains: Strains = List.filled_by(situation.attempts.size, at => {
-    if situation.courses.has(at) { none } else { situation.attempts[at].trouble().strain() }
-  })
+  var as_written = situation.as_written
+  for instrument, attempt in situation.study.attempts {
+    if not situation.study.is_breathless_on(instrument) { continue }
+    strain = attempt.trouble().strain() else continue
+    as_written = min(as_written, situation.plan.tally_with(situation.index, instrument, strain))
+  }
 
-  as_written = situation.plan.tally_with(situation.index, strains)
-  Situation { ..situation, as_written, breaths: strains.map(_ => some(0)) }.best_shifts()
+  Situation { ..situation, as_written, breaths: situation.breaths.map(_ => some(0)) }.best_shifts()
 }
 
 fn Situation.best_shifts(self) -> List<Shift> {
-  flawless = @plan.tally_with(@index, @breaths)
-  if not @is_improved_by(flawless) { return [] }
+  // Nothing is gained on an instrument where even a flawless passage wouldn't help.
+  instruments = List
+    .filled_by(@instruments.size, at => Size(at))
+    .filter(at => @is_improved_by(@tally_on(at, 0)))
+  if instruments.is_empty() { return [] }
 
   var shifts = List<Shift>()
-  if @note_shift() is some(shift) { shifts.push(shift) }
-  if @whole_shift() is some(shift) {
+  if @note_shift(instruments) is some(shift) { shifts.push(shift) }
+  if @whole_shift(instruments) is some(shift) {
     // The notes responsible may be the whole passage.
-    shifted = shift.moved.applied_to(@passage)
-    shifts.retain(other => other.moved.applied_to(@passage) != shifted)
+    shifted = shift.moved.applied_to(@study.passage)
+    shifts.retain(other => other.moved.applied_to(@study.passage) != shifted)
     shifts.push(shift)
   }
 
@@ -90,29 +93,33 @@ fn Situation.is_improved_by(self, tally: Tally) -> Bool {
 
 // Returns how the part would fare if the passage could also be played on this instrument, with this
 // strain in its notes and no trouble with its moves.
-fn Situation.tally_on(self, instrument: Size, strain: Int?) -> Tally {
-  strains: Strains = List.filled_by(@instruments.size, i => {
-    if i == instrument { (try strain) + (try @breaths[i]) } else { none }
-  })
-
-  @plan.tally_with(@index, strains)
+fn Situation.tally_on(self, instrument: Size, strain: Int) -> Tally {
+  breath = @breaths[instrument] else return @plan.tally()
+  @plan.tally_with(@index, instrument, strain + breath)
 }
 
-// A shift to be tried. `attempt` is of the shifted passage, and leaves out the hand's moves.
-type Trial { moved: Moved, instrument: Size, attempt: Attempt }
+// A shift to be tried, and the fit of the shifted passage.
+type Trial { moved: Moved, instrument: Size, fit: Fit }
+
+fn Situation.trial(
+  self,
+  take moved: Moved,
+  instrument: Size,
+  shifted: Passage,
+  take easiest: List<Fingering>,
+) -> Trial {
+  fit = @study.fits[instrument].rewritten(@instruments[instrument], shifted, easiest)
+  Trial { moved, instrument, fit }
+}
 
 fn Situation.shifted(self, moved: Moved) -> Passage {
-  moved.applied_to(@passage) else panic("a shift that's tried can be written")
+  moved.applied_to(@study.passage) else panic("a shift that's tried can be written")
 }
 
 // Returns none if the shifted passage can't be played.
 fn Situation.outlook(self, trial: Trial) -> Outlook? {
-  strain = try trial.attempt.trouble().strain()
-  course = @courses.get(trial.instrument)
-    else return Outlook { tally: @tally_on(trial.instrument, strain), grade: trial.attempt.grade() }
-
-  rewritten = course.rewritten(@instruments[trial.instrument], @shifted(trial.moved))
-  @plan.outlook(@index, trial.instrument, rewritten, try @breaths[trial.instrument])
+  if trial.fit.trouble_in_notes().unplayable > 0 { return none }
+  @plan.outlook(@index, trial.instrument, trial.fit.course, try @breaths[trial.instrument])
 }
 
 type Candidate { shift: Shift, tally: Tally }
@@ -124,13 +131,16 @@ fn Situation.candidate(self, trial: Trial) -> Candidate? {
   Candidate { shift: Shift { moved: trial.moved, instrument: trial.instrument, grade }, tally }
 }
 
-fn Situation.whole_shift(self) -> Shift? {
+fn Situation.whole_shift(self, instruments: [Size]) -> Shift? {
   var candidates = List<Candidate>()
   for octaves in distances {
-    passage = Moved.whole_passage(octaves).applied_to(@passage) else continue
-    for instrument, own in @instruments {
-      trial = Trial { moved: :whole_passage(octaves), instrument, attempt: Attempt(own, passage) }
-      candidates.push(@candidate(trial) else continue)
+    shifted = Moved.whole_passage(octaves).applied_to(@study.passage) else continue
+    for instrument in instruments {
+      easiest = easiest_fingerings(@instruments[instrument], shifted)
+      if trouble_in(easiest).unplayable > 0 { continue }
+      candidates.push(
+        @candidate(@trial(:whole_passage(octaves), instrument, shifted, easiest)) else continue
+      )
     }
   }
 
@@ -139,23 +149,17 @@ fn Situation.whole_shift(self) -> Shift? {
 
 // Unless it seeks comfort, this moves only what's needed to play the passage, and as few notes as
 // it can.
-fn Situation.note_shift(self) -> Shift? {
+fn Situation.note_shift(self, instruments: [Size]) -> Shift? {
   var trials = List<Trial>()
-  for instrument in 0..@instruments.size {
-    // Nothing is gained on an instrument where even a flawless passage wouldn't help.
-    if not @is_improved_by(@tally_on(instrument, 0)) { continue }
-
+  for instrument in instruments {
     revoiced = @revoiced_on(instrument)
-    if @courses.get(instrument) is some(course) and @is_hampered_by_moves(revoiced) {
-      trials.append(@leaps_mended_on(instrument, course))
-    }
-
+    if @is_hampered_by_moves(revoiced) { trials.append(@leaps_mended_on(instrument)) }
     trials.push(revoiced)
   }
 
   candidates = trials.filter_map(trial => @candidate(trial))
   best = candidates.min_by(candidate => {
-    (tally, count) = (candidate.tally, candidate.shift.moved.note_count(@passage))
+    (tally, count) = (candidate.tally, candidate.shift.moved.note_count(@study.passage))
     if @seeks_comfort() { (0, tally, count) } else { (count, tally, 0) }
   })
 
@@ -164,24 +168,20 @@ fn Situation.note_shift(self) -> Shift? {
 
 // Returns the trial that leaves the fewest unplayable spots, if it mends some and not all.
 fn Situation.partial_shift(self, trials: [Trial]) -> Shift? {
-  fewest_own = try @attempts.map(attempt => attempt.trouble().unplayable).min()
+  fewest_own = try @study.attempts.map(attempt => attempt.trouble().unplayable).min()
   if fewest_own == 0 { return none }
 
   var partial: Shift? = none
-  var fewest_left = try List
-    .filled_by(@attempts.size, instrument => {
-      as_it_is = Trial { moved: :whole_passage(0), instrument, attempt: @attempts[instrument] }
-      @spots_left(as_it_is, @performance.sides(@index, instrument))
-    })
-    .min()
+  var fewest_left =
+    try List.filled_by(@instruments.size, at => @spots_in_place(@study.fits[at], at)).min()
   for trial in trials {
     // A passage that's playable by itself might only take the place of a neighbor. And another
     // instrument has to come closer to the notes, and not just be spared the neighbors' moves.
-    own = @spots_left(trial, Sides {})
+    own = trial.fit.unplayable_spots(Sides {})
     if own == 0 or own > fewest_own { continue }
     if own == fewest_own and trial.instrument != @instrument { continue }
 
-    left = @spots_left(trial, @performance.sides(@index, trial.instrument))
+    left = @spots_in_place(trial.fit, trial.instrument)
     if left < fewest_left {
       fewest_left = left
       partial = Shift { moved: trial.moved, instrument: trial.instrument, grade: :unplayable }
@@ -191,53 +191,46 @@ fn Situation.partial_shift(self, trials: [Trial]) -> Shift? {
   partial
 }
 
-// Counts the unplayable spots in a shifted passage, with its moves, between these grips.
-fn Situation.spots_left(self, trial: Trial, sides: Sides) -> Size {
-  course = @courses.get(trial.instrument) else return trial.attempt.trouble().unplayable
-  (own, passage) = (@instruments[trial.instrument], @shifted(trial.moved))
-  Attempt.between(own, passage, course.rewritten(own, passage), sides).trouble().unplayable
+// Counts a fit's unplayable spots between the passage's neighbors.
+fn Situation.spots_in_place(self, fit: Fit, instrument: Size) -> Size {
+  fit.unplayable_spots(@performance.sides(@index, instrument))
 }
 
 // Mends each group by itself.
 fn Situation.revoiced_on(self, instrument: Size) -> Trial {
   mildest: Grade = if @seeks_comfort() { :demanding } else { :unplayable }
-  own = @instruments[instrument]
-  var moves = List<List<Move>>()
-  var attempt = if @courses.has(instrument) {
-    Attempt(own, @passage)
-  } else {
-    copy @attempts[instrument]
-  }
-
-  for index, group in @passage.groups {
-    revoicing = revoice(own, group, attempt.fingerings[index], mildest)
+  (own, written) = (@instruments[instrument], @study.fits[instrument].easiest)
+  var moves = List<List<Move>>(), easiest = List<Fingering>()
+  for index, group in @study.passage.groups {
+    revoicing = revoice(own, group, written[index], mildest)
     moves.push(revoicing.moves.sorted_by(move => move.sound))
-    attempt.fingerings[index] = revoicing.fingering
+    easiest.push(revoicing.fingering)
   }
 
-  Trial { moved: :notes(moves), instrument, attempt }
+  moved: Moved = :notes(moves)
+  shifted = @shifted(moved)
+  @trial(moved, instrument, shifted, easiest)
 }
 
 // Says that a shift would do better if the hand's travel weren't limited.
 fn Situation.is_hampered_by_moves(self, trial: Trial) -> Bool {
-  strain = trial.attempt.trouble().strain() else {
-    sides = @performance.sides(@index, trial.instrument)
-    return @spots_left(trial, sides) > trial.attempt.trouble().unplayable
-  }
-
+  trouble = trial.fit.trouble_in_notes()
+  strain =
+    trouble.strain() else return @spots_in_place(trial.fit, trial.instrument) > trouble.unplayable
   outlook = @outlook(trial) else return true
   @tally_on(trial.instrument, strain) < min(outlook.tally, @as_written)
 }
 
-fn Situation.leaps_mended_on(self, instrument: Size, course: Course) -> List<Trial> {
-  own = @instruments[instrument]
+fn Situation.leaps_mended_on(self, instrument: Size) -> List<Trial> {
+  (own, passage, fit) = (@instruments[instrument], @study.passage, @study.fits[instrument])
   most_left_out = @as_written.left_out - if @seeks_comfort() { 0 } else { 1 }
   openings = @plan.openings(@index, instrument, most_left_out)
-  mends_for(@passage, course.in_any_octave(own, @passage), openings, @seeks_comfort())
-    .map(moves => {
-      moved: Moved = :notes(moves)
-      Trial { attempt: Attempt(own, @shifted(moved)), moved, instrument }
-    })
+  course = fit.course.in_any_octave(own, passage, fit.easiest)
+  mends_for(passage, course, openings, @seeks_comfort()).map(moves => {
+    moved: Moved = :notes(moves)
+    shifted = @shifted(moved)
+    @trial(moved, instrument, shifted, easiest_fingerings(own, shifted))
+  })
 }
 
 fn Moved.note_count(self, passage: Passage) -> Int {

@@ -4,7 +4,7 @@ import ./mixed_model {
   Doubler, doubler_text, draw_doubler, draw_part, grade_on, held_of, is_out_of_breath,
 }
 import ./model { notes_text }
-import ./player { Player }
+import ./player { Player, worst }
 import ./samples {
   dizi_and_pipa_player, dizi_player, erhu_player, guzheng_player, music, pipa_player, player_with,
 }
@@ -180,7 +180,7 @@ fn burden(verdicts: [Verdict]) -> (Int, Int) {
 }
 
 fn unplayable_spots(instrument: Instrument, passage: Passage) -> Int {
-  Attempt(instrument, passage).trouble().unplayable
+  trouble_in(easiest_fingerings(instrument, passage)).unplayable
 }
 
 const flute_figures: List<Text> = [
@@ -257,7 +257,8 @@ fn check_shifts(player: Player, text: Str) -> List<Shift> {
       var passages = verdicts.map(other => other.passage)
       passages[index] = shift.moved.applied_to(verdict.passage) else panic("it can be written")
       instrument = player.instruments[shift.instrument]
-      expect (text, Attempt(instrument, passages[index]).grade()) == (text, shift.grade)
+      grades = easiest_fingerings(instrument, passages[index]).map(fingering => fingering.grade())
+      expect (text, worst(grades)) == (text, shift.grade)
 
       after = grade_part(player, passages.flat_map(passage => passage.groups))
       has_helped = if shift.grade == :unplayable {

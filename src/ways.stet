@@ -4,7 +4,7 @@
 // that was. Only ways that no other beats are kept, which are few, since a hand is soon free to go
 // anywhere. Each caller has its own kind of cost.
 import ./course { Course, Step }
-import ./neck { Hand, Neck }
+import ./neck { Hand }
 import ./player { Grade }
 
 // `hand` is none if it's free to go anywhere. `origin` is the index of the way that this one set
@@ -25,20 +25,22 @@ pub fn keep<C: Ordered + Plain>(edit ways: List<Way<C>>, way: Way<C>, now: Size)
 }
 
 // Lets go of the hands that are free by now.
-pub fn settle<C: Ordered + Plain>(edit ways: List<Way<C>>, neck: Neck, now: Size) {
-  freed = ways
-      .filter(way => way.hand is some(hand) and neck.is_free(hand, now))
-      .min_by(way => way.cost)
-    else return
+pub fn settle<C: Ordered + Plain>(edit ways: List<Way<C>>, course: Course, now: Size) {
+  freed = ways.filter(way => way.is_freed(course, now)).min_by(way => way.cost) else return
   keep(edit ways, Way { ..freed, hand: none }, now)
-  ways.retain(way => not (way.hand is some(hand) and neck.is_free(hand, now)))
+  ways.retain(way => not way.is_freed(course, now))
+}
+
+fn Way.is_freed<C>(self, course: Course, now: Size) -> Bool {
+  @hand is some(hand) and course.neck().is_free(hand, now)
 }
 
 // The hand's move to a step.
 pub data Reach { grade: Grade = :comfortable, frets: Size = 0 }
 
-pub fn Reach.new(neck: Neck, from: Hand?, to: Hand?) -> Reach {
+pub fn Reach.new(course: Course, from: Hand?, to: Hand?) -> Reach {
   (some(a), some(b)) = (from, to) else return Reach {}
+  neck = course.neck()
   Reach { grade: neck.grade(a, b), frets: neck.frets_between(a, b) }
 }
 
@@ -58,15 +60,17 @@ pub fn cross<C: Ordered + Plain>(
   starts: [Way<C>],
   price: fn(C, Step, Reach) -> C?,
 ) -> Crossing<C> {
-  var turns = List<Turn>()
-  var at_knots = [List.filled_by(starts.size, origin => Way { ..starts[origin], origin })].list()
+  setting_out = List.filled_by(starts.size, origin => Way { ..starts[origin], origin })
+  if course.layers.is_empty() { return Crossing { ends: setting_out, turns: [] } }
+
+  var at_knots: List<List<Way<C>>> = [setting_out], turns = List<Turn>()
   for layer in course.layers {
     var onward = List<List<Way<C>>>()
     for index, step in layer.steps {
       ways = at_knots.get(step.from) else continue
       onward.grow_to(step.to + 1, [])
       for way in ways {
-        cost = price(way.cost, step, Reach(course.neck.value, way.hand, step.hand)) else continue
+        cost = price(way.cost, step, Reach(course, way.hand, step.hand)) else continue
         next = Way { hand: step.leaves(way.hand), cost, origin: way.origin, turn: turns.size }
         if onward[step.to].any(rival => rival.beats(next, layer.moment)) { continue }
         keep(edit onward[step.to], next, layer.moment)
@@ -74,7 +78,7 @@ pub fn cross<C: Ordered + Plain>(
       }
     }
 
-    for edit ways in onward { settle(edit ways, course.neck.value, layer.moment) }
+    for edit ways in onward { settle(edit ways, course, layer.moment) }
     at_knots = onward
   }
 
