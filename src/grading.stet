@@ -76,8 +76,6 @@ fn find_verdicts(player: Player, groups: [Group]) -> List<Verdict> {
       study,
       grade: verdict.grade,
       instrument: verdict.instrument,
-      as_written: plan.tally(),
-      breaths: study.breath_strains_if_shifted(plan.is_contested[index]),
     })
 
     verdict.add_breath_advice(player)

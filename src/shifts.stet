@@ -42,27 +42,49 @@ pub data Situation {
   grade: Grade,
   // The instrument that it's played or explained on.
   instrument: Size,
-  // How the part fares as it's written.
-  as_written: Tally,
-  // What the breath adds to a shifted passage's strain on each instrument, or none if it runs out.
-  breaths: List<Int?>,
+  aim: Aim = :notes_and_breath,
 }
+
+// What a shift is judged by.
+pub type Aim =
+  | notes_and_breath
+  // For a passage that's out of breath already, and that no shift to strings can save. `as_written`
+  // is how the part would fare if it weren't for that breath.
+  | notes_alone(as_written: Tally)
 
 // Returns the best shift of just the notes responsible, and then the best of the whole passage.
 pub fn shifts_for(situation: Situation) -> List<Shift> {
   shifts = situation.best_shifts()
-  is_breathless = situation.breaths[situation.instrument] is none
-  if not is_breathless or shifts.any(shift => shift.grade != :unplayable) { return shifts }
+  is_saved = shifts.any(shift => shift.grade != :unplayable)
+  if is_saved or not situation.study.is_breathless_on(situation.instrument) { return shifts }
+  Situation { ..situation, aim: :notes_alone(situation.tally_but_for_breath()) }.best_shifts()
+}
 
-  // It's out of breath already, and no shift to strings mends that. Its notes can still be mended.
-  var as_written = situation.as_written
-  for instrument, attempt in situation.study.attempts {
-    if not situation.study.is_breathless_on(instrument) { continue }
-    strain = attempt.trouble().strain() else continue
-    as_written = min(as_written, situation.plan.tally_with(situation.index, instrument, strain))
+fn Situation.tally_but_for_breath(self) -> Tally {
+  var best = @plan.tally()
+  for instrument, attempt in @study.attempts {
+    if @study.is_breathless_on(instrument) and attempt.trouble().strain() is some(strain) {
+      best = min(best, @plan.tally_with(@index, instrument, strain))
+    }
   }
 
-  Situation { ..situation, as_written, breaths: situation.breaths.map(_ => some(0)) }.best_shifts()
+  best
+}
+
+// How the part fares with no shift.
+fn Situation.as_written(self) -> Tally {
+  match @aim {
+    :notes_and_breath => @plan.tally()
+    :notes_alone(as_written) => as_written
+  }
+}
+
+// What the breath adds to a shifted passage's strain, or none if it rules the instrument out.
+fn Situation.breath_strain(self, instrument: Size) -> Int? {
+  match @aim {
+    :notes_and_breath => @study.breath_strain_if_shifted(instrument, @plan.is_contested[@index])
+    :notes_alone(_) => 0
+  }
 }
 
 fn Situation.best_shifts(self) -> List<Shift> {
@@ -88,13 +110,13 @@ fn Situation.best_shifts(self) -> List<Shift> {
 fn Situation.seeks_comfort(self) -> Bool { @grade == :demanding }
 
 fn Situation.is_improved_by(self, tally: Tally) -> Bool {
-  if @seeks_comfort() { tally < @as_written } else { tally.left_out < @as_written.left_out }
+  if @seeks_comfort() { tally < @as_written() } else { tally.left_out < @as_written().left_out }
 }
 
 // Returns how the part would fare if the passage could also be played on this instrument, with this
 // strain in its notes and no trouble with its moves.
 fn Situation.tally_on(self, instrument: Size, strain: Int) -> Tally {
-  breath = @breaths[instrument] else return @plan.tally()
+  breath = @breath_strain(instrument) else return @plan.tally()
   @plan.tally_with(@index, instrument, strain + breath)
 }
 
@@ -119,7 +141,7 @@ fn Situation.shifted(self, moved: Moved) -> Passage {
 // Returns none if the shifted passage can't be played.
 fn Situation.outlook(self, trial: Trial) -> Outlook? {
   if trial.fit.trouble_in_notes().unplayable > 0 { return none }
-  @plan.outlook(@index, trial.instrument, trial.fit.course, try @breaths[trial.instrument])
+  @plan.outlook(@index, trial.instrument, trial.fit.course, try @breath_strain(trial.instrument))
 }
 
 type Candidate { shift: Shift, tally: Tally }
@@ -218,12 +240,12 @@ fn Situation.is_hampered_by_moves(self, trial: Trial) -> Bool {
   strain =
     trouble.strain() else return @spots_in_place(trial.fit, trial.instrument) > trouble.unplayable
   outlook = @outlook(trial) else return true
-  @tally_on(trial.instrument, strain) < min(outlook.tally, @as_written)
+  @tally_on(trial.instrument, strain) < min(outlook.tally, @as_written())
 }
 
 fn Situation.leaps_mended_on(self, instrument: Size) -> List<Trial> {
   (own, passage, fit) = (@instruments[instrument], @study.passage, @study.fits[instrument])
-  most_left_out = @as_written.left_out - if @seeks_comfort() { 0 } else { 1 }
+  most_left_out = @as_written().left_out - if @seeks_comfort() { 0 } else { 1 }
   openings = @plan.openings(@index, instrument, most_left_out)
   course = fit.course.in_any_octave(own, passage, fit.easiest)
   mends_for(passage, course, openings, @seeks_comfort()).map(moves => {

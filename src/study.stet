@@ -15,6 +15,8 @@ pub data Study {
   fits: List<Fit>,
   attempts: List<Attempt>,
   breaths: List<Finding?>,
+  // The least that the breath adds on an instrument that can play the passage, if one can.
+  least_breath_strain: Int? = none,
 }
 
 pub spec fn Study.is_honest(self, player: Player) -> Bool {
@@ -47,7 +49,12 @@ fn Study.new(player: Player, passage: Passage, necks: [Frozen<Neck>?], moment: S
     List.filled_by(fits.size, at => Attempt.between(instruments[at], passage, fits[at], Sides {}))
   breath = if player.breathing is some(limits) { passage.breath_finding(limits) } else { none }
   breaths = instruments.map(own => if own.body is :wind(_) { breath } else { none })
-  Study { passage, fits, attempts, breaths }
+  var study = Study { passage, fits, attempts, breaths }
+  study.least_breath_strain = List
+    .filled_by(instruments.size, at => at)
+    .filter_map(at => study.breath_strain_if_played(at))
+    .min()
+  study
 }
 
 pub fn Study.is_breathless_on(self, instrument: Size) -> Bool {
@@ -70,15 +77,10 @@ fn Study.breath_strain_if_played(self, instrument: Size) -> Int? {
   if @attempts[instrument].trouble().unplayable > 0 { none } else { @breath_strain(instrument) }
 }
 
-// Returns the least that the breath adds on an instrument that can play the passage, if one can.
-fn Study.least_breath_strain(self) -> Int? {
-  List.filled_by(@fits.size, at => at).filter_map(at => @breath_strain_if_played(at)).min()
-}
-
 // A hard breath that no instrument avoids isn't counted. It has no bearing on the choice of
 // instrument, and would only get the passage left out in favor of a neighbor.
 pub fn Study.stage(self) -> Stage {
-  unavoidable = @least_breath_strain() else 0
+  unavoidable = @least_breath_strain else 0
   lanes = List.filled_by(@fits.size, at => {
     strain = @breath_strain_if_played(at)
       else return Lane { course: @fits[at].course, is_open: false }
@@ -91,10 +93,10 @@ pub fn Study.stage(self) -> Stage {
 // A shift is spared what the stage is spared, so it gains by moving a hard breath to strings. But
 // one that brings the passage within reach of strings also makes its breath count. Where passages
 // compete, that could get it left out, so there it has to help without the allowance.
-pub fn Study.breath_strains_if_shifted(self, is_contested: Bool) -> List<Int?> {
-  could_count = @breaths.any(breath => breath is none)
-  allowance = if is_contested and could_count { 0 } else { @least_breath_strain() else 0 }
-  List.filled_by(@fits.size, at => (try @breath_strain(at)) - allowance)
+pub fn Study.breath_strain_if_shifted(self, instrument: Size, is_contested: Bool) -> Int? {
+  strain = try @breath_strain(instrument)
+  if is_contested and @breaths.any(breath => breath is none) { return strain }
+  strain - (@least_breath_strain else 0)
 }
 
 // Of instruments that come equally close, this prefers the one that the player is holding.
@@ -107,7 +109,7 @@ pub fn Study.closest_instrument(self, held: Size?) -> Size {
 // Says that no other instrument has fewer unplayable spots, or could play what this one has no
 // breath for.
 pub fn Study.suits(self, instrument: Size) -> Bool {
-  if @is_breathless_on(instrument) and @least_breath_strain() is not none { return false }
+  if @is_breathless_on(instrument) and @least_breath_strain is not none { return false }
   spots = @attempts[instrument].trouble().unplayable
   @attempts.all(attempt => spots <= attempt.trouble().unplayable)
 }
