@@ -5,16 +5,17 @@
 //
 // Anywhere else, no group's fingering bears on another's, so each is settled on its easiest. That
 // leaves nothing to choose, and the course has no steps. It's crossed like any other.
-import ./fingering { Fault, Fingering, departures, stopping_fault, stretching_fault, trouble_in }
+import ./fingering { Fingering, departures, stopping_fault, trouble_in }
 import ./grips { Grip, Stop, Touch, Voice, grade_of, grips_among, stops_for }
 import ./neck { Hand, Neck }
 import ./passage { Passage }
 import ./pitch { Pitch }
 import ./player { Grade, Instrument, Strings }
+import ./problem { Fault }
 import ./revoice { distances }
 import ./score { Group }
 import ./shortlist { Choice, Option, Shifting, shortlist }
-import ./stretches { Stretch }
+import ./stretches { HeldStretches }
 
 // What decides between fingerings with as many demanding spots. Less is better.
 pub data Lie {
@@ -150,7 +151,11 @@ type Tie { voice: Voice, stop: Stop? }
 
 // The ties keep up some demanding spots that have been counted already. Those are the `stretches`,
 // and in `told`, any fault for the number of stopped strings.
-type Knot { ties: List<Tie> = [], stretches: List<Stretch> = [], told: List<Fault> = [] }
+type Knot {
+  ties: List<Tie> = [],
+  stretches: HeldStretches = HeldStretches(),
+  told: List<Fault> = [],
+}
 
 // `usual` are the group's stops with no limit on travel, if it has any.
 type Layout {
@@ -181,12 +186,6 @@ fn number_of(take knot: Knot, edit knots: Map<Knot, Size>) -> Size {
   knots.get_or_insert(knot, count)
 }
 
-// Returns the sounds that are tied from this chord into the next.
-fn Layout.tied_on(self, index: Size) -> [Size] {
-  next = @group.chords.get(index + 1) else return []
-  next.sounds[..next.held_count]
-}
-
 fn Layout.playable_steps(
   self,
   index: Size,
@@ -197,7 +196,7 @@ fn Layout.playable_steps(
   chord = @group.chords[index]
   if chord.sounds.size > @instrument.most_notes { return [] }
 
-  tied_on = @tied_on(index)
+  tied_on = @group.tied_on(index)
   struck = chord.sounds[chord.held_count..].map(sound => @touches_to_strike(sound))
   var steps = List<Step>()
   for from, knot in knots {
@@ -208,13 +207,13 @@ fn Layout.playable_steps(
 
       var onward = Knot { ..knot, ties: tied_on.map(sound => tie_in(grip, sound)) }
       var spots = grip.count(touch => @is_demanding(touch.voice))
-      if stretching_fault(@strings, grip, edit onward.stretches) is not none { spots += 1 }
+      if onward.stretches.play(@strings, grip, tied_on) is not none { spots += 1 }
       if stopping is some(fault) and not knot.told.has(fault) {
         onward.told.push(fault)
         spots += 1
       }
 
-      onward.let_go(grip.filter(touch => tied_on.has(touch.voice.sound)))
+      onward.told.retain(fault => fault.sounds.all(sound => tied_on.has(sound)))
 
       strained =
         [grade_of(@strings, grip) == :demanding, stopping is not none].count(is_so => is_so)
@@ -256,7 +255,7 @@ fn Layout.grips_to_try(
 fn Layout.steps_afresh(self, index: Size, knots: [Knot], edit next: Map<Knot, Size>) -> List<Step> {
   var steps = List<Step>()
   for from, knot in knots {
-    ties = @tied_on(index).map(sound => {
+    ties = @group.tied_on(index).map(sound => {
       voice = knot.ties.first_where(tie => tie.voice.sound == sound)?.voice else @written(sound)
       Tie { voice: Voice { ..voice, is_held: true }, stop: none }
     })
@@ -266,12 +265,6 @@ fn Layout.steps_afresh(self, index: Size, knots: [Knot], edit next: Map<Knot, Si
   }
 
   steps
-}
-
-// Forgets the spots that these notes don't keep up.
-fn Knot.let_go(edit self, tied: [Touch]) {
-  @stretches.retain(stretch => stretch.is_held_by(tied))
-  @told.retain(fault => fault.sounds.all(sound => tied.any(touch => touch.voice.sound == sound)))
 }
 
 fn tie_in(grip: Grip, sound: Size) -> Tie {

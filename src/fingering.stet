@@ -8,18 +8,15 @@
 part proofs/fingering
 
 import ./grips {
-  Grip, Stop, Touch, Voice, essential, grade_of, grips_for, is_comfortable, is_workable, stops_for,
-  stops_few_enough, stops_in_comfort, strain_of, why_no_grip,
+  Grip, Stop, Touch, Voice, essential, grade_of, grips_for, is_comfortable, is_workable,
+  stops_few_enough, stops_for, stops_in_comfort, why_no_grip,
 }
 import ./limits { grip_of, has_note, is_easy_note, is_fingering, meets_limits, voices_of }
 import ./pitch { Pitch }
 import ./player { Grade, Instrument, Strings, worst }
-import ./problem { Problem }
+import ./problem { Fault, Problem }
 import ./score { Chord, Group, Sound, struck_in }
-import ./stretches { Stretch, share_a_stretch }
-
-// `sounds` are the indexes of the sounds responsible.
-pub data Fault { grade: Grade, problem: Problem, sounds: List<Size> }
+import ./stretches { HeldStretches, WideChord }
 
 // On strings, `stops` has one stop for each sound, unless the group is unplayable.
 pub data Fingering { faults: List<Fault>, stops: List<Stop> = [] }
@@ -70,7 +67,7 @@ pub fn finger(instrument: Instrument, group: Group, wanted: [Stop] = []) -> Fing
     if meets_limits(instrument, group, stops) { are_playable(result.faults) }
   }
 
-  // A fault in held notes comes up again in each chord that they last through.
+  // This is a set, since a fault in held notes comes up again in each chord that they last through.
   var faults = note_faults(instrument, group)
   proof notes_are_in_reach(instrument, group)
   search = search_chords(edit faults, instrument, group, wanted)
@@ -80,7 +77,7 @@ pub fn finger(instrument: Instrument, group: Group, wanted: [Stop] = []) -> Fing
     grips = search.best_grips(proof_only(strings), proof_only(group))
     stops = stops_along(grips, proof_only(group))
     spec of_chords = faults
-    var held = List<Stretch>()
+    var held = HeldStretches()
     for index, grip in grips {
       invariant held.is_empty() or not faults.is_empty()
       invariant every fault in faults { of_chords.has(fault) or fault.grade == :demanding }
@@ -91,8 +88,7 @@ pub fn finger(instrument: Instrument, group: Group, wanted: [Stop] = []) -> Fing
         }
       }
 
-      held.retain(stretch => stretch.is_held_by(grip.filter(touch => touch.voice.is_held)))
-      if stretching_fault(strings, grip, edit held) is some(fault) { _ = faults.add(fault) }
+      if held.play(strings, grip, group.tied_on(index)) is some(fault) { _ = faults.add(fault) }
       if stopping_fault(strings, grip) is some(fault) { _ = faults.add(fault) }
     }
   }
@@ -227,23 +223,6 @@ fn note_problem(instrument: Instrument, pitch: Pitch) -> (Grade, Problem)? {
   (:demanding, :outside_range(range.comfortable))
 }
 
-// Says what's wrong, if anything, with a grip's stretch, unless that's held from an earlier chord.
-// A stretch with a fault is added to those that are held.
-pub fn stretching_fault(strings: Strings, grip: Grip, edit held: List<Stretch>) -> Fault? {
-  claim match result {
-    none => held == old held and (is_comfortable(strings, grip) or not held.is_empty())
-    some(fault) => fault.grade == :demanding
-  }
-
-  (problem, sounds) = try strain_of(strings, grip)
-  if Stretch.of(strings, grip) is some(stretch) {
-    if held.has(stretch) { return none }
-    held.push(stretch)
-  }
-
-  Fault { grade: :demanding, problem, sounds: sounds.sorted() }
-}
-
 // Says what's wrong, if anything, with the number of strings that a grip stops.
 pub fn stopping_fault(strings: Strings, grip: Grip) -> Fault? {
   claim match result {
@@ -265,10 +244,6 @@ pub fn stopping_fault(strings: Strings, grip: Grip) -> Fault? {
 
 // For each chord so far, the grips that can be reached.
 type Search { layers: List<List<Step>> = [], last_too_wide: WideChord? = none }
-
-// `fault` is from the chord where its stretch began.
-type WideChord { index: Size, voices: List<Voice>, fault: Fault }
-  claim @fault.grade == :unplayable
 
 // `previous` is an index into the layer before, if there is one. The grip has a fault if it stops
 // more strings than the player can.
@@ -319,7 +294,13 @@ fn Search.add(
   }
 
   if grips.is_empty() {
-    fault = gripless_fault(strings, index, voices, edit @last_too_wide)
+    (problem, sounds) = why_no_grip(strings, voices)
+    var fault = unplayable(problem, sounds)
+    if problem is :wide_stretch(_, _) {
+      wide = WideChord.after(@last_too_wide, strings, index, voices, fault)
+      (fault, @last_too_wide) = (wide.fault, wide)
+    }
+
     return @start_afresh() + [fault]
   }
 
@@ -334,27 +315,6 @@ fn Search.add(
   add_efforts(edit steps, strings, wanted)
   @layers.push(steps)
   []
-}
-
-// Says why the chord at this index has no grip. A stretch that's held keeps the fault that it had.
-fn gripless_fault(
-  strings: Strings,
-  index: Size,
-  voices: [Voice],
-  edit last_too_wide: WideChord?,
-) -> Fault {
-  claim result.grade == :unplayable
-
-  (problem, sounds) = why_no_grip(strings, voices)
-  var fault = unplayable(problem, sounds)
-  if problem is not :wide_stretch(_, _) { return fault }
-
-  if last_too_wide is some(last) and last.index + 1 == index {
-    if share_a_stretch(strings, last.voices, voices) { fault = last.fault }
-  }
-
-  last_too_wide = WideChord { index, voices: copy voices, fault }
-  fault
 }
 
 // Forgets the chords so far, and returns their faults.

@@ -1,8 +1,8 @@
 // Chooses a path along a passage's course, and finds the moves in it that are too fast.
 import ./course { Course, Lie, Step }
-import ./fingering { Fault }
 import ./grips { Grip, Stop }
 import ./neck { Hand }
+import ./problem { Fault }
 import ./ways { Reach, Way, cross }
 
 // The last grip before a passage, and the first after it.

@@ -5,6 +5,7 @@ import ./passage { Passage }
 import ./pitch { widest_interval }
 import ./player { Grade, Instrument, Strings }
 import ./problem { Problem }
+import ./stretches { Stretch }
 
 // The lowest and highest frets of a grip. A moment is the start of a sound, given as that sound's
 // index in the whole part.
@@ -13,8 +14,8 @@ pub data Hand { low: Size, high: Size, moment: Size }
 // Returns none unless a stopped note is struck, since the hand is only placed then.
 pub fn Hand.of(grip: [Touch], moment: Size) -> Hand? {
   if not grip.any(touch => touch.stop.fret > 0 and not touch.voice.is_held) { return none }
-  frets = grip.map(touch => touch.stop.fret).filter(fret => fret > 0)
-  Hand { low: try frets.min(), high: try frets.max(), moment }
+  Stretch { low, high } = try Stretch.of(grip)
+  Hand { low, high, moment }
 }
 
 // Says that every move from this hand is as easy as from the other, at `now` and beyond. That holds

@@ -51,3 +51,6 @@ pub data Change { from: Text, to: Text, seconds: Fraction, limit: Fraction }
 
 // `sounds` are the notes responsible.
 pub data Finding { grade: Grade, problem: Problem, sounds: List<Sound> } where sounds.size > 0
+
+// A finding within one group, whose `sounds` are indexes into the group's.
+pub data Fault { grade: Grade, problem: Problem, sounds: List<Size> }

@@ -2,8 +2,9 @@
 //
 // It takes one fault at a time, and moves as few of its notes as it can. It doesn't try every
 // combination, so it can miss a mend that needs many notes moved at once.
-import ./fingering { Fault, Fingering, finger }
+import ./fingering { Fingering, finger }
 import ./player { Grade, Instrument }
+import ./problem { Fault }
 import ./score { Group }
 
 // `sound` is an index into a group's sounds, so tied notes move together.

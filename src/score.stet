@@ -110,6 +110,12 @@ pub spec fn overlaps_are_chords(sounds: [Sound], chords: [Chord]) -> Bool {
 
 pub fn Group.set_pitch(edit self, sound: Size, pitch: Pitch) { @sounds[sound].pitch = pitch }
 
+// Returns the sounds that are tied from the chord at this index into the next.
+pub fn Group.tied_on(self, index: Size) -> [Size] {
+  next = @chords.get(index + 1) else return []
+  next.sounds[..next.held_count]
+}
+
 // Says that each group has ended by the time that the next one starts.
 pub spec fn are_in_order(groups: [Group]) -> Bool {
   every at in 1..groups.size { groups[at - 1].end.at_most(groups[at].start) }
