@@ -9,12 +9,9 @@ import ./fingering { Fingering, departures, stopping_fault, trouble_in }
 import ./grips { Grip, Stop, Touch, Voice, grade_of, grips_among, stops_for }
 import ./neck { Hand, Neck }
 import ./passage { Passage }
-import ./pitch { Pitch }
-import ./player { Grade, Instrument, Strings }
+import ./player { Instrument, Strings }
 import ./problem { Fault }
-import ./revoice { distances }
 import ./score { Group }
-import ./shortlist { Choice, Option, Shifting, shortlist }
 import ./stretches { HeldStretches }
 
 // What decides between fingerings with as many demanding spots. Less is better.
@@ -49,7 +46,6 @@ pub data Step {
   // The demanding spots that it adds, apart from any move.
   spots: Int = 0,
   lie: Lie = Lie {},
-  shifting: Shifting = Shifting {},
 }
 
 // Returns where the hand was last placed, once this step is taken.
@@ -69,29 +65,47 @@ pub type Course {
   first_moment: Size = 0,
 }
 
-// `easiest` has each group's easiest fingering. Besides its own octave, a note may be played at
-// each of the `shifts` from it. If there are any, the course is for a mend, and has only the grips
-// that one could want.
+// `easiest` has each group's easiest fingering.
 pub fn Course.new(
   instrument: Instrument,
   passage: Passage,
   easiest: [Fingering],
   neck: Frozen<Neck>?,
   first_moment: Size,
-  shifts: [Int] = [],
 ) -> Course {
   if neck is none { return Course.settled(trouble_in(easiest).demanding) }
 
-  :strings(strings) = instrument.body else panic("a neck has strings")
-  var layers = List<Layer>(), moment = first_moment
+  empty = Course { on_neck: neck, first_moment }
+  empty.with_grips(instrument, passage, easiest, (group, index, at_knots) => {
+    struck = group.struck_at(index).map(sound => touches_for(instrument, written(group, sound)))
+    at_knots.map(held => grips_among(strings_of(instrument), held, struck))
+  })
+}
+
+// The touches that each of a chord's held notes can have, at one knot.
+pub type HeldNotes = List<List<Touch>>
+
+// Lays the passage out anew, on the same neck. `grips_for` takes a group, the index of one of its
+// chords and the held notes at each knot before that, and returns the grips to try from each knot.
+pub fn Course.with_grips(
+  self,
+  instrument: Instrument,
+  passage: Passage,
+  easiest: [Fingering],
+  grips_for: fn(Group, Size, [HeldNotes]) -> List<List<Grip>>,
+) -> Course {
+  var layers = List<Layer>(), first_moment = @first_moment
   for group_index, group in passage.groups {
-    usual = easiest[group_index].stops
-    layout = Layout { instrument, strings, group, group_index, usual, shifts, first_moment: moment }
-    layout.add_layers(edit layers)
-    moment += group.sounds.size
+    builder = LayerBuilder { instrument, group, group_index, usual: easiest[group_index].stops }
+    builder.add_layers(
+      edit layers,
+      first_moment,
+      (index, at_knots) => grips_for(group, index, at_knots),
+    )
+    first_moment += group.sounds.size
   }
 
-  Course { on_neck: neck, layers, first_moment }
+  Course { on_neck: @on_neck, layers, first_moment: @first_moment }
 }
 
 pub fn Course.settled(settled_spots: Size) -> Course { Course { settled_spots } }
@@ -113,16 +127,6 @@ pub fn Course.rewritten(
   easiest: [Fingering],
 ) -> Course {
   Course(instrument, shifted, easiest, @on_neck, @first_moment)
-}
-
-// Returns the course of the same passage, with each note in every octave that the instrument has.
-pub fn Course.in_any_octave(
-  self,
-  instrument: Instrument,
-  passage: Passage,
-  easiest: [Fingering],
-) -> Course {
-  Course(instrument, passage, easiest, @on_neck, @first_moment, distances)
 }
 
 // Joins the courses of passages that are played one after another, on one instrument.
@@ -157,24 +161,30 @@ type Knot {
   told: List<Fault> = [],
 }
 
-// `usual` are the group's stops with no limit on travel, if it has any.
-type Layout {
+// Lays out one group. `usual` are its stops with no limit on travel, if it has any.
+type LayerBuilder {
   instrument: read Instrument,
-  strings: read Strings,
   group: read Group,
   group_index: Size,
   usual: [Stop],
-  shifts: [Int],
-  first_moment: Size,
 }
 
-fn Layout.add_layers(self, edit layers: List<Layer>) {
-  var knots: List<Knot> = [Knot {}], moment = @first_moment
+fn LayerBuilder.add_layers(
+  self,
+  edit layers: List<Layer>,
+  first_moment: Size,
+  grips_for: fn(Size, [HeldNotes]) -> List<List<Grip>>,
+) {
+  var knots: List<Knot> = [Knot {}], moment = first_moment
   for index, chord in @group.chords {
-    if chord.sounds[chord.held_count..].last() is some(sound) { moment = @first_moment + sound }
+    if @group.struck_at(index).last() is some(sound) { moment = first_moment + sound }
 
-    var next = Map<Knot, Size>()
-    var steps = @playable_steps(index, moment, knots, edit next)
+    var steps = List<Step>(), next = Map<Knot, Size>()
+    if chord.sounds.size <= @instrument.most_notes {
+      grips = grips_for(index, knots.map(knot => knot.ties.map(tie => @touches_for_tie(tie))))
+      steps = @playable_steps(index, moment, knots, grips, edit next)
+    }
+
     if steps.is_empty() { steps = @steps_afresh(index, knots, edit next) }
     layers.push(Layer { moment, steps })
     knots = next.keys()
@@ -186,28 +196,26 @@ fn number_of(take knot: Knot, edit knots: Map<Knot, Size>) -> Size {
   knots.get_or_insert(knot, count)
 }
 
-fn Layout.playable_steps(
+// `grips` has those to try from each knot.
+fn LayerBuilder.playable_steps(
   self,
   index: Size,
   moment: Size,
   knots: [Knot],
+  take grips: List<List<Grip>>,
   edit next: Map<Knot, Size>,
 ) -> List<Step> {
-  chord = @group.chords[index]
-  if chord.sounds.size > @instrument.most_notes { return [] }
-
-  tied_on = @group.tied_on(index)
-  struck = chord.sounds[chord.held_count..].map(sound => @touches_to_strike(sound))
+  (strings, tied_on) = (strings_of(@instrument), @group.tied_on(index))
   var steps = List<Step>()
-  for from, knot in knots {
-    held = knot.ties.map(tie => @touches_for_tie(tie))
-    for grip in take @grips_to_try(index, held, struck) {
-      stopping = stopping_fault(@strings, grip)
+  for from, from_knot in take grips {
+    knot = knots[from]
+    for grip in take from_knot {
+      stopping = stopping_fault(strings, grip)
       if stopping?.grade == :unplayable { continue }
 
       var onward = Knot { ..knot, ties: tied_on.map(sound => tie_in(grip, sound)) }
-      var spots = grip.count(touch => @is_demanding(touch.voice))
-      if onward.stretches.play(@strings, grip, tied_on) is not none { spots += 1 }
+      var spots = grip.count(touch => is_demanding(@instrument, touch.voice))
+      if onward.stretches.play(strings, grip, tied_on) is not none { spots += 1 }
       if stopping is some(fault) and not knot.told.has(fault) {
         onward.told.push(fault)
         spots += 1
@@ -215,48 +223,29 @@ fn Layout.playable_steps(
 
       onward.told.retain(fault => fault.sounds.all(sound => tied_on.has(sound)))
 
-      strained =
-        [grade_of(@strings, grip) == :demanding, stopping is not none].count(is_so => is_so)
+      strained = [grade_of(strings, grip) == :demanding, stopping is not none].count(is_so => is_so)
       frets = grip.sum(touch => touch.stop.fret)
       lie = Lie { strained, frets, departures: departures(grip, @usual) }
-      (hand, shifting) = (Hand.of(grip, moment), @shifting_of(grip))
-      to = number_of(onward, edit next)
-      steps.push(Step { from, to, group: @group_index, grip, hand, spots, lie, shifting })
+      (to, hand) = (number_of(onward, edit next), Hand.of(grip, moment))
+      steps.push(Step { from, to, group: @group_index, grip, hand, spots, lie })
     }
   }
 
   steps
 }
 
-fn Layout.grips_to_try(
+// Passes over an unplayable chord, so that later leaps are found too.
+fn LayerBuilder.steps_afresh(
   self,
   index: Size,
-  held: [List<Touch>],
-  struck: [List<Touch>],
-) -> List<Grip> {
-  if @shifts.is_empty() or struck.is_empty() { return grips_among(@strings, held, struck) }
-
-  // A chord that's only this one, tied on whole, is as easy as this one wherever its notes are.
-  sounds = @group.chords[index].sounds
-  next = @group.chords[index + 1..].first_where(
-    later => later.held_count < sounds.size or later.sounds.size > sounds.size
-  )
-  shortlist(@strings, List.filled_by(sounds.size, at => {
-    touches = held.get(at) else struck[at - held.size]
-    options = touches.map(touch => {
-      Option { touch, shifting: @shifting_of([touch]), is_demanding: @is_demanding(touch.voice) }
-    })
-
-    Choice { options, lasts: next is some(later) and later.sounds.has(sounds[at]) }
-  }))
-}
-
-// Passes over an unplayable chord, so that later leaps are found too.
-fn Layout.steps_afresh(self, index: Size, knots: [Knot], edit next: Map<Knot, Size>) -> List<Step> {
+  knots: [Knot],
+  edit next: Map<Knot, Size>,
+) -> List<Step> {
   var steps = List<Step>()
   for from, knot in knots {
     ties = @group.tied_on(index).map(sound => {
-      voice = knot.ties.first_where(tie => tie.voice.sound == sound)?.voice else @written(sound)
+      voice =
+        knot.ties.first_where(tie => tie.voice.sound == sound)?.voice else written(@group, sound)
       Tie { voice: Voice { ..voice, is_held: true }, stop: none }
     })
 
@@ -273,48 +262,27 @@ fn tie_in(grip: Grip, sound: Size) -> Tie {
   Tie { voice: Voice { ..touch.voice, is_held: true }, stop: touch.stop }
 }
 
-fn Layout.written(self, sound: Size) -> Voice { Voice { sound, pitch: @group.sounds[sound].pitch } }
+fn LayerBuilder.touches_for_tie(self, tie: Tie) -> List<Touch> {
+  stop = tie.stop else return touches_for(@instrument, tie.voice)
+  [Touch { voice: tie.voice, stop }]
+}
 
-fn Layout.grade_of(self, pitch: Pitch) -> Grade {
-  @instrument.range?.grade(pitch) else :comfortable
+pub fn written(group: Group, sound: Size) -> Voice {
+  Voice { sound, pitch: group.sounds[sound].pitch }
+}
+
+pub fn strings_of(instrument: Instrument) -> read Strings {
+  :strings(strings) = instrument.body else panic("a neck has strings")
+  strings
+}
+
+// Returns each place for a note, or none at all if it's out of the player's range.
+pub fn touches_for(instrument: Instrument, voice: Voice) -> List<Touch> {
+  if instrument.range?.grade(voice.pitch) == :unplayable { return [] }
+  stops_for(strings_of(instrument), voice.pitch).map(stop => Touch { voice, stop })
 }
 
 // A note outside the comfortable range counts once, where it's struck.
-fn Layout.is_demanding(self, voice: Voice) -> Bool {
-  not voice.is_held and @grade_of(voice.pitch) == :demanding
-}
-
-fn Layout.touches_for(self, voice: Voice) -> List<Touch> {
-  if @grade_of(voice.pitch) == :unplayable { return [] }
-  stops_for(@strings, voice.pitch).map(stop => Touch { voice, stop })
-}
-
-fn Layout.touches_to_strike(self, sound: Size) -> List<Touch> {
-  voice = @written(sound)
-  var touches = @touches_for(voice)
-  for octaves in @shifts {
-    touches.append(@touches_for(Voice {
-      ..voice,
-      pitch: voice.pitch.shifted(octaves) else continue,
-    }))
-  }
-
-  touches
-}
-
-fn Layout.shifting_of(self, grip: [Touch]) -> Shifting {
-  var shifting = Shifting {}
-  for touch in grip {
-    octaves = touch.voice.pitch.octave - @written(touch.voice.sound).pitch.octave
-    if octaves == 0 or touch.voice.is_held { continue }
-    shifting.notes += 1
-    shifting.octaves += octaves.abs()
-    if octaves > 0 { shifting.raised += 1 }
-  }
-
-  shifting
-}
-
-fn Layout.touches_for_tie(self, tie: Tie) -> List<Touch> {
-  if tie.stop is some(stop) { [Touch { voice: tie.voice, stop }] } else { @touches_for(tie.voice) }
+pub fn is_demanding(instrument: Instrument, voice: Voice) -> Bool {
+  not voice.is_held and instrument.range?.grade(voice.pitch) == :demanding
 }

@@ -21,8 +21,8 @@ fn draw_chords(edit rng: random.Rng) -> List<Held> {
 }
 
 // Returns every way to move each of a passage's sounds by up to an octave.
-fn all_mends(passage: Passage) -> List<List<List<Move>>> {
-  var mends: List<List<List<Move>>> = [[]]
+fn all_mends(passage: Passage) -> List<Mend> {
+  var mends: List<Mend> = [[]]
   for group in passage.groups {
     in_group = all_lists(group.sounds.size, 3).map(choices => {
       List
@@ -38,13 +38,13 @@ fn all_mends(passage: Passage) -> List<List<List<Move>>> {
 
 // Makes the mend and fingers the passage afresh. Returns none if it's still unplayable.
 fn upset_by(
-  mend: [List<Move>],
+  mend: Mend,
   instrument: Instrument,
   passage: Passage,
   fit: Fit,
   seeks_comfort: Bool,
 ) -> Upset? {
-  shifted = try Moved.notes(copy mend).applied_to(passage)
+  shifted = try Moved.notes(mend).applied_to(passage)
   rewritten = fit.rewritten(instrument, shifted, easiest_fingerings(instrument, shifted))
   attempt = Attempt.between(instrument, shifted, rewritten, Sides {})
   moves = mend.flat_map(in_group => in_group)
@@ -70,12 +70,7 @@ test "chords get the best of all mends, though few of their grips are tried" {
         .min()
       else continue
     anywhere = Opening { before: [Way { cost: 0 }], after: [Way { cost: 0 }] }
-    mend = mends_for(
-      passage,
-      fit.course.in_any_octave(instrument, passage, fit.easiest),
-      [anywhere],
-      seeks_comfort,
-    )[0]
+    mend = mends_for(instrument, passage, fit, [anywhere], seeks_comfort)[0]
     expect (limits, text, upset_by(mend, instrument, passage, fit, seeks_comfort))
       == (limits, text, some(best))
     if best.notes > 1 { with_several += 1 }

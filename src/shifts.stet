@@ -6,7 +6,7 @@
 import ./fingering { Fingering, trouble_in }
 import ./fit { Fit, easiest_fingerings }
 import ./leaps { Sides }
-import ./mending { mends_for }
+import ./mending { Mend, mends_for }
 import ./passage { Passage }
 import ./performance { Performance }
 import ./plan { Outlook, Plan, Tally }
@@ -15,8 +15,7 @@ import ./revoice { Move, distances, revoice, with_moves }
 import ./score { Group }
 import ./study { Study }
 
-// `notes` has a list of moves for each of the passage's groups.
-pub type Moved = whole_passage(octaves: Int) | notes(List<List<Move>>)
+pub type Moved = whole_passage(octaves: Int) | notes(Mend)
 
 // Another package can't print a variant that holds a list unless it's told how.
 pub Moved is Shown {
@@ -222,14 +221,14 @@ fn Situation.spots_in_place(self, fit: Fit, instrument: Size) -> Size {
 fn Situation.revoiced_on(self, instrument: Size) -> Trial {
   mildest: Grade = if @seeks_comfort() { :demanding } else { :unplayable }
   (own, written) = (@instruments[instrument], @study.fits[instrument].easiest)
-  var moves = List<List<Move>>(), easiest = List<Fingering>()
+  var mend: Mend = [], easiest = List<Fingering>()
   for index, group in @study.passage.groups {
     revoicing = revoice(own, group, written[index], mildest)
-    moves.push(revoicing.moves.sorted_by(move => move.sound))
+    mend.push(revoicing.moves.sorted_by(move => move.sound))
     easiest.push(revoicing.fingering)
   }
 
-  moved: Moved = :notes(moves)
+  moved: Moved = :notes(mend)
   shifted = @shifted(moved)
   @trial(moved, instrument, shifted, easiest)
 }
@@ -247,9 +246,8 @@ fn Situation.leaps_mended_on(self, instrument: Size) -> List<Trial> {
   (own, passage, fit) = (@instruments[instrument], @study.passage, @study.fits[instrument])
   most_left_out = @as_written().left_out - if @seeks_comfort() { 0 } else { 1 }
   openings = @plan.openings(@index, instrument, most_left_out)
-  course = fit.course.in_any_octave(own, passage, fit.easiest)
-  mends_for(passage, course, openings, @seeks_comfort()).map(moves => {
-    moved: Moved = :notes(moves)
+  mends_for(own, passage, fit, openings, @seeks_comfort()).map(mend => {
+    moved: Moved = :notes(mend)
     shifted = @shifted(moved)
     @trial(moved, instrument, shifted, easiest_fingerings(own, shifted))
   })
