@@ -243,11 +243,11 @@ pub fn stopping_fault(strings: Strings, grip: Grip) -> Fault? {
 }
 
 // For each chord so far, the grips that can be reached.
-type Search { layers: List<List<Step>> = [], last_too_wide: WideChord? = none }
+type Search { layers: List<List<Node>> = [], last_too_wide: WideChord? = none }
 
-// `previous` is an index into the layer before, if there is one. The grip has a fault if it stops
-// more strings than the player can.
-type Step { grip: Grip, effort: Effort = Effort {}, previous: Size = 0, fault: Fault? = none }
+// A grip, and the best way to it. `previous` is an index into the layer before, if there is one.
+// The grip has a fault if it stops more strings than the player can.
+type Node { grip: Grip, effort: Effort = Effort {}, previous: Size = 0, fault: Fault? = none }
   claim if @fault is some(fault) { fault.grade == :unplayable }
 
 // The best fingering has the fewest notes to blame for stopping too many strings, and then the
@@ -304,16 +304,16 @@ fn Search.add(
     return @start_afresh() + [fault]
   }
 
-  var steps = @steps_to(chord, grips)
-  if steps.is_empty() {
+  var nodes = @nodes_for(chord, grips)
+  if nodes.is_empty() {
     blocked = @blocked_notes(strings, voices).map(voice => voice.sound)
     earlier = @start_afresh()
-    @layers.push(@steps_to(chord, grips))
+    @layers.push(@nodes_for(chord, grips))
     return earlier + [unplayable(:blocked_by_tie, blocked)]
   }
 
-  add_efforts(edit steps, strings, wanted)
-  @layers.push(steps)
+  add_efforts(edit nodes, strings, wanted)
+  @layers.push(nodes)
   []
 }
 
@@ -332,7 +332,7 @@ fn Search.overstopped_chords(self) -> List<Fault> {
   claim if @is_counted() { result.is_empty() == @has_a_clear_way() }
 
   var faults = List<Fault>()
-  var at = @layers.last()?.find_min_by(step => step.effort) else return []
+  var at = @layers.last()?.find_min_by(node => node.effort) else return []
   for index, layer in reverse @layers {
     invariant every fault in faults { fault.grade == :unplayable }
     invariant if @is_counted() {
@@ -355,34 +355,34 @@ fn Search.blocked_notes(self, strings: Strings, voices: [Voice]) -> List<Voice> 
   layer = @layers.last() else panic("a held note is in the chord before")
   essential(voices, fewer => {
     held = fewer.filter(voice => voice.is_held).map(voice => voice.sound)
-    reached = Set.of(layer.map(step => stops_of(step.grip, held)))
+    reached = Set.of(layer.map(node => stops_of(node.grip, held)))
     not grips_for(strings, fewer).any(grip => reached.has(stops_of(grip, held)))
   })
 }
 
-fn add_efforts(edit steps: List<Step>, strings: Strings, wanted: [Stop]) {
-  claim steps.size == (old steps).size and every at, step in steps {
-    step.grip == (old steps)[at].grip and step.previous == (old steps)[at].previous
+fn add_efforts(edit nodes: List<Node>, strings: Strings, wanted: [Stop]) {
+  claim nodes.size == (old nodes).size and every at, node in nodes {
+    node.grip == (old nodes)[at].grip and node.previous == (old nodes)[at].previous
   }
 
-  claim every at, step in steps {
-    before = (old steps)[at]
-    is_allowed = stops_few_enough(strings, step.grip)
-    (step.fault is none) == (before.fault is none and is_allowed)
-      and step.is_clear() == (before.is_clear() and is_allowed)
+  claim every at, node in nodes {
+    before = (old nodes)[at]
+    is_allowed = stops_few_enough(strings, node.grip)
+    (node.fault is none) == (before.fault is none and is_allowed)
+      and node.is_clear() == (before.is_clear() and is_allowed)
   }
 
-  for edit step in steps {
-    step.effort.unwanted += departures(step.grip, wanted)
-    if grade_of(strings, step.grip) == :demanding { step.effort.demanding_spots += 1 }
-    step.effort.frets += step.grip.sum(touch => touch.stop.fret)
+  for edit node in nodes {
+    node.effort.unwanted += departures(node.grip, wanted)
+    if grade_of(strings, node.grip) == :demanding { node.effort.demanding_spots += 1 }
+    node.effort.frets += node.grip.sum(touch => touch.stop.fret)
 
-    fault = stopping_fault(strings, step.grip) else continue
+    fault = stopping_fault(strings, node.grip) else continue
     if fault.grade == :demanding {
-      step.effort.demanding_spots += 1
+      node.effort.demanding_spots += 1
     } else {
-      step.effort.overstopped += fault.sounds.size
-      step.fault = fault
+      node.effort.overstopped += fault.sounds.size
+      node.fault = fault
     }
   }
 }
@@ -392,27 +392,27 @@ pub fn departures(grip: Grip, stops: [Stop]) -> Size {
   grip.count(touch => stops.get(touch.voice.sound) is some(stop) and stop != touch.stop)
 }
 
-// Joins each grip to the best step before it that has the held notes in the same places.
-fn Search.steps_to(self, chord: Chord, grips: [Grip]) -> List<Step> {
-  claim every step in result {
-    grips.has(step.grip) and step.fault is none and match @layers.last() {
+// Joins each grip to the best node before it that has the held notes in the same places.
+fn Search.nodes_for(self, chord: Chord, grips: [Grip]) -> List<Node> {
+  claim every node in result {
+    grips.has(node.grip) and node.fault is none and match @layers.last() {
       some(layer) =>
-        step.follows(layer, chord) and step.is_clear() == layer[step.previous].is_clear()
-      none => step.is_clear()
+        node.follows(layer, chord) and node.is_clear() == layer[node.previous].is_clear()
+      none => node.is_clear()
     }
   }
 
   claim every grip in grips {
     if @can_reach(chord, grip) {
-      any step in result { step.grip == grip and step.is_clear() }
+      any node in result { node.grip == grip and node.is_clear() }
     }
   }
 
-  layer = @layers.last() else return grips.map(grip => Step { grip })
+  layer = @layers.last() else return grips.map(grip => Node { grip })
   held = chord.sounds[..chord.held_count]
 
   var best = Map<List<Stop>, Size>()
-  for index, step in layer {
+  for index, node in layer {
     invariant every stops, at in best {
       at < layer.size and stops_in(layer[at].grip, held) == stops
     }
@@ -422,13 +422,13 @@ fn Search.steps_to(self, chord: Chord, grips: [Grip]) -> List<Step> {
         and if layer[at].is_clear() { layer[chosen].is_clear() }
     }
 
-    edit rival = best.get_or_insert(stops_of(step.grip, held), index)
-    if step.effort < layer[rival].effort { rival = index }
+    edit rival = best.get_or_insert(stops_of(node.grip, held), index)
+    if node.effort < layer[rival].effort { rival = index }
   }
 
   grips.filter_map(grip => {
     previous = try best.get(stops_of(grip, held))
-    Step { grip, effort: layer[previous].effort, previous }
+    Node { grip, effort: layer[previous].effort, previous }
   })
 }
 
@@ -451,7 +451,7 @@ fn Search.best_grips(self, strings: ProofOnly<Strings>, group: ProofOnly<Group>)
   }
 
   var grips = List<Grip>()
-  var at = @layers.last()?.find_min_by(step => step.effort) else panic("a group has a chord")
+  var at = @layers.last()?.find_min_by(node => node.effort) else panic("a group has a chord")
   for index, layer in reverse @layers {
     invariant grips.size == @layers.size - index
     invariant if index > 0 { @layers[index - 1][at].is_clear() }

@@ -1,5 +1,5 @@
 // A part as the composer writes it, and the sounds that it makes once its ties are joined.
-part meaning, voicing, proofs/score
+part meaning, ties, proofs/score
 
 import ./fraction { Fraction, Positive, Ratio }
 import ./pitch { Pitch }
@@ -241,21 +241,21 @@ fn Timeline.add_chord(edit self, items: [Item], index: Size, notes: Notes, beats
   (start, place) = (@now, @place)
   @advance(items, index, beats)
   if @tied.is_empty() {
-    voicing = Voicing([], [], index, notes) else panic("with no ties, none is loose")
-    group = Group(voicing, place, start, @now)
-    proof starts_as_written(items, notes, voicing, group)
+    joining = Joining([], [], index, notes) else panic("with no ties, none is loose")
+    group = Group(joining, place, start, @now)
+    proof starts_as_written(items, notes, joining, group)
     @groups.push(group)
-    @tied = voicing.tied_on
+    @tied = joining.tied_on
   } else {
     spec earlier = @groups
     edit group = @groups[@groups.size - 1]
-    voicing = Voicing(group.sounds, @tied, index, notes)
+    joining = Joining(group.sounds, @tied, index, notes)
       else fail InvalidPart { item: @last_chord_item, mistake: :loose_tie }
     spec before = group
-    group.carry_on(voicing, place, @now)
-    proof goes_on_as_written(items, notes, @tied, voicing, before, group)
+    group.carry_on(joining, place, @now)
+    proof goes_on_as_written(items, notes, @tied, joining, before, group)
     proof gains_chord(items, index, earlier, @groups)
-    @tied = voicing.tied_on
+    @tied = joining.tied_on
   }
 
   @last_chord_item = index

@@ -43,40 +43,40 @@ spec fn holds_on(before: [Touch], grip: [Touch], chord: Chord) -> Bool {
   stops_in(before, held) == stops_in(grip, held)
 }
 
-spec fn Step.follows(self, layer: [Step], chord: Chord) -> Bool {
+spec fn Node.follows(self, layer: [Node], chord: Chord) -> Bool {
   @previous < layer.size and holds_on(layer[@previous].grip, @grip, chord)
 }
 
-// Says that no chord on the way to this step stops too many strings.
-spec fn Step.is_clear(self) -> Bool { @effort.overstopped == 0 }
+// Says that no chord on the way to this node stops too many strings.
+spec fn Node.is_clear(self) -> Bool { @effort.overstopped == 0 }
 
 spec fn Search.has_a_clear_way(self) -> Bool {
   if @layers.last() is some(layer) {
-    any step in layer { step.is_clear() }
+    any node in layer { node.is_clear() }
   }
 }
 
-// Says that each step's effort tells whether there's a fault on the way to it.
+// Says that each node's effort tells whether there's a fault on the way to it.
 spec fn Search.is_counted(self) -> Bool {
   every at, layer in @layers {
-    layer.size > 0 and every step in layer {
-      (if at > 0 { step.previous < @layers[at - 1].size })
-        and step.is_clear()
-          == (step.fault is none and if at > 0 { @layers[at - 1][step.previous].is_clear() })
+    layer.size > 0 and every node in layer {
+      (if at > 0 { node.previous < @layers[at - 1].size })
+        and node.is_clear()
+          == (node.fault is none and if at > 0 { @layers[at - 1][node.previous].is_clear() })
     }
   }
 }
 
-// Says that there's a layer for each of the first `count` chords, with a way back from each step.
+// Says that there's a layer for each of the first `count` chords, with a way back from each node.
 spec fn Search.has_reached(self, strings: Strings, group: Group, count: Int) -> Bool {
   @layers.size == count
     and count <= group.chords.size
     and @is_counted()
     and every at, layer in @layers {
-      every step in layer {
-        is_workable(strings, step.grip, voices_of(group, group.chords[at]))
-          and (step.fault is none) == stops_few_enough(strings, step.grip)
-          and if at > 0 { step.follows(@layers[at - 1], group.chords[at]) }
+      every node in layer {
+        is_workable(strings, node.grip, voices_of(group, group.chords[at]))
+          and (node.fault is none) == stops_few_enough(strings, node.grip)
+          and if at > 0 { node.follows(@layers[at - 1], group.chords[at]) }
       }
     }
 }
@@ -90,17 +90,17 @@ spec fn Search.has_met(self, instrument: Instrument, group: Group, count: Int) -
     }
 }
 
-// Says that, after `count` chords, the search has a step where this fingering has got to.
+// Says that, after `count` chords, the search has a node where this fingering has got to.
 spec fn Search.includes(self, group: Group, count: Int, stops: [Stop]) -> Bool {
   layer = @layers.last() else return count == 0
-  0 < count <= group.chords.size and any step in layer {
-    step.grip == grip_of(group, group.chords[count - 1], stops) and step.is_clear()
+  0 < count <= group.chords.size and any node in layer {
+    node.grip == grip_of(group, group.chords[count - 1], stops) and node.is_clear()
   }
 }
 
 spec fn Search.can_reach(self, chord: Chord, grip: [Touch]) -> Bool {
   if @layers.last() is some(layer) {
-    any step in layer { holds_on(step.grip, grip, chord) and step.is_clear() }
+    any node in layer { holds_on(node.grip, grip, chord) and node.is_clear() }
   }
 }
 

@@ -38,35 +38,35 @@ spec fn is_timed(items: [Item], item: Int, notes: [Note], start: Fraction, end: 
     and end.has_value(seconds_of(items, item + 1))
 }
 
-proof fn starts_as_written(items: [Item], notes: [Note], voicing: Voicing, group: Group) {
-  require is_timed(items, voicing.item, notes, group.start, group.end)
-  require voicing.voices([], notes), group.chords.size == 1
-  require voicing.leads_to([], group.sounds, group.chords[0], group.start, group.end)
-  claim is_as_written(items, group, voicing.tied_on)
+proof fn starts_as_written(items: [Item], notes: [Note], joining: Joining, group: Group) {
+  require is_timed(items, joining.item, notes, group.start, group.end)
+  require joining.accounts_for([], notes), group.chords.size == 1
+  require joining.leads_to([], group.sounds, group.chords[0], group.start, group.end)
+  claim is_as_written(items, group, joining.tied_on)
 
-  prove pairs_off(voicing.pairing, items, group.sounds, group.chords[0], voicing.tied_on)
+  prove pairs_off(joining.pairing, items, group.sounds, group.chords[0], joining.tied_on)
 }
 
 proof fn goes_on_as_written(
   items: [Item],
   notes: [Note],
   tied: [Size],
-  voicing: Voicing,
+  joining: Joining,
   before: Group,
   group: Group,
 ) {
-  require is_timed(items, voicing.item, notes, before.end, group.end)
-  require voicing.voices(before.sounds, notes), voicing.holds(tied)
-  require is_as_written(items, before, tied), before.awaits(items, voicing.item, tied)
-  require group.is_carried_on(before, voicing)
-  claim is_as_written(items, group, voicing.tied_on)
+  require is_timed(items, joining.item, notes, before.end, group.end)
+  require joining.accounts_for(before.sounds, notes), joining.holds(tied)
+  require is_as_written(items, before, tied), before.awaits(items, joining.item, tied)
+  require group.is_carried_on(before, joining)
+  claim is_as_written(items, group, joining.tied_on)
 
   count = before.chords.size
-  prove pairs_off(voicing.pairing, items, group.sounds, group.chords[count], voicing.tied_on)
-  prove group.chords[count].sounds[..group.chords[count].held_count] == voicing.held
+  prove pairs_off(joining.pairing, items, group.sounds, group.chords[count], joining.tied_on)
+  prove group.chords[count].sounds[..group.chords[count].held_count] == joining.held
   prove every pairing: Pairing {
     if pairs_off(pairing, items, before.sounds, before.chords[count - 1], tied) {
-      pairs_off(pairing, items, group.sounds, before.chords[count - 1], voicing.held)
+      pairs_off(pairing, items, group.sounds, before.chords[count - 1], joining.held)
     }
   }
 
@@ -80,7 +80,7 @@ proof fn goes_on_as_written(
   } by {
     (chord, next) = (before.chords[at - 1], before.chords[at])
     prove every sound in chord.sounds {
-      if voicing.held.has(sound) { next.sounds[..next.held_count].has(sound) }
+      if joining.held.has(sound) { next.sounds[..next.held_count].has(sound) }
     } by {
       is_held_throughout(before, sound, at - 1, count - 1)
     }

@@ -2,7 +2,7 @@
 part of score
 
 // Which sounds a written chord's notes belong to. Those in `struck` are new to the group.
-type Voicing {
+type Joining {
   item: Size,
   held: List<Size> = [],
   struck: List<Pitch> = [],
@@ -12,49 +12,49 @@ type Voicing {
 
 // `tied` are the sounds that have to go on into the chord that's written at `item`. Returns none if
 // one of them can't.
-fn Voicing.new(sounds: [Sound], tied: [Size], item: Size, notes: [Note]) -> Voicing? {
+fn Joining.new(sounds: [Sound], tied: [Size], item: Size, notes: [Note]) -> Joining? {
   proved require are_distinct(tied) and every sound in tied { sound < sounds.size }
-  claim if result is some(voicing) {
-    voicing.item == item and voicing.holds(tied) and voicing.voices(sounds, notes)
+  claim if result is some(joining) {
+    joining.item == item and joining.holds(tied) and joining.accounts_for(sounds, notes)
   }
 
-  var voicing = Voicing { item }, waiting = copy tied
+  var joining = Joining { item }, waiting = copy tied
   for at, note in notes {
-    invariant voicing.item == item and voicing.voices(sounds, notes[..at])
-    invariant voicing.held.size + waiting.size == tied.size
-    invariant are_distinct(voicing.held) and are_distinct(waiting)
-    invariant every sound in waiting { tied.has(sound) and not voicing.held.has(sound) }
-    invariant every sound in voicing.held { tied.has(sound) }
-    invariant every sound in tied { voicing.held.has(sound) or waiting.has(sound) }
+    invariant joining.item == item and joining.accounts_for(sounds, notes[..at])
+    invariant joining.held.size + waiting.size == tied.size
+    invariant are_distinct(joining.held) and are_distinct(waiting)
+    invariant every sound in waiting { tied.has(sound) and not joining.held.has(sound) }
+    invariant every sound in joining.held { tied.has(sound) }
+    invariant every sound in tied { joining.held.has(sound) or waiting.has(sound) }
 
-    var sound: Size = sounds.size + voicing.struck.size
+    var sound: Size = sounds.size + joining.struck.size
     if waiting.find_where(held => sounds[held].pitch.height() == note.pitch.height())
         is some(found) {
       sound = waiting.remove(found)
-      voicing.held.push(sound)
+      joining.held.push(sound)
     } else {
-      voicing.struck.push(note.pitch)
+      joining.struck.push(note.pitch)
     }
 
-    if note.is_tied { voicing.tied_on.push(sound) }
-    voicing.pairing = proof_only(Pairing { sounds: voicing.pairing.sounds + [sound] })
+    if note.is_tied { joining.tied_on.push(sound) }
+    joining.pairing = proof_only(Pairing { sounds: joining.pairing.sounds + [sound] })
   }
 
-  if waiting.is_empty() { voicing } else { none }
+  if waiting.is_empty() { joining } else { none }
 }
 
-spec fn Voicing.has(self, sound: Int, first_new: Int) -> Bool {
+spec fn Joining.has(self, sound: Int, first_new: Int) -> Bool {
   (any held in @held { held == sound }) or first_new <= sound < first_new + @struck.size
 }
 
-spec fn Voicing.holds(self, tied: [Size]) -> Bool {
+spec fn Joining.holds(self, tied: [Size]) -> Bool {
   @held.size == tied.size
     and are_distinct(@held)
     and every sound: Size { @held.has(sound) == tied.has(sound) }
 }
 
 // Says that each note has its own sound, at its pitch, which is tied on if the note is.
-spec fn Voicing.voices(self, sounds: [Sound], notes: [Note]) -> Bool {
+spec fn Joining.accounts_for(self, sounds: [Sound], notes: [Note]) -> Bool {
   @pairing.sounds.size == notes.size
     and @held.size + @struck.size == notes.size
     and are_distinct(@pairing.sounds)
@@ -74,34 +74,34 @@ spec fn Voicing.voices(self, sounds: [Sound], notes: [Note]) -> Bool {
     }
 }
 
-fn Group.new(voicing: Voicing, place: Place, start: Fraction, end: Fraction) -> Group {
-  proved require start.less_than(end) and voicing.held.is_empty() and voicing.struck.size > 0
+fn Group.new(joining: Joining, place: Place, start: Fraction, end: Fraction) -> Group {
+  proved require start.less_than(end) and joining.held.is_empty() and joining.struck.size > 0
   claim result.start == start and result.end == end and result.chords.size == 1
-  claim voicing.leads_to([], result.sounds, result.chords[0], start, end)
+  claim joining.leads_to([], result.sounds, result.chords[0], start, end)
 
   var sounds = List<Sound>()
-  chord = voicing.play(edit sounds, place, start, end)
+  chord = joining.play(edit sounds, place, start, end)
   Group { sounds, chords: [chord], start, end }
 }
 
 // Adds a chord that some of the last chord's sounds are tied into.
-fn Group.carry_on(edit self, voicing: Voicing, place: Place, end: Fraction) {
-  proved require @end.less_than(end) and voicing.held.size > 0 and @can_hold(voicing.held)
-  claim @start == old @start and @end == end and @is_carried_on(old self, voicing)
+fn Group.carry_on(edit self, joining: Joining, place: Place, end: Fraction) {
+  proved require @end.less_than(end) and joining.held.size > 0 and @can_hold(joining.held)
+  claim @start == old @start and @end == end and @is_carried_on(old self, joining)
 
-  chord = voicing.play(edit @sounds, place, @end, end)
+  chord = joining.play(edit @sounds, place, @end, end)
   @chords.push(chord)
   @end = end
 }
 
-spec fn Group.is_carried_on(self, before: Group, voicing: Voicing) -> Bool {
+spec fn Group.is_carried_on(self, before: Group, joining: Joining) -> Bool {
   last = @chords[@chords.size - 1]
   identical(@chords, before.chords + [last])
-    and voicing.leads_to(before.sounds, @sounds, last, before.end, @end)
+    and joining.leads_to(before.sounds, @sounds, last, before.end, @end)
 }
 
 // Lengthens the sounds that are held, and starts those that are struck.
-fn Voicing.play(
+fn Joining.play(
   self,
   edit sounds: List<Sound>,
   place: Place,
@@ -123,8 +123,8 @@ fn Voicing.play(
   chord
 }
 
-// Says what playing the voicing from `start` to `end` makes of the sounds, and which chord it is.
-spec fn Voicing.leads_to(
+// Says what playing the joining from `start` to `end` makes of the sounds, and which chord it is.
+spec fn Joining.leads_to(
   self,
   before: [Sound],
   after: [Sound],
