@@ -15,13 +15,14 @@ pub data Stage { start: Fraction, end: Fraction, lanes: List<Lane> }
 // The lane is closed if the passage can't be played there, whatever its neighbors do.
 pub data Lane { course: Course, is_open: Bool, breath_strain: Int = 0 }
 
-// What the played passages add up to. Plans are compared by these fields, in order.
+// What a route adds up to. Plans are compared by these fields, in order.
 type Cost {
-  // Minus the number of passages played.
-  loss: Int = 0,
+  // The part's passages that it doesn't play, counting those that it hasn't come to.
+  left_out: Int,
   // Demanding spots and hurried changes.
   strain: Int = 0,
-  // The sum of their indexes. Of two passages that conflict, the later is then the one left out.
+  // The sum of the played passages' indexes. Of two passages that conflict, the later is then the
+  // one left out.
   lateness: Int = 0,
   changes: Int = 0,
   // The sum of their instruments' indexes, since a player lists their favorite first.
@@ -31,9 +32,10 @@ type Cost {
 
 Cost is Ordered
 
-fn Cost.plus(self, other: Cost) -> Cost {
+// Joins two routes through different stages of a part that has `stage_count` in all.
+fn Cost.plus(self, other: Cost, stage_count: Size) -> Cost {
   Cost {
-    loss: @loss + other.loss,
+    left_out: @left_out + other.left_out - stage_count,
     strain: @strain + other.strain,
     lateness: @lateness + other.lateness,
     changes: @changes + other.changes,
@@ -50,7 +52,7 @@ fn Cost.changing(self, strain: Int) -> Cost {
 fn Cost.playing(self, position: Size, instrument: Size, strain: Int) -> Cost {
   Cost {
     ..self,
-    loss: @loss - 1,
+    left_out: @left_out - 1,
     strain: @strain + strain,
     lateness: @lateness + position,
     dislike: @dislike + instrument,
@@ -127,26 +129,24 @@ pub data Tally { left_out: Int, strain: Int }
 
 Tally is Ordered
 
-pub fn Plan.tally(self) -> Tally { @tally_of(@cost) }
+pub fn Plan.tally(self) -> Tally { @cost.tally() }
 
-fn Plan.tally_of(self, cost: Cost) -> Tally {
-  Tally { left_out: @choices.size + cost.loss, strain: cost.strain }
-}
+fn Cost.tally(self) -> Tally { Tally { left_out: @left_out, strain: @strain } }
 
 // Returns how the part would fare if this stage could also be played on this instrument, with this
 // strain and no trouble with its moves. The other stages are free to take other instruments.
 pub fn Plan.tally_with(self, stage: Size, instrument: Size, strain: Int) -> Tally {
   before = cheapest(@before[stage][instrument]).cost
   after = cheapest(@after[stage][instrument]).cost
-  min(@tally(), @tally_of(before.playing(stage, instrument, strain).plus(after)))
+  min(@tally(), before.playing(stage, instrument, strain).plus(after, @choices.size).tally())
 }
 
 // How the part would fare with a stage rewritten, and how that stage would.
 pub data Outlook { tally: Tally, grade: Grade }
 
-// `ease` is minus the stage's own demanding spots. So if the best routes differ in those, the grade
-// that's promised is the worse one.
-type Forecast { cost: Cost, ease: Int = 0 }
+// False comes before true. So if the best routes differ in whether the stage is comfortable, the
+// grade that's promised is the worse one.
+type Forecast { cost: Cost, is_comfortable: Bool }
 
 Forecast is Ordered
 
@@ -155,23 +155,24 @@ Forecast is Ordered
 pub fn Plan.outlook(self, stage: Size, instrument: Size, course: Course, strain: Int) -> Outlook? {
   starts = @before[stage][instrument].map(route => {
     cost = route.cost.playing(stage, instrument, strain + course.settled_spots)
-    Way { hand: route.hand, cost: Forecast { cost, ease: -course.settled_spots } }
+    Way { hand: route.hand, cost: Forecast { cost, is_comfortable: course.settled_spots == 0 } }
   })
 
   crossing = cross(course, starts, (forecast, step, reach) => {
     cost = try forecast.cost.stepping(step, reach)
-    Forecast { cost, ease: forecast.ease - step.spots - reach.count(:demanding) }
+    is_easy = step.spots == 0 and reach.grade == :comfortable
+    Forecast { cost, is_comfortable: forecast.is_comfortable and is_easy }
   })
 
   best = try crossing.ends
     .flat_map(end => @after[stage][instrument].filter_map(rest => {
-      cost = try end.cost.cost.plus(rest.cost).moving(Reach(course, end.hand, rest.hand))
-      Forecast { cost, ease: end.cost.ease }
+      whole = end.cost.cost.plus(rest.cost, @choices.size)
+      Forecast { ..end.cost, cost: try whole.moving(Reach(course, end.hand, rest.hand)) }
     }))
     .min()
   Outlook {
-    tally: @tally_of(best.cost),
-    grade: if best.ease < 0 { :demanding } else { :comfortable },
+    tally: best.cost.tally(),
+    grade: if best.is_comfortable { :comfortable } else { :demanding },
   }
 }
 
@@ -181,11 +182,13 @@ pub data Opening { before: List<Way<Int>>, after: List<Way<Int>> }
 
 // Returns the openings in which playing this stage would leave out no more than `most_left_out`.
 pub fn Plan.openings(self, stage: Size, instrument: Size, most_left_out: Int) -> List<Opening> {
-  (before, after) = (by_loss(@before[stage][instrument]), by_loss(@after[stage][instrument]))
+  (before, after) =
+    (by_left_out(@before[stage][instrument]), by_left_out(@after[stage][instrument]))
   var openings = List<Opening>()
-  for earlier_loss, earlier in before {
-    for later_loss, later in after {
-      if @choices.size + earlier_loss - 1 + later_loss <= most_left_out {
+  for earlier_left_out, earlier in before {
+    for later_left_out, later in after {
+      // Each side leaves out the stage itself, and all that the other side plays.
+      if earlier_left_out + later_left_out - @choices.size - 1 <= most_left_out {
         openings.push(Opening { before: copy earlier, after: copy later })
       }
     }
@@ -194,10 +197,11 @@ pub fn Plan.openings(self, stage: Size, instrument: Size, most_left_out: Int) ->
   openings
 }
 
-fn by_loss(routes: [Route]) -> Map<Int, List<Way<Int>>> {
+fn by_left_out(routes: [Route]) -> Map<Int, List<Way<Int>>> {
   var ways = Map<Int, List<Way<Int>>>()
   for route in routes {
-    ways.get_or_insert(route.cost.loss, []).push(Way { hand: route.hand, cost: route.cost.strain })
+    ways.get_or_insert(route.cost.left_out, [])
+      .push(Way { hand: route.hand, cost: route.cost.strain })
   }
 
   ways
@@ -221,14 +225,10 @@ fn backward(stages: [Stage]) -> List<Stage> {
 }
 
 // `best` is the best route through all the stages.
-type Sweep {
-  arrivals: Arrivals = [],
-  turns: List<Choice> = [],
-  best: Route = Way { cost: Cost {} },
-}
+type Sweep { arrivals: Arrivals = [], turns: List<Choice> = [], best: Route }
 
 fn sweep(stages: [Stage], changing: Changing, is_backward: Bool) -> Sweep {
-  var swept = Sweep {}
+  var swept = Sweep { best: Way { cost: Cost { left_out: stages.size } } }
   first = stages.first() else return swept
 
   // routes[i] are the best routes so far that play instrument i last, if any, and bests[n][i] was
