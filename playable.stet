@@ -82,8 +82,8 @@ pub type Finding = problem.Finding
 pub type Problem = problem.Problem
 pub type Change = problem.Change
 pub type Shift = shifts.Shift
-pub type Moved = shifts.Moved
-pub type Move = revoice.Move
+pub type Moved = shifts.Transposition
+pub type Move = revoice.NoteShift
 pub type BreathAdvice = breaths.BreathAdvice
 pub type Layout = reports.Layout
 

@@ -12,12 +12,12 @@ import ./grips { Grip, Touch, Voice, grips_among, suits_bow }
 import ./passage { Passage }
 import ./plan { Opening }
 import ./player { Instrument, Strings }
-import ./revoice { Move, distances }
+import ./revoice { NoteShift, distances }
 import ./score { Group }
 import ./ways { Reach, Way, cross }
 
 // For each of a passage's groups, the notes that go to other octaves.
-pub type Mend = List<List<Move>>
+pub type Mend = List<List<NoteShift>>
 
 // Mends are compared by these fields, in order.
 type Upset {
@@ -43,8 +43,8 @@ fn Upset.with_spots(self, spots: Int, seeks_comfort: Bool) -> Upset {
 }
 
 fn Upset.moving(self, reach: Reach, spots: Int, seeks_comfort: Bool) -> Upset {
-  moved = Upset { ..self, impossible: @impossible + reach.count(:unplayable) }
-  moved.with_spots(spots + reach.count(:demanding), seeks_comfort)
+  upset = Upset { ..self, impossible: @impossible + reach.count(:unplayable) }
+  upset.with_spots(spots + reach.count(:demanding), seeks_comfort)
 }
 
 fn Upset.with_shift(self, octaves: Int) -> Upset {
@@ -99,7 +99,7 @@ fn best_mend(passage: Passage, course: Course, opening: Opening, seeks_comfort: 
     for touch in step.grip {
       octaves = octaves_of(touch.voice, passage.groups[step.group])
       if octaves != 0 {
-        mend[step.group].push(Move { sound: touch.voice.sound, octaves })
+        mend[step.group].push(NoteShift { sound: touch.voice.sound, octaves })
       }
     }
   }

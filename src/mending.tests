@@ -6,7 +6,7 @@ import ./leaps { Sides }
 import ./model { Held, Lute, all_lists, draw_lute, lute_text, notes_text, with_stopping }
 import ./player { Instrument }
 import ./samples { music, player_with }
-import ./shifts { Moved }
+import ./shifts { Transposition }
 
 // Three chords of up to five notes in all, with some notes tied and no rest.
 fn draw_chords(edit rng: random.Rng) -> List<Held> {
@@ -20,17 +20,17 @@ fn draw_chords(edit rng: random.Rng) -> List<Held> {
   notes.sorted_by(note => note.from)
 }
 
-// Returns every way to move each of a passage's sounds by up to an octave.
+// Returns every way to shift each of a passage's sounds by up to an octave.
 fn all_mends(passage: Passage) -> List<Mend> {
   var mends: List<Mend> = [[]]
   for group in passage.groups {
     in_group = all_lists(group.sounds.size, 3).map(choices => {
       List
-        .filled_by(choices.size, sound => Move { sound, octaves: choices[sound] - 1 })
-        .filter(move => move.octaves != 0)
+        .filled_by(choices.size, sound => NoteShift { sound, octaves: choices[sound] - 1 })
+        .filter(shift => shift.octaves != 0)
     })
 
-    mends = mends.flat_map(mend => in_group.map(moves => mend + [moves]))
+    mends = mends.flat_map(mend => in_group.map(shifts => mend + [shifts]))
   }
 
   mends
@@ -44,11 +44,16 @@ fn upset_by(
   fit: Fit,
   seeks_comfort: Bool,
 ) -> Upset? {
-  shifted = try Moved.notes(mend).applied_to(passage)
+  shifted = try Transposition.notes(mend).applied_to(passage)
   rewritten = fit.rewritten(instrument, shifted, easiest_fingerings(instrument, shifted))
   attempt = Attempt.between(instrument, shifted, rewritten, Sides {})
-  moves = mend.flat_map(in_group => in_group)
-  upset = Upset { notes: moves.size, octaves: moves.size, raised: moves.count(m => m.octaves > 0) }
+  shifts = mend.flat_map(in_group => in_group)
+  upset = Upset {
+    notes: shifts.size,
+    octaves: shifts.size,
+    raised: shifts.count(s => s.octaves > 0),
+  }
+
   upset.with_spots(try attempt.trouble().strain(), seeks_comfort)
 }
 

@@ -96,9 +96,9 @@ fn advice(player: Player, verdict: Verdict, shift: Shift) -> Text {
   var steps = List<Text>()
   match shift.moved {
     :whole_passage(octaves) => steps.push("the whole passage {distance(octaves)}")
-    :notes(moves) => for index, group in verdict.passage.groups {
-      for move in moves[index] {
-        steps.push("{group.sounds[move.sound]} {distance(move.octaves)}")
+    :notes(mend) => for index, group in verdict.passage.groups {
+      for note in mend[index] {
+        steps.push("{group.sounds[note.sound]} {distance(note.octaves)}")
       }
     }
   }

@@ -1,33 +1,40 @@
-// Mends a group's faults by moving the notes responsible to other octaves.
+// Mends a group's faults by shifting the notes responsible to other octaves.
 //
-// It takes one fault at a time, and moves as few of its notes as it can. It doesn't try every
-// combination, so it can miss a mend that needs many notes moved at once.
+// It takes one fault at a time, and shifts as few of its notes as it can. It doesn't try every
+// combination, so it can miss a mend that needs many notes shifted at once.
 import ./fingering { Fingering, finger }
 import ./player { Grade, Instrument }
 import ./problem { Fault }
 import ./score { Group }
 
-// `sound` is an index into a group's sounds, so tied notes move together.
-pub data Move { sound: Size, octaves: Int }
+// `sound` is an index into a group's sounds, so tied notes shift together.
+pub data NoteShift { sound: Size, octaves: Int }
 
-// Nearest first. Ten octaves can be written, so no note can move further than this.
-pub const distances = [-1, 1, -2, 2, -3, 3, -4, 4, -5, 5, -6, 6, -7, 7, -8, 8, -9, 9]
-
-// Returns none if a note would move past the octaves that can be written.
-pub fn with_moves(group: Group, moves: [Move]) -> Group? {
-  // About half of the shifts that are tried can't be written, so that's seen before the copy.
-  if moves.any(move => group.sounds[move.sound].pitch.shifted(move.octaves) is none) { return none }
-
-  var moved = copy group
-  for move in moves {
-    moved.set_pitch(move.sound, try moved.sounds[move.sound].pitch.shifted(move.octaves))
-  }
-
-  moved
+// It prints under the name that playable.stet gives it.
+pub NoteShift is Shown {
+  fn text(self) -> Text { "Move \{ sound: {@sound}, octaves: {@octaves} }" }
 }
 
-// Some moves, and the fingering of the group once they're made.
-pub data Revoicing { moves: List<Move>, fingering: Fingering }
+// Nearest first. Ten octaves can be written, so no note can shift further than this.
+pub const distances = [-1, 1, -2, 2, -3, 3, -4, 4, -5, 5, -6, 6, -7, 7, -8, 8, -9, 9]
+
+// Returns none if a note would shift past the octaves that can be written.
+pub fn with_shifts(group: Group, shifts: [NoteShift]) -> Group? {
+  // About half of the shifts that are tried can't be written, so that's seen before the copy.
+  if shifts.any(shift => group.sounds[shift.sound].pitch.shifted(shift.octaves) is none) {
+    return none
+  }
+
+  var shifted = copy group
+  for shift in shifts {
+    shifted.set_pitch(shift.sound, try shifted.sounds[shift.sound].pitch.shifted(shift.octaves))
+  }
+
+  shifted
+}
+
+// Some shifts, and the fingering of the group once they're made.
+pub data Revoicing { shifts: List<NoteShift>, fingering: Fingering }
 
 // Faults that are better than `mildest` are left alone. `fingering` is of the group as it's
 // written.
@@ -37,7 +44,7 @@ pub fn revoice(
   fingering: Fingering,
   mildest: Grade,
 ) -> Revoicing {
-  var best = Revoicing { moves: [], fingering }, tried = Set<Fault>()
+  var best = Revoicing { shifts: [], fingering }, tried = Set<Fault>()
   loop {
     fault = best.fingering.faults.first_where(
       f => not f.grade.is_better_than(mildest) and not tried.has(f)
@@ -51,14 +58,15 @@ fn Revoicing.mending(self, instrument: Instrument, group: Group, fault: Fault) -
   // No octave changes how many notes there are, or what they're called.
   if fault.problem is :too_many_notes(_) | :missing_note | :half_hole { return none }
 
-  sounds = worth_moving(group, fault).filter(sound => not @moves.any(move => move.sound == sound))
-  @best_of(instrument, group, fault.grade, single_moves(sounds))
-    else @best_of(instrument, group, fault.grade, joint_moves(sounds))
+  sounds =
+    worth_shifting(group, fault).filter(sound => not @shifts.any(shift => shift.sound == sound))
+  @best_of(instrument, group, fault.grade, single_shifts(sounds))
+    else @best_of(instrument, group, fault.grade, joint_shifts(sounds))
 }
 
 // A note that isn't blamed may be what blocks a tie, forces a stretch or keeps another off its open
 // string. An unplayable stretch is different, since its notes are too wide whatever the others do.
-fn worth_moving(group: Group, fault: Fault) -> List<Size> {
+fn worth_shifting(group: Group, fault: Fault) -> List<Size> {
   is_strained = fault.problem is :wide_stretch(_, _) and fault.grade == :demanding
   if not is_strained and fault.problem is not :blocked_by_tie | :too_many_stopped(_) {
     return fault.sounds
@@ -75,13 +83,13 @@ fn Revoicing.best_of(
   instrument: Instrument,
   group: Group,
   grade: Grade,
-  options: [List<Move>],
+  options: [List<NoteShift>],
 ) -> Revoicing? {
   var best: Revoicing? = none
   for option in options {
-    moves = @moves + option
-    fingering = finger(instrument, with_moves(group, moves) else continue)
-    if option.any(move => is_out_of_range(fingering, move.sound)) { continue }
+    shifts = @shifts + option
+    fingering = finger(instrument, with_shifts(group, shifts) else continue)
+    if option.any(shift => is_out_of_range(fingering, shift.sound)) { continue }
     if hides_stopped_strings(fingering, @fingering) { continue }
 
     trouble = fingering.trouble()
@@ -91,14 +99,14 @@ fn Revoicing.best_of(
       continue
     }
 
-    best = Revoicing { moves, fingering }
+    best = Revoicing { shifts, fingering }
     if fingering.faults.is_empty() { break }
   }
 
   best
 }
 
-// A note that's moved out of range hides the faults of all its chords, which would pass for
+// A note that's shifted out of range hides the faults of all its chords, which would pass for
 // progress.
 fn is_out_of_range(fingering: Fingering, sound: Size) -> Bool {
   fingering.faults.any(fault => fault.grade == :unplayable and fault.sounds == [sound])
@@ -117,25 +125,25 @@ fn is_overstopped(fault: Fault) -> Bool {
   fault.grade == :unplayable and fault.problem is :too_many_stopped(_)
 }
 
-fn single_moves(sounds: [Size]) -> List<List<Move>> {
-  var options = List<List<Move>>()
+fn single_shifts(sounds: [Size]) -> List<List<NoteShift>> {
+  var options = List<List<NoteShift>>()
   for octaves in distances {
-    for sound in sounds { options.push([Move { sound, octaves }]) }
+    for sound in sounds { options.push([NoteShift { sound, octaves }]) }
   }
 
   options
 }
 
-// Moves any two of the notes by up to two octaves each, or else all of them together.
-fn joint_moves(sounds: [Size]) -> List<List<Move>> {
-  var options = List<List<Move>>()
+// Shifts any two of the notes by up to two octaves each, or else all of them together.
+fn joint_shifts(sounds: [Size]) -> List<List<NoteShift>> {
+  var options = List<List<NoteShift>>()
   for first_by in distances[..4] {
     for second_by in distances[..4] {
       for at, first in sounds {
         for second in sounds[at + 1..] {
           options.push([
-            Move { sound: first, octaves: first_by },
-            Move { sound: second, octaves: second_by },
+            NoteShift { sound: first, octaves: first_by },
+            NoteShift { sound: second, octaves: second_by },
           ])
         }
       }
@@ -143,7 +151,9 @@ fn joint_moves(sounds: [Size]) -> List<List<Move>> {
   }
 
   if sounds.size > 2 {
-    for octaves in distances { options.push(sounds.map(sound => Move { sound, octaves })) }
+    for octaves in distances {
+      options.push(sounds.map(sound => NoteShift { sound, octaves }))
+    }
   }
 
   options

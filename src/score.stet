@@ -111,12 +111,12 @@ pub spec fn overlaps_are_chords(sounds: [Sound], chords: [Chord]) -> Bool {
 pub fn Group.set_pitch(edit self, sound: Size, pitch: Pitch) { @sounds[sound].pitch = pitch }
 
 // Returns the sounds that start with the chord at this index.
-pub fn Group.struck_at(self, index: Size) -> [Size] {
+internal fn Group.struck_at(self, index: Size) -> [Size] {
   @chords[index].sounds[@chords[index].held_count..]
 }
 
 // Returns the sounds that are tied from the chord at this index into the next.
-pub fn Group.tied_on(self, index: Size) -> [Size] {
+internal fn Group.tied_on(self, index: Size) -> [Size] {
   next = @chords.get(index + 1) else return []
   next.sounds[..next.held_count]
 }

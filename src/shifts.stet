@@ -11,25 +11,26 @@ import ./passage { Passage }
 import ./performance { Performance }
 import ./plan { Outlook, Plan, Tally }
 import ./player { Grade, Instrument }
-import ./revoice { Move, distances, revoice, with_moves }
+import ./revoice { NoteShift, distances, revoice, with_shifts }
 import ./score { Group }
 import ./study { Study }
 
-pub type Moved = whole_passage(octaves: Int) | notes(Mend)
+pub type Transposition = whole_passage(octaves: Int) | notes(Mend)
 
 // Another package can't print a variant that holds a list unless it's told how.
-pub Moved is Shown {
+pub Transposition is Shown {
   fn text(self) -> Text {
     match self {
       :whole_passage(octaves) => "whole_passage({octaves})"
-      :notes(moves) => "notes({moves})"
+      :notes(mend) => "notes({mend})"
     }
   }
 }
 
 // `grade` is for the notes and the hand's moves to them, on this instrument, once they've shifted.
-// It's unplayable for a shift that mends only some of the unplayable notes.
-pub data Shift { moved: Moved, instrument: Size, grade: Grade }
+// It's unplayable for a shift that mends only some of the unplayable notes. Callers rely on the
+// name `moved`, though anywhere else in src/ a move is the hand's.
+pub data Shift { moved: Transposition, instrument: Size, grade: Grade }
 
 // A passage, its grade, and where it stands in its part's plan.
 pub data Situation {
@@ -120,21 +121,25 @@ fn Situation.tally_on(self, instrument: Size, strain: Int) -> Tally {
 }
 
 // A shift to be tried, and the fit of the shifted passage.
-type Trial { moved: Moved, instrument: Size, fit: Fit }
+type Trial { transposition: Transposition, instrument: Size, fit: Fit }
+
+fn Trial.offered(self, grade: Grade) -> Shift {
+  Shift { moved: @transposition, instrument: @instrument, grade }
+}
 
 fn Situation.trial(
   self,
-  take moved: Moved,
+  take transposition: Transposition,
   instrument: Size,
   shifted: Passage,
   take easiest: List<Fingering>,
 ) -> Trial {
   fit = @study.fits[instrument].rewritten(@instruments[instrument], shifted, easiest)
-  Trial { moved, instrument, fit }
+  Trial { transposition, instrument, fit }
 }
 
-fn Situation.shifted(self, moved: Moved) -> Passage {
-  moved.applied_to(@study.passage) else panic("a shift that's tried can be written")
+fn Situation.shifted(self, transposition: Transposition) -> Passage {
+  transposition.applied_to(@study.passage) else panic("a shift that's tried can be written")
 }
 
 // Returns none if the shifted passage can't be played.
@@ -149,13 +154,13 @@ type Candidate { shift: Shift, tally: Tally }
 fn Situation.candidate(self, trial: Trial) -> Candidate? {
   Outlook { tally, grade } = try @outlook(trial)
   if not @is_improved_by(tally) { return none }
-  Candidate { shift: Shift { moved: trial.moved, instrument: trial.instrument, grade }, tally }
+  Candidate { shift: trial.offered(grade), tally }
 }
 
 fn Situation.whole_shift(self, instruments: [Size]) -> Shift? {
   var candidates = List<Candidate>()
   for octaves in distances {
-    shifted = Moved.whole_passage(octaves).applied_to(@study.passage) else continue
+    shifted = Transposition.whole_passage(octaves).applied_to(@study.passage) else continue
     for instrument in instruments {
       easiest = easiest_fingerings(@instruments[instrument], shifted)
       if trouble_in(easiest).unplayable > 0 { continue }
@@ -168,7 +173,7 @@ fn Situation.whole_shift(self, instruments: [Size]) -> Shift? {
   candidates.min_by(candidate => candidate.tally)?.shift
 }
 
-// Unless it seeks comfort, this moves only what's needed to play the passage, and as few notes as
+// Unless it seeks comfort, this shifts only what's needed to play the passage, and as few notes as
 // it can.
 fn Situation.note_shift(self, instruments: [Size]) -> Shift? {
   var trials = List<Trial>()
@@ -205,7 +210,7 @@ fn Situation.partial_shift(self, trials: [Trial]) -> Shift? {
     left = @spots_in_place(trial.fit, trial.instrument)
     if left < fewest_left {
       fewest_left = left
-      partial = Shift { moved: trial.moved, instrument: trial.instrument, grade: :unplayable }
+      partial = trial.offered(:unplayable)
     }
   }
 
@@ -224,13 +229,13 @@ fn Situation.revoiced_on(self, instrument: Size) -> Trial {
   var mend: Mend = [], easiest = List<Fingering>()
   for index, group in @study.passage.groups {
     revoicing = revoice(own, group, written[index], mildest)
-    mend.push(revoicing.moves.sorted_by(move => move.sound))
+    mend.push(revoicing.shifts.sorted_by(note => note.sound))
     easiest.push(revoicing.fingering)
   }
 
-  moved: Moved = :notes(mend)
-  shifted = @shifted(moved)
-  @trial(moved, instrument, shifted, easiest)
+  transposition: Transposition = :notes(mend)
+  shifted = @shifted(transposition)
+  @trial(transposition, instrument, shifted, easiest)
 }
 
 // Says that a shift would do better if the hand's travel weren't limited.
@@ -247,26 +252,27 @@ fn Situation.leaps_mended_on(self, instrument: Size) -> List<Trial> {
   most_left_out = @as_written().left_out - if @seeks_comfort() { 0 } else { 1 }
   openings = @plan.openings(@index, instrument, most_left_out)
   mends_for(own, passage, fit, openings, @seeks_comfort()).map(mend => {
-    moved: Moved = :notes(mend)
-    shifted = @shifted(moved)
-    @trial(moved, instrument, shifted, easiest_fingerings(own, shifted))
+    transposition: Transposition = :notes(mend)
+    shifted = @shifted(transposition)
+    @trial(transposition, instrument, shifted, easiest_fingerings(own, shifted))
   })
 }
 
-fn Moved.note_count(self, passage: Passage) -> Int {
+fn Transposition.note_count(self, passage: Passage) -> Int {
   match self {
     :whole_passage(_) => passage.groups.sum(group => group.sounds.size)
-    :notes(moves) => moves.sum(in_group => in_group.size)
+    :notes(mend) => mend.sum(in_group => in_group.size)
   }
 }
 
-// Returns none if a note would move past the octaves that can be written.
-pub fn Moved.applied_to(self, passage: Passage) -> Passage? {
+// Returns none if a note would go past the octaves that can be written.
+pub fn Transposition.applied_to(self, passage: Passage) -> Passage? {
   var groups = List<Group>()
   for index, group in passage.groups {
-    groups.push(try with_moves(group, match self {
-      :whole_passage(octaves) => List.filled_by(group.sounds.size, sound => Move { sound, octaves })
-      :notes(moves) => moves[index]
+    groups.push(try with_shifts(group, match self {
+      :whole_passage(octaves) =>
+        List.filled_by(group.sounds.size, sound => NoteShift { sound, octaves })
+      :notes(mend) => mend[index]
     }))
   }
 

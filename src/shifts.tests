@@ -24,7 +24,7 @@ fn whole(octaves: Int, instrument: Size, grade: Grade) -> Shift {
   Shift { moved: :whole_passage(octaves), instrument, grade }
 }
 
-test "a whole passage moves to the nearest octave that suits it best" {
+test "a whole passage shifts to the nearest octave that suits it best" {
   expect whole_shifts("D4 F#4") == [whole(1, 0, :comfortable)]
   expect whole_shifts("F#6 B6") == [whole(-1, 0, :comfortable)]
   expect whole_shifts("D7 F#7") == [whole(-2, 0, :comfortable)]
@@ -48,7 +48,7 @@ test "a shift isn't offered if there's no time to change for it" {
 test "a shift that mends only some notes needs time to change too" {
   expect offered(dizi_player(), "F#5 r F4 [D5 A5] r F#5")[1].is_empty()
   expect offered(dizi_player(), "F#5 r:2 F4:1 [D5 A5] r:2 F#5")[1]
-    == [notes([[Move { sound: 0, octaves: 1 }], []], 1, :unplayable)]
+    == [notes([[NoteShift { sound: 0, octaves: 1 }], []], 1, :unplayable)]
 }
 
 test "a shift can do away with a change" {
@@ -93,15 +93,15 @@ test "a shift isn't offered to ease a breath if the passage would then be left o
   expect offered(lin, "F#6 r A2 r:4 F#6:9")[2] == [whole(-1, 1, :comfortable)]
 }
 
-fn notes(moves: [List<Move>], instrument: Size, grade: Grade) -> Shift {
-  Shift { moved: :notes(copy moves), instrument, grade }
+fn notes(mend: Mend, instrument: Size, grade: Grade) -> Shift {
+  Shift { moved: :notes(mend), instrument, grade }
 }
 
-test "the notes responsible move before the whole passage does" {
+test "the notes responsible shift before the whole passage does" {
   expect offered(dizi_player(), "D4 F#4 A4") == [
     [
       notes(
-        [[Move { sound: 0, octaves: 1 }], [Move { sound: 0, octaves: 1 }], []],
+        [[NoteShift { sound: 0, octaves: 1 }], [NoteShift { sound: 0, octaves: 1 }], []],
         0,
         :comfortable,
       ),
@@ -109,7 +109,7 @@ test "the notes responsible move before the whole passage does" {
     ],
   ]
   expect offered(pipa_player(), "A2 [Bb2 F#4]")
-    == [[notes([[], [Move { sound: 1, octaves: -1 }]], 0, :comfortable)]]
+    == [[notes([[], [NoteShift { sound: 1, octaves: -1 }]], 0, :comfortable)]]
 }
 
 test "a shift isn't offered twice" {
@@ -118,12 +118,12 @@ test "a shift isn't offered twice" {
 
 test "an unplayable passage keeps its demanding notes where they are" {
   expect offered(dizi_player(), "D4 B6")
-    == [[notes([[Move { sound: 0, octaves: 1 }], []], 0, :demanding)]]
+    == [[notes([[NoteShift { sound: 0, octaves: 1 }], []], 0, :demanding)]]
   expect offered(dizi_player(), "A4 B6")
-    == [[notes([[], [Move { sound: 0, octaves: -1 }]], 0, :comfortable)]]
+    == [[notes([[], [NoteShift { sound: 0, octaves: -1 }]], 0, :comfortable)]]
 }
 
-test "a whole passage moves to meet its neighbors, by the octave that serves best" {
+test "a whole passage shifts to meet its neighbors, by the octave that serves best" {
   expect offered(erhu_player("3"), "E4 r E6")
     == [[whole(1, 0, :comfortable)], [whole(-1, 0, :comfortable)]]
   expect offered(erhu_player("3 comfortable 1/4"), "E4 r E6")[1] == [whole(-2, 0, :comfortable)]
@@ -142,7 +142,7 @@ test "a shift isn't offered if the hand has no time to get to it, or away from i
   expect offered(lute, "A3 r:6 Bb1")[1] == [whole(1, 0, :comfortable)]
 }
 
-fn by(octaves: Int) -> Move { Move { sound: 0, octaves } }
+fn by(octaves: Int) -> NoteShift { NoteShift { sound: 0, octaves } }
 
 fn note_shift_on(player: Player, text: Str) -> Shift? {
   offered(player, text)[0].first_where(s => s.moved is :notes(_))
@@ -168,7 +168,7 @@ test "a note that's out of range goes to an octave that the hand can get to" {
 test "a leap is mended in a run of tied chords, and beside a chord that no octave mends" {
   pipa = pipa_player("travel 1")
   expect note_shift_on(pipa, "[D3~ B2] [D3~ G4] [D3 B2]")
-    == notes([[Move { sound: 2, octaves: -1 }]], 0, :comfortable)
+    == notes([[NoteShift { sound: 2, octaves: -1 }]], 0, :comfortable)
   expect note_shift_on(pipa, "B2 G4 B2 [A2 D3 E3 A3 A3]")
     == notes([[], [by(-1)], [], []], 0, :unplayable)
 }
@@ -318,9 +318,14 @@ test "every shift helps a player of wind and strings, and has the grade that the
   expect tried > 500
 }
 
-fn regraded(player: Player, verdicts: [Verdict], index: Size, moved: Moved) -> List<Verdict> {
+fn regraded(
+  player: Player,
+  verdicts: [Verdict],
+  index: Size,
+  transposition: Transposition,
+) -> List<Verdict> {
   var passages = verdicts.map(verdict => verdict.passage)
-  passages[index] = moved.applied_to(passages[index]) else panic("it can be written")
+  passages[index] = transposition.applied_to(passages[index]) else panic("it can be written")
   grade_part(player, passages.flat_map(passage => passage.groups))
 }
 
@@ -380,10 +385,14 @@ test "every shift helps where the hand's travel is limited, and gives the grade 
   expect Grade.all.all(grade => (seen.get(grade) else 0) >= 30)
 }
 
-// Returns every way to move each of a passage's single notes by up to an octave.
-fn near_shifts(passage: Passage) -> List<Moved> {
+// Returns every way to shift each of a passage's single notes by up to an octave.
+fn near_shifts(passage: Passage) -> List<Transposition> {
   model.all_lists(passage.groups.size, 3).map(choices => {
-    Moved.notes(choices.map(choice => if choice == 1 { List<Move>() } else { [by(choice - 1)] }))
+    Transposition.notes(choices.map(choice => if choice == 1 {
+      List<NoteShift>()
+    } else {
+      [by(choice - 1)]
+    }))
   })
 }
 
@@ -405,7 +414,7 @@ test "a line gets a shift if one helps, and no other serves better with as few n
     for index, verdict in verdicts {
       if verdict.passage.groups.size > 4 { continue }
       merit = near_shifts(verdict.passage)
-        .filter_map(moved => merit_of(player, verdicts, index, moved))
+        .filter_map(transposition => merit_of(player, verdicts, index, transposition))
         .min()
       first =
         verdict.shifts.filter_map(shift => merit_of(player, verdicts, index, shift.moved)).min()
@@ -417,17 +426,17 @@ test "a line gets a shift if one helps, and no other serves better with as few n
   expect with_several >= 20
 }
 
-// A demanding passage seeks comfort first, and any other moves the fewest notes. Less is better.
+// A demanding passage seeks comfort first, and any other shifts the fewest notes. Less is better.
 fn merit_of(
   player: Player,
   verdicts: [Verdict],
   index: Size,
-  moved: Moved,
+  transposition: Transposition,
 ) -> ((Int, Int), Int, (Int, Int))? {
-  after = regraded(player, verdicts, index, moved)
+  after = regraded(player, verdicts, index, transposition)
   if not has_helped(verdicts, after, index) { return none }
   comfort = if verdicts[index].grade == :demanding { burden(after) } else { (0, 0) }
-  (comfort, moved.note_count(verdicts[index].passage), burden(after))
+  (comfort, transposition.note_count(verdicts[index].passage), burden(after))
 }
 
 test "every shift helps a player of wind and strings whose hand travels slowly" {

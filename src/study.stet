@@ -90,7 +90,7 @@ pub fn Study.stage(self) -> Stage {
   Stage { start: @passage.start(), end: @passage.end(), lanes }
 }
 
-// A shift is spared what the stage is spared, so it gains by moving a hard breath to strings. But
+// A shift is spared what the stage is spared, so it gains by taking a hard breath to strings. But
 // one that brings the passage within reach of strings also makes its breath count. Where passages
 // compete, that could get it left out, so there it has to help without the allowance.
 pub fn Study.breath_strain_if_shifted(self, instrument: Size, is_contested: Bool) -> Int? {

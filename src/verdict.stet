@@ -37,7 +37,7 @@ pub spec fn Verdict.is_honest(self, player: Player) -> Bool {
   }
 }
 
-pub fn Verdict.add_breath_advice(edit self, player: Player) {
+internal fn Verdict.add_breath_advice(edit self, player: Player) {
   claim identical(self, Verdict { ..old self, breath_advice: @breath_advice })
 
   if not @findings.any(finding => finding.problem is :long_breath(_, _)) { return }
