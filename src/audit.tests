@@ -1,10 +1,10 @@
 // The audit never fails on what the search finds, so these tests forge wrong verdicts.
+import ./helpers/samples {
+  dizi_and_pipa_player, dizi_player, erhu_player, guzheng_player, music, pipa_player, player_with,
+}
 import ./passage { Passage }
 import ./player { Grade }
 import ./problem { Finding }
-import ./samples {
-  dizi_and_pipa_player, dizi_player, erhu_player, guzheng_player, music, pipa_player, player_with,
-}
 
 // Calls the music one passage, with each stop given as (string, fret).
 fn accepts(player: Player, text: Str, grade: Grade, stops: [(Size, Size)] = []) -> Bool {

@@ -5,8 +5,8 @@
 import random
 import ./fraction { Fraction }
 import ./grading { grade_part }
-import ./model { all_lists }
-import ./samples { music, player_with }
+import ./helpers/models { all_lists }
+import ./helpers/samples { music, player_with }
 import ./verdict { Verdict }
 
 data Lungs { most: Size, comfortable: Size, inhale: Size }

@@ -1,4 +1,4 @@
-import ./samples { dizi_player, music }
+import ./helpers/samples { dizi_player, music }
 
 // The sample player lasts 12 seconds, or 8 in comfort, and inhales in half a second. The music is
 // one passage, and its groups count from 0.

@@ -1,14 +1,8 @@
 import random
 import ./fingering { Trouble, finger }
-import ./fit { Fit }
-import ./model { Lute, draw_lute, draw_notes, lute_text, notes_text, with_stopping }
-import ./samples { music, pipa_player, player_with }
-
-// Takes all the music as one passage, which is the whole part.
-pub fn fit_of(instrument: Instrument, text: Str) -> Fit {
-  passage = Passage { groups: music(text) }
-  Fit(instrument, passage, Neck.of(instrument, [passage]).map(neck => Frozen.of(neck)), 0)
-}
+import ./helpers/drawn_music { draw_notes, notes_text }
+import ./helpers/drawn_players { Lute, draw_lute, lute_text, with_stopping }
+import ./helpers/samples { fit_of, music, pipa_player, player_with }
 
 fn course_of(instrument: Instrument, text: Str) -> Course { fit_of(instrument, text).course }
 

@@ -1,5 +1,5 @@
+import ./helpers/samples { d_dizi, guzheng_player, music, pipa, pipa_player, player_with }
 import ./pitch { Range }
-import ./samples { d_dizi, guzheng_player, music, pipa, pipa_player, player_with }
 
 fn faults(instrument: Instrument, text: Str) -> List<Fault> {
   finger(instrument, music(text)[0]).faults

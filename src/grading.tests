@@ -1,8 +1,10 @@
 import ./breaths { BreathAdvice }
 import ./fraction { Fraction }
 import ./grips { Stop }
+import ./helpers/samples {
+  dizi_and_pipa_player, dizi_player, erhu_player, music, pipa_player, player_with,
+}
 import ./problem { Change, Problem }
-import ./samples { dizi_and_pipa_player, dizi_player, erhu_player, music, pipa_player, player_with }
 
 fn on_dizi(text: Str) -> List<Verdict> { grade_part(dizi_player(), music(text)) }
 

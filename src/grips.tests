@@ -1,5 +1,5 @@
 import random
-import ./model { name_of }
+import ./helpers/drawn_music { name_of }
 import ./player { Span }
 
 fn pitches(text: Str) -> List<Pitch> {

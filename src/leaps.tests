@@ -1,8 +1,7 @@
 import ./attempt { Attempt }
-import ./course { fit_of }
+import ./helpers/samples { erhu_player, fit_of, music, pipa_player }
 import ./passage { Passage }
 import ./player { Instrument }
-import ./samples { erhu_player, music, pipa_player }
 
 // Gives each sound's fret, and then each finding. A beat is a second.
 fn fingered(instrument: Instrument, text: Str, sides: Sides = Sides {}) -> Text {

@@ -1,11 +1,12 @@
 import random
 import ./attempt { Attempt }
-import ./course { fit_of }
 import ./fit { Fit, easiest_fingerings }
+import ./helpers/drawn_music { Held, notes_text }
+import ./helpers/drawn_players { Lute, draw_lute, lute_text, with_stopping }
+import ./helpers/models { all_lists }
+import ./helpers/samples { fit_of, music, player_with }
 import ./leaps { Sides }
-import ./model { Held, Lute, all_lists, draw_lute, lute_text, notes_text, with_stopping }
 import ./player { Instrument }
-import ./samples { music, player_with }
 import ./shifts { Transposition }
 
 // Three chords of up to five notes in all, with some notes tied and no rest.

@@ -1,104 +1,18 @@
 // Compares the grades with a slow model, for players who carry any mix of wind and strings.
 //
-// As in model.tests, the model works on plain numbers. A beat is a second.
+// The model works on plain numbers. A beat is a second.
 import random
-import ./fraction { Fraction }
 import ./grading { grade_part }
-import ./model { Held, Lute, all_lists, end_of, fingering_works, model_grade, name_of, notes_text }
+import ./helpers/drawn_music { Held, draw_notes, draw_part, end_of, notes_text }
+import ./helpers/drawn_players {
+  Carried, Doubler, Lute, doubler_text, draw_doubler, draw_lute_or_zither, lute_text, with_stopping,
+}
+import ./helpers/models { all_lists, fingering_works, grade_on, model_grade, within, worst_of }
+import ./helpers/samples { music, player_with }
+import ./helpers/verdicts { held_of, is_out_of_breath, strings_shown, whole_seconds }
 import ./player { Grade, Player }
 import ./problem { Finding }
-import ./samples { music, player_with }
-import ./score { Sound }
 import ./verdict { Verdict }
-
-// `key`, `easy` and `missing` are semitones above C. The top two semitones aren't comfortable.
-pub data Flute { low: Int, high: Int, key: Int, easy: Int, missing: Int, chord: Int }
-
-pub type Carried = flute(Flute) | lute(Lute)
-
-// One breath lasts `breath` seconds, or one less in comfort. With none, it's circular.
-pub data Doubler {
-  carried: List<Carried>,
-  breath: Int?,
-  inhale: Int,
-  change: Int,
-  easy_change: Int,
-}
-
-fn draw_flute(edit rng: random.Rng) -> Flute {
-  Flute {
-    low: 51 + rng.below(8),
-    high: 62 + rng.below(6),
-    key: rng.below(12),
-    easy: rng.below(12),
-    missing: rng.below(12),
-    chord: 1 + rng.below(2),
-  }
-}
-
-// There's always a wind instrument and a string one, in either order, and at times a third.
-pub fn draw_doubler(edit rng: random.Rng) -> Doubler {
-  var carried: List<Carried> = [:flute(draw_flute(edit rng))]
-  for _ in 0..1 + rng.below(2) {
-    lute = if rng.below(3) == 0 { model.draw_zither(edit rng) } else { model.draw_lute(edit rng) }
-    carried.push(:lute(if rng.below(2) == 0 { model.with_stopping(lute, edit rng) } else { lute }))
-  }
-
-  rng.shuffle(edit carried)
-  change = 2 + rng.below(3)
-  Doubler {
-    carried,
-    breath: if rng.below(3) == 0 { none } else { 3 + rng.below(4) },
-    inhale: 1 + rng.below(2),
-    change,
-    easy_change: change + rng.below(2),
-  }
-}
-
-// Up to four figures, each a note or a few that may overlap, with rests of any length between.
-pub fn draw_part(edit rng: random.Rng) -> List<Held> {
-  var notes = List<Held>()
-  for _ in 0..2 + rng.below(3) {
-    start = end_of(notes) + 1 + rng.below(4)
-    for _ in 0..[1, 1, 2, 3][rng.below(4)] {
-      from = start + rng.below(2)
-      notes.push(Held { height: 47 + rng.below(19), from, to: from + 1 + rng.below(2) })
-    }
-  }
-
-  notes.sorted_by(note => note.from)
-}
-
-fn class_name(semitones: Int) -> Text { name_of(60 + semitones).trim_suffix("4") }
-
-fn flute_text(flute: Flute, name: Str) -> Text {
-  (low, high) = (name_of(flute.low), name_of(flute.high))
-  """
-    wind {name}
-    range {low}..{high} comfortable {low}..{name_of(flute.high - 2)}
-    key {class_name(flute.key)}
-    easy {class_name(flute.easy)}
-    missing {class_name(flute.missing)}
-    chord {flute.chord}
-    """
-}
-
-pub fn doubler_text(doubler: Doubler) -> Text {
-  var lines: List<Text> = ["change {doubler.change} comfortable {doubler.easy_change}"]
-  lines.push(match doubler.breath {
-    some(breath) => "breath {breath} comfortable {breath - 1}\ninhale {doubler.inhale}"
-    none => "breath circular"
-  })
-
-  for index, instrument in doubler.carried {
-    lines.push(match instrument {
-      :flute(flute) => flute_text(flute, "number {index}")
-      :lute(lute) => model.lute_text(lute, "number {index}")
-    })
-  }
-
-  lines.join("\n")
-}
 
 fn model_passages(doubler: Doubler, notes: [Held]) -> List<List<Held>> {
   least_rest = if doubler.breath is none { 1 } else { doubler.inhale }
@@ -109,36 +23,6 @@ fn model_passages(doubler: Doubler, notes: [Held]) -> List<List<Held>> {
   }
 
   passages
-}
-
-fn worst_of(grades: [Grade]) -> Grade {
-  Grade.all.last_where(grade => grades.has(grade)) else :comfortable
-}
-
-fn within(amount: Int, easy_limit: Int, limit: Int) -> Grade {
-  if amount > limit { :unplayable } else if amount > easy_limit { :demanding } else { :comfortable }
-}
-
-fn flute_grade(flute: Flute, notes: [Held]) -> Grade {
-  worst_of(notes.map(note => {
-    class = note.height % 12
-    at_once = notes.count(other => other.from <= note.from < other.to)
-    if note.height < flute.low or class == flute.missing or at_once > flute.chord {
-      return :unplayable
-    }
-
-    is_in_key = [0, 2, 4, 5, 7, 9, 11].any(step => (flute.key + step) % 12 == class)
-    fingers: Grade = if is_in_key or class == flute.easy { :comfortable } else { :demanding }
-    worst_of([fingers, within(note.height, flute.high - 2, flute.high)])
-  }))
-}
-
-// Grades the notes alone, with no thought of breaths or changes.
-pub fn grade_on(instrument: Carried, notes: [Held]) -> Grade {
-  match instrument {
-    :flute(flute) => flute_grade(flute, notes)
-    :lute(lute) => model_grade(lute, notes)
-  }
 }
 
 // Nobody blows a string instrument.
@@ -181,15 +65,6 @@ fn performance(doubler: Doubler, phrases: [Phrase], choices: [Int]) -> List<Grad
 
   grades
 }
-
-// Sounds start and end on whole beats here.
-pub fn held_of(sounds: [Sound]) -> List<Held> {
-  sounds.map(sound => {
-    Held { height: sound.pitch.height(), from: whole(sound.start), to: whole(sound.end) }
-  })
-}
-
-fn whole(seconds: Fraction) -> Int { "{seconds}".to_int() else panic("not a whole number") }
 
 data Trial { doubler: Doubler, notes: List<Held>, text: Text, verdicts: List<Verdict> }
 
@@ -238,7 +113,7 @@ test "the fingering that's shown works, and the notes that are blamed are at fau
     for verdict in verdicts {
       (instrument, notes) = (doubler.carried[verdict.instrument], held_of(verdict.passage.sounds()))
       if verdict.grade != :unplayable and instrument is :lute(lute) {
-        strings = verdict.stops.flat_map(stops => stops.map(stop => Int(stop.string)))
+        strings = strings_shown(verdict)
         in_comfort = verdict.grade == :comfortable
         expect (text, fingering_works(lute, notes, strings, in_comfort)) == (text, true)
         fingered += 1
@@ -270,7 +145,7 @@ test "the fingering that's shown works, and the notes that are blamed are at fau
           :wide_stretch(_, _) => grade_on(instrument, culprits) == :unplayable
           :blocked_by_tie | :change_without_rest(_) => grade_on(instrument, notes) == :unplayable
           :long_breath(_, limit) => instrument is :flute(_)
-            and culprits == notes.filter(note => note.to - notes[0].from > whole(limit))
+            and culprits == notes.filter(note => note.to - notes[0].from > whole_seconds(limit))
           // The test above holds changes to the model.
           :quick_change(_) => continue
           :leap(_, _, _) => false  // These players have no limit on travel.
@@ -349,7 +224,7 @@ test "a breath mark ends a passage exactly when every note can keep half its len
   var rng = random.new(11), seen = Map<Bool, Int>()
   for _ in 0..2000 {
     drone = Held { height: 43, from: 0, to: 1 + rng.below(6) }
-    (notes, quarters) = (model.draw_notes(edit rng) + [drone], 1 + rng.below(12))
+    (notes, quarters) = (draw_notes(edit rng) + [drone], 1 + rng.below(12))
     limits = "breath 99\ninhale {quarters}/4\nwind sheng\nrange C2..C7\nchord 6"
     text = "{notes_text(notes)} ' C6"
     verdicts = grade_part(player_with(limits), music(text))
@@ -374,7 +249,7 @@ fn thinned(notes: [Held], kept: [Held]) -> List<Held> {
 test "the notes that a tie is said to block are enough for that, and each is needed" {
   var rng = random.new(12), with_bystanders = 0
   for _ in 0..10000 {
-    drawn = if rng.below(3) == 0 { model.draw_zither(edit rng) } else { model.draw_lute(edit rng) }
+    drawn = draw_lute_or_zither(edit rng)
     lute = Lute { ..drawn, chord: 4 }
     var heights = List.filled_by(12, step => 48 + step), notes = List<Held>()
     rng.shuffle(edit heights)
@@ -382,7 +257,7 @@ test "the notes that a tie is said to block are enough for that, and each is nee
       notes.push(Held { height: heights[at], from, to })
     }
 
-    (limits, text) = (model.lute_text(lute), notes_text(notes))
+    (limits, text) = (lute_text(lute), notes_text(notes))
     finding = grade_part(player_with(limits), music(text))[0].findings
         .first_where(f => f.problem is :blocked_by_tie)
       else continue
@@ -415,10 +290,6 @@ fn most_played_with(doubler: Doubler, phrases: [Phrase], at: Size, rewritten: Ph
 // The player has no need to breathe, or else so little breath that it often runs out.
 fn draw_shift_trial(edit rng: random.Rng, breath: Int?) -> Trial {
   Trial(Doubler { ..draw_doubler(edit rng), breath }, draw_part(edit rng))
-}
-
-pub fn is_out_of_breath(verdict: Verdict) -> Bool {
-  verdict.findings.any(f => f.grade == :unplayable and f.problem is :long_breath(_, _))
 }
 
 test "a shift for an unplayable passage is on an instrument that there's time to take up" {
@@ -478,16 +349,16 @@ test "a whole passage gets a shift if some octave lets more of the part be playe
 }
 
 fn hard_findings(lute: Lute, text: Str) -> List<Finding> {
-  grade_part(player_with(model.lute_text(lute)), music(text))
+  grade_part(player_with(lute_text(lute)), music(text))
     .flat_map(verdict => verdict.findings.filter(finding => finding.grade == :unplayable))
 }
 
 test "a limit on stopped strings adds only its own findings, which name just the stopped notes" {
   var rng = random.new(16), named = 0, beside_others = 0
   for _ in 0..8000 {
-    drawn = if rng.below(3) == 0 { model.draw_zither(edit rng) } else { model.draw_lute(edit rng) }
-    (lute, notes) = (model.with_stopping(drawn, edit rng), model.draw_notes(edit rng))
-    (limits, text) = (model.lute_text(lute), notes_text(notes))
+    drawn = draw_lute_or_zither(edit rng)
+    (lute, notes) = (with_stopping(drawn, edit rng), draw_notes(edit rng))
+    (limits, text) = (lute_text(lute), notes_text(notes))
     findings = hard_findings(lute, text)
     others = findings.filter(finding => finding.problem is not :too_many_stopped(_))
     expect (limits, text, others) == (limits, text, hard_findings(drawn, text))

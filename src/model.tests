@@ -3,157 +3,15 @@
 // The models work on plain numbers, and call nothing of the library's.
 import random
 import ./grading { grade_part }
+import ./helpers/drawn_music { Held, beats, draw_notes, notes_text }
+import ./helpers/drawn_players {
+  Lute, draw_lute, draw_lute_or_zither, draw_zither, lute_text, with_stopping,
+}
+import ./helpers/models {
+  all_lists, beat_works, fingering_works, frets_of, model_grade, stops_too_many,
+}
+import ./helpers/samples { dizi_player, music, player_with }
 import ./player { Grade }
-import ./samples { dizi_player, music, player_with }
-
-const note_names: List<Text> = ["C", "C#", "D", "Eb", "E", "F", "F#", "G", "G#", "A", "Bb", "B"]
-
-pub fn name_of(height: Int) -> Text { "{note_names[height % 12]}{height / 12 - 1}" }
-
-// `stopped` is the most strings that may be stopped at once, and then the most in comfort.
-pub data Lute {
-  style: Text,
-  tuning: List<Int>,
-  frets: Int,
-  span: Int,
-  easy_span: Int,
-  chord: Int,
-  stopped: (Int, Int)? = none,
-}
-
-// A note that sounds from beat `from` until just before beat `to`.
-pub data Held { height: Int, from: Int, to: Int }
-
-const beats = 4
-
-pub fn end_of(notes: [Held]) -> Int { notes.map(note => note.to).max() else 0 }
-
-pub fn draw_lute(edit rng: random.Rng) -> Lute {
-  easy_span = rng.below(3)
-  Lute {
-    style: if rng.below(2) == 0 { "plucked" } else { "bowed" },
-    tuning: [48, 48 + rng.below(5), 51 + rng.below(4)],
-    frets: 5 + rng.below(5),
-    span: easy_span + rng.below(3),
-    easy_span,
-    chord: 2 + rng.below(3),
-  }
-}
-
-pub fn draw_zither(edit rng: random.Rng) -> Lute {
-  Lute { ..draw_lute(edit rng), style: "zither", tuning: [48, 50, 52, 55, 57], frets: 2 }
-}
-
-pub fn with_stopping(lute: Lute, edit rng: random.Rng) -> Lute {
-  easy = 1 + rng.below(2)
-  Lute { ..lute, stopped: (easy + rng.below(2), easy) }
-}
-
-pub fn draw_notes(edit rng: random.Rng) -> List<Held> {
-  var notes = List<Held>()
-  for _ in 0..2 + rng.below(4) {
-    from = rng.below(beats)
-    notes.push(Held { height: 48 + rng.below(12), from, to: min(from + 1 + rng.below(2), beats) })
-  }
-
-  notes.sorted_by(note => note.from)
-}
-
-pub fn lute_text(lute: Lute, name: Str = "lute") -> Text {
-  """
-    {lute.style} {name}
-    tuning {lute.tuning.map(height => name_of(height)).join(" ")}
-    {if lute.style == "zither" { "press" } else { "frets" }} {lute.frets}
-    span {lute.span} comfortable {lute.easy_span}
-    chord {lute.chord}
-    {if lute.stopped is some((most, easy)) { "stopped {most} comfortable {easy}" } else { "" }}
-    """
-}
-
-pub fn notes_text(notes: [Held]) -> Text {
-  var text = ""
-  for beat in 0..max(beats, end_of(notes)) {
-    names = notes
-      .filter(note => note.from <= beat < note.to)
-      .map(note => name_of(note.height) + if note.to > beat + 1 { "~" } else { "" })
-    text.add(if names.is_empty() { "r " } else { "[{names.join(" ")}] " })
-  }
-
-  text
-}
-
-// Returns every list of `length` numbers that are below `choices`.
-pub fn all_lists(length: Int, choices: Int) -> List<List<Int>> {
-  var lists: List<List<Int>> = [[]]
-  for _ in 0..length {
-    lists = lists.flat_map(list => List.filled_by(choices, choice => list + [Int(choice)]))
-  }
-
-  lists
-}
-
-pub fn fingering_works(lute: Lute, notes: [Held], strings: [Int], in_comfort: Bool) -> Bool {
-  span = if in_comfort { lute.easy_span } else { lute.span }
-  frets = frets_of(lute, notes, strings)
-  if frets.any(fret => fret < 0 or fret > lute.frets) { return false }
-
-  for beat in 0..end_of(notes) {
-    if not beat_works(lute, notes, strings, span, beat) { return false }
-    if stops_too_many(lute, notes, strings, in_comfort, beat) { return false }
-  }
-
-  true
-}
-
-fn frets_of(lute: Lute, notes: [Held], strings: [Int]) -> List<Int> {
-  List.filled_by(notes.size, i => notes[i].height - lute.tuning[strings[i]])
-}
-
-fn stops_too_many(lute: Lute, notes: [Held], strings: [Int], in_comfort: Bool, beat: Int) -> Bool {
-  (most, easy) = lute.stopped else return false
-  frets = frets_of(lute, notes, strings)
-  stopped = List
-    .filled_by(notes.size, i => i)
-    .count(i => notes[i].from <= beat < notes[i].to and frets[i] > 0)
-  stopped > if in_comfort { easy } else { most }
-}
-
-fn beat_works(lute: Lute, notes: [Held], strings: [Int], span: Int, beat: Int) -> Bool {
-  frets = frets_of(lute, notes, strings)
-  sounding = List.filled_by(notes.size, i => i).filter(i => notes[i].from <= beat < notes[i].to)
-  if sounding.size > lute.chord { return false }
-  for a in sounding {
-    for b in sounding {
-      if a != b and strings[a] == strings[b] { return false }
-      apart = if lute.style == "zither" { strings[a] - strings[b] } else { frets[a] - frets[b] }
-      if frets[a] > 0 and frets[b] > 0 and apart > span { return false }
-      skips_one =
-        strings[a] + 1 < strings[b] and not sounding.any(c => strings[c] == strings[a] + 1)
-      if lute.style == "bowed" and skips_one { return false }
-    }
-  }
-
-  struck = sounding.filter(i => notes[i].from == beat).map(i => strings[i])
-  free_hands = if sounding.any(i => frets[i] > 0) { 1 } else { 2 }
-  lute.style != "zither" or can_pluck(struck, free_hands, span)
-}
-
-fn can_pluck(strings: [Int], hands: Int, span: Int) -> Bool {
-  notes = List.filled_by(strings.size, i => i)
-  all_lists(notes.size, hands).any(hand => {
-    notes.all(a => notes.all(b => hand[a] != hand[b] or strings[a] - strings[b] <= span))
-  })
-}
-
-pub fn model_grade(lute: Lute, notes: [Held]) -> Grade {
-  fingerings = all_lists(notes.size, lute.tuning.size)
-  if fingerings.any(strings => fingering_works(lute, notes, strings, in_comfort: true)) {
-    return :comfortable
-  }
-
-  is_playable = fingerings.any(strings => fingering_works(lute, notes, strings, in_comfort: false))
-  if is_playable { :demanding } else { :unplayable }
-}
 
 test "string music gets the grade of the best of all fingerings" {
   (is_zither, limits_stopping) = (each(false, true), each(false, true))
@@ -193,7 +51,7 @@ test "the fingering that's shown has the fewest demanding spots, and then lies l
   limits_stopping = each(false, true)
   var rng = random.new(8), with_several = 0
   for _ in 0..4000 {
-    var drawn = if rng.below(3) == 0 { draw_zither(edit rng) } else { draw_lute(edit rng) }
+    var drawn = draw_lute_or_zither(edit rng)
     if limits_stopping { drawn = with_stopping(drawn, edit rng) }
 
     // A wide gap between the two spans leaves many demanding fingerings to choose from.

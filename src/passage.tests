@@ -1,4 +1,4 @@
-import ./samples { dizi_player, music }
+import ./helpers/samples { dizi_player, music }
 
 // The sample player lasts 12 seconds, or 8 in comfort, and inhales in half a second.
 fn dizi_breathing() -> Breathing { dizi_player().breathing else panic("a wind player breathes") }

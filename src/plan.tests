@@ -1,7 +1,7 @@
 import ./fit { Fit }
+import ./helpers/samples { erhu_player, music }
 import ./neck { Neck }
 import ./passage { passages_of }
-import ./samples { erhu_player, music }
 
 fn changing() -> Changing { Changing { least: Fraction(2), comfortable: Fraction(4) } }
 

@@ -1,6 +1,6 @@
 import ./grading { grade_part }
+import ./helpers/samples { dizi_player, guzheng_player, music, pipa_player, player_with }
 import ./problem { Problem }
-import ./samples { dizi_player, guzheng_player, music, pipa_player, player_with }
 
 fn report_on(player: Player, text: Str, layout: Layout = Layout {}) -> List<Text> {
   report(player, grade_part(player, music(text)), layout)

@@ -1,8 +1,8 @@
 import random
-import ./model {
-  Held, Lute, draw_lute, draw_notes, lute_text, model_grade, notes_text, with_stopping,
-}
-import ./samples { d_dizi, music, pipa, pipa_player, player_with }
+import ./helpers/drawn_music { Held, draw_notes, notes_text }
+import ./helpers/drawn_players { Lute, draw_lute, lute_text, with_stopping }
+import ./helpers/models { model_grade }
+import ./helpers/samples { d_dizi, music, pipa, pipa_player, player_with }
 
 // Returns the group's notes once it's revoiced, and its grade.
 fn revoiced(instrument: Instrument, text: Str, mildest: Grade = :unplayable) -> Text {

@@ -1,14 +1,13 @@
 import random
 import ./grading { grade_part }
-import ./mixed_model {
-  Doubler, doubler_text, draw_doubler, draw_part, grade_on, held_of, is_out_of_breath,
-}
-import ./model { notes_text }
-import ./player { Player, worst }
-import ./samples {
+import ./helpers/drawn_music { draw_line, draw_part, name_of, notes_text }
+import ./helpers/drawn_players { Doubler, doubler_text, draw_doubler, draw_traveler, traveler_text }
+import ./helpers/models { all_lists, grade_on }
+import ./helpers/samples {
   dizi_and_pipa_player, dizi_player, erhu_player, guzheng_player, music, pipa_player, player_with,
 }
-import ./travel_model { draw_line, draw_traveler, traveler_text }
+import ./helpers/verdicts { held_of, is_out_of_breath }
+import ./player { Player, worst }
 import ./verdict { Verdict }
 
 // Returns the shifts for each passage.
@@ -387,7 +386,7 @@ test "every shift helps where the hand's travel is limited, and gives the grade 
 
 // Returns every way to shift each of a passage's single notes by up to an octave.
 fn near_shifts(passage: Passage) -> List<Transposition> {
-  model.all_lists(passage.groups.size, 3).map(choices => {
+  all_lists(passage.groups.size, 3).map(choices => {
     Transposition.notes(choices.map(choice => if choice == 1 {
       List<NoteShift>()
     } else {
@@ -405,7 +404,7 @@ test "a line gets a shift if one helps, and no other serves better with as few n
     limits = "plucked lute\ntuning C3 F3\nfrets 16\nspan {span}\ntravel {easy + rng.below(3)} comfortable {easy}"
     text = List
       .filled_by(3 + rng.below(4), _ => {
-        if rng.below(4) == 0 { "r" } else { model.name_of(48 + rng.below(22)) }
+        if rng.below(4) == 0 { "r" } else { name_of(48 + rng.below(22)) }
       })
       .join(" ")
 

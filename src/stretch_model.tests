@@ -1,11 +1,13 @@
 // Compares the findings of stretches on a neck with a model that follows the frets beat by beat.
 //
-// As in model.tests, the model works on plain numbers. A beat is a second.
+// The model works on plain numbers. A beat is a second.
 import random
 import ./grading { grade_part }
-import ./mixed_model { held_of }
-import ./model { Held, Lute, all_lists, draw_lute, end_of, fingering_works, lute_text, name_of }
-import ./samples { music, player_with }
+import ./helpers/drawn_music { Held, end_of, name_of }
+import ./helpers/drawn_players { Lute, draw_lute, lute_text }
+import ./helpers/models { all_lists, fingering_works }
+import ./helpers/samples { music, player_with }
+import ./helpers/verdicts { held_of, strings_shown }
 import ./verdict { Verdict }
 
 // Four strings and few frets, so that two notes often share a fret.
@@ -100,7 +102,7 @@ test "each stretch is one finding for as long as it's held, however its chords a
     if verdict.grade == :unplayable { continue }
 
     notes = held_of(verdict.passage.sounds())
-    strings = verdict.stops.flat_map(stops => stops.map(stop => Int(stop.string)))
+    strings = strings_shown(verdict)
     fingers = fingers_of(lute, notes, strings)
     (expected, reported) = (new_stretches(lute, fingers), reported_stretches(verdict))
     expect (limits, text, reported.size) == (limits, text, expected.size)

@@ -1,63 +1,18 @@
 // Compares the grades with a slow model that tries every fingering of a whole part, for players
 // whose hands travel only so fast.
 //
-// As in model.tests, the model works on plain numbers. A beat is a second.
+// The model works on plain numbers. A beat is a second.
 import random
 import ./grading { grade_part }
-import ./mixed_model { held_of }
-import ./model { Held, Lute, all_lists, end_of, fingering_works, notes_text }
+import ./helpers/drawn_music { Held, draw_line, draw_notes, end_of, notes_text }
+import ./helpers/drawn_players {
+  Fiddle, Traveler, draw_lute, draw_traveler, lute_text, traveler_text, with_stopping,
+}
+import ./helpers/models { all_lists, fingering_works }
+import ./helpers/samples { music, player_with }
+import ./helpers/verdicts { held_of, strings_shown }
 import ./player { Grade }
-import ./samples { music, player_with }
 import ./verdict { Verdict }
-
-// `travel` is the most frets in two seconds, and then the most in comfort.
-pub data Fiddle { lute: Lute, travel: (Int, Int)? }
-
-// A change takes `change` seconds, or one more in comfort.
-pub data Traveler { fiddles: List<Fiddle>, change: Int }
-
-fn draw_fiddle(edit rng: random.Rng) -> Fiddle {
-  (span, easy) = (rng.below(3), 1 + rng.below(5))
-  lute = Lute { ..model.draw_lute(edit rng), frets: 10 + rng.below(6), span, easy_span: span }
-  Fiddle { lute, travel: (easy + rng.below(5), easy) }
-}
-
-// At times there's a second instrument, which may have no limit on travel.
-pub fn draw_traveler(edit rng: random.Rng) -> Traveler {
-  var fiddles: List<Fiddle> = [draw_fiddle(edit rng)]
-  if rng.below(2) == 0 {
-    second = draw_fiddle(edit rng)
-    fiddles.push(if rng.below(3) == 0 { Fiddle { ..second, travel: none } } else { second })
-    rng.shuffle(edit fiddles)
-  }
-
-  Traveler { fiddles, change: 1 + rng.below(2) }
-}
-
-pub fn traveler_text(traveler: Traveler) -> Text {
-  var lines: List<Text> = ["change {traveler.change} comfortable {traveler.change + 1}"]
-  for index, fiddle in traveler.fiddles {
-    lines.push(model.lute_text(fiddle.lute, "number {index}"))
-    if fiddle.travel is some((most, easy)) { lines.push("travel {most}/2 comfortable {easy}/2") }
-  }
-
-  lines.join("\n")
-}
-
-// Up to seven notes, some together or tied over others, with short rests and many open strings.
-pub fn draw_line(edit rng: random.Rng) -> List<Held> {
-  var notes = List<Held>(), from = 0
-  for _ in 0..3 + rng.below(5) {
-    height = if rng.below(5) == 0 { 48 } else { 48 + rng.below(19) }
-    if not notes.any(note => note.height == height and note.to > from) {
-      notes.push(Held { height, from, to: from + [1, 1, 1, 2][rng.below(4)] })
-    }
-
-    from += [0, 1, 1, 1, 1, 2, 2, 3][rng.below(8)]
-  }
-
-  notes
-}
 
 fn model_passages(notes: [Held]) -> List<List<Held>> {
   var passages = List<List<Held>>()
@@ -203,7 +158,7 @@ fn least_burden(traveler: Traveler, passages: [List<Held>]) -> Burden? {
 
 fn shown_take(traveler: Traveler, verdict: Verdict) -> Take? {
   if verdict.grade == :unplayable { return none }
-  strings = verdict.stops.flat_map(stops => stops.map(stop => Int(stop.string)))
+  strings = strings_shown(verdict)
   Take(traveler, verdict.instrument, held_of(verdict.passage.sounds()), strings)
 }
 
@@ -290,9 +245,9 @@ test "a limit on travel that's never reached changes nothing, unless it saves a 
   set_time_limit(120s)
   var rng = random.new(23)
   for _ in 0..3000 {
-    drawn = model.draw_lute(edit rng)
-    lute = if rng.below(2) == 0 { model.with_stopping(drawn, edit rng) } else { drawn }
-    (limits, text) = (model.lute_text(lute), notes_text(model.draw_notes(edit rng)))
+    drawn = draw_lute(edit rng)
+    lute = if rng.below(2) == 0 { with_stopping(drawn, edit rng) } else { drawn }
+    (limits, text) = (lute_text(lute), notes_text(draw_notes(edit rng)))
     limited = grade_part(player_with("{limits}\ntravel 9"), music(text))
     free = grade_part(player_with(limits), music(text))
     if finding_count(limited) < finding_count(free) and text.contains("~") { continue }

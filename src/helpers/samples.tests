@@ -1,8 +1,11 @@
 // Players and music that several modules' tests share.
-import ./player { Instrument, Player }
-import ./players_text { read_players }
-import ./score { Group }
-import ./score_text { read_score }
+import ../fit { Fit }
+import ../neck { Neck }
+import ../passage { Passage }
+import ../player { Instrument, Player }
+import ../players_text { read_players }
+import ../score { Group }
+import ../score_text { read_score }
 
 // Takes what follows a `player` line.
 pub fn player_with(limits: Str) -> Player {
@@ -14,6 +17,12 @@ pub fn player_with(limits: Str) -> Player {
 pub fn music(text: Str) -> List<Group> {
   parts = read_score("tempo 60\npart Sample\n{text}") catch e { panic("{e}") }
   parts[0].groups
+}
+
+// Takes all the music as one passage, which is the whole part.
+pub fn fit_of(instrument: Instrument, text: Str) -> Fit {
+  passage = Passage { groups: music(text) }
+  Fit(instrument, passage, Neck.of(instrument, [passage]).map(neck => Frozen.of(neck)), 0)
 }
 
 pub fn pipa_player(more: Str = "") -> Player {
