@@ -1,12 +1,14 @@
-// Compares the advice on where to breathe with a slow model that tries every set of marks.
+// Checks breath marks, and compares the advice on them with a slow model that tries every set.
 //
 // The model works on plain numbers, and calls nothing of the library's. Times are in quarters of a
 // second.
 import random
 import ./fraction { Fraction }
 import ./grading { grade_part }
+import ./helpers/drawn_music { Held, draw_notes, notes_text }
 import ./helpers/models { all_lists }
 import ./helpers/samples { music, player_with }
+import ./helpers/verdicts { held_of }
 import ./verdict { Verdict }
 
 data Lungs { most: Size, comfortable: Size, inhale: Size }
@@ -151,4 +153,23 @@ test "with the marks written in, each gives a breath, and the longest phrase is 
   }
 
   expect tried >= 500
+}
+
+test "a breath mark ends a passage exactly when every note can keep half its length" {
+  var rng = random.new(11), seen = Map<Bool, Int>()
+  for _ in 0..2000 {
+    drone = Held { height: 43, from: 0, to: 1 + rng.below(6) }
+    (notes, quarters) = (draw_notes(edit rng) + [drone], 1 + rng.below(12))
+    limits = "breath 99\ninhale {quarters}/4\nwind sheng\nrange C2..C7\nchord 6"
+    text = "{notes_text(notes)} ' C6"
+    verdicts = grade_part(player_with(limits), music(text))
+
+    last = try verdicts.last()
+    next_start = (try held_of(last.passage.sounds()).last()).from
+    fits = notes.all(note => 2 * (note.from + note.to) + quarters <= 4 * next_start)
+    expect (limits, text, last.passage.sounds().size == 1) == (limits, text, fits)
+    seen.increment(fits)
+  }
+
+  expect [false, true].all(fits => (seen.get(fits) else 0) >= 100)
 }

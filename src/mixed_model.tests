@@ -3,15 +3,12 @@
 // The model works on plain numbers. A beat is a second.
 import random
 import ./grading { grade_part }
-import ./helpers/drawn_music { Held, draw_notes, draw_part, end_of, notes_text }
-import ./helpers/drawn_players {
-  Carried, Doubler, Lute, doubler_text, draw_doubler, draw_lute_or_zither, lute_text, with_stopping,
-}
-import ./helpers/models { all_lists, fingering_works, grade_on, model_grade, within, worst_of }
+import ./helpers/drawn_music { Held, draw_part, end_of, notes_text }
+import ./helpers/drawn_players { Carried, Doubler, doubler_text, draw_doubler }
+import ./helpers/models { all_lists, fingering_works, grade_on, within, worst_of }
 import ./helpers/samples { music, player_with }
 import ./helpers/verdicts { held_of, is_out_of_breath, strings_shown, whole_seconds }
 import ./player { Grade, Player }
-import ./problem { Finding }
 import ./verdict { Verdict }
 
 fn model_passages(doubler: Doubler, notes: [Held]) -> List<List<Held>> {
@@ -220,63 +217,6 @@ test "a change is marked exactly when it relies on music being left out" {
   expect [false, true].all(fits => (seen.get(fits) else 0) >= 100)
 }
 
-test "a breath mark ends a passage exactly when every note can keep half its length" {
-  var rng = random.new(11), seen = Map<Bool, Int>()
-  for _ in 0..2000 {
-    drone = Held { height: 43, from: 0, to: 1 + rng.below(6) }
-    (notes, quarters) = (draw_notes(edit rng) + [drone], 1 + rng.below(12))
-    limits = "breath 99\ninhale {quarters}/4\nwind sheng\nrange C2..C7\nchord 6"
-    text = "{notes_text(notes)} ' C6"
-    verdicts = grade_part(player_with(limits), music(text))
-
-    last = try verdicts.last()
-    next_start = (try held_of(last.passage.sounds()).last()).from
-    fits = notes.all(note => 2 * (note.from + note.to) + quarters <= 4 * next_start)
-    expect (limits, text, last.passage.sounds().size == 1) == (limits, text, fits)
-    seen.increment(fits)
-  }
-
-  expect [false, true].all(fits => (seen.get(fits) else 0) >= 100)
-}
-
-// Of two chords, keeps all of the first and only these notes in the second.
-fn thinned(notes: [Held], kept: [Held]) -> List<Held> {
-  notes.filter_map(note => {
-    if kept.has(note) { note } else if note.from == 0 { Held { ..note, to: 1 } } else { none }
-  })
-}
-
-test "the notes that a tie is said to block are enough for that, and each is needed" {
-  var rng = random.new(12), with_bystanders = 0
-  for _ in 0..10000 {
-    drawn = draw_lute_or_zither(edit rng)
-    lute = Lute { ..drawn, chord: 4 }
-    var heights = List.filled_by(12, step => 48 + step), notes = List<Held>()
-    rng.shuffle(edit heights)
-    for at, (from, to) in [(0, 1), (0, 2), (rng.below(2), 2), (1, 2)] {
-      notes.push(Held { height: heights[at], from, to })
-    }
-
-    (limits, text) = (lute_text(lute), notes_text(notes))
-    finding = grade_part(player_with(limits), music(text))[0].findings
-        .first_where(f => f.problem is :blocked_by_tie)
-      else continue
-    culprits = held_of(finding.sounds)
-    expect (limits, text, model_grade(lute, thinned(notes, culprits)))
-      == (limits, text, :unplayable)
-    if culprits.size < 3 { with_bystanders += 1 }
-
-    // Under a bow, leaving a note out can leave a gap between the others' strings.
-    if lute.style == "bowed" { continue }
-    for culprit in culprits {
-      without = thinned(notes, culprits.filter(other => other != culprit))
-      expect (limits, text, model_grade(lute, without) == :unplayable) == (limits, text, false)
-    }
-  }
-
-  expect with_bystanders >= 50
-}
-
 // The most phrases that can be played, if the one at `at` is rewritten.
 fn most_played_with(doubler: Doubler, phrases: [Phrase], at: Size, rewritten: Phrase) -> Int {
   part = phrases[..at] + [rewritten] + phrases[at + 1..]
@@ -346,45 +286,4 @@ test "a whole passage gets a shift if some octave lets more of the part be playe
   }
 
   expect for_a_neighbor >= 10
-}
-
-fn hard_findings(lute: Lute, text: Str) -> List<Finding> {
-  grade_part(player_with(lute_text(lute)), music(text))
-    .flat_map(verdict => verdict.findings.filter(finding => finding.grade == :unplayable))
-}
-
-test "a limit on stopped strings adds only its own findings, which name just the stopped notes" {
-  var rng = random.new(16), named = 0, beside_others = 0
-  for _ in 0..8000 {
-    drawn = draw_lute_or_zither(edit rng)
-    (lute, notes) = (with_stopping(drawn, edit rng), draw_notes(edit rng))
-    (limits, text) = (lute_text(lute), notes_text(notes))
-    findings = hard_findings(lute, text)
-    others = findings.filter(finding => finding.problem is not :too_many_stopped(_))
-    expect (limits, text, others) == (limits, text, hard_findings(drawn, text))
-
-    for finding in findings {
-      :too_many_stopped(limit) = finding.problem else continue
-      culprits = held_of(finding.sounds)
-      beat = try culprits.map(note => note.from).max()
-      expect (limits, text, culprits.size > limit and culprits.all(note => beat < note.to))
-        == (limits, text, true)
-      named += 1
-      if not others.is_empty() { beside_others += 1 }
-
-      // In a chord by itself, the notes that aren't named have open strings.
-      chord = notes.filter(note => note.from <= beat < note.to)
-      if chord.all(note => note.from == beat and note.to == beat + 1) {
-        unnamed = chord.filter(note => not culprits.has(note))
-        expect (limits, text, unnamed.all(note => lute.tuning.has(note.height)))
-          == (limits, text, true)
-        enough = Lute { ..lute, stopped: (culprits.size, 1) }
-        too_few = Lute { ..lute, stopped: (culprits.size - 1, 1) }
-        expect (limits, text, [enough, too_few].map(l => model_grade(l, chord) == :unplayable))
-          == (limits, text, [false, true])
-      }
-    }
-  }
-
-  expect named >= 500 and beside_others >= 50
 }

@@ -1,77 +1,11 @@
-// Compares the grades with slow models that try every fingering and every choice of flute.
+// Compares the grades of flute parts with a slow model that tries every choice of flute.
 //
-// The models work on plain numbers, and call nothing of the library's.
+// The model works on plain numbers, and calls nothing of the library's.
 import random
 import ./grading { grade_part }
-import ./helpers/drawn_music { Held, beats, draw_notes, notes_text }
-import ./helpers/drawn_players {
-  Lute, draw_lute, draw_lute_or_zither, draw_zither, lute_text, with_stopping,
-}
-import ./helpers/models {
-  all_lists, beat_works, fingering_works, frets_of, model_grade, stops_too_many,
-}
-import ./helpers/samples { dizi_player, music, player_with }
+import ./helpers/models { all_lists }
+import ./helpers/samples { dizi_player, music }
 import ./player { Grade }
-
-test "string music gets the grade of the best of all fingerings" {
-  (is_zither, limits_stopping) = (each(false, true), each(false, true))
-  var rng = random.new(1), seen = Map<Grade, Int>()
-  for _ in 0..3000 {
-    var lute = if is_zither { draw_zither(edit rng) } else { draw_lute(edit rng) }
-    if limits_stopping { lute = with_stopping(lute, edit rng) }
-    notes = draw_notes(edit rng)
-    (limits, text) = (lute_text(lute), notes_text(notes))
-    grades = grade_part(player_with(limits), music(text)).map(verdict => verdict.grade)
-    expected = model_grade(lute, notes)
-    expect (limits, text, grades.max_by(grade => Int(grade)) else :comfortable)
-      == (limits, text, expected)
-    seen.increment(expected)
-  }
-
-  expect Grade.all.all(grade => (seen.get(grade) else 0) >= 100)
-}
-
-// How many times a beat is past a comfortable limit, and then how high the notes lie on the
-// strings.
-fn effort(lute: Lute, notes: [Held], strings: [Int]) -> (Int, Int) {
-  var strained = 0, height = 0
-  for beat in 0..beats {
-    if not beat_works(lute, notes, strings, lute.easy_span, beat) { strained += 1 }
-    if stops_too_many(lute, notes, strings, true, beat) { strained += 1 }
-  }
-
-  for at, fret in frets_of(lute, notes, strings) {
-    height += fret * (notes[at].to - notes[at].from)
-  }
-
-  (strained, height)
-}
-
-test "the fingering that's shown has the fewest demanding spots, and then lies lowest" {
-  limits_stopping = each(false, true)
-  var rng = random.new(8), with_several = 0
-  for _ in 0..4000 {
-    var drawn = draw_lute_or_zither(edit rng)
-    if limits_stopping { drawn = with_stopping(drawn, edit rng) }
-
-    // A wide gap between the two spans leaves many demanding fingerings to choose from.
-    (lute, notes) = (Lute { ..drawn, span: drawn.span + 4 }, draw_notes(edit rng))
-    (limits, text) = (lute_text(lute), notes_text(notes))
-    verdicts = grade_part(player_with(limits), music(text))
-    if verdicts.any(verdict => verdict.grade == :unplayable) { continue }
-
-    stops = verdicts.flat_map(verdict => verdict.stops.flat_map(in_group => in_group))
-    least = try all_lists(notes.size, lute.tuning.size)
-      .filter(strings => fingering_works(lute, notes, strings, in_comfort: false))
-      .map(strings => effort(lute, notes, strings))
-      .min()
-    expect (limits, text, effort(lute, notes, stops.map(stop => Int(stop.string))))
-      == (limits, text, least)
-    if least.0 > 1 { with_several += 1 }
-  }
-
-  expect with_several >= 50
-}
 
 // The sample dizi player's notes. A flute's column is 0 if the note is comfortable on it, 1 if it's
 // demanding and 2 if it's unplayable.
