@@ -1,6 +1,7 @@
 // The audit never fails on what the search finds, so these tests forge wrong verdicts.
 import ./helpers/samples {
-  dizi_and_pipa_player, dizi_player, erhu_player, guzheng_player, music, pipa_player, player_with,
+  dizi_and_pipa_player, dizi_player, erhu_player, music, player_with, short_pipa_player,
+  small_guzheng_player,
 }
 import ./passage { Passage }
 import ./player { Grade }
@@ -47,21 +48,21 @@ test "a flute is held to its range, its notes and the breath" {
 }
 
 test "a stop has to give its note" {
-  expect accepts(pipa_player(), "B3", :comfortable, [(3, 2)])
-  expect not accepts(pipa_player(), "B3", :demanding, [each((3, 3), (4, 2), (0, 14))])
-  expect not accepts(pipa_player(), "B3", :demanding)
+  expect accepts(short_pipa_player(), "B3", :comfortable, [(3, 2)])
+  expect not accepts(short_pipa_player(), "B3", :demanding, [each((3, 3), (4, 2), (0, 14))])
+  expect not accepts(short_pipa_player(), "B3", :demanding)
 }
 
 test "a string can't sound two notes at once, but can take one after another" {
-  expect not accepts(pipa_player(), "[A3 B3]", :demanding, [(3, 0), (3, 2)])
-  expect not accepts(pipa_player(), "A3~ [A3 B3]", :demanding, [(3, 0), (3, 2)])
-  expect accepts(pipa_player(), "[A2~ A3] [A2 B3]", :comfortable, [(0, 0), (3, 0), (3, 2)])
+  expect not accepts(short_pipa_player(), "[A3 B3]", :demanding, [(3, 0), (3, 2)])
+  expect not accepts(short_pipa_player(), "A3~ [A3 B3]", :demanding, [(3, 0), (3, 2)])
+  expect accepts(short_pipa_player(), "[A2~ A3] [A2 B3]", :comfortable, [(0, 0), (3, 0), (3, 2)])
 }
 
 test "a hand is held to its span, and a bow to neighboring strings" {
-  expect accepts(pipa_player(), "[B2 Eb4]", :demanding, [(0, 2), (3, 6)])
-  expect not accepts(pipa_player(), "[B2 Eb4]", :comfortable, [(0, 2), (3, 6)])
-  expect not accepts(pipa_player(), "B2~ [B2 E4]", :demanding, [(0, 2), (3, 7)])
+  expect accepts(short_pipa_player(), "[B2 Eb4]", :demanding, [(0, 2), (3, 6)])
+  expect not accepts(short_pipa_player(), "[B2 Eb4]", :comfortable, [(0, 2), (3, 6)])
+  expect not accepts(short_pipa_player(), "B2~ [B2 E4]", :demanding, [(0, 2), (3, 7)])
 
   gehu = player_with("bowed gehu\ntuning C2 G2 D3 A3\nfrets 24\nspan 4")
   expect accepts(gehu, "[C2 D3]", :comfortable, [(0, 0), (1, 7)])
@@ -69,7 +70,7 @@ test "a hand is held to its span, and a bow to neighboring strings" {
 }
 
 test "a zither player has two hands" {
-  player = guzheng_player()
+  player = small_guzheng_player()
   expect accepts(player, "[D3 D4 D6]", :comfortable, [(0, 0), (5, 0), (15, 0)])
   expect not accepts(player, "[D3 E4 D6]", :demanding, [(0, 0), (6, 0), (15, 0)])
   expect accepts(player, "D3~ [D3 G4]", :comfortable, [(0, 0), (7, 1)])
@@ -95,7 +96,7 @@ test "a verdict needs an instrument that the player has, and stops for every gro
   groups = music("A3")
   expect not passes_audit(dizi_player(), music("D5"), [forged(music("D5"), :comfortable, 2)])
   verdict = Verdict { ..forged(groups, :comfortable, 0), stops: [] }
-  expect not passes_audit(pipa_player(), groups, [verdict])
+  expect not passes_audit(short_pipa_player(), groups, [verdict])
 }
 
 test "no music goes ungraded" {
@@ -177,7 +178,7 @@ test "only a wind instrument is held to the breath, or blamed for it" {
 }
 
 test "a hand stops only so many strings, counting tied notes and not open ones" {
-  player = pipa_player("stopped 2 comfortable 1")
+  player = short_pipa_player("stopped 2 comfortable 1")
   expect accepts(player, "[A2 D3 B3]", :comfortable, [(0, 0), (1, 0), (3, 2)])
   expect accepts(player, "[B2 D3 B3]", :demanding, [(0, 2), (1, 0), (3, 2)])
   expect not accepts(player, "[B2 D3 B3]", :comfortable, [(0, 2), (1, 0), (3, 2)])
@@ -215,7 +216,7 @@ test "a move crosses open strings and unplayable passages" {
 
 test "a tied note is part of a grip, which is made only when a stopped note is struck" {
   // The open E3 joins the chords into one group.
-  player = pipa_player("travel 3")
+  player = short_pipa_player("travel 3")
   stops: List<(Size, Size)> = [(2, 0), (0, 2), (3, 6), (3, 9)]
   expect accepts(player, "[E3~ B2~] [E3~ B2 Eb4] [E3 F#4]", :demanding, stops)
   expect not accepts(player, "[E3~ B2~] [E3~ B2 Eb4]:0.99 [E3 F#4]", :demanding, stops)
@@ -265,7 +266,7 @@ test "suggested marks are in order, between notes, and give time to inhale" {
   expect not accepts_advice("D5:5 D5 D5", each([2, 1], [1, 1], [0, 1], [1, 3], [1, 4]), each(5, 10))
   expect accepts_advice("D5:4 D5:1 D5:6", [2], 6)
   expect not accepts_advice("D5:4 D5:0.99 D5:6", [2], 6)
-  expect not accepts_advice("D5:5 D5 D5", [1, 2], 5, pipa_player())
+  expect not accepts_advice("D5:5 D5 D5", [1, 2], 5, short_pipa_player())
 }
 
 test "suggested marks bring a passage within a limit that it was past" {

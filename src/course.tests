@@ -2,13 +2,13 @@ import random
 import ./fingering { Trouble, finger }
 import ./helpers/drawn_music { draw_notes, notes_text }
 import ./helpers/drawn_players { Lute, draw_lute, lute_text, with_stopping }
-import ./helpers/samples { fit_of, music, pipa_player, player_with }
+import ./helpers/samples { fit_of, music, player_with, short_pipa_player }
 
 fn course_of(instrument: Instrument, text: Str) -> Course { fit_of(instrument, text).course }
 
 // Gives each chord's grips by their frets.
 fn grips_on_pipa(text: Str, more: Str = "") -> List<Text> {
-  course_of(pipa_player("travel 9\n{more}").instruments[0], text).layers
+  course_of(short_pipa_player("travel 9\n{more}").instruments[0], text).layers
     .map(layer => layer.steps.map(step => "{step.grip.map(touch => touch.stop.fret)}").join(" "))
 }
 
@@ -23,7 +23,7 @@ test "an unplayable chord has an empty step, after which its tied notes can take
 }
 
 test "with no limit on travel, a course has no steps, and its spots are settled" {
-  course = course_of(pipa_player().instruments[0], "[B2 Eb4] A3 [B2 Eb4]")
+  course = course_of(short_pipa_player().instruments[0], "[B2 Eb4] A3 [B2 Eb4]")
   expect course.layers.is_empty() and course.settled_spots == 2
 }
 

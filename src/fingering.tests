@@ -1,4 +1,6 @@
-import ./helpers/samples { d_dizi, guzheng_player, music, pipa, pipa_player, player_with }
+import ./helpers/samples {
+  d_dizi, music, player_with, short_pipa, short_pipa_player, small_guzheng,
+}
 import ./pitch { Range }
 
 fn faults(instrument: Instrument, text: Str) -> List<Fault> {
@@ -7,7 +9,7 @@ fn faults(instrument: Instrument, text: Str) -> List<Fault> {
 
 // Each sound's stop on the pipa, as string/fret.
 fn stops(text: Str) -> Text {
-  finger(pipa(), music(text)[0]).stops.map(stop => "{stop.string}/{stop.fret}").join(" ")
+  finger(short_pipa(), music(text)[0]).stops.map(stop => "{stop.string}/{stop.fret}").join(" ")
 }
 
 test "a flute's notes are graded by its range and its key" {
@@ -30,7 +32,7 @@ test "a note goes as low on the strings as it can" {
 
 test "a comfortable grip is chosen over a lower one" {
   expect stops("[Bb3 G#3]") == "2/6 1/6"
-  expect faults(pipa(), "[Bb3 G#3]").is_empty()
+  expect faults(short_pipa(), "[Bb3 G#3]").is_empty()
 }
 
 test "a tied note leaves free the string that a later note needs" {
@@ -40,13 +42,13 @@ test "a tied note leaves free the string that a later note needs" {
 
 test "a tied note can't move to another string" {
   // Beside Bb2, the hand only reaches B3 on the top string, and no other string has F4.
-  expect faults(pipa(), each("[Bb2 B3]", "[B3 F4]")).is_empty()
-  expect faults(pipa(), "[Bb2 B3~] [B3 F4]") == [unplayable(:blocked_by_tie, [1, 2])]
+  expect faults(short_pipa(), each("[Bb2 B3]", "[B3 F4]")).is_empty()
+  expect faults(short_pipa(), "[Bb2 B3~] [B3 F4]") == [unplayable(:blocked_by_tie, [1, 2])]
   expect stops("[Bb2 B3~] [B3 F4]") == ""
 }
 
 test "open strings beside a blocked note aren't blamed with it" {
-  expect faults(pipa(), "[Bb2 B3~] [B3 F4 A2 D3]") == [unplayable(:blocked_by_tie, [1, 2])]
+  expect faults(short_pipa(), "[Bb2 B3~] [B3 F4 A2 D3]") == [unplayable(:blocked_by_tie, [1, 2])]
 }
 
 test "under a bow, the whole of a blocked chord is blamed" {
@@ -56,55 +58,53 @@ test "under a bow, the whole of a blocked chord is blamed" {
 }
 
 test "a held note keeps its string from a later one" {
-  expect faults(pipa(), "A2~ [A2 C3]") == [unplayable(:shared_string, [0, 1])]
+  expect faults(short_pipa(), "A2~ [A2 C3]") == [unplayable(:shared_string, [0, 1])]
 }
 
 test "a stretch that's held is reported once" {
-  expect faults(pipa(), "[B2 Eb4]~ [B2 Eb4]~ [Eb4 B2 D3]")
+  expect faults(short_pipa(), "[B2 Eb4]~ [B2 Eb4]~ [Eb4 B2 D3]")
     == [Fault { grade: :demanding, problem: :wide_stretch(4, 2), sounds: [0, 1] }]
 }
 
 test "a stretch that's too wide to play is reported once too" {
   text = each("[Bb2 E4 A4]~ [Bb2 E4 A4]", "[Bb2 E4 A4]~ [A4 Bb2 E4]", "[Bb2~ E4 A4~] [A4 Bb2]")
-  expect faults(pipa(), text) == [unplayable(:wide_stretch(6, 4), [0, 1])]
+  expect faults(short_pipa(), text) == [unplayable(:wide_stretch(6, 4), [0, 1])]
 }
 
 test "a stretch is a new finding if a fret changes, or if no note on one of them is tied" {
-  expect faults(pipa(), each("[B2 Eb4~] [B2 Eb4]", "[B2~ D4~] [B2 D4 Bb3]")).size == 2
-  expect faults(pipa(), each("[Bb2 A4~] [Bb2 A4]", "[Bb2~ E4] [Bb2 A4]")).size == 2
+  expect faults(short_pipa(), each("[B2 Eb4~] [B2 Eb4]", "[B2~ D4~] [B2 D4 Bb3]")).size == 2
+  expect faults(short_pipa(), each("[Bb2 A4~] [Bb2 A4]", "[Bb2~ E4] [Bb2 A4]")).size == 2
 }
 
 test "a stretch that's kept up inside a wider one isn't a new finding after it" {
-  expect faults(pipa(), "[B2~ D4~] [B2~ D4~ Bb3] [D4 B2]") == [
+  expect faults(short_pipa(), "[B2~ D4~] [B2~ D4~ Bb3] [D4 B2]") == [
     Fault { grade: :demanding, problem: :wide_stretch(3, 2), sounds: [0, 1] },
     Fault { grade: :demanding, problem: :wide_stretch(4, 2), sounds: [0, 2] },
   ]
 }
 
 test "faults after the first are named too" {
-  expect faults(pipa(), "[A3~ C2] [A3~ A2 B2] [A3 A2 D3 E3 E3]") == [
+  expect faults(short_pipa(), "[A3~ C2] [A3~ A2 B2] [A3 A2 D3 E3 E3]") == [
     unplayable(:no_string, [1]),
     unplayable(:shared_string, [2, 3]),
     unplayable(:too_many_notes(4), [0, 4, 5, 6, 7]),
   ]
 }
 
-fn guzheng() -> Instrument { guzheng_player().instruments[0] }
-
 test "a zither is plucked by two hands, unless one is pressing" {
-  expect faults(guzheng(), each("[D3 D4 D5 D6]", "[D3 C4]")).is_empty()
-  expect faults(guzheng(), "[D3 E4 D6]") == [unplayable(:wide_stretch(6, 5), [0, 1, 2])]
-  expect faults(guzheng(), "[D3 G4]") == [unplayable(:wide_stretch(7, 5), [0, 1])]
+  expect faults(small_guzheng(), each("[D3 D4 D5 D6]", "[D3 C4]")).is_empty()
+  expect faults(small_guzheng(), "[D3 E4 D6]") == [unplayable(:wide_stretch(6, 5), [0, 1, 2])]
+  expect faults(small_guzheng(), "[D3 G4]") == [unplayable(:wide_stretch(7, 5), [0, 1])]
 }
 
 test "a zither's open string rings by itself, but a pressed one keeps a hand" {
-  expect faults(guzheng(), "D3~ [D3 G5]").is_empty()
-  expect faults(guzheng(), "G3~ [G3 G5]") == [unplayable(:wide_stretch(10, 5), [0, 1])]
-  expect faults(guzheng(), "F#3~ [F#3 G3]").is_empty()  // The F# is pressed up from E.
-  expect faults(guzheng(), "A3~ [A3 Bb3]") == [unplayable(:shared_string, [0, 1])]
+  expect faults(small_guzheng(), "D3~ [D3 G5]").is_empty()
+  expect faults(small_guzheng(), "G3~ [G3 G5]") == [unplayable(:wide_stretch(10, 5), [0, 1])]
+  expect faults(small_guzheng(), "F#3~ [F#3 G3]").is_empty()  // The F# is pressed up from E.
+  expect faults(small_guzheng(), "A3~ [A3 Bb3]") == [unplayable(:shared_string, [0, 1])]
 }
 
-fn pipa_stopping(limit: Str) -> Instrument { pipa_player("stopped {limit}").instruments[0] }
+fn pipa_stopping(limit: Str) -> Instrument { short_pipa_player("stopped {limit}").instruments[0] }
 
 test "a note goes higher on the strings to leave another's string open" {
   expect stops("[E3 F3]") == "1/2 2/1"
@@ -127,7 +127,7 @@ test "a tied note counts as stopped if an earlier chord kept it off its open str
 
 test "a chord that's unplayable anyway is explained without the limit on stopped strings" {
   text = each("[Bb2 F#4]", "[B2 C3]", "[C2 B2 F3]", "[B2 F3 G3 B3 C4]")
-  expect faults(pipa_stopping("1"), text) == faults(pipa(), text)
+  expect faults(pipa_stopping("1"), text) == faults(short_pipa(), text)
   expect faults(pipa_stopping("1"), "[Bb2 B3~] [B3 F4]")
     == [unplayable(:too_many_stopped(1), [0, 1]), unplayable(:blocked_by_tie, [1, 2])]
 }
@@ -143,11 +143,11 @@ test "too many stopped strings are named along with a run's other faults" {
 test "the stops that are wanted are used if they can be played, even where others are easier" {
   (group, stretched) =
     (music("[Bb3 G#3]")[0], [Stop { string: 3, fret: 1 }, Stop { string: 2, fret: 4 }])
-  expect finger(pipa(), group, stretched) == Fingering {
+  expect finger(short_pipa(), group, stretched) == Fingering {
     faults: [Fault { grade: :demanding, problem: :wide_stretch(3, 2), sounds: [0, 1] }],
     stops: stretched,
   }
 
   clashing = [Stop { string: 2, fret: 6 }, Stop { string: 2, fret: 4 }]
-  expect finger(pipa(), group, clashing) == finger(pipa(), group)
+  expect finger(short_pipa(), group, clashing) == finger(short_pipa(), group)
 }

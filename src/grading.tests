@@ -2,7 +2,7 @@ import ./breaths { BreathAdvice }
 import ./fraction { Fraction }
 import ./grips { Stop }
 import ./helpers/samples {
-  dizi_and_pipa_player, dizi_player, erhu_player, music, pipa_player, player_with,
+  dizi_and_pipa_player, dizi_player, erhu_player, music, player_with, short_pipa_player,
 }
 import ./problem { Change, Problem }
 
@@ -100,7 +100,7 @@ test "an unplayable passage is explained on the closest flute, or else the one t
 }
 
 test "a playable passage on strings comes with its fingering" {
-  verdicts = grade_part(pipa_player(), music("[A2 E3] B3 r [A2 B2]"))
+  verdicts = grade_part(short_pipa_player(), music("[A2 E3] B3 r [A2 B2]"))
   expect verdicts.map(verdict => verdict.grade) == [:comfortable, :unplayable]
   expect verdicts[0].stops
     == [[Stop { string: 0, fret: 0 }, Stop { string: 2, fret: 0 }], [Stop { string: 3, fret: 2 }]]
@@ -108,7 +108,7 @@ test "a playable passage on strings comes with its fingering" {
 }
 
 test "groups that overlap in time, or are out of order, are refused" {
-  player = each(dizi_player(), pipa_player())
+  player = each(dizi_player(), short_pipa_player())
   expect grade_part(player, music("A4 B4") + music("A4")) fails OutOfOrder { group: 2 }
   expect grade_part(player, music("A4") + music("r:0.99 A4")) fails OutOfOrder { group: 1 }
   expect grade_part(player, music("A4 r B4").reversed()) fails OutOfOrder { group: 1 }

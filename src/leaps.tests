@@ -1,5 +1,5 @@
 import ./attempt { Attempt }
-import ./helpers/samples { erhu_player, fit_of, music, pipa_player }
+import ./helpers/samples { erhu_player, fit_of, music, short_pipa_player }
 import ./passage { Passage }
 import ./player { Instrument }
 
@@ -46,20 +46,20 @@ test "the hand starts afresh after a chord that's unplayable anyway" {
 }
 
 test "a tied note is part of the grip, but only the notes that are struck are named" {
-  pipa = pipa_player("travel 1").instruments[0]
+  pipa = short_pipa_player("travel 1").instruments[0]
   expect fingered(pipa, "G4~ [G4 F#3 D3] B2") == "[10, 9, 0, 2]; unplayable [B2] 4 frets"
   expect fingered(pipa, "B2 [A2~ G4] [A2 G#4 D3]") == "[2, 0, 10, 11, 0]; unplayable [G4] 4 frets"
 }
 
 test "leaps are found all through a run of tied chords, even past an unplayable one" {
   expect fingered(
-    pipa_player("travel 1").instruments[0],
+    short_pipa_player("travel 1").instruments[0],
     "[D3~ B2] [D3~ G4] [D3~ C2] [D3~ B2] [D3 G4]",
   ) == "[]; unplayable [C2] chord; unplayable [G4] 4 frets; unplayable [G4] 4 frets"
 }
 
 test "a passage is fingered to suit its sides, and its whole last grip is blamed for the move out" {
-  pipa = pipa_player("travel 1").instruments[0]
+  pipa = short_pipa_player("travel 1").instruments[0]
   (low, high) = (Hand { low: 1, high: 1, moment: 0 }, Hand { low: 12, high: 12, moment: 2 })
   expect fingered(pipa, "A2 B3 A2", Sides { before: low, after: high })
     == "[0, 7, 0]; unplayable [B3] 2 frets"

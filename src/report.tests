@@ -1,5 +1,7 @@
 import ./grading { grade_part }
-import ./helpers/samples { dizi_player, guzheng_player, music, pipa_player, player_with }
+import ./helpers/samples {
+  dizi_player, music, player_with, short_pipa_player, small_guzheng_player,
+}
 import ./problem { Problem }
 
 fn report_on(player: Player, text: Str, layout: Layout = Layout {}) -> List<Text> {
@@ -45,13 +47,14 @@ test "a flute's problems" {
 }
 
 test "a string instrument's problems" {
-  expect reasons(pipa_player(), "C2 [A2 B2] [Bb2 F#4] [A2 D3 E3 A3 A3] | [Bb2 B3~] [B3 F4]") == [
-    "unplayable: C2 at bar 1 beat 1: no string reaches this note",
-    "unplayable: A2 B2 at bar 1 beat 2: these notes would have to share a string",
-    "unplayable: Bb2 F#4 at bar 1 beat 3: a stretch of 8; the limit is 4",
-    "unplayable: A2 D3 E3 A3 A3 at bar 1 beat 4: 5 notes at once; the limit is 4",
-    "unplayable: B3 at bar 2 beat 1, F4 at bar 2 beat 2: out of reach while the tied notes stay on their strings",
-  ]
+  expect reasons(short_pipa_player(), "C2 [A2 B2] [Bb2 F#4] [A2 D3 E3 A3 A3] | [Bb2 B3~] [B3 F4]")
+    == [
+      "unplayable: C2 at bar 1 beat 1: no string reaches this note",
+      "unplayable: A2 B2 at bar 1 beat 2: these notes would have to share a string",
+      "unplayable: Bb2 F#4 at bar 1 beat 3: a stretch of 8; the limit is 4",
+      "unplayable: A2 D3 E3 A3 A3 at bar 1 beat 4: 5 notes at once; the limit is 4",
+      "unplayable: B3 at bar 2 beat 1, F4 at bar 2 beat 2: out of reach while the tied notes stay on their strings",
+    ]
   expect reasons(player_with("bowed gehu\ntuning C2 G2 D3 A3\nfrets 24\nspan 4"), "[C2 A4~] A4")
     == [
       "unplayable: C2 A4 at bar 1 beat 1: the hand can't reach these notes on strings that the bow can sound together",
@@ -79,11 +82,11 @@ test "a comfortable passage with a shift is shown among the problems, and says w
 
 test "fingerings are shown for playable passages on strings" {
   layout = Layout { shows_fingerings: true }
-  expect report_on(pipa_player(), "[A2 B3~] B3", layout)[2..] == [
+  expect report_on(short_pipa_player(), "[A2 B3~] B3", layout)[2..] == [
     "    A2 at bar 1 beat 1: string 1 (A2), open",
     "    B3 at bar 1 beat 1: string 4 (A3), fret 2",
   ]
-  expect report_on(guzheng_player(), "G3", layout)[2..]
+  expect report_on(small_guzheng_player(), "G3", layout)[2..]
     == ["    G3 at bar 1 beat 1: string 3 (F#3), pressed up 1"]
   expect report_on(dizi_player(), "D5", layout) == report_on(dizi_player(), "D5")
 }

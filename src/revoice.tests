@@ -2,7 +2,7 @@ import random
 import ./helpers/drawn_music { Held, draw_notes, notes_text }
 import ./helpers/drawn_players { Lute, draw_lute, lute_text, with_stopping }
 import ./helpers/models { model_grade }
-import ./helpers/samples { d_dizi, music, pipa, pipa_player, player_with }
+import ./helpers/samples { d_dizi, music, player_with, short_pipa, short_pipa_player }
 
 // Returns the group's notes once it's revoiced, and its grade.
 fn revoiced(instrument: Instrument, text: Str, mildest: Grade = :unplayable) -> Text {
@@ -24,28 +24,28 @@ test "a demanding note shifts only when that's asked for" {
 }
 
 test "one note of a chord shifts, if that's enough" {
-  expect revoiced(pipa(), "[Bb2 F#4]") == "[Bb2, F#3] comfortable"
-  expect revoiced(pipa(), "[A2 B2]") == "[A3, B2] comfortable"
-  expect revoiced(pipa(), "[Bb2 B3~] [B3 F4]") == "[Bb2, B3, F3] comfortable"
+  expect revoiced(short_pipa(), "[Bb2 F#4]") == "[Bb2, F#3] comfortable"
+  expect revoiced(short_pipa(), "[A2 B2]") == "[A3, B2] comfortable"
+  expect revoiced(short_pipa(), "[Bb2 B3~] [B3 F4]") == "[Bb2, B3, F3] comfortable"
 }
 
 test "a note shifts if it's what forces a stretch on the others" {
   // D4 takes the top string, which would have saved Bb3 from the sixth fret.
-  expect revoiced(pipa(), "[C3 D4 Bb3]", :demanding) == "[C3, D3, Bb3] comfortable"
+  expect revoiced(short_pipa(), "[C3 D4 Bb3]", :demanding) == "[C3, D3, Bb3] comfortable"
 }
 
 test "two notes shift when three need one string" {
-  expect revoiced(pipa(), "[A2 B2 C3]") == "[A3, B3, C3] demanding"
+  expect revoiced(short_pipa(), "[A2 B2 C3]") == "[A3, B3, C3] demanding"
 }
 
 test "each fault of a group is mended in turn" {
-  expect revoiced(pipa(), "[E3~ A1] [E3 D6]") == "[E3, A2, D4] comfortable"
+  expect revoiced(short_pipa(), "[E3~ A1] [E3 D6]") == "[E3, A2, D4] comfortable"
 }
 
 test "a fault that no octave mends is left" { expect revoiced(d_dizi(), "F4") == "[F4] unplayable" }
 
 test "a held note isn't shifted out of range to hide its clashes" {
-  expect revoiced(pipa(), "[A2~ Bb2 B2] [A2~ Bb2 B2] [A2 Bb2 B2]")
+  expect revoiced(short_pipa(), "[A2~ Bb2 B2] [A2~ Bb2 B2] [A2 Bb2 B2]")
     == "[A3, Bb3, B2, Bb3, B2, Bb3, B2] demanding"
 }
 
@@ -93,7 +93,7 @@ test "a demanding chord is mended if shifting any one of its notes would do it" 
 }
 
 test "a stopped note shifts to an open string" {
-  one_finger = pipa_player("stopped 1").instruments[0]
+  one_finger = short_pipa_player("stopped 1").instruments[0]
   expect revoiced(one_finger, "[C4 E4]") == "[C4, E3] comfortable"
   expect revoiced(one_finger, "[C3 D4 E4]") == "[C3, D3, E3] comfortable"
 }

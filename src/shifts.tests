@@ -4,7 +4,8 @@ import ./helpers/drawn_music { draw_line, draw_part, name_of, notes_text }
 import ./helpers/drawn_players { Doubler, doubler_text, draw_doubler, draw_traveler, traveler_text }
 import ./helpers/models { all_lists, grade_on }
 import ./helpers/samples {
-  dizi_and_pipa_player, dizi_player, erhu_player, guzheng_player, music, pipa_player, player_with,
+  dizi_and_pipa_player, dizi_player, erhu_player, music, player_with, short_pipa_player,
+  small_guzheng_player,
 }
 import ./helpers/verdicts { held_of, is_out_of_breath }
 import ./player { Player, worst }
@@ -32,7 +33,7 @@ test "a whole passage shifts to the nearest octave that suits it best" {
 
 test "nothing is offered where no octave helps" {
   expect offered(dizi_player(), each("D5", "G#5", "F#5 F5", "D5:13", "[D5 A5]")) == [List<Shift>()]
-  expect offered(pipa_player(), "[A2 D3 E3 A3 A3]") == [List<Shift>()]
+  expect offered(short_pipa_player(), "[A2 D3 E3 A3 A3]") == [List<Shift>()]
 }
 
 test "a shift may call for another flute in the passages around it" {
@@ -107,7 +108,7 @@ test "the notes responsible shift before the whole passage does" {
       whole(1, 0, :comfortable),
     ],
   ]
-  expect offered(pipa_player(), "A2 [Bb2 F#4]")
+  expect offered(short_pipa_player(), "A2 [Bb2 F#4]")
     == [[notes([[], [NoteShift { sound: 1, octaves: -1 }]], 0, :comfortable)]]
 }
 
@@ -165,7 +166,7 @@ test "a note that's out of range goes to an octave that the hand can get to" {
 }
 
 test "a leap is mended in a run of tied chords, and beside a chord that no octave mends" {
-  pipa = pipa_player("travel 1")
+  pipa = short_pipa_player("travel 1")
   expect note_shift_on(pipa, "[D3~ B2] [D3~ G4] [D3 B2]")
     == notes([[NoteShift { sound: 2, octaves: -1 }]], 0, :comfortable)
   expect note_shift_on(pipa, "B2 G4 B2 [A2 D3 E3 A3 A3]")
@@ -283,10 +284,10 @@ test "every shift that's offered helps, once it's made and the part is graded ag
   (player, figures) = each(
     (dizi_player(), flute_figures),
     (dizi_and_pipa_player(), long_figures),
-    (pipa_player(), pipa_figures),
-    (pipa_player("stopped 2 comfortable 1"), stopped_figures),
+    (short_pipa_player(), pipa_figures),
+    (short_pipa_player("stopped 2 comfortable 1"), stopped_figures),
     (gehu_player(), gehu_figures),
-    (guzheng_player(), guzheng_figures),
+    (small_guzheng_player(), guzheng_figures),
   )
 
   var rng = random.new(3), tried = 0

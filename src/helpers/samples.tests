@@ -25,7 +25,33 @@ pub fn fit_of(instrument: Instrument, text: Str) -> Fit {
   Fit(instrument, passage, Neck.of(instrument, [passage]).map(neck => Frozen.of(neck)), 0)
 }
 
-pub fn pipa_player(more: Str = "") -> Player {
+// These three are the sizes of the instruments in examples/players.txt.
+pub const pipa_lines = """
+  plucked pipa
+    tuning A2 D3 E3 A3
+    frets 30
+    span 4 comfortable 3
+
+  """
+
+pub const erhu_lines = """
+  bowed erhu
+    tuning D4 A4
+    frets 29
+    chord 1
+    span 4
+
+  """
+
+pub const guzheng_lines = """
+  zither guzheng
+    tuning D2 E2 F#2 A2 B2 D3 E3 F#3 A3 B3 D4 E4 F#4 A4 B4 D5 E5 F#5 A5 B5 D6
+    span 7 comfortable 5
+
+  """
+
+// It has just 12 frets, so that few notes have many places.
+pub fn short_pipa_player(more: Str = "") -> Player {
   player_with("""
     plucked pipa
       tuning A2 D3 E3 A3
@@ -35,11 +61,10 @@ pub fn pipa_player(more: Str = "") -> Player {
     """)
 }
 
-pub fn erhu_player(travel: Str) -> Player {
-  player_with("bowed erhu\ntuning D4 A4\nfrets 29\nchord 1\nspan 4\ntravel {travel}")
-}
+pub fn erhu_player(travel: Str) -> Player { player_with("{erhu_lines}travel {travel}") }
 
-pub fn guzheng_player() -> Player {
+// It has 16 strings, of the usual 21.
+pub fn small_guzheng_player() -> Player {
   player_with("""
     zither guzheng
       tuning D3 E3 F#3 A3 B3 D4 E4 F#4 A4 B4 D5 E5 F#5 A5 B5 D6
@@ -75,12 +100,10 @@ pub fn dizi_and_pipa_player() -> Player {
       key D
       range A4..B6
       missing F
-    plucked pipa
-      tuning A2 D3 E3 A3
-      frets 30
-      span 4 comfortable 3
+    {pipa_lines}
     """)
 }
 
-pub fn pipa() -> Instrument { pipa_player().instruments[0] }
+pub fn short_pipa() -> Instrument { short_pipa_player().instruments[0] }
 pub fn d_dizi() -> Instrument { dizi_player().instruments[0] }
+pub fn small_guzheng() -> Instrument { small_guzheng_player().instruments[0] }
