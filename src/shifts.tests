@@ -173,16 +173,6 @@ test "a leap is mended in a run of tied chords, and beside a chord that no octav
     == notes([[], [by(-1)], [], []], 0, :unplayable)
 }
 
-// How many passages are unplayable, and how many demanding spots and hurried changes the rest have.
-fn burden(verdicts: [Verdict]) -> (Int, Int) {
-  played = verdicts.filter(verdict => verdict.grade != :unplayable)
-  (verdicts.size - played.size, played.sum(verdict => verdict.findings.size))
-}
-
-fn unplayable_spots(instrument: Instrument, passage: Passage) -> Int {
-  trouble_in(easiest_fingerings(instrument, passage)).unplayable
-}
-
 const flute_figures: List<Text> = [
   "D5", "F#5", "F5", "C5", "G4", "F4", "B6", "D7", "A3~ A3", "r", "r", "r r", "r r r r",
 ]
@@ -249,35 +239,72 @@ fn gehu_player() -> Player {
   player_with("bowed gehu\ntuning C2 G2 D3 A3\nfrets 12\nspan 4 comfortable 2")
 }
 
-// Makes each shift that's offered, and grades the part again. Returns the shifts.
-fn check_shifts(player: Player, text: Str) -> List<Shift> {
+// A part's verdicts before and after the passage at `index` is shifted.
+data Regrading { index: Size, before: List<Verdict>, after: List<Verdict> }
+
+fn Regrading.new(
+  player: Player,
+  before: [Verdict],
+  index: Size,
+  transposition: Transposition,
+) -> Regrading {
+  var passages = before.map(verdict => verdict.passage)
+  passages[index] = transposition.applied_to(passages[index]) else panic("it can be written")
+  after = grade_part(player, passages.flat_map(passage => passage.groups))
+  Regrading { index, before: copy before, after }
+}
+
+fn Regrading.written(self) -> read Verdict { @before[@index] }
+fn Regrading.shifted(self) -> read Verdict { @after[@index] }
+
+fn Regrading.has_helped(self) -> Bool {
+  if @written().grade == :demanding { return burden(@after) < burden(@before) }
+  burden(@after).0 < burden(@before).0
+}
+
+// How many passages are unplayable, and how many demanding spots and hurried changes the rest have.
+fn burden(verdicts: [Verdict]) -> (Int, Int) {
+  played = verdicts.filter(verdict => verdict.grade != :unplayable)
+  (verdicts.size - played.size, played.sum(verdict => verdict.findings.size))
+}
+
+// A shift leaves its passage unplayable if it mends only some notes, or if the breath still runs
+// out.
+fn promises_play(player: Player, verdict: Verdict, shift: Shift) -> Bool {
+  is_blown = player.instruments[shift.instrument].body is :wind(_)
+  shift.grade != :unplayable and not (is_blown and is_out_of_breath(verdict))
+}
+
+// Makes each shift that's offered, and grades the part again. One that promises to get its passage
+// played has to do that, and to help. `limits` is the player's text, to show if that fails.
+fn made_shifts(player: Player, text: Str, limits: Str = "") -> List<(Shift, Regrading)> {
   verdicts = grade_part(player, music(text))
+  var made = List<(Shift, Regrading)>()
   for index, verdict in verdicts {
     for shift in verdict.shifts {
-      var passages = verdicts.map(other => other.passage)
-      passages[index] = shift.moved.applied_to(verdict.passage) else panic("it can be written")
-      instrument = player.instruments[shift.instrument]
-      grades = easiest_fingerings(instrument, passages[index]).map(fingering => fingering.grade())
-      expect (text, worst(grades)) == (text, shift.grade)
-
-      after = grade_part(player, passages.flat_map(passage => passage.groups))
-      has_helped = if shift.grade == :unplayable {
-        unplayable_spots(instrument, passages[index])
-          < unplayable_spots(instrument, verdict.passage)
-      } else if is_out_of_breath(verdict) and instrument.body is :wind(_) {
-        // It stays out of breath, but its notes are mended.
-        unplayable_spots(instrument, verdict.passage) > 0
-      } else if verdict.grade != :demanding {
-        after[index].grade != :unplayable and burden(after).0 < burden(verdicts).0
-      } else {
-        after[index].grade != :unplayable and burden(after) < burden(verdicts)
+      regrading = Regrading(player, verdicts, index, shift.moved)
+      if promises_play(player, verdict, shift) {
+        is_played = regrading.shifted().grade != :unplayable
+        expect (limits, text, is_played and regrading.has_helped()) == (limits, text, true)
       }
 
-      expect (text, has_helped) == (text, true)
+      made.push((shift, regrading))
     }
   }
 
-  verdicts.flat_map(verdict => verdict.shifts)
+  made
+}
+
+// With no limit on travel, a shift has the grade of its notes alone. If it leaves its passage
+// unplayable, it still has to mend some of them.
+fn check_notes(player: Player, text: Str, shift: Shift, regrading: Regrading) {
+  instrument = player.instruments[shift.instrument]
+  written = easiest_fingerings(instrument, regrading.written().passage)
+  shifted = easiest_fingerings(instrument, regrading.shifted().passage)
+  expect (text, worst(shifted.map(fingering => fingering.grade()))) == (text, shift.grade)
+  if not promises_play(player, regrading.written(), shift) {
+    expect (text, trouble_in(shifted).unplayable < trouble_in(written).unplayable) == (text, true)
+  }
 }
 
 test "every shift that's offered helps, once it's made and the part is graded again" {
@@ -293,7 +320,10 @@ test "every shift that's offered helps, once it's made and the part is graded ag
   var rng = random.new(3), tried = 0
   for _ in 0..400 {
     text = List.filled_by(2 + rng.below(5), _ => figures[rng.below(figures.size)]).join(" ")
-    tried += check_shifts(player, "tempo 120 {text}").size
+    for (shift, regrading) in made_shifts(player, "tempo 120 {text}") {
+      check_notes(player, text, shift, regrading)
+      tried += 1
+    }
   }
 
   expect tried > 200
@@ -304,34 +334,17 @@ test "every shift helps a player of wind and strings, and has the grade that the
   var rng = random.new(6), tried = 0
   for _ in 0..1500 {
     doubler = Doubler { ..draw_doubler(edit rng), breath }
-    (player, text) = (player_with(doubler_text(doubler)), notes_text(draw_part(edit rng)))
-    tried += check_shifts(player, text).size
-
-    for verdict in grade_part(player, music(text)) {
-      for shift in verdict.shifts {
-        notes = held_of((try shift.moved.applied_to(verdict.passage)).sounds())
-        expect (text, grade_on(doubler.carried[shift.instrument], notes)) == (text, shift.grade)
-      }
+    (limits, text) = (doubler_text(doubler), notes_text(draw_part(edit rng)))
+    player = player_with(limits)
+    for (shift, regrading) in made_shifts(player, text, limits) {
+      check_notes(player, text, shift, regrading)
+      notes = held_of(regrading.shifted().passage.sounds())
+      expect (text, grade_on(doubler.carried[shift.instrument], notes)) == (text, shift.grade)
+      tried += 1
     }
   }
 
   expect tried > 500
-}
-
-fn regraded(
-  player: Player,
-  verdicts: [Verdict],
-  index: Size,
-  transposition: Transposition,
-) -> List<Verdict> {
-  var passages = verdicts.map(verdict => verdict.passage)
-  passages[index] = transposition.applied_to(passages[index]) else panic("it can be written")
-  grade_part(player, passages.flat_map(passage => passage.groups))
-}
-
-fn has_helped(before: [Verdict], after: [Verdict], index: Size) -> Bool {
-  if before[index].grade == :demanding { return burden(after) < burden(before) }
-  burden(after).0 < burden(before).0
 }
 
 fn hard_spots(verdict: Verdict) -> Int {
@@ -343,41 +356,34 @@ fn spots_alone(player: Player, instrument: Size, passage: Passage) -> Int {
   hard_spots(grade_part(solo, passage.groups)[0])
 }
 
+// A shift that mends only some notes comes closer, counting the hand's moves, and does no harm.
+fn check_partial_shift(player: Player, text: Str, shift: Shift, regrading: Regrading) {
+  (written, shifted) = (regrading.written(), regrading.shifted())
+  (before, after) = (burden(regrading.before), burden(regrading.after))
+  had = spots_alone(player, shift.instrument, written.passage)
+  left = spots_alone(player, shift.instrument, shifted.passage)
+  is_closer = left < had or (left == had and written.instrument == shift.instrument)
+  expect (text, is_closer and after <= before) == (text, true)
+
+  // Rarely, another instrument comes as close afterward, and has its own findings.
+  if shifted.instrument != shift.instrument { return }
+  expect (text, hard_spots(shifted) < hard_spots(written)) == (text, true)
+  expect (text, after) == (text, before)
+}
+
 test "every shift helps where the hand's travel is limited, and gives the grade that it promises" {
   set_time_limit(120s)
   var rng = random.new(24), seen = Map<Grade, Int>()
   for _ in 0..3000 {
     (limits, text) = (traveler_text(draw_traveler(edit rng)), notes_text(draw_line(edit rng)))
     player = player_with(limits)
-    verdicts = grade_part(player, music(text))
-    for index, verdict in verdicts {
-      for shift in verdict.shifts {
-        after = regraded(player, verdicts, index, shift.moved)
-        seen.increment(shift.grade)
-        if shift.grade == :unplayable {
-          shifted = spots_alone(player, shift.instrument, after[index].passage)
-          written = spots_alone(player, shift.instrument, verdict.passage)
-          is_closer =
-            shifted < written or (shifted == written and verdict.instrument == shift.instrument)
-          expect (limits, text, is_closer and burden(after) <= burden(verdicts))
-            == (limits, text, true)
-
-          // Rarely, another instrument comes as close afterward, and has its own findings.
-          if after[index].instrument != shift.instrument { continue }
-          expect (limits, text, hard_spots(after[index]) < hard_spots(verdict))
-            == (limits, text, true)
-          expect (limits, text, burden(after)) == (limits, text, burden(verdicts))
-          continue
-        }
-
-        is_played = after[index].grade != :unplayable
-        expect (limits, text, is_played and has_helped(verdicts, after, index))
-          == (limits, text, true)
-
+    for (shift, regrading) in made_shifts(player, text, limits) {
+      seen.increment(shift.grade)
+      if shift.grade == :unplayable {
+        check_partial_shift(player, "{limits}\n{text}", shift, regrading)
+      } else if player.instruments.size == 1 {
         // With two instruments, a hurried change may make it demanding too.
-        if player.instruments.size == 1 {
-          expect (limits, text, after[index].grade) == (limits, text, shift.grade)
-        }
+        expect (limits, text, regrading.shifted().grade) == (limits, text, shift.grade)
       }
     }
   }
@@ -433,10 +439,11 @@ fn merit_of(
   index: Size,
   transposition: Transposition,
 ) -> ((Int, Int), Int, (Int, Int))? {
-  after = regraded(player, verdicts, index, transposition)
-  if not has_helped(verdicts, after, index) { return none }
-  comfort = if verdicts[index].grade == :demanding { burden(after) } else { (0, 0) }
-  (comfort, transposition.note_count(verdicts[index].passage), burden(after))
+  regrading = Regrading(player, verdicts, index, transposition)
+  if not regrading.has_helped() { return none }
+  after = burden(regrading.after)
+  comfort = if verdicts[index].grade == :demanding { after } else { (0, 0) }
+  (comfort, transposition.note_count(verdicts[index].passage), after)
 }
 
 test "every shift helps a player of wind and strings whose hand travels slowly" {
@@ -449,20 +456,8 @@ test "every shift helps a player of wind and strings whose hand travels slowly" 
     limits = doubler_text(doubler).replace("\nfrets", "\n{travel}\nfrets")
     text = notes_text(if rng.below(2) == 0 { draw_part(edit rng) } else { draw_line(edit rng) })
     player = player_with(limits)
-    verdicts = grade_part(player, music(text))
-    for index, verdict in verdicts {
-      for shift in verdict.shifts {
-        // These stay unplayable, and other tests cover them.
-        is_blown = player.instruments[shift.instrument].body is :wind(_)
-        if shift.grade == :unplayable or (is_blown and is_out_of_breath(verdict)) { continue }
-
-        after = regraded(player, verdicts, index, shift.moved)
-        is_played = after[index].grade != :unplayable
-        expect (limits, text, is_played and has_helped(verdicts, after, index))
-          == (limits, text, true)
-        tried += 1
-      }
-    }
+    tried += made_shifts(player, text, limits)
+      .count(((shift, regrading)) => promises_play(player, regrading.written(), shift))
   }
 
   expect tried > 500
