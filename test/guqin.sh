@@ -1,7 +1,7 @@
 #!/bin/sh
-# Grades leaps among a guqin's chords, where each note could take many strings and octaves. Each
-# part gets ten seconds of processor time, since the scripts run side by side.
+# Grades leaps among a guqin's chords, where each note could take many strings and octaves.
 set -eu
+. "$(dirname "$0")/helpers.sh"
 
 cat > players <<'END'
 player Qin
@@ -12,15 +12,9 @@ player Qin
     travel 30
 END
 
-repeat() {
-  awk -v count="$1" -v music="$2" 'BEGIN { for (i = 0; i < count; i++) print music }'
-}
-
 # Reads the music, and checks how many of its passages are mended by lowering a D5.
 expect_mends() {
-  { printf 'tempo 120\npart Qin\n'; cat; } > score
-  (ulimit -t 10; exec "$PROGRAM" players score > out) || [ $? = 1 ] ||
-    { echo "$1 took too long"; exit 1; }
+  grade_in_ten_seconds "$1" Qin 120
   [ "$(grep -c 'try: D5 at [^,]* down [12] octaves*; .* comfortable on the guqin' out)" = "$2" ]
 }
 

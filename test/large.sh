@@ -1,14 +1,13 @@
 #!/bin/sh
 # Grades parts far longer than any concert's, and checks the totals.
 set -eu
-players=$(dirname "$0")/../examples/players.txt
+. "$(dirname "$0")/helpers.sh"
+examples=$(dirname "$0")/../examples
 
 # Writes a part that repeats a line of music, each time at one of 169 tempos.
 write_part() {
-  awk -v player="$1" -v count="$2" -v music="$3" 'BEGIN {
-    print "part " player
-    for (i = 0; i < count; i++) print "tempo " (40 + i % 169) " " music
-  }'
+  echo "part $1"
+  repeat "$2" "$3" | awk '{ print "tempo " (40 + (NR - 1) % 169) " " $0 }'
 }
 
 {
@@ -23,7 +22,7 @@ write_part() {
 } > score
 
 code=0
-"$PROGRAM" "$players" score --fingerings > out || code=$?
+"$PROGRAM" "$examples/players.txt" score --fingerings > out || code=$?
 [ "$code" = 1 ] || { echo "expected exit code 1, but got $code"; exit 1; }
 
 cat > expected <<'END'
@@ -36,7 +35,7 @@ grep '^[A-Z]' out | diff expected -
 [ "$(grep -c 'try: F4 .* up 1 octave; the notes are then comfortable on the C dizi' out)" = 5000 ]
 
 # A player of wind and strings, with 10,000 long passages and 5,000 that stop too many strings.
-cat > doubler <<'END'
+cat > players <<'END'
 player Lin
   breath 12 comfortable 8
   inhale 1/2
@@ -50,13 +49,13 @@ player Lin
     stopped 1
 END
 write_part Lin 5000 'A4:50 r:8 F#6:50 r:8 [C4 E4]:1 r:8 |' > score
-"$PROGRAM" doubler score > out || [ $? = 1 ]
+"$PROGRAM" players score > out || [ $? = 1 ]
 [ "$(head -n 1 out)" = 'Lin: 5000 comfortable, 0 demanding, 10000 unplayable' ]
 [ "$(grep -c 'try: the whole passage down 1 octave; .* comfortable on the pipa' out)" = 10000 ]
 [ "$(grep -c 'try: E4 .* down 1 octave; .* comfortable on the pipa' out)" = 5000 ]
 
-# One passage of 20,000 notes with a leap up and back in every bar, which gets ten seconds.
-cat > traveler <<'END'
+# One passage of 20,000 notes with a leap up and back in every bar.
+cat > players <<'END'
 player Wang
   plucked pipa
     tuning A2 D3 E3 A3
@@ -64,36 +63,20 @@ player Wang
     span 4
     travel 40
 END
-{
-  printf 'tempo 120\npart Wang\n'
-  awk 'BEGIN { for (i = 0; i < 2500; i++) print "B2:1/4 C3 D3 C3 A5 C3 E3 B2 |" }'
-} > score
-started=$(date +%s)
-"$PROGRAM" traveler score > out || [ $? = 1 ]
-[ $(($(date +%s) - started)) -le 10 ] || { echo "the leaps took over ten seconds"; exit 1; }
+repeat 2500 'B2:1/4 C3 D3 C3 A5 C3 E3 B2 |' | grade_in_ten_seconds 'the leaps' Wang 120
 [ "$(grep -c 'the hand moves 17 frets in 1/8 s' out)" = 5000 ]
 [ "$(grep 'try: .* comfortable on the pipa' out | grep -o 'A5 at [^,]* down 1 octave' | wc -l)" -eq 2500 ]
 
 # 20,000 passages of one note, of which every fourth is too far from its neighbors.
-{
-  printf 'tempo 120\npart Wang\n'
-  awk 'BEGIN { for (i = 0; i < 5000; i++) print "B2:1/8 r C3 r A5 r C3 r |" }'
-} > score
-"$PROGRAM" traveler score > out || [ $? = 1 ]
+repeat 5000 'B2:1/8 r C3 r A5 r C3 r |' | grade_in_ten_seconds 'the single notes' Wang 120
 [ "$(head -n 1 out)" = 'Wang: 15000 comfortable, 0 demanding, 5000 unplayable' ]
 [ "$(grep -c 'try: the whole passage down 1 octave; .* comfortable on the pipa$' out)" = 5000 ]
 
 # Takes the breath, the time to inhale, a bar to play 5,000 times, how many marks that calls for and
-# the longest phrase. The passage has 20,000 notes, and gets ten seconds.
+# the longest phrase. The passage has 20,000 notes.
 expect_marks() {
-  printf 'player Lin\nbreath %s\ninhale %s\nwind dizi\nrange A4..B6\n' "$1" "$2" > blower
-  {
-    printf 'tempo 60\npart Lin\n'
-    awk -v music="$3" 'BEGIN { for (i = 0; i < 5000; i++) print music " |" }'
-  } > score
-  started=$(date +%s)
-  "$PROGRAM" blower score > out || [ $? = 1 ]
-  [ $(($(date +%s) - started)) -le 10 ] || { echo "the breaths took over ten seconds"; exit 1; }
+  printf 'player Lin\nbreath %s\ninhale %s\nwind dizi\nrange A4..B6\n' "$1" "$2" > players
+  repeat 5000 "$3 |" | grade_in_ten_seconds 'the breaths' Lin 60
   [ "$(grep "try: breathe .* is then $5 s\$" out | grep -o ' at bar ' | wc -l)" -eq "$4" ]
 }
 

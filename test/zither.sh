@@ -1,6 +1,7 @@
 #!/bin/sh
-# Grades arpeggios that are left to ring on a large zither. Each part gets ten seconds.
+# Grades arpeggios that are left to ring on a large zither.
 set -eu
+. "$(dirname "$0")/helpers.sh"
 
 cat > players <<'END'
 player Kong
@@ -12,18 +13,16 @@ END
 
 # Reads a line of notes for each bar, ties them all to the bar's end, and grades the part.
 grade_arpeggios() {
-  awk 'BEGIN { print "tempo 120\npart Kong" } {
+  awk '{
     tied = ""
     for (i = 1; i < NF; i++) printf "[%s]:1/4 ", tied = tied " " $i "~"
     print "[" $0 "] r |"
-  }' > score
-  timeout 10 "$PROGRAM" players score > out || [ $? = 1 ] || { echo "$1 took too long"; exit 1; }
+  }' | grade_in_ten_seconds "$1" Kong 120
 }
 
 c_major='C2 E2 G2 C3 E3 G3 C4 E4 G4 C5 E5 G5 C6 E6 G6'
 for last in C7 Bb6; do
-  awk -v notes="$c_major $last" 'BEGIN { for (i = 0; i < 100; i++) print notes }' |
-    grade_arpeggios "C major up to $last"
+  repeat 100 "$c_major $last" | grade_arpeggios "C major up to $last"
   [ "$(head -n 1 out)" = 'Kong: 100 comfortable, 0 demanding, 0 unplayable' ]
 done
 
