@@ -488,3 +488,150 @@ test "a stretch that's let go and taken up again is a new finding" with scenario
       """,
   }
 }
+
+test "a stretch that comes back after a wider one is held, and so is one that's too wide"
+    with scenarios {
+  wang = "player Wang\nplucked pipa\ntuning A2 D3 E3 A3\nfrets 30\nspan 4 comfortable 2"
+  score = "part Wang\n[B2~ D4~]:1 [B2~ D4~ Bb3] [B2 D4] r |\n[Bb2~ F#4~] [F#4 Bb2]"
+  expect graded(wang, score) == CommandResult {
+    exit_code: 1,
+    stdout: """
+      Wang: 0 comfortable, 1 demanding, 1 unplayable
+        bar 1 beat 1 to bar 1 beat 3: DEMANDING (pipa)
+          demanding: B2 D4 at bar 1 beat 1: a stretch of 3; the comfortable limit is 2
+          demanding: B2 at bar 1 beat 1, Bb3 at bar 1 beat 2: a stretch of 4; the comfortable limit is 2
+          try: D4 at bar 1 beat 1 down 1 octave; the notes are then comfortable on the pipa
+        bar 2 beat 1 to bar 2 beat 2: UNPLAYABLE (pipa)
+          unplayable: Bb2 F#4 at bar 2 beat 1: a stretch of 8; the limit is 4
+          try: F#4 at bar 2 beat 1 down 1 octave; the notes are then comfortable on the pipa
+
+      """,
+  }
+}
+
+const two_dizis = """
+  player Lin
+    breath 12 comfortable 8
+    inhale 1/2
+    change 2 comfortable 4
+    wind D dizi
+      key D
+      range A4..B6 comfortable A4..E6
+      missing F Bb
+    wind C dizi
+      key C
+      range G4..A6 comfortable G4..D6
+      missing F# G#
+  """
+
+test "a passage that needs two flutes has no rest to change in" with scenarios {
+  score = "part Lin\nF#5:1 C5 r:4 | F#5:1 F5"
+  expect graded(two_dizis, score) == CommandResult {
+    exit_code: 1,
+    stdout: """
+      Lin: 0 comfortable, 1 demanding, 1 unplayable
+        bar 1 beat 1 to bar 1 beat 2: DEMANDING (D dizi)
+          demanding: C5 at bar 1 beat 2: outside the instrument's key, so it needs a half hole
+        bar 2 beat 1 to bar 2 beat 2: UNPLAYABLE (D dizi)
+          unplayable: F5 at bar 2 beat 2: the instrument doesn't have this note
+          unplayable: F5 at bar 2 beat 2: playable on the C dizi, but this passage has no rest to change in
+
+      """,
+  }
+}
+
+test "a change that takes time from unplayable music is among the problems" with scenarios {
+  score = "part Lin\nF#5:1 r C3:4 r:1 F5"
+  expect graded(two_dizis, score, "--problems") == CommandResult {
+    exit_code: 1,
+    stdout: """
+      Lin: 2 comfortable, 0 demanding, 1 unplayable
+        bar 1 beat 3: UNPLAYABLE (D dizi)
+          unplayable: C3 at bar 1 beat 3: out of range; the limit is A4..B6
+        bar 1 beat 8: COMFORTABLE (C dizi)
+          note: the change to the C dizi takes time from the unplayable music before
+
+      """,
+  }
+}
+
+test "a loose tie is refused" with scenarios {
+  expect graded(two_dizis, "part Lin\nD5:2 E5~ |\nF#5:4")
+    == refused("score: line 3: a tie has to lead straight to a note of the same pitch")
+}
+
+test "chords that can't be played are explained, and shifted" with scenarios {
+  gao = "player Gao\nbowed gehu\ntuning C2 G2 D3 A3\nfrets 24\nspan 4"
+  score = "part Wang\n[A2 B2]:1 r | [Bb2 B3~] [B3 F4] r | [A2 D3 E3 A3 A3] D2\npart Gao\n[C2 A4]:2"
+  expect graded("player Wang\n{pipa_lines}{gao}", score) == CommandResult {
+    exit_code: 1,
+    stdout: """
+      Wang: 0 comfortable, 0 demanding, 3 unplayable
+        bar 1 beat 1: UNPLAYABLE (pipa)
+          unplayable: A2 B2 at bar 1 beat 1: these notes would have to share a string
+          try: A2 at bar 1 beat 1 up 1 octave; the notes are then comfortable on the pipa
+          try: the whole passage up 1 octave; the notes are then comfortable on the pipa
+        bar 2 beat 1 to bar 2 beat 2: UNPLAYABLE (pipa)
+          unplayable: B3 at bar 2 beat 1, F4 at bar 2 beat 2: out of reach while the tied notes stay on their strings
+          try: F4 at bar 2 beat 2 down 1 octave; the notes are then comfortable on the pipa
+        bar 3 beat 1 to bar 3 beat 2: UNPLAYABLE (pipa)
+          unplayable: A2 D3 E3 A3 A3 at bar 3 beat 1: 5 notes at once; the limit is 4
+          unplayable: D2 at bar 3 beat 2: no string reaches this note
+          try: D2 at bar 3 beat 2 up 1 octave; that mends some of the unplayable notes on the pipa
+
+      Gao: 0 comfortable, 0 demanding, 1 unplayable
+        bar 1 beat 1: UNPLAYABLE (gehu)
+          unplayable: C2 A4 at bar 1 beat 1: the hand can't reach these notes on strings that the bow can sound together
+          try: A4 at bar 1 beat 1 down 1 octave; the notes are then comfortable on the gehu
+
+      """,
+  }
+}
+
+test "a zither's fingering says how far each string is pressed" with scenarios {
+  score = "part Chen\nD3:1~ [D3 G5] r:2 | | bar 20 [A3 C4]:2"
+  expect graded("player Chen\n{guzheng_lines}press 3", score, "--fingerings") == CommandResult {
+    stdout: """
+      Chen: 2 comfortable, 0 demanding, 0 unplayable
+        bar 1 beat 1 to bar 1 beat 2: COMFORTABLE (guzheng)
+          D3 at bar 1 beat 1: string 6 (D3), open
+          G5 at bar 1 beat 2: string 18 (F#5), pressed up 1
+        bar 20 beat 1: COMFORTABLE (guzheng)
+          A3 at bar 20 beat 1: string 9 (A3), open
+          C4 at bar 20 beat 1: string 10 (B3), pressed up 1
+
+      """,
+  }
+}
+
+test "a leap over a tied note is mended" with scenarios {
+  score = "tempo 120\npart Wang\n[D3~ B2]:1/2 [D3~ G4] [D3 B2]"
+  expect graded("player Wang\n{pipa_lines}travel 10", score) == CommandResult {
+    exit_code: 1,
+    stdout: """
+      Wang: 0 comfortable, 0 demanding, 1 unplayable
+        bar 1 beat 1 to bar 1 beat 2: UNPLAYABLE (pipa)
+          unplayable: G4 at bar 1 beat 1 1/2: the hand moves 4 frets in 1/4 s; the limit is 10 frets a second
+          unplayable: B2 at bar 1 beat 2: the hand moves 4 frets in 1/4 s; the limit is 10 frets a second
+          try: G4 at bar 1 beat 1 1/2 down 1 octave; the notes are then comfortable on the pipa
+
+      """,
+  }
+}
+
+test "a move out of a passage is reported at its last grip" with scenarios {
+  score = "part Zhao\nE4:1 r E6 F6 r E4"
+  expect graded("player Zhao\n{erhu_lines}travel 2", score) == CommandResult {
+    exit_code: 1,
+    stdout: """
+      Zhao: 2 comfortable, 0 demanding, 1 unplayable
+        bar 1 beat 1: COMFORTABLE (erhu)
+        bar 1 beat 3 to bar 1 beat 4: UNPLAYABLE (erhu)
+          unplayable: E6 at bar 1 beat 3: the hand moves 13 frets in 2 s; the limit is 2 frets a second
+          unplayable: F6 at bar 1 beat 4: the hand moves 14 frets in 2 s; the limit is 2 frets a second
+          try: the whole passage down 1 octave; the notes are then comfortable on the erhu
+        bar 1 beat 6: COMFORTABLE (erhu)
+
+      """,
+  }
+}
