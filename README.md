@@ -1,42 +1,84 @@
 # Playable Orchestra Parts
 
-Grades a composer's parts against the players' own limits, before the first rehearsal. It finds
-unreachable chords, leaps that are too fast, breathless phrases and instrument changes with too
-little time. Each passage is called comfortable, demanding or unplayable, with the notes responsible,
-and octave shifts and breath marks that would help. It's a library, with a small command that
-drives it.
+This program helps the composer of a Chinese traditional orchestra find problems before the first
+rehearsal. She supplies the notes, and the players supply their own limits, such as their ranges,
+hand spans and breath. It finds chords that are out of reach, leaps that are too fast, phrases that
+are too long for a breath, and changes of instrument with too little time. It's a library, with a
+small command that drives it.
 
-## The command
+The program divides each part into *passages*. For a wind player, a passage is the music from one
+breath to the next, even if they play it on strings. They breathe only at a rest or a written breath
+mark that gives them time to inhale, so a shorter rest counts as part of the breath. For a string
+player, or one with circular breathing, every rest or breath mark ends a passage.
 
-    stet build -o tmp/playable
-    tmp/playable examples/players.txt examples/score.txt
+Each passage gets one of three grades. It's *comfortable* if it's within all of the player's
+comfortable limits, *demanding* if it's past one of those but within all the hard limits, and
+otherwise *unplayable*. The report names the notes responsible, and suggests octave shifts and
+breath marks that would help. The grade is always for the music as it's written.
+
+## A first example
+
+The file examples/first/players.txt describes two players:
 
 ```text
-Lin: 1 comfortable, 0 demanding, 2 unplayable
-  bar 1 beat 1 to bar 2 beat 1: COMFORTABLE (D dizi)
-  bar 3 beat 1 to bar 3 beat 3: UNPLAYABLE (C dizi)
-    unplayable: F5 at bar 3 beat 2: 1 s to change from D dizi to C dizi; the limit is 2 s
-  bar 5 beat 1 to bar 8 beat 1: UNPLAYABLE (D dizi)
-    unplayable: F#5 at bar 8 beat 1: short of breath in a phrase of 15 s; the limit is 12 s
-    try: breathe before F#5 at bar 8 beat 1; the longest phrase is then 12 s
+player Lin
+  breath 12 comfortable 8     // seconds in one breath
+  inhale 1/2                  // seconds to draw the next
+  wind dizi
+    key D
+    range A4..B6
 
-Wang: 1 comfortable, 0 demanding, 1 unplayable
-  bar 1 beat 1 to bar 1 beat 4: COMFORTABLE (pipa)
-  bar 2 beat 3: UNPLAYABLE (pipa)
-    unplayable: Bb2 F#4 at bar 2 beat 3: a stretch of 8; the limit is 4
-    try: F#4 at bar 2 beat 3 down 1 octave; the notes are then comfortable on the pipa
-
-Zhao: 0 comfortable, 0 demanding, 1 unplayable
-  bar 1 beat 1 to bar 2 beat 1: UNPLAYABLE (erhu)
-    unplayable: B3 at bar 1 beat 2: out of range; the limit is D4..D7
-    try: B3 at bar 1 beat 2 up 1 octave; the notes are then comfortable on the erhu
-    try: the whole passage up 1 octave; the notes are then comfortable on the erhu
+player Wang
+  plucked pipa
+    tuning A2 D3 E3 A3
+    frets 30
+    span 4 comfortable 3      // frets under one hand
 ```
 
-`--problems` leaves out comfortable passages, unless they come with a warning or a shift, and
-`--fingerings` shows each note's string and fret.
-The exit code is 0 if everything is playable, 1 if something isn't, 2 for bad input and 3 if the
-output was lost.
+The file examples/first/score.txt has their parts. `A4:1` is the note A4 for one beat, `r` is a
+rest, `|` is a bar line, and square brackets make a chord.
+
+```text
+tempo 60
+
+part Lin
+  A4:1 B4 D5 r | C5:2 D5:1 r | D5:4 | E5 | F#5 | A5:3 r:1 |
+
+part Wang
+  A2:1 D3 E3 r | [Bb2 F#4]:4 |
+```
+
+From the project's top folder, build the command and give it the two files:
+
+    stet build -o tmp/playable
+    tmp/playable examples/first/players.txt examples/first/score.txt
+
+It prints this report:
+
+```text
+Lin: 1 comfortable, 1 demanding, 1 unplayable
+  bar 1 beat 1 to bar 1 beat 3: COMFORTABLE (dizi)
+  bar 2 beat 1 to bar 2 beat 3: DEMANDING (dizi)
+    demanding: C5 at bar 2 beat 1: outside the instrument's key, so it needs a half hole
+  bar 3 beat 1 to bar 6 beat 1: UNPLAYABLE (dizi)
+    unplayable: A5 at bar 6 beat 1: short of breath in a phrase of 15 s; the limit is 12 s
+    try: breathe before F#5 at bar 5 beat 1; the longest phrase is then 8 s
+
+Wang: 1 comfortable, 0 demanding, 1 unplayable
+  bar 1 beat 1 to bar 1 beat 3: COMFORTABLE (pipa)
+  bar 2 beat 1: UNPLAYABLE (pipa)
+    unplayable: Bb2 F#4 at bar 2 beat 1: a stretch of 8; the limit is 4
+    try: F#4 at bar 2 beat 1 down 1 octave; the notes are then comfortable on the pipa
+```
+
+Lin's two rests in bars 1 and 2 give her three passages, and the last is too long for one breath.
+Wang's chord is too wide for one hand, but fits if its top note goes down an octave.
+
+The option `--problems` leaves out comfortable passages, unless they come with a warning or a shift,
+and `--fingerings` shows each note's string and fret. The exit code is 0 if everything is playable,
+1 if something isn't, 2 for bad input and 3 if the output was lost.
+
+## The two files
 
 In both files, `//` starts a comment and indentation doesn't matter. A form feed ends a line and its
 comment, but doesn't add to the line numbers in error messages. Pitches are as they sound, in
@@ -44,6 +86,8 @@ scientific notation: C4 is middle C, and F#5 and Bb2 have accidentals. A duratio
 can be written as 3, 3/2 or 1.5.
 
 ### The score
+
+A score has a tempo, and then a part for each player. This one shows all of the notation:
 
 ```text
 tempo 60                        // beats a minute; above the first part, it starts them all
@@ -58,7 +102,8 @@ part Wang                       // a player's name
 
 A `player NAME` line is followed by that player's limits, and then by each instrument that they
 carry, favorite first. A limit marked * can add a comfortable value, as in
-`breath 12 comfortable 8`. [examples/players.txt](examples/players.txt) has each kind of instrument.
+`breath 12 comfortable 8`. [examples/players.txt](examples/players.txt) has each kind of instrument,
+and [examples/score.txt](examples/score.txt) has music for those players.
 
 | Under | Line | Meaning |
 |-|-|-|
@@ -68,7 +113,7 @@ carry, favorite first. A limit marked * can add a comfortable value, as in
 | any instrument | `range A4..B6` * | The player's range on it. A wind instrument needs it. |
 | | `chord 2` | The most notes at once. The default is 1 for wind, 2 for bowed, and otherwise one for each string. |
 | any but `wind` | `stopped 2` * | The most strings that may be stopped or pressed at once. Open strings don't count. Left out, there's no such limit. |
-| `wind NAME` | `key D` | Notes outside this major scale are demanding. Leave it out for a chromatic instrument. |
+| `wind NAME` | `key D` | Notes outside this major scale need a half-covered hole, which is demanding. Leave it out for a chromatic instrument. |
 | | `easy C F` | Notes outside the key that are comfortable anyway. |
 | | `missing Eb` | Notes that can't be played in any octave. |
 | `plucked NAME`, `bowed NAME` | `tuning A2 D3 E3 A3` | The open strings, in order across the instrument. Fingerings number them in that order. |
@@ -79,7 +124,7 @@ carry, favorite first. A limit marked * can add a comfortable value, as in
 | | `press 3` | How many semitones a string can be pressed up. |
 | | `span 7` * | How many strings apart one hand can reach. It's needed unless `chord` is 1. |
 
-### The hand's travel
+## The hand's travel
 
 Wherever a stopped note is struck, the *grip* is all the stopped notes that then sound, tied ones
 included. Open strings and rests make no grip. From one grip to the next, the hand moves the frets
@@ -91,10 +136,7 @@ keep those moves within it, and a leap that can't be avoided is reported:
 unplayable: E6 at bar 1 beat 1 1/4: the hand moves 13 frets in 1/8 s; the limit is 40 frets a second
 ```
 
-**Only successive grips are compared.** So a run that climbs by no more than the span at each note
-has no moves at all, however fast and far it goes.
-
-### Where to breathe
+## Where to breathe
 
 A passage that's short of breath is told where to add breath marks, even if it has other problems:
 
@@ -105,7 +147,8 @@ try: breathe before F#5 at bar 3 beat 1, A5 at bar 5 beat 1; the longest phrase 
 A mark goes only where it gives time to inhale. The marks bring every phrase within the comfortable
 limit or, if they can't and the passage is past the hard limit, within that. Otherwise there's no
 such line. As few as possible are inside a bar, which is anywhere but before a note on beat 1. After
-that, they're as few as possible, and then as late as possible.
+that, they're as few as possible. Then the first is as late as it can be, then the second, and so
+on.
 
 ## The library
 
@@ -147,9 +190,15 @@ insist on it. A limit that you give needs both its hard value and its comfortabl
 | | `stopping` | Any number of strings can be stopped or pressed at once. |
 | | `travel` | The hand moves any distance in no time. If it's given, it needs a `span`, and can't be on a zither. |
 
-## What you can rely on
+## What's proved and what's tested
 
-**Proved,** for every call that returns. The proofs start from a player and a part as values, and
+In short, it's proved that a playable passage's notes and fingering meet the player's limits. Its
+breaths, changes of instrument and moves of the hand are checked each time that the program runs.
+That an unplayable passage can't be played some other way, and that a shift helps, is only tested.
+
+### Proved
+
+These hold for every call that returns. The proofs start from a player and a part as values, and
 end at the verdicts. So reading the two files, the report and the exit code are only tested. So is
 counting semitones from notes' names, which the rules on ranges, keys and strings all rely on.
 - Adding, subtracting, multiplying, dividing and ordering fractions never rounds. (That reducing
@@ -173,12 +222,14 @@ counting semitones from notes' names, which the rules on ranges, keys and string
   it is found. That a whole passage is called unplayable only when it must be is only tested. It
   depends on the choice of instruments and, with `travel`, on a second search for fingerings.
 - Adding advice on where to breathe to a verdict changes nothing else in it.
-- Moving a pitch by an octave moves it by exactly twelve semitones.
+- Shifting a pitch by an octave changes it by exactly twelve semitones.
 
-**Checked on every call.** A separate audit reads the finished verdicts, and the program stops
-rather than return one that fails. That no call skips the audit is proved, and the audit itself is
-tested on forged verdicts. It takes the same player, pitches, times and breath marks as the search.
-Besides going over the fingerings again, it checks that:
+### Checked on every call
+
+A separate audit reads the finished verdicts, and the program stops rather than return one that
+fails. That no call skips the audit is proved, and the audit itself is tested on forged verdicts. It
+takes the same player, pitches, times and breath marks as the search. Besides going over the
+fingerings again, it checks these rules:
 - Each playable passage on a wind instrument fits in a breath, and there's time for every breath and
   every change between playable passages, if the unplayable ones are left out. A comfortable one is
   held to the comfortable limits.
@@ -191,7 +242,9 @@ Besides going over the fingerings again, it checks that:
 - Each demanding or unplayable verdict has a reason of that grade and none that's worse, and a
   comfortable one has none. Every reason names notes, all from the verdict's own passage.
 
-**Only tested**
+### Only tested
+
+Tests check these rules on many parts, but nothing proves them.
 - Passages end in the right places, as few as possible are called unplayable, a part that can be
   comfortable is called so, and the easiest fingering is shown. Thousands of small parts are
   compared with models that try every choice, for flutes, for each kind of strings, for players
@@ -203,27 +256,57 @@ Besides going over the fingerings again, it checks that:
 - A part is refused only for a mistake in it, no limit is dropped as the files are read, and the
   report is written correctly.
 - Each shift that's offered helps, which is tested on every kind of instrument by making it and
-  grading the part again. The search tries every octave for a whole passage, but not every
-  combination of single notes. In a run of tied chords, it can also miss one note whose move would
-  ease a different chord. Where passages conflict for want of time to change, a shift that eases its
-  own passage can, rarely, bring back one with a demanding breath in place of another.
-- A leap is mended by moving as few notes as possible. That search does try every note in every
+  grading the part again. A whole passage is tried in every octave.
+- A leap is mended by shifting as few notes as possible. That search does try every note in every
   octave, and is compared with trying every combination on short lines of notes and of tied chords.
 - Breath marks are suggested whenever they can meet a limit, and are the best ones, which is
   compared with trying every set of marks on short tunes. They're also written in and the part is
   graded again, to see that the longest phrase is as promised.
 - The program doesn't crash, and the audit never has to stop it.
 
+## Limits of the program
+
+### Time and bars
+- Empty bars and `bar N` add no time, so a silence has to be written as a rest. Empty bars aren't
+  counted either, and no bar's length is checked. Bar lines only number the bars.
+- A change of tempo has to be written in every part. After many changes, times print as very long
+  fractions.
+
+### Grades
+- One bad note makes its whole passage unplayable.
+- A breath mark that's too quick to inhale at is ignored without a word. A run of short notes gets
+  no advice on breathing, since none of them leaves time to inhale.
+- The report also says "no rest to change in" of a rest that's too short to inhale in, even if it's
+  long enough for the change.
+- A long note counts as time for the hand to move, though the finger has to stay on it.
+- A move out of a passage is reported at that passage's last grip, so it can read like a move into
+  those notes.
+- Only successive grips are compared. So a run that climbs by no more than the span at each note has
+  no moves at all, however fast and far it goes.
+
+### Shifts
+- Each shift is judged alone, so two that each help may not work together. A shift can also change
+  which of two conflicting passages is unplayable. Rarely, one that eases its own passage brings
+  back a passage with a demanding breath in place of another.
+- "Then comfortable" covers the notes and the hand's moves into and within the passage. It leaves
+  out breaths and changes of instrument.
+- Unless it's mending a leap, the search doesn't try every combination of single notes. In tied
+  chords, it can miss even a shift of one note that would help.
+
+### Speed
+
 A part of 100,000 notes takes about two seconds, and a breathless passage of 20,000 takes under one,
 with its marks. With `travel`, a pipa part of 20,000 notes and a leap in every bar takes under a
 second, or two to three if they're all tied over each other. Leaps among 20,000 notes of guqin
 chords take about five seconds, and 100 ringing arpeggios of 16 notes on a large zither take under
-one. Four things are much slower:
-- Mending a leap in a passage where many strings at once are tied into chords that change. 50
-  ringing arpeggios on all of a guqin's seven strings, and then a leap, take six seconds and 1 GB.
-- Looking for shifts in one long run of tied chords that all have faults. On a pipa, 300 of them can
-  take five seconds, and 1,000 a minute.
-- Keeping time exact through many different tempos. 3,000 tempos such as 72.125 take seven seconds.
-  Finding where to breathe through such music about doubles its time.
-- A very low `travel`, where the hand needs many passages to cross the neck. 20,000 passages of one
-  note, at eight a second, take two seconds with `travel 10`, and ten with `travel 2`.
+one. These cases are much slower:
+- Mending a leap is slow where many strings at once are tied into chords that change. 50 ringing
+  arpeggios on all of a guqin's seven strings, and then a leap, take six seconds and 1 GB.
+- Looking for shifts is slow in one long run of tied chords that all have faults. On a pipa, 300 of
+  them can take five seconds, and 1,000 a minute.
+- A drone that's tied under thousands of notes is slow even with few faults. On a guzheng, one under
+  20,000 notes, of which one in 100 is too high, takes about half a minute.
+- Keeping time exact is slow through many different tempos. 3,000 tempos such as 72.125 take seven
+  seconds. Finding where to breathe through such music about doubles its time.
+- A very low `travel` is slow, since the hand needs many passages to cross the neck. 20,000 passages
+  of one note, at eight a second, take two seconds with `travel 10`, and ten with `travel 2`.

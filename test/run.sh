@@ -22,6 +22,16 @@ expect_text() {
 expect_exit 1 "$PROGRAM" "$examples/players.txt" "$examples/score.txt"
 diff "$examples/report.txt" out
 
+# README.md's first three blocks of text are its example's two files and their report.
+readme_block() {
+  awk -v wanted="$1" '/^```/ { fences++; next } fences == 2 * wanted - 1' "$examples/../README.md"
+}
+
+readme_block 1 | diff - "$examples/first/players.txt"
+readme_block 2 | diff - "$examples/first/score.txt"
+expect_exit 1 "$PROGRAM" "$examples/first/players.txt" "$examples/first/score.txt"
+readme_block 3 | diff - out
+
 printf 'tempo 60\npart Zhao\nD4 E4\n' > easy
 expect_exit 0 "$PROGRAM" "$examples/players.txt" easy
 expect_text out COMFORTABLE
