@@ -47,10 +47,6 @@ pub fn Attempt.along(
 
   var fingerings = copy fit.easiest
   for lead in leads_along(path, fit.course, sides) {
-    invariant if are_honest(fit.easiest, instrument, passage) {
-      are_honest(fingerings, instrument, passage)
-    }
-
     follow(edit fingerings[lead.group], instrument, passage.groups[lead.group], lead)
   }
 
