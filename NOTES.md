@@ -12,7 +12,7 @@
    into or within a comfortable passage is past the comfortable limit.
 6. A passage is called unplayable only if no instrument and no fingering let it be played along with
    the others. One that's unplayable or demanding names the notes responsible, which are its own.
-7. An octave shift is offered only if it really helps.
+7. An octave shift is offered only if it really helps, within the limits that README.md gives.
 8. No passage on strings is called short of breath.
 9. If the composer writes in the breath marks that are suggested, the longest phrase is just as the
    advice says. The advice itself changes no grade, finding, fingering, octave shift or exit code.

@@ -23,8 +23,7 @@ fn Changes.time_between(self, earlier: Size, later: Size) -> Fraction {
 }
 
 // Says that a change between two played passages would be harder if those between them were played
-// too. It wouldn't be with one rest that's long enough, and only music for the new instrument
-// after.
+// too. It's no harder if one rest is long enough, with only music for the new instrument after.
 pub fn Changes.borrows_time(self, earlier: Size, later: Size, instrument: Size) -> Bool {
   if @choices[earlier] == instrument { return false }
 

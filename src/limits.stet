@@ -4,7 +4,7 @@ import ./grips {
   Stop, Touch, Voice, gives, is_comfortable, is_workable, stops_few_enough, stops_in_comfort,
 }
 import ./pitch { Pitch }
-import ./player { Instrument, Strings, Wind }
+import ./player { Instrument, Strings }
 import ./score { Chord, Group, Sound }
 
 // Says that the group can be played within the hard limits. On strings, each sound keeps its one

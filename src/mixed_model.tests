@@ -8,7 +8,7 @@ import ./helpers/drawn_players { Carried, Doubler, doubler_text, draw_doubler }
 import ./helpers/models { all_lists, fingering_works, grade_on, within, worst_of }
 import ./helpers/samples { music, player_with }
 import ./helpers/verdicts { held_of, is_out_of_breath, strings_shown, whole_seconds }
-import ./player { Grade, Player }
+import ./player { Grade }
 import ./verdict { Verdict }
 
 fn model_passages(doubler: Doubler, notes: [Held]) -> List<List<Held>> {

@@ -89,9 +89,11 @@ fn Situation.breath_strain(self, instrument: Size) -> Int? {
 
 fn Situation.best_shifts(self) -> List<Shift> {
   // Nothing is gained on an instrument where even a flawless passage wouldn't help.
-  instruments = List
-    .filled_by(@instruments.size, at => Size(at))
-    .filter(at => @is_improved_by(@tally_on(at, 0)))
+  var instruments = List<Size>()
+  for instrument in 0..@instruments.size {
+    if @is_improved_by(@tally_on(instrument, 0)) { instruments.push(instrument) }
+  }
+
   if instruments.is_empty() { return [] }
 
   var shifts = List<Shift>()

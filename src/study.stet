@@ -50,10 +50,11 @@ fn Study.new(player: Player, passage: Passage, necks: [Frozen<Neck>?], moment: S
   breath = if player.breathing is some(limits) { passage.breath_finding(limits) } else { none }
   breaths = instruments.map(own => if own.body is :wind(_) { breath } else { none })
   var study = Study { passage, fits, attempts, breaths }
-  study.least_breath_strain = List
-    .filled_by(instruments.size, at => at)
-    .filter_map(at => study.breath_strain_if_played(at))
-    .min()
+  for instrument in 0..instruments.size {
+    strain = study.breath_strain_if_played(instrument) else continue
+    study.least_breath_strain = min(strain, study.least_breath_strain else strain)
+  }
+
   study
 }
 
